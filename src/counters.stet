@@ -1,0 +1,81 @@
+// Rebuilds an engine's running history from the readings of its hour counters.
+import ./units { Seconds, Time, earliest, hour }
+
+// What a counter showed at the time `at`, however much later that was reported.
+pub data Reading { at: Time, counter: Text, shown: Seconds }
+
+// The engine ran for at most `most_run` between two times. Nothing says when within them.
+pub data Span { start: Time, end: Time, most_run: Seconds } where most_run <= end - start
+
+// A reading that can't be true as it stands.
+pub type Doubt = went_back(Reading) | ahead_of_clock(Reading) | in_future(Reading)
+
+pub data History { spans: List<Span>, last_read: Time?, doubts: List<Doubt> }
+
+// Counters that show whole hours can gain this much on the clock with nothing wrong.
+const rounding = hour
+
+// Where no counter says otherwise, the engine may have run the whole time.
+fn unmeasured(start: Time, end: Time) -> Span {
+  require start <= end
+
+  Span { start, end, most_run: end - start }
+}
+
+// Sorts by time. Where two counters were read at once, the one being replaced comes first. Where
+// one counter was reported with two values, the higher comes first, so that it ends the span before
+// and the lower starts the span after, which gives both spans the most hours.
+fn in_order(readings: [Reading]) -> List<Reading> {
+  var in_use = Map<Text, (Time, Time)>()
+  for reading in readings {
+    edit seen = in_use.get_or_insert(reading.counter, (reading.at, reading.at))
+    seen = (min(seen.0, reading.at), max(seen.1, reading.at))
+  }
+
+  var sorted = readings.sorted_by(reading => {
+    seen = in_use.get(reading.counter) else panic("every counter was noted above")
+    (reading.at, seen.0, seen.1, reading.counter[..], -reading.shown)
+  })
+
+  sorted.dedup()
+  sorted
+}
+
+// The spans cover all of time up to `now`. The readings may come in any order.
+pub fn rebuild(readings: [Reading], now: Time) -> History {
+  var spans = List<Span>(), doubts = List<Doubt>()
+  var last: Reading? = none
+  var is_ahead = false
+
+  for reading in in_order(readings) {
+    if reading.at > now {
+      doubts.push(:in_future(reading))
+      continue
+    }
+
+    var span = unmeasured(last?.at else earliest, reading.at)
+    if last is some(previous) and previous.counter == reading.counter {
+      gain = reading.shown - previous.shown
+      if gain > span.most_run {
+        // Cutting the gain down to the clock would lose those hours for good. With the reading set
+        // aside, the next one that fits includes them.
+        if gain > span.most_run + rounding and not is_ahead {
+          doubts.push(:ahead_of_clock(reading))
+          is_ahead = true
+        }
+
+        continue
+      }
+
+      // A counter that went back may have been replaced without a report.
+      if gain < 0 { doubts.push(:went_back(reading)) } else { span.most_run = gain }
+    }
+
+    spans.push(span)
+    last = reading
+    is_ahead = false
+  }
+
+  spans.push(unmeasured(last?.at else earliest, now))
+  History { spans, last_read: last?.at, doubts }
+}

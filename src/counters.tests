@@ -1,0 +1,81 @@
+// Times and counter values are in hours here.
+fn read(at: Int, counter: Str, shown: Int) -> Reading {
+  Reading { at: at * hour, counter, shown: shown * hour }
+}
+
+// The start, end and running hours of each span from the first reading to hour 100.
+fn spans_of(readings: [Reading]) -> List<(Int, Int, Int)> {
+  rebuild(readings, 100 * hour).spans
+    .filter(span => earliest < span.start < span.end)
+    .map(span => (span.start / hour, span.end / hour, span.most_run / hour))
+}
+
+fn doubts_of(readings: [Reading]) -> List<Doubt> { rebuild(readings, 100 * hour).doubts }
+
+test "an engine that was never read may always have run" {
+  history = rebuild([], 0)
+  expect history.spans == [Span { start: earliest, end: 0, most_run: -earliest }]
+  expect history.last_read is none
+}
+
+test "late and repeated reports fall into place" {
+  readings = [read(50, "A", 530), read(0, "A", 500), read(20, "A", 505), read(50, "A", 530)]
+  expect spans_of(readings) == [(0, 20, 5), (20, 50, 25), (50, 100, 50)]
+  expect doubts_of(readings).is_empty()
+  expect rebuild(readings, 100 * hour).last_read == 50 * hour
+}
+
+test "a replacement with both counters read leaves no gap, whatever they're called" {
+  (before, after) = each(("A", "B"), ("B", "A"))
+  change = [read(40, after, 7), read(40, before, 910)]
+  expect spans_of(change + [read(0, before, 900)]) == [(0, 40, 10), (40, 100, 60)]
+  expect spans_of(change + [read(100, after, 12)]) == [(40, 100, 5)]
+}
+
+test "the gap between two counters counts in full" {
+  readings = [read(0, "A", 900), read(30, "A", 910), read(50, "B", 915), read(100, "B", 920)]
+  expect spans_of(readings) == [(0, 30, 10), (30, 50, 20), (50, 100, 5)]
+  expect doubts_of(readings).is_empty()
+}
+
+test "a counter that's put back doesn't measure the time that it was away" {
+  readings = [read(0, "A", 900), read(30, "B", 0), read(100, "A", 901)]
+  expect spans_of(readings) == [(0, 30, 30), (30, 100, 70)]
+}
+
+test "a counter that goes back is taken for a new one" {
+  readings = [read(0, "A", 900), read(30, "A", 2), read(100, "A", 12)]
+  expect spans_of(readings) == [(0, 30, 30), (30, 100, 10)]
+  expect doubts_of(readings) == [:went_back(read(30, "A", 2))]
+}
+
+test "readings that outrun the clock are set aside, and their hours aren't lost" {
+  readings = [read(0, "A", 0), read(10, "A", 30), read(20, "A", 35), read(100, "A", 40)]
+  expect spans_of(readings) == [(0, 100, 40)]
+  expect doubts_of(readings) == [:ahead_of_clock(read(10, "A", 30))]
+}
+
+test "an hour of rounding raises no doubt" {
+  readings = [read(0, "A", 0), read(24, "A", 25), read(100, "A", 40)]
+  expect spans_of(readings) == [(0, 100, 40)]
+  expect doubts_of(readings).is_empty()
+}
+
+test "two values for one moment give the most hours on both sides" {
+  readings = [read(0, "A", 0), read(50, "A", 10), read(50, "A", 20), read(100, "A", 30)]
+  expect spans_of(readings) == [(0, 50, 20), (50, 100, 20)]
+  expect doubts_of(readings) == [:went_back(read(50, "A", 10))]
+}
+
+test "a reading from the future isn't used" {
+  readings = [read(0, "A", 0), read(101, "A", 1)]
+  expect spans_of(readings) == [(0, 100, 100)]
+  expect doubts_of(readings) == [:in_future(read(101, "A", 1))]
+}
+
+type Small = Int where 0 <= it <= 6
+
+test "the order of arrival makes no difference" (reports: List<(Small, Bool, Small)>) {
+  readings = reports.map(((at, is_new, shown)) => read(at, if is_new { "B" } else { "A" }, shown))
+  expect rebuild(readings, 5 * hour) == rebuild(readings.reversed(), 5 * hour)
+}
