@@ -1,4 +1,4 @@
-// Forecasts an engine's running from its ship's voyage plan, and picks the port for a job.
+// Forecasts an engine's running from its ship's voyage plan.
 import ./units { Period, Seconds, Time, day }
 
 // `services` has the kinds of part that can be overhauled during this call.

@@ -1,0 +1,38 @@
+// Picks the port call for a job.
+import ./units { Seconds, Time }
+import ./voyage { Call }
+
+// The overhaul of a `kind` of part, which takes `length`.
+pub data Work { kind: Text, length: Seconds }
+
+pub type Placement =
+  | at_port(Call)
+  | no_port(first_after: Call?)  // It holds the first suitable call that comes too late.
+  | after_plan                   // The last port before the limit may not be planned yet.
+
+// A call that's under way only offers the time that's left of it.
+fn work_starts(call: Call, now: Time) -> Time { max(call.stay.start, now) }
+
+fn is_suitable(call: Call, work: Work, now: Time) -> Bool {
+  call.services.has(work.kind) and work_starts(call, now) + work.length <= call.stay.end
+}
+
+// Jobs that are due after this can wait for a longer plan. The margin keeps a job that's due just
+// after the last call from missing it.
+pub fn horizon(calls: [Call], now: Time, margin: Seconds) -> Int {
+  var plan_end = now
+  for call in calls { plan_end = max(plan_end, call.stay.end) }
+  plan_end + margin
+}
+
+// The calls may come in any order.
+pub fn place(calls: [Call], work: Work, due: Int, now: Time, margin: Seconds) -> Placement {
+  if due > horizon(calls, now, margin) { return :after_plan }
+
+  suitable = calls.filter(call => is_suitable(call, work, now))
+  in_time = suitable.filter(call => work_starts(call, now) < due)
+  match in_time.max_by(call => call.stay.start) {
+    some(call) => :at_port(call)
+    none => :no_port(suitable.min_by(call => call.stay.start))
+  }
+}
