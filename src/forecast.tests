@@ -1,0 +1,184 @@
+import ./ports { Work }
+import ./units { Period, hour }
+
+// Times and counter values are in hours here, and it's now hour 100.
+fn read(at: Int, counter: Str, shown: Int) -> Reading {
+  Reading { at: at * hour, counter, shown: shown * hour }
+}
+
+fn main_of(ship: Str) -> EngineId { EngineId { ship, engine: "main" } }
+
+fn ship(name: Str, readings: [Reading]) -> Ship {
+  duty = Duty { at_sea: 24 * hour, in_port: 0 }
+  stay = Period { start: 110 * hour, end: 120 * hour }
+  Ship {
+    name,
+    engines: [Engine { name: "main", duty, readings }],
+    calls: [Call { port: "{name} port", stay, services: ["pump"] }],
+  }
+}
+
+fn pump(serial: Str, hour_limit: Int = 100, overhauled: Int = 0) -> Part {
+  Part {
+    serial,
+    work: Work { kind: "pump", length: hour },
+    overhauled: overhauled * hour,
+    hour_limit: hour_limit * hour,
+    month_limit: none,
+  }
+}
+
+fn swap_on(name: Str, at: Int, removed: Text? = none, fitted: Text? = none) -> Swap {
+  Swap { at: at * hour, engine: main_of(name), removed, fitted }
+}
+
+// Alba's counter was replaced at hour 20.
+fn forecast_of(listed: [Part], changes: [Swap]) -> Forecast {
+  ships: List<Ship> = [
+    ship("Alba", [read(0, "A", 900), read(20, "A", 910), read(20, "B", 0), read(100, "B", 15)]),
+    ship("Brea", [read(0, "A", 0), read(60, "A", 50), read(100, "A", 57)]),
+  ]
+  make(Records { ships, parts: listed, swaps: changes }, 100 * hour, 100 * hour)
+}
+
+test "a part takes its age from ship to ship, and its job goes to the ship that it's on" {
+  changes = [
+    swap_on("Alba", 0, fitted: "P1"),
+    swap_on("Alba", 40, removed: "P1", fitted: "P2"),
+    swap_on("Brea", 60, fitted: "P1"),
+  ]
+  forecast = forecast_of([pump("P1"), pump("P2"), pump("P3")], changes)
+  expect forecast.jobs.map(job => job.outlook.age / hour) == [10 + 15 + 7, 15]
+  expect forecast.jobs[0].outlook.due?.at == (100 + 68 + 10) * hour
+  expect forecast.jobs[0].placement is :at_port(Call { port: "Brea port", .. })
+  expect forecast.stored == [Outlook { part: pump("P3"), age: 0, due: none }]
+  expect not forecast.has_flags()
+}
+
+test "an overhaul restarts the age" {
+  forecast = forecast_of([pump("P1", overhauled: 60)], [swap_on("Brea", 0, fitted: "P1")])
+  expect forecast.jobs[0].outlook.age == 7 * hour
+}
+
+test "a job with no port in time raises a flag, and a worn part in storage doesn't" {
+  fitting = swap_on("Brea", 0, fitted: "P1")
+  expect forecast_of([pump("P1", hour_limit: 60)], [fitting]).has_flags()
+
+  removal = swap_on("Brea", 90, removed: "P1")
+  expect not forecast_of([pump("P1", hour_limit: 1)], [fitting, removal]).has_flags()
+}
+
+test "time in an engine that has left the fleet counts in full" {
+  changes = [swap_on("Sold", 10, fitted: "P1"), swap_on("Sold", 30, removed: "P1")]
+  forecast = forecast_of([pump("P1")], changes)
+  expect forecast.stored[0].age == 20 * hour
+  expect forecast.unknown_engines.keys() == [main_of("Sold")]
+}
+
+test "bad records flag their own part and no other" {
+  changes = [
+    swap_on("Alba", 10, removed: "scrapped", fitted: "good"),
+    swap_on("Alba", 10, removed: "lost", fitted: "unlisted"),
+    swap_on("Sold", 10, fitted: "away"),
+  ]
+  listed = [pump("good"), pump("lost"), pump("away"), pump("early", overhauled: 101)]
+  forecast = forecast_of(listed, changes)
+  expect forecast.jobs.size == 1 and forecast.has_flags()
+  expect forecast.problems is [
+    ("lost", :conflict(:not_fitted(_))),
+    ("away", :in_unknown_engine(_)),
+    ("early", :overhauled_in_future(_)),
+    ("unlisted", :not_listed(_)),
+  ]
+}
+
+// ## A fleet that's played out an hour at a time, so that each part's true age is known
+
+type Pick = Int where 0 <= it <= 2
+
+type Event =
+  | pass_hour(runs: Bool, other_runs: Bool)
+  | take_reading(on_first: Bool)
+  | replace_counter(on_first: Bool, shown: Pick)
+  | move_part(part: Pick, to: Pick)  // 2 is storage.
+
+type World {
+  now: Int = 0,
+  counters: [(Int, Int); 2] = [(0, 500), (0, 0)],  // each engine's counter number and value
+  readings: [List<Reading>; 2] = [[], []],
+  changes: List<Swap> = [],
+  places: [Int; 3] = [2; 3],
+  ages: [Int; 3] = [0; 3],
+  hours_fitted: [Int; 3] = [0; 3],
+}
+
+fn World.read_counter(edit self, engine: Int) {
+  (number, shown) = @counters[engine]
+  @readings[engine].insert(0, read(@now, "{number}", shown))
+}
+
+fn World.pass_hour(edit self, runs: [Bool; 2], reads_hourly: Bool) {
+  if reads_hourly {
+    for engine in 0..2 { @read_counter(engine) }
+  }
+
+  @now += 1
+  for engine in 0..2 {
+    if runs[engine] { @counters[engine].1 += 1 }
+    for part in 0..3 {
+      if @places[part] != engine { continue }
+      @hours_fitted[part] += 1
+      if runs[engine] { @ages[part] += 1 }
+    }
+
+    if reads_hourly { @read_counter(engine) }
+  }
+}
+
+fn World.apply(edit self, event: Event, reads_hourly: Bool) {
+  match event {
+    :pass_hour(runs, other_runs) => @pass_hour([runs, other_runs], reads_hourly)
+    :take_reading(on_first) => @read_counter(if on_first { 0 } else { 1 })
+    :replace_counter(on_first, shown) => {
+      edit counter = @counters[if on_first { 0 } else { 1 }]
+      counter = (counter.0 + 1, shown)
+    }
+    :move_part(part, to) => {
+      if @places[part] < 2 {
+        @changes.push(swap_on("{@places[part]}", @now, removed: "{part}"))
+      }
+
+      if to < 2 { @changes.push(swap_on("{to}", @now, fitted: "{part}")) }
+      @places[part] = to
+      @pass_hour([true, false], reads_hourly)  // A part isn't moved twice in one moment.
+    }
+  }
+}
+
+test "an age is between the true one and the time fitted, and exact with hourly readings" (
+  events: List<Event>,
+  reads_hourly: Bool,
+) {
+  var world = World {}
+  for event in events { world.apply(event, reads_hourly) }
+
+  records = Records {
+    ships: [ship("0", world.readings[0]), ship("1", world.readings[1])],
+    parts: [pump("0"), pump("1"), pump("2")],
+    swaps: world.changes.reversed(),
+  }
+
+  forecast = make(records, world.now * hour, 0)
+  expect forecast.problems.is_empty() and forecast.doubts.is_empty()
+  expect forecast.jobs.size + forecast.stored.size == 3
+
+  for part in 0..3 {
+    job = forecast.jobs.first_where(each_job => each_job.outlook.part.serial == "{part}")
+    spare = forecast.stored.first_where(outlook => outlook.part.serial == "{part}")
+    expect (job?.engine.ship else "2") == "{world.places[part]}"
+
+    age = job?.outlook.age else spare?.age else panic("the part is missing")
+    expect world.ages[part] * hour <= age <= world.hours_fitted[part] * hour
+    if reads_hourly { expect age == world.ages[part] * hour }
+  }
+}
