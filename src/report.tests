@@ -1,0 +1,107 @@
+import ./parts { Part }
+import ./ports { Placement, Work }
+import ./swaps { Move }
+import ./units { Period, day }
+
+const alba = EngineId { ship: "Alba", engine: "main" }
+
+fn outlook(serial: Str, due_day: Int?) -> Outlook {
+  work = Work { kind: "pump", length: hour }
+  part = Part { serial, work, overhauled: 0, hour_limit: 500 * hour, month_limit: 12 }
+  Outlook { part, age: 90 * hour + 1, due: due_day.map(n => Due { at: n * day, limit: :hours }) }
+}
+
+fn job(serial: Str, due_day: Int?, placement: Placement) -> Job {
+  Job { outlook: outlook(serial, due_day), engine: alba, last_read: 0, placement }
+}
+
+fn call(port: Str, on_day: Int) -> Call {
+  Call { port, stay: Period { start: on_day * day, end: (on_day + 1) * day }, services: [] }
+}
+
+test "flags come first, then each call with its most urgent job first" {
+  jobs: List<Job> = [
+    job("P1", none, :after_plan),
+    job("P2", 9, :at_port(call("Hull", 7))),
+    job("P3", 8, :at_port(call("Hull", 7))),
+    job("P4", 10, :at_port(call("Oslo", 3))),
+    job("P5", 2, :no_port(none)),
+    job("P6", 1, :no_port(call("Oslo", 3))),
+    job("P7", 9_000_000, :after_plan),
+  ]
+  expect text(Forecast { now: day, jobs, stored: [outlook("P8", 1)] }) == """
+    Forecast at 1970-01-02 00:00. Times are UTC, and hours are the highest possible.
+
+    FLAGGED: no suitable port before the limit
+      Serial  Kind  Hours  Limit  Due                       Engine     Last reading      Next suitable port
+      P6      pump   90.1  500.0  OVERDUE (hours)           Alba/main  1970-01-01 00:00  Oslo, 1970-01-04 00:00 to 1970-01-05 00:00
+      P5      pump   90.1  500.0  1970-01-03 00:00 (hours)  Alba/main  1970-01-01 00:00  none planned
+
+    Alba at Oslo, 1970-01-04 00:00 to 1970-01-05 00:00
+      Serial  Kind  Hours  Limit  Due                       Engine     Last reading
+      P4      pump   90.1  500.0  1970-01-11 00:00 (hours)  Alba/main  1970-01-01 00:00
+
+    Alba at Hull, 1970-01-08 00:00 to 1970-01-09 00:00
+      Serial  Kind  Hours  Limit  Due                       Engine     Last reading
+      P3      pump   90.1  500.0  1970-01-09 00:00 (hours)  Alba/main  1970-01-01 00:00
+      P2      pump   90.1  500.0  1970-01-10 00:00 (hours)  Alba/main  1970-01-01 00:00
+
+    Due after the voyage plan
+      Serial  Kind  Hours  Limit  Due                 Engine     Last reading
+      P7      pump   90.1  500.0  after 9999 (hours)  Alba/main  1970-01-01 00:00
+      P1      pump   90.1  500.0  not while idle      Alba/main  1970-01-01 00:00
+
+    In storage
+      Serial  Kind  Hours  Limit  Due
+      P8      pump   90.1  500.0  OVERDUE (hours)
+
+    """
+}
+
+test "each bad record is named, so that it can be found and mended" {
+  move = Move { at: 0, engine: alba, is_fitting: true }
+  reading = Reading { at: 0, counter: "A", shown: 5 * hour }
+  forecast = Forecast {
+    now: 0,
+    problems: [
+      ("P1", :conflict(:already_fitted(move))),
+      ("P2", :conflict(:not_fitted(move))),
+      ("P3", :conflict(:in_future(move))),
+      ("P4", :overhauled_in_future(day)),
+      ("P5", :in_unknown_engine(alba)),
+      ("P6", :not_listed(alba)),
+    ],
+    doubts: [
+      (alba, :went_back(reading)),
+      (alba, :ahead_of_clock(reading)),
+      (alba, :in_future(reading)),
+    ],
+    unknown_engines: Set.of([EngineId { ship: "Sold", engine: "main" }]),
+  }
+
+  expect text(forecast) == """
+    Forecast at 1970-01-01 00:00. Times are UTC, and hours are the highest possible.
+
+    FLAGGED: can't be forecast
+      Serial  Problem
+      P1      fitted to Alba/main at 1970-01-01 00:00, but was already fitted
+      P2      removed from Alba/main at 1970-01-01 00:00, but wasn't fitted there
+      P3      has a swap in the future, at 1970-01-01 00:00
+      P4      has an overhaul in the future, at 1970-01-02 00:00
+      P5      fitted to Alba/main, which isn't in the fleet
+      P6      fitted to Alba/main, but isn't in the list of parts
+
+    Records to check
+      Engine     Problem
+      Alba/main  counter A read 5.0 at 1970-01-01 00:00, which is less than before
+      Alba/main  counter A read 5.0 at 1970-01-01 00:00, a gain of more hours than had passed
+      Alba/main  counter A read 5.0 at 1970-01-01 00:00, which is in the future
+      Sold/main  isn't in the fleet, so parts were aged as if it ran nonstop
+
+    """
+}
+
+test "a server's text can't forge a line or control the terminal" {
+  printed = text(Forecast { now: 0, jobs: [job("P\n1", 9, :at_port(call("Hull\u{1b}[2J\n", 7)))] })
+  expect printed.lines().size == 5 and not printed.contains("\u{1b}")
+}
