@@ -1,0 +1,75 @@
+// The fleet server, which has the ships, their counter readings and their voyage plans.
+import error
+import json { Json }
+import settings
+import tasks
+import web
+import ./api { Hours, are_distinct, seconds_of }
+import ./counters { Reading }
+import ./forecast { Engine, Ship }
+import ./units { Period, time_of }
+import ./voyage { Call, Duty }
+
+pub type FleetServer { client: web.Client }
+
+pub fn from_settings() -> FleetServer {
+  url = settings.url("FLEET_URL") else fail error.bad_request("FLEET_URL isn't set")
+  auth = if settings.has("FLEET_TOKEN") { web.bearer_from_env("FLEET_TOKEN", url) } else { none }
+  FleetServer { client: api.client(url, auth) }
+}
+
+type HoursPerDay = Hours where it <= 24
+
+data EngineJson is Json {
+  name: Text,
+  hours_per_day_at_sea: HoursPerDay = 24,
+  hours_per_day_in_port: HoursPerDay = 24,
+}
+
+data ShipJson is Json { name: Text, engines: List<EngineJson> }
+  where are_distinct(engines.map(engine => engine.name)), "two engines have the same name"
+
+data FleetJson is Json { ships: List<ShipJson> }
+  where are_distinct(ships.map(ship => ship.name)), "two ships have the same name"
+
+data ReadingJson is Json { at: Moment, counter: Text, hours: Hours }
+data ReadingsJson is Json { readings: List<ReadingJson> }
+
+data CallJson is Json { port: Text, arrives: Moment, departs: Moment, services: List<Text> }
+  where arrives <= departs, "the ship departs before it arrives"
+
+data VoyageJson is Json { calls: List<CallJson> }
+
+fn FleetServer.engine(self, ship: Str, engine: EngineJson) -> Engine {
+  sent = api.get<ReadingsJson>(@client, "/ships/{ship}/engines/{engine.name}/readings")
+  Engine {
+    name: engine.name,
+    duty: Duty {
+      at_sea: seconds_of(engine.hours_per_day_at_sea),
+      in_port: seconds_of(engine.hours_per_day_in_port),
+    },
+    readings: sent.readings.map(reading => Reading {
+      at: time_of(reading.at),
+      counter: reading.counter,
+      shown: seconds_of(reading.hours),
+    }),
+  }
+}
+
+fn FleetServer.calls(self, ship: Str) -> List<Call> {
+  api.get<VoyageJson>(@client, "/ships/{ship}/voyage").calls.map(call => Call {
+    port: call.port,
+    stay: Period { start: time_of(call.arrives), end: time_of(call.departs) },
+    services: call.services,
+  })
+}
+
+// Parts move between ships, so even one ship's forecast needs the whole fleet's readings.
+pub fn FleetServer.ships(self) -> List<Ship> {
+  fleet = api.get<FleetJson>(@client, "/ships")
+  tasks.map(fleet.ships, max_tasks: 8, ship => Ship {
+    name: ship.name,
+    engines: ship.engines.map(engine => @engine(ship.name, engine)),
+    calls: @calls(ship.name),
+  })
+}
