@@ -1,0 +1,47 @@
+import ./units { day, hour }
+
+fn server() -> MaintenanceServer {
+  MaintenanceServer { client: api.client("https://parts.example", none) }
+}
+
+fn parts_from(items: Str) -> List<Part> {
+  var http = web.FakeHttp { replies: [web.reply(200, "\{\"parts\": [{items}]\}")] }
+  with Http = edit http { server().parts() }
+}
+
+fn swaps_from(items: Str) -> List<Swap> {
+  var http = web.FakeHttp { replies: [web.reply(200, "\{\"swaps\": [{items}]\}")] }
+  with Http = edit http { server().swaps() }
+}
+
+fn refusal(ask: fn() fails error.Error) -> Text {
+  ask() catch e { return e.operator_message() }
+  "accepted"
+}
+
+const pump = `{"serial": "P1", "kind": "pump", "overhauled": "1970-01-02T00:00:00Z", "work_hours": 2.5, "hour_limit": 800}`
+const fitting = `{"at": "1970-01-02T00:00:00Z", "ship": "Alba", "engine": "main", "removed": null, "fitted": "P1"}`
+
+test "parts and swaps are read" {
+  work = Work { kind: "pump", length: 9000 }
+  expect parts_from(pump)
+    == [Part { serial: "P1", work, overhauled: day, hour_limit: 800 * hour, month_limit: none }]
+
+  engine = EngineId { ship: "Alba", engine: "main" }
+  expect swaps_from(fitting) == [Swap { at: day, engine, removed: none, fitted: "P1" }]
+}
+
+test "parts that can't be told apart or never fall due are refused" {
+  (items, reason) = each(
+    ("{pump}, {pump}", "two parts have the same serial"),
+    (pump.replace("hour_limit", "hours_limit"), "the part has no limit"),
+    (pump.replace("800", "0"), "parts[0].hour_limit"),
+    (pump.replace("800", "1e30"), "parts[0].hour_limit"),
+  )
+  expect refusal(() => { _ = parts_from(items) }).contains(reason)
+}
+
+test "a swap of nothing is refused" {
+  expect refusal(() => { _ = swaps_from(fitting.replace("fitted", "fit")) })
+    .contains("names no part")
+}
