@@ -1,0 +1,169 @@
+// These tests run the real main against two fake servers. Each begins on 2027-03-01 at 09:00 UTC.
+import server/scenarios {
+  Behavior, FakeResponse, PeerRequest, Peers, checkpoint, peer_address, run_command, set_peer,
+  set_peer_behavior,
+}
+
+with scenarios
+
+const ships_body =
+  `{"ships": [{"name": "MV Alba", "engines": [{"name": "main", "hours_per_day_in_port": 0}]}]}`
+
+// The engine ran for 300 hours on the old counter and 100 on the new, and was last read a day ago.
+const readings_body = `
+  {"readings": [
+    {"at": "2027-02-28T09:00:00Z", "counter": "new", "hours": 100},
+    {"at": "2027-02-01T00:00:00Z", "counter": "old", "hours": 9000},
+    {"at": "2027-02-20T00:00:00Z", "counter": "new", "hours": 0},
+    {"at": "2027-02-20T00:00:00Z", "counter": "old", "hours": 9300}
+  ]}
+  `
+
+const voyage_body = `
+  {"calls": [
+    {"port": "Hull", "arrives": "2027-03-03T09:00:00Z", "departs": "2027-03-04T09:00:00Z", "services": ["pump"]},
+    {"port": "Oslo", "arrives": "2027-03-06T09:00:00Z", "departs": "2027-03-07T09:00:00Z", "services": ["pump"]},
+    {"port": "Riga", "arrives": "2027-03-12T09:00:00Z", "departs": "2027-03-13T09:00:00Z", "services": ["pump"]}
+  ]}
+  `
+
+const parts_body = `
+  {"parts": [
+    {"serial": "P1", "kind": "pump", "overhauled": "2027-01-01T00:00:00Z", "work_hours": 8, "hour_limit": 544},
+    {"serial": "J1", "kind": "injector", "overhauled": "2027-01-01T00:00:00Z", "work_hours": 2, "hour_limit": 4000},
+    {"serial": "J2", "kind": "injector", "overhauled": "2026-05-01T00:00:00Z", "work_hours": 2, "month_limit": 12}
+  ]}
+  `
+
+const swaps_body = `
+  {"swaps": [
+    {"at": "2027-02-22T00:00:00Z", "ship": "MV Alba", "engine": "main", "removed": "J1", "fitted": "J2"},
+    {"at": "2027-02-01T00:00:00Z", "ship": "MV Alba", "engine": "main", "fitted": "P1"},
+    {"at": "2027-02-01T00:00:00Z", "ship": "MV Alba", "engine": "main", "fitted": "J1"}
+  ]}
+  `
+
+// P1 has 120 hours left, which is five days at sea, with two more in port.
+const sections = """
+  MV Alba at Oslo, 2027-03-06 09:00 to 2027-03-07 09:00
+    Serial  Kind  Hours  Limit  Due                       Engine        Last reading
+    P1      pump  424.0  544.0  2027-03-08 09:00 (hours)  MV Alba/main  2027-02-28 09:00
+
+  Due after the voyage plan
+    Serial  Kind      Hours  Limit  Due                          Engine        Last reading
+    J2      injector  124.0      -  2027-05-01 00:00 (calendar)  MV Alba/main  2027-02-28 09:00
+
+  In storage
+    Serial  Kind      Hours   Limit  Due
+    J1      injector  348.0  4000.0  not while idle
+
+  """
+
+shared type Servers {}
+
+Servers is Peers {
+  fn respond(edit self, request: PeerRequest) -> FakeResponse {
+    // A server only ever sees its own token, and nothing is written to it.
+    expect request.route[0] == "GET"
+    token = request.header("authorization") else return FakeResponse { status: 401 }
+    expect token == "Bearer placeholder-{request.peer}"
+
+    match (request.peer[..], request.route[1..]) {
+      ("fleet", ["ships"]) => FakeResponse { body: ships_body }
+      ("fleet", ["ships", "MV Alba", "engines", "main", "readings"]) => FakeResponse {
+        body: readings_body,
+      }
+      ("fleet", ["ships", "MV Alba", "voyage"]) => FakeResponse { body: voyage_body }
+      ("maintenance", ["parts"]) => FakeResponse { body: parts_body }
+      ("maintenance", ["swaps"]) => FakeResponse { body: swaps_body }
+      else => FakeResponse { status: 404 }
+    }
+  }
+}
+
+with Peers = Servers {}
+
+fn with_servers(without: Str = "nothing", scene: fn()) {
+  variables: [Str] = [
+    "FLEET_URL={peer_address("fleet")}",
+    "FLEET_TOKEN=placeholder-fleet",
+    "MAINTENANCE_URL={peer_address("maintenance")}",
+    "MAINTENANCE_TOKEN=placeholder-maintenance",
+  ]
+  kept = variables.filter(variable => not variable.starts_with(without))
+  scenarios.run(main, autostart: false, settings: kept, scene)
+}
+
+test "the work is listed under the last port before the limit" {
+  with_servers(() => {
+    run = run_command("")
+    expect run.exit_code == 0 and run.stderr == ""
+    expect run.stdout
+      == "Forecast at 2027-03-01 09:00. Times are UTC, and hours are the highest possible.\n\n{sections}"
+  })
+}
+
+test "a wider margin takes in a job that no port can do, which is flagged" {
+  with_servers(() => {
+    run = run_command("--margin 60")
+    expect run.exit_code == 1
+    expect run.stdout.lines()[2] == "FLAGGED: no suitable port before the limit"
+    expect run.stdout.lines()[4].starts_with("  J2 ")
+      and run.stdout.lines()[4].ends_with("none planned")
+  })
+}
+
+test "a missing address is named" {
+  name = each("FLEET_URL", "MAINTENANCE_URL")
+  with_servers(without: name, () => {
+    run = run_command("")
+    expect run.exit_code == 2 and run.stderr.contains("{name} isn't set")
+  })
+}
+
+test "with no token set, the call is made without one" {
+  with_servers(without: each("FLEET_TOKEN", "MAINTENANCE_TOKEN"), () => {
+    run = run_command("")
+    expect run.exit_code == 3 and run.stderr.contains("401")
+  })
+}
+
+test "if any one answer is missing or malformed, there's no report" {
+  (peer, path) = each(
+    ("fleet", "/ships"),
+    ("fleet", "/ships/MV%20Alba/engines/main/readings"),
+    ("fleet", "/ships/MV%20Alba/voyage"),
+    ("maintenance", "/parts"),
+    ("maintenance", "/swaps"),
+  )
+  behavior = each(Behavior { path, response: :status(404) }, Behavior { path, body: "\{\}" })
+  with_servers(() => {
+    set_peer_behavior(peer, behavior)
+    run = run_command("")
+    expect run.exit_code == 3 and run.stdout == ""
+    expect run.stderr.contains("can't read the {peer} server")
+  })
+}
+
+test "a server that's down is tried three times" {
+  with_servers(() => {
+    set_peer("maintenance", :status(503))
+    since = checkpoint()
+    expect run_command("").exit_code == 3 and since.outgoing_calls("GET /parts").size == 3
+  })
+}
+
+test "whatever fails on the network, the report is whole or absent" with scenarios {
+  with_servers(() => {
+    set_peer("fleet", :flaky(20))
+    set_peer("maintenance", :flaky(20))
+    run = simulate(only: [], () => run_command(""))
+    if run.exit_code == 0 {
+      // Retries take time, which moves the hours and dates a little, but not the rows.
+      starts = run.stdout.lines()[2..].map(line => line.first_bytes(15))
+      expect starts == sections.lines().map(line => line.first_bytes(15))
+    } else {
+      expect run.exit_code == 3 and run.stdout == ""
+    }
+  })
+}
