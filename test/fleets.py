@@ -1,0 +1,65 @@
+#!/usr/bin/env python3
+"""Runs the built program over real sockets, on the demo's fleet and on a large one."""
+import os
+import pathlib
+import sys
+import time
+
+sys.path.insert(0, str(pathlib.Path(__file__).resolve().parent.parent / "demo"))
+from demo import SMALL_FLEET, call, day, part, reading, run
+
+
+def sections(answers, exit_code):
+    """The words of each row of the report, under its section's title."""
+    done = run([os.environ["PROGRAM"]], answers, capture_output=True, text=True)
+    assert (done.returncode, done.stderr) == (exit_code, ""), (done.returncode, done.stderr)
+    blocks = [block.splitlines() for block in done.stdout.split("\n\n")[1:]]
+    return {lines[0].split(",")[0]: [row.split() for row in lines[2:]] for lines in blocks}
+
+
+def check_demo():
+    found = sections(SMALL_FLEET, exit_code=1)
+    assert {title: [row[0] for row in rows] for title, rows in found.items()} == {
+        "FLAGGED: no suitable port before the limit": ["IN-202"],
+        "Alba at Rotterdam": ["IN-201"],
+        "Alba at Algeciras": ["FP-101"],
+        "Due after the voyage plan": ["FP-102"],
+        "In storage": ["FP-103"],
+    }, found
+
+
+def check_large_fleet(ships=100, engines=4, days=3650, parts_per_engine=50):
+    """Engines run 10 hours a day and are read daily. Every year, each part moves to the next ship."""
+    names = [f"E{engine}" for engine in range(engines)]
+    readings = [reading(n - days, f"C{n // 1000}", n % 1000 * 10) for n in range(days + 1)]
+    readings += [reading(n - days, f"C{n // 1000 - 1}", 10000) for n in range(1000, days, 1000)]
+    fleet, parts, swaps = [], [], []
+    answers = {"/ships": {"ships": fleet}, "/parts": {"parts": parts}, "/swaps": {"swaps": swaps}}
+    for ship in range(ships):
+        fleet.append({"name": f"S{ship}", "engines": [{"name": name} for name in names]})
+        calls = [call(f"Port{n}", n * 5, n * 5 + 1, "pump") for n in range(1, 60)]
+        answers[f"/ships/S{ship}/voyage"] = {"calls": calls}
+        for name in names:
+            answers[f"/ships/S{ship}/engines/{name}/readings"] = {"readings": readings}
+            for slot in range(parts_per_engine):
+                serial = f"S{ship}-{name}-{slot}"
+                parts.append(part(serial, "pump", -days, hour_limit=days * 10 + 300))
+                for year in range(days // 365):
+                    place = {"ship": f"S{(ship + year) % ships}", "engine": name}
+                    swaps.append({"at": day(year * 365 - days), **place, "fitted": serial})
+                    swaps.append({"at": day((year + 1) * 365 - days), **place, "removed": serial})
+                swaps.pop()
+
+    started = time.monotonic()
+    found = sections(answers, exit_code=0)
+    print(f"{len(parts)} parts and {len(swaps)} swaps took {time.monotonic() - started:.1f} s")
+
+    # 300 hours are 12.5 days away, and up to an hour or so has passed since the last reading.
+    assert set(found) == {f"S{ship} at Port2" for ship in range(ships)}, list(found)
+    rows = [row for rows in found.values() for row in rows]
+    assert sorted(row[0] for row in rows) == sorted(each["serial"] for each in parts)
+    assert all(0 <= float(row[2]) - days * 10 <= 1.2 for row in rows)
+
+
+check_demo()
+check_large_fleet()
