@@ -26,6 +26,8 @@ fn unmeasured(start: Time, end: Time) -> Span {
 // one counter was reported with two values, the higher comes first, so that it ends the span before
 // and the lower starts the span after, which gives both spans the most hours.
 fn in_order(readings: [Reading]) -> List<Reading> {
+  claim every reading in result { readings.has(reading) }
+
   var in_use = Map<Text, (Time, Time)>()
   for reading in readings {
     edit seen = in_use.get_or_insert(reading.counter, (reading.at, reading.at))
@@ -41,13 +43,38 @@ fn in_order(readings: [Reading]) -> List<Reading> {
   sorted
 }
 
-// The spans cover all of time up to `now`. The readings may come in any order.
+// Each span starts where the one before it ends.
+pub spec fn covers(spans: [Span], start: Int, end: Int) -> Bool {
+  last = spans.last() else return start == end
+  last.end == end and covers(spans[..spans.size - 1], start, last.start)
+}
+
+// The span is what one counter gained between two readings, or else allows for nonstop running.
+pub spec fn is_borne_out(span: Span, readings: [Reading]) -> Bool {
+  span.most_run == span.end - span.start or any first in readings {
+    any second in readings {
+      first.counter == second.counter
+        and first.at == span.start
+        and second.at == span.end
+        and span.most_run == second.shown - first.shown
+    }
+  }
+}
+
+// The readings may come in any order.
 pub fn rebuild(readings: [Reading], now: Time) -> History {
+  claim covers(result.spans, earliest, now)
+  claim every span in result.spans { is_borne_out(span, readings) }
+
   var spans = List<Span>(), doubts = List<Doubt>()
   var last: Reading? = none
   var is_ahead = false
 
   for reading in in_order(readings) {
+    invariant covers(spans, earliest, last?.at else earliest)
+    invariant every done in spans { is_borne_out(done, readings) }
+    invariant if last is some(kept) { readings.has(kept) }
+
     if reading.at > now {
       doubts.push(:in_future(reading))
       continue
