@@ -17,9 +17,21 @@ fn is_suitable(call: Call, work: Work, now: Time) -> Bool {
   call.services.has(work.kind) and work_starts(call, now) + work.length <= call.stay.end
 }
 
+// The rule in other words, for the claims: the work could be started at `start` and finished before
+// the ship leaves, and it's neither in the past nor past the limit.
+spec fn could_start(call: Call, work: Work, start: Int, now: Int, due: Int) -> Bool {
+  call.services.has(work.kind)
+    and now <= start < due
+    and call.stay.start <= start
+    and start + work.length <= call.stay.end
+}
+
 // Jobs that are due after this can wait for a longer plan. The margin keeps a job that's due just
 // after the last call from missing it.
-pub fn horizon(calls: [Call], now: Time, margin: Seconds) -> Int {
+fn horizon(calls: [Call], now: Time, margin: Seconds) -> Int {
+  claim result >= now + margin and every call in calls { result >= call.stay.end + margin }
+  claim result == now + margin or any call in calls { result == call.stay.end + margin }
+
   var plan_end = now
   for call in calls { plan_end = max(plan_end, call.stay.end) }
   plan_end + margin
@@ -27,6 +39,27 @@ pub fn horizon(calls: [Call], now: Time, margin: Seconds) -> Int {
 
 // The calls may come in any order.
 pub fn place(calls: [Call], work: Work, due: Int, now: Time, margin: Seconds) -> Placement {
+  // The job can be done at the chosen call, and at none that arrives later.
+  claim if result is :at_port(chosen) {
+    calls.has(chosen) and could_start(chosen, work, max(chosen.stay.start, now), now, due)
+  }
+
+  claim every call in calls {
+    every start: Int {
+      if could_start(call, work, start, now, due) {
+        match result {
+          :at_port(chosen) => call.stay.start <= chosen.stay.start
+          :no_port(_) => false
+          :after_plan => true
+        }
+      }
+    }
+  }
+
+  // A job is put off just when it's due more than the margin after now and every departure.
+  claim (result is :after_plan)
+    == (due > now + margin and calls.all(call => due > call.stay.end + margin))
+
   if due > horizon(calls, now, margin) { return :after_plan }
 
   suitable = calls.filter(call => is_suitable(call, work, now))

@@ -30,17 +30,59 @@ pub fn schedule(calls: [Call], duty: Duty, now: Time) -> Schedule {
   Schedule { legs, afterward: max(duty.at_sea, duty.in_port) }
 }
 
+// The running that's planned for the next `wait` seconds, times the length of a day.
+pub spec fn planned(legs: [Leg], afterward: Int, wait: Int) -> Int {
+  claim if afterward >= 0 and wait >= 0 { result >= 0 }
+
+  leg = legs.first() else return wait * afterward
+  if wait <= leg.length { return wait * leg.rate }
+  leg.length * leg.rate + planned(legs[1..], afterward, wait - leg.length)
+}
+
 // How long from now until the engine has run for `running`, rounded down, or none if it never will.
 pub fn Schedule.time_to_run(self, running: Seconds) -> Int? {
   require running > 0
 
+  // It doesn't get there any sooner, and it's there within the next second.
+  claim every wait: Int {
+    if 0 <= wait and (result is none or wait < (result else 0)) {
+      planned(@legs, @afterward, wait) < running * day
+    }
+  }
+
+  claim if result is some(wait) {
+    wait >= 0 and planned(@legs, @afterward, wait + 1) >= running * day
+  }
+
   // `left` is scaled by the length of a day, so that only the last step has to round.
-  var left = running * day, waited = 0
-  for leg in @legs {
-    if leg.length * leg.rate >= left { return waited + left / leg.rate }
+  var left = running * day, waited: Seconds = 0
+  for at, leg in @legs {
+    invariant left > 0
+    invariant every wait: Int {
+      if 0 <= wait < waited { planned(@legs, @afterward, wait) < running * day }
+    }
+
+    invariant every wait: Int {
+      if wait >= waited {
+        planned(@legs, @afterward, wait)
+          == running * day - left + planned(@legs[at..], @afterward, wait - waited)
+      }
+    }
+
+    if leg.length * leg.rate >= left {
+      prove planned(@legs[at..], @afterward, left / leg.rate + 1) >= left
+      return waited + left / leg.rate
+    }
+
     left -= leg.length * leg.rate
     waited += leg.length
   }
 
-  if @afterward == 0 { none } else { waited + left / @afterward }
+  if @afterward == 0 { return none }
+
+  wait = waited + left / @afterward
+  prove planned(@legs[@legs.size..], @afterward, wait + 1 - waited) >= left
+  prove planned(@legs, @afterward, wait + 1)
+    == running * day - left + planned(@legs[@legs.size..], @afterward, wait + 1 - waited)
+  wait
 }
