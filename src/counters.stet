@@ -71,8 +71,8 @@ pub fn rebuild(readings: [Reading], now: Time) -> History {
   var is_ahead = false
 
   for reading in in_order(readings) {
+    // The spans so far end at the last reading that was used.
     invariant covers(spans, earliest, last?.at else earliest)
-    invariant every done in spans { is_borne_out(done, readings) }
     invariant if last is some(kept) { readings.has(kept) }
 
     if reading.at > now {

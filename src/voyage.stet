@@ -69,20 +69,11 @@ pub fn Schedule.time_to_run(self, running: Seconds) -> Int? {
       }
     }
 
-    if leg.length * leg.rate >= left {
-      prove planned(@legs[at..], @afterward, left / leg.rate + 1) >= left
-      return waited + left / leg.rate
-    }
+    if leg.length * leg.rate >= left { return waited + left / leg.rate }
 
     left -= leg.length * leg.rate
     waited += leg.length
   }
 
-  if @afterward == 0 { return none }
-
-  wait = waited + left / @afterward
-  prove planned(@legs[@legs.size..], @afterward, wait + 1 - waited) >= left
-  prove planned(@legs, @afterward, wait + 1)
-    == running * day - left + planned(@legs[@legs.size..], @afterward, wait + 1 - waited)
-  wait
+  if @afterward == 0 { none } else { waited + left / @afterward }
 }

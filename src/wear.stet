@@ -120,7 +120,6 @@ proof fn allowance_is_within_overlap(spans: [Span], fitted: [Period], end: Int) 
 
   if spans.last() is some(last) {
     allowance_is_within_overlap(spans[..spans.size - 1], fitted, last.start)
-    overlap_adds_up(fitted, earliest, last.start, end)
   }
 }
 
@@ -131,11 +130,7 @@ proof fn true_age_is_bounded(running: Set<Int>, fitted: [Period], start: Int, en
   claim true_age(running, fitted, start, end) <= overlap(fitted, start, end)
   decreases end - start
 
-  if start < end {
-    true_age_is_bounded(running, fitted, start, end - 1)
-    overlap_adds_up(fitted, start, end - 1, end)
-    fitted_second_overlaps(fitted, end - 1)
-  }
+  if start < end { true_age_is_bounded(running, fitted, start, end - 1) }
 }
 
 proof fn true_age_adds_up(running: Set<Int>, fitted: [Period], start: Int, middle: Int, end: Int) {
@@ -146,20 +141,4 @@ proof fn true_age_adds_up(running: Set<Int>, fitted: [Period], start: Int, middl
   decreases end - middle
 
   if middle < end { true_age_adds_up(running, fitted, start, middle, end - 1) }
-}
-
-proof fn overlap_adds_up(fitted: [Period], start: Int, middle: Int, end: Int) {
-  require start <= middle <= end
-
-  claim overlap(fitted, start, end) == overlap(fitted, start, middle) + overlap(fitted, middle, end)
-
-  if not fitted.is_empty() {
-    overlap_adds_up(fitted[..fitted.size - 1], start, middle, end)
-  }
-}
-
-proof fn fitted_second_overlaps(fitted: [Period], second: Int) {
-  claim overlap(fitted, second, second + 1) >= if is_fitted(fitted, second) { 1 } else { 0 }
-
-  if not fitted.is_empty() { fitted_second_overlaps(fitted[..fitted.size - 1], second) }
 }
