@@ -36,3 +36,31 @@ test "the time is rounded down, and the longest wait fits" {
   most = 1_000_000_000 * hour
   expect Schedule { legs: [], afterward: 1 }.time_to_run(most) == most * day
 }
+
+type Day = Int where -3 <= it <= 12
+type Count = Int where 0 <= it <= 4
+
+test "a schedule agrees with going through the plan a day at a time" (
+  stays: List<(Day, Count)>,
+  at_sea: Count,
+  in_port: Count,
+  extra: Day,
+) {
+  hours = extra + 4
+  var left = hours, expected: Int? = none
+  for today in 0..100 {
+    is_in_port = stays.any(((start, length)) => start <= today < start + length)
+    is_planned = stays.any(((start, length)) => today < start + length)
+    rate = if is_in_port { in_port } else if is_planned { at_sea } else { max(at_sea, in_port) }
+    if rate >= left {
+      expected = today * day + left * day / rate
+      break
+    }
+
+    left -= rate
+  }
+
+  calls = stays.map(((start, length)) => call(start, start + length))
+  duty = Duty { at_sea: at_sea * hour, in_port: in_port * hour }
+  expect schedule(calls, duty, 0).time_to_run(hours * hour) == expected
+}
