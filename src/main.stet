@@ -1,5 +1,4 @@
-// Lists each overhaul under the last suitable port call before it falls due. FLEET_URL and
-// MAINTENANCE_URL say where the two servers are.
+// The command, which fetches the records, makes the forecast and prints it.
 import cli
 import io
 import tasks
@@ -10,6 +9,7 @@ import ./report
 import ./units { day, time_of }
 
 // Lists each overhaul under the last suitable port call before it falls due.
+// FLEET_URL and MAINTENANCE_URL say where the two servers are.
 data Options is cli.Cli {
   margin: Days = 30,  // also place jobs due up to N days after a voyage plan ends
 }
