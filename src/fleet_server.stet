@@ -41,7 +41,10 @@ data CallJson is Json { port: Text, arrives: Moment, departs: Moment, services: 
 data VoyageJson is Json { calls: List<CallJson> }
 
 fn FleetServer.engine(self, ship: Str, engine: EngineJson) -> Engine {
-  sent = api.get<ReadingsJson>(@client, "/ships/{ship}/engines/{engine.name}/readings")
+  sent = api.get<ReadingsJson>(@client, "/ships/{ship}/engines/{engine.name}/readings") catch e {
+    fail error.with_context(e, "the readings of {ship}/{engine.name}")
+  }
+
   Engine {
     name: engine.name,
     duty: Duty {
@@ -57,7 +60,11 @@ fn FleetServer.engine(self, ship: Str, engine: EngineJson) -> Engine {
 }
 
 fn FleetServer.calls(self, ship: Str) -> List<Call> {
-  api.get<VoyageJson>(@client, "/ships/{ship}/voyage").calls.map(call => Call {
+  sent = api.get<VoyageJson>(@client, "/ships/{ship}/voyage") catch e {
+    fail error.with_context(e, "the voyage plan of {ship}")
+  }
+
+  sent.calls.map(call => Call {
     port: call.port,
     stay: Period { start: time_of(call.arrives), end: time_of(call.departs) },
     services: call.services,

@@ -145,6 +145,17 @@ test "if any one answer is missing or malformed, there's no report" {
   })
 }
 
+test "a bad answer is traced to its ship" {
+  (path, subject) = each(
+    ("/ships/MV%20Alba/engines/main/readings", `the readings of "MV Alba"/main`),
+    ("/ships/MV%20Alba/voyage", `the voyage plan of "MV Alba"`),
+  )
+  with_servers(() => {
+    set_peer_behavior("fleet", Behavior { path, body: "\{\}" })
+    expect run_command("").stderr.contains(subject)
+  })
+}
+
 test "a server that's down is tried three times" {
   with_servers(() => {
     set_peer("maintenance", :status(503))
