@@ -92,6 +92,95 @@ test "bad records flag their own part and no other" {
   ]
 }
 
+// ## Readings that are too low
+
+// From counter A, as (hour, value).
+fn read_all(values: [(Int, Int)]) -> List<Reading> {
+  values.map(((at, shown)) => read(at, "A", shown))
+}
+
+// One pump, which was overhauled at hour 0.
+fn forecast_from(readings: [Reading], fitted_at: Int = 0, now: Int = 500) -> Forecast {
+  records = Records {
+    ships: [ship("Alba", readings)],
+    parts: [pump("P1", hour_limit: 4000)],
+    swaps: [swap_on("Alba", fitted_at, fitted: "P1")],
+  }
+
+  make(records, now * hour, 0)
+}
+
+fn Forecast.pump_age(self) -> Seconds { @jobs[0].outlook.age }
+fn Forecast.listed(self) -> List<Doubt> { @doubts.map(((_, doubt)) => doubt) }
+
+// The reading at hour 200 should have been 41060.
+fn with_slip(at_300: Int = 41090) -> List<Reading> {
+  read_all([(0, 41000), (100, 41030), (200, 4106), (300, at_300), (400, 41120), (500, 41150)])
+}
+
+const slip_listed: Doubt = :went_back(read(200, "A", 4106))
+
+test "a digit that's dropped in week 10 doesn't make a pump overdue in week 52" {
+  readings = List.filled_by(
+    53,
+    week => read(week * 168, "A", if week == 10 { 4156 } else { 41000 + week * 56 }),
+  )
+  forecast = forecast_from(readings, now: 52 * 168)
+  expect forecast.pump_age() == 2912 * hour
+  expect forecast.jobs[0].last_read == forecast.now
+  expect not forecast.has_flags()
+}
+
+test "the good readings after a mistyped one are used" {
+  forecast = forecast_from(with_slip())
+  expect forecast.pump_age() == 150 * hour
+  expect forecast.jobs[0].last_read == 500 * hour
+  expect forecast.listed() == [slip_listed]
+}
+
+test "a part that's fitted after a mistyped reading doesn't suffer from it" {
+  expect forecast_from(with_slip(), fitted_at: 300).pump_age() == 60 * hour
+  expect forecast_from(with_slip(), fitted_at: 280).pump_age() == 80 * hour
+}
+
+test "a correction can arrive before or after the mistyped reading" {
+  correction = read_all([(200, 41060)])
+  forecast = forecast_from(each(with_slip() + correction, correction + with_slip()))
+  expect forecast.pump_age() == 150 * hour
+  expect forecast.listed() == [slip_listed]
+}
+
+test "readings from the future can't show that a low one was mistyped" {
+  forecast = forecast_from(with_slip(), now: 200)
+  expect forecast.pump_age() == 130 * hour
+  expect forecast.jobs[0].last_read == 200 * hour
+  expect forecast.listed()
+    == [slip_listed] + with_slip()[3..].map(reading => Doubt.in_future(reading))
+}
+
+test "a counter that was replaced without a new name keeps the part's age" {
+  readings = read_all([(0, 900), (100, 930), (200, 20), (300, 50), (500, 110)])
+  expect forecast_from(readings).pump_age() == 220 * hour
+}
+
+test "a low reading is a new counter for as long as the next could have followed from it" {
+  (low, hours) = each((990, 290), (989, 150))
+  forecast = forecast_from(read_all([(0, 1000), (100, 1030), (200, low), (300, 1090), (500, 1150)]))
+  expect forecast.pump_age() == hours * hour
+  expect forecast.listed() == [:went_back(read(200, "A", low))]
+}
+
+test "the reading after a mistyped one is judged as any other is" {
+  forecast = forecast_from(with_slip(at_300: 410900))
+  expect forecast.pump_age() == 150 * hour
+  expect forecast.listed() == [slip_listed, :ahead_of_clock(read(300, "A", 410900))]
+}
+
+test "another counter can't show that a low reading was mistyped" {
+  forecast = forecast_from(with_slip()[..3] + [read(300, "B", 50000), read(500, "B", 50060)])
+  expect forecast.pump_age() == 290 * hour
+}
+
 // ## A fleet that's played out an hour at a time, so that each part's true age is known
 
 type Pick = Int where 0 <= it <= 2

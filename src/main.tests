@@ -103,6 +103,23 @@ test "the work is listed under the last port before the limit" {
   })
 }
 
+test "a mistyped reading is listed once, and changes nothing else" {
+  slip = `{"at": "2027-02-10T00:00:00Z", "counter": "old", "hours": 915}`
+  body = readings_body.replace("[", "[{slip}, {slip},")
+  with_servers(() => {
+    set_peer_behavior("fleet", Behavior { path: "/ships/MV%20Alba/engines/main/readings", body })
+    run = run_command("")
+    expect run.exit_code == 0
+    expect run.stdout.lines()[2..]
+      == sections.lines() + [
+        "",
+        "Records to check",
+        "  Engine        Problem",
+        "  MV Alba/main  counter old read 915.0 at 2027-02-10 00:00, which is less than before",
+      ]
+  })
+}
+
 test "a wider margin takes in a job that no port can do, which is flagged" {
   with_servers(() => {
     run = run_command("--margin 60")
