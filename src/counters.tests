@@ -79,3 +79,22 @@ test "the order of arrival makes no difference" (reports: List<(Small, Bool, Sma
   readings = reports.map(((at, is_new, shown)) => read(at, if is_new { "B" } else { "A" }, shown))
   expect rebuild(readings, 5 * hour) == rebuild(readings.reversed(), 5 * hour)
 }
+
+// Each step is the hours that the engine runs, the hours that it rests, and whether its counter is
+// first swapped for one that shows 0 and has the same name.
+test "no true reading is set aside, even if a replacement isn't reported" (
+  steps: List<(Small, Small, Bool)>,
+) {
+  var at = 0, shown = 3, readings: List<Reading> = [read(0, "A", 3)], ran = List<Int>()
+  for (runs, rests, is_replaced) in steps {
+    // A replacement only shows if the counter goes back.
+    shown = if is_replaced and runs < shown { runs } else { shown + runs }
+    at += runs + rests + 1
+    readings.push(read(at, "A", shown))
+    ran.push(runs * hour)
+  }
+
+  spans = rebuild(readings, at * hour).spans
+  expect spans[1..].map(span => span.start) == readings.map(reading => reading.at)
+  for i, running in ran { expect spans[i + 1].most_run >= running }
+}

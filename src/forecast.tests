@@ -244,6 +244,23 @@ fn World.apply(edit self, event: Event, reads_hourly: Bool) {
   }
 }
 
+// `extra` is sent along with the first engine's true readings.
+fn World.forecast(self, extra: List<Reading> = []) -> Forecast {
+  records = Records {
+    ships: [ship("0", extra + @readings[0]), ship("1", @readings[1])],
+    parts: [pump("0"), pump("1"), pump("2")],
+    swaps: @changes.reversed(),
+  }
+
+  make(records, @now * hour, 0)
+}
+
+fn Forecast.age_of_part(self, part: Int) -> Seconds {
+  outlooks = @jobs.map(job => job.outlook) + @stored
+  outlooks.first_where(outlook => outlook.part.serial == "{part}")?.age
+    else panic("the part is missing")
+}
+
 test "an age is between the true one and the time fitted, and exact with hourly readings" (
   events: List<Event>,
   reads_hourly: Bool,
@@ -251,23 +268,61 @@ test "an age is between the true one and the time fitted, and exact with hourly 
   var world = World {}
   for event in events { world.apply(event, reads_hourly) }
 
-  records = Records {
-    ships: [ship("0", world.readings[0]), ship("1", world.readings[1])],
-    parts: [pump("0"), pump("1"), pump("2")],
-    swaps: world.changes.reversed(),
-  }
-
-  forecast = make(records, world.now * hour, 0)
+  forecast = world.forecast()
   expect forecast.problems.is_empty() and forecast.doubts.is_empty()
   expect forecast.jobs.size + forecast.stored.size == 3
 
   for part in 0..3 {
     job = forecast.jobs.first_where(each_job => each_job.outlook.part.serial == "{part}")
-    spare = forecast.stored.first_where(outlook => outlook.part.serial == "{part}")
     expect (job?.engine.ship else "2") == "{world.places[part]}"
 
-    age = job?.outlook.age else spare?.age else panic("the part is missing")
+    age = forecast.age_of_part(part)
     expect world.ages[part] * hour <= age <= world.hours_fitted[part] * hour
     if reads_hourly { expect age == world.ages[part] * hour }
+  }
+}
+
+// Each two readings in a row that one of the first engine's counters gave at different times.
+fn World.neighbors(self) -> List<(Reading, Reading)> {
+  var pairs = List<(Reading, Reading)>()
+  for i in 1..@readings[0].size {
+    (before, after) = (@readings[0][i], @readings[0][i - 1])
+    if before.counter == after.counter and before.at < after.at { pairs.push((before, after)) }
+  }
+
+  pairs
+}
+
+type Events = List<Event> where it.size <= 40
+type Miss = Int where 1 <= it <= 1000
+
+test "one wrong reading between two good ones costs no good reading, and no part its age" (
+  events: Events,
+  reads_hourly: Bool,
+  is_too_high: Bool,
+  minutes_off: Miss,
+  thirds_along: Pick,
+) {
+  var world = World {}
+  world.apply(:move_part(0, 0), reads_hourly)
+  for event in events { world.apply(event, reads_hourly) }
+  unsent = world.forecast()
+
+  for (before, after) in world.neighbors() {
+    // A low reading may share its time with the one before, and a high one with the one after.
+    into = (after.at - before.at) / 3 * (thirds_along + if is_too_high { 1 } else { 0 })
+    miss = minutes_off * 60
+    shown = if is_too_high { before.shown + into + hour + miss } else { before.shown - miss }
+    if shown < 0 { continue }
+
+    wrong = Reading { at: before.at + into, counter: before.counter, shown }
+    forecast = world.forecast(extra: [wrong])
+    expect forecast.listed()
+      == [if is_too_high { Doubt.ahead_of_clock(wrong) } else { Doubt.went_back(wrong) }]
+    expect forecast.jobs.map(job => job.last_read) == unsent.jobs.map(job => job.last_read)
+    for part in 0..3 { expect forecast.age_of_part(part) >= world.ages[part] * hour }
+
+    could_be_new_counter = 0 <= after.shown - wrong.shown <= after.at - wrong.at
+    if not could_be_new_counter { expect Forecast { ..forecast, doubts: [] } == unsent }
   }
 }
