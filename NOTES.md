@@ -14,6 +14,7 @@
 4. A job is never forecast later than the first of its hour limit and its calendar limit.
 5. A job is listed under the last suitable port call before its limit. If there's none, it's flagged.
 6. No part goes missing from the report. One whose records contradict each other is flagged, and if a server can't be read there's no report at all.
+7. One reading that's set aside as too low leaves every part's hours, due time and port as if it had never been sent. README.md gives the rule and its limit.
 
 ## Other rules
 - Only a part's next overhaul is forecast, and it's assumed to stay where it is until then.
@@ -21,7 +22,7 @@
 - A month limit ends on the same day of the month, or on the last day of a shorter one. It can be up to 1,200 months.
 - Hours are shown rounded up to a tenth. Names and kinds are compared exactly.
 - A part in storage is listed with its age and any due date, but gets no port and raises no flag, even if it's overdue.
-- A counter that goes back is taken for a new one. A reading from the future, or one that gains more hours than have passed, is set aside. These are listed under "Records to check", and raise no flag. A gain up to an hour over is taken for rounding and isn't listed, and of several such readings in a row only the first is.
+- A counter that goes back is taken for a new one, unless the next reading shows that the low one was mistyped. A reading from the future, or one that gains more hours than have passed, is set aside. These are listed under "Records to check", and raise no flag. A gain up to an hour over is taken for rounding and isn't listed, and of several such readings in a row only the first is, even with a mistyped low one among them.
 - Repeated readings and swaps count once. Of swaps at the same time, removals come first.
 - A part can't be forecast if, since its overhaul, it was fitted while already fitted or removed from where it wasn't. Nor can it if it was fitted to two engines at once, has a swap or an overhaul in the future, or is now in an engine that the fleet doesn't list.
 - Past time in an engine that the fleet doesn't list counts as nonstop running, and that engine is listed under "Records to check".

@@ -14,6 +14,7 @@ For real servers, set `FLEET_URL` and `MAINTENANCE_URL`, and run `tmp/main`. If 
       FP-101  pump  3648.3  4000.0  2027-01-25 07:00 (hours)  Alba/main  2027-01-05 15:00
 
 - **Hours** are the highest possible since the last overhaul. Where no counter says otherwise, as after the last reading, the engine is taken to have run nonstop, so a fresh reading can win back time.
+- **A reading that's lower than the last one used** from its counter is set aside as mistyped if the engine's next reading is from that counter too, isn't in the future, is at least the last one used, and gains more hours on the low one than have passed between them. Hours, due times and ports are then as if it had never been sent. Any other low reading is taken for a new counter. Either way it's listed under "Records to check", and raises no flag. The rule doesn't cover a counter's first reading, or two low ones in a row, so those can still cost the good readings after them.
 - **A suitable call** services that kind of part, lasts long enough for the work, and lets it start before the limit.
 - **A job that's due more than 30 days after the voyage plan ends** is listed apart, since its last port may not be planned yet. `--margin DAYS` changes the 30.
 
@@ -45,7 +46,7 @@ Each `GET` returns one JSON object, with its list in any order. Times are RFC 33
 ## What's proved and what's tested
 
 Proved, for every calculation that finishes:
-- The hours that a part is given for its stays in an engine are never fewer than it really ran there, whenever the engine ran and however its counters were replaced. That assumes that no counter missed any running between two of its own readings.
+- The hours that a part is given for its stays in an engine are never fewer than it really ran there, whenever the engine ran and however its counters were replaced. That assumes that no counter missed any running between two of its own readings, which a mistyped reading or an unreported replacement can make untrue.
 - Those hours are never more than the length of the stays.
 - Given a part's age, its engine's planned running and its calendar date, it's due at the first limit that it reaches, to within a second and never later.
 - Given the due time, a job is listed under a call where it can be done in time, and no such call arrives later. It's flagged just when there's no such call. The exception is a job that's due beyond the margin, which is always listed apart.
@@ -53,6 +54,7 @@ Proved, for every calculation that finishes:
 Only tested:
 - Finding a part's stays from the swaps, and adding up its engines. Generated fleets are played out hour by hour, and compared with each part's true age.
 - That the hours are no higher than the readings allow, and that the order of reports makes no difference.
+- Setting a mistyped reading aside. With one wrong reading put into a generated fleet, no good reading is lost and no part is too young. Unless it could be a new counter, the forecast is the same as without it.
 - Turning the voyage plan into planned running, and adding months to a date.
 - Handling bad records, that every part is in the report, and the report's text.
 - The calls to the servers, including failures, and the exit codes. A script runs the built program on 100 ships with 20,000 parts and ten years of daily readings, which takes it about 5 seconds and 250 MB.

@@ -61,6 +61,15 @@ pub spec fn is_borne_out(span: Span, readings: [Reading]) -> Bool {
   }
 }
 
+// The counter is back at or above `previous` by the next reading, and couldn't have got there from
+// `reading` in the time between. So `reading` didn't come from a new counter.
+fn is_mistyped_low(previous: Reading, reading: Reading, next: Reading) -> Bool {
+  previous.counter == reading.counter
+    and next.counter == reading.counter
+    and reading.shown < previous.shown <= next.shown
+    and next.shown - reading.shown > next.at - reading.at
+}
+
 // The readings may come in any order.
 pub fn rebuild(readings: [Reading], now: Time) -> History {
   claim covers(result.spans, earliest, now)
@@ -70,13 +79,22 @@ pub fn rebuild(readings: [Reading], now: Time) -> History {
   var last: Reading? = none
   var is_ahead = false
 
-  for reading in in_order(readings) {
+  sorted = in_order(readings)
+  for i, reading in sorted {
     // The spans so far end at the last reading that was used.
     invariant covers(spans, earliest, last?.at else earliest)
     invariant if last is some(kept) { readings.has(kept) }
 
     if reading.at > now {
       doubts.push(:in_future(reading))
+      continue
+    }
+
+    if last is some(previous)
+        and sorted.get(i + 1) is some(next)
+        and next.at <= now
+        and is_mistyped_low(previous, reading, next) {
+      doubts.push(:went_back(reading))
       continue
     }
 

@@ -67,6 +67,34 @@ test "two values for one moment give the most hours on both sides" {
   expect doubts_of(readings) == [:went_back(read(50, "A", 10))]
 }
 
+test "a low reading is set aside only if the counter gets back to where it was" {
+  readings = [read(0, "A", 900), read(30, "A", 90)]
+  expect spans_of(readings + [read(100, "A", 900)]) == [(0, 100, 0)]
+  expect spans_of(readings + [read(100, "A", 899)]) == [(0, 30, 30), (30, 100, 70)]
+}
+
+test "each of several low readings is set aside, if there are good ones between them" {
+  readings = [read(0, "A", 900), read(20, "A", 90), read(40, "A", 910), read(60, "A", 91)]
+  expect spans_of(readings + [read(100, "A", 920)]) == [(0, 40, 10), (40, 100, 10)]
+}
+
+test "a low reading that's set aside doesn't break a row of high ones" {
+  readings = [read(0, "A", 900), read(20, "A", 9050), read(40, "A", 91), read(60, "A", 9150)]
+  expect doubts_of(readings) == [:ahead_of_clock(readings[1]), :went_back(readings[2])]
+}
+
+test "a counter's first reading is used, however low it is" {
+  readings = [read(0, "A", 500), read(20, "B", 90), read(100, "B", 910)]
+  expect spans_of(readings) == [(0, 20, 20), (20, 100, 80)]
+  expect doubts_of(readings) == [:ahead_of_clock(readings[2])]
+}
+
+test "the first of two low readings in a row is taken for a new counter" {
+  readings = [read(0, "A", 900), read(20, "A", 90), read(100, "A", 920)]
+  expect spans_of(readings + [read(40, "A", 91)]) == [(0, 20, 20), (20, 40, 1), (40, 100, 60)]
+  expect spans_of(readings + [read(40, "A", 89)]) == [(0, 20, 20), (20, 100, 80)]
+}
+
 test "a reading from the future isn't used" {
   readings = [read(0, "A", 0), read(101, "A", 1)]
   expect spans_of(readings) == [(0, 100, 100)]
