@@ -1,11 +1,8 @@
 # Notes
 
 ## Open questions about the spec
-- **What do the two servers send?** The spec gives no API, so README.md defines one.
-- **How much has an engine run where no counter says?** That's since its latest reading, before its first, and between one counter's last reading and the next counter's first. We assume it ran the whole time, as the spec takes the higher age for swaps. An engine that's seldom read or run gets its jobs early.
-- **What's a suitable port?** One that services that kind of part, where the ship stays long enough for the work, and where the work can start strictly before the limit. Jobs at one call are taken to run side by side.
-- **What about a job that falls due after the voyage plan ends?** Its last port isn't known yet. If it's due within a margin of the plan's end, 30 days by default, it's placed or flagged like any other. Otherwise it's listed as due later, and isn't flagged.
-- **Does the calendar limit run in storage?** We assume so: it counts from the last overhaul, wherever the part is.
+- **Should two low readings in a row be covered after all?** If the second is lower still, as in 41030, 4109, 4106, 41120, it meets the rule and is set aside. But it has already made the first count as a new counter, so the result isn't as if it had never been sent. We take that as within the rule's limit. The hours err on the high side.
+- **Should a low reading get the hour's allowance for rounding?** It gets none, since a gain of 101 in 100 hours has to set it aside. Take a counter that shows whole hours, is replaced without a new name, runs nonstop and passes the old one's value by its second reading. Its first can then be taken for a slip, and its parts lose hours, against rule 1. Giving each replacement a new name, as README.md asks, rules that out.
 
 ## Rules that must always hold
 1. A part is never shown younger than it could really be. If a swap falls between readings, it gets the higher possible age.
@@ -17,6 +14,11 @@
 7. One reading that's set aside as too low leaves every part's hours, due time and port as if it had never been sent. README.md gives the rule and its limit.
 
 ## Other rules
+- The two servers send what README.md says they do.
+- Where no counter says how much an engine ran, it ran the whole time. That's since its latest reading, before its first, and between one counter's last reading and the next counter's first.
+- A port is suitable if it services that kind of part, the ship stays long enough for the work, and the work can start strictly before the limit. Jobs at one call run side by side.
+- A job that's due within a margin of the voyage plan's end, 30 days by default, is placed or flagged like any other. One that's due later is listed as such, and isn't flagged.
+- The calendar limit counts from the last overhaul, wherever the part is, so it runs in storage too.
 - Only a part's next overhaul is forecast, and it's assumed to stay where it is until then.
 - After the voyage plan ends, an engine runs at the higher of its sea and port rates.
 - A month limit ends on the same day of the month, or on the last day of a shorter one. It can be up to 1,200 months.
