@@ -190,6 +190,14 @@ type Event =
   | take_reading(on_first: Bool)
   | replace_counter(on_first: Bool, shown: Pick)
   | move_part(part: Pick, to: Pick)  // 2 is storage.
+  | overhaul(part: Pick)
+
+// A record of something that never happened.
+type BadSwap = removed_from_elsewhere | fitted_again(on_first: Bool) | dated_next_year
+
+// The bad swap is only sent if `chance` is 0, or there would be few parts left to forecast.
+data Step { event: Event, chance: Chance, part: Pick, bad_swap: BadSwap }
+type Chance = Int where 0 <= it <= 9
 
 type World {
   now: Int = 0,
@@ -199,6 +207,9 @@ type World {
   places: [Int; 3] = [2; 3],
   ages: [Int; 3] = [0; 3],
   hours_fitted: [Int; 3] = [0; 3],
+  overhauled: [Int; 3] = [0; 3],
+  is_muddled: [Bool; 3] = [false; 3],  // It has had a bad swap since its overhaul.
+  is_postdated: [Bool; 3] = [false; 3],
 }
 
 fn World.read_counter(edit self, engine: Int) {
@@ -241,24 +252,74 @@ fn World.apply(edit self, event: Event, reads_hourly: Bool) {
       @places[part] = to
       @pass_hour([true, false], reads_hourly)  // A part isn't moved twice in one moment.
     }
+    :overhaul(part) => {
+      // A part is overhauled where it is, unless its records are wrong. Then it's sent ashore.
+      if @is_muddled[part] {
+        @changes.push(swap_on("{@places[part] % 2}", @now, removed: "{part}"))
+        @places[part] = 2
+      }
+
+      @overhauled[part] = @now
+      @ages[part] = 0
+      @hours_fitted[part] = 0
+      @is_muddled[part] = false
+    }
+  }
+}
+
+fn World.send_bad_swap(edit self, part: Int, bad: BadSwap, reads_hourly: Bool) {
+  @pass_hour([true, true], reads_hourly)
+  match bad {
+    :removed_from_elsewhere => {
+      @changes.push(swap_on(if @places[part] == 0 { "1" } else { "0" }, @now, removed: "{part}"))
+      @is_muddled[part] = true
+    }
+    :fitted_again(on_first) => if @places[part] < 2 {
+      @changes.push(swap_on(if on_first { "0" } else { "1" }, @now, fitted: "{part}"))
+      @is_muddled[part] = true
+    }
+    :dated_next_year => {
+      @changes.push(swap_on("0", @now + 365 * 24, removed: "{part}"))
+      @is_postdated[part] = true
+    }
+  }
+
+  @pass_hour([true, true], reads_hourly)
+}
+
+fn World.play(edit self, steps: [Step], reads_hourly: Bool) {
+  for step in steps {
+    @apply(step.event, reads_hourly)
+    if step.chance == 0 { @send_bad_swap(step.part, step.bad_swap, reads_hourly) }
   }
 }
 
 // `extra` is sent along with the first engine's true readings.
-fn World.forecast(self, extra: List<Reading> = []) -> Forecast {
-  records = Records {
+fn World.records(self, extra: List<Reading> = []) -> Records {
+  Records {
     ships: [ship("0", extra + @readings[0]), ship("1", @readings[1])],
-    parts: [pump("0"), pump("1"), pump("2")],
+    parts: List.filled_by(3, part => pump("{part}", overhauled: @overhauled[part])),
     swaps: @changes.reversed(),
   }
+}
 
-  make(records, @now * hour, 0)
+fn World.forecast(self, extra: List<Reading> = []) -> Forecast {
+  make(@records(extra), @now * hour, 0)
 }
 
 fn Forecast.age_of_part(self, part: Int) -> Seconds {
   outlooks = @jobs.map(job => job.outlook) + @stored
   outlooks.first_where(outlook => outlook.part.serial == "{part}")?.age
     else panic("the part is missing")
+}
+
+fn World.check_part(self, forecast: Forecast, part: Int, reads_hourly: Bool) {
+  job = forecast.jobs.first_where(each_job => each_job.outlook.part.serial == "{part}")
+  expect (job?.engine.ship else "2") == "{@places[part]}"
+
+  age = forecast.age_of_part(part)
+  expect @ages[part] * hour <= age <= @hours_fitted[part] * hour
+  if reads_hourly { expect age == @ages[part] * hour }
 }
 
 test "an age is between the true one and the time fitted, and exact with hourly readings" (
@@ -272,13 +333,28 @@ test "an age is between the true one and the time fitted, and exact with hourly 
   expect forecast.problems.is_empty() and forecast.doubts.is_empty()
   expect forecast.jobs.size + forecast.stored.size == 3
 
-  for part in 0..3 {
-    job = forecast.jobs.first_where(each_job => each_job.outlook.part.serial == "{part}")
-    expect (job?.engine.ship else "2") == "{world.places[part]}"
+  for part in 0..3 { world.check_part(forecast, part, reads_hourly) }
+}
 
-    age = forecast.age_of_part(part)
-    expect world.ages[part] * hour <= age <= world.hours_fitted[part] * hour
-    if reads_hourly { expect age == world.ages[part] * hour }
+type Steps = List<Step> where it.size <= 40
+
+test "a bad swap flags its own part until the next overhaul, and changes no other" (
+  steps: Steps,
+  reads_hourly: Bool,
+) {
+  var world = World {}
+  world.play(steps, reads_hourly)
+
+  forecast = world.forecast()
+  expect forecast.jobs.size + forecast.stored.size + forecast.problems.size == 3
+  for part in 0..3 {
+    is_flagged = forecast.problems.any(((serial, _)) => serial == "{part}")
+    expect is_flagged == (world.is_muddled[part] or world.is_postdated[part])
+    if is_flagged {
+      expect forecast.has_flags()
+    } else {
+      world.check_part(forecast, part, reads_hourly)
+    }
   }
 }
 
