@@ -402,3 +402,143 @@ test "one wrong reading between two good ones costs no good reading, and no part
     if not could_be_new_counter { expect Forecast { ..forecast, doubts: [] } == unsent }
   }
 }
+
+// ## The same fleet, played on into its voyage plans
+
+// In each hour, an engine runs for `at_sea` or `in_port` half hours.
+data Voyage { at_sea: Pick, in_port: Pick, stops: Stops }
+type Stops = List<Stop> where it.size <= 5
+
+// `arrives` is in hours from now. The other ports only service injectors.
+data Stop { arrives: Offset, hours: Length, services_pumps: Bool }
+
+// A part's limits. One that has never been overhauled reaches its month at the hour `month_ends`.
+data Limits { hours: Length?, month_ends: Offset?, work_hours: WorkHours }
+
+data Plan { voyages: [Voyage; 2], limits: [Limits; 3], margin: Length }
+
+type Offset = Int where -3 <= it <= 30
+type Length = Int where 0 <= it <= 12
+type WorkHours = Int where 1 <= it <= 3
+
+// Every overhaul is in the first 28 days of December 1969 or January 1970, which are equally long.
+const month = 31 * 24
+
+fn World.following(plan: Plan, steps: [Step], reads_hourly: Bool) -> World {
+  var world = World {}
+  for part, limits in plan.limits {
+    if limits.month_ends is some(at) { world.overhauled[part] = max(at, 0) - month }
+    world.apply(:move_part(part, part % 2), reads_hourly)
+  }
+
+  world.play(steps, reads_hourly)
+  world
+}
+
+fn World.call_at(self, stop: Stop) -> Call {
+  start = (@now + stop.arrives) * hour
+  Call {
+    port: "port {stop.hours}",
+    stay: Period { start, end: start + stop.hours * hour },
+    services: [if stop.services_pumps { "pump" } else { "injector" }],
+  }
+}
+
+fn World.planned_records(self, plan: Plan) -> Records {
+  var records = @records()
+  for i, voyage in plan.voyages {
+    records.ships[i].calls = voyage.stops.map(stop => @call_at(stop))
+    records.ships[i].engines[0].duty = Duty {
+      at_sea: voyage.at_sea * 12 * hour,
+      in_port: voyage.in_port * 12 * hour,
+    }
+  }
+
+  for i, limits in plan.limits {
+    records.parts[i].work.length = limits.work_hours * hour
+    records.parts[i].hour_limit = limits.hours.map(hours => (hours + 1) * hour)
+    records.parts[i].month_limit = if limits.month_ends is none { none } else { 1 }
+  }
+
+  records
+}
+
+// The half hours of running in the hour that starts `wait` hours from now.
+fn Voyage.rate(self, wait: Int) -> Int {
+  if @stops.any(stop => stop.arrives <= wait < stop.arrives + stop.hours) { return @in_port }
+  if @stops.any(stop => wait < stop.arrives + stop.hours) { return @at_sea }
+  max(@at_sea, @in_port)
+}
+
+// Goes on half an hour at a time until a part of this age reaches a limit.
+fn first_limit(part: Part, age: Int, voyage: Voyage, now: Int) -> Due? {
+  month_ends = part.month_limit.map(_ => part.overhauled + month * hour)
+  var worn = age
+  for step in 0..=2 * month {
+    at = now + step * hour / 2
+    if month_ends is some(date) and date <= at { return Due { at: date, limit: :calendar } }
+    if part.hour_limit is some(limit) and worn >= limit { return Due { at, limit: :hours } }
+    worn += voyage.rate(step / 2) * hour / 4
+  }
+
+  none
+}
+
+// Whether the work could start at some hour before `due`, and be over when the ship leaves.
+fn has_time_for(call: Call, part: Part, due: Int, now: Int) -> Bool {
+  for start in now..min(due, call.stay.end) by hour {
+    if call.stay.start <= start and start + part.work.length <= call.stay.end {
+      return call.services.has(part.work.kind)
+    }
+  }
+
+  false
+}
+
+fn check_placement(job: Job, calls: [Call], now: Int, margin: Int) {
+  due = job.outlook.due?.at else Int.max_value()
+  plan_ends = calls.map(call => Int(call.stay.end)).max() else now
+  is_put_off = due > max(plan_ends, now) + margin
+  in_time = calls.filter(call => has_time_for(call, job.outlook.part, due, now))
+  match job.placement {
+    :at_port(chosen) => {
+      expect not is_put_off and in_time.has(chosen)
+      expect in_time.all(call => call.stay.start <= chosen.stay.start)
+    }
+    :no_port(_) => expect not is_put_off and in_time.is_empty()
+    :after_plan => expect is_put_off
+  }
+}
+
+test "a job is due when playing on reaches a limit, and goes to the last port before that" (
+  plan: Plan,
+  steps: Steps,
+  reads_hourly: Bool,
+) {
+  world = World.following(plan, steps, reads_hourly)
+  records = world.planned_records(plan)
+  now = world.now * hour
+  forecast = make(records, now, plan.margin * hour)
+
+  for part in 0..3 {
+    if world.is_muddled[part] or world.is_postdated[part] { continue }
+    world.check_part(forecast, part, reads_hourly)
+    listed = records.parts[part]
+    age = forecast.age_of_part(part)
+    job = forecast.jobs.first_where(each_job => each_job.outlook.part == listed) else {
+      due = first_limit(listed, age, Voyage { at_sea: 0, in_port: 0, stops: [] }, now)
+      expect forecast.stored.has(Outlook { part: listed, age, due })
+      continue
+    }
+
+    voyage = plan.voyages[world.places[part]]
+    expect job.outlook.due == first_limit(listed, age, voyage, now)
+    check_placement(job, records.ships[world.places[part]].calls, now, plan.margin * hour)
+
+    // Going by its true age, the part is within both limits when the work starts.
+    if job.placement is :at_port(call) {
+      true_due = first_limit(listed, world.ages[part] * hour, voyage, now)
+      expect max(call.stay.start, now) < (true_due?.at else Int.max_value())
+    }
+  }
+}
