@@ -16,7 +16,7 @@
 ## Other rules
 - The two servers send what README.md says they do.
 - Where no counter says how much an engine ran, it ran the whole time. That's since its latest reading, before its first, and between one counter's last reading and the next counter's first.
-- A port is suitable if it services that kind of part, the ship stays long enough for the work, and the work can start strictly before the limit. Jobs at one call run side by side.
+- A port is suitable if it services that kind of part, the ship stays long enough for the work, and the work can start strictly before the limit. Jobs at one call run side by side. Of two calls that arrive together, the later is the one that leaves last, and then the one whose port's name sorts last.
 - A job that's due within a margin of the voyage plan's end, 30 days by default, is placed or flagged like any other. One that's due later is listed as such, and isn't flagged.
 - The calendar limit counts from the last overhaul, wherever the part is, so it runs in storage too.
 - Only a part's next overhaul is forecast, and it's assumed to stay where it is until then.
@@ -25,9 +25,9 @@
 - Hours are shown rounded up to a tenth. Names and kinds are compared exactly.
 - A part in storage is listed with its age and any due date, but gets no port and raises no flag, even if it's overdue.
 - A counter that goes back is taken for a new one, unless the next reading shows that the low one was mistyped. A reading from the future, or one that gains more hours than have passed, is set aside. These are listed under "Records to check", and raise no flag. A gain up to an hour over is taken for rounding and isn't listed, and of several such readings in a row only the first is, even with a mistyped low one among them.
-- Repeated readings and swaps count once. Of swaps at the same time, removals come first.
+- The order of the servers' lists makes no difference to the report. Repeated readings and swaps count once. Of swaps at the same time, removals come first.
 - A part can't be forecast if, since its overhaul, it was fitted while already fitted or removed from where it wasn't. Nor can it if it was fitted to two engines at once, has a swap or an overhaul in the future, or is now in an engine that the fleet doesn't list.
 - Past time in an engine that the fleet doesn't list counts as nonstop running, and that engine is listed under "Records to check".
-- A serial that's missing from the list of parts is flagged if it was last fitted, and is taken as scrapped if it was last removed.
+- A serial that's missing from the list of parts is flagged if it was last fitted or has a swap in the future. Otherwise it's taken as scrapped.
 - Two ships, two engines of a ship or two parts with the same name make a server's answer invalid, as does a call that ends before it starts.
 - A request that times out after 30 seconds or finds the server unavailable is tried three times in all.

@@ -25,17 +25,18 @@ fn unmeasured(start: Time, end: Time) -> Span {
 // Sorts by time. Where two counters were read at once, the one being replaced comes first. Where
 // one counter was reported with two values, the higher comes first, so that it ends the span before
 // and the lower starts the span after, which gives both spans the most hours.
-fn in_order(readings: [Reading]) -> List<Reading> {
+fn in_order(readings: [Reading], now: Time) -> List<Reading> {
   claim every reading in result { readings.has(reading) }
 
   var in_use = Map<Text, (Time, Time)>()
   for reading in readings {
+    if reading.at > now { continue }
     edit seen = in_use.get_or_insert(reading.counter, (reading.at, reading.at))
     seen = (min(seen.0, reading.at), max(seen.1, reading.at))
   }
 
   var sorted = readings.sorted_by(reading => {
-    seen = in_use.get(reading.counter) else panic("every counter was noted above")
+    seen = in_use.get(reading.counter) else (reading.at, reading.at)
     (reading.at, seen.0, seen.1, reading.counter[..], -reading.shown)
   })
 
@@ -79,7 +80,7 @@ pub fn rebuild(readings: [Reading], now: Time) -> History {
   var last: Reading? = none
   var is_ahead = false
 
-  sorted = in_order(readings)
+  sorted = in_order(readings, now)
   for i, reading in sorted {
     // The spans so far end at the last reading that was used.
     invariant covers(spans, earliest, last?.at else earliest)

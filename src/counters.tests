@@ -101,6 +101,11 @@ test "a reading from the future isn't used" {
   expect doubts_of(readings) == [:in_future(read(101, "A", 1))]
 }
 
+test "a reading from the future doesn't decide which of two counters was replaced" {
+  readings = [read(40, "A", 910), read(40, "B", 7), read(100, "B", 12)]
+  expect spans_of(readings + [read(101, "A", 900)]) == spans_of(readings)
+}
+
 type Small = Int where 0 <= it <= 6
 
 test "the order of arrival makes no difference" (reports: List<(Small, Bool, Small)>) {

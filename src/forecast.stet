@@ -125,8 +125,11 @@ pub fn make(records: Records, now: Time, margin: Seconds) -> Forecast {
 
   // A serial that's unlisted and was last taken out belongs to a part that has been scrapped.
   for serial, moves in unclaimed {
-    if swaps.in_order(moves).last() is some(move) and move.is_fitting {
+    move = swaps.in_order(moves).last() else continue
+    if move.is_fitting {
       forecast.problems.push((serial, :not_listed(move.engine)))
+    } else if move.at > now {
+      forecast.problems.push((serial, :conflict(:in_future(move))))
     }
   }
 

@@ -1,4 +1,6 @@
+import random
 import ./ports { Work }
+import ./report
 import ./units { Period, hour }
 
 // Times and counter values are in hours here, and it's now hour 100.
@@ -90,6 +92,11 @@ test "bad records flag their own part and no other" {
     ("early", :overhauled_in_future(_)),
     ("unlisted", :not_listed(_)),
   ]
+}
+
+test "an unlisted part isn't taken as scrapped by a removal that's in the future" {
+  changes = [swap_on("Alba", 10, fitted: "P1"), swap_on("Alba", 101, removed: "P1")]
+  expect forecast_of([], changes).problems is [("P1", :conflict(:in_future(_)))]
 }
 
 // ## Readings that are too low
@@ -541,4 +548,38 @@ test "a job is due when playing on reaches a limit, and goes to the last port be
       expect max(call.stay.start, now) < (true_due?.at else Int.max_value())
     }
   }
+}
+
+test "the report is the same however the servers order their lists and repeat their records" (
+  plan: Plan,
+  steps: Steps,
+  strays: List<(Pick, Pick, Length, Length)>,
+  listed: Pick,
+  seed: u64,
+) {
+  world = World.following(plan, steps, false)
+  var records = world.planned_records(plan)
+  records.parts.truncate(listed + 1)
+  for (engine, counter, at, shown) in strays {
+    records.ships[engine % 2].engines[0].readings.push(read(at, "{counter}", shown))
+    records.swaps.push(swap_on("Sold {counter}", at, removed: "spare {shown}"))
+    records.swaps.push(swap_on("Sold {counter}", 0, fitted: "spare {shown}"))
+    if not records.parts.has(pump("spare {shown}")) { records.parts.push(pump("spare {shown}")) }
+  }
+
+  printed = report.text(make(records, world.now * hour, plan.margin * hour))
+
+  var rng = random.new(seed)
+  records.swaps.append(records.swaps.filter(_ => rng.below(3) == 0))
+  rng.shuffle(edit records.swaps)
+  rng.shuffle(edit records.parts)
+  rng.shuffle(edit records.ships)
+  for edit each_ship in records.ships {
+    rng.shuffle(edit each_ship.calls)
+    edit readings = each_ship.engines[0].readings
+    readings.append(readings.filter(_ => rng.below(3) == 0))
+    rng.shuffle(edit readings)
+  }
+
+  expect report.text(make(records, world.now * hour, plan.margin * hour)) == printed
 }

@@ -37,6 +37,11 @@ fn horizon(calls: [Call], now: Time, margin: Seconds) -> Int {
   plan_end + margin
 }
 
+// By arrival. The rest only settles a tie, so that the server's order doesn't.
+fn place_in_plan(call: Call) -> (Time, Time, Str) {
+  (call.stay.start, call.stay.end, call.port[..])
+}
+
 // The calls may come in any order.
 pub fn place(calls: [Call], work: Work, due: Int, now: Time, margin: Seconds) -> Placement {
   // The job can be done at the chosen call, and at none that arrives later.
@@ -64,8 +69,8 @@ pub fn place(calls: [Call], work: Work, due: Int, now: Time, margin: Seconds) ->
 
   suitable = calls.filter(call => is_suitable(call, work, now))
   in_time = suitable.filter(call => work_starts(call, now) < due)
-  match in_time.max_by(call => call.stay.start) {
+  match in_time.max_by(call => place_in_plan(call)) {
     some(call) => :at_port(call)
-    none => :no_port(suitable.min_by(call => call.stay.start))
+    none => :no_port(suitable.min_by(call => place_in_plan(call)))
   }
 }

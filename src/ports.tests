@@ -27,6 +27,13 @@ test "a job goes to the last port that has the service and the time" {
   expect placed(85) == "Riga"
 }
 
+test "of two calls that arrive together, the one that leaves last is the later" {
+  calls: List<Call> = [call("Hull", 10, 30), call("Oslo", 10, 20)]
+  either_way = each(calls, calls.reversed())
+  expect placed(25, calls: either_way) == "Hull"
+  expect placed(5, calls: either_way) == "flagged, then Oslo"
+}
+
 test "arriving just as the limit is reached is too late" {
   expect placed(31) == "Oslo"
   expect placed(30) == "Hull"

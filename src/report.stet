@@ -66,6 +66,8 @@ fn job_row(job: Job, now: Time) -> List<Text> {
   part_row(job.outlook, now) + [engine_text(job.engine), last_read]
 }
 
+fn problem_row(serial: Str, problem: Problem) -> List<Text> { [serial, problem_text(problem)] }
+
 // The soonest comes first, and a part that's never due comes last.
 fn urgency(outlook: Outlook) -> (Int, Str) {
   (outlook.due?.at else Int.max_value(), outlook.part.serial[..])
@@ -102,8 +104,11 @@ fn port_sections(planned: [(Call, Job)], now: Time) -> Text {
 
 fn records_to_check(forecast: Forecast) -> List<List<Text>> {
   var rows = List<List<Text>>()
-  for (id, doubt) in forecast.doubts { rows.push([engine_text(id), doubt_text(doubt)]) }
-  for id in forecast.unknown_engines {
+  for (id, doubt) in forecast.doubts.sorted_by(((id, _)) => id) {
+    rows.push([engine_text(id), doubt_text(doubt)])
+  }
+
+  for id in forecast.unknown_engines.keys().sorted() {
     rows.push([engine_text(id), "isn't in the fleet, so parts were aged as if it ran nonstop"])
   }
 
@@ -123,8 +128,9 @@ pub fn text(forecast: Forecast) -> Text {
     }
   }
 
-  var problems = List<List<Text>>()
-  for (serial, problem) in forecast.problems { problems.push([serial, problem_text(problem)]) }
+  problems = forecast.problems
+    .sorted_by(((serial, _)) => serial[..])
+    .map(((serial, problem)) => problem_row(serial, problem))
   stored = forecast.stored.sorted_by(spare => urgency(spare)).map(spare => part_row(spare, now))
 
   "Forecast at {time_text(now)}. Times are UTC, and hours are the highest possible.\n"

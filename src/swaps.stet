@@ -4,6 +4,8 @@ import ./units { Period, Time }
 // An engine's name is only unique within its ship.
 pub data EngineId { ship: Text, engine: Text }
 
+pub EngineId is Ordered
+
 // One side of a swap: the part went into this engine, or came out of it.
 pub data Move { at: Time, engine: EngineId, is_fitting: Bool }
 
