@@ -17,6 +17,10 @@ pub type Seconds = Int where 0 <= it <= 1_000_000_000 * hour
 // From `start` up to, but not including, `end`.
 pub data Period { start: Time, end: Time } where start <= end
 
+pub spec fn times_covered(periods: [Period], second: Int) -> Int {
+  periods.count(period => period.start <= second < period.end)
+}
+
 pub fn time_of(moment: Moment) -> Time { Int(time.UnixSeconds.of(moment)) }
 
 // As in "2027-03-01 09:30".
