@@ -1,4 +1,6 @@
 // Rebuilds an engine's running history from the readings of its hour counters.
+part counter_rules, proofs/counters
+
 import ./units { Seconds, Time, earliest, hour }
 
 // What a counter showed at the time `at`, however much later that was reported.
@@ -25,23 +27,30 @@ fn unmeasured(start: Time, end: Time) -> Span {
 // Sorts by time. Where two counters were read at once, the one being replaced comes first. Where
 // one counter was reported with two values, the higher comes first, so that it ends the span before
 // and the lower starts the span after, which gives both spans the most hours.
-fn in_order(readings: [Reading], now: Time) -> List<Reading> {
-  claim every reading in result { readings.has(reading) }
+fn in_order(take readings: List<Reading>) -> List<Reading> {
+  claim result == ordered(old readings)
 
   var in_use = Map<Text, (Time, Time)>()
-  for reading in readings {
-    if reading.at > now { continue }
+  for i, reading in readings {
+    invariant every counter: Text { in_use.get(counter) == service(readings[..i], counter) }
+
     edit seen = in_use.get_or_insert(reading.counter, (reading.at, reading.at))
     seen = (min(seen.0, reading.at), max(seen.1, reading.at))
   }
 
-  var sorted = readings.sorted_by(reading => {
-    seen = in_use.get(reading.counter) else (reading.at, reading.at)
+  readings.sort_by(reading => {
+    seen = in_use.get(reading.counter) else panic("every counter was noted above")
     (reading.at, seen.0, seen.1, reading.counter[..], -reading.shown)
   })
 
-  sorted.dedup()
-  sorted
+  prove every reading in readings {
+    in_use.get(reading.counter) == service(old readings, reading.counter)
+  }
+
+  proof dedup_gives_ordering(readings, old readings)
+  readings.dedup()
+  proof has_one_ordering(readings, old readings)
+  readings
 }
 
 // Each span starts where the one before it ends.
@@ -75,25 +84,23 @@ fn is_mistyped_low(previous: Reading, reading: Reading, next: Reading) -> Bool {
 pub fn rebuild(readings: [Reading], now: Time) -> History {
   claim covers(result.spans, earliest, now)
   claim every span in result.spans { is_borne_out(span, readings) }
+  claim result.spans == measured(readings, now)
+  claim result.last_read == relied_on(readings, now).last()?.at
 
   var spans = List<Span>(), doubts = List<Doubt>()
   var last: Reading? = none
   var is_ahead = false
 
-  sorted = in_order(readings, now)
+  sorted = in_order(readings.filter(reading => reading.at <= now))
   for i, reading in sorted {
     // The spans so far end at the last reading that was used.
     invariant covers(spans, earliest, last?.at else earliest)
     invariant if last is some(kept) { readings.has(kept) }
-
-    if reading.at > now {
-      doubts.push(:in_future(reading))
-      continue
-    }
+    invariant last == used(sorted[..i], sorted.get(i)).last()
+    invariant spans == spans_up_to(used(sorted[..i], sorted.get(i)))
 
     if last is some(previous)
         and sorted.get(i + 1) is some(next)
-        and next.at <= now
         and is_mistyped_low(previous, reading, next) {
       doubts.push(:went_back(reading))
       continue
@@ -120,6 +127,10 @@ pub fn rebuild(readings: [Reading], now: Time) -> History {
     spans.push(span)
     last = reading
     is_ahead = false
+  }
+
+  for reading in in_order(readings.filter(reading => reading.at > now)) {
+    doubts.push(:in_future(reading))
   }
 
   spans.push(unmeasured(last?.at else earliest, now))
