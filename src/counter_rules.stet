@@ -40,13 +40,7 @@ pub spec fn ordered(readings: [Reading]) -> [Reading] {
 
   claim is_ordering_of(result, readings)
 
-  sorted = readings.sorted_by(reading => {
-    seen = service(readings, reading.counter) else (0, 0)
-    (reading.at, seen.0, seen.1, reading.counter[..], -reading.shown)
-  })
-
-  proof dedup_gives_ordering(sorted, readings)
-  sorted.deduped()
+  arranged(readings, readings)
 }
 
 // The rule in README.md. `previous` is the last reading that was used.
@@ -71,6 +65,8 @@ pub spec fn is_too_high(previous: Reading?, reading: Reading) -> Bool {
 
 // Those of the sorted readings that aren't set aside. `next` is the one that follows them all.
 pub spec fn used(sorted: [Reading], next: Reading?) -> [Reading] {
+  claim every reading in result { sorted.has(reading) }
+
   reading = sorted.last() else return []
   kept = used(sorted[..sorted.size - 1], reading)
   is_set_aside = is_too_low(kept.last(), reading, next) or is_too_high(kept.last(), reading)
@@ -109,4 +105,75 @@ pub spec fn spans_up_to(kept: [Reading]) -> [Span] {
 pub spec fn measured(readings: [Reading], now: Time) -> [Span] {
   kept = relied_on(readings, now)
   spans_up_to(kept) + [nonstop(kept.last()?.at else earliest, now)]
+}
+
+// ## What makes no difference
+
+// The two lists of readings give the same history and the same last reading.
+pub spec fn are_equivalent(readings: [Reading], others: [Reading], now: Time) -> Bool {
+  relied_on(readings, now) == relied_on(others, now)
+}
+
+// The order of the reports, repeats, and readings from the future make no difference.
+pub proof fn order_is_ignored(readings: [Reading], others: [Reading], now: Time) {
+  require every reading in readings { reading.at > now or others.has(reading) }
+  require every reading in others { reading.at > now or readings.has(reading) }
+
+  claim are_equivalent(readings, others, now)
+
+  a = up_to(readings, now)
+  b = up_to(others, now)
+  prove every reading in a { b.has(reading) }
+  prove every reading in b { a.has(reading) }
+  prove every reading in a { service(a, reading.counter) == service(b, reading.counter) }
+  prove every x in a {
+    every y in a { comes_before(x, y, a) == comes_before(x, y, b) }
+  }
+
+  has_one_ordering(ordered(a), b)
+}
+
+// Reading `i` is set aside as too low or too high, and the one just before it isn't low. That one
+// would be judged by it, which is the limit that README.md gives.
+pub spec fn is_lone_slip_at(i: Int, sorted: [Reading], readings: [Reading]) -> Bool {
+  if not (1 <= i < sorted.size) { return false }
+  if went_back(used(sorted[..i - 1], sorted[i - 1]).last(), sorted[i - 1]) { return false }
+
+  previous = used(sorted[..i], sorted[i]).last()
+  is_too_low(previous, sorted[i], sorted.get(i + 1))
+    or (is_too_high(previous, sorted[i]) and settles_no_tie(sorted[i], readings))
+}
+
+// Where two counters were first read at once, their last readings settle which was replaced.
+pub spec fn settles_no_tie(slip: Reading, readings: [Reading]) -> Bool {
+  is_read_again = any other in readings {
+    other != slip and other.counter == slip.counter and other.at >= slip.at
+  }
+
+  is_read_again or every other in readings {
+    other.counter == slip.counter
+      or service(readings, other.counter)?.0 != service(readings, slip.counter)?.0
+  }
+}
+
+// It's as if the slip had never been sent, however many times it was.
+pub proof fn slip_is_ignored(readings: [Reading], now: Time, i: Int, slip: Reading) {
+  require ordered(up_to(readings, now)).get(i) == slip
+  require is_lone_slip_at(i, ordered(up_to(readings, now)), up_to(readings, now))
+
+  claim are_equivalent(readings, readings.filter(reading => reading != slip), now)
+
+  all = up_to(readings, now)
+  rest = up_to(readings.filter(reading => reading != slip), now)
+  sorted = ordered(all)
+  prove every reading in rest { all.has(reading) and reading != slip }
+  prove every reading in all { reading == slip or rest.has(reading) }
+  prove used(sorted[..i], sorted[i]).last() is some(previous)
+    and sorted[..i].has(previous)
+    and previous.counter == slip.counter
+    and comes_before(previous, slip, all)
+  if i + 1 < sorted.size { prove comes_before(slip, sorted[i + 1], all) }
+  prove settles_no_tie(slip, all)
+  rest_keep_their_order(sorted, i, all, rest)
+  skipping_changes_nothing(sorted, all, i, sorted.size)
 }
