@@ -177,3 +177,34 @@ pub proof fn slip_is_ignored(readings: [Reading], now: Time, i: Int, slip: Readi
   rest_keep_their_order(sorted, i, all, rest)
   skipping_changes_nothing(sorted, all, i, sorted.size)
 }
+
+// ## Readings with nothing wrong in them
+
+// No counter goes back or gains on the clock, and one is only in use after another's last reading.
+pub spec fn are_sound(readings: [Reading]) -> Bool {
+  every first in readings {
+    every second in readings {
+      if first.counter == second.counter {
+        first.at > second.at or 0 <= second.shown - first.shown <= second.at - first.at
+      } else {
+        a = service(readings, first.counter) else (0, 0)
+        b = service(readings, second.counter) else (0, 0)
+        a.1 <= b.0 or b.1 <= a.0
+      }
+    }
+  }
+}
+
+pub proof fn sound_readings_are_all_used(readings: [Reading], now: Time) {
+  require are_sound(up_to(readings, now))
+
+  claim relied_on(readings, now) == ordered(up_to(readings, now))
+
+  all = up_to(readings, now)
+  sorted = ordered(all)
+  prove every i in 1..sorted.size { follows_on(sorted[i - 1], sorted[i]) } by {
+    prove comes_before(sorted[i - 1], sorted[i], all)
+  }
+
+  all_are_used(sorted, none)
+}

@@ -1,6 +1,8 @@
 // How long a part may have run in one engine.
-import ./counters { Reading, Span, covers, is_borne_out }
-import ./units { Period, Time, earliest }
+part proofs/wear
+
+import ./counters { Reading, Span, are_sound, covers, is_borne_out, measured, relied_on, up_to }
+import ./units { Period, Time, earliest, times_covered }
 
 fn time_fitted(fitted: [Period], start: Time, end: Time) -> Int {
   claim result == overlap(fitted, start, end)
@@ -20,14 +22,14 @@ spec fn overlap(fitted: [Period], start: Int, end: Int) -> Int {
   fitted.sum(period => max(min(period.end, end) - max(period.start, start), 0))
 }
 
-spec fn allowance(spans: [Span], fitted: [Period]) -> Int {
+pub spec fn allowance(spans: [Span], fitted: [Period]) -> Int {
   spans.sum(span => min(span.most_run, overlap(fitted, span.start, span.end)))
 }
 
 // ## What really happened
 // `running` has every second in which the engine really ran, which the program never knows.
 
-spec fn seconds_run(running: Set<Int>, start: Int, end: Int) -> Int {
+pub spec fn seconds_run(running: [Int], start: Int, end: Int) -> Int {
   decreases max(end - start, 0)
 
   if end <= start { return 0 }
@@ -38,7 +40,7 @@ spec fn is_fitted(fitted: [Period], second: Int) -> Bool {
   any period in fitted { period.start <= second < period.end }
 }
 
-spec fn true_age(running: Set<Int>, fitted: [Period], start: Int, end: Int) -> Int {
+pub spec fn true_age(running: [Int], fitted: [Period], start: Int, end: Int) -> Int {
   decreases max(end - start, 0)
 
   if end <= start { return 0 }
@@ -48,7 +50,7 @@ spec fn true_age(running: Set<Int>, fitted: [Period], start: Int, end: Int) -> I
 
 // No counter missed any running between two of its own readings. Nothing is assumed about how one
 // counter's values compare with another's.
-spec fn are_honest(readings: [Reading], running: Set<Int>) -> Bool {
+pub spec fn are_honest(readings: [Reading], running: [Int]) -> Bool {
   every first in readings {
     every second in readings {
       if first.counter == second.counter and first.at <= second.at and first.shown <= second.shown {
@@ -59,14 +61,9 @@ spec fn are_honest(readings: [Reading], running: Set<Int>) -> Bool {
 }
 
 // Whenever the engine ran, and however its counters were replaced, the part is no older than we
-// say.
-pub proof fn is_never_too_young(
-  readings: [Reading],
-  fitted: [Period],
-  now: Time,
-  running: Set<Int>,
-) {
-  require are_honest(readings, running)
+// say. A reading that's set aside needn't be honest.
+pub proof fn is_never_too_young(readings: [Reading], fitted: [Period], now: Time, running: [Int]) {
+  require are_honest(relied_on(readings, now), running)
 
   claim if counters.rebuild(readings, now) returns history {
     if highest_possible(history.spans, fitted) returns age {
@@ -74,9 +71,7 @@ pub proof fn is_never_too_young(
     }
   }
 
-  if counters.rebuild(readings, now) returns history {
-    allowance_is_enough(history.spans, readings, fitted, now, running)
-  }
+  covers_true_age(readings, fitted, now, running)
 }
 
 // A part gains no more than the time that it spent fitted.
@@ -92,53 +87,33 @@ pub proof fn gains_only_while_fitted(readings: [Reading], fitted: [Period], now:
   }
 }
 
-// ## Lemmas
+// The engine runs only while the part is fitted, for as long as each span allows.
+pub spec fn hardest_running(spans: [Span], fitted: [Period]) -> [Int] {
+  span = spans.last() else return []
+  hardest_running(spans[..spans.size - 1], fitted)
+    + range_list(span.start, span.end).filter(second => is_worked(span, fitted, second))
+}
 
-proof fn allowance_is_enough(
-  spans: [Span],
-  readings: [Reading],
-  fitted: [Period],
-  end: Int,
-  running: Set<Int>,
-) {
-  require covers(spans, earliest, end) and are_honest(readings, running)
-  require every span in spans { is_borne_out(span, readings) }
+spec fn is_worked(span: Span, fitted: [Period], second: Int) -> Bool {
+  is_fitted(fitted, second) and overlap(fitted, span.start, second) < span.most_run
+}
 
-  claim true_age(running, fitted, earliest, end) <= allowance(spans, fitted)
+pub spec fn are_apart(fitted: [Period]) -> Bool {
+  every second: Time { times_covered(fitted, second) <= 1 }
+}
 
-  if spans.last() is some(last) {
-    allowance_is_enough(spans[..spans.size - 1], readings, fitted, last.start, running)
-    true_age_adds_up(running, fitted, earliest, last.start, end)
-    true_age_is_bounded(running, fitted, last.start, end)
+// The part really could be as old as we say: there's a way for the engine to have run that gives it
+// just that age, and in which no counter missed any running.
+pub proof fn is_never_too_old(readings: [Reading], fitted: [Period], now: Time) {
+  require are_sound(up_to(readings, now)) and are_apart(fitted)
+
+  spec running = hardest_running(measured(readings, now), fitted)
+  claim are_honest(up_to(readings, now), running)
+  claim if counters.rebuild(readings, now) returns history {
+    if highest_possible(history.spans, fitted) returns age {
+      true_age(running, fitted, earliest, now) == age
+    }
   }
-}
 
-proof fn allowance_is_within_overlap(spans: [Span], fitted: [Period], end: Int) {
-  require covers(spans, earliest, end)
-
-  claim allowance(spans, fitted) <= overlap(fitted, earliest, end)
-
-  if spans.last() is some(last) {
-    allowance_is_within_overlap(spans[..spans.size - 1], fitted, last.start)
-  }
-}
-
-proof fn true_age_is_bounded(running: Set<Int>, fitted: [Period], start: Int, end: Int) {
-  require start <= end
-
-  claim true_age(running, fitted, start, end) <= seconds_run(running, start, end) <= end - start
-  claim true_age(running, fitted, start, end) <= overlap(fitted, start, end)
-  decreases end - start
-
-  if start < end { true_age_is_bounded(running, fitted, start, end - 1) }
-}
-
-proof fn true_age_adds_up(running: Set<Int>, fitted: [Period], start: Int, middle: Int, end: Int) {
-  require start <= middle <= end
-
-  claim true_age(running, fitted, start, end)
-    == true_age(running, fitted, start, middle) + true_age(running, fitted, middle, end)
-  decreases end - middle
-
-  if middle < end { true_age_adds_up(running, fitted, start, middle, end - 1) }
+  allowance_is_reached(readings, fitted, now)
 }

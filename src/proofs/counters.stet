@@ -103,3 +103,85 @@ proof fn rest_keep_their_order(sorted: [Reading], i: Int, all: [Reading], rest: 
 
   has_one_ordering(shorter, rest)
 }
+
+spec fn follows_on(previous: Reading, reading: Reading) -> Bool {
+  not went_back(previous, reading) and not is_too_high(previous, reading)
+}
+
+proof fn all_are_used(sorted: [Reading], next: Reading?) {
+  require every i in 1..sorted.size { follows_on(sorted[i - 1], sorted[i]) }
+
+  claim used(sorted, next) == sorted
+
+  if sorted.last() is some(last) { all_are_used(sorted[..sorted.size - 1], last) }
+}
+
+// In order, a sound counter's readings aren't interrupted by another's.
+pub proof fn counter_is_unbroken(readings: [Reading], i: Int, j: Int) {
+  require are_sound(readings) and 0 <= i < j < ordered(readings).size
+  require ordered(readings)[i].counter == ordered(readings)[j].counter
+
+  claim ordered(readings)[j - 1].counter == ordered(readings)[j].counter
+
+  sorted = ordered(readings)
+  if i < j - 1 {
+    prove readings.has(sorted[i]) and readings.has(sorted[j - 1]) and readings.has(sorted[j])
+    prove comes_before(sorted[i], sorted[j - 1], readings)
+    prove comes_before(sorted[j - 1], sorted[j], readings)
+  }
+}
+
+pub proof fn spans_are_listed(kept: [Reading]) {
+  claim every j in 1..kept.size { spans_up_to(kept).has(span_between(kept[j - 1], kept[j])) }
+
+  if kept.size > 0 { spans_are_listed(kept[..kept.size - 1]) }
+}
+
+// What `rebuild` claims of its spans, with only the readings that are used to bear them out.
+pub proof fn measured_is_borne_out(readings: [Reading], now: Time) {
+  claim covers(measured(readings, now), earliest, now)
+  claim every span in measured(readings, now) { is_borne_out(span, relied_on(readings, now)) }
+
+  all = up_to(readings, now)
+  sorted = ordered(all)
+  kept = relied_on(readings, now)
+  prove every j in 0..sorted.size {
+    every i in 0..j { sorted[i].at <= sorted[j].at }
+  } by {
+    prove comes_before(sorted[i], sorted[j], all)
+  }
+
+  used_are_covered(sorted, none)
+  spans_are_borne_out(kept, kept.size)
+  prove every reading in kept { reading.at <= now }
+}
+
+proof fn used_are_covered(sorted: [Reading], next: Reading?) {
+  require every j in 0..sorted.size {
+    every i in 0..j { sorted[i].at <= sorted[j].at }
+  }
+
+  claim covers(
+    spans_up_to(used(sorted, next)),
+    earliest,
+    used(sorted, next).last()?.at else earliest,
+  )
+
+  if sorted.last() is some(last) {
+    used_are_covered(sorted[..sorted.size - 1], last)
+    prove every reading in used(sorted[..sorted.size - 1], last) { reading.at <= last.at }
+  }
+}
+
+proof fn spans_are_borne_out(kept: [Reading], count: Int) {
+  require 0 <= count <= kept.size
+
+  claim every span in spans_up_to(kept[..count]) { is_borne_out(span, kept) }
+  decreases count
+
+  if count > 0 {
+    spans_are_borne_out(kept, count - 1)
+    prove kept[..count][..count - 1] == kept[..count - 1]
+    prove is_borne_out(span_between(kept[..count - 1].last(), kept[count - 1]), kept)
+  }
+}
