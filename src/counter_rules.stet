@@ -208,3 +208,43 @@ pub proof fn sound_readings_are_all_used(readings: [Reading], now: Time) {
 
   all_are_used(sorted, none)
 }
+
+// A low reading between two good ones costs no good reading, unless a new counter could have got
+// from it to the second of them. This doesn't rely on how `used` words the rule.
+pub proof fn low_reading_costs_nothing(
+  good: [Reading],
+  now: Time,
+  before: Reading,
+  low: Reading,
+  after: Reading,
+) {
+  require are_sound(good) and every reading in good { reading.at <= now }
+  require good.has(before) and good.has(after)
+  require before.counter == low.counter and low.counter == after.counter
+  require before.at <= low.at < after.at
+  require every reading in good { not (before.at < reading.at < after.at) }
+  require low.shown < before.shown and after.shown - low.shown > after.at - low.at
+
+  claim are_equivalent(good + [low], good, now)
+
+  all = good + [low]
+  sorted = ordered(all)
+  prove up_to(all, now) == all and up_to(good, now) == good
+  prove not good.has(low)
+  prove all.filter(reading => reading != low) == good
+  prove sorted.has(low)
+  if sorted.find(low) is some(i) {
+    prove settles_no_tie(low, all)
+    rest_keep_their_order(sorted, i, all, good)
+    lies_between(good, sorted, i, before, after)
+    prove every j in 1..i { follows_on(sorted[j - 1], sorted[j]) } by {
+      prove sorted[j - 1] == ordered(good)[j - 1] and sorted[j] == ordered(good)[j]
+      prove comes_before(sorted[j - 1], sorted[j], good)
+    }
+
+    all_are_used(sorted[..i], sorted[i])
+    all_are_used(sorted[..i - 1], sorted[i - 1])
+    prove is_lone_slip_at(i, sorted, all)
+    slip_is_ignored(all, now, i, low)
+  }
+}

@@ -185,3 +185,27 @@ proof fn spans_are_borne_out(kept: [Reading], count: Int) {
     prove is_borne_out(span_between(kept[..count - 1].last(), kept[count - 1]), kept)
   }
 }
+
+proof fn lies_between(good: [Reading], sorted: [Reading], i: Int, before: Reading, after: Reading) {
+  require are_sound(good) and good.has(before) and good.has(after) and 0 <= i < sorted.size
+  require is_ordering_of(sorted, good + [sorted[i]])
+    and sorted[..i] + sorted[i + 1..] == ordered(good)
+  require before.counter == sorted[i].counter and sorted[i].counter == after.counter
+  require before.at <= sorted[i].at < after.at and sorted[i].shown < before.shown
+  require every reading in good { not (before.at < reading.at < after.at) }
+
+  claim 1 <= i < sorted.size - 1 and sorted[i - 1] == before and sorted[i + 1] == after
+
+  all = good + [sorted[i]]
+  rest = ordered(good)
+  prove comes_before(before, sorted[i], all) and comes_before(sorted[i], after, all)
+  prove sorted.has(before) and sorted.has(after)
+  if sorted.find(before) is some(b) and sorted.find(after) is some(a) {
+    prove b < i < a
+    prove rest[b] == before and rest[a - 1] == after
+    counter_is_unbroken(good, b, a - 1)
+    prove good.has(rest[a - 2]) and comes_before(rest[a - 2], after, good)
+    prove b == a - 2 or comes_before(before, rest[a - 2], good)
+    prove rest[a - 2] == before
+  }
+}
