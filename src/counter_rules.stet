@@ -103,6 +103,8 @@ pub spec fn spans_up_to(kept: [Reading]) -> [Span] {
 
 // An engine's whole history.
 pub spec fn measured(readings: [Reading], now: Time) -> [Span] {
+  opaque
+
   kept = relied_on(readings, now)
   spans_up_to(kept) + [nonstop(kept.last()?.at else earliest, now)]
 }

@@ -1,9 +1,11 @@
 // Puts the two servers' records together into a forecast for every part.
-import ./counters { Doubt, History, Reading }
+part forecast_rules, proofs/forecast
+
+import ./counters { Doubt, History, Reading, measured, relied_on }
 import ./parts { Due, Part }
 import ./ports { Placement }
-import ./swaps { Conflict, EngineId, Move, Whereabouts }
-import ./units { Seconds, Time }
+import ./swaps { Conflict, EngineId, Move, Whereabouts, is_impossible, is_in }
+import ./units { Period, Seconds, Time, times_covered }
 import ./voyage { Call, Duty, Schedule }
 import ./wear
 
@@ -45,8 +47,14 @@ data Tracked { history: History, schedule: Schedule, calls: List<Call> }
 const in_storage = Schedule { legs: [], afterward: 0 }
 
 fn moves_by_serial(records: [Swap]) -> Map<Text, List<Move>> {
+  claim every serial: Text { (result.get(serial) else []) == moves_of(records, serial) }
+
   var moves = Map<Text, List<Move>>()
-  for swap in records {
+  for i, swap in records {
+    invariant every serial: Text {
+      (moves.get(serial) else []) == moves_of(records[..i], serial)
+    }
+
     if swap.removed is some(serial) {
       moves.get_or_insert(serial, [])
         .push(Move { at: swap.at, engine: swap.engine, is_fitting: false })
@@ -61,7 +69,34 @@ fn moves_by_serial(records: [Swap]) -> Map<Text, List<Move>> {
   moves
 }
 
+fn track(ships: [Ship], now: Time, edit doubts: List<(EngineId, Doubt)>) -> Map<EngineId, Tracked> {
+  claim are_tracked(result, ships, now)
+
+  var engines = Map<EngineId, Tracked>()
+  for i, ship in ships {
+    invariant every id: EngineId { is_tracked(engines.get(id), look_up(ships[..i], id), now) }
+
+    for j, engine in ship.engines {
+      invariant every id: EngineId {
+        is_tracked(engines.get(id), look_up_on(ship, j, id) else look_up(ships[..i], id), now)
+      }
+
+      id = EngineId { ship: ship.name, engine: engine.name }
+      history = counters.rebuild(engine.readings, now)
+      for doubt in history.doubts { doubts.push((id, doubt)) }
+      schedule = voyage.schedule(ship.calls, engine.duty, now)
+      engines[id] = Tracked { history, schedule, calls: ship.calls }
+    }
+  }
+
+  engines
+}
+
 fn age_of(found: Whereabouts, engines: Map<EngineId, Tracked>, now: Time) -> Seconds {
+  claim result == found.fitted.entry_list().sum(entry => {
+    wear.allowance(engines.get(entry.key)?.history.spans else measured([], now), entry.value)
+  })
+
   var age = 0
   for id, fitted in found.fitted {
     age += match engines.get(id) {
@@ -79,10 +114,35 @@ fn Forecast.add_part(
   moves: [Move],
   engines: Map<EngineId, Tracked>,
   margin: Seconds,
+  records: ProofOnly<Records>,
 ) {
+  proved require moves == moves_of(records.swaps, part.serial)
+    and are_tracked(engines, records.ships, @now)
+
+  claim fails == (standing(part, records, @now) is :flagged)
+  claim @now == old @now and @problems == old @problems
+  claim if standing(part, records, @now) is :fitted {
+    @jobs.last() is some(job)
+      and @jobs == old @jobs + [job]
+      and job.outlook.part == part
+      and is_right_job(job, records, @now, margin)
+  } else {
+    @jobs == old @jobs
+  }
+
+  claim if standing(part, records, @now) is :stored {
+    @stored.last() is some(spare)
+      and @stored == old @stored + [spare]
+      and spare.part == part
+      and is_right_outlook(spare, in_storage, records, @now)
+  } else {
+    @stored == old @stored
+  }
+
   if part.overhauled > @now { fail Problem.overhauled_in_future(part.overhauled) }
   found = swaps.follow(moves, part.overhauled, @now) catch e { fail Problem.conflict(e) }
   age = age_of(found, engines, @now)
+  proof engines_add_up(found, engines, part, records, @now)
 
   if found.now_in is some(id) {
     engine = engines.get(id) else fail Problem.in_unknown_engine(id)
@@ -102,34 +162,87 @@ fn Forecast.add_part(
   }
 }
 
-// `margin` is how long after the end of a voyage plan a job still has to be placed.
-pub fn make(records: Records, now: Time, margin: Seconds) -> Forecast {
-  var forecast = Forecast { now }, engines = Map<EngineId, Tracked>()
-  for ship in records.ships {
-    for engine in ship.engines {
-      id = EngineId { ship: ship.name, engine: engine.name }
-      history = counters.rebuild(engine.readings, now)
-      for doubt in history.doubts { forecast.doubts.push((id, doubt)) }
-      schedule = voyage.schedule(ship.calls, engine.duty, now)
-      engines[id] = Tracked { history, schedule, calls: ship.calls }
-    }
+// A serial that's unlisted and has been taken out belongs to a part that has been scrapped.
+fn problem_of_unlisted(moves: [Move], now: Time) -> Problem? {
+  claim (result is not none) == may_be_fitted(moves, now)
+
+  sorted = swaps.in_order(moves)
+  move = try sorted.last()
+  prove every i in 0..sorted.size - 1 { swaps.comes_before(sorted[i], move) }
+  prove every other in moves {
+    other.at <= move.at and (move.is_fitting or other.at < move.at or not other.is_fitting)
   }
 
-  var unclaimed = moves_by_serial(records.swaps)
-  for part in records.parts {
-    moves = unclaimed.swap_remove(part.serial) else []
-    forecast.add_part(part, moves, engines, margin) catch problem {
+  prove if move.is_fitting and move.at <= now { is_in(moves, move.engine, now) }
+  if move.is_fitting { return :not_listed(move.engine) }
+  if move.at > now { :conflict(:in_future(move)) } else { none }
+}
+
+// `margin` is how long after the end of a voyage plan a job still has to be placed.
+pub fn make(records: Records, now: Time, margin: Seconds) -> Forecast {
+  claim result.now == now
+
+  // No part goes missing, or is in the wrong place, or is there twice.
+  claim result.jobs.map(job => job.outlook.part)
+    == records.parts.filter(part => standing(part, records, now) is :fitted)
+  claim result.stored.map(spare => spare.part)
+    == records.parts.filter(part => standing(part, records, now) is :stored)
+  claim every serial: Text {
+    times_flagged(result.problems, serial)
+      == records.parts.count(
+        part => part.serial == serial and standing(part, records, now) is :flagged
+      ) + if is_unaccounted_for(serial, records, now) { 1 } else { 0 }
+  }
+
+  claim every job in result.jobs { is_right_job(job, records, now, margin) }
+  claim every spare in result.stored { is_right_outlook(spare, in_storage, records, now) }
+
+  var forecast = Forecast { now }
+  engines = track(records.ships, now, edit forecast.doubts)
+  moves = moves_by_serial(records.swaps)
+
+  var listed = Set<Text>()
+  for i, part in records.parts {
+    invariant forecast.now == now
+    invariant forecast.jobs.map(job => job.outlook.part)
+      == records.parts[..i].filter(done => standing(done, records, now) is :fitted)
+    invariant forecast.stored.map(spare => spare.part)
+      == records.parts[..i].filter(done => standing(done, records, now) is :stored)
+    invariant every serial: Text {
+      times_flagged(forecast.problems, serial) == records.parts[..i].count(
+        done => done.serial == serial and standing(done, records, now) is :flagged
+      )
+    }
+
+    invariant every serial: Text {
+      listed.has(serial) == records.parts[..i].any(done => done.serial == serial)
+    }
+
+    invariant every job in forecast.jobs { is_right_job(job, records, now, margin) }
+    invariant every spare in forecast.stored { is_right_outlook(spare, in_storage, records, now) }
+
+    listed.add(part.serial)
+    forecast.add_part(
+      part,
+      moves.get(part.serial) else [],
+      engines,
+      margin,
+      proof_only(records),
+    ) catch problem {
       forecast.problems.push((part.serial, problem))
     }
   }
 
-  // A serial that's unlisted and was last taken out belongs to a part that has been scrapped.
-  for serial, moves in unclaimed {
-    move = swaps.in_order(moves).last() else continue
-    if move.is_fitting {
-      forecast.problems.push((serial, :not_listed(move.engine)))
-    } else if move.at > now {
-      forecast.problems.push((serial, :conflict(:in_future(move))))
+  spec of_listed = forecast.problems
+  for serial, its_moves in moves {
+    invariant every other: Text {
+      times_flagged(forecast.problems, other)
+        == times_flagged(of_listed, other)
+          + if not _rest.has(other) and is_unaccounted_for(other, records, now) { 1 } else { 0 }
+    }
+
+    if not listed.has(serial) and problem_of_unlisted(its_moves, now) is some(problem) {
+      forecast.problems.push((serial, problem))
     }
   }
 

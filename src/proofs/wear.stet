@@ -213,3 +213,36 @@ proof fn seconds_run_add_up(running: [Int], start: Int, middle: Int, end: Int) {
 
   if middle < end { seconds_run_add_up(running, start, middle, end - 1) }
 }
+
+// ## Stays that cover the same seconds
+
+pub proof fn same_seconds_same_allowance(spans: [Span], fitted: [Period], others: [Period]) {
+  require every second: Time {
+    times_covered(fitted, second) == times_covered(others, second)
+  }
+
+  claim allowance(spans, fitted) == allowance(spans, others)
+
+  prove every span in spans {
+    overlap(fitted, span.start, span.end) == overlap(others, span.start, span.end)
+  } by {
+    same_seconds_same_overlap(fitted, others, span.start, span.end)
+  }
+}
+
+proof fn same_seconds_same_overlap(fitted: [Period], others: [Period], start: Time, end: Time) {
+  require every second: Time {
+    times_covered(fitted, second) == times_covered(others, second)
+  }
+
+  require start <= end
+
+  claim overlap(fitted, start, end) == overlap(others, start, end)
+  decreases end - start
+
+  if start < end {
+    same_seconds_same_overlap(fitted, others, start, end - 1)
+    overlap_grows(fitted, start, end - 1)
+    overlap_grows(others, start, end - 1)
+  }
+}

@@ -1,0 +1,137 @@
+// What the forecast has to say, given the servers' records. This is for the claims, and is never
+// run.
+part of forecast
+
+// ## Reading the records
+
+pub spec fn moves_of(records: [Swap], serial: Text) -> [Move] {
+  swap = records.last() else return []
+  removal = Move { at: swap.at, engine: swap.engine, is_fitting: false }
+  moves_of(records[..records.size - 1], serial)
+    + (if swap.removed == serial { [removal] } else { [] })
+    + (if swap.fitted == serial { [Move { ..removal, is_fitting: true }] } else { [] })
+}
+
+// Each engine that the moves name, once.
+pub spec fn engines_of(moves: [Move]) -> [EngineId] {
+  claim every move in moves { result.has(move.engine) }
+  claim every id in result {
+    any move in moves { move.engine == id }
+  }
+
+  claim every j in 0..result.size {
+    every i in 0..j { result[i] != result[j] }
+  }
+
+  move = moves.last() else return []
+  earlier = engines_of(moves[..moves.size - 1])
+  if earlier.has(move.engine) { earlier } else { earlier + [move.engine] }
+}
+
+// An engine and its ship's calls, or none if the fleet doesn't list it.
+pub spec fn look_up(ships: [Ship], id: EngineId) -> (Engine, List<Call>)? {
+  ship = ships.last() else return none
+  look_up_on(ship, ship.engines.size, id) else look_up(ships[..ships.size - 1], id)
+}
+
+pub spec fn look_up_on(ship: Ship, count: Int, id: EngineId) -> (Engine, List<Call>)? {
+  decreases max(count, 0)
+
+  engine = ship.engines.get(count - 1) else return none
+  if ship.name == id.ship and engine.name == id.engine { return (engine, ship.calls) }
+  look_up_on(ship, count - 1, id)
+}
+
+pub spec fn readings_of(ships: [Ship], id: EngineId) -> [Reading] {
+  if look_up(ships, id) is some((engine, _)) { engine.readings } else { [] }
+}
+
+// ## Where a part belongs
+
+pub type Standing = fitted | stored | flagged
+
+pub spec fn standing(part: Part, records: Records, now: Time) -> Standing {
+  opaque
+
+  moves = moves_of(records.swaps, part.serial)
+  if part.overhauled > now { return :flagged }
+  if any move in moves { is_impossible(move, moves, part.overhauled, now) } { return :flagged }
+  if any move in moves {
+    is_in(moves, move.engine, now) and look_up(records.ships, move.engine) is none
+  } {
+    return :flagged
+  }
+
+  if any move in moves { is_in(moves, move.engine, now) } { :fitted } else { :stored }
+}
+
+pub spec fn may_be_fitted(moves: [Move], now: Time) -> Bool {
+  any move in moves { move.at > now or is_in(moves, move.engine, now) }
+}
+
+pub spec fn is_unaccounted_for(serial: Text, records: Records, now: Time) -> Bool {
+  not records.parts.any(part => part.serial == serial)
+    and may_be_fitted(moves_of(records.swaps, serial), now)
+}
+
+pub spec fn times_flagged(problems: [(Text, Problem)], serial: Text) -> Int {
+  problems.count(problem => problem.0 == serial)
+}
+
+// ## What's said of it
+
+// A period for each second from `start` to `end` that the part spent in the engine.
+pub spec fn stays(moves: [Move], id: EngineId, start: Time, end: Time) -> [Period] {
+  claim every second: Time {
+    times_covered(result, second)
+      == if start <= second < end and is_in(moves, id, second) { 1 } else { 0 }
+  }
+
+  decreases max(end - start, 0)
+
+  if end <= start { return [] }
+  earlier = stays(moves, id, start, end - 1)
+  if is_in(moves, id, end - 1) { earlier + [Period { start: end - 1, end }] } else { earlier }
+}
+
+pub spec fn hours_in(id: EngineId, part: Part, records: Records, now: Time) -> Int {
+  opaque
+
+  fitted = stays(moves_of(records.swaps, part.serial), id, part.overhauled, now)
+  wear.allowance(measured(readings_of(records.ships, id), now), fitted)
+}
+
+pub spec fn highest_age(part: Part, records: Records, now: Time) -> Int {
+  opaque
+
+  engines_of(moves_of(records.swaps, part.serial)).sum(id => hours_in(id, part, records, now))
+}
+
+// `Part.due` has its own claims.
+pub spec fn is_right_outlook(
+  outlook: Outlook,
+  schedule: Schedule,
+  records: Records,
+  now: Time,
+) -> Bool {
+  outlook.age == highest_age(outlook.part, records, now)
+    and outlook.part.due(outlook.age, schedule, now) returns _
+    and outlook.due == outlook.part.due(outlook.age, schedule, now)
+}
+
+// So do `voyage.schedule` and `ports.place`.
+pub spec fn is_right_job(job: Job, records: Records, now: Time, margin: Seconds) -> Bool {
+  opaque
+
+  part = job.outlook.part
+  (engine, calls) = look_up(records.ships, job.engine) else return false
+  is_in(moves_of(records.swaps, part.serial), job.engine, now)
+    and job.last_read == relied_on(engine.readings, now).last()?.at
+    and voyage.schedule(calls, engine.duty, now) returns _
+    and is_right_outlook(job.outlook, voyage.schedule(calls, engine.duty, now), records, now)
+    and match job.outlook.due {
+      some(due) => ports.place(calls, part.work, due.at, now, margin) returns _
+        and job.placement == ports.place(calls, part.work, due.at, now, margin)
+      none => job.placement is :after_plan
+    }
+}
