@@ -1,11 +1,11 @@
 // Puts the two servers' records together into a forecast for every part.
-part forecast_rules, proofs/forecast
+part forecast_rules, forecast_promises, proofs/forecast
 
-import ./counters { Doubt, History, Reading, measured, relied_on }
+import ./counters { Doubt, History, Reading, are_sound, measured, relied_on, up_to }
 import ./parts { Due, Part }
 import ./ports { Placement }
 import ./swaps { Conflict, EngineId, Move, Whereabouts, is_impossible, is_in }
-import ./units { Period, Seconds, Time, times_covered }
+import ./units { Period, Seconds, Time, earliest, times_covered }
 import ./voyage { Call, Duty, Schedule }
 import ./wear
 

@@ -36,7 +36,7 @@ pub spec fn seconds_run(running: [Int], start: Int, end: Int) -> Int {
   seconds_run(running, start, end - 1) + if running.has(end - 1) { 1 } else { 0 }
 }
 
-spec fn is_fitted(fitted: [Period], second: Int) -> Bool {
+pub spec fn is_fitted(fitted: [Period], second: Int) -> Bool {
   any period in fitted { period.start <= second < period.end }
 }
 

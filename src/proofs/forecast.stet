@@ -101,3 +101,191 @@ proof fn sums_agree(ids: [EngineId], others: [EngineId], term: fn(EngineId) -> I
     }
   }
 }
+
+// ## A part's true age, engine by engine
+
+spec fn is_in_one_place(moves: [Move]) -> Bool {
+  every a in moves {
+    every b in moves {
+      not (a.is_fitting and b.is_fitting and a.at == b.at) or a.engine == b.engine
+    }
+  }
+}
+
+// What the claims of `make` say of each part that it gives an age.
+proof fn outlooks_are_right(forecast: Forecast, records: Records, now: Time, margin: Seconds) {
+  require make(records, now, margin) returns _ and identical(forecast, make(records, now, margin))
+
+  claim every outlook in forecast.outlooks() {
+    outlook.age == highest_age(outlook.part, records, now)
+      and standing(outlook.part, records, now) is not :flagged
+  }
+
+  prove every i, job in forecast.jobs { standing(job.outlook.part, records, now) is :fitted } by {
+    prove records.parts.filter(part => standing(part, records, now) is :fitted)[i]
+      == job.outlook.part
+  }
+
+  prove every i, spare in forecast.stored { standing(spare.part, records, now) is :stored } by {
+    prove records.parts.filter(part => standing(part, records, now) is :stored)[i] == spare.part
+  }
+
+  prove every job in forecast.jobs {
+    job.outlook.age == highest_age(job.outlook.part, records, now)
+  } by {
+    unfold is_right_job(job, records, now, margin)
+  }
+}
+
+proof fn true_age_by_engine(
+  part: Part,
+  records: Records,
+  now: Time,
+  running: fn(EngineId) -> [Int],
+  end: Time,
+) {
+  spec moves = moves_of(records.swaps, part.serial)
+
+  require is_in_one_place(moves) and end <= now
+
+  claim true_age(moves, running, part.overhauled, end) == engines_of(moves)
+    .sum(id => wear.true_age(running(id), stays(moves, id, part.overhauled, now), earliest, end))
+
+  decreases end - earliest
+
+  if end > earliest {
+    true_age_by_engine(part, records, now, running, end - 1)
+    second = end - 1
+    prove every id in engines_of(moves) {
+      wear.true_age(running(id), stays(moves, id, part.overhauled, now), earliest, end)
+        == wear.true_age(running(id), stays(moves, id, part.overhauled, now), earliest, second)
+          + if part.overhauled <= second and is_in(moves, id, second) and running(id).has(second) {
+            1
+          } else {
+            0
+          }
+    } by {
+      fitted = stays(moves, id, part.overhauled, now)
+      prove wear.is_fitted(fitted, second) == (times_covered(fitted, second) > 0)
+    }
+
+    prove every a in engines_of(moves) {
+      every b in engines_of(moves) {
+        not (is_in(moves, a, second) and is_in(moves, b, second)) or a == b
+      }
+    }
+
+    one_term_grows(
+      engines_of(moves),
+      id => wear.true_age(running(id), stays(moves, id, part.overhauled, now), earliest, second),
+      id => wear.true_age(running(id), stays(moves, id, part.overhauled, now), earliest, end),
+      id => part.overhauled <= second and is_in(moves, id, second) and running(id).has(second),
+    )
+  }
+}
+
+proof fn one_term_grows(
+  ids: [EngineId],
+  before: fn(EngineId) -> Int,
+  after: fn(EngineId) -> Int,
+  grows: fn(EngineId) -> Bool,
+) {
+  require every j in 0..ids.size {
+    every i in 0..j { not (grows(ids[i]) and grows(ids[j])) }
+  }
+
+  require every id in ids {
+    after(id) == before(id) + if grows(id) { 1 } else { 0 }
+  }
+
+  claim ids.sum(after) == ids.sum(before) + if any id in ids { grows(id) } { 1 } else { 0 }
+
+  if ids.size > 0 { one_term_grows(ids[..ids.size - 1], before, after, grows) }
+}
+
+proof fn highest_age_is_enough(
+  part: Part,
+  records: Records,
+  now: Time,
+  running: fn(EngineId) -> [Int],
+) {
+  spec moves = moves_of(records.swaps, part.serial)
+
+  require standing(part, records, now) is not :flagged
+  require every id: EngineId {
+    wear.are_honest(relied_on(readings_of(records.ships, id), now), running(id))
+  }
+
+  claim true_age(moves, running, part.overhauled, now) <= highest_age(part, records, now)
+
+  unflagged_is_in_one_place(part, records, now)
+  true_age_by_engine(part, records, now, running, now)
+  prove every id in engines_of(moves) {
+    wear.true_age(running(id), stays(moves, id, part.overhauled, now), earliest, now)
+      <= hours_in(id, part, records, now)
+  } by {
+    wear.covers_true_age(
+      readings_of(records.ships, id),
+      stays(moves, id, part.overhauled, now),
+      now,
+      running(id),
+    )
+  }
+
+  unfold highest_age(part, records, now)
+}
+
+proof fn highest_age_is_reached(part: Part, records: Records, now: Time) {
+  spec moves = moves_of(records.swaps, part.serial)
+
+  require standing(part, records, now) is not :flagged
+
+  claim is_reachable(highest_age(part, records, now), part, records, now)
+  claim highest_age(part, records, now) <= time_fitted(moves, part.overhauled, now)
+
+  unflagged_is_in_one_place(part, records, now)
+  true_age_by_engine(part, records, now, id => hardest_on(part, id, records, now), now)
+  prove every id: EngineId {
+    readings = up_to(readings_of(records.ships, id), now)
+    running = hardest_on(part, id, records, now)
+    wear.true_age(running, stays(moves, id, part.overhauled, now), earliest, now)
+        == hours_in(id, part, records, now)
+      and (not are_sound(readings) or wear.are_honest(readings, running))
+  } by {
+    wear.allowance_is_reached(
+      readings_of(records.ships, id),
+      stays(moves, id, part.overhauled, now),
+      now,
+    )
+  }
+
+  unfold highest_age(part, records, now)
+  true_age_is_within_time_fitted(
+    moves,
+    id => hardest_on(part, id, records, now),
+    part.overhauled,
+    now,
+  )
+}
+
+proof fn true_age_is_within_time_fitted(
+  moves: [Move],
+  running: fn(EngineId) -> [Int],
+  start: Int,
+  end: Int,
+) {
+  claim true_age(moves, running, start, end) <= time_fitted(moves, start, end)
+  decreases max(end - start, 0)
+
+  if start < end {
+    true_age_is_within_time_fitted(moves, running, start, end - 1)
+  }
+}
+
+proof fn unflagged_is_in_one_place(part: Part, records: Records, now: Time) {
+  require standing(part, records, now) is not :flagged
+
+  claim is_in_one_place(moves_of(records.swaps, part.serial))
+
+  unfold standing(part, records, now)
+}
