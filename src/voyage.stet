@@ -1,4 +1,6 @@
 // Forecasts an engine's running from its ship's voyage plan.
+part proofs/voyage
+
 import ./units { Period, Seconds, Time, day }
 
 // `services` has the kinds of part that can be overhauled during this call.
@@ -15,16 +17,62 @@ pub data Leg { length: Seconds, rate: Rate }
 // The legs follow one another from now. `afterward` is the rate once they're over.
 pub data Schedule { legs: List<Leg>, afterward: Rate }
 
-// The calls may come in any order, and may overlap. Nothing says where the ship will be after the
-// last, so the engine is then given the higher of its two rates.
+// Nothing says where the ship will be after its last call, so the engine is then given the higher
+// of its two rates.
+pub spec fn rate_at(calls: [Call], duty: Duty, second: Int) -> Int {
+  if any call in calls { call.stay.start <= second < call.stay.end } { return duty.in_port }
+  if any call in calls { second < call.stay.end } {
+    duty.at_sea
+  } else {
+    max(duty.at_sea, duty.in_port)
+  }
+}
+
+// The running that the plan has from `start` to `end`, times the length of a day.
+pub spec fn running_between(calls: [Call], duty: Duty, start: Int, end: Int) -> Int {
+  decreases max(end - start, 0)
+
+  if end <= start { return 0 }
+  running_between(calls, duty, start, end - 1) + rate_at(calls, duty, end - 1)
+}
+
+// The calls may come in any order, and may overlap.
 pub fn schedule(calls: [Call], duty: Duty, now: Time) -> Schedule {
+  claim every wait: Int {
+    wait < 0
+      or planned(result.legs, result.afterward, wait)
+        == running_between(calls, duty, now, now + wait)
+  }
+
   var legs = List<Leg>(), reached = now
-  for stay in calls.map(call => call.stay).sorted_by(stay => stay.start) {
+  stays = calls.map(call => call.stay).sorted_by(stay => stay.start)
+  prove every call in calls { stays.has(call.stay) }
+  prove every stay in stays {
+    any call in calls { call.stay == stay }
+  }
+
+  for i, stay in stays {
+    invariant now <= reached and follows_plan(legs, calls, duty, now, reached)
+    invariant every j in 0..i { stays[j].end <= reached }
+
     if stay.end <= reached { continue }
     arrival = max(stay.start, reached)
+    prove every other in stays { other.end <= reached or stay.start <= other.start }
+    prove every second in reached..arrival { rate_at(calls, duty, second) == duty.at_sea }
+    prove every second in arrival..stay.end { rate_at(calls, duty, second) == duty.in_port }
     legs.push(Leg { length: arrival - reached, rate: duty.at_sea })
+    prove follows_plan(legs, calls, duty, now, arrival)
     legs.push(Leg { length: stay.end - arrival, rate: duty.in_port })
     reached = stay.end
+  }
+
+  prove every call in calls { call.stay.end <= reached }
+  prove every wait: Int {
+    wait < 0
+      or planned(legs, max(duty.at_sea, duty.in_port), wait)
+        == running_between(calls, duty, now, now + wait)
+  } by {
+    if wait >= 0 { plan_is_followed(legs, calls, duty, now, reached, wait) }
   }
 
   Schedule { legs, afterward: max(duty.at_sea, duty.in_port) }
