@@ -5,7 +5,7 @@ import ./counters { Doubt, History, Reading, are_sound, measured, relied_on, up_
 import ./parts { Due, Part }
 import ./ports { Placement }
 import ./swaps { Conflict, EngineId, Move, Whereabouts, is_impossible, is_in }
-import ./units { Period, Seconds, Time, earliest, times_covered }
+import ./units { Period, Seconds, Time, day, earliest, times_covered }
 import ./voyage { Call, Duty, Schedule }
 import ./wear
 

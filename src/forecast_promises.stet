@@ -94,3 +94,69 @@ pub proof fn no_part_is_too_old(records: Records, now: Time, margin: Seconds) {
     }
   }
 }
+
+// ## A job's due time and port
+
+// Whether the part has reached either limit by the time `at`, if its ship keeps to the voyage plan.
+pub spec fn is_past_limit(outlook: Outlook, calls: [Call], duty: Duty, now: Time, at: Int) -> Bool {
+  running = voyage.running_between(calls, duty, now, at)
+  (outlook.part.calendar_due() is some(date) and date <= at)
+    or (now <= at
+      and outlook.part.hour_limit is some(limit)
+      and outlook.age * day + running >= limit * day)
+}
+
+// It's due at the first limit, to within a second and never later.
+pub spec fn is_due_in_time(outlook: Outlook, calls: [Call], duty: Duty, now: Time) -> Bool {
+  (every at: Time {
+    not is_past_limit(outlook, calls, duty, now, at) or (outlook.due is some(due) and due.at <= at)
+  })
+    and if outlook.due is some(due) {
+      is_past_limit(outlook, calls, duty, now, due.at + 1)
+    } else {
+      true
+    }
+}
+
+// It's put off if it's due beyond the margin. Otherwise it goes to the last call where the work can
+// start before it's due, and is flagged if there's none.
+pub spec fn is_well_placed(job: Job, calls: [Call], now: Time, margin: Seconds) -> Bool {
+  due = job.outlook.due else return job.placement is :after_plan
+  if due.at > now + margin and calls.all(call => due.at > call.stay.end + margin) {
+    return job.placement is :after_plan
+  }
+
+  in_time = calls.filter(
+    call => ports.could_start(call, job.outlook.part.work, max(call.stay.start, now), now, due.at)
+  )
+  match job.placement {
+    :at_port(chosen) => in_time.has(chosen)
+      and every call in in_time { call.stay.start <= chosen.stay.start }
+    :no_port(_) => in_time.size == 0
+    :after_plan => false
+  }
+}
+
+pub spec fn is_on_time(job: Job, records: Records, now: Time, margin: Seconds) -> Bool {
+  (engine, calls) = look_up(records.ships, job.engine) else return false
+  is_due_in_time(job.outlook, calls, engine.duty, now)
+    and is_well_placed(job, calls, now, margin)
+    // The harm: no part is past a limit by the time that its work can start.
+    and if job.placement is :at_port(call) {
+      not is_past_limit(job.outlook, calls, engine.duty, now, max(call.stay.start, now))
+    } else {
+      true
+    }
+}
+
+pub proof fn no_job_is_late(records: Records, now: Time, margin: Seconds) {
+  claim if make(records, now, margin) returns forecast {
+    every job in forecast.jobs { is_on_time(job, records, now, margin) }
+  }
+
+  if make(records, now, margin) returns forecast {
+    prove every job in forecast.jobs { is_on_time(job, records, now, margin) } by {
+      right_job_is_on_time(job, records, now, margin)
+    }
+  }
+}

@@ -29,7 +29,7 @@ fn months_after(start: Time, months: Months) -> Time? {
   time_of(date.at(time.time_of_day(moment)))
 }
 
-fn Part.calendar_due(self) -> Time? { months_after(@overhauled, try @month_limit) }
+pub fn Part.calendar_due(self) -> Time? { months_after(@overhauled, try @month_limit) }
 
 fn Part.hours_due(self, age: Seconds, schedule: Schedule, now: Time) -> Int? {
   limit = try @hour_limit
@@ -56,7 +56,8 @@ pub fn Part.due(self, age: Seconds, schedule: Schedule, now: Time) -> Due? {
   claim if result is some(due) {
     match due.limit {
       :calendar => @calendar_due() is some(date) and due.at == date
-      :hours => is_worn_out(self, age, schedule, due.at - now + 1)
+      :hours =>
+        0 <= due.at - now < Int.max_value() and is_worn_out(self, age, schedule, due.at - now + 1)
     }
   }
 

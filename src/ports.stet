@@ -19,7 +19,7 @@ fn is_suitable(call: Call, work: Work, now: Time) -> Bool {
 
 // The rule in other words, for the claims: the work could be started at `start` and finished before
 // the ship leaves, and it's neither in the past nor past the limit.
-spec fn could_start(call: Call, work: Work, start: Int, now: Int, due: Int) -> Bool {
+pub spec fn could_start(call: Call, work: Work, start: Int, now: Int, due: Int) -> Bool {
   call.services.has(work.kind)
     and now <= start < due
     and call.stay.start <= start

@@ -99,7 +99,7 @@ pub fn Schedule.time_to_run(self, running: Seconds) -> Int? {
   }
 
   claim if result is some(wait) {
-    wait >= 0 and planned(@legs, @afterward, wait + 1) >= running * day
+    0 <= wait < Int.max_value() and planned(@legs, @afterward, wait + 1) >= running * day
   }
 
   // `left` is scaled by the length of a day, so that only the last step has to round.

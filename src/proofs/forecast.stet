@@ -289,3 +289,32 @@ proof fn unflagged_is_in_one_place(part: Part, records: Records, now: Time) {
 
   unfold standing(part, records, now)
 }
+
+// ## Due times and ports
+
+proof fn right_job_is_on_time(job: Job, records: Records, now: Time, margin: Seconds) {
+  require is_right_job(job, records, now, margin)
+
+  claim is_on_time(job, records, now, margin)
+
+  unfold is_right_job(job, records, now, margin)
+  if look_up(records.ships, job.engine) is some((engine, calls)) {
+    schedule = voyage.schedule(calls, engine.duty, now)
+    prove every at: Time {
+      not is_past_limit(job.outlook, calls, engine.duty, now, at)
+        or (job.outlook.due is some(due) and due.at <= at)
+    } by {
+      prove at < now
+        or voyage.planned(schedule.legs, schedule.afterward, at - now)
+          == voyage.running_between(calls, engine.duty, now, at)
+    }
+
+    if job.outlook.due is some(due) and due.limit is :hours {
+      prove voyage.planned(schedule.legs, schedule.afterward, due.at - now + 1)
+        == voyage.running_between(calls, engine.duty, now, due.at + 1)
+    }
+
+    prove is_due_in_time(job.outlook, calls, engine.duty, now)
+    prove is_well_placed(job, calls, now, margin)
+  }
+}
