@@ -160,3 +160,80 @@ pub proof fn no_job_is_late(records: Records, now: Time, margin: Seconds) {
     }
   }
 }
+
+// ## What makes no difference
+
+// The two have the same parts and swaps, in any order, and the same engines. An engine's readings
+// may differ in any way that counter_rules.stet shows to be equivalent: by their order, by repeats,
+// by readings from the future or by a slip.
+pub spec fn say_the_same(records: Records, others: Records, now: Time) -> Bool {
+  (every part: Part { records.parts.has(part) == others.parts.has(part) })
+    and (every swap: Swap { records.swaps.has(swap) == others.swaps.has(swap) })
+    and every id: EngineId {
+      match (look_up(records.ships, id), look_up(others.ships, id)) {
+        (some((engine, calls)), some((other, other_calls))) => engine.duty == other.duty
+          and calls == other_calls
+          and counters.are_equivalent(engine.readings, other.readings, now)
+        (none, none) => true
+        else => false
+      }
+    }
+}
+
+// Then every part has the same hours, due time, port and last reading, or is flagged in both.
+pub proof fn same_records_same_forecast(
+  records: Records,
+  others: Records,
+  now: Time,
+  margin: Seconds,
+) {
+  require say_the_same(records, others, now)
+
+  claim if make(records, now, margin) returns forecast {
+    if make(others, now, margin) returns other {
+      (every job in forecast.jobs { other.jobs.has(job) })
+        and (every spare in forecast.stored { other.stored.has(spare) })
+        and every serial: Text {
+          (times_flagged(forecast.problems, serial) > 0)
+            == (times_flagged(other.problems, serial) > 0)
+        }
+    }
+  }
+
+  if make(records, now, margin) returns forecast {
+    if make(others, now, margin) returns other {
+      prove every part: Part {
+        standing(part, records, now) == standing(part, others, now)
+          and highest_age(part, records, now) == highest_age(part, others, now)
+      } by {
+        part_is_the_same(part, records, others, now)
+      }
+
+      prove every i, job in forecast.jobs { other.jobs.has(job) } by {
+        prove records.parts.filter(part => standing(part, records, now) is :fitted)[i]
+          == job.outlook.part
+        prove others.parts
+          .filter(part => standing(part, others, now) is :fitted)
+          .has(job.outlook.part)
+        if other.jobs.map(each_job => each_job.outlook.part).find(job.outlook.part) is some(j) {
+          job_is_the_same(job, other.jobs[j], records, others, now, margin)
+        }
+      }
+
+      prove every i, spare in forecast.stored { other.stored.has(spare) } by {
+        prove records.parts.filter(part => standing(part, records, now) is :stored)[i] == spare.part
+        prove others.parts.filter(part => standing(part, others, now) is :stored).has(spare.part)
+        if other.stored.map(each_spare => each_spare.part).find(spare.part) is some(j) {
+          prove other.stored[j] == spare
+        }
+      }
+
+      prove every serial: Text {
+        (times_flagged(forecast.problems, serial) > 0)
+          == (times_flagged(other.problems, serial) > 0)
+      } by {
+        flag_is_the_same(serial, records, others, now)
+      }
+    }
+  }
+}

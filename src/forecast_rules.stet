@@ -5,11 +5,21 @@ part of forecast
 // ## Reading the records
 
 pub spec fn moves_of(records: [Swap], serial: Text) -> [Move] {
+  claim every move: Move {
+    result.has(move) == any swap in records { is_side_of(move, swap, serial) }
+  }
+
   swap = records.last() else return []
   removal = Move { at: swap.at, engine: swap.engine, is_fitting: false }
   moves_of(records[..records.size - 1], serial)
     + (if swap.removed == serial { [removal] } else { [] })
     + (if swap.fitted == serial { [Move { ..removal, is_fitting: true }] } else { [] })
+}
+
+pub spec fn is_side_of(move: Move, swap: Swap, serial: Text) -> Bool {
+  move.at == swap.at
+    and move.engine == swap.engine
+    and (if move.is_fitting { swap.fitted } else { swap.removed }) == serial
 }
 
 // Each engine that the moves name, once.
@@ -30,11 +40,14 @@ pub spec fn engines_of(moves: [Move]) -> [EngineId] {
 
 // An engine and its ship's calls, or none if the fleet doesn't list it.
 pub spec fn look_up(ships: [Ship], id: EngineId) -> (Engine, List<Call>)? {
+  claim if result is some((_, calls)) { calls.size <= Size.max_items() }
+
   ship = ships.last() else return none
   look_up_on(ship, ship.engines.size, id) else look_up(ships[..ships.size - 1], id)
 }
 
 pub spec fn look_up_on(ship: Ship, count: Int, id: EngineId) -> (Engine, List<Call>)? {
+  claim if result is some((_, calls)) { calls.size <= Size.max_items() }
   decreases max(count, 0)
 
   engine = ship.engines.get(count - 1) else return none

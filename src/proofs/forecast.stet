@@ -318,3 +318,141 @@ proof fn right_job_is_on_time(job: Job, records: Records, now: Time, margin: Sec
     prove is_well_placed(job, calls, now, margin)
   }
 }
+
+// ## Records that say the same
+
+spec fn are_same_moves(moves: [Move], others: [Move]) -> Bool {
+  (every move in moves { others.has(move) }) and every move in others { moves.has(move) }
+}
+
+proof fn moves_are_the_same(serial: Text, records: Records, others: Records, now: Time) {
+  require say_the_same(records, others, now)
+
+  spec moves = moves_of(records.swaps, serial)
+  spec other_moves = moves_of(others.swaps, serial)
+  claim are_same_moves(moves, other_moves)
+
+  prove every swap in records.swaps { others.swaps.has(swap) }
+  prove every swap in others.swaps { records.swaps.has(swap) }
+}
+
+proof fn place_is_the_same(moves: [Move], others: [Move], id: EngineId, second: Int) {
+  require are_same_moves(moves, others)
+
+  claim is_in(moves, id, second) == is_in(others, id, second)
+}
+
+proof fn stays_are_the_same(moves: [Move], others: [Move], id: EngineId, start: Time, end: Time) {
+  require are_same_moves(moves, others)
+
+  claim stays(moves, id, start, end) == stays(others, id, start, end)
+  decreases max(end - start, 0)
+
+  if start < end {
+    stays_are_the_same(moves, others, id, start, end - 1)
+    place_is_the_same(moves, others, id, end - 1)
+  }
+}
+
+proof fn part_is_the_same(part: Part, records: Records, others: Records, now: Time) {
+  require say_the_same(records, others, now)
+
+  claim standing(part, records, now) == standing(part, others, now)
+  claim highest_age(part, records, now) == highest_age(part, others, now)
+
+  moves = moves_of(records.swaps, part.serial)
+  other_moves = moves_of(others.swaps, part.serial)
+  moves_are_the_same(part.serial, records, others, now)
+  prove every move in moves {
+    is_in(moves, move.engine, now) == is_in(other_moves, move.engine, now)
+      and (look_up(records.ships, move.engine) is none)
+        == (look_up(others.ships, move.engine) is none)
+  } by {
+    place_is_the_same(moves, other_moves, move.engine, now)
+  }
+
+  prove every move in moves {
+    is_impossible(move, moves, part.overhauled, now)
+      == is_impossible(move, other_moves, part.overhauled, now)
+  } by {
+    prove every other in moves {
+      is_in(moves, other.engine, move.at - 1) == is_in(other_moves, other.engine, move.at - 1)
+    } by {
+      place_is_the_same(moves, other_moves, other.engine, move.at - 1)
+    }
+  }
+
+  prove standing(part, records, now) == standing(part, others, now) by {
+    unfold standing(part, records, now)
+    unfold standing(part, others, now)
+  }
+
+  prove every id: EngineId {
+    hours_in(id, part, records, now) == hours_in(id, part, others, now)
+  } by {
+    stays_are_the_same(moves, other_moves, id, part.overhauled, now)
+    prove relied_on(readings_of(records.ships, id), now)
+      == relied_on(readings_of(others.ships, id), now)
+    unfold measured(readings_of(records.ships, id), now)
+    unfold measured(readings_of(others.ships, id), now)
+    unfold hours_in(id, part, records, now)
+    unfold hours_in(id, part, others, now)
+  }
+
+  sums_agree(engines_of(moves), engines_of(other_moves), id => hours_in(id, part, records, now))
+  unfold highest_age(part, records, now)
+  unfold highest_age(part, others, now)
+}
+
+proof fn job_is_the_same(
+  job: Job,
+  other: Job,
+  records: Records,
+  others: Records,
+  now: Time,
+  margin: Seconds,
+) {
+  require say_the_same(records, others, now) and job.outlook.part == other.outlook.part
+  require standing(job.outlook.part, records, now) is :fitted
+  require is_right_job(job, records, now, margin) and is_right_job(other, others, now, margin)
+
+  claim job == other
+
+  part = job.outlook.part
+  part_is_the_same(part, records, others, now)
+  moves_are_the_same(part.serial, records, others, now)
+  unflagged_is_in_one_place(part, records, now)
+  unfold is_right_job(job, records, now, margin)
+  unfold is_right_job(other, others, now, margin)
+  place_is_the_same(
+    moves_of(records.swaps, part.serial),
+    moves_of(others.swaps, part.serial),
+    other.engine,
+    now,
+  )
+  prove job.engine == other.engine
+}
+
+proof fn flag_is_the_same(serial: Text, records: Records, others: Records, now: Time) {
+  require say_the_same(records, others, now)
+  require every part: Part { standing(part, records, now) == standing(part, others, now) }
+
+  claim is_unaccounted_for(serial, records, now) == is_unaccounted_for(serial, others, now)
+  claim (records.parts.count(
+    part => part.serial == serial and standing(part, records, now) is :flagged
+  ) > 0)
+    == (others.parts.count(
+      part => part.serial == serial and standing(part, others, now) is :flagged
+    ) > 0)
+
+  moves = moves_of(records.swaps, serial)
+  other_moves = moves_of(others.swaps, serial)
+  moves_are_the_same(serial, records, others, now)
+  prove every part in records.parts { others.parts.has(part) }
+  prove every part in others.parts { records.parts.has(part) }
+  prove every move in moves {
+    is_in(moves, move.engine, now) == is_in(other_moves, move.engine, now)
+  } by {
+    place_is_the_same(moves, other_moves, move.engine, now)
+  }
+}
