@@ -63,7 +63,12 @@ fn part_row(outlook: Outlook, now: Time) -> List<Text> {
 
 fn job_row(job: Job, now: Time) -> List<Text> {
   last_read = job.last_read.map(at => time_text(at)) else "none"
-  part_row(job.outlook, now) + [engine_text(job.engine), last_read]
+  var row = part_row(job.outlook, now) + [engine_text(job.engine), last_read]
+  if job.placement is :no_port(next) {
+    row.push(next.map(call => call_text(call)) else "none planned")
+  }
+
+  row
 }
 
 fn problem_row(serial: Str, problem: Problem) -> List<Text> { [serial, problem_text(problem)] }
@@ -73,12 +78,25 @@ fn urgency(outlook: Outlook) -> (Int, Str) {
   (outlook.due?.at else Int.max_value(), outlook.part.serial[..])
 }
 
-// A section with no rows is left out.
-fn section(title: Str, columns: List<Text>, rows: [List<Text>]) -> Text {
-  if rows.is_empty() { return "" }
+data Section { title: Text, columns: List<Text>, rows: List<List<Text>> }
 
-  var text = "\n{printf.replace_control_chars(title)}\n"
-  for line in unicode.format_table([columns] + rows, [:left, :left, :right, :right]).lines() {
+const no_port_title = "FLAGGED: no suitable port before the limit"
+const problems_title = "FLAGGED: can't be forecast"
+const later_title = "Due after the voyage plan"
+const storage_title = "In storage"
+
+fn port_title(ship: Str, call: Call) -> Text { "{ship} at {call_text(call)}" }
+
+spec fn shows(sections: [Section], title: [u8], row: [Text]) -> Bool {
+  any section in sections { section.title == title and section.rows.has(row) }
+}
+
+// A section with no rows is left out.
+fn Section.text(self) -> Text {
+  if @rows.is_empty() { return "" }
+
+  var text = "\n{printf.replace_control_chars(@title)}\n"
+  for line in unicode.format_table([@columns] + @rows, [:left, :left, :right, :right]).lines() {
     text.add("  {line}\n")
   }
 
@@ -86,20 +104,31 @@ fn section(title: Str, columns: List<Text>, rows: [List<Text>]) -> Text {
 }
 
 // A section for each call that has work, by ship and then by arrival.
-fn port_sections(planned: [(Call, Job)], now: Time) -> Text {
+fn port_sections(jobs: [Job], now: Time) -> List<Section> {
+  claim every job in jobs {
+    if job.placement is :at_port(call) {
+      shows(result, port_title(job.engine.ship, call), job_row(job, now))
+    }
+  }
+
   var rows_by_call = Map<(Text, Time, Text), List<List<Text>>>()
-  for (call, job) in planned {
-    key = (job.engine.ship, call.stay.start, call_text(call))
+  for i, job in jobs {
+    invariant every done in jobs[..i] {
+      if done.placement is :at_port(call) {
+        rows_by_call.get((done.engine.ship, call.stay.start, port_title(done.engine.ship, call)))
+            is some(rows)
+          and rows.has(job_row(done, now))
+      }
+    }
+
+    :at_port(call) = job.placement else continue
+    key = (job.engine.ship, call.stay.start, port_title(job.engine.ship, call))
     rows_by_call.get_or_insert(key, []).push(job_row(job, now))
   }
 
-  var text = ""
-  for entry in rows_by_call.entry_list().sorted_by(each_entry => each_entry.key) {
-    (ship, _, call) = entry.key
-    text.add(section("{ship} at {call}", job_columns, entry.value))
-  }
-
-  text
+  rows_by_call.entry_list()
+    .sorted_by(entry => entry.key)
+    .map(entry => Section { title: entry.key.2, columns: job_columns, rows: entry.value })
 }
 
 fn records_to_check(forecast: Forecast) -> List<List<Text>> {
@@ -115,33 +144,58 @@ fn records_to_check(forecast: Forecast) -> List<List<Text>> {
   rows
 }
 
-pub fn text(forecast: Forecast) -> Text {
-  now = forecast.now
-  var no_port = List<List<Text>>(), later = List<List<Text>>(), planned = List<(Call, Job)>()
-  for job in forecast.jobs.sorted_by(each_job => urgency(each_job.outlook)) {
+fn sections(forecast: Forecast) -> List<Section> {
+  // Every part has its row, under the right heading.
+  claim every job in forecast.jobs {
     match job.placement {
-      :at_port(call) => planned.push((call, job))
-      :no_port(next) => {
-        no_port.push(job_row(job, now) + [next.map(call => call_text(call)) else "none planned"])
-      }
-      :after_plan => later.push(job_row(job, now))
+      :at_port(call) => shows(result, port_title(job.engine.ship, call), job_row(job, forecast.now))
+      :no_port(_) => shows(result, no_port_title, job_row(job, forecast.now))
+      :after_plan => shows(result, later_title, job_row(job, forecast.now))
     }
   }
 
+  claim every spare in forecast.stored {
+    shows(result, storage_title, part_row(spare, forecast.now))
+  }
+
+  claim every problem in forecast.problems {
+    shows(result, problems_title, problem_row(problem.0, problem.1))
+  }
+
+  now = forecast.now
+  jobs = forecast.jobs.sorted_by(job => urgency(job.outlook))
+  no_port = jobs.filter(job => job.placement is :no_port(_)).map(job => job_row(job, now))
+  later = jobs.filter(job => job.placement is :after_plan).map(job => job_row(job, now))
   problems = forecast.problems
     .sorted_by(((serial, _)) => serial[..])
     .map(((serial, problem)) => problem_row(serial, problem))
   stored = forecast.stored.sorted_by(spare => urgency(spare)).map(spare => part_row(spare, now))
 
+  flagged: List<Section> = [
+    Section { title: no_port_title, columns: job_columns + ["Next suitable port"], rows: no_port },
+    Section { title: problems_title, columns: ["Serial", "Problem"], rows: problems },
+  ]
+  rest: List<Section> = [
+    Section { title: later_title, columns: job_columns, rows: later },
+    Section { title: storage_title, columns: part_columns, rows: stored },
+    Section {
+      title: "Records to check",
+      columns: ["Engine", "Problem"],
+      rows: records_to_check(forecast),
+    },
+  ]
+  flagged + port_sections(jobs, now) + rest
+}
+
+fn opening(now: Time) -> Text {
   "Forecast at {time_text(now)}. Times are UTC, and hours are the highest possible.\n"
-    + section(
-      "FLAGGED: no suitable port before the limit",
-      job_columns + ["Next suitable port"],
-      no_port,
-    )
-    + section("FLAGGED: can't be forecast", ["Serial", "Problem"], problems)
-    + port_sections(planned, now)
-    + section("Due after the voyage plan", job_columns, later)
-    + section("In storage", part_columns, stored)
-    + section("Records to check", ["Engine", "Problem"], records_to_check(forecast))
+}
+
+pub fn text(forecast: Forecast) -> Text {
+  claim result.bytes
+    == opening(forecast.now).bytes + sections(forecast).flat_map(section => section.text().bytes)
+
+  var report = opening(forecast.now)
+  for section in sections(forecast) { report.add(section.text()) }
+  report
 }
