@@ -251,5 +251,7 @@ pub fn make(records: Records, now: Time, margin: Seconds) -> Forecast {
 
 // Whether an engineer has to step in, because a job has no port or a part has no forecast.
 pub fn Forecast.has_flags(self) -> Bool {
+  claim result == (@problems.size > 0 or any job in @jobs { job.placement is :no_port(_) })
+
   not @problems.is_empty() or @jobs.any(job => job.placement is :no_port(_))
 }

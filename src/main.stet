@@ -27,6 +27,16 @@ table exit_code(failure: Failure) -> u8 {
 
 // It's all or nothing, since a report with a ship or a swap left out would look complete.
 fn fetch_records() -> Records {
+  claim if succeeds {
+    (any fleet_server.FleetServer.ships(_) returned ships { identical(ships, result.ships) })
+      and (any maintenance_server.MaintenanceServer.parts(_) returned parts {
+        identical(parts, result.parts)
+      })
+      and (any maintenance_server.MaintenanceServer.swaps(_) returned swaps {
+        identical(swaps, result.swaps)
+      })
+  }
+
   fleet = fleet_server.from_settings() catch e { fail Failure.bad_setting("{e}") }
   maintenance = maintenance_server.from_settings() catch e { fail Failure.bad_setting("{e}") }
 
@@ -42,6 +52,21 @@ fn fetch_records() -> Records {
 }
 
 fn run(options: Options) -> u8 {
+  // Nothing is printed unless both servers were read.
+  claim before io.write_stdout(_) { fetch_records returned _ }
+
+  // What's printed is the report of the forecast for those records, and the exit code tells of
+  // flags.
+  claim if succeeds {
+    any fetch_records() returned fetched {
+      any Clock.now() returned now {
+        outcome = forecast.make(fetched, time_of(now), options.margin * day)
+        io.printed() == report.text(outcome).bytes
+          and result == if outcome.has_flags() { 1 } else { 0 }
+      }
+    }
+  }
+
   records = fetch_records()
 
   // The clock is read last, so that a record made during the fetch isn't in the future.
@@ -54,6 +79,10 @@ fn run(options: Options) -> u8 {
 }
 
 fn main() -> u8 {
+  claim never uses Stdout except [run, cli.read, cli.report]
+  claim every run(_) returned code { result == code }
+  claim if run failed _ { result >= 2 }
+
   options = cli.read<Options>("engine-jobs") catch e { return cli.report(e) }
   run(options) catch failure {
     match failure {
