@@ -1,7 +1,7 @@
 import random
 import ./ports { Work }
 import ./report
-import ./units { Period, hour }
+import ./units { Period, hour, time_text }
 
 // Times and counter values are in hours here, and it's now hour 100.
 fn read(at: Int, counter: Str, shown: Int) -> Reading {
@@ -548,6 +548,50 @@ test "a job is due when playing on reaches a limit, and goes to the last port be
       expect max(call.stay.start, now) < (true_due?.at else Int.max_value())
     }
   }
+}
+
+// The heading and the words of each row that's printed for a serial.
+fn rows_for(serial: Str, printed: Str) -> List<(Text, Text)> {
+  var found = List<(Text, Text)>(), heading = ""
+  for line in printed.lines() {
+    if not line.starts_with(" ") { heading = line }
+    if line.starts_with("  {serial} ") { found.push((heading, line.words().list().join(" "))) }
+  }
+
+  found
+}
+
+test "each part is printed once, with its true hours, its due time and its port" (
+  plan: Plan,
+  steps: Steps,
+) {
+  world = World.following(plan, steps, true)
+  forecast = make(world.planned_records(plan), world.now * hour, plan.margin * hour)
+  printed = report.text(forecast)
+
+  for part in 0..3 {
+    [(heading, row)] = rows_for("{part}", printed) else panic("the part isn't there just once")
+    is_flagged = world.is_muddled[part] or world.is_postdated[part]
+    expect is_flagged == (heading == "FLAGGED: can't be forecast")
+    if is_flagged { continue }
+
+    expect row.starts_with("{part} pump {world.ages[part]}.0 ")
+    expect (heading == "In storage") == (world.places[part] == 2)
+    job = forecast.jobs.first_where(each_job => each_job.outlook.part.serial == "{part}")
+      else continue
+    if job.outlook.due is some(due) {
+      when = if due.at <= forecast.now { "OVERDUE" } else { time_text(due.at) }
+      expect row.contains(" {when} ({due.limit.name}) {world.places[part]}/main ")
+    }
+
+    expect heading.starts_with(match job.placement {
+      :at_port(call) => "{world.places[part]} at {call.port}, {time_text(call.stay.start)} to "
+      :no_port(_) => "FLAGGED: no suitable port"
+      :after_plan => "Due after"
+    })
+  }
+
+  expect forecast.has_flags() == printed.contains("FLAGGED")
 }
 
 test "the report is the same however the servers order their lists and repeat their records" (

@@ -37,3 +37,28 @@ test "an idle part only ages by the calendar" {
   expect due(101, 1, hours_per_day: 0) == "2027-02-28 08:00 calendar"
   expect due(101, none, hours_per_day: 0) == "never"
 }
+
+type Year = Int where 1890 <= it <= 2110
+type MonthOfYear = Int where 1 <= it <= 12
+type DayOfMonth = Int where 1 <= it <= 31
+
+fn days_in(year: Int, month: Int) -> Int {
+  is_leap = year % 4 == 0 and (year % 100 != 0 or year % 400 == 0)
+  [31, if is_leap { 29 } else { 28 }, 31, 30, 31, 30, 31, 31, 30, 31, 30, 31][month - 1]
+}
+
+fn evening_of(year: Int, month: Int, day_of_month: Int) -> Time {
+  at("{year}-{month.zero_pad(2)}-{min(day_of_month, days_in(year, month)).zero_pad(2)} 23:59")
+}
+
+test "a month limit ends on the same day of the month, or on the last day of a shorter one" (
+  year: Year,
+  month: MonthOfYear,
+  day_of_month: DayOfMonth,
+  months: Months,
+) {
+  start_day = min(day_of_month, days_in(year, month))
+  end = year * 12 + month - 1 + months
+  expect months_after(evening_of(year, month, start_day), months)
+    == evening_of(end / 12, end % 12 + 1, start_day)
+}

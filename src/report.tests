@@ -105,3 +105,9 @@ test "a server's text can't forge a line or control the terminal" {
   printed = text(Forecast { now: 0, jobs: [job("P\n1", 9, :at_port(call("Hull\u{1b}[2J\n", 7)))] })
   expect printed.lines().size == 5 and not printed.contains("\u{1b}")
 }
+
+test "hours are rounded up, by less than a tenth" (running: Seconds) {
+  (whole, some(tenth)) = hours_text(running).cut('.') else panic("there's always a point")
+  shown = ((whole.to_int() else -1) * 10 + (tenth.to_int() else -1)) * hour / 10
+  expect tenth.size == 1 and running <= shown < running + hour / 10
+}
