@@ -127,10 +127,6 @@ pub proof fn order_is_ignored(readings: [Reading], others: [Reading], now: Time)
   b = up_to(others, now)
   prove every reading in a { b.has(reading) }
   prove every reading in b { a.has(reading) }
-  prove every reading in a { service(a, reading.counter) == service(b, reading.counter) }
-  prove every x in a {
-    every y in a { comes_before(x, y, a) == comes_before(x, y, b) }
-  }
 
   has_one_ordering(ordered(a), b)
 }
@@ -204,9 +200,6 @@ pub proof fn sound_readings_are_all_used(readings: [Reading], now: Time) {
 
   all = up_to(readings, now)
   sorted = ordered(all)
-  prove every i in 1..sorted.size { follows_on(sorted[i - 1], sorted[i]) } by {
-    prove comes_before(sorted[i - 1], sorted[i], all)
-  }
 
   all_are_used(sorted, none)
 }
@@ -232,15 +225,12 @@ pub proof fn low_reading_costs_nothing(
   all = good + [low]
   sorted = ordered(all)
   prove up_to(all, now) == all and up_to(good, now) == good
-  prove not good.has(low)
   prove all.filter(reading => reading != low) == good
   prove sorted.has(low)
   if sorted.find(low) is some(i) {
-    prove settles_no_tie(low, all)
     rest_keep_their_order(sorted, i, all, good)
     lies_between(good, sorted, i, before, after)
     prove every j in 1..i { follows_on(sorted[j - 1], sorted[j]) } by {
-      prove sorted[j - 1] == ordered(good)[j - 1] and sorted[j] == ordered(good)[j]
       prove comes_before(sorted[j - 1], sorted[j], good)
     }
 

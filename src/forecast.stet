@@ -168,12 +168,7 @@ fn problem_of_unlisted(moves: [Move], now: Time) -> Problem? {
 
   sorted = swaps.in_order(moves)
   move = try sorted.last()
-  prove every i in 0..sorted.size - 1 { swaps.comes_before(sorted[i], move) }
-  prove every other in moves {
-    other.at <= move.at and (move.is_fitting or other.at < move.at or not other.is_fitting)
-  }
 
-  prove if move.is_fitting and move.at <= now { is_in(moves, move.engine, now) }
   if move.is_fitting { return :not_listed(move.engine) }
   if move.at > now { :conflict(:in_future(move)) } else { none }
 }

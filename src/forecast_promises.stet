@@ -45,7 +45,6 @@ pub proof fn no_part_is_too_young(
   }
 
   if make(records, now, margin) returns forecast {
-    outlooks_are_right(forecast, records, now, margin)
     prove every outlook in forecast.outlooks() {
       true_age(moves_of(records.swaps, outlook.part.serial), running, outlook.part.overhauled, now)
         <= outlook.age
@@ -84,7 +83,6 @@ pub proof fn no_part_is_too_old(records: Records, now: Time, margin: Seconds) {
   }
 
   if make(records, now, margin) returns forecast {
-    outlooks_are_right(forecast, records, now, margin)
     prove every outlook in forecast.outlooks() {
       outlook.age
           <= time_fitted(moves_of(records.swaps, outlook.part.serial), outlook.part.overhauled, now)
@@ -221,7 +219,6 @@ pub proof fn same_records_same_forecast(
       }
 
       prove every i, spare in forecast.stored { other.stored.has(spare) } by {
-        prove records.parts.filter(part => standing(part, records, now) is :stored)[i] == spare.part
         prove others.parts.filter(part => standing(part, others, now) is :stored).has(spare.part)
         if other.stored.map(each_spare => each_spare.part).find(spare.part) is some(j) {
           prove other.stored[j] == spare

@@ -92,6 +92,7 @@ pub fn follow(moves: [Move], overhauled: Time, now: Time) -> Whereabouts {
 
   sorted = in_order(moves)
   for i, move in sorted {
+    // The stays so far are complete up to the move before.
     invariant fitting == fitting_before(sorted, i) and found.now_in is none
     invariant are_accepted(sorted, i, overhauled, now)
     invariant found.accounts_for(moves, overhauled, time_before(sorted, i))

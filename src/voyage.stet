@@ -46,27 +46,20 @@ pub fn schedule(calls: [Call], duty: Duty, now: Time) -> Schedule {
 
   var legs = List<Leg>(), reached = now
   stays = calls.map(call => call.stay).sorted_by(stay => stay.start)
-  prove every call in calls { stays.has(call.stay) }
-  prove every stay in stays {
-    any call in calls { call.stay == stay }
-  }
 
   for i, stay in stays {
+    // The legs so far have the plan's rates up to `reached`.
     invariant now <= reached and follows_plan(legs, calls, duty, now, reached)
     invariant every j in 0..i { stays[j].end <= reached }
 
     if stay.end <= reached { continue }
     arrival = max(stay.start, reached)
-    prove every other in stays { other.end <= reached or stay.start <= other.start }
     prove every second in reached..arrival { rate_at(calls, duty, second) == duty.at_sea }
-    prove every second in arrival..stay.end { rate_at(calls, duty, second) == duty.in_port }
     legs.push(Leg { length: arrival - reached, rate: duty.at_sea })
-    prove follows_plan(legs, calls, duty, now, arrival)
     legs.push(Leg { length: stay.end - arrival, rate: duty.in_port })
     reached = stay.end
   }
 
-  prove every call in calls { call.stay.end <= reached }
   prove every wait: Int {
     wait < 0
       or planned(legs, max(duty.at_sea, duty.in_port), wait)

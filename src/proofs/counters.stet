@@ -95,11 +95,6 @@ proof fn rest_keep_their_order(sorted: [Reading], i: Int, all: [Reading], rest: 
   }
 
   prove every j in 0..sorted.size { j == i or sorted[j] != slip }
-  prove every reading in shorter { rest.has(reading) }
-  prove every reading in rest { shorter.has(reading) }
-  prove every k in 0..shorter.size {
-    every j in 0..k { comes_before(shorter[j], shorter[k], all) }
-  }
 
   has_one_ordering(shorter, rest)
 }
@@ -124,11 +119,7 @@ pub proof fn counter_is_unbroken(readings: [Reading], i: Int, j: Int) {
   claim ordered(readings)[j - 1].counter == ordered(readings)[j].counter
 
   sorted = ordered(readings)
-  if i < j - 1 {
-    prove readings.has(sorted[i]) and readings.has(sorted[j - 1]) and readings.has(sorted[j])
-    prove comes_before(sorted[i], sorted[j - 1], readings)
-    prove comes_before(sorted[j - 1], sorted[j], readings)
-  }
+  if i < j - 1 { prove comes_before(sorted[i], sorted[j - 1], readings) }
 }
 
 pub proof fn spans_are_listed(kept: [Reading]) {
@@ -145,15 +136,9 @@ pub proof fn measured_is_borne_out(readings: [Reading], now: Time) {
   all = up_to(readings, now)
   sorted = ordered(all)
   kept = relied_on(readings, now)
-  prove every j in 0..sorted.size {
-    every i in 0..j { sorted[i].at <= sorted[j].at }
-  } by {
-    prove comes_before(sorted[i], sorted[j], all)
-  }
 
   used_are_covered(sorted, none)
   spans_are_borne_out(kept, kept.size)
-  prove every reading in kept { reading.at <= now }
 }
 
 proof fn used_are_covered(sorted: [Reading], next: Reading?) {
@@ -167,10 +152,7 @@ proof fn used_are_covered(sorted: [Reading], next: Reading?) {
     used(sorted, next).last()?.at else earliest,
   )
 
-  if sorted.last() is some(last) {
-    used_are_covered(sorted[..sorted.size - 1], last)
-    prove every reading in used(sorted[..sorted.size - 1], last) { reading.at <= last.at }
-  }
+  if sorted.last() is some(last) { used_are_covered(sorted[..sorted.size - 1], last) }
 }
 
 proof fn spans_are_borne_out(kept: [Reading], count: Int) {
@@ -179,11 +161,7 @@ proof fn spans_are_borne_out(kept: [Reading], count: Int) {
   claim every span in spans_up_to(kept[..count]) { is_borne_out(span, kept) }
   decreases count
 
-  if count > 0 {
-    spans_are_borne_out(kept, count - 1)
-    prove kept[..count][..count - 1] == kept[..count - 1]
-    prove is_borne_out(span_between(kept[..count - 1].last(), kept[count - 1]), kept)
-  }
+  if count > 0 { spans_are_borne_out(kept, count - 1) }
 }
 
 proof fn lies_between(good: [Reading], sorted: [Reading], i: Int, before: Reading, after: Reading) {
@@ -196,16 +174,12 @@ proof fn lies_between(good: [Reading], sorted: [Reading], i: Int, before: Readin
 
   claim 1 <= i < sorted.size - 1 and sorted[i - 1] == before and sorted[i + 1] == after
 
-  all = good + [sorted[i]]
   rest = ordered(good)
-  prove comes_before(before, sorted[i], all) and comes_before(sorted[i], after, all)
-  prove sorted.has(before) and sorted.has(after)
   if sorted.find(before) is some(b) and sorted.find(after) is some(a) {
     prove b < i < a
     prove rest[b] == before and rest[a - 1] == after
     counter_is_unbroken(good, b, a - 1)
     prove good.has(rest[a - 2]) and comes_before(rest[a - 2], after, good)
-    prove b == a - 2 or comes_before(before, rest[a - 2], good)
     prove rest[a - 2] == before
   }
 }

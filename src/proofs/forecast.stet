@@ -71,10 +71,7 @@ proof fn stays_give_hours(
   fitted = stays(moves, id, part.overhauled, now)
   wear.same_seconds_same_allowance(spans, found.stays_in(id), fitted)
   prove wear.allowance(spans, []) == 0
-  if not engines_of(moves).has(id) {
-    prove every second: Time { not is_in(moves, id, second) }
-    wear.same_seconds_same_allowance(spans, [], fitted)
-  }
+  if not engines_of(moves).has(id) { wear.same_seconds_same_allowance(spans, [], fitted) }
 }
 
 // Two lists with no repeats have the same sum, if what only one of them has counts for nothing.
@@ -112,31 +109,6 @@ spec fn is_in_one_place(moves: [Move]) -> Bool {
   }
 }
 
-// What the claims of `make` say of each part that it gives an age.
-proof fn outlooks_are_right(forecast: Forecast, records: Records, now: Time, margin: Seconds) {
-  require make(records, now, margin) returns _ and identical(forecast, make(records, now, margin))
-
-  claim every outlook in forecast.outlooks() {
-    outlook.age == highest_age(outlook.part, records, now)
-      and standing(outlook.part, records, now) is not :flagged
-  }
-
-  prove every i, job in forecast.jobs { standing(job.outlook.part, records, now) is :fitted } by {
-    prove records.parts.filter(part => standing(part, records, now) is :fitted)[i]
-      == job.outlook.part
-  }
-
-  prove every i, spare in forecast.stored { standing(spare.part, records, now) is :stored } by {
-    prove records.parts.filter(part => standing(part, records, now) is :stored)[i] == spare.part
-  }
-
-  prove every job in forecast.jobs {
-    job.outlook.age == highest_age(job.outlook.part, records, now)
-  } by {
-    unfold is_right_job(job, records, now, margin)
-  }
-}
-
 proof fn true_age_by_engine(
   part: Part,
   records: Records,
@@ -156,24 +128,6 @@ proof fn true_age_by_engine(
   if end > earliest {
     true_age_by_engine(part, records, now, running, end - 1)
     second = end - 1
-    prove every id in engines_of(moves) {
-      wear.true_age(running(id), stays(moves, id, part.overhauled, now), earliest, end)
-        == wear.true_age(running(id), stays(moves, id, part.overhauled, now), earliest, second)
-          + if part.overhauled <= second and is_in(moves, id, second) and running(id).has(second) {
-            1
-          } else {
-            0
-          }
-    } by {
-      fitted = stays(moves, id, part.overhauled, now)
-      prove wear.is_fitted(fitted, second) == (times_covered(fitted, second) > 0)
-    }
-
-    prove every a in engines_of(moves) {
-      every b in engines_of(moves) {
-        not (is_in(moves, a, second) and is_in(moves, b, second)) or a == b
-      }
-    }
 
     one_term_grows(
       engines_of(moves),
@@ -218,7 +172,6 @@ proof fn highest_age_is_enough(
 
   claim true_age(moves, running, part.overhauled, now) <= highest_age(part, records, now)
 
-  unflagged_is_in_one_place(part, records, now)
   true_age_by_engine(part, records, now, running, now)
   prove every id in engines_of(moves) {
     wear.true_age(running(id), stays(moves, id, part.overhauled, now), earliest, now)
@@ -231,8 +184,6 @@ proof fn highest_age_is_enough(
       running(id),
     )
   }
-
-  unfold highest_age(part, records, now)
 }
 
 proof fn highest_age_is_reached(part: Part, records: Records, now: Time) {
@@ -243,7 +194,6 @@ proof fn highest_age_is_reached(part: Part, records: Records, now: Time) {
   claim is_reachable(highest_age(part, records, now), part, records, now)
   claim highest_age(part, records, now) <= time_fitted(moves, part.overhauled, now)
 
-  unflagged_is_in_one_place(part, records, now)
   true_age_by_engine(part, records, now, id => hardest_on(part, id, records, now), now)
   prove every id: EngineId {
     readings = up_to(readings_of(records.ships, id), now)
@@ -259,7 +209,6 @@ proof fn highest_age_is_reached(part: Part, records: Records, now: Time) {
     )
   }
 
-  unfold highest_age(part, records, now)
   true_age_is_within_time_fitted(
     moves,
     id => hardest_on(part, id, records, now),
@@ -286,8 +235,6 @@ proof fn unflagged_is_in_one_place(part: Part, records: Records, now: Time) {
   require standing(part, records, now) is not :flagged
 
   claim is_in_one_place(moves_of(records.swaps, part.serial))
-
-  unfold standing(part, records, now)
 }
 
 // ## Due times and ports
@@ -297,7 +244,6 @@ proof fn right_job_is_on_time(job: Job, records: Records, now: Time, margin: Sec
 
   claim is_on_time(job, records, now, margin)
 
-  unfold is_right_job(job, records, now, margin)
   if look_up(records.ships, job.engine) is some((engine, calls)) {
     schedule = voyage.schedule(calls, engine.duty, now)
     prove every at: Time {
@@ -342,18 +288,6 @@ proof fn place_is_the_same(moves: [Move], others: [Move], id: EngineId, second: 
   claim is_in(moves, id, second) == is_in(others, id, second)
 }
 
-proof fn stays_are_the_same(moves: [Move], others: [Move], id: EngineId, start: Time, end: Time) {
-  require are_same_moves(moves, others)
-
-  claim stays(moves, id, start, end) == stays(others, id, start, end)
-  decreases max(end - start, 0)
-
-  if start < end {
-    stays_are_the_same(moves, others, id, start, end - 1)
-    place_is_the_same(moves, others, id, end - 1)
-  }
-}
-
 proof fn part_is_the_same(part: Part, records: Records, others: Records, now: Time) {
   require say_the_same(records, others, now)
 
@@ -374,34 +308,13 @@ proof fn part_is_the_same(part: Part, records: Records, others: Records, now: Ti
   prove every move in moves {
     is_impossible(move, moves, part.overhauled, now)
       == is_impossible(move, other_moves, part.overhauled, now)
-  } by {
-    prove every other in moves {
-      is_in(moves, other.engine, move.at - 1) == is_in(other_moves, other.engine, move.at - 1)
-    } by {
-      place_is_the_same(moves, other_moves, other.engine, move.at - 1)
-    }
-  }
-
-  prove standing(part, records, now) == standing(part, others, now) by {
-    unfold standing(part, records, now)
-    unfold standing(part, others, now)
   }
 
   prove every id: EngineId {
     hours_in(id, part, records, now) == hours_in(id, part, others, now)
-  } by {
-    stays_are_the_same(moves, other_moves, id, part.overhauled, now)
-    prove relied_on(readings_of(records.ships, id), now)
-      == relied_on(readings_of(others.ships, id), now)
-    unfold measured(readings_of(records.ships, id), now)
-    unfold measured(readings_of(others.ships, id), now)
-    unfold hours_in(id, part, records, now)
-    unfold hours_in(id, part, others, now)
   }
 
   sums_agree(engines_of(moves), engines_of(other_moves), id => hours_in(id, part, records, now))
-  unfold highest_age(part, records, now)
-  unfold highest_age(part, others, now)
 }
 
 proof fn job_is_the_same(
@@ -422,15 +335,6 @@ proof fn job_is_the_same(
   part_is_the_same(part, records, others, now)
   moves_are_the_same(part.serial, records, others, now)
   unflagged_is_in_one_place(part, records, now)
-  unfold is_right_job(job, records, now, margin)
-  unfold is_right_job(other, others, now, margin)
-  place_is_the_same(
-    moves_of(records.swaps, part.serial),
-    moves_of(others.swaps, part.serial),
-    other.engine,
-    now,
-  )
-  prove job.engine == other.engine
 }
 
 proof fn flag_is_the_same(serial: Text, records: Records, others: Records, now: Time) {

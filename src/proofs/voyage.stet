@@ -57,7 +57,6 @@ proof fn next_second_has_its_rate(
         afterward,
         wait - leg.length,
       )
-      prove planned(legs[1..], afterward, 0) == 0
     }
   }
 }
@@ -79,6 +78,5 @@ proof fn first_leg_follows_plan(legs: [Leg], calls: [Call], duty: Duty, start: I
       start,
       end - legs[legs.size - 1].length,
     )
-    prove legs[..legs.size - 1][1..] == legs[1..][..legs.size - 2]
   }
 }

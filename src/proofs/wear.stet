@@ -95,7 +95,6 @@ proof fn hardest_works_each_span(spans: [Span], fitted: [Period], end: Int) {
     earlier = spans[..spans.size - 1]
     hardest_works_each_span(earlier, fitted, last.start)
     added = range_list(last.start, last.end).filter(second => is_worked(last, fitted, second))
-    prove hardest_running(spans, fitted) == hardest_running(earlier, fitted) + added
     prove every second in added {
       last.start <= second < last.end and is_worked(last, fitted, second)
     }
@@ -105,8 +104,6 @@ proof fn hardest_works_each_span(spans: [Span], fitted: [Period], end: Int) {
     } by {
       prove range_list(last.start, last.end)[second - last.start] == second
     }
-
-    prove works(hardest_running(spans, fitted), last, fitted)
   }
 }
 
@@ -125,8 +122,6 @@ proof fn span_is_used_up(running: [Int], span: Span, fitted: [Period], end: Int)
   if span.start < end {
     span_is_used_up(running, span, fitted, end - 1)
     overlap_grows(fitted, span.start, end - 1)
-    prove times_covered(fitted, end - 1) <= 1
-    prove times_covered(fitted, end - 1) == if is_fitted(fitted, end - 1) { 1 } else { 0 }
   }
 }
 
@@ -163,19 +158,11 @@ proof fn running_within_spans_is_honest(readings: [Reading], now: Time, running:
   sorted = counters.ordered(all)
   counters.sound_readings_are_all_used(readings, now)
   counters.spans_are_listed(sorted)
-  prove every j in 1..sorted.size { is_within_gain(running, sorted[j - 1], sorted[j]) } by {
-    prove counters.comes_before(sorted[j - 1], sorted[j], all)
-    prove measured(readings, now).has(counters.span_between(sorted[j - 1], sorted[j]))
-  }
 
   prove every i in 0..sorted.size {
     every j in 0..sorted.size { is_within_gain(running, sorted[i], sorted[j]) }
   } by {
-    if i <= j {
-      gains_add_up(all, running, i, j)
-    } else {
-      prove counters.comes_before(sorted[j], sorted[i], all)
-    }
+    if i <= j { gains_add_up(all, running, i, j) }
   }
 }
 
@@ -198,8 +185,6 @@ proof fn gains_add_up(readings: [Reading], running: [Int], i: Int, j: Int) {
   if i < j and sorted[i].counter == sorted[j].counter {
     counters.counter_is_unbroken(readings, i, j)
     gains_add_up(readings, running, i, j - 1)
-    prove counters.comes_before(sorted[j - 1], sorted[j], readings)
-    prove i == j - 1 or counters.comes_before(sorted[i], sorted[j - 1], readings)
     seconds_run_add_up(running, sorted[i].at, sorted[j - 1].at, sorted[j].at)
   }
 }
@@ -243,6 +228,5 @@ proof fn same_seconds_same_overlap(fitted: [Period], others: [Period], start: Ti
   if start < end {
     same_seconds_same_overlap(fitted, others, start, end - 1)
     overlap_grows(fitted, start, end - 1)
-    overlap_grows(others, start, end - 1)
   }
 }
