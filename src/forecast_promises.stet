@@ -159,6 +159,23 @@ pub proof fn no_job_is_late(records: Records, now: Time, margin: Seconds) {
   }
 }
 
+// A part in storage gains no more hours, but its calendar limit still runs.
+pub proof fn no_spare_is_late(records: Records, now: Time, margin: Seconds) {
+  claim if make(records, now, margin) returns forecast {
+    every spare in forecast.stored {
+      is_due_in_time(spare, [], Duty { at_sea: 0, in_port: 0 }, now)
+    }
+  }
+
+  if make(records, now, margin) returns forecast {
+    prove every spare in forecast.stored {
+      is_due_in_time(spare, [], Duty { at_sea: 0, in_port: 0 }, now)
+    } by {
+      right_spare_is_due_in_time(spare, records, now)
+    }
+  }
+}
+
 // ## What makes no difference
 
 // The two have the same parts and swaps, in any order, and the same engines. An engine's readings

@@ -265,6 +265,28 @@ proof fn right_job_is_on_time(job: Job, records: Records, now: Time, margin: Sec
   }
 }
 
+proof fn right_spare_is_due_in_time(spare: Outlook, records: Records, now: Time) {
+  require is_right_outlook(spare, in_storage, records, now)
+
+  spec idle = Duty { at_sea: 0, in_port: 0 }
+  claim is_due_in_time(spare, [], idle, now)
+
+  prove every at: Time { voyage.running_between([], idle, now, at) == 0 } by {
+    idle_engine_never_runs(now, at)
+  }
+
+  if spare.due is some(due) { idle_engine_never_runs(now, due.at + 1) }
+  prove every at: Time {
+    not is_past_limit(spare, [], idle, now, at) or (spare.due is some(due) and due.at <= at)
+  } by {
+    prove at < now or voyage.planned(in_storage.legs, in_storage.afterward, at - now) == 0
+  }
+}
+
+proof fn idle_engine_never_runs(start: Int, end: Int) {
+  claim voyage.running_between([], Duty { at_sea: 0, in_port: 0 }, start, end) == 0
+}
+
 // ## Records that say the same
 
 spec fn are_same_moves(moves: [Move], others: [Move]) -> Bool {
