@@ -1,6 +1,7 @@
 # Notes
 
 ## Open questions about the spec
+- **Should a removal from the wrong engine be flagged, even if it's from before the overhaul?** Say that a part is fitted to engine A, is recorded as removed from B, and is then overhauled. We take it that its move to B went unrecorded, and list it in storage with no flag. If it was the removal that was wrong, the part is still in A and gains no hours, against rules 1 and 6. Flagging it would also flag every spare with such a gap in its old records, until it's next fitted.
 - **Should two low readings in a row be covered after all?** If the second is lower still, as in 41030, 4109, 4106, 41120, it meets the rule and is set aside. But it has already made the first count as a new counter, so the result isn't as if it had never been sent. We take that as within the rule's limit. The hours err on the high side.
 - **Should a low reading get the hour's allowance for rounding?** It gets none, since a gain of 101 in 100 hours has to set it aside. Take a counter that shows whole hours, is replaced without a new name, runs nonstop and passes the old one's value by its second reading. Its first can then be taken for a slip, and its parts lose hours, against rule 1. Giving each replacement a new name, as README.md asks, rules that out.
 

@@ -45,16 +45,27 @@ Each `GET` returns one JSON object, with its list in any order. Times are RFC 33
 
 ## What's proved and what's tested
 
-Proved, for every calculation that finishes:
-- The hours that a part is given for its stays in an engine are never fewer than it really ran there, whenever the engine ran and however its counters were replaced. That assumes that no counter missed any running between two of its own readings, which a mistyped reading or an unreported replacement can make untrue.
-- Those hours are never more than the length of the stays.
-- Given a part's age, its engine's planned running and its calendar date, it's due at the first limit that it reaches, to within a second and never later.
-- Given the due time, a job is listed under a call where it can be done in time, and no such call arrives later. It's flagged just when there's no such call. The exception is a job that's due beyond the margin, which is always listed apart.
+The proofs start from the records as they've been read from the two servers, and end at the report's rows. They cover every calculation that finishes, and don't rule out a crash. They take the swaps, overhauls and voyage plans to be true.
+
+Proved:
+- **What's printed** is the report of the forecast for the records that were fetched. Nothing of it is printed unless both servers were read. Once it's printed, the exit code is 1 if something is flagged, and 0 if not.
+- **No part goes missing.** Each listed part is in the forecast once, as a job, in storage or flagged, and has a row under the right heading. It can't be forecast just when its records meet one of the conditions in NOTES.md. An unlisted serial is flagged just when it's still fitted or has a swap in the future.
+- **A part is never too young.** Its hours are at least what it really ran since its overhaul, in all its engines, whenever they ran and however their counters were replaced. That assumes that no counter missed any running between two of its readings that are used. A mistyped reading that isn't set aside, or an unreported replacement, can make that untrue.
+- **It gains hours only while fitted.** They're never more than the time that it has spent in engines since its overhaul.
+- **Its hours are no higher than sound readings allow.** The engines could have run in a way that gives it just those hours, with none running for longer than its counter gained. An engine's readings are sound if no counter goes back or gains on the clock, and its counters' times in use don't overlap. For other readings, it's proved that the hours follow the rules for setting a reading aside, and those can err high.
+- **A part is due at the first limit that it reaches,** to within a second and never later, going by its hours, its ship's voyage plan and its calendar date.
+- **A job is listed under a call where it can start before either limit,** and no such call arrives later. It's flagged just when there's no such call. The exception is a job that's due beyond the margin, or never, which is always listed apart.
+- **Order makes no difference** to any part's hours, due time, port or flag. That covers the order of the readings, swaps and parts, repeated readings and swaps, and readings from the future.
+- **A reading that's set aside is as if it had never been sent,** in the same respects, unless the reading just before it went back too. Nor is a high one covered if it's its counter's last, and another counter was first read at the same moment as that one. Among sound readings, a low one between two from its own counter is always set aside, if it meets the rule above.
 
 Only tested:
-- Finding a part's stays from the swaps, and adding up its engines. Generated fleets are played out hour by hour, and compared with each part's true age.
-- That the hours are no higher than the readings allow, and that the order of reports makes no difference.
-- Setting a mistyped reading aside. With one wrong reading put into a generated fleet, no good reading is lost and no part is too young. Unless it could be a new counter, the forecast is the same as without it.
-- Turning the voyage plan into planned running, and adding months to a date.
-- Handling bad records, that every part is in the report, and the report's text.
-- The calls to the servers, including failures, and the exit codes. A script runs the built program on 100 ships with 20,000 parts and ten years of daily readings, which takes it about 5 seconds and 250 MB.
+- Adding months to a date, which gives the calendar date above.
+- The text of each row and heading, rounding the hours up, and laying out the tables.
+- The reason that's given for a part that can't be forecast, a flagged job's next suitable port, and "Records to check".
+- That the report is the same to the letter, however the servers order their lists, including ships and calls.
+- The calls to the servers, reading their answers, their failures, and which of the exit codes 2 to 4 is given.
+- Speed. A script runs the built program on 100 ships with 20,000 parts and ten years of daily readings, which takes it about 5 seconds and 250 MB.
+
+As a check on the claims themselves, generated fleets are played out hour by hour, with replaced counters, overhauls, bad swaps and wrong readings, and then on into their voyage plans. Each part's age, due time, port and printed row are compared with what happened.
+
+To read the claims, start with `make` in src/forecast.stet and with src/forecast_promises.stet. Their terms are in src/forecast_rules.stet, src/counter_rules.stet and src/swaps.stet, and the lemmas are in src/proofs/.

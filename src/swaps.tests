@@ -38,6 +38,10 @@ test "records that are missing from before the overhaul don't matter" {
   expect stays(found, "a") == [(10, 100)] and found.fitted.size == 1
 }
 
+test "up to the overhaul, a removal from another engine is believed" {
+  expect followed([fit(2, "a"), remove(5, "b")]) == Whereabouts { fitted: Map(), now_in: none }
+}
+
 test "records that contradict each other are refused" {
   expect followed([fit(20, "a"), fit(30, "b")]) fails :already_fitted(Move { at: 30, .. })
   expect followed([fit(5, "a"), fit(5, "b")]) fails :already_fitted(Move { at: 5, .. })
