@@ -236,7 +236,6 @@ pub proof fn low_reading_costs_nothing(
 
     all_are_used(sorted[..i], sorted[i])
     all_are_used(sorted[..i - 1], sorted[i - 1])
-    prove is_lone_slip_at(i, sorted, all)
     slip_is_ignored(all, now, i, low)
   }
 }

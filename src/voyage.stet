@@ -54,7 +54,6 @@ pub fn schedule(calls: [Call], duty: Duty, now: Time) -> Schedule {
 
     if stay.end <= reached { continue }
     arrival = max(stay.start, reached)
-    prove every second in reached..arrival { rate_at(calls, duty, second) == duty.at_sea }
     legs.push(Leg { length: arrival - reached, rate: duty.at_sea })
     legs.push(Leg { length: stay.end - arrival, rate: duty.in_port })
     reached = stay.end

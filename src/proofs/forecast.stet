@@ -208,27 +208,6 @@ proof fn highest_age_is_reached(part: Part, records: Records, now: Time) {
       now,
     )
   }
-
-  true_age_is_within_time_fitted(
-    moves,
-    id => hardest_on(part, id, records, now),
-    part.overhauled,
-    now,
-  )
-}
-
-proof fn true_age_is_within_time_fitted(
-  moves: [Move],
-  running: fn(EngineId) -> [Int],
-  start: Int,
-  end: Int,
-) {
-  claim true_age(moves, running, start, end) <= time_fitted(moves, start, end)
-  decreases max(end - start, 0)
-
-  if start < end {
-    true_age_is_within_time_fitted(moves, running, start, end - 1)
-  }
 }
 
 proof fn unflagged_is_in_one_place(part: Part, records: Records, now: Time) {
@@ -245,23 +224,7 @@ proof fn right_job_is_on_time(job: Job, records: Records, now: Time, margin: Sec
   claim is_on_time(job, records, now, margin)
 
   if look_up(records.ships, job.engine) is some((engine, calls)) {
-    schedule = voyage.schedule(calls, engine.duty, now)
-    prove every at: Time {
-      not is_past_limit(job.outlook, calls, engine.duty, now, at)
-        or (job.outlook.due is some(due) and due.at <= at)
-    } by {
-      prove at < now
-        or voyage.planned(schedule.legs, schedule.afterward, at - now)
-          == voyage.running_between(calls, engine.duty, now, at)
-    }
-
-    if job.outlook.due is some(due) and due.limit is :hours {
-      prove voyage.planned(schedule.legs, schedule.afterward, due.at - now + 1)
-        == voyage.running_between(calls, engine.duty, now, due.at + 1)
-    }
-
     prove is_due_in_time(job.outlook, calls, engine.duty, now)
-    prove is_well_placed(job, calls, now, margin)
   }
 }
 
@@ -270,21 +233,6 @@ proof fn right_spare_is_due_in_time(spare: Outlook, records: Records, now: Time)
 
   spec idle = Duty { at_sea: 0, in_port: 0 }
   claim is_due_in_time(spare, [], idle, now)
-
-  prove every at: Time { voyage.running_between([], idle, now, at) == 0 } by {
-    idle_engine_never_runs(now, at)
-  }
-
-  if spare.due is some(due) { idle_engine_never_runs(now, due.at + 1) }
-  prove every at: Time {
-    not is_past_limit(spare, [], idle, now, at) or (spare.due is some(due) and due.at <= at)
-  } by {
-    prove at < now or voyage.planned(in_storage.legs, in_storage.afterward, at - now) == 0
-  }
-}
-
-proof fn idle_engine_never_runs(start: Int, end: Int) {
-  claim voyage.running_between([], Duty { at_sea: 0, in_port: 0 }, start, end) == 0
 }
 
 // ## Records that say the same
