@@ -80,6 +80,7 @@ fn run(options: Options) -> u8 {
 
 fn main() -> u8 {
   claim never uses Stdout except [run, cli.read, cli.report]
+  claim after cli.read<Options>(_, _, _, _, _) returned given { run(options: given) called }
   claim every run(_) returned code { result == code }
   claim if run failed _ { result >= 2 }
 
