@@ -99,6 +99,24 @@ test "an unlisted part isn't taken as scrapped by a removal that's in the future
   expect forecast_of([], changes).problems is [("P1", :conflict(:in_future(_)))]
 }
 
+// The part went from Alba to Brea, and its removal from Alba was dated an hour late.
+fn late_removal() -> List<Swap> {
+  [
+    swap_on("Alba", 0, fitted: "P1"),
+    swap_on("Brea", 20, fitted: "P1"),
+    swap_on("Alba", 21, removed: "P1"),
+  ]
+}
+
+test "an overhaul doesn't put a part in storage that was never removed from its last engine" {
+  forecast = forecast_of([pump("P1", overhauled: each(21, 60))], late_removal())
+  expect forecast.stored.is_empty() and forecast.problems is [("P1", _)]
+}
+
+test "an unlisted part isn't taken as scrapped by a removal from another engine" {
+  expect forecast_of([], late_removal()).problems == [("P1", :not_listed(main_of("Brea")))]
+}
+
 // ## Readings that are too low
 
 // From counter A, as (hour, value).
