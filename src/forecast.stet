@@ -4,7 +4,7 @@ part forecast_rules, forecast_promises, proofs/forecast
 import ./counters { Doubt, History, Reading, are_sound, measured, relied_on, up_to }
 import ./parts { Due, Part }
 import ./ports { Placement }
-import ./swaps { Conflict, EngineId, Move, Whereabouts, is_impossible, is_in }
+import ./swaps { Conflict, EngineId, Move, Whereabouts, is_impossible, is_in, was_taken_out }
 import ./units { Period, Seconds, Time, day, earliest, times_covered }
 import ./voyage { Call, Duty, Schedule }
 import ./wear

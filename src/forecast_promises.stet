@@ -1,6 +1,18 @@
 // The rules in NOTES.md, as they apply to a whole forecast.
 part of forecast
 
+// ## Where a part is
+
+// A part is only shown in storage, or left out as scrapped, if a record says that it came out of
+// the engine that it last went into.
+pub proof fn no_part_runs_unseen(records: Records, now: Time, margin: Seconds, serial: Text) {
+  claim if make(records, now, margin) returns forecast {
+    (any job in forecast.jobs { job.outlook.part.serial == serial })
+      or times_flagged(forecast.problems, serial) > 0
+      or was_taken_out(moves_of(records.swaps, serial))
+  }
+}
+
 // ## A part's hours
 // `running` gives every second in which an engine really ran, which the program never knows.
 

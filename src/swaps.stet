@@ -44,6 +44,15 @@ pub spec fn is_impossible(move: Move, moves: [Move], overhauled: Int, now: Int) 
   is_doubled or (move.at > overhauled and was_fitted and not is_removed)
 }
 
+// Each time that the part was fitted, it was later removed from that engine, or fitted again.
+pub spec fn was_taken_out(moves: [Move]) -> Bool {
+  every fitting in moves {
+    not fitting.is_fitting or any move in moves {
+      move.at > fitting.at and (move.is_fitting or move.engine == fitting.engine)
+    }
+  }
+}
+
 pub spec fn Whereabouts.stays_in(self, engine: EngineId) -> [Period] { @fitted.get(engine) else [] }
 
 // Each second that the part has spent in an engine since its overhaul is in just one of its stays
