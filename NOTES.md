@@ -1,7 +1,6 @@
 # Notes
 
 ## Open questions about the spec
-- **Should a removal from the wrong engine be flagged, even if it's from before the overhaul?** Say that a part is fitted to engine A, is recorded as removed from B, and is then overhauled. We take it that its move to B went unrecorded, and list it in storage with no flag. If it was the removal that was wrong, the part is still in A and gains no hours, against rules 1 and 6. Flagging it would also flag every spare with such a gap in its old records, until it's next fitted.
 - **Should two low readings in a row be covered after all?** If the second is lower still, as in 41030, 4109, 4106, 41120, it meets the rule and is set aside. But it has already made the first count as a new counter, so the result isn't as if it had never been sent. We take that as within the rule's limit. The hours err on the high side.
 - **Should a low reading get the hour's allowance for rounding?** It gets none, since a gain of 101 in 100 hours has to set it aside. Take a counter that shows whole hours, is replaced without a new name, runs nonstop and passes the old one's value by its second reading. Its first can then be taken for a slip, and its parts lose hours, against rule 1. Giving each replacement a new name, as README.md asks, rules that out.
 
@@ -27,8 +26,8 @@
 - A part in storage is listed with its age and any due date, but gets no port and raises no flag, even if it's overdue.
 - A counter that goes back is taken for a new one, unless the next reading shows that the low one was mistyped. A reading from the future, or one that gains more hours than have passed, is set aside. These are listed under "Records to check", and raise no flag. A gain up to an hour over is taken for rounding and isn't listed, and of several such readings in a row only the first is, even with a mistyped low one among them.
 - The order of the servers' lists makes no difference to the report. Repeated readings and swaps count once. Of swaps at the same time, removals come first.
-- A part can't be forecast if, since its overhaul, it was fitted while already fitted or removed from where it wasn't. Nor can it if it was fitted to two engines at once, has a swap or an overhaul in the future, or is now in an engine that the fleet doesn't list.
+- A part can't be forecast if, since its overhaul, it was fitted while already fitted or removed from where it wasn't. Nor can it if it was fitted to two engines at once, has a swap or an overhaul in the future, or is now in an engine that the fleet doesn't list. Nor if, since it was last fitted, it has only been removed from other engines, however long ago that was. Adding the missing swap clears that.
 - Past time in an engine that the fleet doesn't list counts as nonstop running, and that engine is listed under "Records to check".
-- A serial that's missing from the list of parts is flagged if it was last fitted or has a swap in the future. Otherwise it's taken as scrapped.
+- A serial that's missing from the list of parts is flagged if it hasn't been removed from the engine that it was last fitted to, or has a swap in the future. Otherwise it's taken as scrapped.
 - Two ships, two engines of a ship or two parts with the same name make a server's answer invalid, as does a call that ends before it starts.
 - A request that times out after 30 seconds or finds the server unavailable is tried three times in all.

@@ -49,7 +49,7 @@ The proofs start from the records as they've been read from the two servers, and
 
 Proved:
 - **What's printed** is the report of the forecast for the records that were fetched. Nothing of it is printed unless both servers were read. Once it's printed, the exit code is 1 if something is flagged, and 0 if not.
-- **No part goes missing.** Each listed part is in the forecast once, as a job, in storage or flagged, and has a row under the right heading. It can't be forecast just when its records meet one of the conditions in NOTES.md. An unlisted serial is flagged just when it's still fitted or has a swap in the future.
+- **No part goes missing.** Each listed part is in the forecast once, as a job, in storage or flagged, and has a row under the right heading. It can't be forecast just when its records meet one of the conditions in NOTES.md. An unlisted serial is flagged just when it hasn't come out of its last engine or has a swap in the future. No part is shown in storage, or left out as scrapped, unless it was never fitted or a record says that it came out of the engine that it last went into.
 - **A part is never too young.** Its hours are at least what it really ran since its overhaul, in all its engines, whenever they ran and however their counters were replaced. That assumes that no counter missed any running between two of its readings that are used. A mistyped reading that isn't set aside, or an unreported replacement, can make that untrue.
 - **It gains hours only while fitted.** They're never more than the time that it has spent in engines since its overhaul.
 - **Its hours are no higher than sound readings allow.** The engines could have run in a way that gives it just those hours, with none running for longer than its counter gained. An engine's readings are sound if no counter goes back or gains on the clock, and its counters' times in use don't overlap. For other readings, it's proved that the hours follow the rules for setting a reading aside, and those can err high.

@@ -4,7 +4,9 @@ part forecast_rules, forecast_promises, proofs/forecast
 import ./counters { Doubt, History, Reading, are_sound, measured, relied_on, up_to }
 import ./parts { Due, Part }
 import ./ports { Placement }
-import ./swaps { Conflict, EngineId, Move, Whereabouts, is_impossible, is_in, was_taken_out }
+import ./swaps {
+  Conflict, EngineId, Move, Whereabouts, is_impossible, is_in, is_mislaid, was_taken_out,
+}
 import ./units { Period, Seconds, Time, day, earliest, times_covered }
 import ./voyage { Call, Duty, Schedule }
 import ./wear
@@ -166,10 +168,10 @@ fn Forecast.add_part(
 fn problem_of_unlisted(moves: [Move], now: Time) -> Problem? {
   claim (result is not none) == may_be_fitted(moves, now)
 
+  if swaps.open_fitting(moves) is some(fitting) { return :not_listed(fitting.engine) }
+
   sorted = swaps.in_order(moves)
   move = try sorted.last()
-
-  if move.is_fitting { return :not_listed(move.engine) }
   if move.at > now { :conflict(:in_future(move)) } else { none }
 }
 

@@ -319,6 +319,17 @@ fn World.play(edit self, steps: [Step], reads_hourly: Bool) {
   }
 }
 
+// An overhaul clears a bad swap, unless the part is ashore and its records leave it in an engine.
+fn World.has_bad_records(self, part: Int) -> Bool {
+  var left_in: EngineId? = none
+  for change in @changes {
+    if change.removed == "{part}" and left_in == change.engine { left_in = none }
+    if change.fitted == "{part}" { left_in = change.engine }
+  }
+
+  @is_muddled[part] or @is_postdated[part] or (@places[part] == 2 and left_in is not none)
+}
+
 // `extra` is sent along with the first engine's true readings.
 fn World.records(self, extra: List<Reading> = []) -> Records {
   Records {
@@ -363,7 +374,7 @@ test "an age is between the true one and the time fitted, and exact with hourly 
 
 type Steps = List<Step> where it.size <= 40
 
-test "a bad swap flags its own part until the next overhaul, and changes no other" (
+test "a bad swap flags its own part until an overhaul clears it, and changes no other" (
   steps: Steps,
   reads_hourly: Bool,
 ) {
@@ -374,7 +385,7 @@ test "a bad swap flags its own part until the next overhaul, and changes no othe
   expect forecast.jobs.size + forecast.stored.size + forecast.problems.size == 3
   for part in 0..3 {
     is_flagged = forecast.problems.any(((serial, _)) => serial == "{part}")
-    expect is_flagged == (world.is_muddled[part] or world.is_postdated[part])
+    expect is_flagged == world.has_bad_records(part)
     if is_flagged {
       expect forecast.has_flags()
     } else {
@@ -546,7 +557,7 @@ test "a job is due when playing on reaches a limit, and goes to the last port be
   forecast = make(records, now, plan.margin * hour)
 
   for part in 0..3 {
-    if world.is_muddled[part] or world.is_postdated[part] { continue }
+    if world.has_bad_records(part) { continue }
     world.check_part(forecast, part, reads_hourly)
     listed = records.parts[part]
     age = forecast.age_of_part(part)
@@ -589,7 +600,7 @@ test "each part is printed once, with its true hours, its due time and its port"
 
   for part in 0..3 {
     [(heading, row)] = rows_for("{part}", printed) else panic("the part isn't there just once")
-    is_flagged = world.is_muddled[part] or world.is_postdated[part]
+    is_flagged = world.has_bad_records(part)
     expect is_flagged == (heading == "FLAGGED: can't be forecast")
     if is_flagged { continue }
 

@@ -67,7 +67,7 @@ pub spec fn standing(part: Part, records: Records, now: Time) -> Standing {
   opaque
 
   moves = moves_of(records.swaps, part.serial)
-  if part.overhauled > now { return :flagged }
+  if part.overhauled > now or is_mislaid(moves, now) { return :flagged }
   if any move in moves { is_impossible(move, moves, part.overhauled, now) } { return :flagged }
   if any move in moves {
     is_in(moves, move.engine, now) and look_up(records.ships, move.engine) is none
@@ -79,7 +79,7 @@ pub spec fn standing(part: Part, records: Records, now: Time) -> Standing {
 }
 
 pub spec fn may_be_fitted(moves: [Move], now: Time) -> Bool {
-  any move in moves { move.at > now or is_in(moves, move.engine, now) }
+  not was_taken_out(moves) or any move in moves { move.at > now }
 }
 
 pub spec fn is_unaccounted_for(serial: Text, records: Records, now: Time) -> Bool {

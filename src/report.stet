@@ -33,6 +33,7 @@ fn problem_text(problem: Problem) -> Text {
       "fitted to {engine_text(move.engine)} at {time_text(move.at)}, but was already fitted"
     :conflict(:not_fitted(move)) =>
       "removed from {engine_text(move.engine)} at {time_text(move.at)}, but wasn't fitted there"
+    :conflict(:never_removed(move)) => "fitted to {engine_text(move.engine)} at {time_text(move.at)}, but then removed from elsewhere"
     :conflict(:in_future(move)) => "has a swap in the future, at {time_text(move.at)}"
     :overhauled_in_future(at) => "has an overhaul in the future, at {time_text(at)}"
     :in_unknown_engine(id) => "fitted to {engine_text(id)}, which isn't in the fleet"

@@ -70,6 +70,7 @@ test "each bad record is named, so that it can be found and mended" {
       ("P4", :overhauled_in_future(day)),
       ("P5", :in_unknown_engine(alba)),
       ("P6", :not_listed(alba)),
+      ("P7", :conflict(:never_removed(move))),
     ],
     doubts: [
       (alba, :went_back(reading)),
@@ -90,6 +91,7 @@ test "each bad record is named, so that it can be found and mended" {
       P4      has an overhaul in the future, at 1970-01-02 00:00
       P5      fitted to Alba/main, which isn't in the fleet
       P6      fitted to Alba/main, but isn't in the list of parts
+      P7      fitted to Alba/main at 1970-01-01 00:00, but then removed from elsewhere
 
     Records to check
       Engine     Problem

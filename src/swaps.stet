@@ -16,7 +16,11 @@ pub data Move { at: Time, engine: EngineId, is_fitting: Bool }
 pub data Whereabouts { fitted: Map<EngineId, List<Period>>, now_in: EngineId? }
 
 // A record that leaves it unknown where the part has been.
-pub type Conflict = already_fitted(Move) | not_fitted(Move) | in_future(Move)
+pub type Conflict =
+  | already_fitted(Move)
+  | not_fitted(Move)
+  | never_removed(Move)  // The part was fitted, and has since only been removed from elsewhere.
+  | in_future(Move)
 
 // ## The rules, which say nothing of the records' order
 
@@ -53,6 +57,11 @@ pub spec fn was_taken_out(moves: [Move]) -> Bool {
   }
 }
 
+// The part is in no engine, and yet it hasn't come out of its last one.
+pub spec fn is_mislaid(moves: [Move], now: Int) -> Bool {
+  not was_taken_out(moves) and every move in moves { not is_in(moves, move.engine, now) }
+}
+
 pub spec fn Whereabouts.stays_in(self, engine: EngineId) -> [Period] { @fitted.get(engine) else [] }
 
 // Each second that the part has spent in an engine since its overhaul is in just one of its stays
@@ -80,6 +89,19 @@ pub fn in_order(moves: [Move]) -> List<Move> {
   sorted
 }
 
+// The part's last fitting, unless it has since been removed from that engine.
+pub fn open_fitting(moves: [Move]) -> Move? {
+  claim (result is none) == was_taken_out(moves)
+
+  fittings = in_order(moves).filter(move => move.is_fitting)
+  last = try fittings.last()
+  prove every move in moves { not move.is_fitting or move.at <= last.at }
+
+  fittings.last_where(fitting => {
+    fitting.at == last.at and moves.all(move => move.at <= last.at or move.engine != fitting.engine)
+  })
+}
+
 fn Whereabouts.add_stay(edit self, fitting: Move, end: Time, overhauled: Time) {
   start = max(fitting.at, overhauled)
   if start < end {
@@ -88,9 +110,10 @@ fn Whereabouts.add_stay(edit self, fitting: Move, end: Time, overhauled: Time) {
 }
 
 // The moves may come in any order. Those up to the overhaul only say where the part was then, so a
-// record that's missing from that far back does no harm.
+// record that's missing from that far back does no harm, unless it's the last removal.
 pub fn follow(moves: [Move], overhauled: Time, now: Time) -> Whereabouts {
-  claim fails == any move in moves { is_impossible(move, moves, overhauled, now) }
+  claim fails
+    == (is_mislaid(moves, now) or any move in moves { is_impossible(move, moves, overhauled, now) })
   claim if succeeds { result.accounts_for(moves, overhauled, now) }
   claim if succeeds {
     every engine: EngineId { (result.now_in == engine) == is_in(moves, engine, now) }
@@ -137,6 +160,8 @@ pub fn follow(moves: [Move], overhauled: Time, now: Time) -> Whereabouts {
   if fitting is some(current) {
     found.add_stay(current, now, overhauled)
     found.now_in = current.engine
+  } else if open_fitting(moves) is some(last) {
+    fail Conflict.never_removed(last)
   }
 
   found

@@ -38,8 +38,11 @@ test "records that are missing from before the overhaul don't matter" {
   expect stays(found, "a") == [(10, 100)] and found.fitted.size == 1
 }
 
-test "up to the overhaul, a removal from another engine is believed" {
-  expect followed([fit(2, "a"), remove(5, "b")]) == Whereabouts { fitted: Map(), now_in: none }
+test "an old removal from another engine is refused until a later record settles it" {
+  moves: List<Move> = [fit(2, "a"), remove(5, "b")]
+  expect followed(moves) fails :never_removed(Move { at: 2, .. })
+  expect followed(moves + [remove(each(4, 6), "a")]) == Whereabouts { fitted: Map(), now_in: none }
+  expect followed(moves + [fit(20, "b")]).now_in == on("b")
 }
 
 test "records that contradict each other are refused" {
