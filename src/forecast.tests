@@ -206,6 +206,22 @@ test "another counter can't show that a low reading was mistyped" {
   expect forecast.pump_age() == 290 * hour
 }
 
+// The engine ran nonstop, and the reading at hour 100 repeats the one before.
+fn with_repeat() -> List<Reading> {
+  read_all([(0, 1000), (100, 1000), (200, 1200), (300, 1300), (500, 1500)])
+}
+
+test "a value that's sent again the next time costs a part none of its hours" {
+  now = each(200, 300, 500)
+  expect forecast_from(with_repeat(), now: now).pump_age() == now * hour
+  expect forecast_from(with_repeat()).jobs[0].last_read == 500 * hour
+}
+
+test "nor are they lost when the counter is then replaced" {
+  readings = with_repeat()[..4] + [read(300, "B", 0), read(500, "B", 10)]
+  expect forecast_from(readings).pump_age() == 310 * hour
+}
+
 // ## A fleet that's played out an hour at a time, so that each part's true age is known
 
 type Pick = Int where 0 <= it <= 2
