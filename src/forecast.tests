@@ -455,6 +455,34 @@ test "one wrong reading between two good ones costs no good reading, and no part
   }
 }
 
+// A wrong value that gains on no clock and doesn't go back can't be told from a true one. So this
+// only asks that it moves no hours past the good readings on either side, but for rounding.
+test "whatever one reading shows, a part that's there from the good one before to the next is safe" (
+  events: Events,
+  hours_apart: WorkHours,
+  runs: [Bool; 6],
+  reads_hourly: Bool,
+  later: Events,
+) {
+  var world = World {}
+  world.apply(:move_part(0, 0), reads_hourly)
+  for event in events { world.apply(event, reads_hourly) }
+
+  world.read_counter(0)
+  before = world.readings[0][0]
+  for i in 0..2 * hours_apart { world.pass_hour([runs[i], true], false) }
+  world.read_counter(0)
+  for event in later { world.apply(event, reads_hourly) }
+
+  for shown in max(before.shown - hour, 0)..=before.shown + 8 * hour by hour / 2 {
+    wrong = Reading { ..before, at: before.at + hours_apart * hour, shown }
+    forecast = world.forecast(extra: [wrong])
+    for part in 0..3 {
+      expect forecast.age_of_part(part) >= (world.ages[part] - 1) * hour
+    }
+  }
+}
+
 // ## The same fleet, played on into its voyage plans
 
 // In each hour, an engine runs for `at_sea` or `in_port` half hours.
