@@ -15,6 +15,7 @@ For real servers, set `FLEET_URL` and `MAINTENANCE_URL`, and run `tmp/main`. If 
 
 - **Hours** are the highest possible since the last overhaul. Where no counter says otherwise, as after the last reading, the engine is taken to have run nonstop, so a fresh reading can win back time.
 - **A reading that's lower than the last one used** from its counter is set aside as mistyped if the engine's next reading is from that counter too, isn't in the future, is at least the last one used, and gains more hours on the low one than have passed between them. Hours, due times and ports are then as if it had never been sent. Any other low reading is taken for a new counter. Either way it's listed under "Records to check", and raises no flag. The rule doesn't cover a counter's first reading, or two low ones in a row, so those can still cost the good readings after them.
+- **A reading that gains more than an hour on the clock** is set aside. If it would have fitted the reading before the last one used, then the last may be the wrong one, as when an old value is sent again. So that's set aside too, and both are listed under "Records to check". Until the next reading, the engine counts as running nonstop since the one before them.
 - **A suitable call** services that kind of part, lasts long enough for the work, and lets it start before the limit.
 - **A job that's due more than 30 days after the voyage plan ends** is listed apart, since its last port may not be planned yet. `--margin DAYS` changes the 30.
 
@@ -56,11 +57,12 @@ Proved:
 - **A part is due at the first limit that it reaches,** to within a second and never later, going by its hours, its ship's voyage plan and its calendar date.
 - **A job is listed under a call where it can start before either limit,** and no such call arrives later. It's flagged just when there's no such call. The exception is a job that's due beyond the margin, or never, which is always listed apart.
 - **Order makes no difference** to any part's hours, due time, port or flag. That covers the order of the readings, swaps and parts, repeated readings and swaps, and readings from the future.
-- **A reading that's set aside is as if it had never been sent,** in the same respects, unless the reading just before it went back too. Nor is a high one covered if it's its counter's last, and another counter was first read at the same moment as that one. Among sound readings, a low one between two from its own counter is always set aside, if it meets the rule above.
+- **A reading that's set aside is as if it had never been sent,** in the same respects, unless the reading just before it went back too. Nor is a high one covered if it takes the one before with it, or if it's its counter's last, and another counter was first read at the same moment as that one. Among sound readings, a low one between two from its own counter is always set aside, if it meets the rule above.
 
 Only tested:
 - Adding months to a date, which gives the calendar date above.
 - The text of each row and heading, rounding the hours up, and laying out the tables.
+- That one wrong reading of any value, between two good ones, takes no more than an hour from a part that's fitted from the first of those to the second.
 - The reason that's given for a part that can't be forecast, a flagged job's next suitable port, and "Records to check".
 - That the report is the same to the letter, however the servers order their lists, including ships and calls.
 - The calls to the servers, reading their answers, their failures, and which of the exit codes 2 to 4 is given.

@@ -63,14 +63,30 @@ pub spec fn is_too_high(previous: Reading?, reading: Reading) -> Bool {
     and reading.shown - before.shown > reading.at - before.at
 }
 
+// The reading is more than an hour too high for the last one used, but not for the one before.
+pub spec fn is_disputed_by(kept: [Reading], reading: Reading) -> Bool {
+  [.., earlier, last] = kept else return false
+  earlier.counter == last.counter
+    and not went_back(earlier, last)
+    and is_far_too_high(last, reading)
+    and not is_far_too_high(earlier, reading)
+}
+
+pub spec fn is_far_too_high(previous: Reading?, reading: Reading) -> Bool {
+  previous is some(before)
+    and before.counter == reading.counter
+    and reading.shown - before.shown > reading.at - before.at + hour
+}
+
 // Those of the sorted readings that aren't set aside. `next` is the one that follows them all.
 pub spec fn used(sorted: [Reading], next: Reading?) -> [Reading] {
   claim every reading in result { sorted.has(reading) }
 
   reading = sorted.last() else return []
   kept = used(sorted[..sorted.size - 1], reading)
-  is_set_aside = is_too_low(kept.last(), reading, next) or is_too_high(kept.last(), reading)
-  if is_set_aside { kept } else { kept + [reading] }
+  if is_too_low(kept.last(), reading, next) { return kept }
+  if is_disputed_by(kept, reading) { return kept[..kept.size - 1] }
+  if is_too_high(kept.last(), reading) { kept } else { kept + [reading] }
 }
 
 pub spec fn up_to(readings: [Reading], now: Time) -> [Reading] {
@@ -131,15 +147,17 @@ pub proof fn order_is_ignored(readings: [Reading], others: [Reading], now: Time)
   has_one_ordering(ordered(a), b)
 }
 
-// Reading `i` is set aside as too low or too high, and the one just before it isn't low. That one
-// would be judged by it, which is the limit that README.md gives.
+// Reading `i` alone is set aside as too low or too high, and the one just before it isn't low. That
+// one would be judged by it, which is the limit that README.md gives.
 pub spec fn is_lone_slip_at(i: Int, sorted: [Reading], readings: [Reading]) -> Bool {
   if not (1 <= i < sorted.size) { return false }
   if went_back(used(sorted[..i - 1], sorted[i - 1]).last(), sorted[i - 1]) { return false }
 
-  previous = used(sorted[..i], sorted[i]).last()
-  is_too_low(previous, sorted[i], sorted.get(i + 1))
-    or (is_too_high(previous, sorted[i]) and settles_no_tie(sorted[i], readings))
+  kept = used(sorted[..i], sorted[i])
+  is_too_low(kept.last(), sorted[i], sorted.get(i + 1))
+    or (is_too_high(kept.last(), sorted[i])
+      and not is_disputed_by(kept, sorted[i])
+      and settles_no_tie(sorted[i], readings))
 }
 
 // Where two counters were first read at once, their last readings settle which was replaced.

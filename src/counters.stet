@@ -10,7 +10,11 @@ pub data Reading { at: Time, counter: Text, shown: Seconds }
 pub data Span { start: Time, end: Time, most_run: Seconds } where most_run <= end - start
 
 // A reading that can't be true as it stands.
-pub type Doubt = went_back(Reading) | ahead_of_clock(Reading) | in_future(Reading)
+pub type Doubt =
+  | went_back(Reading)
+  | ahead_of_clock(Reading)
+  | disputed(Reading)  // A later reading gains on the clock from it, but not from the one before.
+  | in_future(Reading)
 
 pub data History { spans: List<Span>, last_read: Time?, doubts: List<Doubt> }
 
@@ -80,6 +84,58 @@ fn is_mistyped_low(previous: Reading, reading: Reading, next: Reading) -> Bool {
     and next.shown - reading.shown > next.at - reading.at
 }
 
+// How much more the counter gained than the time that passed.
+fn excess(previous: Reading, reading: Reading) -> Int {
+  reading.shown - previous.shown - (reading.at - previous.at)
+}
+
+// `reading` gains on the clock from the last that was kept, but could follow the one before that.
+// So either it's too high or the last is too low, and nothing says which.
+fn disputes_last(kept: [Reading], reading: Reading) -> Bool {
+  [.., earlier, last] = kept else return false
+  earlier.counter == reading.counter
+    and last.counter == reading.counter
+    and earlier.shown <= last.shown
+    and excess(earlier, reading) <= rounding < excess(last, reading)
+}
+
+// The readings that aren't set aside.
+fn sift(sorted: [Reading], edit doubts: List<Doubt>) -> List<Reading> {
+  claim result == used(sorted, none)
+
+  var kept = List<Reading>(), is_ahead = false
+  for i, reading in sorted {
+    invariant kept == used(sorted[..i], sorted.get(i))
+
+    if kept.last() is some(previous) and previous.counter == reading.counter {
+      // A counter that went back may have been replaced without a report.
+      if reading.shown < previous.shown { doubts.push(:went_back(reading)) }
+      if sorted.get(i + 1) is some(next) and is_mistyped_low(previous, reading, next) { continue }
+
+      // Cutting the gain down to the clock would lose those hours for good. With the reading set
+      // aside, the next one that fits includes them.
+      if excess(previous, reading) > 0 {
+        if excess(previous, reading) > rounding and not is_ahead {
+          doubts.push(:ahead_of_clock(reading))
+          is_ahead = true
+        }
+
+        if disputes_last(kept, reading) {
+          doubts.push(:disputed(previous))
+          _ = kept.pop()
+        }
+
+        continue
+      }
+    }
+
+    kept.push(reading)
+    is_ahead = false
+  }
+
+  kept
+}
+
 // The readings may come in any order.
 pub fn rebuild(readings: [Reading], now: Time) -> History {
   claim covers(result.spans, earliest, now)
@@ -88,51 +144,26 @@ pub fn rebuild(readings: [Reading], now: Time) -> History {
   claim result.last_read == relied_on(readings, now).last()?.at
 
   var spans = List<Span>(), doubts = List<Doubt>()
-  var last: Reading? = none
-  var is_ahead = false
+  kept = sift(in_order(readings.filter(reading => reading.at <= now)), edit doubts)
+  for i, reading in kept {
+    invariant spans == spans_up_to(kept[..i])
 
-  sorted = in_order(readings.filter(reading => reading.at <= now))
-  for i, reading in sorted {
-    // The spans so far end at the last reading that was used.
-    invariant covers(spans, earliest, last?.at else earliest)
-    invariant if last is some(kept) { readings.has(kept) }
-    invariant last == used(sorted[..i], sorted.get(i)).last()
-    invariant spans == spans_up_to(used(sorted[..i], sorted.get(i)))
-
-    if last is some(previous)
-        and sorted.get(i + 1) is some(next)
-        and is_mistyped_low(previous, reading, next) {
-      doubts.push(:went_back(reading))
-      continue
-    }
-
+    last = kept.get(i - 1)
     var span = unmeasured(last?.at else earliest, reading.at)
     if last is some(previous) and previous.counter == reading.counter {
       gain = reading.shown - previous.shown
-      if gain > span.most_run {
-        // Cutting the gain down to the clock would lose those hours for good. With the reading set
-        // aside, the next one that fits includes them.
-        if gain > span.most_run + rounding and not is_ahead {
-          doubts.push(:ahead_of_clock(reading))
-          is_ahead = true
-        }
-
-        continue
-      }
-
-      // A counter that went back may have been replaced without a report.
-      if gain < 0 { doubts.push(:went_back(reading)) } else { span.most_run = gain }
+      if 0 <= gain <= span.most_run { span.most_run = gain }
     }
 
     spans.push(span)
-    last = reading
-    is_ahead = false
   }
 
   for reading in in_order(readings.filter(reading => reading.at > now)) {
     doubts.push(:in_future(reading))
   }
 
-  spans.push(unmeasured(last?.at else earliest, now))
-  History { spans, last_read: last?.at, doubts }
+  last_read = kept.last()?.at
+  spans.push(unmeasured(last_read else earliest, now))
+  proof measured_is_borne_out(readings, now)
+  History { spans, last_read, doubts }
 }

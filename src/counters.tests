@@ -55,6 +55,16 @@ test "readings that outrun the clock are set aside, and their hours aren't lost"
   expect doubts_of(readings) == [:ahead_of_clock(read(10, "A", 30))]
 }
 
+test "a high reading that fits the last but one is set aside along with the last" {
+  readings = [read(0, "A", 900), read(40, "A", 910), read(100, "A", 970)]
+  expect spans_of(readings + [read(50, "A", 951)]) == [(0, 100, 70)]
+  expect doubts_of(readings + [read(50, "A", 951)])
+    == [:ahead_of_clock(read(50, "A", 951)), :disputed(readings[1])]
+
+  // One is too high for both, and the other is within rounding of the last.
+  expect spans_of(readings + [read(50, "A", each(952, 921))]) == [(0, 40, 10), (40, 100, 60)]
+}
+
 test "an hour of rounding raises no doubt" {
   readings = [read(0, "A", 0), read(24, "A", 25), read(100, "A", 40)]
   expect spans_of(readings) == [(0, 100, 40)]

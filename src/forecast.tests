@@ -424,7 +424,7 @@ fn World.neighbors(self) -> List<(Reading, Reading)> {
 type Events = List<Event> where it.size <= 40
 type Miss = Int where 1 <= it <= 1000
 
-test "one wrong reading between two good ones costs no good reading, and no part its age" (
+test "one wrong reading between two good ones costs no later reading, and no part its age" (
   events: Events,
   reads_hourly: Bool,
   is_too_high: Bool,
@@ -445,11 +445,23 @@ test "one wrong reading between two good ones costs no good reading, and no part
 
     wrong = Reading { at: before.at + into, counter: before.counter, shown }
     forecast = world.forecast(extra: [wrong])
-    expect forecast.listed()
-      == [if is_too_high { Doubt.ahead_of_clock(wrong) } else { Doubt.went_back(wrong) }]
     expect forecast.jobs.map(job => job.last_read) == unsent.jobs.map(job => job.last_read)
     for part in 0..3 { expect forecast.age_of_part(part) >= world.ages[part] * hour }
 
+    // If the high one would be right but for `before`, it's as if neither had been sent.
+    if is_too_high
+        and world.readings[0].first_where(reading => reading.at < before.at) is some(earlier)
+        and earlier.counter == wrong.counter
+        and wrong.shown - earlier.shown <= wrong.at - earlier.at + hour {
+      var without = copy world
+      without.readings[0].retain(reading => reading != before)
+      expect forecast.listed() == [:ahead_of_clock(wrong), :disputed(before)]
+      expect Forecast { ..forecast, doubts: [] } == without.forecast()
+      continue
+    }
+
+    expect forecast.listed()
+      == [if is_too_high { Doubt.ahead_of_clock(wrong) } else { Doubt.went_back(wrong) }]
     could_be_new_counter = 0 <= after.shown - wrong.shown <= after.at - wrong.at
     if not could_be_new_counter { expect Forecast { ..forecast, doubts: [] } == unsent }
   }

@@ -49,6 +49,7 @@ fn doubt_text(doubt: Doubt) -> Text {
   match doubt {
     :went_back(reading) => "{reading_text(reading)}, which is less than before"
     :ahead_of_clock(reading) => "{reading_text(reading)}, a gain of more hours than had passed"
+    :disputed(reading) => "{reading_text(reading)}, which is too low if a later reading is right"
     :in_future(reading) => "{reading_text(reading)}, which is in the future"
   }
 }

@@ -75,6 +75,7 @@ test "each bad record is named, so that it can be found and mended" {
     doubts: [
       (alba, :went_back(reading)),
       (alba, :ahead_of_clock(reading)),
+      (alba, :disputed(reading)),
       (alba, :in_future(reading)),
     ],
     unknown_engines: Set.of([EngineId { ship: "Sold", engine: "main" }]),
@@ -97,6 +98,7 @@ test "each bad record is named, so that it can be found and mended" {
       Engine     Problem
       Alba/main  counter A read 5.0 at 1970-01-01 00:00, which is less than before
       Alba/main  counter A read 5.0 at 1970-01-01 00:00, a gain of more hours than had passed
+      Alba/main  counter A read 5.0 at 1970-01-01 00:00, which is too low if a later reading is right
       Alba/main  counter A read 5.0 at 1970-01-01 00:00, which is in the future
       Sold/main  isn't in the fleet, so parts were aged as if it ran nonstop
 

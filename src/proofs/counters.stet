@@ -137,22 +137,31 @@ pub proof fn measured_is_borne_out(readings: [Reading], now: Time) {
   sorted = ordered(all)
   kept = relied_on(readings, now)
 
-  used_are_covered(sorted, none)
+  used_are_by_time(sorted, none)
+  spans_cover(kept)
   spans_are_borne_out(kept, kept.size)
 }
 
-proof fn used_are_covered(sorted: [Reading], next: Reading?) {
-  require every j in 0..sorted.size {
-    every i in 0..j { sorted[i].at <= sorted[j].at }
+spec fn are_by_time(readings: [Reading]) -> Bool {
+  every j in 0..readings.size {
+    every i in 0..j { readings[i].at <= readings[j].at }
   }
+}
 
-  claim covers(
-    spans_up_to(used(sorted, next)),
-    earliest,
-    used(sorted, next).last()?.at else earliest,
-  )
+proof fn used_are_by_time(sorted: [Reading], next: Reading?) {
+  require are_by_time(sorted)
 
-  if sorted.last() is some(last) { used_are_covered(sorted[..sorted.size - 1], last) }
+  claim are_by_time(used(sorted, next))
+
+  if sorted.last() is some(last) { used_are_by_time(sorted[..sorted.size - 1], last) }
+}
+
+proof fn spans_cover(kept: [Reading]) {
+  require are_by_time(kept)
+
+  claim covers(spans_up_to(kept), earliest, kept.last()?.at else earliest)
+
+  if kept.size > 0 { spans_cover(kept[..kept.size - 1]) }
 }
 
 proof fn spans_are_borne_out(kept: [Reading], count: Int) {
