@@ -222,6 +222,13 @@ test "nor are they lost when the counter is then replaced" {
   expect forecast_from(readings).pump_age() == 310 * hour
 }
 
+// The engine ran nonstop, and its counter shows whole hours.
+test "a replacement without a new name resets no age after a reading that's an hour over" {
+  forecast = forecast_from(read_all([(0, 0), (400, 401), (500, 50)]))
+  expect forecast.pump_age() == 500 * hour
+  expect forecast.listed() == [:went_back(read(500, "A", 50))]
+}
+
 // ## A fleet that's played out an hour at a time, so that each part's true age is known
 
 type Pick = Int where 0 <= it <= 2
