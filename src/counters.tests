@@ -141,3 +141,27 @@ test "no true reading is set aside, even if a replacement isn't reported" (
   expect spans[1..].map(span => span.start) == readings.map(reading => reading.at)
   for i, running in ran { expect spans[i + 1].most_run >= running }
 }
+
+type Minutes = Int where 1 <= it <= 600
+
+// Each step is the minutes that the engine runs until the next reading, and any that it rests.
+test "a counter that shows whole hours loses less than one, however far it then goes back" (
+  start: Minutes,
+  steps: List<(Minutes, Minutes?)>,
+  hours_back: Small,
+) {
+  var at = 0, ran = 0, readings: List<Reading> = [read(0, "A", 7 + start / 60)]
+  for (runs, rests) in steps {
+    at += (runs + (rests else 0)) * 60
+    ran += runs * 60
+    readings.push(Reading { at, counter: "A", shown: (7 + (start * 60 + ran) / hour) * hour })
+  }
+
+  expect rebuild(readings, at).doubts.is_empty()
+
+  shown = readings[readings.size - 1].shown - (hours_back + 1) * hour
+  replaced = Reading { at: at + hour, counter: "A", shown }
+  history = rebuild(readings + [replaced], replaced.at)
+  expect history.spans[1..].sum(span => span.most_run) > ran
+  expect history.doubts == [:went_back(replaced)]
+}
