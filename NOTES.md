@@ -24,7 +24,8 @@
 - A month limit ends on the same day of the month, or on the last day of a shorter one. It can be up to 1,200 months.
 - Hours are shown rounded up to a tenth. Names and kinds are compared exactly.
 - A part in storage is listed with its age and any due date, but gets no port and raises no flag, even if it's overdue.
-- A counter that goes back is taken for a new one, unless the next reading shows that the low one was mistyped. A reading from the future, or one that gains more hours than have passed, is set aside. These are listed under "Records to check", and raise no flag. A gain up to an hour over is taken for rounding and isn't listed, and of several such readings in a row only the first is, even with a mistyped low one among them.
+- A counter that goes back is taken for a new one, unless the next reading shows that the low one was mistyped. A reading from the future, or one that gains more than an hour on the clock, is set aside. These are listed under "Records to check", and raise no flag. Of several high readings in a row only the first is listed, even with a mistyped low one among them.
+- A gain up to an hour over the clock is taken for rounding. That reading is used and isn't listed, but the counter's next one takes its place, unless it goes back or is set aside.
 - The order of the servers' lists makes no difference to the report. Repeated readings and swaps count once. Of swaps at the same time, removals come first.
 - A part can't be forecast if, since its overhaul, it was fitted while already fitted or removed from where it wasn't. Nor can it if it was fitted to two engines at once, has a swap or an overhaul in the future, or is now in an engine that the fleet doesn't list. Nor if, since it was last fitted, it has only been removed from other engines, however long ago that was. Adding the missing swap clears that.
 - Past time in an engine that the fleet doesn't list counts as nonstop running, and that engine is listed under "Records to check".

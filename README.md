@@ -63,6 +63,7 @@ Only tested:
 - Adding months to a date, which gives the calendar date above.
 - The text of each row and heading, rounding the hours up, and laying out the tables.
 - That one wrong reading of any value, between two good ones, takes no more than an hour from a part that's fitted from the first of those to the second.
+- That a counter which shows whole hours loses less than one, even if it then goes back.
 - The reason that's given for a part that can't be forecast, a flagged job's next suitable port, and "Records to check".
 - That the report is the same to the letter, however the servers order their lists, including ships and calls.
 - The calls to the servers, reading their answers, their failures, and which of the exit codes 2 to 4 is given.

@@ -78,6 +78,13 @@ pub spec fn is_far_too_high(previous: Reading?, reading: Reading) -> Bool {
     and reading.shown - before.shown > reading.at - before.at + hour
 }
 
+// A reading that's over by rounding gives way to the next from its counter.
+pub spec fn firm_for(reading: Reading, kept: [Reading]) -> [Reading] {
+  [.., earlier, last] = kept else return kept
+  gives_way = last.counter == reading.counter and is_too_high(earlier, last)
+  if gives_way { kept[..kept.size - 1] } else { kept }
+}
+
 // Those of the sorted readings that aren't set aside. `next` is the one that follows them all.
 pub spec fn used(sorted: [Reading], next: Reading?) -> [Reading] {
   claim every reading in result { sorted.has(reading) }
@@ -85,8 +92,11 @@ pub spec fn used(sorted: [Reading], next: Reading?) -> [Reading] {
   reading = sorted.last() else return []
   kept = used(sorted[..sorted.size - 1], reading)
   if is_too_low(kept.last(), reading, next) { return kept }
-  if is_disputed_by(kept, reading) { return kept[..kept.size - 1] }
-  if is_too_high(kept.last(), reading) { kept } else { kept + [reading] }
+  if went_back(kept.last(), reading) { return kept + [reading] }
+
+  firm = firm_for(reading, kept)
+  if is_disputed_by(firm, reading) { return firm[..firm.size - 1] }
+  if is_far_too_high(firm.last(), reading) { kept } else { firm + [reading] }
 }
 
 pub spec fn up_to(readings: [Reading], now: Time) -> [Reading] {
@@ -154,9 +164,11 @@ pub spec fn is_lone_slip_at(i: Int, sorted: [Reading], readings: [Reading]) -> B
   if went_back(used(sorted[..i - 1], sorted[i - 1]).last(), sorted[i - 1]) { return false }
 
   kept = used(sorted[..i], sorted[i])
+  firm = firm_for(sorted[i], kept)
   is_too_low(kept.last(), sorted[i], sorted.get(i + 1))
-    or (is_too_high(kept.last(), sorted[i])
-      and not is_disputed_by(kept, sorted[i])
+    or (is_far_too_high(firm.last(), sorted[i])
+      and not went_back(kept.last(), sorted[i])
+      and not is_disputed_by(firm, sorted[i])
       and settles_no_tie(sorted[i], readings))
 }
 

@@ -99,6 +99,15 @@ fn disputes_last(kept: [Reading], reading: Reading) -> Bool {
     and excess(earlier, reading) <= rounding < excess(last, reading)
 }
 
+// A reading that's over by rounding is only kept so that a counter that goes back from it is seen.
+// The next is otherwise judged without it, since cutting its gain down to the clock would lose that
+// much for good.
+fn without_rounded(kept: [Reading], counter: Str) -> [Reading] {
+  [.., earlier, last] = kept else return kept
+  is_rounded = earlier.counter == counter and last.counter == counter and excess(earlier, last) > 0
+  if is_rounded { kept[..kept.size - 1] } else { kept }
+}
+
 // The readings that aren't set aside.
 fn sift(sorted: [Reading], edit doubts: List<Doubt>) -> List<Reading> {
   claim result == used(sorted, none)
@@ -108,24 +117,25 @@ fn sift(sorted: [Reading], edit doubts: List<Doubt>) -> List<Reading> {
     invariant kept == used(sorted[..i], sorted.get(i))
 
     if kept.last() is some(previous) and previous.counter == reading.counter {
-      // A counter that went back may have been replaced without a report.
-      if reading.shown < previous.shown { doubts.push(:went_back(reading)) }
-      if sorted.get(i + 1) is some(next) and is_mistyped_low(previous, reading, next) { continue }
-
-      // Cutting the gain down to the clock would lose those hours for good. With the reading set
-      // aside, the next one that fits includes them.
-      if excess(previous, reading) > 0 {
-        if excess(previous, reading) > rounding and not is_ahead {
-          doubts.push(:ahead_of_clock(reading))
+      if reading.shown < previous.shown {
+        // Unless it's mistyped, the counter may have been replaced without a report.
+        doubts.push(:went_back(reading))
+        if sorted.get(i + 1) is some(next) and is_mistyped_low(previous, reading, next) { continue }
+      } else {
+        firm = without_rounded(kept, reading.counter)
+        last = firm[firm.size - 1]
+        if excess(last, reading) > rounding {
+          if not is_ahead { doubts.push(:ahead_of_clock(reading)) }
           is_ahead = true
+          if disputes_last(firm, reading) {
+            doubts.push(:disputed(last))
+            kept.truncate(firm.size - 1)
+          }
+
+          continue
         }
 
-        if disputes_last(kept, reading) {
-          doubts.push(:disputed(previous))
-          _ = kept.pop()
-        }
-
-        continue
+        kept.truncate(firm.size)
       }
     }
 

@@ -71,6 +71,11 @@ test "an hour of rounding raises no doubt" {
   expect doubts_of(readings).is_empty()
 }
 
+test "a low reading that's set aside after an hour of rounding is as if it was never sent" {
+  readings = [read(0, "A", 0), read(24, "A", 25), read(100, "A", 90)]
+  expect spans_of(readings + [read(50, "A", 5)]) == [(0, 100, 90)]
+}
+
 test "two values for one moment give the most hours on both sides" {
   readings = [read(0, "A", 0), read(50, "A", 10), read(50, "A", 20), read(100, "A", 30)]
   expect spans_of(readings) == [(0, 50, 20), (50, 100, 20)]
