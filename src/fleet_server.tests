@@ -32,6 +32,11 @@ test "a ship is read with its readings and its calls, in UTC" {
   ]
 }
 
+test "a rate that's null is taken as not given" {
+  ships = fetched([one_ship.replace("1.5", "null"), `{"readings": []}`, `{"calls": []}`])
+  expect ships[0].engines[0].duty == Duty { at_sea: day, in_port: day }
+}
+
 test "names that could be mixed up are refused" {
   expect refusal([`{"ships": [{"name": "A", "engines": []}, {"name": "A", "engines": []}]}`])
     .contains("two ships have the same name")
