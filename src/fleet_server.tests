@@ -33,7 +33,9 @@ test "a ship is read with its readings and its calls, in UTC" {
 }
 
 test "a rate that's null is taken as not given" {
-  ships = fetched([one_ship.replace("1.5", "null"), `{"readings": []}`, `{"calls": []}`])
+  field = each("hours_per_day_at_sea", "hours_per_day_in_port")
+  fleet = one_ship.replace("hours_per_day_in_port", field).replace("1.5", "null")
+  ships = fetched([fleet, `{"readings": []}`, `{"calls": []}`])
   expect ships[0].engines[0].duty == Duty { at_sea: day, in_port: day }
 }
 

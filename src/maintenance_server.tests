@@ -31,6 +31,16 @@ test "parts and swaps are read" {
   expect swaps_from(fitting) == [Swap { at: day, engine, removed: none, fitted: "P1" }]
 }
 
+test "an optional field that's null is the same as one that's left out" {
+  by_months = pump.replace("hour_limit", "month_limit")
+  expect parts_from(pump.replace("800", `800, "month_limit": null`)) == parts_from(pump)
+  expect parts_from(by_months.replace("800", `800, "hour_limit": null`)) == parts_from(by_months)
+
+  (field, other) = each(("removed", "fitted"), ("fitted", "removed"))
+  swap = fitting.replace(`"removed": null, "fitted"`, "\"{other}\"")
+  expect swaps_from(swap.replace(`"P1"`, "\"P1\", \"{field}\": null")) == swaps_from(swap)
+}
+
 test "parts that can't be told apart or never fall due are refused" {
   (items, reason) = each(
     ("{pump}, {pump}", "two parts have the same serial"),
