@@ -29,7 +29,7 @@ For real servers, set `FLEET_URL` and `MAINTENANCE_URL`, and run `tmp/main`. If 
 
 ## What the servers send
 
-Each `GET` returns one JSON object, with its list in any order. Times are RFC 3339, and hours have at most two decimal places. A field marked `?` is optional, and unknown fields are ignored.
+Each `GET` returns one JSON object, with its list in any order. Times are RFC 3339, and hours have at most two decimal places. A field marked `?` may be left out or null, and unknown fields are ignored.
 
 | Server | Path | Body |
 |-|-|-|

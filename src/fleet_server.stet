@@ -22,8 +22,8 @@ type HoursPerDay = Hours where it <= 24
 
 data EngineJson is Json {
   name: Text,
-  hours_per_day_at_sea: HoursPerDay = 24,
-  hours_per_day_in_port: HoursPerDay = 24,
+  hours_per_day_at_sea: HoursPerDay?,
+  hours_per_day_in_port: HoursPerDay?,
 }
 
 data ShipJson is Json { name: Text, engines: List<EngineJson> }
@@ -48,8 +48,8 @@ fn FleetServer.engine(self, ship: Str, engine: EngineJson) -> Engine {
   Engine {
     name: engine.name,
     duty: Duty {
-      at_sea: seconds_of(engine.hours_per_day_at_sea),
-      in_port: seconds_of(engine.hours_per_day_in_port),
+      at_sea: seconds_of(engine.hours_per_day_at_sea else 24),
+      in_port: seconds_of(engine.hours_per_day_in_port else 24),
     },
     readings: sent.readings.map(reading => Reading {
       at: time_of(reading.at),
