@@ -1,8 +1,10 @@
 # Notes
 
 ## Open questions about the spec
-- **Should two low readings in a row be covered after all?** If the second is lower still, as in 41030, 4109, 4106, 41120, it meets the rule and is set aside. But it has already made the first count as a new counter, so the result isn't as if it had never been sent. We take that as within the rule's limit. The hours err on the high side.
+- **Should two wrong readings in a row be covered, or flag the engine's parts?** They can make a part too young, against rule 1. Say that an engine runs nonstop for 500 hours. With 41000, 4110, 4120 and 41500, at hours 0, 100, 200 and 500, the two low ones count as a new counter and the part gets 410. With 1000, 1000, 1000 and 1500 it gets 300. Each is listed under "Records to check", but the exit code stays 0. And in 41030, 4109, 4106, 41120 the 4106 is set aside, but has already made the 4109 count as a new counter, so the hours are higher than if it had never been sent. We take all these as within the low-reading rule's limit.
 - **Should a low reading get the hour's allowance for rounding?** It gets none, since a gain of 101 in 100 hours has to set it aside. Take a counter that shows whole hours, is replaced without a new name, runs nonstop and passes the old one's value by its second reading. Its first can then be taken for a slip, and its parts lose hours, against rule 1. Giving each replacement a new name, as README.md asks, rules that out.
+- **Should a month limit go by the overhaul's local date?** It goes by UTC, like the report. So 11 months from 22:00 on 28 February at UTC-5, which is 1 March in UTC, end three days later than by the ship's date.
+- **Should a counter that's put back keep its name?** README.md asks for a new one. With the old name, the stretches on both sides of its return count as nonstop running, even if both counters were read then, and nothing is listed. The hours err on the high side.
 
 ## Rules that must always hold
 1. A part is never shown younger than it could really be. If a swap falls between readings, it gets the higher possible age.
@@ -21,7 +23,7 @@
 - The calendar limit counts from the last overhaul, wherever the part is, so it runs in storage too.
 - Only a part's next overhaul is forecast, and it's assumed to stay where it is until then.
 - After the voyage plan ends, an engine runs at the higher of its sea and port rates.
-- A month limit ends on the same day of the month, or on the last day of a shorter one. It can be up to 1,200 months.
+- A month limit ends on the same day of the month in UTC, or on the last day of a shorter one. It can be up to 1,200 months.
 - Hours are shown rounded up to a tenth. Names and kinds are compared exactly.
 - A part in storage is listed with its age and any due date, but gets no port and raises no flag, even if it's overdue.
 - A counter that goes back is taken for a new one, unless the next reading shows that the low one was mistyped. A reading from the future, or one that gains more than an hour on the clock, is set aside. These are listed under "Records to check", and raise no flag. Of several high readings in a row only the first is listed, even with a mistyped low one among them.
@@ -31,4 +33,4 @@
 - Past time in an engine that the fleet doesn't list counts as nonstop running, and that engine is listed under "Records to check".
 - A serial that's missing from the list of parts is flagged if it hasn't been removed from the engine that it was last fitted to, or has a swap in the future. Otherwise it's taken as scrapped.
 - Two ships, two engines of a ship or two parts with the same name make a server's answer invalid, as does a call that ends before it starts.
-- A request that times out after 30 seconds or finds the server unavailable is tried three times in all.
+- A request that times out after 30 seconds or finds the server unavailable is tried up to three times in all. It's fewer if the server asks for a long wait or keeps failing.

@@ -14,7 +14,7 @@ For real servers, set `FLEET_URL` and `MAINTENANCE_URL`, and run `tmp/main`. If 
       FP-101  pump  3648.3  4000.0  2027-01-25 07:00 (hours)  Alba/main  2027-01-05 15:00
 
 - **Hours** are the highest possible since the last overhaul. Where no counter says otherwise, as after the last reading, the engine is taken to have run nonstop, so a fresh reading can win back time.
-- **A reading that's lower than the last one used** from its counter is set aside as mistyped if the engine's next reading is from that counter too, isn't in the future, is at least the last one used, and gains more hours on the low one than have passed between them. Hours, due times and ports are then as if it had never been sent. Any other low reading is taken for a new counter. Either way it's listed under "Records to check", and raises no flag. The rule doesn't cover a counter's first reading, or two low ones in a row, so those can still cost the good readings after them.
+- **A reading that's lower than the last one used** from its counter is set aside as mistyped if the engine's next reading is from that counter too, isn't in the future, is at least the last one used, and gains more hours on the low one than have passed between them. Hours, due times and ports are then as if it had never been sent. Any other low reading is taken for a new counter. Either way it's listed under "Records to check", and raises no flag. The rule doesn't cover a counter's first reading, or two low ones in a row, so those can still cost the good readings after them, and two in a row can make a part too young.
 - **A reading that gains more than an hour on the clock** is set aside. If it would have fitted the reading before the last one used, then the last may be the wrong one, as when an old value is sent again. So that's set aside too, and both are listed under "Records to check". Until the next reading, the engine counts as running nonstop since the one before them.
 - **A suitable call** services that kind of part, lasts long enough for the work, and lets it start before the limit.
 - **A job that's due more than 30 days after the voyage plan ends** is listed apart, since its last port may not be planned yet. `--margin DAYS` changes the 30.
@@ -51,7 +51,7 @@ The proofs start from the records as they've been read from the two servers, and
 Proved:
 - **What's printed** is the report of the forecast for the records that were fetched. Nothing of it is printed unless both servers were read. Once it's printed, the exit code is 1 if something is flagged, and 0 if not.
 - **No part goes missing.** Each listed part is in the forecast once, as a job, in storage or flagged, and has a row under the right heading. It can't be forecast just when its records meet one of the conditions in NOTES.md. An unlisted serial is flagged just when it hasn't come out of its last engine or has a swap in the future. No part is shown in storage, or left out as scrapped, unless it was never fitted or a record says that it came out of the engine that it last went into.
-- **A part is never too young.** Its hours are at least what it really ran since its overhaul, in all its engines, whenever they ran and however their counters were replaced. That assumes that no counter missed any running between two of its readings that are used. A mistyped reading that isn't set aside, or an unreported replacement, can make that untrue.
+- **A part is never too young.** Its hours are at least what it really ran since its overhaul, in all its engines, whenever they ran and however their counters were replaced. That assumes that no counter missed any running between two of its readings that are used. A mistyped reading that isn't set aside can make that untrue, and so can a counter that rounds, is replaced without a new name or is put back.
 - **It gains hours only while fitted.** They're never more than the time that it has spent in engines since its overhaul.
 - **Its hours are no higher than sound readings allow.** The engines could have run in a way that gives it just those hours, with none running for longer than its counter gained. An engine's readings are sound if no counter goes back or gains on the clock, and its counters' times in use don't overlap. For other readings, it's proved that the hours follow the rules for setting a reading aside, and those can err high.
 - **A part is due at the first limit that it reaches,** to within a second and never later, going by its hours, its ship's voyage plan and its calendar date.

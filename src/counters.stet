@@ -9,7 +9,7 @@ pub data Reading { at: Time, counter: Text, shown: Seconds }
 // The engine ran for at most `most_run` between two times. Nothing says when within them.
 pub data Span { start: Time, end: Time, most_run: Seconds } where most_run <= end - start
 
-// A reading that can't be true as it stands.
+// A reading that can't be taken as it stands.
 pub type Doubt =
   | went_back(Reading)
   | ahead_of_clock(Reading)
