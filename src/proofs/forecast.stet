@@ -319,14 +319,7 @@ proof fn flag_is_the_same(serial: Text, records: Records, others: Records, now: 
       part => part.serial == serial and standing(part, others, now) is :flagged
     ) > 0)
 
-  moves = moves_of(records.swaps, serial)
-  other_moves = moves_of(others.swaps, serial)
   moves_are_the_same(serial, records, others, now)
   prove every part in records.parts { others.parts.has(part) }
   prove every part in others.parts { records.parts.has(part) }
-  prove every move in moves {
-    is_in(moves, move.engine, now) == is_in(other_moves, move.engine, now)
-  } by {
-    place_is_the_same(moves, other_moves, move.engine, now)
-  }
 }
