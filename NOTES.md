@@ -5,6 +5,7 @@
 - **Should a low reading get the hour's allowance for rounding?** It gets none, since a gain of 101 in 100 hours has to set it aside. Take a counter that shows whole hours, is replaced without a new name, runs nonstop and passes the old one's value by its second reading. Its first can then be taken for a slip, and its parts lose hours, against rule 1. Giving each replacement a new name, as README.md asks, rules that out.
 - **Should a month limit go by the overhaul's local date?** It goes by UTC, like the report. So 11 months from 22:00 on 28 February at UTC-5, which is 1 March in UTC, end three days later than by the ship's date.
 - **Should a counter that's put back keep its name?** README.md asks for a new one. With the old name, the stretches on both sides of its return count as nonstop running, even if both counters were read then, and nothing is listed. The hours err on the high side.
+- **How large may a server's answer be?** The spec gives no limit, so there's none. A server that announces a terabyte ends the program with exit code 102, which doesn't name the server. With a limit, it would be named, with code 3.
 
 ## Rules that must always hold
 1. A part is never shown younger than it could really be. If a swap falls between readings, it gets the higher possible age.

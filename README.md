@@ -26,6 +26,7 @@ For real servers, set `FLEET_URL` and `MAINTENANCE_URL`, and run `tmp/main`. If 
 | 2 | A setting or an option is wrong |
 | 3 | A server couldn't be read, or sent something invalid. There's no report |
 | 4 | The report couldn't be written |
+| 102 | Memory ran out, as when a server announces an answer that's too large to hold. There's no report |
 
 ## What the servers send
 
