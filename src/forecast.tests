@@ -229,6 +229,56 @@ test "a replacement without a new name resets no age after a reading that's an h
   expect forecast.listed() == [:went_back(read(500, "A", 50))]
 }
 
+// ## Counters in doubt
+
+// The engine ran nonstop, and the readings at hours 100 and 200 repeat the first.
+fn with_two_repeats() -> List<Reading> {
+  read_all([(0, 1000), (100, 1000), (200, 1000), (500, 1500)])
+}
+
+fn day_at(port: Str, arrives: Int) -> Call {
+  stay = Period { start: arrives * hour, end: (arrives + 24) * hour }
+  Call { port, stay, services: ["pump"] }
+}
+
+fn large_pump(serial: Str, hour_limit: Int = 4000, overhauled: Int = 0) -> Part {
+  Part { ..pump(serial, hour_limit, overhauled), work: Work { kind: "pump", length: 8 * hour } }
+}
+
+// Alba's engine is planned to run nonstop, and pump X has been in it since hour 0.
+fn alba_with(readings: [Reading], hour_limit: Int = 4000, calls: List<Call> = []) -> Records {
+  engine = Engine { name: "main", duty: Duty { at_sea: day, in_port: day }, readings }
+  Records {
+    ships: [Ship { name: "Alba", engines: [engine], calls }],
+    parts: [large_pump("X", hour_limit)],
+    swaps: [swap_on("Alba", 0, fitted: "X")],
+  }
+}
+
+fn forecast_at(now: Int, records: Records) -> Forecast { make(records, now * hour, 30 * day) }
+
+test "a job that two copied readings send to a port past its limit is flagged" {
+  records = alba_with(with_two_repeats(), 600, [day_at("Vigo", 550), day_at("Cork", 700)])
+  forecast = forecast_at(500, records)
+  expect forecast.has_flags()
+  expect report.text(forecast) == """
+    Forecast at 1970-01-21 20:00. Times are UTC, and hours are the highest possible.
+
+    FLAGGED: hours in doubt
+      Engine     Counter  Reading                     Parts
+      Alba/main  A        1500.0 at 1970-01-21 20:00  X
+
+    Alba at Cork, 1970-01-30 04:00 to 1970-01-31 04:00
+      Serial  Kind  Hours  Limit  Due                       Engine     Last reading
+      X       pump  300.0  600.0  1970-02-03 08:00 (hours)  Alba/main  1970-01-09 08:00
+
+    Records to check
+      Engine     Problem
+      Alba/main  counter A read 1500.0 at 1970-01-21 20:00, a gain of more hours than had passed
+
+    """
+}
+
 // ## A fleet that's played out an hour at a time, so that each part's true age is known
 
 type Pick = Int where 0 <= it <= 2
