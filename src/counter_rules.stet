@@ -135,6 +135,32 @@ pub spec fn measured(readings: [Reading], now: Time) -> [Span] {
   spans_up_to(kept) + [nonstop(kept.last()?.at else earliest, now)]
 }
 
+// ## Counters in doubt
+
+// The reading is set aside for gaining on the clock, and doesn't take the last one used along.
+pub spec fn is_set_aside_alone(kept: [Reading], reading: Reading) -> Bool {
+  firm = firm_for(reading, kept)
+  is_far_too_high(firm.last(), reading)
+    and not went_back(kept.last(), reading)
+    and not is_disputed_by(firm, reading)
+}
+
+// The counter's last among the sorted readings, if that's set aside alone.
+pub spec fn doubtful_end(sorted: [Reading], counter: Text) -> Reading? {
+  claim if result is some(last) { last.counter == counter and sorted.has(last) }
+
+  reading = sorted.last() else return none
+  earlier = sorted[..sorted.size - 1]
+  if reading.counter != counter { return doubtful_end(earlier, counter) }
+  if is_set_aside_alone(used(earlier, reading), reading) { reading } else { none }
+}
+
+pub spec fn is_in_doubt(counter: CounterInDoubt, readings: [Reading], now: Time) -> Bool {
+  past = up_to(readings, now)
+  doubtful_end(ordered(past), counter.latest.counter) == counter.latest
+    and service(past, counter.latest.counter)?.0 == counter.first_read
+}
+
 // ## What makes no difference
 
 // The two lists of readings give the same history and the same last reading.
@@ -164,12 +190,8 @@ pub spec fn is_lone_slip_at(i: Int, sorted: [Reading], readings: [Reading]) -> B
   if went_back(used(sorted[..i - 1], sorted[i - 1]).last(), sorted[i - 1]) { return false }
 
   kept = used(sorted[..i], sorted[i])
-  firm = firm_for(sorted[i], kept)
   is_too_low(kept.last(), sorted[i], sorted.get(i + 1))
-    or (is_far_too_high(firm.last(), sorted[i])
-      and not went_back(kept.last(), sorted[i])
-      and not is_disputed_by(firm, sorted[i])
-      and settles_no_tie(sorted[i], readings))
+    or (is_set_aside_alone(kept, sorted[i]) and settles_no_tie(sorted[i], readings))
 }
 
 // Where two counters were first read at once, their last readings settle which was replaced.

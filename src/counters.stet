@@ -16,6 +16,10 @@ pub type Doubt =
   | disputed(Reading)  // A later reading gains on the clock from it, but not from the one before.
   | in_future(Reading)
 
+// A counter whose latest reading is set aside for gaining on the clock, and took no other along.
+// Either that reading is wrong, or several before it are.
+pub data CounterInDoubt { first_read: Time, latest: Reading }
+
 pub data History { spans: List<Span>, last_read: Time?, doubts: List<Doubt> }
 
 // Counters that show whole hours can gain this much on the clock with nothing wrong.

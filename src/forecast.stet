@@ -1,7 +1,9 @@
 // Puts the two servers' records together into a forecast for every part.
 part forecast_rules, forecast_promises, proofs/forecast
 
-import ./counters { Doubt, History, Reading, are_sound, measured, relied_on, up_to }
+import ./counters {
+  CounterInDoubt, Doubt, History, Reading, are_sound, is_in_doubt, measured, relied_on, up_to,
+}
 import ./parts { Due, Part }
 import ./ports { Placement }
 import ./swaps {

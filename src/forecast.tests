@@ -279,6 +279,43 @@ test "a job that two copied readings send to a port past its limit is flagged" {
     """
 }
 
+// The words of each row under "FLAGGED: hours in doubt".
+fn rows_in_doubt(forecast: Forecast) -> List<Text> {
+  printed = report.text(forecast)
+  (_, some(rest)) = printed.cut_text("\nFLAGGED: hours in doubt\n") else return []
+  rest.cut_text("\n\n").0.lines()[1..].map(line => line.words().list().join(" "))
+}
+
+// The engine runs and then rests for so many hours, and a reading is sent.
+data Watch { runs: Length, rests: Pick, sent: Sent }
+type Sent = true_value | last_value_again | off_by(Slip)
+type Slip = Int where -40 <= it <= 40
+
+test "however many readings before a true one are wrong, a part keeps its hours or is named" (
+  first_slip: Slip,
+  watches: List<Watch>,
+  last_runs: Length,
+) {
+  var at = 0, ran = 0, readings = read_all([(0, 1000 - first_slip.abs())])
+  for watch in watches {
+    at += watch.runs + watch.rests
+    ran += watch.runs
+    readings.push(match watch.sent {
+      :true_value => read(at, "A", 1000 + ran)
+      :last_value_again => Reading { ..readings[readings.size - 1], at: at * hour }
+      :off_by(slip) => read(at, "A", 1000 + ran + slip)
+    })
+  }
+
+  at += last_runs + 1
+  ran += last_runs + 1
+  forecast = forecast_at(at, alba_with(readings + [read(at, "A", 1000 + ran)]))
+  if forecast.pump_age() < (ran - 1) * hour {  // An hour may be lost to rounding.
+    expect rows_in_doubt(forecast) == ["Alba/main A {1000 + ran}.0 at {time_text(at * hour)} X"]
+    expect forecast.has_flags()
+  }
+}
+
 // ## A fleet that's played out an hour at a time, so that each part's true age is known
 
 type Pick = Int where 0 <= it <= 2

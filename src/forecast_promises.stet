@@ -105,6 +105,21 @@ pub proof fn no_part_is_too_old(records: Records, now: Time, margin: Seconds) {
   }
 }
 
+// ## Hours in doubt
+
+pub proof fn no_doubt_goes_unflagged(
+  records: Records,
+  now: Time,
+  margin: Seconds,
+  part: Part,
+  id: EngineId,
+  counter: CounterInDoubt,
+) {
+  require records.parts.has(part) and is_affected(part, id, counter, records, now)
+
+  claim if make(records, now, margin) returns forecast { forecast.has_flags() }
+}
+
 // ## A job's due time and port
 
 // Whether the part has reached either limit by the time `at`, if its ship keeps to the voyage plan.

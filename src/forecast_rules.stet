@@ -120,6 +120,22 @@ pub spec fn highest_age(part: Part, records: Records, now: Time) -> Int {
   engines_of(moves_of(records.swaps, part.serial)).sum(id => hours_in(id, part, records, now))
 }
 
+// The counter is in doubt, and the part, which can be forecast, has spent some time in the engine
+// since its overhaul, between the counter's first reading and its latest.
+pub spec fn is_affected(
+  part: Part,
+  id: EngineId,
+  counter: CounterInDoubt,
+  records: Records,
+  now: Time,
+) -> Bool {
+  is_in_doubt(counter, readings_of(records.ships, id), now)
+    and standing(part, records, now) is not :flagged
+    and any second in max(part.overhauled, counter.first_read)..counter.latest.at {
+      is_in(moves_of(records.swaps, part.serial), id, second)
+    }
+}
+
 // `Part.due` has its own claims.
 pub spec fn is_right_outlook(
   outlook: Outlook,
