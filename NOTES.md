@@ -1,20 +1,21 @@
 # Notes
 
 ## Open questions about the spec
-- **Should two wrong readings in a row be covered, or flag the engine's parts?** They can make a part too young, against rule 1. Say that an engine runs nonstop for 500 hours. With 41000, 4110, 4120 and 41500, at hours 0, 100, 200 and 500, the two low ones count as a new counter and the part gets 410. With 1000, 1000, 1000 and 1500 it gets 300. Each is listed under "Records to check", but the exit code stays 0. And in 41030, 4109, 4106, 41120 the 4106 is set aside, but has already made the 4109 count as a new counter, so the hours are higher than if it had never been sent. We take all these as within the low-reading rule's limit.
 - **Should a low reading get the hour's allowance for rounding?** It gets none, since a gain of 101 in 100 hours has to set it aside. Take a counter that shows whole hours, is replaced without a new name, runs nonstop and passes the old one's value by its second reading. Its first can then be taken for a slip, and its parts lose hours, against rule 1. Giving each replacement a new name, as README.md asks, rules that out.
 - **Should a month limit go by the overhaul's local date?** It goes by UTC, like the report. So 11 months from 22:00 on 28 February at UTC-5, which is 1 March in UTC, end three days later than by the ship's date.
 - **Should a counter that's put back keep its name?** README.md asks for a new one. With the old name, the stretches on both sides of its return count as nonstop running, even if both counters were read then, and nothing is listed. The hours err on the high side.
 - **How large may a server's answer be?** The spec gives no limit, so there's none. A server that announces a terabyte ends the program with exit code 102, which doesn't name the server. With a limit, it would be named, with code 3.
 
 ## Rules that must always hold
-1. A part is never shown younger than it could really be. If a swap falls between readings, it gets the higher possible age.
+1. A part is never shown younger than it could really be, going by the readings that are used. If a swap falls between readings, it gets the higher possible age.
 2. A part gains hours only while it's fitted.
 3. Replacing a counter never resets a part's age, and the order in which reports arrive makes no difference.
 4. A job is never forecast later than the first of its hour limit and its calendar limit.
 5. A job is listed under the last suitable port call before its limit. If there's none, it's flagged.
 6. No part goes missing from the report. One whose records contradict each other is flagged, and if a server can't be read there's no report at all.
 7. One reading that's set aside as too low leaves every part's hours, due time and port as if it had never been sent. README.md gives the rule and its limit.
+8. A part that's affected by a counter in doubt is always named under "FLAGGED: hours in doubt", and the exit code is then 1. No other part is named there. README.md gives the rule and its limit.
+9. That flag changes no part's hours, due time or port. Sound readings never raise it, and the order in which reports arrive makes no difference to it.
 
 ## Other rules
 - The two servers send what README.md says they do.
@@ -26,8 +27,10 @@
 - After the voyage plan ends, an engine runs at the higher of its sea and port rates.
 - A month limit ends on the same day of the month in UTC, or on the last day of a shorter one. It can be up to 1,200 months.
 - Hours are shown rounded up to a tenth. Names and kinds are compared exactly.
-- A part in storage is listed with its age and any due date, but gets no port and raises no flag, even if it's overdue.
-- A counter that goes back is taken for a new one, unless the next reading shows that the low one was mistyped. A reading from the future, or one that gains more than an hour on the clock, is set aside. These are listed under "Records to check", and raise no flag. Of several high readings in a row only the first is listed, even with a mistyped low one among them.
+- A part in storage is listed with its age and any due date, but gets no port, and isn't flagged for being overdue. It's named like any other if its hours are in doubt.
+- A counter that goes back is taken for a new one, unless the next reading shows that the low one was mistyped. A reading from the future, or one that gains more than an hour on the clock, is set aside. These are listed under "Records to check", and raise no flag unless they leave a counter in doubt. Of several high readings in a row only the first is listed, even with a mistyped low one among them.
+- "The one before it", which a high reading can take along, is the last reading that was used. If a counter's latest reading does that, the counter isn't in doubt, even if earlier high readings are still set aside.
+- A part that's removed at a counter's first reading, or is fitted or overhauled at its latest, has spent no time between them.
 - A gain up to an hour over the clock is taken for rounding. That reading is used and isn't listed, but the counter's next one takes its place, unless it goes back or is set aside.
 - The order of the servers' lists makes no difference to the report. Repeated readings and swaps count once. Of swaps at the same time, removals come first.
 - A part can't be forecast if, since its overhaul, it was fitted while already fitted or removed from where it wasn't. Nor can it if it was fitted to two engines at once, has a swap or an overhaul in the future, or is now in an engine that the fleet doesn't list. Nor if, since it was last fitted, it has only been removed from other engines, however long ago that was. Adding the missing swap clears that.

@@ -14,7 +14,7 @@ For real servers, set `FLEET_URL` and `MAINTENANCE_URL`, and run `tmp/main`. If 
       FP-101  pump  3648.3  4000.0  2027-01-25 07:00 (hours)  Alba/main  2027-01-05 15:00
 
 - **Hours** are the highest possible since the last overhaul. Where no counter says otherwise, as after the last reading, the engine is taken to have run nonstop, so a fresh reading can win back time.
-- **A reading that's lower than the last one used** from its counter is set aside as mistyped if the engine's next reading is from that counter too, isn't in the future, is at least the last one used, and gains more hours on the low one than have passed between them. Hours, due times and ports are then as if it had never been sent. Any other low reading is taken for a new counter. Either way it's listed under "Records to check", and raises no flag. The rule doesn't cover a counter's first reading, or two low ones in a row, so those can still cost the good readings after them, and two in a row can make a part too young.
+- **A reading that's lower than the last one used** from its counter is set aside as mistyped if the engine's next reading is from that counter too, isn't in the future, is at least the last one used, and gains more hours on the low one than have passed between them. Hours, due times and ports are then as if it had never been sent. Any other low reading is taken for a new counter. Either way it's listed under "Records to check", and raises no flag. The rule doesn't cover a counter's first reading, or two low ones in a row, so those can still cost the good readings after them, and two in a row can make a part too young. See "Hours in doubt" below.
 - **A reading that gains more than an hour on the clock** is set aside. If it would have fitted the reading before the last one used, then the last may be the wrong one, as when an old value is sent again. So that's set aside too, and both are listed under "Records to check". Until the next reading, the engine counts as running nonstop since the one before them.
 - **A suitable call** services that kind of part, lasts long enough for the work, and lets it start before the limit.
 - **A job that's due more than 30 days after the voyage plan ends** is listed apart, since its last port may not be planned yet. `--margin DAYS` changes the 30.
@@ -22,11 +22,25 @@ For real servers, set `FLEET_URL` and `MAINTENANCE_URL`, and run `tmp/main`. If 
 | Exit code | Meaning |
 |-|-|
 | 0 | Nothing is flagged |
-| 1 | A job has no port before its limit, or a part can't be forecast. The demo ends this way |
+| 1 | A job has no port before its limit, a part can't be forecast, or a part's hours are in doubt. The demo ends this way |
 | 2 | A setting or an option is wrong |
 | 3 | A server couldn't be read, or sent something invalid. There's no report |
 | 4 | The report couldn't be written |
 | 102 | Memory ran out, as when a server announces an answer that's too large to hold. There's no report |
+
+## Hours in doubt
+
+Two wrong readings in a row, as when a ship sends its last value again and again, get the true one after them set aside. A part is then shown too young. The records can't say which readings are wrong, so the report doesn't guess, and flags the doubt:
+
+    FLAGGED: hours in doubt
+      Engine     Counter  Reading                     Parts
+      Alba/main  A        1500.0 at 2027-01-07 19:00  W, X
+
+- **A counter is in doubt** when its latest reading is set aside for gaining on the clock, and didn't take the one before it along. Readings from the future don't count, and of two values for one moment, the lower is the latest.
+- **A part is named** if, since its overhaul, it spent some time in that engine between that counter's first reading and its latest. It may now be in another engine or in storage. A part that can't be forecast isn't named, and a counter that affects no part has no row.
+- **Each part keeps its own row,** with the same hours, due time and port. Don't rely on those until the flag is cleared.
+- **To clear the flag,** check that counter's readings with the ship, and send the right value for each wrong one, with the same time. The doubt ends when a corrected or later reading of that counter is used. Replacing the counter doesn't end it.
+- **Wrong readings that a later one fits aren't flagged.** With 1000 at hours 0, 100 and 200, and 1500 at hour 500, a reading of 1550 at hour 800 is used and ends the doubt. The wrong ones are still used too, so a part that was removed at hour 150 is still shown with no hours.
 
 ## What the servers send
 

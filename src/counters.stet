@@ -20,7 +20,12 @@ pub type Doubt =
 // Either that reading is wrong, or several before it are.
 pub data CounterInDoubt { first_read: Time, latest: Reading }
 
-pub data History { spans: List<Span>, last_read: Time?, doubts: List<Doubt> }
+pub data History {
+  spans: List<Span>,
+  last_read: Time?,
+  doubts: List<Doubt>,
+  in_doubt: List<CounterInDoubt>,
+}
 
 // Counters that show whole hours can gain this much on the clock with nothing wrong.
 const rounding = hour
@@ -32,11 +37,9 @@ fn unmeasured(start: Time, end: Time) -> Span {
   Span { start, end, most_run: end - start }
 }
 
-// Sorts by time. Where two counters were read at once, the one being replaced comes first. Where
-// one counter was reported with two values, the higher comes first, so that it ends the span before
-// and the lower starts the span after, which gives both spans the most hours.
-fn in_order(take readings: List<Reading>) -> List<Reading> {
-  claim result == ordered(old readings)
+// When each counter was first and last read.
+fn times_in_use(readings: [Reading]) -> Map<Text, (Time, Time)> {
+  claim every counter: Text { result.get(counter) == service(readings, counter) }
 
   var in_use = Map<Text, (Time, Time)>()
   for i, reading in readings {
@@ -46,6 +49,16 @@ fn in_order(take readings: List<Reading>) -> List<Reading> {
     seen = (min(seen.0, reading.at), max(seen.1, reading.at))
   }
 
+  in_use
+}
+
+// Sorts by time. Where two counters were read at once, the one being replaced comes first. Where
+// one counter was reported with two values, the higher comes first, so that it ends the span before
+// and the lower starts the span after, which gives both spans the most hours.
+fn in_order(take readings: List<Reading>) -> List<Reading> {
+  claim result == ordered(old readings)
+
+  in_use = times_in_use(readings)
   readings.sort_by(reading => {
     seen = in_use.get(reading.counter) else panic("every counter was noted above")
     (reading.at, seen.0, seen.1, reading.counter[..], -reading.shown)
@@ -112,14 +125,15 @@ fn without_rounded(kept: [Reading], counter: Str) -> [Reading] {
   if is_rounded { kept[..kept.size - 1] } else { kept }
 }
 
-// The readings that aren't set aside.
-fn sift(sorted: [Reading], edit doubts: List<Doubt>) -> List<Reading> {
-  claim result == used(sorted, none)
+// The readings that aren't set aside, and the latest reading of each counter that's in doubt.
+fn sift(sorted: [Reading], edit doubts: List<Doubt>) -> (List<Reading>, Map<Text, Reading>) {
+  claim result.0 == used(sorted, none)
 
-  var kept = List<Reading>(), is_ahead = false
+  var kept = List<Reading>(), doubtful_ends = Map<Text, Reading>(), is_ahead = false
   for i, reading in sorted {
     invariant kept == used(sorted[..i], sorted.get(i))
 
+    _ = doubtful_ends.swap_remove(reading.counter)
     if kept.last() is some(previous) and previous.counter == reading.counter {
       if reading.shown < previous.shown {
         // Unless it's mistyped, the counter may have been replaced without a report.
@@ -134,6 +148,8 @@ fn sift(sorted: [Reading], edit doubts: List<Doubt>) -> List<Reading> {
           if disputes_last(firm, reading) {
             doubts.push(:disputed(last))
             kept.truncate(firm.size - 1)
+          } else {
+            doubtful_ends[reading.counter] = reading
           }
 
           continue
@@ -147,7 +163,15 @@ fn sift(sorted: [Reading], edit doubts: List<Doubt>) -> List<Reading> {
     is_ahead = false
   }
 
-  kept
+  (kept, doubtful_ends)
+}
+
+fn counters_in_doubt(doubtful_ends: Map<Text, Reading>, past: [Reading]) -> List<CounterInDoubt> {
+  in_use = times_in_use(past)
+  doubtful_ends.map((counter, latest) => {
+    (first_read, _) = in_use.get(counter) else panic("its latest reading is among them")
+    CounterInDoubt { first_read, latest }
+  })
 }
 
 // The readings may come in any order.
@@ -158,7 +182,8 @@ pub fn rebuild(readings: [Reading], now: Time) -> History {
   claim result.last_read == relied_on(readings, now).last()?.at
 
   var spans = List<Span>(), doubts = List<Doubt>()
-  kept = sift(in_order(readings.filter(reading => reading.at <= now)), edit doubts)
+  past = in_order(readings.filter(reading => reading.at <= now))
+  (kept, doubtful_ends) = sift(past, edit doubts)
   for i, reading in kept {
     invariant spans == spans_up_to(kept[..i])
 
@@ -179,5 +204,5 @@ pub fn rebuild(readings: [Reading], now: Time) -> History {
   last_read = kept.last()?.at
   spans.push(unmeasured(last_read else earliest, now))
   proof measured_is_borne_out(readings, now)
-  History { spans, last_read, doubts }
+  History { spans, last_read, doubts, in_doubt: counters_in_doubt(doubtful_ends, past) }
 }

@@ -35,12 +35,16 @@ pub type Problem =
   | in_unknown_engine(EngineId)
   | not_listed(EngineId)  // It's fitted there, but the list of parts doesn't have it.
 
+// The serials of the parts that each counter affects. One that affects none is left out.
+pub type HoursInDoubt = Map<(EngineId, CounterInDoubt), Set<Text>>
+
 // Each part is in just one of `jobs`, `stored` and `problems`.
 pub data Forecast {
   now: Time,
   jobs: List<Job> = [],
   stored: List<Outlook> = [],
   problems: List<(Text, Problem)> = [],
+  in_doubt: HoursInDoubt = Map(),
   doubts: List<(EngineId, Doubt)> = [],
   unknown_engines: Set<EngineId> = Set(),  // Parts have been in these, and they have no readings.
 }
@@ -112,6 +116,25 @@ fn age_of(found: Whereabouts, engines: Map<EngineId, Tracked>, now: Time) -> Sec
   age
 }
 
+// Whether any of the time that a part was fitted is between the counter's first and latest reading.
+fn affects(counter: CounterInDoubt, fitted: [Period]) -> Bool {
+  fitted.any(period => max(period.start, counter.first_read) < min(period.end, counter.latest.at))
+}
+
+fn name_if_affected(
+  edit in_doubt: HoursInDoubt,
+  serial: Text,
+  found: Whereabouts,
+  engines: Map<EngineId, Tracked>,
+) {
+  for id, fitted in found.fitted {
+    engine = engines.get(id) else continue
+    for counter in engine.history.in_doubt {
+      if affects(counter, fitted) { in_doubt.get_or_insert((id, counter), Set()).add(serial) }
+    }
+  }
+}
+
 fn Forecast.add_part(
   edit self,
   part: Part,
@@ -161,6 +184,7 @@ fn Forecast.add_part(
     @stored.push(Outlook { part, age, due: part.due(age, in_storage, @now) })
   }
 
+  name_if_affected(edit @in_doubt, part.serial, found, engines)
   for id, _ in found.fitted {
     if not engines.has(id) { @unknown_engines.add(id) }
   }
@@ -248,9 +272,15 @@ pub fn make(records: Records, now: Time, margin: Seconds) -> Forecast {
   forecast
 }
 
-// Whether an engineer has to step in, because a job has no port or a part has no forecast.
+// Whether an engineer has to step in, because a job has no port, a part has no forecast or its
+// hours are in doubt.
 pub fn Forecast.has_flags(self) -> Bool {
-  claim result == (@problems.size > 0 or any job in @jobs { job.placement is :no_port(_) })
+  claim result
+    == (@problems.size > 0
+      or @in_doubt.size > 0
+      or any job in @jobs { job.placement is :no_port(_) })
 
-  not @problems.is_empty() or @jobs.any(job => job.placement is :no_port(_))
+  not @problems.is_empty()
+    or not @in_doubt.is_empty()
+    or @jobs.any(job => job.placement is :no_port(_))
 }

@@ -286,6 +286,95 @@ fn rows_in_doubt(forecast: Forecast) -> List<Text> {
   rest.cut_text("\n\n").0.lines()[1..].map(line => line.words().list().join(" "))
 }
 
+// Nothing else is flagged in these cases, so the exit code goes by these rows.
+fn Forecast.check_doubts(self, rows: [Text]) {
+  expect rows_in_doubt(self) == rows
+  expect @has_flags() == not rows.is_empty()
+}
+
+fn row_for(shown: Int, serials: Str = "X") -> Text {
+  "Alba/main A {shown}.0 at 1970-01-21 20:00 {serials}"
+}
+
+test "corrections clear the flag and bring the job forward, in any order" (seed: u64) {
+  var readings = with_two_repeats() + read_all([(100, 1100), (200, 1200)]), rng = random.new(seed)
+  rng.shuffle(edit readings)
+  forecast = forecast_at(500, alba_with(readings, 600, [day_at("Vigo", 550), day_at("Cork", 700)]))
+  expect forecast.pump_age() == 500 * hour
+  expect forecast.jobs[0].placement == :at_port(day_at("Vigo", 550))
+  forecast.check_doubts([])
+}
+
+test "two mistyped low readings in a row put the hours in doubt" {
+  readings = read_all([(0, 41000), (100, 4110), (200, 4120), (500, 41500)])
+  forecast = forecast_at(500, alba_with(readings))
+  expect forecast.pump_age() == 410 * hour
+  forecast.check_doubts([row_for(41500)])
+}
+
+test "a wrong first reading gives one row, with the latest of those that it sets aside" {
+  readings = read_all([(0, 4100), (100, 41030), (200, 41060), (500, 41150)])
+  forecast = forecast_at(500, alba_with(readings))
+  expect forecast.pump_age() == 500 * hour
+  forecast.check_doubts([row_for(41150)])
+}
+
+test "a high latest reading is flagged, unless it's corrected or is in the future" {
+  readings = read_all([(0, 41000), (100, 41030), (500, 411500)])
+  forecast = forecast_at(500, alba_with(readings))
+  expect forecast.pump_age() == 430 * hour
+  forecast.check_doubts([row_for(411500)])
+
+  corrected = forecast_at(500, alba_with(readings + [read(500, "A", 41150)]))
+  expect corrected.pump_age() == 150 * hour
+  corrected.check_doubts([])
+
+  earlier = forecast_at(400, alba_with(readings))
+  expect earlier.pump_age() == 330 * hour
+  earlier.check_doubts([])
+}
+
+test "a reading that takes the one before it along raises no flag" {
+  forecast = forecast_at(500, alba_with(read_all([(0, 1000), (100, 1000), (500, 1500)])))
+  expect forecast.pump_age() == 500 * hour
+  forecast.check_doubts([])
+}
+
+test "a later reading that's used ends the doubt" {
+  forecast = forecast_at(800, alba_with(with_two_repeats() + [read(800, "A", 1550)]))
+  expect forecast.pump_age() == 550 * hour
+  forecast.check_doubts([])
+}
+
+// Y and Z have only run on counter B since their overhauls.
+fn after_replacement() -> Records {
+  Records {
+    ..alba_with(with_two_repeats() + [read(500, "B", 0), read(800, "B", 100)]),
+    parts: [large_pump("Y"), large_pump("Z", overhauled: 600)],
+    swaps: [swap_on("Alba", 500, fitted: "Y"), swap_on("Alba", 0, fitted: "Z")],
+  }
+}
+
+test "replacing the counter doesn't end the doubt for the parts that ran on it" {
+  var records = after_replacement()
+  records.parts += [large_pump("X"), large_pump("W")]
+  records.swaps += [
+    swap_on("Alba", 0, fitted: "X"),
+    swap_on("Alba", 0, fitted: "W"),
+    swap_on("Alba", 150, removed: "W"),
+  ]
+  forecast = forecast_at(800, records)
+  expect forecast.jobs.map(job => job.outlook.age) == [100 * hour, 100 * hour, 400 * hour]
+  expect forecast.stored == [Outlook { part: large_pump("W"), age: 0, due: none }]
+  forecast.check_doubts([row_for(1500, "W, X")])
+}
+
+test "a counter in doubt that affects no part is only a record to check" {
+  forecast = forecast_at(800, after_replacement())
+  expect forecast.listed() == [:ahead_of_clock(read(500, "A", 1500))]
+  forecast.check_doubts([])
+}
+
 // The engine runs and then rests for so many hours, and a reading is sent.
 data Watch { runs: Length, rests: Pick, sent: Sent }
 type Sent = true_value | last_value_again | off_by(Slip)

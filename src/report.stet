@@ -1,7 +1,7 @@
 // Writes a forecast out for the engineers, with whatever is flagged first.
 import printf
-import unicode
-import ./counters { Doubt, Reading }
+import unicode { Align }
+import ./counters { CounterInDoubt, Doubt, Reading }
 import ./forecast { Forecast, Job, Outlook, Problem }
 import ./parts { Due }
 import ./swaps { EngineId }
@@ -41,9 +41,9 @@ fn problem_text(problem: Problem) -> Text {
   }
 }
 
-fn reading_text(reading: Reading) -> Text {
-  "counter {reading.counter} read {hours_text(reading.shown)} at {time_text(reading.at)}"
-}
+fn value_text(reading: Reading) -> Text { "{hours_text(reading.shown)} at {time_text(reading.at)}" }
+
+fn reading_text(reading: Reading) -> Text { "counter {reading.counter} read {value_text(reading)}" }
 
 fn doubt_text(doubt: Doubt) -> Text {
   match doubt {
@@ -75,15 +75,26 @@ fn job_row(job: Job, now: Time) -> List<Text> {
 
 fn problem_row(serial: Str, problem: Problem) -> List<Text> { [serial, problem_text(problem)] }
 
+fn in_doubt_row(id: EngineId, counter: CounterInDoubt, serials: Set<Text>) -> List<Text> {
+  reading = counter.latest
+  [engine_text(id), reading.counter, value_text(reading), serials.keys().sorted().join(", ")]
+}
+
 // The soonest comes first, and a part that's never due comes last.
 fn urgency(outlook: Outlook) -> (Int, Str) {
   (outlook.due?.at else Int.max_value(), outlook.part.serial[..])
 }
 
-data Section { title: Text, columns: List<Text>, rows: List<List<Text>> }
+data Section {
+  title: Text,
+  columns: List<Text>,
+  rows: List<List<Text>>,
+  alignments: List<Align> = [:left, :left, :right, :right],  // for a part's hours and limit
+}
 
 const no_port_title = "FLAGGED: no suitable port before the limit"
 const problems_title = "FLAGGED: can't be forecast"
+const in_doubt_title = "FLAGGED: hours in doubt"
 const later_title = "Due after the voyage plan"
 const storage_title = "In storage"
 
@@ -98,7 +109,7 @@ fn Section.text(self) -> Text {
   if @rows.is_empty() { return "" }
 
   var text = "\n{printf.replace_control_chars(@title)}\n"
-  for line in unicode.format_table([@columns] + @rows, [:left, :left, :right, :right]).lines() {
+  for line in unicode.format_table([@columns] + @rows, @alignments).lines() {
     text.add("  {line}\n")
   }
 
@@ -171,11 +182,20 @@ fn sections(forecast: Forecast) -> List<Section> {
   problems = forecast.problems
     .sorted_by(((serial, _)) => serial[..])
     .map(((serial, problem)) => problem_row(serial, problem))
+  in_doubt = forecast.in_doubt.entry_list()
+    .sorted_by(entry => (entry.key.0, entry.key.1.latest.counter))
+    .map(entry => in_doubt_row(entry.key.0, entry.key.1, entry.value))
   stored = forecast.stored.sorted_by(spare => urgency(spare)).map(spare => part_row(spare, now))
 
   flagged: List<Section> = [
     Section { title: no_port_title, columns: job_columns + ["Next suitable port"], rows: no_port },
     Section { title: problems_title, columns: ["Serial", "Problem"], rows: problems },
+    Section {
+      title: in_doubt_title,
+      columns: ["Engine", "Counter", "Reading", "Parts"],
+      rows: in_doubt,
+      alignments: [],
+    },
   ]
   rest: List<Section> = [
     Section { title: later_title, columns: job_columns, rows: later },
