@@ -39,7 +39,7 @@ Two wrong readings in a row, as when a ship sends its last value again and again
 - **A counter is in doubt** when its latest reading is set aside for gaining on the clock, and didn't take the one before it along. Readings from the future don't count, and of two values for one moment, the lower is the latest.
 - **A part is named** if, since its overhaul, it spent some time in that engine between that counter's first reading and its latest. It may now be in another engine or in storage. A part that can't be forecast isn't named, and a counter that affects no part has no row.
 - **Each part keeps its own row,** with the same hours, due time and port. Don't rely on those until the flag is cleared.
-- **To clear the flag,** check that counter's readings with the ship, and send the right value for each wrong one, with the same time. The doubt ends when a corrected or later reading of that counter is used. Replacing the counter doesn't end it.
+- **To clear the flag,** check that counter's readings with the ship, and correct the wrong ones on the fleet server. It's enough to send the right value with the same time, unless that time has two different wrong values, which have to be removed. The doubt ends when a corrected or later reading of that counter is used. Replacing the counter doesn't end it.
 - **Wrong readings that a later one fits aren't flagged.** With 1000 at hours 0, 100 and 200, and 1500 at hour 500, a reading of 1550 at hour 800 is used and ends the doubt. The wrong ones are still used too, so a part that was removed at hour 150 is still shown with no hours.
 
 ## What the servers send

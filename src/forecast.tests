@@ -375,20 +375,63 @@ test "a counter in doubt that affects no part is only a record to check" {
   forecast.check_doubts([])
 }
 
+test "of two high values for the latest moment, the lower is shown" {
+  forecast_at(500, alba_with(with_two_repeats() + [read(500, "A", 1501)]))
+    .check_doubts([row_for(1500)])
+}
+
+test "a reading from the future doesn't end the doubt" {
+  forecast_at(500, alba_with(with_two_repeats() + [read(800, "A", 1550)]))
+    .check_doubts([row_for(1500)])
+}
+
+test "a later high reading ends the doubt only if it takes the last one used along" {
+  forecast_at(600, alba_with(with_two_repeats() + [read(600, "A", 1501)])).check_doubts([])
+  forecast_at(600, alba_with(with_two_repeats() + [read(600, "A", 1502)]))
+    .check_doubts(["Alba/main A 1502.0 at 1970-01-26 00:00 X"])
+}
+
+test "a first reading that's too high isn't flagged if the later ones fit it" {
+  forecast = forecast_at(2, alba_with(read_all([(0, 999), (0, 1002), (2, 1002)])))
+  expect forecast.pump_age() == 0
+  forecast.check_doubts([])
+}
+
+test "two low values for one moment keep the flag up, even with the right one beside them" {
+  forecast_at(1, alba_with(read_all([(0, 997), (0, 998), (0, 1000), (1, 1001)])))
+    .check_doubts(["Alba/main A 1001.0 at 1970-01-01 01:00 X"])
+}
+
+test "a part that has moved on is named, unless it can't be forecast" {
+  var records = alba_with(with_two_repeats())
+  records.ships.push(ship("Brea", []))
+  records.swaps.push(swap_on("Alba", 150, removed: "X"))
+
+  var moved = copy records
+  moved.swaps.push(swap_on("Brea", 150, fitted: "X"))
+  forecast_at(500, moved).check_doubts([row_for(1500)])
+
+  records.swaps.push(each(swap_on("Sold", 150, fitted: "X"), swap_on("Brea", 160, removed: "X")))
+  forecast = forecast_at(500, records)
+  expect forecast.problems is [("X", _)] and rows_in_doubt(forecast).is_empty()
+}
+
 // The engine runs and then rests for so many hours, and a reading is sent.
 data Watch { runs: Length, rests: Pick, sent: Sent }
 type Sent = true_value | last_value_again | off_by(Slip)
 type Slip = Int where -40 <= it <= 40
 
-test "however many readings before a true one are wrong, a part keeps its hours or is named" (
+test "however many readings are wrong, a part keeps its hours or is named until they're corrected" (
   first_slip: Slip,
   watches: List<Watch>,
   last_runs: Length,
 ) {
   var at = 0, ran = 0, readings = read_all([(0, 1000 - first_slip.abs())])
+  var true_ones = read_all([(0, 1000)])
   for watch in watches {
     at += watch.runs + watch.rests
     ran += watch.runs
+    true_ones.push(read(at, "A", 1000 + ran))
     readings.push(match watch.sent {
       :true_value => read(at, "A", 1000 + ran)
       :last_value_again => Reading { ..readings[readings.size - 1], at: at * hour }
@@ -398,11 +441,22 @@ test "however many readings before a true one are wrong, a part keeps its hours 
 
   at += last_runs + 1
   ran += last_runs + 1
-  forecast = forecast_at(at, alba_with(readings + [read(at, "A", 1000 + ran)]))
-  if forecast.pump_age() < (ran - 1) * hour {  // An hour may be lost to rounding.
-    expect rows_in_doubt(forecast) == ["Alba/main A {1000 + ran}.0 at {time_text(at * hour)} X"]
-    expect forecast.has_flags()
+  readings.push(read(at, "A", 1000 + ran))
+  limit = ran + 4000  // It's never near, so the job isn't flagged for having no port.
+  forecast = forecast_at(at, alba_with(readings, limit))
+  corrected = forecast_at(at, alba_with(readings + true_ones, limit))
+
+  // An hour may be lost to rounding, and so may whatever the first moment's reading is too high by.
+  starts = (true_ones + readings).filter(reading => reading.at == 0).map(reading => reading.shown)
+  least = (1000 + ran - 1) * hour - (starts.max() else panic("there's a reading at hour 0"))
+  for outcome in [forecast, corrected] {
+    if outcome.pump_age() < least {
+      outcome.check_doubts(["Alba/main A {1000 + ran}.0 at {time_text(at * hour)} X"])
+    }
   }
+
+  // Two low values for one moment count as a new counter, which a correction doesn't undo.
+  if watches.all(watch => watch.runs + watch.rests > 0) { corrected.check_doubts([]) }
 }
 
 // ## A fleet that's played out an hour at a time, so that each part's true age is known
@@ -431,6 +485,7 @@ type World {
   places: [Int; 3] = [2; 3],
   ages: [Int; 3] = [0; 3],
   hours_fitted: [Int; 3] = [0; 3],
+  past_places: List<[Int; 3]> = [],  // for each hour so far
   overhauled: [Int; 3] = [0; 3],
   is_muddled: [Bool; 3] = [false; 3],  // It has had a bad swap since its overhaul.
   is_postdated: [Bool; 3] = [false; 3],
@@ -447,6 +502,7 @@ fn World.pass_hour(edit self, runs: [Bool; 2], reads_hourly: Bool) {
   }
 
   @now += 1
+  @past_places.push(@places)
   for engine in 0..2 {
     if runs[engine] { @counters[engine].1 += 1 }
     for part in 0..3 {
@@ -676,6 +732,48 @@ test "whatever one reading shows, a part that's there from the good one before t
       expect forecast.age_of_part(part) >= (world.ages[part] - 1) * hour
     }
   }
+}
+
+test "a counter that ends far too high names just the parts that were there, and changes no hours" (
+  steps: Steps,
+  reads_hourly: Bool,
+  is_spoiled: [Bool; 3],
+) {
+  var world = World {}
+  for part in 0..2 { world.apply(:move_part(part, 0), reads_hourly) }
+  world.play(steps, reads_hourly)
+
+  var spoiled = copy world, rows = List<Text>()
+  for counter, readings in world.readings[0].group_by(reading => reading.counter) {
+    (first, last) = (readings[readings.size - 1], readings[0])
+    if first.at == last.at or not is_spoiled[(counter.to_int() else 0) % 3] { continue }
+
+    spoiled.readings[0].retain(reading => reading != last)
+    spoiled.readings[0].push(Reading { ..last, shown: 9000 * hour })
+
+    var serials = List<Text>()
+    for part in 0..3 {
+      since = max(first.at / hour, world.overhauled[part])
+      for at in since..last.at / hour {
+        if world.past_places[at][part] == 0 and not world.has_bad_records(part) {
+          serials.push_unique("{part}")
+        }
+      }
+    }
+
+    if not serials.is_empty() {
+      rows.push("0/main {counter} 9000.0 at {time_text(last.at)} {serials.join(", ")}")
+    }
+  }
+
+  forecast = spoiled.forecast()
+  expect rows_in_doubt(forecast) == rows.sorted()
+  expect rows.is_empty() or forecast.has_flags()
+  expect rows_in_doubt(world.forecast()).is_empty()
+
+  spoiled.readings[0].retain(reading => reading.shown != 9000 * hour)
+  unsent = spoiled.forecast()
+  expect forecast.jobs == unsent.jobs and forecast.stored == unsent.stored
 }
 
 // ## The same fleet, played on into its voyage plans

@@ -120,6 +120,30 @@ test "a mistyped reading is listed once, and changes nothing else" {
   })
 }
 
+test "a counter in doubt is flagged above the same rows, and the exit code is 1" {
+  high = `{"at": "2027-03-01T00:00:00Z", "counter": "new", "hours": 1100}`
+  body = readings_body.replace("[", "[{high},")
+  with_servers(() => {
+    set_peer_behavior("fleet", Behavior { path: "/ships/MV%20Alba/engines/main/readings", body })
+    run = run_command("")
+    expect run.exit_code == 1
+    expect run.stdout.lines()[2..]
+      == [
+        "FLAGGED: hours in doubt",
+        "  Engine        Counter  Reading                     Parts",
+        "  MV Alba/main  new      1100.0 at 2027-03-01 00:00  J1, J2, P1",
+        "",
+      ]
+        + sections.lines()
+        + [
+          "",
+          "Records to check",
+          "  Engine        Problem",
+          "  MV Alba/main  counter new read 1100.0 at 2027-03-01 00:00, a gain of more hours than had passed",
+        ]
+  })
+}
+
 test "a wider margin takes in a job that no port can do, which is flagged" {
   with_servers(() => {
     run = run_command("--margin 60")

@@ -105,6 +105,45 @@ test "each bad record is named, so that it can be found and mended" {
     """
 }
 
+fn doubt_on(ship: Str, engine: Str, counter: Str, shown: Int) -> (EngineId, CounterInDoubt) {
+  reading = Reading { at: 0, counter, shown: shown * hour }
+  (EngineId { ship, engine }, CounterInDoubt { first_read: -day, latest: reading })
+}
+
+test "hours in doubt follow the other flags, by ship, engine and counter" {
+  forecast = Forecast {
+    now: 0,
+    jobs: [job("P1", 9, :at_port(call("Hull", 7)))],
+    problems: [("P2", :not_listed(alba))],
+    in_doubt: Map.of_pairs([
+      (doubt_on("Alba II", "aux", "A", 7), Set.of(["P3"])),
+      (doubt_on("Alba", "main", "B", 20), Set.of(["P9", "P10", "P1"])),
+      (doubt_on("Alba", "main", "A", 1500), Set.of(["P1"])),
+      (doubt_on("Alba", "aux", "C", 300), Set.of(["P4"])),
+    ]),
+  }
+
+  expect text(forecast) == """
+    Forecast at 1970-01-01 00:00. Times are UTC, and hours are the highest possible.
+
+    FLAGGED: can't be forecast
+      Serial  Problem
+      P2      fitted to Alba/main, but isn't in the list of parts
+
+    FLAGGED: hours in doubt
+      Engine       Counter  Reading                     Parts
+      Alba/aux     C        300.0 at 1970-01-01 00:00   P4
+      Alba/main    A        1500.0 at 1970-01-01 00:00  P1
+      Alba/main    B        20.0 at 1970-01-01 00:00    P1, P10, P9
+      Alba II/aux  A        7.0 at 1970-01-01 00:00     P3
+
+    Alba at Hull, 1970-01-08 00:00 to 1970-01-09 00:00
+      Serial  Kind  Hours  Limit  Due                       Engine     Last reading
+      P1      pump   90.1  500.0  1970-01-10 00:00 (hours)  Alba/main  1970-01-01 00:00
+
+    """
+}
+
 test "a server's text can't forge a line or control the terminal" {
   printed = text(Forecast { now: 0, jobs: [job("P\n1", 9, :at_port(call("Hull\u{1b}[2J\n", 7)))] })
   expect printed.lines().size == 5 and not printed.contains("\u{1b}")
