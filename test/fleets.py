@@ -28,11 +28,17 @@ def check_demo():
     }, found
 
 
-def check_large_fleet(ships=100, engines=4, days=3650, parts_per_engine=50):
-    """Engines run 10 hours a day and are read daily. Every year, each part moves to the next ship."""
+def check_large_fleet(in_doubt, ships=100, engines=4, days=3650, parts_per_engine=50):
+    """Engines run 10 hours a day and are read daily. Every year, each part moves to the next ship.
+
+    With `in_doubt`, each counter that has been replaced ends with a reading that's far too high.
+    """
     names = [f"E{engine}" for engine in range(engines)]
     readings = [reading(n - days, f"C{n // 1000}", n % 1000 * 10) for n in range(days + 1)]
     readings += [reading(n - days, f"C{n // 1000 - 1}", 10000) for n in range(1000, days, 1000)]
+    if in_doubt:
+        for each in readings[days + 1:]:
+            each["hours"] = 100000
     fleet, parts, swaps = [], [], []
     answers = {"/ships": {"ships": fleet}, "/parts": {"parts": parts}, "/swaps": {"swaps": swaps}}
     for ship in range(ships):
@@ -51,15 +57,32 @@ def check_large_fleet(ships=100, engines=4, days=3650, parts_per_engine=50):
                 swaps.pop()
 
     started = time.monotonic()
-    found = sections(answers, exit_code=0)
+    found = sections(answers, exit_code=1 if in_doubt else 0)
     print(f"{len(parts)} parts and {len(swaps)} swaps took {time.monotonic() - started:.1f} s")
 
-    # 300 hours are 12.5 days away, and up to an hour or so has passed since the last reading.
+    # The day before each reading that's set aside counts as 24 hours, and not 10.
+    hours = days * 10
+    if in_doubt:
+        hours += days // 1000 * 14
+        expected = []
+        for ship in sorted(range(ships), key=str):
+            for name in names:
+                for counter in range(days // 1000):
+                    years = range(counter * 1000 // 365, (counter + 1) * 1000 // 365 + 1)
+                    serials = [f"S{(ship - year) % ships}-{name}-{slot}"
+                               for year in years for slot in range(parts_per_engine)]
+                    expected.append([f"S{ship}/{name}", f"C{counter}", ", ".join(sorted(serials))])
+        doubts = found.pop("FLAGGED: hours in doubt")
+        assert [[row[0], row[1], " ".join(row[6:])] for row in doubts] == expected
+        assert len(found.pop("Records to check")) == len(expected)
+
+    # The limit is 10.75 or 12.5 days away, and up to an hour or so has passed since the last reading.
     assert set(found) == {f"S{ship} at Port2" for ship in range(ships)}, list(found)
     rows = [row for rows in found.values() for row in rows]
     assert sorted(row[0] for row in rows) == sorted(each["serial"] for each in parts)
-    assert all(0 <= float(row[2]) - days * 10 <= 1.2 for row in rows)
+    assert all(0 <= float(row[2]) - hours <= 1.2 for row in rows)
 
 
 check_demo()
-check_large_fleet()
+check_large_fleet(in_doubt=False)
+check_large_fleet(in_doubt=True)
