@@ -128,10 +128,14 @@ fn without_rounded(kept: [Reading], counter: Str) -> [Reading] {
 // The readings that aren't set aside, and the latest reading of each counter that's in doubt.
 fn sift(sorted: [Reading], edit doubts: List<Doubt>) -> (List<Reading>, Map<Text, Reading>) {
   claim result.0 == used(sorted, none)
+  claim every counter: Text { result.1.get(counter) == doubtful_end(sorted, counter) }
 
   var kept = List<Reading>(), doubtful_ends = Map<Text, Reading>(), is_ahead = false
   for i, reading in sorted {
     invariant kept == used(sorted[..i], sorted.get(i))
+    invariant every counter: Text {
+      doubtful_ends.get(counter) == doubtful_end(sorted[..i], counter)
+    }
 
     _ = doubtful_ends.swap_remove(reading.counter)
     if kept.last() is some(previous) and previous.counter == reading.counter {
@@ -167,6 +171,14 @@ fn sift(sorted: [Reading], edit doubts: List<Doubt>) -> (List<Reading>, Map<Text
 }
 
 fn counters_in_doubt(doubtful_ends: Map<Text, Reading>, past: [Reading]) -> List<CounterInDoubt> {
+  proved require every name, reading in doubtful_ends { reading.counter == name }
+
+  claim every counter: CounterInDoubt {
+    result.has(counter)
+      == (doubtful_ends.get(counter.latest.counter) == counter.latest
+        and service(past, counter.latest.counter)?.0 == counter.first_read)
+  }
+
   in_use = times_in_use(past)
   doubtful_ends.map((counter, latest) => {
     (first_read, _) = in_use.get(counter) else panic("its latest reading is among them")
@@ -180,6 +192,9 @@ pub fn rebuild(readings: [Reading], now: Time) -> History {
   claim every span in result.spans { is_borne_out(span, readings) }
   claim result.spans == measured(readings, now)
   claim result.last_read == relied_on(readings, now).last()?.at
+  claim every counter: CounterInDoubt {
+    result.in_doubt.has(counter) == is_in_doubt(counter, readings, now)
+  }
 
   var spans = List<Span>(), doubts = List<Doubt>()
   past = in_order(readings.filter(reading => reading.at <= now))

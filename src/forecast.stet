@@ -127,9 +127,32 @@ fn name_if_affected(
   found: Whereabouts,
   engines: Map<EngineId, Tracked>,
 ) {
+  claim if has_no_empty_row(old in_doubt) { has_no_empty_row(in_doubt) }
+  claim every id: EngineId, counter: CounterInDoubt, other: Text {
+    is_named(in_doubt, id, counter, other)
+      == (is_named(old in_doubt, id, counter, other)
+        or (other == serial and ran_on(counter, id, found, engines)))
+  }
+
   for id, fitted in found.fitted {
+    invariant every done: EngineId, counter: CounterInDoubt, other: Text {
+      is_named(in_doubt, done, counter, other)
+        == (is_named(old in_doubt, done, counter, other)
+          or (other == serial and not _rest.has(done) and ran_on(counter, done, found, engines)))
+    }
+
     engine = engines.get(id) else continue
-    for counter in engine.history.in_doubt {
+    spec so_far = in_doubt
+    for i, counter in engine.history.in_doubt {
+      invariant every any_id: EngineId, done: CounterInDoubt, other: Text {
+        is_named(in_doubt, any_id, done, other)
+          == (is_named(so_far, any_id, done, other)
+            or (other == serial
+              and any_id == id
+              and engine.history.in_doubt[..i].has(done)
+              and affects(done, fitted)))
+      }
+
       if affects(counter, fitted) { in_doubt.get_or_insert((id, counter), Set()).add(serial) }
     }
   }
@@ -166,6 +189,13 @@ fn Forecast.add_part(
     @stored == old @stored
   }
 
+  claim if has_no_empty_row(old @in_doubt) { has_no_empty_row(@in_doubt) }
+  claim every id: EngineId, counter: CounterInDoubt, serial: Text {
+    is_named(@in_doubt, id, counter, serial)
+      == (is_named(old @in_doubt, id, counter, serial)
+        or (serial == part.serial and is_affected(part, id, counter, records, @now)))
+  }
+
   if part.overhauled > @now { fail Problem.overhauled_in_future(part.overhauled) }
   found = swaps.follow(moves, part.overhauled, @now) catch e { fail Problem.conflict(e) }
   age = age_of(found, engines, @now)
@@ -185,6 +215,12 @@ fn Forecast.add_part(
   }
 
   name_if_affected(edit @in_doubt, part.serial, found, engines)
+  prove every id: EngineId, counter: CounterInDoubt {
+    ran_on(counter, id, found, engines) == is_affected(part, id, counter, records, @now)
+  } by {
+    stays_show_who_is_affected(counter, id, found, engines, part, records, @now)
+  }
+
   for id, _ in found.fitted {
     if not engines.has(id) { @unknown_engines.add(id) }
   }
@@ -219,6 +255,7 @@ pub fn make(records: Records, now: Time, margin: Seconds) -> Forecast {
 
   claim every job in result.jobs { is_right_job(job, records, now, margin) }
   claim every spare in result.stored { is_right_outlook(spare, in_storage, records, now) }
+  claim names_the_affected(result.in_doubt, records.parts, records, now)
 
   var forecast = Forecast { now }
   engines = track(records.ships, now, edit forecast.doubts)
@@ -243,6 +280,7 @@ pub fn make(records: Records, now: Time, margin: Seconds) -> Forecast {
 
     invariant every job in forecast.jobs { is_right_job(job, records, now, margin) }
     invariant every spare in forecast.stored { is_right_outlook(spare, in_storage, records, now) }
+    invariant names_the_affected(forecast.in_doubt, records.parts[..i], records, now)
 
     listed.add(part.serial)
     forecast.add_part(

@@ -117,7 +117,9 @@ pub proof fn no_doubt_goes_unflagged(
 ) {
   require records.parts.has(part) and is_affected(part, id, counter, records, now)
 
-  claim if make(records, now, margin) returns forecast { forecast.has_flags() }
+  claim if make(records, now, margin) returns forecast {
+    is_named(forecast.in_doubt, id, counter, part.serial) and forecast.has_flags()
+  }
 }
 
 // ## A job's due time and port

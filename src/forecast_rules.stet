@@ -136,6 +136,34 @@ pub spec fn is_affected(
     }
 }
 
+pub spec fn is_named(
+  in_doubt: HoursInDoubt,
+  id: EngineId,
+  counter: CounterInDoubt,
+  serial: Text,
+) -> Bool {
+  in_doubt.get((id, counter)) is some(serials) and serials.has(serial)
+}
+
+// Just those of the parts that a counter affects are named under it, and it's only there if any
+// are.
+pub spec fn names_the_affected(
+  in_doubt: HoursInDoubt,
+  among: [Part],
+  records: Records,
+  now: Time,
+) -> Bool {
+  has_no_empty_row(in_doubt) and every id: EngineId, counter: CounterInDoubt, serial: Text {
+    is_named(in_doubt, id, counter, serial) == any part in among {
+      part.serial == serial and is_affected(part, id, counter, records, now)
+    }
+  }
+}
+
+pub spec fn has_no_empty_row(in_doubt: HoursInDoubt) -> Bool {
+  every _, serials in in_doubt { serials.size > 0 }
+}
+
 // `Part.due` has its own claims.
 pub spec fn is_right_outlook(
   outlook: Outlook,

@@ -175,6 +175,16 @@ fn sections(forecast: Forecast) -> List<Section> {
     shows(result, problems_title, problem_row(problem.0, problem.1))
   }
 
+  // Each counter in doubt has its row, and that section has no other.
+  claim result[2].title == in_doubt_title and result[2].rows.size == forecast.in_doubt.size
+  claim every key, serials in forecast.in_doubt {
+    result[2].rows.has(in_doubt_row(key.0, key.1, serials))
+  }
+
+  claim every row in result[2].rows {
+    any key, serials in forecast.in_doubt { row == in_doubt_row(key.0, key.1, serials) }
+  }
+
   now = forecast.now
   jobs = forecast.jobs.sorted_by(job => urgency(job.outlook))
   no_port = jobs.filter(job => job.placement is :no_port(_)).map(job => job_row(job, now))

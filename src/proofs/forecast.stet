@@ -7,6 +7,9 @@ spec fn is_tracked(found: Tracked?, listed: (Engine, List<Call>)?, now: Time) ->
     and tracked.calls == calls
     and tracked.history.spans == measured(engine.readings, now)
     and tracked.history.last_read == relied_on(engine.readings, now).last()?.at
+    and (every counter: CounterInDoubt {
+      tracked.history.in_doubt.has(counter) == is_in_doubt(counter, engine.readings, now)
+    })
     and voyage.schedule(calls, engine.duty, now) returns _
     and tracked.schedule == voyage.schedule(calls, engine.duty, now)
 }
@@ -214,6 +217,48 @@ proof fn unflagged_is_in_one_place(part: Part, records: Records, now: Time) {
   require standing(part, records, now) is not :flagged
 
   claim is_in_one_place(moves_of(records.swaps, part.serial))
+}
+
+// ## Hours in doubt
+
+// What `name_if_affected` looks for.
+spec fn ran_on(
+  counter: CounterInDoubt,
+  id: EngineId,
+  found: Whereabouts,
+  engines: Map<EngineId, Tracked>,
+) -> Bool {
+  engines.get(id) is some(engine)
+    and engine.history.in_doubt.has(counter)
+    and found.fitted.get(id) is some(fitted)
+    and affects(counter, fitted)
+}
+
+proof fn stays_show_who_is_affected(
+  counter: CounterInDoubt,
+  id: EngineId,
+  found: Whereabouts,
+  engines: Map<EngineId, Tracked>,
+  part: Part,
+  records: Records,
+  now: Time,
+) {
+  spec moves = moves_of(records.swaps, part.serial)
+
+  require found.accounts_for(moves, part.overhauled, now)
+    and are_tracked(engines, records.ships, now)
+    and standing(part, records, now) is not :flagged
+
+  claim ran_on(counter, id, found, engines) == is_affected(part, id, counter, records, now)
+
+  prove is_tracked(engines.get(id), look_up(records.ships, id), now)
+  if is_in_doubt(counter, readings_of(records.ships, id), now) {
+    prove counter.latest.at <= now
+    prove every period in found.stays_in(id) {
+      second = max(period.start, counter.first_read)
+      second >= period.end or times_covered(found.stays_in(id), second) > 0
+    }
+  }
 }
 
 // ## Due times and ports
