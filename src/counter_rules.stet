@@ -161,11 +161,44 @@ pub spec fn is_in_doubt(counter: CounterInDoubt, readings: [Reading], now: Time)
     and service(past, counter.latest.counter)?.0 == counter.first_read
 }
 
+// Of two values for one moment, the lower is the latest.
+pub spec fn is_latest(reading: Reading, readings: [Reading]) -> Bool {
+  every other in readings {
+    other.counter != reading.counter
+      or other.at < reading.at
+      or (other.at == reading.at and other.shown >= reading.shown)
+  }
+}
+
+// A counter is in doubt just when its latest reading is set aside alone, whatever other counters
+// show after that.
+pub proof fn doubt_goes_by_the_latest(readings: [Reading], i: Int) {
+  spec sorted = ordered(readings)
+
+  require 0 <= i < sorted.size and is_latest(sorted[i], readings)
+
+  claim doubtful_end(sorted, sorted[i].counter)
+    == if is_set_aside_alone(used(sorted[..i], sorted[i]), sorted[i]) { sorted[i] } else { none }
+
+  prove every j in i + 1..sorted.size { sorted[j].counter != sorted[i].counter } by {
+    prove comes_before(sorted[i], sorted[j], readings) and readings.has(sorted[j])
+  }
+
+  others_leave_the_doubt(sorted, i + 1, sorted[i].counter)
+  prove sorted[..i + 1][..i] == sorted[..i]
+}
+
 // ## What makes no difference
 
 // The two lists of readings give the same history and the same last reading.
 pub spec fn are_equivalent(readings: [Reading], others: [Reading], now: Time) -> Bool {
   relied_on(readings, now) == relied_on(others, now)
+}
+
+pub spec fn have_same_doubts(readings: [Reading], others: [Reading], now: Time) -> Bool {
+  every counter: CounterInDoubt {
+    is_in_doubt(counter, readings, now) == is_in_doubt(counter, others, now)
+  }
 }
 
 // The order of the reports, repeats, and readings from the future make no difference.
@@ -174,6 +207,7 @@ pub proof fn order_is_ignored(readings: [Reading], others: [Reading], now: Time)
   require every reading in others { reading.at > now or readings.has(reading) }
 
   claim are_equivalent(readings, others, now)
+  claim have_same_doubts(readings, others, now)
 
   a = up_to(readings, now)
   b = up_to(others, now)
@@ -181,6 +215,7 @@ pub proof fn order_is_ignored(readings: [Reading], others: [Reading], now: Time)
   prove every reading in b { a.has(reading) }
 
   has_one_ordering(ordered(a), b)
+  prove every counter: Text { service(a, counter)?.0 == service(b, counter)?.0 }
 }
 
 // Reading `i` alone is set aside as too low or too high, and the one just before it isn't low. That
@@ -206,12 +241,15 @@ pub spec fn settles_no_tie(slip: Reading, readings: [Reading]) -> Bool {
   }
 }
 
-// It's as if the slip had never been sent, however many times it was.
+// It's as if the slip had never been sent, however many times it was. But as its counter's latest
+// reading, which a low slip never is, it puts that counter in doubt.
 pub proof fn slip_is_ignored(readings: [Reading], now: Time, i: Int, slip: Reading) {
   require ordered(up_to(readings, now)).get(i) == slip
   require is_lone_slip_at(i, ordered(up_to(readings, now)), up_to(readings, now))
 
   claim are_equivalent(readings, readings.filter(reading => reading != slip), now)
+  claim is_latest(slip, up_to(readings, now))
+    or have_same_doubts(readings, readings.filter(reading => reading != slip), now)
 
   all = up_to(readings, now)
   rest = up_to(readings.filter(reading => reading != slip), now)
@@ -226,6 +264,15 @@ pub proof fn slip_is_ignored(readings: [Reading], now: Time, i: Int, slip: Readi
   prove settles_no_tie(slip, all)
   rest_keep_their_order(sorted, i, all, rest)
   skipping_changes_nothing(sorted, all, i, sorted.size)
+  if not is_latest(slip, all) {
+    prove every counter: Text {
+      doubtful_end(sorted, counter) == doubtful_end(ordered(rest), counter)
+        and service(all, counter)?.0 == service(rest, counter)?.0
+    } by {
+      prove any j in i + 1..sorted.size { sorted[j].counter == slip.counter }
+      skipping_leaves_the_doubt(sorted, all, i, sorted.size, counter)
+    }
+  }
 }
 
 // ## Readings with nothing wrong in them
@@ -256,6 +303,18 @@ pub proof fn sound_readings_are_all_used(readings: [Reading], now: Time) {
   all_are_used(sorted, none)
 }
 
+pub proof fn sound_readings_leave_no_doubt(
+  readings: [Reading],
+  now: Time,
+  counter: CounterInDoubt,
+) {
+  require are_sound(up_to(readings, now))
+
+  claim not is_in_doubt(counter, readings, now)
+
+  none_is_doubtful(ordered(up_to(readings, now)), counter.latest.counter)
+}
+
 // A low reading between two good ones costs no good reading, unless a new counter could have got
 // from it to the second of them. This doesn't rely on how `used` words the rule.
 pub proof fn low_reading_costs_nothing(
@@ -273,6 +332,7 @@ pub proof fn low_reading_costs_nothing(
   require low.shown < before.shown and after.shown - low.shown > after.at - low.at
 
   claim are_equivalent(good + [low], good, now)
+  claim have_same_doubts(good + [low], good, now)
 
   all = good + [low]
   sorted = ordered(all)

@@ -122,6 +122,25 @@ pub proof fn no_doubt_goes_unflagged(
   }
 }
 
+// An engine whose readings are sound is never in doubt, whatever the other engines' show.
+pub proof fn no_false_alarm(
+  records: Records,
+  now: Time,
+  margin: Seconds,
+  id: EngineId,
+  counter: CounterInDoubt,
+) {
+  require are_sound(up_to(readings_of(records.ships, id), now))
+
+  claim if make(records, now, margin) returns forecast { not forecast.in_doubt.has((id, counter)) }
+
+  counters.sound_readings_leave_no_doubt(readings_of(records.ships, id), now, counter)
+  if make(records, now, margin) returns forecast
+      and forecast.in_doubt.get((id, counter)) is some(serials) {
+    prove is_named(forecast.in_doubt, id, counter, serials.keys()[0])
+  }
+}
+
 // ## A job's due time and port
 
 // Whether the part has reached either limit by the time `at`, if its ship keeps to the voyage plan.
@@ -279,4 +298,31 @@ pub proof fn same_records_same_forecast(
       }
     }
   }
+}
+
+// The same parts are named as in doubt too, unless a slip is its counter's latest reading.
+pub proof fn same_records_same_doubts(
+  records: Records,
+  others: Records,
+  now: Time,
+  margin: Seconds,
+  id: EngineId,
+  counter: CounterInDoubt,
+  serial: Text,
+) {
+  require say_the_same(records, others, now)
+  require counters.have_same_doubts(
+    readings_of(records.ships, id),
+    readings_of(others.ships, id),
+    now,
+  )
+
+  claim if make(records, now, margin) returns forecast {
+    if make(others, now, margin) returns other {
+      is_named(forecast.in_doubt, id, counter, serial)
+        == is_named(other.in_doubt, id, counter, serial)
+    }
+  }
+
+  affected_are_the_same(id, counter, serial, records, others, now)
 }

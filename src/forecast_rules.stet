@@ -129,6 +129,8 @@ pub spec fn is_affected(
   records: Records,
   now: Time,
 ) -> Bool {
+  opaque
+
   is_in_doubt(counter, readings_of(records.ships, id), now)
     and standing(part, records, now) is not :flagged
     and any second in max(part.overhauled, counter.first_read)..counter.latest.at {

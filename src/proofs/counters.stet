@@ -67,6 +67,48 @@ proof fn skipping_changes_nothing(sorted: [Reading], all: [Reading], i: Int, cou
   }
 }
 
+proof fn skipping_leaves_the_doubt(
+  sorted: [Reading],
+  all: [Reading],
+  i: Int,
+  count: Int,
+  counter: Text,
+) {
+  require is_lone_slip_at(i, sorted, all) and i < count <= sorted.size
+  require sorted[i].counter != counter or any j in i + 1..count { sorted[j].counter == counter }
+
+  claim doubtful_end(sorted[..count], counter)
+    == doubtful_end(sorted[..i] + sorted[i + 1..count], counter)
+  decreases count
+
+  prove sorted[..count][..count - 1] == sorted[..count - 1]
+
+  if count == i + 1 {
+    prove sorted[..i] + sorted[i + 1..count] == sorted[..i]
+  } else {
+    shorter = sorted[..i] + sorted[i + 1..count]
+    prove shorter[..shorter.size - 1] == sorted[..i] + sorted[i + 1..count - 1]
+    prove shorter.last() == sorted[count - 1]
+    if sorted[count - 1].counter == counter {
+      skipping_changes_nothing(sorted, all, i, count - 1)
+    } else {
+      skipping_leaves_the_doubt(sorted, all, i, count - 1, counter)
+    }
+  }
+}
+
+proof fn others_leave_the_doubt(sorted: [Reading], count: Int, counter: Text) {
+  require 0 <= count <= sorted.size
+  require every j in count..sorted.size { sorted[j].counter != counter }
+
+  claim doubtful_end(sorted, counter) == doubtful_end(sorted[..count], counter)
+
+  if count < sorted.size {
+    others_leave_the_doubt(sorted[..sorted.size - 1], count, counter)
+    prove sorted[..sorted.size - 1][..count] == sorted[..count]
+  }
+}
+
 proof fn rest_keep_their_order(sorted: [Reading], i: Int, all: [Reading], rest: [Reading]) {
   require is_ordering_of(sorted, all) and 0 <= i < sorted.size
   require every reading in rest { all.has(reading) and reading != sorted[i] }
@@ -109,6 +151,17 @@ proof fn all_are_used(sorted: [Reading], next: Reading?) {
   claim used(sorted, next) == sorted
 
   if sorted.last() is some(last) { all_are_used(sorted[..sorted.size - 1], last) }
+}
+
+proof fn none_is_doubtful(sorted: [Reading], counter: Text) {
+  require every i in 1..sorted.size { follows_on(sorted[i - 1], sorted[i]) }
+
+  claim doubtful_end(sorted, counter) is none
+
+  if sorted.last() is some(last) {
+    all_are_used(sorted[..sorted.size - 1], last)
+    none_is_doubtful(sorted[..sorted.size - 1], counter)
+  }
 }
 
 // In order, a sound counter's readings aren't interrupted by another's.

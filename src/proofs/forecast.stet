@@ -368,3 +368,33 @@ proof fn flag_is_the_same(serial: Text, records: Records, others: Records, now: 
   prove every part in records.parts { others.parts.has(part) }
   prove every part in others.parts { records.parts.has(part) }
 }
+
+proof fn affected_are_the_same(
+  id: EngineId,
+  counter: CounterInDoubt,
+  serial: Text,
+  records: Records,
+  others: Records,
+  now: Time,
+) {
+  require say_the_same(records, others, now)
+  require is_in_doubt(counter, readings_of(records.ships, id), now)
+    == is_in_doubt(counter, readings_of(others.ships, id), now)
+
+  claim (any part in records.parts {
+    part.serial == serial and is_affected(part, id, counter, records, now)
+  })
+    == any part in others.parts {
+      part.serial == serial and is_affected(part, id, counter, others, now)
+    }
+
+  prove every part: Part {
+    is_affected(part, id, counter, records, now) == is_affected(part, id, counter, others, now)
+  } by {
+    part_is_the_same(part, records, others, now)
+    moves_are_the_same(part.serial, records, others, now)
+  }
+
+  prove every part in records.parts { others.parts.has(part) }
+  prove every part in others.parts { records.parts.has(part) }
+}
