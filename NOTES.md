@@ -1,10 +1,8 @@
 # Notes
 
 ## Open questions about the spec
-- **Should a low reading get the hour's allowance for rounding?** It gets none, since a gain of 101 in 100 hours has to set it aside. Take a counter that shows whole hours, is replaced without a new name, runs nonstop and passes the old one's value by its second reading. Its first can then be taken for a slip, and its parts lose hours, against rule 1. Giving each replacement a new name, as README.md asks, rules that out.
-- **Should a month limit go by the overhaul's local date?** It goes by UTC, like the report. So 11 months from 22:00 on 28 February at UTC-5, which is 1 March in UTC, end three days later than by the ship's date.
-- **Should a counter that's put back keep its name?** README.md asks for a new one. With the old name, the stretches on both sides of its return count as nonstop running, even if both counters were read then, and nothing is listed. The hours err on the high side.
-- **How large may a server's answer be?** The spec gives no limit, so there's none. A server that announces a terabyte ends the program with exit code 102, which doesn't name the server. With a limit, it would be named, with code 3.
+- **Should a counter's last reading be checked if the new counter was read first?** A reading is only compared with the last one used, and only if that's from the same counter. Say that A reads 1000 at hours 0, 100 and 200, B reads 0 at hour 499, and A reads 1500 at hour 500. The 1500 is used, so A isn't in doubt, and a part with 500 hours gets 300. Nothing is flagged or listed. Reading both counters at the same time, as README.md asks, rules that out.
+- **Should a later reading end the doubt if it's set aside too?** It does when it takes the last one used along, as 1501 at hour 600 does after 1000, 1000, 1000 and 1500 at hours 0, 100, 200 and 500. That follows the definition of a counter in doubt, though no later reading is used. A part that's there throughout keeps its hours, but one that was removed at hour 100 still has none.
 
 ## Rules that must always hold
 1. A part is never shown younger than it could really be, going by the readings that are used. If a swap falls between readings, it gets the higher possible age.
@@ -25,16 +23,19 @@
 - The calendar limit counts from the last overhaul, wherever the part is, so it runs in storage too.
 - Only a part's next overhaul is forecast, and it's assumed to stay where it is until then.
 - After the voyage plan ends, an engine runs at the higher of its sea and port rates.
-- A month limit ends on the same day of the month in UTC, or on the last day of a shorter one. It can be up to 1,200 months.
+- A month limit ends on the same day of the month in UTC, whatever the ship's date was, or on the last day of a shorter month. It can be up to 1,200 months.
 - Hours are shown rounded up to a tenth. Names and kinds are compared exactly.
 - A part in storage is listed with its age and any due date, but gets no port, and isn't flagged for being overdue. It's named like any other if its hours are in doubt.
 - A counter that goes back is taken for a new one, unless the next reading shows that the low one was mistyped. A reading from the future, or one that gains more than an hour on the clock, is set aside. These are listed under "Records to check", and raise no flag unless they leave a counter in doubt. Of several high readings in a row only the first is listed, even with a mistyped low one among them.
-- "The one before it", which a high reading can take along, is the last reading that was used. If a counter's latest reading does that, the counter isn't in doubt, even if earlier high readings are still set aside.
+- "The one before it", which a high reading can take along, is the last reading that was used.
 - A part that's removed at a counter's first reading, or is fitted or overhauled at its latest, has spent no time between them.
 - A gain up to an hour over the clock is taken for rounding. That reading is used and isn't listed, but the counter's next one takes its place, unless it goes back or is set aside.
+- A low reading gets no allowance for rounding. So a replacement needs a new name, or its first reading may be taken for a slip and its parts lose hours.
+- A counter that's put back needs a new name too. With the old one, the stretches on both sides of its return count as nonstop running, and nothing is listed.
 - The order of the servers' lists makes no difference to the report. Repeated readings and swaps count once. Of swaps at the same time, removals come first.
 - A part can't be forecast if, since its overhaul, it was fitted while already fitted or removed from where it wasn't. Nor can it if it was fitted to two engines at once, has a swap or an overhaul in the future, or is now in an engine that the fleet doesn't list. Nor if, since it was last fitted, it has only been removed from other engines, however long ago that was. Adding the missing swap clears that.
 - Past time in an engine that the fleet doesn't list counts as nonstop running, and that engine is listed under "Records to check".
 - A serial that's missing from the list of parts is flagged if it hasn't been removed from the engine that it was last fitted to, or has a swap in the future. Otherwise it's taken as scrapped.
 - Two ships, two engines of a ship or two parts with the same name make a server's answer invalid, as does a call that ends before it starts.
+- A server's answer has no size limit.
 - A request that times out after 30 seconds or finds the server unavailable is tried up to three times in all. It's fewer if the server asks for a long wait or keeps failing.

@@ -55,8 +55,8 @@ Each `GET` returns one JSON object, with its list in any order. Times are RFC 33
 | Maintenance | `/swaps` | `{swaps: [{at, ship, engine, removed?, fitted?}]}` |
 
 - An engine's planned hours per day are 24 unless they're given.
-- A reading's `at` is when it was taken, and `counter` is a text that names the counter. A replacement has a new name. Read both counters at the same time, or the gap between them counts as nonstop running.
-- `overhauled` is when the part was last overhauled, or was new. It needs at least one limit.
+- A reading's `at` is when it was taken, and `counter` is a text that names the counter. A replacement needs a new name, and so does a counter that's put back. Read both counters at the same time, or the gap between them counts as nonstop running.
+- `overhauled` is when the part was last overhauled, or was new. It needs at least one limit. A month limit goes by the date in UTC.
 - `removed` and `fitted` are serials, and a swap needs at least one. A part that isn't fitted is in storage.
 
 ## What's proved and what's tested

@@ -402,6 +402,12 @@ test "two low values for one moment keep the flag up, even with the right one be
     .check_doubts(["Alba/main A 1001.0 at 1970-01-01 01:00 X"])
 }
 
+test "a reading that follows another counter's is used, so it leaves no doubt" {
+  forecast = forecast_at(500, alba_with(with_two_repeats() + [read(499, "B", 0)]))
+  expect forecast.pump_age() == 300 * hour and forecast.listed().is_empty()
+  forecast.check_doubts([])
+}
+
 test "a part that has moved on is named, unless it can't be forecast" {
   var records = alba_with(with_two_repeats())
   records.ships.push(ship("Brea", []))

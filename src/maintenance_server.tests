@@ -1,4 +1,4 @@
-import ./units { day, hour }
+import ./units { day, hour, time_text }
 
 fn server() -> MaintenanceServer {
   MaintenanceServer { client: api.client("https://parts.example", none) }
@@ -39,6 +39,12 @@ test "an optional field that's null is the same as one that's left out" {
   (field, other) = each(("removed", "fitted"), ("fitted", "removed"))
   swap = fitting.replace(`"removed": null, "fitted"`, "\"{other}\"")
   expect swaps_from(swap.replace(`"P1"`, "\"P1\", \"{field}\": null")) == swaps_from(swap)
+}
+
+test "a month limit goes by the overhaul's date in UTC" {
+  local = pump.replace("1970-01-02T00:00:00Z", "2026-02-28T22:00:00-05:00")
+  due = parts_from(local.replace(`"hour_limit": 800`, `"month_limit": 11`))[0].calendar_due()
+  expect due.map(at => time_text(at)) == "2027-02-01 03:00"
 }
 
 test "parts that can't be told apart or never fall due are refused" {
