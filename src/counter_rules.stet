@@ -183,9 +183,6 @@ pub proof fn doubt_goes_by_the_latest(readings: [Reading], i: Int) {
   prove every j in i + 1..sorted.size { sorted[j].counter != sorted[i].counter } by {
     prove comes_before(sorted[i], sorted[j], readings) and readings.has(sorted[j])
   }
-
-  others_leave_the_doubt(sorted, i + 1, sorted[i].counter)
-  prove sorted[..i + 1][..i] == sorted[..i]
 }
 
 // ## What makes no difference
@@ -215,7 +212,6 @@ pub proof fn order_is_ignored(readings: [Reading], others: [Reading], now: Time)
   prove every reading in b { a.has(reading) }
 
   has_one_ordering(ordered(a), b)
-  prove every counter: Text { service(a, counter)?.0 == service(b, counter)?.0 }
 }
 
 // Reading `i` alone is set aside as too low or too high, and the one just before it isn't low. That
@@ -261,7 +257,6 @@ pub proof fn slip_is_ignored(readings: [Reading], now: Time, i: Int, slip: Readi
     and previous.counter == slip.counter
     and comes_before(previous, slip, all)
   if i + 1 < sorted.size { prove comes_before(slip, sorted[i + 1], all) }
-  prove settles_no_tie(slip, all)
   rest_keep_their_order(sorted, i, all, rest)
   skipping_changes_nothing(sorted, all, i, sorted.size)
   if not is_latest(slip, all) {

@@ -97,18 +97,6 @@ proof fn skipping_leaves_the_doubt(
   }
 }
 
-proof fn others_leave_the_doubt(sorted: [Reading], count: Int, counter: Text) {
-  require 0 <= count <= sorted.size
-  require every j in count..sorted.size { sorted[j].counter != counter }
-
-  claim doubtful_end(sorted, counter) == doubtful_end(sorted[..count], counter)
-
-  if count < sorted.size {
-    others_leave_the_doubt(sorted[..sorted.size - 1], count, counter)
-    prove sorted[..sorted.size - 1][..count] == sorted[..count]
-  }
-}
-
 proof fn rest_keep_their_order(sorted: [Reading], i: Int, all: [Reading], rest: [Reading]) {
   require is_ordering_of(sorted, all) and 0 <= i < sorted.size
   require every reading in rest { all.has(reading) and reading != sorted[i] }
