@@ -30,7 +30,7 @@ For real servers, set `FLEET_URL` and `MAINTENANCE_URL`, and run `tmp/main`. If 
 
 ## Hours in doubt
 
-Two wrong readings in a row, as when a ship sends its last value again and again, get the true one after them set aside. A part is then shown too young. The records can't say which readings are wrong, so the report doesn't guess, and flags the doubt:
+Two wrong readings in a row, as when a ship sends its last value again and again, can get the true one after them set aside. A part may then be shown too young. The records can't say which readings are wrong, so the report doesn't guess, and flags the doubt:
 
     FLAGGED: hours in doubt
       Engine     Counter  Reading                     Parts
@@ -69,7 +69,7 @@ Proved:
 - **A part is never too young.** Its hours are at least what it really ran since its overhaul, in all its engines, whenever they ran and however their counters were replaced. That assumes that no counter missed any running between two of its readings that are used. A mistyped reading that isn't set aside can make that untrue, and so can a counter that rounds, is replaced without a new name or is put back.
 - **It gains hours only while fitted.** They're never more than the time that it has spent in engines since its overhaul.
 - **Its hours are no higher than sound readings allow.** The engines could have run in a way that gives it just those hours, with none running for longer than its counter gained. An engine's readings are sound if no counter goes back or gains on the clock, and its counters' times in use don't overlap. For other readings, it's proved that the hours follow the rules for setting a reading aside, and those can err high.
-- **Just the parts that a counter in doubt affects are named,** under that counter, and the exit code is then 1. Each such counter has one row, and the section has no other. An engine whose readings are sound never has one. The claims about hours, due times and ports hold whether or not a part is named.
+- **Just the parts that a counter in doubt affects are named,** under that counter, and the exit code is then 1. Each counter that affects a part has one row, and the section has no other. An engine whose readings are sound never has one. The claims about hours, due times and ports hold whether or not a part is named.
 - **A part is due at the first limit that it reaches,** to within a second and never later, going by its hours, its ship's voyage plan and its calendar date.
 - **A job is listed under a call where it can start before either limit,** and no such call arrives later. It's flagged just when there's no such call. The exception is a job that's due beyond the margin, or never, which is always listed apart.
 - **Order makes no difference** to any part's hours, due time, port or flag. That covers the order of the readings, swaps and parts, repeated readings and swaps, and readings from the future.
@@ -79,7 +79,7 @@ Only tested:
 - Adding months to a date, which gives the calendar date above.
 - The text of each row and heading, including the list of serials in doubt, the order of the rows, rounding the hours up, and laying out the tables.
 - That one wrong reading of any value, between two good ones, takes no more than an hour from a part that's fitted from the first of those to the second.
-- That however many of a counter's readings are wrong, a part that's fitted from its first to its latest is named, or loses no more than an hour. That's if the latest is true and the first isn't too high. Also that sending the right values clears the flag.
+- That however many of a counter's readings are wrong, a part that's fitted from its first to its latest is named, or loses no more than an hour. That's if the latest is true and the first isn't too high. Also that sending the right values clears the flag, if no moment has two wrong ones.
 - That a counter which shows whole hours loses less than one, even if it then goes back.
 - The reason that's given for a part that can't be forecast, a flagged job's next suitable port, and "Records to check".
 - That the report is the same to the letter, however the servers order their lists, including ships and calls.
