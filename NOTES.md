@@ -1,25 +1,29 @@
 # Notes
 
 ## Open questions about the spec
-- **Should a counter's last reading be checked if the new counter was read first?** A reading is only compared with the last one used, and only if that's from the same counter. Say that A reads 1000 at hours 0, 100 and 200, B reads 0 at hour 499, and A reads 1500 at hour 500. The 1500 is used, so A isn't in doubt, and a part with 500 hours gets 300. Nothing is flagged or listed. Reading both counters at the same time, as README.md asks, rules that out.
-- **Should a later reading end the doubt if it's set aside too?** It does when it takes the last one used along, as 1501 at hour 600 does after 1000, 1000, 1000 and 1500 at hours 0, 100, 200 and 500. That follows the definition of a counter in doubt, though no later reading is used. A part that's there throughout keeps its hours, but one that was removed at hour 100 still has none.
+- **Is a call that's sent twice, with no limit, one choice or two?** It's taken as one, even if the copies list different services, so that a repeat still changes nothing in the report. Counted as two, it would send its jobs further back in the order of booking.
 
 ## Rules that must always hold
 1. A part is never shown younger than it could really be, going by the readings that are used. If a swap falls between readings, it gets the higher possible age.
 2. A part gains hours only while it's fitted.
 3. Replacing a counter never resets a part's age, and the order in which reports arrive makes no difference.
 4. A job is never forecast later than the first of its hour limit and its calendar limit.
-5. A job is listed under the last suitable port call before its limit. If there's none, it's flagged.
+5. No job is booked past its limit. Its choices are the suitable calls where work can start before then, and it's listed under the last of them. It's only moved if no later choice has room for it, only flagged for room if no choice has, and flagged for having no port if it has no choices.
 6. No part goes missing from the report. One whose records contradict each other is flagged, and if a server can't be read there's no report at all.
 7. One reading that's set aside as too low leaves every part's hours, due time and port as if it had never been sent. README.md gives the rule and its limit.
 8. A part that's affected by a counter in doubt is always named under "FLAGGED: hours in doubt", and the exit code is then 1. No other part is named there. README.md gives the rule and its limit.
 9. That flag changes no part's hours, due time or port. Sound readings never raise it, and the order in which reports arrive makes no difference to it.
+10. No call is given more work, booked and held together, than it offers. A ship's engines and kinds share its calls' hours, and ships never share.
+11. A late job never displaces one on time, and workshop hours never change a part's hours or due time.
+12. The order of the servers' lists makes no difference to the report.
 
 ## Other rules
 - The two servers send what README.md says they do.
 - Where no counter says how much an engine ran, it ran the whole time. That's since its latest reading, before its first, and between one counter's last reading and the next counter's first.
-- A port is suitable if it services that kind of part, the ship stays long enough for the work, and the work can start strictly before the limit. Jobs at one call run side by side. Of two calls that arrive together, the later is the one that leaves last, and then the one whose port's name sorts last.
-- A job that's due within a margin of the voyage plan's end, 30 days by default, is placed or flagged like any other. One that's due later is listed as such, and isn't flagged.
+- A port is suitable if it services that kind of part, the ship stays long enough for the work, and the work can start strictly before the limit. Jobs at one call run side by side, so only its workshop hours limit how many it takes. Of two calls that arrive together, the later is the one that leaves last, and then the one whose port's name sorts last.
+- Jobs are booked with the fewest choices first, then the soonest due, then by serial, each at its last choice with room for all its work. Room is then held for the flagged jobs, soonest due first and then by serial, each at its first suitable call that still has room.
+- Parts that are past their hour limits all count as due now, so room is held for them by serial, and after any part whose calendar limit has passed.
+- A job that's due within a margin of the voyage plan's end, 30 days by default, is placed or flagged like any other. One that's due later is listed as such, isn't flagged, takes no room and doesn't count as wanted.
 - The calendar limit counts from the last overhaul, wherever the part is, so it runs in storage too.
 - Only a part's next overhaul is forecast, and it's assumed to stay where it is until then.
 - After the voyage plan ends, an engine runs at the higher of its sea and port rates.
@@ -28,14 +32,16 @@
 - A part in storage is listed with its age and any due date, but gets no port, and isn't flagged for being overdue. It's named like any other if its hours are in doubt.
 - A counter that goes back is taken for a new one, unless the next reading shows that the low one was mistyped. A reading from the future, or one that gains more than an hour on the clock, is set aside. These are listed under "Records to check", and raise no flag unless they leave a counter in doubt. Of several high readings in a row only the first is listed, even with a mistyped low one among them.
 - "The one before it", which a high reading can take along, is the last reading that was used.
+- A reading is only compared with the last one used, and only if that's from the same counter. So a counter's last reading is used unchecked if the new counter was read first.
+- A later reading that takes the last one used along ends a counter's doubt, though it isn't used itself.
 - A part that's removed at a counter's first reading, or is fitted or overhauled at its latest, has spent no time between them.
 - A gain up to an hour over the clock is taken for rounding. That reading is used and isn't listed, but the counter's next one takes its place, unless it goes back or is set aside.
 - A low reading gets no allowance for rounding. So a replacement needs a new name, or its first reading may be taken for a slip and its parts lose hours.
 - A counter that's put back needs a new name too. With the old one, the stretches on both sides of its return count as nonstop running, and nothing is listed.
-- The order of the servers' lists makes no difference to the report. Repeated readings and swaps count once. Of swaps at the same time, removals come first.
+- Repeated readings and swaps count once. Of swaps at the same time, removals come first.
 - A part can't be forecast if, since its overhaul, it was fitted while already fitted or removed from where it wasn't. Nor can it if it was fitted to two engines at once, has a swap or an overhaul in the future, or is now in an engine that the fleet doesn't list. Nor if, since it was last fitted, it has only been removed from other engines, however long ago that was. Adding the missing swap clears that.
 - Past time in an engine that the fleet doesn't list counts as nonstop running, and that engine is listed under "Records to check".
 - A serial that's missing from the list of parts is flagged if it hasn't been removed from the engine that it was last fitted to, or has a swap in the future. Otherwise it's taken as scrapped.
-- Two ships, two engines of a ship or two parts with the same name make a server's answer invalid, as does a call that ends before it starts.
+- Two ships, two engines of a ship or two parts with the same name make a server's answer invalid, as does a call that ends before it starts. So does a call with a limit that has the same port, arrival and departure as another of that ship's, even if it's over. Those times are compared to the second.
 - A server's answer has no size limit.
 - A request that times out after 30 seconds or finds the server unavailable is tried up to three times in all. It's fewer if the server asks for a long wait or keeps failing.
