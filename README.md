@@ -41,6 +41,8 @@ Two wrong readings in a row, as when a ship sends its last value again and again
 - **Each part keeps its own row,** with the same hours, due time and port. Don't rely on those until the flag is cleared.
 - **To clear the flag,** check that counter's readings with the ship, and correct the wrong ones on the fleet server. It's enough to send the right value with the same time, unless that time has two different wrong values, which have to be removed. The doubt ends when a corrected or later reading of that counter is used. Replacing the counter doesn't end it.
 - **Wrong readings that a later one fits aren't flagged.** With 1000 at hours 0, 100 and 200, and 1500 at hour 500, a reading of 1550 at hour 800 is used and ends the doubt. The wrong ones are still used too, so a part that was removed at hour 150 is still shown with no hours.
+- **Nor are they if a later reading takes the last one used along.** After those same four readings, 1501 at hour 600 is set aside with the 1000 at hour 200. That ends the doubt, though no later reading is used. A part that's there throughout keeps its hours, but one that was removed at hour 100 still has none.
+- **A counter's last reading isn't checked if the new counter was read first.** Say that A reads 1000 at hours 0, 100 and 200, B reads 0 at hour 499, and A reads 1500 at hour 500. The 1500 is used, so a part with 500 hours gets 300, and nothing is flagged or listed. Reading both counters at the same time rules that out.
 
 ## What the servers send
 
