@@ -35,10 +35,23 @@ data FleetJson is Json { ships: List<ShipJson> }
 data ReadingJson is Json { at: Moment, counter: Text, hours: Hours }
 data ReadingsJson is Json { readings: List<ReadingJson> }
 
-data CallJson is Json { port: Text, arrives: Moment, departs: Moment, services: List<Text> }
-  where arrives <= departs, "the ship departs before it arrives"
+data CallJson is Json {
+  port: Text,
+  arrives: Moment,
+  departs: Moment,
+  services: List<Text>,
+  workshop_hours: Hours?,
+} where arrives <= departs, "the ship departs before it arrives"
+
+// Nothing would say how many hours such a call offers. Times go by the second, as in the forecast.
+fn repeats_a_limited_call(calls: [CallJson]) -> Bool {
+  calls
+    .group_by(call => (call.port, time_of(call.arrives), time_of(call.departs)))
+    .any((_, copies) => copies.size > 1 and copies.any(call => call.workshop_hours is not none))
+}
 
 data VoyageJson is Json { calls: List<CallJson> }
+  where not repeats_a_limited_call(calls), "a call with workshop hours is listed twice"
 
 fn FleetServer.engine(self, ship: Str, engine: EngineJson) -> Engine {
   sent = api.get<ReadingsJson>(@client, "/ships/{ship}/engines/{engine.name}/readings") catch e {
@@ -68,6 +81,7 @@ fn FleetServer.calls(self, ship: Str) -> List<Call> {
     port: call.port,
     stay: Period { start: time_of(call.arrives), end: time_of(call.departs) },
     services: call.services,
+    workshop_limit: call.workshop_hours.map(hours => seconds_of(hours)),
   })
 }
 

@@ -55,3 +55,51 @@ test "values that are out of range are refused" {
   call = `{"calls": [{"port": "Hull", "arrives": "1970-01-02T00:00:00Z", "departs": "1970-01-01T00:00:00Z", "services": []}]}`
   expect refusal([one_ship, `{"readings": []}`, call]).contains("departs before it arrives")
 }
+
+// ## Workshop hours
+
+fn cork(extra: Str = "") -> Text {
+  times = `"arrives": "1970-01-02T00:00:00Z", "departs": "1970-01-03T00:00:00Z"`
+  "\{\"port\": \"Cork\", {times}, \"services\": [\"pump\"]{extra}\}"
+}
+
+fn cork_with(hours: Str) -> Text { cork(", \"workshop_hours\": {hours}") }
+
+fn plan_of(calls: [Text]) -> Text { "\{\"calls\": [{calls.join(", ")}]\}" }
+
+fn limits_of(calls: [Text]) -> List<Int?> {
+  ships = fetched([one_ship, `{"readings": []}`, plan_of(calls)])
+  ships[0].calls.map(call => call.workshop_limit.map(limit => Int(limit)))
+}
+
+fn refusal_of(calls: [Text]) -> Text { refusal([one_ship, `{"readings": []}`, plan_of(calls)]) }
+
+test "workshop hours may be zero, and there's no limit if they're null or left out" {
+  expect limits_of([cork_with("15.99")]) == [16 * hour - 36]
+  expect limits_of([cork_with("0")]) == [0]
+  expect limits_of([each(cork_with("null"), cork())]) == [none]
+}
+
+test "workshop hours are written like other hours" {
+  expect refusal_of([cork_with(each("-1", "8.125"))]).contains("calls[0].workshop_hours")
+}
+
+test "a call can't be sent twice if either copy has a limit" {
+  other = each(
+    cork(),
+    cork_with("8"),
+    cork_with("0"),
+    cork().replace("pump", "injector"),
+    cork().replace("02T00:00:00Z", "02T01:00:00+01:00"),
+    cork().replace("03T00:00:00Z", "03T00:00:00.5Z"),
+  )
+  calls: List<Text> = [cork_with("8"), cork().replace("Cork", "Vigo"), other]
+  expect refusal_of(each(calls, calls.reversed())).contains("listed twice")
+}
+
+test "it can be sent twice with no limit, and calls that differ may each have one" {
+  expect limits_of([cork(), cork_with("null")]) == [none, none]
+
+  (part, other) = each(("Cork", "Cobh"), ("02T00:00:00", "02T00:00:01"), ("03T00", "03T01"))
+  expect limits_of([cork_with("8"), cork_with("1").replace(part, other)]) == [8 * hour, hour]
+}

@@ -3,8 +3,9 @@ part proofs/voyage
 
 import ./units { Period, Seconds, Time, day }
 
-// `services` has the kinds of part that can be overhauled during this call.
-pub data Call { port: Text, stay: Period, services: List<Text> }
+// `services` has the kinds of part that can be overhauled during this call. `workshop_limit` is
+// the total work that it can still take, or none if there's no limit.
+pub data Call { port: Text, stay: Period, services: List<Text>, workshop_limit: Seconds? = none }
 
 // The seconds of running in each day.
 pub type Rate = Int where 0 <= it <= day
