@@ -12,6 +12,7 @@ import ./swaps {
 import ./units { Period, Seconds, Time, day, earliest, times_covered }
 import ./voyage { Call, Duty, Schedule }
 import ./wear
+import ./workshops
 
 pub data Engine { name: Text, duty: Duty, readings: List<Reading> }
 pub data Ship { name: Text, engines: List<Engine>, calls: List<Call> }
@@ -25,8 +26,17 @@ pub data Records { ships: List<Ship>, parts: List<Part>, swaps: List<Swap> }
 // `age` is the highest possible running time since the last overhaul.
 pub data Outlook { part: Part, age: Seconds, due: Due? }
 
-// The next overhaul of a part that's fitted. `last_read` is the engine's last usable reading.
-pub data Job { outlook: Outlook, engine: EngineId, last_read: Time?, placement: Placement }
+// The soonest comes first, and a part that's never due comes last.
+pub fn Outlook.urgency(self) -> (Int, Str) { (@due?.at else Int.max_value(), @part.serial[..]) }
+
+// The next overhaul of a part that's fitted.
+pub data Job {
+  outlook: Outlook,
+  engine: EngineId,
+  last_read: Time?,           // the engine's last usable reading
+  calls: Frozen<List<Call>>,  // its ship's voyage plan
+  placement: Placement,
+}
 
 // Why a part can't be forecast.
 pub type Problem =
@@ -50,7 +60,7 @@ pub data Forecast {
 }
 
 // All that's known of one engine's past and future.
-data Tracked { history: History, schedule: Schedule, calls: List<Call> }
+data Tracked { history: History, schedule: Schedule, calls: Frozen<List<Call>> }
 
 const in_storage = Schedule { legs: [], afterward: 0 }
 
@@ -93,7 +103,7 @@ fn track(ships: [Ship], now: Time, edit doubts: List<(EngineId, Doubt)>) -> Map<
       history = counters.rebuild(engine.readings, now)
       for doubt in history.doubts { doubts.push((id, doubt)) }
       schedule = voyage.schedule(ship.calls, engine.duty, now)
-      engines[id] = Tracked { history, schedule, calls: ship.calls }
+      engines[id] = Tracked { history, schedule, calls: Frozen.of(ship.calls) }
     }
   }
 
@@ -205,11 +215,17 @@ fn Forecast.add_part(
     engine = engines.get(id) else fail Problem.in_unknown_engine(id)
     outlook = Outlook { part, age, due: part.due(age, engine.schedule, @now) }
     placement: Placement = match outlook.due {
-      some(due) => ports.place(engine.calls, part.work, due.at, @now, margin)
+      some(due) => ports.place(engine.calls.value, part.work, due.at, @now, margin)
       none => :after_plan
     }
 
-    @jobs.push(Job { outlook, engine: id, last_read: engine.history.last_read, placement })
+    @jobs.push(Job {
+      outlook,
+      engine: id,
+      last_read: engine.history.last_read,
+      calls: engine.calls,
+      placement,
+    })
   } else {
     @stored.push(Outlook { part, age, due: part.due(age, in_storage, @now) })
   }
@@ -237,8 +253,8 @@ fn problem_of_unlisted(moves: [Move], now: Time) -> Problem? {
   if move.at > now { :conflict(:in_future(move)) } else { none }
 }
 
-// `margin` is how long after the end of a voyage plan a job still has to be placed.
-pub fn make(records: Records, now: Time, margin: Seconds) -> Forecast {
+// The forecast as it would be if no call had a limit.
+fn make_unlimited(records: Records, now: Time, margin: Seconds) -> Forecast {
   claim result.now == now
 
   // No part goes missing, or is in the wrong place, or is there twice.
@@ -307,6 +323,13 @@ pub fn make(records: Records, now: Time, margin: Seconds) -> Forecast {
     }
   }
 
+  forecast
+}
+
+// `margin` is how long after the end of a voyage plan a job still has to be placed.
+pub fn make(records: Records, now: Time, margin: Seconds) -> Forecast {
+  var forecast = make_unlimited(records, now, margin)
+  forecast.jobs = workshops.share_out(take forecast.jobs, now)
   forecast
 }
 

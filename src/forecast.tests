@@ -364,7 +364,7 @@ test "replacing the counter doesn't end the doubt for the parts that ran on it" 
     swap_on("Alba", 150, removed: "W"),
   ]
   forecast = forecast_at(800, records)
-  expect forecast.jobs.map(job => job.outlook.age) == [100 * hour, 100 * hour, 400 * hour]
+  expect forecast.jobs.map(job => job.outlook.age) == [400 * hour, 100 * hour, 100 * hour]
   expect forecast.stored == [Outlook { part: large_pump("W"), age: 0, due: none }]
   forecast.check_doubts([row_for(1500, "W, X")])
 }

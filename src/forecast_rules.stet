@@ -185,6 +185,7 @@ pub spec fn is_right_job(job: Job, records: Records, now: Time, margin: Seconds)
   part = job.outlook.part
   (engine, calls) = look_up(records.ships, job.engine) else return false
   is_in(moves_of(records.swaps, part.serial), job.engine, now)
+    and job.calls.value == calls
     and job.last_read == relied_on(engine.readings, now).last()?.at
     and voyage.schedule(calls, engine.duty, now) returns _
     and is_right_outlook(job.outlook, voyage.schedule(calls, engine.duty, now), records, now)

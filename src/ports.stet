@@ -7,8 +7,15 @@ pub data Work { kind: Text, length: Seconds }
 
 pub type Placement =
   | at_port(Call)
-  | no_port(first_after: Call?)  // It holds the first suitable call that comes too late.
-  | after_plan                   // The last port before the limit may not be planned yet.
+  | no_port(NextPort)
+  | after_plan  // The last port before the limit may not be planned yet.
+
+// Where room is held for a job that's flagged.
+pub type NextPort = held_at(Call) | none_with_room | none_planned
+
+pub fn Placement.booked_at(self) -> Call? {
+  if self is :at_port(call) { call } else { none }
+}
 
 // A call that's under way only offers the time that's left of it.
 fn work_starts(call: Call, now: Time) -> Time { max(call.stay.start, now) }
@@ -42,7 +49,15 @@ fn place_in_plan(call: Call) -> (Time, Time, Str) {
   (call.stay.start, call.stay.end, call.port[..])
 }
 
-// The calls may come in any order.
+pub fn next_port(calls: [Call], work: Work, now: Time, has_room: fn(Call) -> Bool) -> NextPort {
+  if not calls.any(call => is_suitable(call, work, now)) { return :none_planned }
+
+  open = calls.filter(call => is_suitable(call, work, now) and has_room(call))
+  first = open.min_by(call => place_in_plan(call)) else return :none_with_room
+  :held_at(first)
+}
+
+// Where the job goes if every call has room. The calls may come in any order.
 pub fn place(calls: [Call], work: Work, due: Int, now: Time, margin: Seconds) -> Placement {
   // The job can be done at the chosen call, and at none that arrives later.
   claim if result is :at_port(chosen) {
@@ -67,10 +82,9 @@ pub fn place(calls: [Call], work: Work, due: Int, now: Time, margin: Seconds) ->
 
   if due > horizon(calls, now, margin) { return :after_plan }
 
-  suitable = calls.filter(call => is_suitable(call, work, now))
-  in_time = suitable.filter(call => work_starts(call, now) < due)
+  in_time = calls.filter(call => is_suitable(call, work, now) and work_starts(call, now) < due)
   match in_time.max_by(call => place_in_plan(call)) {
     some(call) => :at_port(call)
-    none => :no_port(suitable.min_by(call => place_in_plan(call)))
+    none => :no_port(next_port(calls, work, now, _ => true))
   }
 }

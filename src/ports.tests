@@ -17,7 +17,9 @@ const plan: List<Call> = [
 fn placed(due: Int, now: Time = 0, calls: [Call] = plan) -> Text {
   match place(calls, Work { kind: "pump", length: 5 }, due, now, 10) {
     :at_port(chosen) => chosen.port
-    :no_port(next) => "flagged, then {next?.port else "nothing"}"
+    :no_port(:held_at(next)) => "flagged, then {next.port}"
+    :no_port(:none_with_room) => "flagged, with no room"
+    :no_port(:none_planned) => "flagged, then nothing"
     :after_plan => "later"
   }
 }

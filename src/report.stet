@@ -4,6 +4,7 @@ import unicode { Align }
 import ./counters { CounterInDoubt, Doubt, Reading }
 import ./forecast { Forecast, Job, Outlook, Problem }
 import ./parts { Due }
+import ./ports { NextPort }
 import ./swaps { EngineId }
 import ./units { Seconds, Time, hour, latest, time_text }
 import ./voyage { Call }
@@ -25,6 +26,14 @@ fn engine_text(id: EngineId) -> Text { "{id.ship}/{id.engine}" }
 
 fn call_text(call: Call) -> Text {
   "{call.port}, {time_text(call.stay.start)} to {time_text(call.stay.end)}"
+}
+
+fn next_port_text(next: NextPort) -> Text {
+  match next {
+    :held_at(call) => call_text(call)
+    :none_with_room => "none with room"
+    :none_planned => "none planned"
+  }
 }
 
 fn problem_text(problem: Problem) -> Text {
@@ -66,10 +75,7 @@ fn part_row(outlook: Outlook, now: Time) -> List<Text> {
 fn job_row(job: Job, now: Time) -> List<Text> {
   last_read = job.last_read.map(at => time_text(at)) else "none"
   var row = part_row(job.outlook, now) + [engine_text(job.engine), last_read]
-  if job.placement is :no_port(next) {
-    row.push(next.map(call => call_text(call)) else "none planned")
-  }
-
+  if job.placement is :no_port(next) { row.push(next_port_text(next)) }
   row
 }
 
@@ -78,11 +84,6 @@ fn problem_row(serial: Str, problem: Problem) -> List<Text> { [serial, problem_t
 fn in_doubt_row(id: EngineId, counter: CounterInDoubt, serials: Set<Text>) -> List<Text> {
   reading = counter.latest
   [engine_text(id), reading.counter, value_text(reading), serials.keys().sorted().join(", ")]
-}
-
-// The soonest comes first, and a part that's never due comes last.
-fn urgency(outlook: Outlook) -> (Int, Str) {
-  (outlook.due?.at else Int.max_value(), outlook.part.serial[..])
 }
 
 data Section {
@@ -186,7 +187,7 @@ fn sections(forecast: Forecast) -> List<Section> {
   }
 
   now = forecast.now
-  jobs = forecast.jobs.sorted_by(job => urgency(job.outlook))
+  jobs = forecast.jobs.sorted_by(job => job.outlook.urgency())
   no_port = jobs.filter(job => job.placement is :no_port(_)).map(job => job_row(job, now))
   later = jobs.filter(job => job.placement is :after_plan).map(job => job_row(job, now))
   problems = forecast.problems
@@ -195,7 +196,7 @@ fn sections(forecast: Forecast) -> List<Section> {
   in_doubt = forecast.in_doubt.entry_list()
     .sorted_by(entry => (entry.key.0, entry.key.1.latest.counter))
     .map(entry => in_doubt_row(entry.key.0, entry.key.1, entry.value))
-  stored = forecast.stored.sorted_by(spare => urgency(spare)).map(spare => part_row(spare, now))
+  stored = forecast.stored.sorted_by(spare => spare.urgency()).map(spare => part_row(spare, now))
 
   flagged: List<Section> = [
     Section { title: no_port_title, columns: job_columns + ["Next suitable port"], rows: no_port },

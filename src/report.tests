@@ -12,7 +12,13 @@ fn outlook(serial: Str, due_day: Int?) -> Outlook {
 }
 
 fn job(serial: Str, due_day: Int?, placement: Placement) -> Job {
-  Job { outlook: outlook(serial, due_day), engine: alba, last_read: 0, placement }
+  Job {
+    outlook: outlook(serial, due_day),
+    engine: alba,
+    last_read: 0,
+    calls: Frozen.of([]),
+    placement,
+  }
 }
 
 fn call(port: Str, on_day: Int) -> Call {
@@ -25,8 +31,8 @@ test "flags come first, then each call with its most urgent job first" {
     job("P2", 9, :at_port(call("Hull", 7))),
     job("P3", 8, :at_port(call("Hull", 7))),
     job("P4", 10, :at_port(call("Oslo", 3))),
-    job("P5", 2, :no_port(none)),
-    job("P6", 1, :no_port(call("Oslo", 3))),
+    job("P5", 2, :no_port(:none_planned)),
+    job("P6", 1, :no_port(:held_at(call("Oslo", 3)))),
     job("P7", 9_000_000, :after_plan),
   ]
   expect text(Forecast { now: day, jobs, stored: [outlook("P8", 1)] }) == """

@@ -4,7 +4,7 @@ part of forecast
 spec fn is_tracked(found: Tracked?, listed: (Engine, List<Call>)?, now: Time) -> Bool {
   (engine, calls) = listed else return found is none
   found is some(tracked)
-    and tracked.calls == calls
+    and tracked.calls.value == calls
     and tracked.history.spans == measured(engine.readings, now)
     and tracked.history.last_read == relied_on(engine.readings, now).last()?.at
     and (every counter: CounterInDoubt {

@@ -1,0 +1,48 @@
+// Shares out each call's workshop hours among its ship's jobs.
+import ./forecast { Job }
+import ./ports { Placement }
+import ./units { Time }
+import ./voyage { Call }
+
+// Seconds of work, by ship and call.
+type Tally { work: Map<(Text, Call), Int> = Map() }
+
+fn Tally.at(self, ship: Text, call: Call) -> Int { @work.get((ship, call)) else 0 }
+
+fn Tally.add(edit self, job: Job, call: Call) {
+  @work.get_or_insert((job.engine.ship, call), 0) += job.outlook.part.work.length
+}
+
+fn Tally.of(jobs: [Job], call_of: fn(Placement) -> Call?) -> Tally {
+  var tally = Tally {}
+  for job in jobs {
+    if call_of(job.placement) is some(call) { tally.add(job, call) }
+  }
+
+  tally
+}
+
+fn Tally.has_room(self, job: Job, call: Call) -> Bool {
+  limit = call.workshop_limit else return true
+  job.outlook.part.work.length <= limit - @at(job.engine.ship, call)
+}
+
+// The flagged jobs get what the booked ones have left.
+fn hold(edit jobs: List<Job>, now: Time) {
+  var given = Tally.of(jobs, placement => placement.booked_at())
+  for edit job in jobs {
+    if job.placement is not :no_port(_) { continue }
+
+    work = job.outlook.part.work
+    next = ports.next_port(job.calls.value, work, now, call => given.has_room(job, call))
+    if next is :held_at(call) { given.add(job, call) }
+    job.placement = :no_port(next)
+  }
+}
+
+// The jobs come placed as if no call had a limit, and are returned with the most urgent first.
+pub fn share_out(take jobs: List<Job>, now: Time) -> List<Job> {
+  jobs.sort_by(job => job.outlook.urgency())
+  hold(edit jobs, now)
+  jobs
+}

@@ -1,0 +1,107 @@
+// It's now hour 0, and every engine is planned to run nonstop.
+import ./forecast { Engine, Forecast, Records, Ship, Swap }
+import ./parts { Part }
+import ./ports { Work }
+import ./report
+import ./swaps { EngineId }
+import ./units { Period, Seconds, day, hour }
+import ./voyage { Duty }
+
+fn call_at(port: Str, arrives: Int, hours: Int? = none) -> Call {
+  Call {
+    port,
+    stay: Period { start: arrives * hour, end: (arrives + 24) * hour },
+    services: ["pump", "injector"],
+    workshop_limit: hours.map(limit => Seconds(limit * hour)),
+  }
+}
+
+fn plan(vigo: Int? = none, cork: Int? = none, oslo: Int? = none) -> List<Call> {
+  [call_at("Vigo", 100, vigo), call_at("Cork", 200, cork), call_at("Oslo", 300, oslo)]
+}
+
+fn ship(name: Str, calls: [Call]) -> Ship {
+  duty = Duty { at_sea: day, in_port: day }
+  Ship {
+    name,
+    engines: ["main", "aux"].map(engine => Engine { name: engine, duty, readings: [] }),
+    calls,
+  }
+}
+
+// A part that was overhauled and fitted at hour 0. P is a pump, J an injector and V a valve.
+data Fitted { part: Part, engine: EngineId }
+
+fn due(serial: Str, limit: Int, work: Int = 8, on: Str = "Alba", engine: Str = "main") -> Fitted {
+  kind = match serial[0] {
+    'P' => "pump"
+    'J' => "injector"
+    else => "valve"
+  }
+
+  Fitted {
+    part: Part {
+      serial,
+      work: Work { kind, length: work * hour },
+      overhauled: 0,
+      hour_limit: limit * hour,
+      month_limit: none,
+    },
+    engine: EngineId { ship: on, engine },
+  }
+}
+
+fn records_of(ships: [Ship], fitted: [Fitted]) -> Records {
+  Records {
+    ships,
+    parts: fitted.map(one => one.part),
+    swaps: fitted.map(one => Swap {
+      at: 0,
+      engine: one.engine,
+      removed: none,
+      fitted: one.part.serial,
+    }),
+  }
+}
+
+fn forecast_of(records: Records) -> Forecast { forecast.make(records, 0, 30 * day) }
+
+fn alba(calls: [Call], fitted: [Fitted]) -> Forecast {
+  forecast_of(records_of([ship("Alba", calls)], fitted))
+}
+
+// A line for each section of the report, with its rows' serials and any cell after "Last reading".
+// A call is given by its port alone.
+fn outline(outcome: Forecast) -> List<Text> {
+  var lines = List<Text>()
+  for section in report.text(outcome).split_text("\n\n").list()[1..] {
+    rows = section.lines()[2..].map(line => {
+      cells = line.split_text("  ")
+        .filter(cell => not cell.is_blank())
+        .map(cell => cell.trim().cut(',').0)
+      if cells.size > 7 { "{cells[0]} ({cells[7]})" } else { "{cells[0]}" }
+    })
+
+    lines.push("{section.lines()[0].cut(',').0}: {rows.join(", ")}")
+  }
+
+  lines
+}
+
+const no_port = "FLAGGED: no suitable port before the limit"
+
+test "a late job gets the first room that the jobs on time have left" {
+  fitted = [due("P1", 50), due("P2", 150), due("V1", 50)]
+  outcome = alba(plan(vigo: 8, cork: 8), fitted)
+  expect outline(outcome) == ["{no_port}: P1 (Cork), V1 (none planned)", "Alba at Vigo: P2"]
+  expect outcome.has_flags()
+
+  expect outline(alba(plan(vigo: 8, cork: 0, oslo: 0), fitted))
+    == ["{no_port}: P1 (none with room), V1 (none planned)", "Alba at Vigo: P2"]
+}
+
+test "room is held for the soonest due, and then by serial" {
+  fitted = [due("P3", 50), due("P2", 50), due("P9", 40), due("P4", 60, work: 2)]
+  expect outline(alba(plan(vigo: 10, cork: 8, oslo: 7), fitted))
+    == ["{no_port}: P9 (Vigo), P2 (Cork), P3 (none with room), P4 (Vigo)"]
+}
