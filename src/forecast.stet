@@ -26,8 +26,10 @@ pub data Records { ships: List<Ship>, parts: List<Part>, swaps: List<Swap> }
 // `age` is the highest possible running time since the last overhaul.
 pub data Outlook { part: Part, age: Seconds, due: Due? }
 
+pub fn Outlook.due_at(self) -> Int { @due?.at else Int.max_value() }
+
 // The soonest comes first, and a part that's never due comes last.
-pub fn Outlook.urgency(self) -> (Int, Str) { (@due?.at else Int.max_value(), @part.serial[..]) }
+pub fn Outlook.urgency(self) -> (Int, Str) { (@due_at(), @part.serial[..]) }
 
 // The next overhaul of a part that's fitted.
 pub data Job {
@@ -35,6 +37,7 @@ pub data Job {
   engine: EngineId,
   last_read: Time?,           // the engine's last usable reading
   calls: Frozen<List<Call>>,  // its ship's voyage plan
+  choices: Size,              // how many of those calls could take it in time, full or not
   placement: Placement,
 }
 
@@ -224,6 +227,7 @@ fn Forecast.add_part(
       engine: id,
       last_read: engine.history.last_read,
       calls: engine.calls,
+      choices: ports.count_choices(engine.calls.value, part.work, outlook.due_at(), @now),
       placement,
     })
   } else {
@@ -333,15 +337,15 @@ pub fn make(records: Records, now: Time, margin: Seconds) -> Forecast {
   forecast
 }
 
-// Whether an engineer has to step in, because a job has no port, a part has no forecast or its
-// hours are in doubt.
+// Whether an engineer has to step in, because a job has no port or no room, a part has no forecast
+// or its hours are in doubt.
 pub fn Forecast.has_flags(self) -> Bool {
   claim result
     == (@problems.size > 0
       or @in_doubt.size > 0
-      or any job in @jobs { job.placement is :no_port(_) })
+      or any job in @jobs { job.placement is :no_port(_) | :no_room(_, _) })
 
   not @problems.is_empty()
     or not @in_doubt.is_empty()
-    or @jobs.any(job => job.placement is :no_port(_))
+    or @jobs.any(job => job.placement.next_port() is not none)
 }

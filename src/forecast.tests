@@ -52,7 +52,7 @@ test "a part takes its age from ship to ship, and its job goes to the ship that 
   forecast = forecast_of([pump("P1"), pump("P2"), pump("P3")], changes)
   expect forecast.jobs.map(job => job.outlook.age / hour) == [10 + 15 + 7, 15]
   expect forecast.jobs[0].outlook.due?.at == (100 + 68 + 10) * hour
-  expect forecast.jobs[0].placement is :at_port(Call { port: "Brea port", .. })
+  expect forecast.jobs[0].placement is :at_port(Call { port: "Brea port", .. }, none)
   expect forecast.stored == [Outlook { part: pump("P3"), age: 0, due: none }]
   expect not forecast.has_flags()
 }
@@ -301,7 +301,7 @@ test "corrections clear the flag and bring the job forward, in any order" (seed:
   rng.shuffle(edit readings)
   forecast = forecast_at(500, alba_with(readings, 600, [day_at("Vigo", 550), day_at("Cork", 700)]))
   expect forecast.pump_age() == 500 * hour
-  expect forecast.jobs[0].placement == :at_port(day_at("Vigo", 550))
+  expect forecast.jobs[0].placement == :at_port(day_at("Vigo", 550), none)
   forecast.check_doubts([])
 }
 
@@ -880,10 +880,11 @@ fn check_placement(job: Job, calls: [Call], now: Int, margin: Int) {
   is_put_off = due > max(plan_ends, now) + margin
   in_time = calls.filter(call => has_time_for(call, job.outlook.part, due, now))
   match job.placement {
-    :at_port(chosen) => {
+    :at_port(chosen, none) => {
       expect not is_put_off and in_time.has(chosen)
       expect in_time.all(call => call.stay.start <= chosen.stay.start)
     }
+    :at_port(_, some(_)) | :no_room(_, _) => panic("no call has a limit")
     :no_port(_) => expect not is_put_off and in_time.is_empty()
     :after_plan => expect is_put_off
   }
@@ -915,7 +916,7 @@ test "a job is due when playing on reaches a limit, and goes to the last port be
     check_placement(job, records.ships[world.places[part]].calls, now, plan.margin * hour)
 
     // Going by its true age, the part is within both limits when the work starts.
-    if job.placement is :at_port(call) {
+    if job.placement is :at_port(call, _) {
       true_due = first_limit(listed, world.ages[part] * hour, voyage, now)
       expect max(call.stay.start, now) < (true_due?.at else Int.max_value())
     }
@@ -957,7 +958,8 @@ test "each part is printed once, with its true hours, its due time and its port"
     }
 
     expect heading.starts_with(match job.placement {
-      :at_port(call) => "{world.places[part]} at {call.port}, {time_text(call.stay.start)} to "
+      :at_port(call, _) => "{world.places[part]} at {call.port}, {time_text(call.stay.start)} to "
+      :no_room(_, _) => "FLAGGED: no room"
       :no_port(_) => "FLAGGED: no suitable port"
       :after_plan => "Due after"
     })

@@ -164,8 +164,8 @@ pub spec fn is_due_in_time(outlook: Outlook, calls: [Call], duty: Duty, now: Tim
     }
 }
 
-// It's put off if it's due beyond the margin. Otherwise it goes to the last call where the work can
-// start before it's due, and is flagged if there's none.
+// It's put off if it's due beyond the margin. Otherwise its last choice is the last call where the
+// work can start before it's due, and it's flagged as having no port if there's none.
 pub spec fn is_well_placed(job: Job, calls: [Call], now: Time, margin: Seconds) -> Bool {
   due = job.outlook.due else return job.placement is :after_plan
   if due.at > now + margin and calls.all(call => due.at > call.stay.end + margin) {
@@ -175,12 +175,10 @@ pub spec fn is_well_placed(job: Job, calls: [Call], now: Time, margin: Seconds) 
   in_time = calls.filter(
     call => ports.could_start(call, job.outlook.part.work, max(call.stay.start, now), now, due.at)
   )
-  match job.placement {
-    :at_port(chosen) => in_time.has(chosen)
-      and every call in in_time { call.stay.start <= chosen.stay.start }
-    :no_port(_) => in_time.size == 0
-    :after_plan => false
-  }
+  last = job.placement.last_choice() else return job.placement is :no_port(_) and in_time.size == 0
+  in_time.has(last)
+    and (every call in in_time { call.stay.start <= last.stay.start })
+    and if job.placement is :at_port(chosen, _) { in_time.has(chosen) } else { true }
 }
 
 pub spec fn is_on_time(job: Job, records: Records, now: Time, margin: Seconds) -> Bool {
@@ -188,7 +186,7 @@ pub spec fn is_on_time(job: Job, records: Records, now: Time, margin: Seconds) -
   is_due_in_time(job.outlook, calls, engine.duty, now)
     and is_well_placed(job, calls, now, margin)
     // The harm: no part is past a limit by the time that its work can start.
-    and if job.placement is :at_port(call) {
+    and if job.placement is :at_port(call, _) {
       not is_past_limit(job.outlook, calls, engine.duty, now, max(call.stay.start, now))
     } else {
       true

@@ -186,6 +186,8 @@ pub spec fn is_right_job(job: Job, records: Records, now: Time, margin: Seconds)
   (engine, calls) = look_up(records.ships, job.engine) else return false
   is_in(moves_of(records.swaps, part.serial), job.engine, now)
     and job.calls.value == calls
+    and ports.count_choices(calls, part.work, job.outlook.due_at(), now) returns _
+    and job.choices == ports.count_choices(calls, part.work, job.outlook.due_at(), now)
     and job.last_read == relied_on(engine.readings, now).last()?.at
     and voyage.schedule(calls, engine.duty, now) returns _
     and is_right_outlook(job.outlook, voyage.schedule(calls, engine.duty, now), records, now)

@@ -5,8 +5,10 @@ import ./voyage { Call }
 // The overhaul of a `kind` of part, which takes `length`.
 pub data Work { kind: Text, length: Seconds }
 
+// A job's choices are the suitable calls where work can start before its limit, full or not.
 pub type Placement =
-  | at_port(Call)
+  | at_port(Call, moved_from: Call?)  // It's moved if its last choice is too full.
+  | no_room(last_choice: Call, NextPort)
   | no_port(NextPort)
   | after_plan  // The last port before the limit may not be planned yet.
 
@@ -14,7 +16,23 @@ pub type Placement =
 pub type NextPort = held_at(Call) | none_with_room | none_planned
 
 pub fn Placement.booked_at(self) -> Call? {
-  if self is :at_port(call) { call } else { none }
+  if self is :at_port(call, _) { call } else { none }
+}
+
+pub fn Placement.last_choice(self) -> Call? {
+  match self {
+    :at_port(call, moved_from) => moved_from else call
+    :no_room(last, _) => last
+    :no_port(_) | :after_plan => none
+  }
+}
+
+// It's none unless the job is flagged.
+pub fn Placement.next_port(self) -> NextPort? {
+  match self {
+    :no_room(_, next) | :no_port(next) => next
+    :at_port(_, _) | :after_plan => none
+  }
 }
 
 // A call that's under way only offers the time that's left of it.
@@ -22,6 +40,10 @@ fn work_starts(call: Call, now: Time) -> Time { max(call.stay.start, now) }
 
 fn is_suitable(call: Call, work: Work, now: Time) -> Bool {
   call.services.has(work.kind) and work_starts(call, now) + work.length <= call.stay.end
+}
+
+fn is_choice(call: Call, work: Work, due: Int, now: Time) -> Bool {
+  work_starts(call, now) < due and is_suitable(call, work, now)
 }
 
 // The rule in other words, for the claims: the work could be started at `start` and finished before
@@ -49,6 +71,27 @@ fn place_in_plan(call: Call) -> (Time, Time, Str) {
   (call.stay.start, call.stay.end, call.port[..])
 }
 
+// A call that's listed twice counts once.
+pub fn count_choices(calls: [Call], work: Work, due: Int, now: Time) -> Size {
+  var choices = Set<(Time, Time, Str)>()
+  for call in calls {
+    if is_choice(call, work, due, now) { choices.add(place_in_plan(call)) }
+  }
+
+  choices.size
+}
+
+pub fn last_with_room(
+  calls: [Call],
+  work: Work,
+  due: Int,
+  now: Time,
+  has_room: fn(Call) -> Bool,
+) -> Call? {
+  open = calls.filter(call => is_choice(call, work, due, now) and has_room(call))
+  open.max_by(call => place_in_plan(call))
+}
+
 pub fn next_port(calls: [Call], work: Work, now: Time, has_room: fn(Call) -> Bool) -> NextPort {
   if not calls.any(call => is_suitable(call, work, now)) { return :none_planned }
 
@@ -60,7 +103,7 @@ pub fn next_port(calls: [Call], work: Work, now: Time, has_room: fn(Call) -> Boo
 // Where the job goes if every call has room. The calls may come in any order.
 pub fn place(calls: [Call], work: Work, due: Int, now: Time, margin: Seconds) -> Placement {
   // The job can be done at the chosen call, and at none that arrives later.
-  claim if result is :at_port(chosen) {
+  claim if result is :at_port(chosen, _) {
     calls.has(chosen) and could_start(chosen, work, max(chosen.stay.start, now), now, due)
   }
 
@@ -68,8 +111,8 @@ pub fn place(calls: [Call], work: Work, due: Int, now: Time, margin: Seconds) ->
     every start: Int {
       if could_start(call, work, start, now, due) {
         match result {
-          :at_port(chosen) => call.stay.start <= chosen.stay.start
-          :no_port(_) => false
+          :at_port(chosen, _) => call.stay.start <= chosen.stay.start
+          :no_room(_, _) | :no_port(_) => false
           :after_plan => true
         }
       }
@@ -82,9 +125,8 @@ pub fn place(calls: [Call], work: Work, due: Int, now: Time, margin: Seconds) ->
 
   if due > horizon(calls, now, margin) { return :after_plan }
 
-  in_time = calls.filter(call => is_suitable(call, work, now) and work_starts(call, now) < due)
-  match in_time.max_by(call => place_in_plan(call)) {
-    some(call) => :at_port(call)
+  match last_with_room(calls, work, due, now, _ => true) {
+    some(call) => :at_port(call, none)
     none => :no_port(next_port(calls, work, now, _ => true))
   }
 }

@@ -65,6 +65,7 @@ fn doubt_text(doubt: Doubt) -> Text {
 
 const part_columns: List<Text> = ["Serial", "Kind", "Hours", "Limit", "Due"]
 const job_columns: List<Text> = part_columns + ["Engine", "Last reading"]
+const flagged_columns: List<Text> = job_columns + ["Next suitable port"]
 
 fn part_row(outlook: Outlook, now: Time) -> List<Text> {
   part = outlook.part
@@ -75,7 +76,13 @@ fn part_row(outlook: Outlook, now: Time) -> List<Text> {
 fn job_row(job: Job, now: Time) -> List<Text> {
   last_read = job.last_read.map(at => time_text(at)) else "none"
   var row = part_row(job.outlook, now) + [engine_text(job.engine), last_read]
-  if job.placement is :no_port(next) { row.push(next_port_text(next)) }
+  if job.placement.next_port() is some(next) { row.push(next_port_text(next)) }
+  row
+}
+
+fn moved_from_row(job: Job, now: Time) -> List<Text> {
+  var row = job_row(job, now)
+  row.push(if job.placement is :at_port(_, some(last)) { call_text(last) } else { "-" })
   row
 }
 
@@ -94,6 +101,7 @@ data Section {
 }
 
 const no_port_title = "FLAGGED: no suitable port before the limit"
+const no_room_title = "FLAGGED: no room before the limit"
 const problems_title = "FLAGGED: can't be forecast"
 const in_doubt_title = "FLAGGED: hours in doubt"
 const later_title = "Due after the voyage plan"
@@ -103,6 +111,18 @@ fn port_title(ship: Str, call: Call) -> Text { "{ship} at {call_text(call)}" }
 
 spec fn shows(sections: [Section], title: [u8], row: [Text]) -> Bool {
   any section in sections { section.title == title and section.rows.has(row) }
+}
+
+// Only a job that's at its last choice can go without a cell for "Moved from".
+spec fn has_port_row(section: Section, job: Job, now: Time) -> Bool {
+  section.rows.has(moved_from_row(job, now))
+    or (job.placement is :at_port(_, none) and section.rows.has(job_row(job, now)))
+}
+
+spec fn shows_at(sections: [Section], call: Call, job: Job, now: Time) -> Bool {
+  any section in sections {
+    section.title == port_title(job.engine.ship, call) and has_port_row(section, job, now)
+  }
 }
 
 // A section with no rows is left out.
@@ -117,32 +137,45 @@ fn Section.text(self) -> Text {
   text
 }
 
+fn port_section(title: Text, jobs: [Job], now: Time) -> Section {
+  claim result.title == title
+  claim every job in jobs { has_port_row(result, job, now) }
+
+  if jobs.all(job => job.placement is :at_port(_, none)) {
+    return Section { title, columns: job_columns, rows: jobs.map(job => job_row(job, now)) }
+  }
+
+  Section {
+    title,
+    columns: job_columns + ["Moved from"],
+    rows: jobs.map(job => moved_from_row(job, now)),
+  }
+}
+
 // A section for each call that has work, by ship and then by arrival.
 fn port_sections(jobs: [Job], now: Time) -> List<Section> {
   claim every job in jobs {
-    if job.placement is :at_port(call) {
-      shows(result, port_title(job.engine.ship, call), job_row(job, now))
-    }
+    if job.placement is :at_port(call, _) { shows_at(result, call, job, now) }
   }
 
-  var rows_by_call = Map<(Text, Time, Text), List<List<Text>>>()
+  var jobs_by_call = Map<(Text, Time, Text), List<Job>>()
   for i, job in jobs {
     invariant every done in jobs[..i] {
-      if done.placement is :at_port(call) {
-        rows_by_call.get((done.engine.ship, call.stay.start, port_title(done.engine.ship, call)))
-            is some(rows)
-          and rows.has(job_row(done, now))
+      if done.placement is :at_port(call, _) {
+        jobs_by_call.get((done.engine.ship, call.stay.start, port_title(done.engine.ship, call)))
+            is some(there)
+          and there.has(done)
       }
     }
 
-    :at_port(call) = job.placement else continue
+    :at_port(call, _) = job.placement else continue
     key = (job.engine.ship, call.stay.start, port_title(job.engine.ship, call))
-    rows_by_call.get_or_insert(key, []).push(job_row(job, now))
+    jobs_by_call.get_or_insert(key, []).push(job)
   }
 
-  rows_by_call.entry_list()
+  jobs_by_call.entry_list()
     .sorted_by(entry => entry.key)
-    .map(entry => Section { title: entry.key.2, columns: job_columns, rows: entry.value })
+    .map(entry => port_section(entry.key.2, entry.value, now))
 }
 
 fn records_to_check(forecast: Forecast) -> List<List<Text>> {
@@ -162,7 +195,8 @@ fn sections(forecast: Forecast) -> List<Section> {
   // Every part has its row, under the right heading.
   claim every job in forecast.jobs {
     match job.placement {
-      :at_port(call) => shows(result, port_title(job.engine.ship, call), job_row(job, forecast.now))
+      :at_port(call, _) => shows_at(result, call, job, forecast.now)
+      :no_room(_, _) => shows(result, no_room_title, job_row(job, forecast.now))
       :no_port(_) => shows(result, no_port_title, job_row(job, forecast.now))
       :after_plan => shows(result, later_title, job_row(job, forecast.now))
     }
@@ -177,18 +211,19 @@ fn sections(forecast: Forecast) -> List<Section> {
   }
 
   // Each counter in doubt has its row, and that section has no other.
-  claim result[2].title == in_doubt_title and result[2].rows.size == forecast.in_doubt.size
+  claim result[3].title == in_doubt_title and result[3].rows.size == forecast.in_doubt.size
   claim every key, serials in forecast.in_doubt {
-    result[2].rows.has(in_doubt_row(key.0, key.1, serials))
+    result[3].rows.has(in_doubt_row(key.0, key.1, serials))
   }
 
-  claim every row in result[2].rows {
+  claim every row in result[3].rows {
     any key, serials in forecast.in_doubt { row == in_doubt_row(key.0, key.1, serials) }
   }
 
   now = forecast.now
   jobs = forecast.jobs.sorted_by(job => job.outlook.urgency())
   no_port = jobs.filter(job => job.placement is :no_port(_)).map(job => job_row(job, now))
+  no_room = jobs.filter(job => job.placement is :no_room(_, _)).map(job => job_row(job, now))
   later = jobs.filter(job => job.placement is :after_plan).map(job => job_row(job, now))
   problems = forecast.problems
     .sorted_by(((serial, _)) => serial[..])
@@ -199,7 +234,8 @@ fn sections(forecast: Forecast) -> List<Section> {
   stored = forecast.stored.sorted_by(spare => spare.urgency()).map(spare => part_row(spare, now))
 
   flagged: List<Section> = [
-    Section { title: no_port_title, columns: job_columns + ["Next suitable port"], rows: no_port },
+    Section { title: no_port_title, columns: flagged_columns, rows: no_port },
+    Section { title: no_room_title, columns: flagged_columns, rows: no_room },
     Section { title: problems_title, columns: ["Serial", "Problem"], rows: problems },
     Section {
       title: in_doubt_title,

@@ -17,6 +17,7 @@ fn job(serial: Str, due_day: Int?, placement: Placement) -> Job {
     engine: alba,
     last_read: 0,
     calls: Frozen.of([]),
+    choices: 0,
     placement,
   }
 }
@@ -28,9 +29,9 @@ fn call(port: Str, on_day: Int) -> Call {
 test "flags come first, then each call with its most urgent job first" {
   jobs: List<Job> = [
     job("P1", none, :after_plan),
-    job("P2", 9, :at_port(call("Hull", 7))),
-    job("P3", 8, :at_port(call("Hull", 7))),
-    job("P4", 10, :at_port(call("Oslo", 3))),
+    job("P2", 9, :at_port(call("Hull", 7), none)),
+    job("P3", 8, :at_port(call("Hull", 7), none)),
+    job("P4", 10, :at_port(call("Oslo", 3), none)),
     job("P5", 2, :no_port(:none_planned)),
     job("P6", 1, :no_port(:held_at(call("Oslo", 3)))),
     job("P7", 9_000_000, :after_plan),
@@ -60,6 +61,43 @@ test "flags come first, then each call with its most urgent job first" {
     In storage
       Serial  Kind  Hours  Limit  Due
       P8      pump   90.1  500.0  OVERDUE (hours)
+
+    """
+}
+
+test "jobs with no room follow those with no port, and a call names where its jobs were moved from" {
+  jobs: List<Job> = [
+    job("P1", 9, :at_port(call("Hull", 7), none)),
+    job("P2", 9, :at_port(call("Oslo", 3), call("Hull", 7))),
+    job("P3", 5, :at_port(call("Oslo", 3), none)),
+    job("P4", 9, :no_room(call("Hull", 7), :none_with_room)),
+    job("P5", 8, :no_room(call("Hull", 7), :held_at(call("Riga", 12)))),
+    job("P6", 2, :no_port(:none_with_room)),
+  ]
+  expect text(Forecast { now: day, jobs, problems: [("P7", :not_listed(alba))] }) == """
+    Forecast at 1970-01-02 00:00. Times are UTC, and hours are the highest possible.
+
+    FLAGGED: no suitable port before the limit
+      Serial  Kind  Hours  Limit  Due                       Engine     Last reading      Next suitable port
+      P6      pump   90.1  500.0  1970-01-03 00:00 (hours)  Alba/main  1970-01-01 00:00  none with room
+
+    FLAGGED: no room before the limit
+      Serial  Kind  Hours  Limit  Due                       Engine     Last reading      Next suitable port
+      P5      pump   90.1  500.0  1970-01-09 00:00 (hours)  Alba/main  1970-01-01 00:00  Riga, 1970-01-13 00:00 to 1970-01-14 00:00
+      P4      pump   90.1  500.0  1970-01-10 00:00 (hours)  Alba/main  1970-01-01 00:00  none with room
+
+    FLAGGED: can't be forecast
+      Serial  Problem
+      P7      fitted to Alba/main, but isn't in the list of parts
+
+    Alba at Oslo, 1970-01-04 00:00 to 1970-01-05 00:00
+      Serial  Kind  Hours  Limit  Due                       Engine     Last reading      Moved from
+      P3      pump   90.1  500.0  1970-01-06 00:00 (hours)  Alba/main  1970-01-01 00:00  -
+      P2      pump   90.1  500.0  1970-01-10 00:00 (hours)  Alba/main  1970-01-01 00:00  Hull, 1970-01-08 00:00 to 1970-01-09 00:00
+
+    Alba at Hull, 1970-01-08 00:00 to 1970-01-09 00:00
+      Serial  Kind  Hours  Limit  Due                       Engine     Last reading
+      P1      pump   90.1  500.0  1970-01-10 00:00 (hours)  Alba/main  1970-01-01 00:00
 
     """
 }
@@ -119,7 +157,7 @@ fn doubt_on(ship: Str, engine: Str, counter: Str, shown: Int) -> (EngineId, Coun
 test "hours in doubt follow the other flags, by ship, engine and counter" {
   forecast = Forecast {
     now: 0,
-    jobs: [job("P1", 9, :at_port(call("Hull", 7)))],
+    jobs: [job("P1", 9, :at_port(call("Hull", 7), none))],
     problems: [("P2", :not_listed(alba))],
     in_doubt: Map.of_pairs([
       (doubt_on("Alba II", "aux", "A", 7), Set.of(["P3"])),
@@ -151,7 +189,8 @@ test "hours in doubt follow the other flags, by ship, engine and counter" {
 }
 
 test "a server's text can't forge a line or control the terminal" {
-  printed = text(Forecast { now: 0, jobs: [job("P\n1", 9, :at_port(call("Hull\u{1b}[2J\n", 7)))] })
+  printed =
+    text(Forecast { now: 0, jobs: [job("P\n1", 9, :at_port(call("Hull\u{1b}[2J\n", 7), none))] })
   expect printed.lines().size == 5 and not printed.contains("\u{1b}")
 }
 

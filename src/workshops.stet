@@ -27,21 +27,45 @@ fn Tally.has_room(self, job: Job, call: Call) -> Bool {
   job.outlook.part.work.length <= limit - @at(job.engine.ship, call)
 }
 
+// Each job in turn gets its last choice that has room.
+fn book(edit jobs: List<Job>, now: Time) {
+  var booked = Tally {}
+  for edit job in jobs {
+    last = job.placement.last_choice() else continue
+    if not booked.has_room(job, last) {
+      (work, due) = (job.outlook.part.work, job.outlook.due_at())
+      earlier =
+        ports.last_with_room(job.calls.value, work, due, now, call => booked.has_room(job, call))
+      job.placement = match earlier {
+        some(call) => :at_port(call, last)
+        none => :no_room(last, :none_with_room)  // `hold` looks for some later.
+      }
+    }
+
+    if job.placement is :at_port(call, _) { booked.add(job, call) }
+  }
+}
+
 // The flagged jobs get what the booked ones have left.
 fn hold(edit jobs: List<Job>, now: Time) {
   var given = Tally.of(jobs, placement => placement.booked_at())
   for edit job in jobs {
-    if job.placement is not :no_port(_) { continue }
+    if job.placement.next_port() is none { continue }
 
     work = job.outlook.part.work
     next = ports.next_port(job.calls.value, work, now, call => given.has_room(job, call))
     if next is :held_at(call) { given.add(job, call) }
-    job.placement = :no_port(next)
+    job.placement = match job.placement.last_choice() {
+      some(last) => :no_room(last, next)
+      none => :no_port(next)
+    }
   }
 }
 
 // The jobs come placed as if no call had a limit, and are returned with the most urgent first.
 pub fn share_out(take jobs: List<Job>, now: Time) -> List<Job> {
+  jobs.sort_by(job => (job.choices, job.outlook.urgency()))
+  book(edit jobs, now)
   jobs.sort_by(job => job.outlook.urgency())
   hold(edit jobs, now)
   jobs

@@ -1,4 +1,5 @@
 // It's now hour 0, and every engine is planned to run nonstop.
+import random
 import ./forecast { Engine, Forecast, Records, Ship, Swap }
 import ./parts { Part }
 import ./ports { Work }
@@ -89,6 +90,77 @@ fn outline(outcome: Forecast) -> List<Text> {
 }
 
 const no_port = "FLAGGED: no suitable port before the limit"
+const no_room = "FLAGGED: no room before the limit"
+
+fn three_pumps() -> List<Fitted> { [due("P1", 250), due("P2", 260), due("P3", 270)] }
+
+test "the job that's due last is brought forward from a full call" {
+  outcome = alba(plan(vigo: 16, cork: 16), three_pumps())
+  expect outline(outcome) == ["Alba at Vigo: P3 (Cork)", "Alba at Cork: P1, P2"]
+  expect not outcome.has_flags()
+}
+
+test "a job has to fit whole" {
+  var calls = plan(vigo: 16)
+  calls[1].workshop_limit = 16 * hour - hour / 100
+  outcome = alba(calls, three_pumps())
+  expect outline(outcome) == ["Alba at Vigo: P2 (Cork), P3 (Cork)", "Alba at Cork: P1"]
+}
+
+test "a call with no limit takes every job" {
+  outcome = alba(plan(vigo: 16), three_pumps())
+  expect outline(outcome) == ["Alba at Cork: P1, P2, P3"]
+}
+
+test "jobs that are due together go by serial, and those left over are flagged" (seed: u64) {
+  var fitted = ["P1", "P2", "P3", "P4"].map(serial => due(serial, 250)), rng = random.new(seed)
+  rng.shuffle(edit fitted)
+  outcome = alba(plan(vigo: 8, cork: 8, oslo: 8), fitted)
+  expect outline(outcome)
+    == ["{no_room}: P3 (Oslo), P4 (none with room)", "Alba at Vigo: P2 (Cork)", "Alba at Cork: P1"]
+  expect outcome.has_flags()
+}
+
+test "the job with the fewest choices is booked first" {
+  var calls = plan(vigo: 8, cork: 8)
+  calls[0].services = ["pump"]
+  outcome = alba(calls, [due("P1", 250), due("J1", 280)])
+  expect outline(outcome) == ["Alba at Vigo: P1 (Cork)", "Alba at Cork: J1"]
+  expect not outcome.has_flags()
+}
+
+test "a call that's sent twice is one choice" {
+  var calls = plan(cork: 8)
+  calls.push(Call { ..calls[0], services: ["pump"] })
+  outcome = alba(calls, [due("P1", 250), due("J1", 280)])
+  expect outline(outcome) == ["Alba at Vigo: J1 (Cork)", "Alba at Cork: P1"]
+}
+
+test "a ship's engines and kinds share a call's hours, and two ships don't" {
+  ships = [ship("Brae", [call_at("Cork", 200, 8)]), ship("Alba", plan(cork: 12))]
+  fitted = [
+    due("P1", 250),
+    due("P2", 260, engine: "aux"),
+    due("J1", 270, work: 4),
+    due("P3", 250, on: "Brae"),
+  ]
+  outcome = forecast_of(records_of(ships, fitted))
+  expect outline(outcome) == ["Alba at Vigo: P2 (Cork)", "Alba at Cork: P1, J1", "Brae at Cork: P3"]
+  expect not outcome.has_flags()
+}
+
+test "a call that's under way offers all its hours, and a job after the plan takes none" {
+  calls = [call_at("Brest", -100, 40), call_at("Vigo", -14, 16), call_at("Oslo", 300, 8)]
+  outcome = alba(calls, [due("P1", 50), due("P2", 50), due("P3", 2000)])
+  expect outline(outcome) == ["Alba at Vigo: P1, P2", "Due after the voyage plan: P3"]
+  expect not outcome.has_flags()
+}
+
+test "the rule may flag a job that another arrangement would fit" {
+  outcome = alba(plan(vigo: 12, cork: 8), [due("P1", 250, work: 4), due("P2", 260), due("P3", 270)])
+  expect outline(outcome) == ["{no_room}: P3 (Oslo)", "Alba at Vigo: P2 (Cork)", "Alba at Cork: P1"]
+  expect outcome.has_flags()
+}
 
 test "a late job gets the first room that the jobs on time have left" {
   fitted = [due("P1", 50), due("P2", 150), due("V1", 50)]
