@@ -12,7 +12,7 @@ import ./swaps {
 import ./units { Period, Seconds, Time, day, earliest, times_covered }
 import ./voyage { Call, Duty, Schedule }
 import ./wear
-import ./workshops
+import ./workshops { Workshop }
 
 pub data Engine { name: Text, duty: Duty, readings: List<Reading> }
 pub data Ship { name: Text, engines: List<Engine>, calls: List<Call> }
@@ -58,6 +58,7 @@ pub data Forecast {
   stored: List<Outlook> = [],
   problems: List<(Text, Problem)> = [],
   in_doubt: HoursInDoubt = Map(),
+  workshops: List<Workshop> = [],
   doubts: List<(EngineId, Doubt)> = [],
   unknown_engines: Set<EngineId> = Set(),  // Parts have been in these, and they have no readings.
 }
@@ -334,6 +335,7 @@ fn make_unlimited(records: Records, now: Time, margin: Seconds) -> Forecast {
 pub fn make(records: Records, now: Time, margin: Seconds) -> Forecast {
   var forecast = make_unlimited(records, now, margin)
   forecast.jobs = workshops.share_out(take forecast.jobs, now)
+  forecast.workshops = workshops.add_up(records.ships, forecast.jobs, now)
   forecast
 }
 

@@ -19,6 +19,10 @@ pub fn Placement.booked_at(self) -> Call? {
   if self is :at_port(call, _) { call } else { none }
 }
 
+pub fn Placement.held_at(self) -> Call? {
+  if @next_port() is some(:held_at(call)) { call } else { none }
+}
+
 pub fn Placement.last_choice(self) -> Call? {
   match self {
     :at_port(call, moved_from) => moved_from else call
@@ -67,7 +71,7 @@ fn horizon(calls: [Call], now: Time, margin: Seconds) -> Int {
 }
 
 // By arrival. The rest only settles a tie, so that the server's order doesn't.
-fn place_in_plan(call: Call) -> (Time, Time, Str) {
+pub fn place_in_plan(call: Call) -> (Time, Time, Str) {
   (call.stay.start, call.stay.end, call.port[..])
 }
 

@@ -8,11 +8,18 @@ import ./ports { NextPort }
 import ./swaps { EngineId }
 import ./units { Seconds, Time, hour, latest, time_text }
 import ./voyage { Call }
+import ./workshops { Workshop }
 
 // Rounded up to a tenth, so that a part never looks younger than it may be.
 fn hours_text(running: Seconds) -> Text {
   tenths = running.ceil_div(hour / 10)
   "{tenths / 10}.{tenths % 10}"
+}
+
+// Work and workshop hours are sent in hundredths, so nothing is rounded.
+fn work_text(work: Int) -> Text {
+  hundredths = work / (hour / 100)
+  "{hundredths / 100}.{(hundredths % 100).zero_pad(2)}"
 }
 
 fn due_text(forecast_due: Due?, now: Time) -> Text {
@@ -93,6 +100,18 @@ fn in_doubt_row(id: EngineId, counter: CounterInDoubt, serials: Set<Text>) -> Li
   [engine_text(id), reading.counter, value_text(reading), serials.keys().sorted().join(", ")]
 }
 
+fn workshop_row(workshop: Workshop) -> List<Text> {
+  [
+    workshop.ship,
+    call_text(workshop.call),
+    work_text(workshop.offered),
+    work_text(workshop.booked),
+    work_text(workshop.held),
+    work_text(workshop.offered - workshop.booked - workshop.held),
+    work_text(workshop.wanted),
+  ]
+}
+
 data Section {
   title: Text,
   columns: List<Text>,
@@ -104,6 +123,7 @@ const no_port_title = "FLAGGED: no suitable port before the limit"
 const no_room_title = "FLAGGED: no room before the limit"
 const problems_title = "FLAGGED: can't be forecast"
 const in_doubt_title = "FLAGGED: hours in doubt"
+const workshops_title = "Workshop hours"
 const later_title = "Due after the voyage plan"
 const storage_title = "In storage"
 
@@ -231,6 +251,9 @@ fn sections(forecast: Forecast) -> List<Section> {
   in_doubt = forecast.in_doubt.entry_list()
     .sorted_by(entry => (entry.key.0, entry.key.1.latest.counter))
     .map(entry => in_doubt_row(entry.key.0, entry.key.1, entry.value))
+  workshop_rows = forecast.workshops
+    .sorted_by(workshop => (workshop.ship[..], ports.place_in_plan(workshop.call)))
+    .map(workshop => workshop_row(workshop))
   stored = forecast.stored.sorted_by(spare => spare.urgency()).map(spare => part_row(spare, now))
 
   flagged: List<Section> = [
@@ -245,6 +268,12 @@ fn sections(forecast: Forecast) -> List<Section> {
     },
   ]
   rest: List<Section> = [
+    Section {
+      title: workshops_title,
+      columns: ["Ship", "Call", "Offered", "Booked", "Held", "Free", "Wanted"],
+      rows: workshop_rows,
+      alignments: [:left, :left, :right, :right, :right, :right, :right],
+    },
     Section { title: later_title, columns: job_columns, rows: later },
     Section { title: storage_title, columns: part_columns, rows: stored },
     Section {

@@ -102,6 +102,53 @@ test "jobs with no room follow those with no port, and a call names where its jo
     """
 }
 
+fn workshop(ship: Str, at: Call) -> Workshop {
+  Workshop {
+    ship,
+    call: at,
+    offered: 16 * hour - 36,
+    booked: 8 * hour,
+    held: 180,
+    wanted: 1200 * hour,
+  }
+}
+
+test "workshop hours follow the port calls, by ship and then in the calls' order" {
+  long_stay = Call { ..call("Bergen", 3), stay: Period { start: 3 * day, end: 5 * day } }
+  forecast = Forecast {
+    now: day,
+    jobs: [job("P1", none, :after_plan), job("P2", 9, :at_port(call("Hull", 7), none))],
+    workshops: [
+      workshop("Brae", call("Riga", 2)),
+      workshop("Alba", call("Hull", 7)),
+      workshop("Alba", long_stay),
+      workshop("Alba", call("Oslo", 3)),
+      workshop("Alba", call("Moss", 3)),
+    ],
+  }
+
+  expect text(forecast) == """
+    Forecast at 1970-01-02 00:00. Times are UTC, and hours are the highest possible.
+
+    Alba at Hull, 1970-01-08 00:00 to 1970-01-09 00:00
+      Serial  Kind  Hours  Limit  Due                       Engine     Last reading
+      P2      pump   90.1  500.0  1970-01-10 00:00 (hours)  Alba/main  1970-01-01 00:00
+
+    Workshop hours
+      Ship  Call                                          Offered  Booked  Held  Free   Wanted
+      Alba  Moss, 1970-01-04 00:00 to 1970-01-05 00:00      15.99    8.00  0.05  7.94  1200.00
+      Alba  Oslo, 1970-01-04 00:00 to 1970-01-05 00:00      15.99    8.00  0.05  7.94  1200.00
+      Alba  Bergen, 1970-01-04 00:00 to 1970-01-06 00:00    15.99    8.00  0.05  7.94  1200.00
+      Alba  Hull, 1970-01-08 00:00 to 1970-01-09 00:00      15.99    8.00  0.05  7.94  1200.00
+      Brae  Riga, 1970-01-03 00:00 to 1970-01-04 00:00      15.99    8.00  0.05  7.94  1200.00
+
+    Due after the voyage plan
+      Serial  Kind  Hours  Limit  Due             Engine     Last reading
+      P1      pump   90.1  500.0  not while idle  Alba/main  1970-01-01 00:00
+
+    """
+}
+
 test "each bad record is named, so that it can be found and mended" {
   move = Move { at: 0, engine: alba, is_fitting: true }
   reading = Reading { at: 0, counter: "A", shown: 5 * hour }

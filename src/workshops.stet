@@ -1,8 +1,11 @@
 // Shares out each call's workshop hours among its ship's jobs.
-import ./forecast { Job }
+import ./forecast { Job, Ship }
 import ./ports { Placement }
-import ./units { Time }
+import ./units { Seconds, Time }
 import ./voyage { Call }
+
+// A call that has a limit. `wanted` is the work of all the jobs whose last choice it is.
+pub data Workshop { ship: Text, call: Call, offered: Seconds, booked: Int, held: Int, wanted: Int }
 
 // Seconds of work, by ship and call.
 type Tally { work: Map<(Text, Call), Int> = Map() }
@@ -69,4 +72,30 @@ pub fn share_out(take jobs: List<Job>, now: Time) -> List<Job> {
   jobs.sort_by(job => job.outlook.urgency())
   hold(edit jobs, now)
   jobs
+}
+
+// One for each call with a limit whose departure is still ahead.
+pub fn add_up(ships: [Ship], jobs: [Job], now: Time) -> List<Workshop> {
+  booked = Tally.of(jobs, placement => placement.booked_at())
+  held = Tally.of(jobs, placement => placement.held_at())
+  wanted = Tally.of(jobs, placement => placement.last_choice())
+
+  var workshops = List<Workshop>()
+  for ship in ships {
+    for call in ship.calls {
+      offered = call.workshop_limit else continue
+      if call.stay.end <= now { continue }
+
+      workshops.push(Workshop {
+        ship: ship.name,
+        call,
+        offered,
+        booked: booked.at(ship.name, call),
+        held: held.at(ship.name, call),
+        wanted: wanted.at(ship.name, call),
+      })
+    }
+  }
+
+  workshops
 }
