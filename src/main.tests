@@ -154,6 +154,67 @@ test "a wider margin takes in a job that no port can do, which is flagged" {
   })
 }
 
+// Gives the calls at Hull and Oslo these workshop hours.
+fn set_workshop_hours(hull: Str, oslo: Str) {
+  body = voyage_body
+    .replace(`"Hull",`, "\"Hull\", \"workshop_hours\": {hull},")
+    .replace(`"Oslo",`, "\"Oslo\", \"workshop_hours\": {oslo},")
+  set_peer_behavior("fleet", Behavior { path: "/ships/MV%20Alba/voyage", body })
+}
+
+test "a job is brought forward from a full call, and the exit code is still 0" {
+  with_servers(() => {
+    set_workshop_hours("null", "7.99")
+    run = run_command("")
+    expect run.exit_code == 0
+    expect run.stdout.lines()[2..]
+      == [
+        "MV Alba at Hull, 2027-03-03 09:00 to 2027-03-04 09:00",
+        "  Serial  Kind  Hours  Limit  Due                       Engine        Last reading      Moved from",
+        "  P1      pump  424.0  544.0  2027-03-08 09:00 (hours)  MV Alba/main  2027-02-28 09:00  Oslo, 2027-03-06 09:00 to 2027-03-07 09:00",
+        "",
+        "Workshop hours",
+        "  Ship     Call                                        Offered  Booked  Held  Free  Wanted",
+        "  MV Alba  Oslo, 2027-03-06 09:00 to 2027-03-07 09:00     7.99    0.00  0.00  7.99    8.00",
+      ] + sections.lines()[3..]
+  })
+}
+
+test "a job with no room is flagged, and the exit code is 1" {
+  with_servers(() => {
+    set_workshop_hours("0", "7.99")
+    run = run_command("")
+    expect run.exit_code == 1
+    expect run.stdout.lines()[2] == "FLAGGED: no room before the limit"
+    expect run.stdout.lines()[4].starts_with("  P1 ")
+      and run.stdout.lines()[4].ends_with("Riga, 2027-03-12 09:00 to 2027-03-13 09:00")
+  })
+}
+
+test "workshop hours that are invalid give no report" {
+  with_servers(() => {
+    set_workshop_hours("8", each("-1", "8.125"))
+    run = run_command("")
+    expect run.exit_code == 3 and run.stdout == "" and run.stderr.contains("workshop_hours")
+  })
+}
+
+test "a call that's sent twice changes nothing, unless a copy has a limit" {
+  oslo = voyage_body.lines().first_where(line => line.contains("Oslo")) else panic("it's there")
+  limited = oslo.replace(`"Oslo",`, `"Oslo", "workshop_hours": 8,`)
+  with_servers(() => {
+    path = "/ships/MV%20Alba/voyage"
+    set_peer_behavior("fleet", Behavior { path, body: voyage_body.replace(oslo, oslo + oslo) })
+    accepted = run_command("")
+    expect accepted.exit_code == 0 and accepted.stdout.lines()[2..] == sections.lines()
+
+    copies = each(oslo + limited, limited + oslo, limited + limited)
+    set_peer_behavior("fleet", Behavior { path, body: voyage_body.replace(oslo, copies) })
+    run = run_command("")
+    expect run.exit_code == 3 and run.stdout == "" and run.stderr.contains("listed twice")
+  })
+}
+
 test "a missing address is named" {
   name = each("FLEET_URL", "MAINTENANCE_URL")
   with_servers(without: name, () => {
