@@ -1,5 +1,5 @@
 #!/usr/bin/env python3
-"""Runs the built program over real sockets, on the demo's fleet and on a large one."""
+"""Runs the built program over real sockets, on the demo's fleet and on large ones."""
 import os
 import pathlib
 import sys
@@ -83,6 +83,42 @@ def check_large_fleet(in_doubt, ships=100, engines=4, days=3650, parts_per_engin
     assert all(0 <= float(row[2]) - hours <= 1.2 for row in rows)
 
 
+def check_crowded_fleet(ships=100, parts_per_ship=200):
+    """Each ship's parts all fall due after its 50th call of 59, and a call has room for three."""
+    calls = [{**call(f"Port{n}", n * 5, n * 5 + 1, "pump"), "workshop_hours": 24.5}
+             for n in range(1, 60)]
+    fleet, parts, swaps = [], [], []
+    answers = {"/ships": {"ships": fleet}, "/parts": {"parts": parts}, "/swaps": {"swaps": swaps}}
+    places, hours = {}, []
+    for ship in sorted(f"S{n}" for n in range(ships)):
+        fleet.append({"name": ship, "engines": [{"name": "main"}]})
+        answers[f"/ships/{ship}/voyage"] = {"calls": calls}
+        answers[f"/ships/{ship}/engines/main/readings"] = {"readings": []}
+        for slot in range(parts_per_ship):
+            serial = f"{ship}-{slot:03}"
+            parts.append(part(serial, "pump", 0, hour_limit=252 * 24))
+            swaps.append({"at": day(0), "ship": ship, "engine": "main", "fitted": serial})
+            if slot < 150:
+                places[serial] = (f"{ship} at Port{50 - slot // 3}", "Port50," if slot >= 3 else None)
+            else:
+                next_port = f"Port{slot // 3 + 1}," if slot < 177 else "none"
+                places[serial] = ("FLAGGED: no room before the limit", next_port)
+        for n in range(1, 60):
+            given = ["24.00", "0.00"] if n <= 50 else ["0.00", "24.00"]
+            wanted = f"{parts_per_ship * 8 if n == 50 else 0}.00"
+            hours.append([ship, f"Port{n},", "24.50", *given, "0.50", wanted])
+
+    started = time.monotonic()
+    found = sections(answers, exit_code=1)
+    print(f"{len(parts)} parts at full calls took {time.monotonic() - started:.1f} s")
+
+    assert [row[:2] + row[7:] for row in found.pop("Workshop hours")] == hours
+    assert sum(len(rows) for rows in found.values()) == len(parts)
+    assert places == {row[0]: (title, row[9] if row[9:] else None)
+                      for title, rows in found.items() for row in rows}
+
+
 check_demo()
 check_large_fleet(in_doubt=False)
 check_large_fleet(in_doubt=True)
+check_crowded_fleet()
