@@ -333,8 +333,37 @@ fn make_unlimited(records: Records, now: Time, margin: Seconds) -> Forecast {
 
 // `margin` is how long after the end of a voyage plan a job still has to be placed.
 pub fn make(records: Records, now: Time, margin: Seconds) -> Forecast {
+  // Workshop hours change nothing but where the jobs go.
+  claim make_unlimited(records, now, margin) returns _
+  spec unlimited = make_unlimited(records, now, margin)
+  claim identical(result, Forecast { ..unlimited, jobs: result.jobs, workshops: result.workshops })
+  claim is_permutation(
+    result.jobs.map(job => workshops.unshared(job)),
+    unlimited.jobs.map(job => workshops.unshared(job)),
+  )
+
+  claim is_permutation(
+    result.jobs.map(job => job.outlook.part),
+    records.parts.filter(part => standing(part, records, now) is :fitted),
+  )
+
+  claim workshops.overfills_no_call(result.jobs)
+  claim every job in result.jobs {
+    workshops.is_booked_well(job, result.jobs, now)
+      and workshops.is_held_well(job, result.jobs, now)
+  }
+
+  claim every workshop in result.workshops { workshops.is_right_total(workshop, result.jobs) }
+  claim result.workshops.map(workshop => (workshop.ship, workshop.call))
+    == records.ships.flat_map(ship => workshops.limited_calls(ship, ship.calls, now))
+
   var forecast = make_unlimited(records, now, margin)
+  prove every job in forecast.jobs { workshops.awaits_booking(job, now) } by {
+    right_job_awaits_booking(job, records, now, margin)
+  }
+
   forecast.jobs = workshops.share_out(take forecast.jobs, now)
+  proof sharing_keeps_the_parts(forecast.jobs, unlimited.jobs)
   forecast.workshops = workshops.add_up(records.ships, forecast.jobs, now)
   forecast
 }

@@ -200,7 +200,12 @@ pub proof fn no_job_is_late(records: Records, now: Time, margin: Seconds) {
 
   if make(records, now, margin) returns forecast {
     prove every job in forecast.jobs { is_on_time(job, records, now, margin) } by {
-      right_job_is_on_time(job, records, now, margin)
+      unlimited = make_unlimited(records, now, margin).jobs
+      prove unlimited.map(first => workshops.unshared(first)).has(workshops.unshared(job))
+      if unlimited.map(first => workshops.unshared(first)).find(workshops.unshared(job))
+          is some(i) {
+        shared_job_is_on_time(job, unlimited[i], forecast.jobs, records, now, margin)
+      }
     }
   }
 }
@@ -218,6 +223,52 @@ pub proof fn no_spare_is_late(records: Records, now: Time, margin: Seconds) {
       is_due_in_time(spare, [], Duty { at_sea: 0, in_port: 0 }, now)
     } by {
       right_spare_is_due_in_time(spare, records, now)
+    }
+  }
+}
+
+// ## Workshop hours
+
+// No row shows a workshop with more work than it offers, and every job that's booked there counts.
+pub proof fn no_workshop_is_overbooked(records: Records, now: Time, margin: Seconds) {
+  claim if make(records, now, margin) returns forecast {
+    every workshop in forecast.workshops {
+      workshop.booked + workshop.held <= workshop.offered
+        and workshop.booked == workshops.booked_work(forecast.jobs, workshop.ship, workshop.call)
+    }
+  }
+}
+
+// A job on a ship whose calls have no limits is never moved, or told that there's no room.
+pub proof fn only_a_limit_moves_a_job(records: Records, now: Time, margin: Seconds, job: Job) {
+  require every call in job.calls.value { call.workshop_limit is none }
+
+  claim if make(records, now, margin) returns forecast {
+    not forecast.jobs.has(job)
+      or job.placement is :at_port(_, none)
+        | :no_port(:held_at(_))
+        | :no_port(:none_planned)
+        | :after_plan
+  }
+
+  if make(records, now, margin) returns forecast and forecast.jobs.has(job) {
+    unlimited = make_unlimited(records, now, margin).jobs
+    prove unlimited.map(first => workshops.unshared(first)).has(workshops.unshared(job))
+    if unlimited.map(first => workshops.unshared(first)).find(workshops.unshared(job)) is some(i) {
+      right_job_awaits_booking(unlimited[i], records, now, margin)
+      prove workshops.unshared(unlimited[i]) == workshops.unshared(job)
+      prove workshops.is_booked_well(job, forecast.jobs, now)
+        and workshops.is_held_well(job, forecast.jobs, now)
+      prove job.placement.last_choice() == unlimited[i].placement.last_choice()
+      prove if job.placement.last_choice() is some(last) {
+        job.calls.value.has(last)
+          and last.workshop_limit is none
+          and workshops.is_choice_of(job, last, now)
+      }
+
+      prove job.placement is not :no_room(_, _)
+      prove job.placement is not :no_port(:none_with_room)
+      prove job.placement is not :at_port(_, some(_))
     }
   }
 }
@@ -241,6 +292,14 @@ pub spec fn say_the_same(records: Records, others: Records, now: Time) -> Bool {
     }
 }
 
+// Serials settle the order of booking. The maintenance server's answer is refused if it repeats
+// one.
+pub spec fn has_distinct_serials(records: Records) -> Bool {
+  every j in 0..records.parts.size {
+    every i in 0..j { records.parts[i].serial != records.parts[j].serial }
+  }
+}
+
 // Then every part has the same hours, due time, port and last reading, or is flagged in both.
 pub proof fn same_records_same_forecast(
   records: Records,
@@ -249,10 +308,11 @@ pub proof fn same_records_same_forecast(
   margin: Seconds,
 ) {
   require say_the_same(records, others, now)
+  require has_distinct_serials(records) and has_distinct_serials(others)
 
   claim if make(records, now, margin) returns forecast {
     if make(others, now, margin) returns other {
-      (every job in forecast.jobs { other.jobs.has(job) })
+      forecast.jobs == other.jobs
         and (every spare in forecast.stored { other.stored.has(spare) })
         and every serial: Text {
           (times_flagged(forecast.problems, serial) > 0)
@@ -261,39 +321,16 @@ pub proof fn same_records_same_forecast(
     }
   }
 
-  if make(records, now, margin) returns forecast {
-    if make(others, now, margin) returns other {
-      prove every part: Part {
-        standing(part, records, now) == standing(part, others, now)
-          and highest_age(part, records, now) == highest_age(part, others, now)
-      } by {
-        part_is_the_same(part, records, others, now)
-      }
-
-      prove every i, job in forecast.jobs { other.jobs.has(job) } by {
-        prove records.parts.filter(part => standing(part, records, now) is :fitted)[i]
-          == job.outlook.part
-        prove others.parts
-          .filter(part => standing(part, others, now) is :fitted)
-          .has(job.outlook.part)
-        if other.jobs.map(each_job => each_job.outlook.part).find(job.outlook.part) is some(j) {
-          job_is_the_same(job, other.jobs[j], records, others, now, margin)
-        }
-      }
-
-      prove every i, spare in forecast.stored { other.stored.has(spare) } by {
-        prove others.parts.filter(part => standing(part, others, now) is :stored).has(spare.part)
-        if other.stored.map(each_spare => each_spare.part).find(spare.part) is some(j) {
-          prove other.stored[j] == spare
-        }
-      }
-
-      prove every serial: Text {
-        (times_flagged(forecast.problems, serial) > 0)
-          == (times_flagged(other.problems, serial) > 0)
-      } by {
-        flag_is_the_same(serial, records, others, now)
-      }
+  same_before_sharing(records, others, now, margin)
+  saying_the_same_is_mutual(records, others, now)
+  same_before_sharing(others, records, now, margin)
+  if make(records, now, margin) returns _ {
+    if make(others, now, margin) returns _ {
+      jobs = make_unlimited(records, now, margin).jobs
+      other_jobs = make_unlimited(others, now, margin).jobs
+      jobs_have_distinct_serials(jobs, records, now)
+      jobs_have_distinct_serials(other_jobs, others, now)
+      workshops.order_is_ignored(jobs, other_jobs, now)
     }
   }
 }

@@ -75,6 +75,13 @@ pub fn place_in_plan(call: Call) -> (Time, Time, Str) {
   (call.stay.start, call.stay.end, call.port[..])
 }
 
+// The same order in other words, for the claims.
+pub spec fn is_later(call: Call, other: Call) -> Bool {
+  if call.stay.start != other.stay.start { return call.stay.start > other.stay.start }
+  if call.stay.end != other.stay.end { return call.stay.end > other.stay.end }
+  call.port > other.port
+}
+
 // A call that's listed twice counts once.
 pub fn count_choices(calls: [Call], work: Work, due: Int, now: Time) -> Size {
   var choices = Set<(Time, Time, Str)>()
@@ -106,16 +113,19 @@ pub fn next_port(calls: [Call], work: Work, now: Time, has_room: fn(Call) -> Boo
 
 // Where the job goes if every call has room. The calls may come in any order.
 pub fn place(calls: [Call], work: Work, due: Int, now: Time, margin: Seconds) -> Placement {
-  // The job can be done at the chosen call, and at none that arrives later.
-  claim if result is :at_port(chosen, _) {
-    calls.has(chosen) and could_start(chosen, work, max(chosen.stay.start, now), now, due)
+  // The job can be done at the chosen call, and at no later one.
+  claim result is not :no_room(_, _)
+  claim if result is :at_port(chosen, moved_from) {
+    moved_from is none
+      and calls.has(chosen)
+      and could_start(chosen, work, max(chosen.stay.start, now), now, due)
   }
 
   claim every call in calls {
     every start: Int {
       if could_start(call, work, start, now, due) {
         match result {
-          :at_port(chosen, _) => call.stay.start <= chosen.stay.start
+          :at_port(chosen, _) => not is_later(call, chosen)
           :no_room(_, _) | :no_port(_) => false
           :after_plan => true
         }

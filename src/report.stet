@@ -230,6 +230,10 @@ fn sections(forecast: Forecast) -> List<Section> {
     shows(result, problems_title, problem_row(problem.0, problem.1))
   }
 
+  claim every workshop in forecast.workshops {
+    shows(result, workshops_title, workshop_row(workshop))
+  }
+
   // Each counter in doubt has its row, and that section has no other.
   claim result[3].title == in_doubt_title and result[3].rows.size == forecast.in_doubt.size
   claim every key, serials in forecast.in_doubt {

@@ -273,6 +273,43 @@ proof fn right_job_is_on_time(job: Job, records: Records, now: Time, margin: Sec
   }
 }
 
+proof fn shared_job_is_on_time(
+  job: Job,
+  first: Job,
+  jobs: [Job],
+  records: Records,
+  now: Time,
+  margin: Seconds,
+) {
+  require is_right_job(first, records, now, margin)
+  require workshops.unshared(job) == workshops.unshared(first)
+    and workshops.is_booked_well(job, jobs, now)
+
+  claim is_on_time(job, records, now, margin)
+
+  right_job_is_on_time(first, records, now, margin)
+  right_job_awaits_booking(first, records, now, margin)
+}
+
+proof fn sharing_keeps_the_parts(jobs: [Job], unlimited: [Job]) {
+  spec after = jobs.map(job => workshops.unshared(job))
+  spec before = unlimited.map(job => workshops.unshared(job))
+
+  require is_permutation(after, before)
+
+  claim is_permutation(jobs.map(job => job.outlook.part), unlimited.map(job => job.outlook.part))
+
+  permutation_map(after, before, job => job.outlook.part)
+  prove after.map(job => job.outlook.part) == jobs.map(job => job.outlook.part)
+  prove before.map(job => job.outlook.part) == unlimited.map(job => job.outlook.part)
+}
+
+proof fn right_job_awaits_booking(job: Job, records: Records, now: Time, margin: Seconds) {
+  require is_right_job(job, records, now, margin)
+
+  claim workshops.awaits_booking(job, now)
+}
+
 proof fn right_spare_is_due_in_time(spare: Outlook, records: Records, now: Time) {
   require is_right_outlook(spare, in_storage, records, now)
 
@@ -367,6 +404,71 @@ proof fn flag_is_the_same(serial: Text, records: Records, others: Records, now: 
   moves_are_the_same(serial, records, others, now)
   prove every part in records.parts { others.parts.has(part) }
   prove every part in others.parts { records.parts.has(part) }
+}
+
+proof fn same_before_sharing(records: Records, others: Records, now: Time, margin: Seconds) {
+  require say_the_same(records, others, now)
+
+  claim if make_unlimited(records, now, margin) returns forecast {
+    if make_unlimited(others, now, margin) returns other {
+      (every job in forecast.jobs { other.jobs.has(job) })
+        and (every spare in forecast.stored { other.stored.has(spare) })
+        and every serial: Text {
+          (times_flagged(forecast.problems, serial) > 0)
+            == (times_flagged(other.problems, serial) > 0)
+        }
+    }
+  }
+
+  if make_unlimited(records, now, margin) returns forecast {
+    if make_unlimited(others, now, margin) returns other {
+      prove every part: Part {
+        standing(part, records, now) == standing(part, others, now)
+          and highest_age(part, records, now) == highest_age(part, others, now)
+      } by {
+        part_is_the_same(part, records, others, now)
+      }
+
+      prove every i, job in forecast.jobs { other.jobs.has(job) } by {
+        prove records.parts.filter(part => standing(part, records, now) is :fitted)[i]
+          == job.outlook.part
+        prove others.parts
+          .filter(part => standing(part, others, now) is :fitted)
+          .has(job.outlook.part)
+        if other.jobs.map(each_job => each_job.outlook.part).find(job.outlook.part) is some(j) {
+          job_is_the_same(job, other.jobs[j], records, others, now, margin)
+        }
+      }
+
+      prove every i, spare in forecast.stored { other.stored.has(spare) } by {
+        prove others.parts.filter(part => standing(part, others, now) is :stored).has(spare.part)
+        if other.stored.map(each_spare => each_spare.part).find(spare.part) is some(j) {
+          prove other.stored[j] == spare
+        }
+      }
+
+      prove every serial: Text {
+        (times_flagged(forecast.problems, serial) > 0)
+          == (times_flagged(other.problems, serial) > 0)
+      } by {
+        flag_is_the_same(serial, records, others, now)
+      }
+    }
+  }
+}
+
+proof fn saying_the_same_is_mutual(records: Records, others: Records, now: Time) {
+  require say_the_same(records, others, now)
+
+  claim say_the_same(others, records, now)
+}
+
+proof fn jobs_have_distinct_serials(jobs: [Job], records: Records, now: Time) {
+  require has_distinct_serials(records)
+  require jobs.map(job => job.outlook.part)
+    == records.parts.filter(part => standing(part, records, now) is :fitted)
+
+  claim workshops.are_distinct(jobs)
 }
 
 proof fn affected_are_the_same(
