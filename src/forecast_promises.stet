@@ -201,7 +201,6 @@ pub proof fn no_job_is_late(records: Records, now: Time, margin: Seconds) {
   if make(records, now, margin) returns forecast {
     prove every job in forecast.jobs { is_on_time(job, records, now, margin) } by {
       unlimited = make_unlimited(records, now, margin).jobs
-      prove unlimited.map(first => workshops.unshared(first)).has(workshops.unshared(job))
       if unlimited.map(first => workshops.unshared(first)).find(workshops.unshared(job))
           is some(i) {
         shared_job_is_on_time(job, unlimited[i], forecast.jobs, records, now, margin)
@@ -253,13 +252,11 @@ pub proof fn only_a_limit_moves_a_job(records: Records, now: Time, margin: Secon
 
   if make(records, now, margin) returns forecast and forecast.jobs.has(job) {
     unlimited = make_unlimited(records, now, margin).jobs
-    prove unlimited.map(first => workshops.unshared(first)).has(workshops.unshared(job))
     if unlimited.map(first => workshops.unshared(first)).find(workshops.unshared(job)) is some(i) {
       right_job_awaits_booking(unlimited[i], records, now, margin)
       prove workshops.unshared(unlimited[i]) == workshops.unshared(job)
       prove workshops.is_booked_well(job, forecast.jobs, now)
         and workshops.is_held_well(job, forecast.jobs, now)
-      prove job.placement.last_choice() == unlimited[i].placement.last_choice()
       prove if job.placement.last_choice() is some(last) {
         job.calls.value.has(last)
           and last.workshop_limit is none
@@ -268,7 +265,6 @@ pub proof fn only_a_limit_moves_a_job(records: Records, now: Time, margin: Secon
 
       prove job.placement is not :no_room(_, _)
       prove job.placement is not :no_port(:none_with_room)
-      prove job.placement is not :at_port(_, some(_))
     }
   }
 }
@@ -322,7 +318,6 @@ pub proof fn same_records_same_forecast(
   }
 
   same_before_sharing(records, others, now, margin)
-  saying_the_same_is_mutual(records, others, now)
   same_before_sharing(others, records, now, margin)
   if make(records, now, margin) returns _ {
     if make(others, now, margin) returns _ {

@@ -150,7 +150,6 @@ pub fn share_out(take jobs: List<Job>, now: Time) -> List<Job> {
   claim overfills_no_call(result)
 
   jobs = in_booking_order(jobs)
-  proof permutation_map(jobs, old jobs, job => unshared(job))
   jobs = book(jobs, now)
   spec booked = jobs
   jobs = by_urgency(jobs)

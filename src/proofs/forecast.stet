@@ -288,7 +288,6 @@ proof fn shared_job_is_on_time(
   claim is_on_time(job, records, now, margin)
 
   right_job_is_on_time(first, records, now, margin)
-  right_job_awaits_booking(first, records, now, margin)
 }
 
 proof fn sharing_keeps_the_parts(jobs: [Job], unlimited: [Job]) {
@@ -455,12 +454,6 @@ proof fn same_before_sharing(records: Records, others: Records, now: Time, margi
       }
     }
   }
-}
-
-proof fn saying_the_same_is_mutual(records: Records, others: Records, now: Time) {
-  require say_the_same(records, others, now)
-
-  claim say_the_same(others, records, now)
 }
 
 proof fn jobs_have_distinct_serials(jobs: [Job], records: Records, now: Time) {
