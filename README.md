@@ -1,6 +1,6 @@
 # Engine Jobs Before Port
 
-A command for shore engineers. It rebuilds the running hours of each serial-numbered part from counter readings and swap records, forecasts when the part reaches its hour or calendar limit, and lists the overhaul under the last suitable port call. A job with no such call is flagged.
+A command for shore engineers. It rebuilds the running hours of each serial-numbered part from counter readings and swap records, forecasts when the part reaches its hour or calendar limit, and lists the overhaul under the last suitable port call that has room. A job with no such call is flagged.
 
 ## Running it
 
@@ -22,11 +22,32 @@ For real servers, set `FLEET_URL` and `MAINTENANCE_URL`, and run `tmp/main`. If 
 | Exit code | Meaning |
 |-|-|
 | 0 | Nothing is flagged |
-| 1 | A job has no port before its limit, a part can't be forecast, or a part's hours are in doubt. The demo ends this way |
+| 1 | A job has no port or no room before its limit, a part can't be forecast, or a part's hours are in doubt. The demo ends this way |
 | 2 | A setting or an option is wrong |
 | 3 | A server couldn't be read, or sent something invalid. There's no report |
 | 4 | The report couldn't be written |
 | 102 | Memory ran out, as when a server announces an answer that's too large to hold. There's no report |
+
+## Workshop hours
+
+A call may give `workshop_hours`, the total work that it can still take. Without it, there's no limit. For a call that's under way, the figure is used as sent. All of a ship's engines and kinds share a call's hours, and ships never share.
+
+A job's **choices** are its suitable calls where work can start before its limit, full or not. A call **has room** if the job's whole `work_hours` fit in what's left.
+
+1. The jobs with the fewest choices go first, then the soonest due, then by serial. Each is **booked** at its last choice that has room. If none has, it goes under "FLAGGED: no room before the limit".
+2. Then all the flagged jobs, including those with no choices, go soonest due first and then by serial. Room is **held** for each at its first suitable call that still has some, so a late job never displaces one on time.
+
+Jobs that are due after the voyage plan, parts in storage and parts that can't be forecast take no room. A part whose hours are in doubt is booked like any other.
+
+    Workshop hours
+      Ship  Call                                        Offered  Booked  Held  Free  Wanted
+      Alba  Vigo, 2027-01-11 04:00 to 2027-01-12 04:00    16.00    8.00  0.00  8.00    0.00
+      Alba  Cork, 2027-01-15 08:00 to 2027-01-16 08:00    16.00   16.00  0.00  0.00   24.00
+
+- **Each call with a limit has a row** until its departure. "Wanted" is the work of all the jobs whose last choice it is, so it shows how much to order for nothing to move.
+- **"Moved from"** gives the last choice of a job that was brought forward. A port's section only has that column if it has such a job.
+- **"Next suitable port"** is where room is held for a flagged job, which has no row under that call. Failing that it's `none with room`, or `none planned` if no call is suitable.
+- **The rule may flag a job that another arrangement would fit.** Say that Vigo offers 12 hours and then Cork 8, and that jobs of 4, 8 and 8 hours fall due in that order after Cork. The first is booked at Cork and the second at Vigo. That leaves 4 hours at each, and a job is never split, so the third is flagged. With the second at Cork, the other two would have fitted at Vigo.
 
 ## Hours in doubt
 
@@ -52,12 +73,13 @@ Each `GET` returns one JSON object, with its list in any order. Times are RFC 33
 |-|-|-|
 | Fleet | `/ships` | `{ships: [{name, engines: [{name, hours_per_day_at_sea?, hours_per_day_in_port?}]}]}` |
 | Fleet | `/ships/SHIP/engines/ENGINE/readings` | `{readings: [{at, counter, hours}]}` |
-| Fleet | `/ships/SHIP/voyage` | `{calls: [{port, arrives, departs, services: [KIND]}]}` |
+| Fleet | `/ships/SHIP/voyage` | `{calls: [{port, arrives, departs, services: [KIND], workshop_hours?}]}` |
 | Maintenance | `/parts` | `{parts: [{serial, kind, overhauled, work_hours, hour_limit?, month_limit?}]}` |
 | Maintenance | `/swaps` | `{swaps: [{at, ship, engine, removed?, fitted?}]}` |
 
 - An engine's planned hours per day are 24 unless they're given.
 - A reading's `at` is when it was taken, and `counter` is a text that names the counter. A replacement needs a new name, and so does a counter that's put back. Read both counters at the same time, or the gap between them counts as nonstop running.
+- `workshop_hours` is zero or more. A call that has it can't have the same port, arrival and departure as another of that ship's.
 - `overhauled` is when the part was last overhauled, or was new. It needs at least one limit. A month limit goes by the date in UTC.
 - `removed` and `fitted` are serials, and a swap needs at least one. A part that isn't fitted is in storage.
 
@@ -73,21 +95,27 @@ Proved:
 - **Its hours are no higher than sound readings allow.** The engines could have run in a way that gives it just those hours, with none running for longer than its counter gained. An engine's readings are sound if no counter goes back or gains on the clock, and its counters' times in use don't overlap. For other readings, it's proved that the hours follow the rules for setting a reading aside, and those can err high.
 - **Just the parts that a counter in doubt affects are named,** under that counter, and the exit code is then 1. Each counter that affects a part has one row, and the section has no other. An engine whose readings are sound never has one. The claims about hours, due times and ports hold whether or not a part is named.
 - **A part is due at the first limit that it reaches,** to within a second and never later, going by its hours, its ship's voyage plan and its calendar date.
-- **A job is listed under a call where it can start before either limit,** and no such call arrives later. It's flagged just when there's no such call. The exception is a job that's due beyond the margin, or never, which is always listed apart.
-- **Order makes no difference** to any part's hours, due time, port or flag. That covers the order of the readings, swaps and parts, repeated readings and swaps, and readings from the future.
+- **A job is only listed under a call where it can start before either limit.** It's flagged as having no port just when there's no such call. The exception is a job that's due beyond the margin, or never, which is always listed apart and takes no room.
+- **A job is only moved if no later choice has room for it,** and only flagged for room if no choice has. That goes by the booked work alone, so a late job is never the reason. Which job gets a call that several want is only tested.
+- **No call is given more work than it offers,** booked and held together. That takes a call with a limit to be listed once. Refusing a plan that repeats one is only tested.
+- **Room is held at a suitable call,** and no earlier one has enough left. A flagged job goes without only if none has, and it's told `none planned` just when no call is suitable.
+- **Each call with a limit has its row** until its departure, with the totals of the jobs that are booked, held and wanted there. Limits change no part's hours or due time. On a ship with none, no job is moved or told that there's no room.
+- **Order makes no difference** to any part's hours, due time, port or flag. That covers the order of the readings, swaps and parts, repeated readings and swaps, and readings from the future. It takes the serials to be distinct, and refusing a list that repeats one is only tested.
 - **A reading that's set aside is as if it had never been sent,** in the same respects, unless the reading just before it went back too. Nor is a high one covered if it takes the one before with it, or if it's its counter's last, and another counter was first read at the same moment as that one. A high one that's its counter's latest can change who's named as in doubt, and that row's reading, but nothing else. Among sound readings, a low one between two from its own counter is always set aside, if it meets the rule above.
 
 Only tested:
 - Adding months to a date, which gives the calendar date above.
-- The text of each row and heading, including the list of serials in doubt, the order of the rows, rounding the hours up, and laying out the tables.
+- The text of each row and heading, including the list of serials in doubt and a call's free hours, the order of the rows, rounding the hours up, and laying out the tables.
 - That one wrong reading of any value, between two good ones, takes no more than an hour from a part that's fitted from the first of those to the second.
 - That however many of a counter's readings are wrong, a part that's fitted from its first to its latest is named, or loses no more than an hour. That's if the latest is true and the first isn't too high. Also that sending the right values clears the flag, if no moment has two wrong ones.
 - That a counter which shows whole hours loses less than one, even if it then goes back.
-- The reason that's given for a part that can't be forecast, a flagged job's next suitable port, and "Records to check".
+- The order in which jobs are booked and room is held. The report for small, crowded fleets is compared with a slow model of the rule.
+- That ordering the hours that are wanted leaves nothing moved or flagged for room.
+- The reason that's given for a part that can't be forecast, and "Records to check".
 - That the report is the same to the letter, however the servers order their lists, including ships and calls.
 - The calls to the servers, reading their answers, their failures, and which of the exit codes 2 to 4 is given.
-- Speed. A script runs the built program on 100 ships with 20,000 parts and ten years of daily readings, and again with 1,200 counters in doubt. Each takes about 5 seconds and under 300 MB.
+- Speed. A script runs the built program on 100 ships with 20,000 parts and ten years of daily readings, and again with 1,200 counters in doubt. Each takes about 5 seconds and under 300 MB. A third run shares 20,000 jobs among 5,900 calls that are too few for them, in about a second.
 
 As a check on the claims themselves, generated fleets are played out hour by hour, with replaced counters, overhauls, bad swaps and wrong readings, and then on into their voyage plans. Each part's age, due time, port and printed row are compared with what happened.
 
-To read the claims, start with `make` in src/forecast.stet and with src/forecast_promises.stet. Their terms are in src/forecast_rules.stet, src/counter_rules.stet and src/swaps.stet, and the lemmas are in src/proofs/.
+To read the claims, start with `make_unlimited` and `make` in src/forecast.stet, and with src/forecast_promises.stet. Their terms are in src/forecast_rules.stet, src/counter_rules.stet, src/workshop_rules.stet and src/swaps.stet, and the lemmas are in src/proofs/.

@@ -8,7 +8,7 @@ import ./maintenance_server
 import ./report
 import ./units { day, time_of }
 
-// Lists each overhaul under the last suitable port call before it falls due.
+// Lists each overhaul under the last suitable port call with room before it falls due.
 // FLEET_URL and MAINTENANCE_URL say where the two servers are.
 data Options is cli.Cli {
   margin: Days = 30,  // also place jobs due up to N days after a voyage plan ends

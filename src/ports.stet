@@ -92,6 +92,7 @@ pub fn count_choices(calls: [Call], work: Work, due: Int, now: Time) -> Size {
   choices.size
 }
 
+// The last of a job's choices that has room.
 pub fn last_with_room(
   calls: [Call],
   work: Work,
@@ -103,6 +104,7 @@ pub fn last_with_room(
   open.max_by(call => place_in_plan(call))
 }
 
+// The first suitable call that has room, whether or not it's in time.
 pub fn next_port(calls: [Call], work: Work, now: Time, has_room: fn(Call) -> Bool) -> NextPort {
   if not calls.any(call => is_suitable(call, work, now)) { return :none_planned }
 
