@@ -1,7 +1,7 @@
 # Notes
 
 ## Open questions about the spec
-- **Is a call that's sent twice, with no limit, one choice or two?** It's taken as one, even if the copies list different services, so that a repeat still changes nothing in the report. Counted as two, it would send its jobs further back in the order of booking.
+- **Which rows about another ship's engine belong in one ship's report?** The ticket drops those that "only concern other ships", but a part brings its history aboard. So two kinds stay. One is a counter in doubt that names a part aboard, as rule 8 asks, and the exit code is then 1. The other is an engine that the fleet doesn't list, if a part aboard was aged in it. Another ship's readings under "Records to check" go, even if a part aboard ran on that counter, since they're for that ship to check.
 
 ## Rules that must always hold
 1. A part is never shown younger than it could really be, going by the readings that are used. If a swap falls between readings, it gets the higher possible age.
@@ -9,18 +9,21 @@
 3. Replacing a counter never resets a part's age, and the order in which reports arrive makes no difference.
 4. A job is never forecast later than the first of its hour limit and its calendar limit.
 5. No job is booked past its limit. Its choices are the suitable calls where work can start before then, and it's listed under the last of them. It's only moved if no later choice has room for it, only flagged for room if no choice has, and flagged for having no port if it has no choices.
-6. No part goes missing from the report. One whose records contradict each other is flagged, and if a server can't be read there's no report at all.
+6. No part goes missing from the fleet's report, or from that of a ship that it may be aboard. One whose records contradict each other is flagged, and if a server can't be read there's no report at all.
 7. One reading that's set aside as too low leaves every part's hours, due time and port as if it had never been sent. README.md gives the rule and its limit.
-8. A part that's affected by a counter in doubt is always named under "FLAGGED: hours in doubt", and the exit code is then 1. No other part is named there. README.md gives the rule and its limit.
+8. A part that's affected by a counter in doubt is always named under "FLAGGED: hours in doubt", and the exit code is then 1. That goes for the fleet's report, and for that of the ship that it's now on. No other part is named there. README.md gives the rule and its limit.
 9. That flag changes no part's hours, due time or port. Sound readings never raise it, and the order in which reports arrive makes no difference to it.
 10. No call is given more work, booked and held together, than it offers. A ship's engines and kinds share its calls' hours, and ships never share.
 11. A late job never displaces one on time, and workshop hours never change a part's hours or due time.
 12. The order of the servers' lists makes no difference to the report.
+13. Every row of a ship's report is in the fleet's report too, with the same cells and under the same heading.
+14. Each job has its row in just one ship's report.
 
 ## Other rules
 - The two servers send what README.md says they do.
 - Where no counter says how much an engine ran, it ran the whole time. That's since its latest reading, before its first, and between one counter's last reading and the next counter's first.
 - A port is suitable if it services that kind of part, the ship stays long enough for the work, and the work can start strictly before the limit. Jobs at one call run side by side, so only its workshop hours limit how many it takes. Of two calls that arrive together, the later is the one that leaves last, and then the one whose port's name sorts last.
+- A call that's sent twice with no limit is one choice, even if the copies list different services.
 - Jobs are booked with the fewest choices first, then the soonest due, then by serial, each at its last choice with room for all its work. Room is then held for the flagged jobs, soonest due first and then by serial, each at its first suitable call that still has room.
 - Parts that are past their hour limits all count as due now, so room is held for them by serial, and after any part whose calendar limit has passed.
 - A job that's due within a margin of the voyage plan's end, 30 days by default, is placed or flagged like any other. One that's due later is listed as such, isn't flagged, takes no room and doesn't count as wanted.
@@ -42,6 +45,8 @@
 - A part can't be forecast if, since its overhaul, it was fitted while already fitted or removed from where it wasn't. Nor can it if it was fitted to two engines at once, has a swap or an overhaul in the future, or is now in an engine that the fleet doesn't list. Nor if, since it was last fitted, it has only been removed from other engines, however long ago that was. Adding the missing swap clears that.
 - Past time in an engine that the fleet doesn't list counts as nonstop running, and that engine is listed under "Records to check".
 - A serial that's missing from the list of parts is flagged if it hasn't been removed from the engine that it was last fitted to, or has a swap in the future. Otherwise it's taken as scrapped.
+- A counter in doubt flags its own ship's report, even if every part that it names has left the ship.
+- A part that can't be forecast is only in the fleet's report if none of its swaps names a ship of the fleet. So the fleet's exit code can be 1 when every ship's is 0.
 - Two ships, two engines of a ship or two parts with the same name make a server's answer invalid, as does a call that ends before it starts. So does a call with a limit that has the same port, arrival and departure as another of that ship's, even if it's over. Those times are compared to the second.
 - A server's answer has no size limit.
 - A request that times out after 30 seconds or finds the server unavailable is tried up to three times in all. It's fewer if the server asks for a long wait or keeps failing.
