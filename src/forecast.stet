@@ -60,7 +60,8 @@ pub data Forecast {
   in_doubt: HoursInDoubt = Map(),
   workshops: List<Workshop> = [],
   doubts: List<(EngineId, Doubt)> = [],
-  unknown_engines: Set<EngineId> = Set(),  // Parts have been in these, and they have no readings.
+  // These have no readings. Each has the serials of the parts that were aged in it.
+  unknown_engines: Map<EngineId, Set<Text>> = Map(),
 }
 
 // All that's known of one engine's past and future.
@@ -243,7 +244,7 @@ fn Forecast.add_part(
   }
 
   for id, _ in found.fitted {
-    if not engines.has(id) { @unknown_engines.add(id) }
+    if not engines.has(id) { @unknown_engines.get_or_insert(id, Set()).add(part.serial) }
   }
 }
 

@@ -74,7 +74,7 @@ test "time in an engine that has left the fleet counts in full" {
   changes = [swap_on("Sold", 10, fitted: "P1"), swap_on("Sold", 30, removed: "P1")]
   forecast = forecast_of([pump("P1")], changes)
   expect forecast.stored[0].age == 20 * hour
-  expect forecast.unknown_engines.keys() == [main_of("Sold")]
+  expect forecast.unknown_engines == Map.of_pairs([(main_of("Sold"), Set.of(["P1"]))])
 }
 
 test "bad records flag their own part and no other" {

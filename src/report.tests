@@ -169,7 +169,7 @@ test "each bad record is named, so that it can be found and mended" {
       (alba, :disputed(reading)),
       (alba, :in_future(reading)),
     ],
-    unknown_engines: Set.of([EngineId { ship: "Sold", engine: "main" }]),
+    unknown_engines: Map.of_pairs([(EngineId { ship: "Sold", engine: "main" }, Set.of(["P8"]))]),
   }
 
   expect text(forecast) == """
