@@ -1,0 +1,156 @@
+// Times and counter values are in hours here, and it's now hour 0.
+import ./counters { Reading }
+import ./forecast { Records, Ship }
+import ./helpers {
+  Fitted, call_at, due, forecast_of, hours, no_port, no_room, outline, plan, printed, records_of,
+}
+import ./units { day, hour }
+
+const problems = "FLAGGED: can't be forecast"
+const in_doubt = "FLAGGED: hours in doubt"
+const later = "Due after the voyage plan"
+const to_check = "Records to check"
+
+fn fleet_with(fitted: [Fitted], cork: Int? = none) -> Records {
+  ships = [
+    helpers.ship("Alba", plan(cork: cork)),
+    helpers.ship("Brae", [call_at("Cork", 200, cork)]),
+    Ship { name: "Cara", engines: [], calls: [] },
+  ]
+  records_of(ships, fitted)
+}
+
+fn swap_on(
+  ship: Str,
+  at: Int,
+  removed: Text? = none,
+  fitted: Text? = none,
+  engine: Str = "main",
+) -> Swap {
+  Swap { at: at * hour, engine: EngineId { ship, engine }, removed, fitted }
+}
+
+fn read_all(values: [(Int, Int)]) -> List<Reading> {
+  values.map(((at, shown)) => Reading { at: at * hour, counter: "A", shown: shown * hour })
+}
+
+fn only(ship: Text, records: Records) -> Forecast {
+  narrow(forecast_of(records), records.swaps, ship)
+}
+
+fn flagged_ships(records: Records) -> List<Text> {
+  records.ships.map(ship => ship.name).filter(ship => only(ship, records).has_flags())
+}
+
+test "a ship has its own parts, and none that are on other ships or in storage" {
+  var records = fleet_with([due("P1", 250), due("P2", 2000), due("P3", 250, on: "Brae")])
+  records.parts.push(due("P4", 250).part)
+  expect outline(only("Alba", records)) == ["Alba at Cork: P1", "{later}: P2"]
+  expect outline(only("Brae", records)) == ["Brae at Cork: P3"]
+  expect printed(only("Cara", records)) == []
+  expect flagged_ships(records) == []
+  expect outline(forecast_of(records))
+    == ["Alba at Cork: P1", "Brae at Cork: P3", "{later}: P2", "In storage: P4"]
+
+  wider = narrow(forecast.make(records, 0, 100 * day), records.swaps, "Alba")
+  expect outline(wider) == ["Alba at Cork: P1", "Alba at Oslo: P2"]
+}
+
+test "a job with no port flags only its own ship" {
+  records = fleet_with([due("P1", 250), due("P3", 50, on: "Brae")])
+  expect outline(only("Alba", records)) == ["Alba at Cork: P1"]
+  expect outline(only("Brae", records)) == ["{no_port}: P3 (Cork)"]
+  expect flagged_ships(records) == ["Brae"]
+}
+
+test "a ship has the workshop hours of its own calls" {
+  fitted = [due("P1", 250), due("P2", 260, engine: "aux"), due("P3", 250, on: "Brae")]
+  records = fleet_with(fitted, cork: 8)
+  expect outline(only("Alba", records)) == ["Alba at Vigo: P2 (Cork)", "Alba at Cork: P1"]
+  expect hours(only("Alba", records)) == ["Alba Cork 8.00 8.00 0.00 0.00 16.00"]
+  expect outline(only("Brae", records)) == ["Brae at Cork: P3"]
+  expect hours(only("Brae", records)) == ["Brae Cork 8.00 8.00 0.00 0.00 8.00"]
+  expect flagged_ships(records) == []
+}
+
+test "a part that can't be forecast flags each ship that its swaps name" {
+  var records = fleet_with([due("P1", 250)])
+  records.parts[0].overhauled = -100 * hour
+  records.swaps = [
+    swap_on("Alba", -100, fitted: "P1"),
+    swap_on("Brae", -50, fitted: "P1"),
+    swap_on("Brae", -50, fitted: "P9"),
+  ]
+  expect outline(only("Alba", records)) == ["{problems}: P1"]
+  expect outline(only("Brae", records)) == ["{problems}: P1, P9"]
+  expect printed(only("Cara", records)) == []
+  expect flagged_ships(records) == ["Alba", "Brae"]
+
+  // A removal counts too, even from before the overhaul or in the future.
+  records.swaps.push(swap_on("Cara", each(-900, 900), removed: "P1"))
+  expect outline(only("Cara", records)) == ["{problems}: P1"]
+}
+
+test "one that has no swaps flags only the fleet" {
+  var records = Records { ..fleet_with([due("P1", 250)]), swaps: [] }
+  records.parts[0].overhauled = hour
+  expect outline(forecast_of(records)) == ["{problems}: P1"]
+  expect flagged_ships(records) == []
+}
+
+test "a ship has only its own readings to check" {
+  var records = fleet_with([due("P1", 250), due("P3", 250, on: "Brae")])
+  records.ships[1].engines[0].readings = read_all([(50, 1000)])
+  expect outline(only("Alba", records)) == ["Alba at Cork: P1"]
+  expect outline(only("Brae", records)) == ["Brae at Cork: P3", "{to_check}: Brae/main"]
+  expect only("Brae", records).doubts[0].1 is :in_future(_)
+  expect flagged_ships(records) == []
+}
+
+fn with_doubt_on_brae() -> Records {
+  var records = fleet_with([due("P1", 250), due("P3", 4000, on: "Brae")])
+  records.parts[1].overhauled = -500 * hour
+  records.swaps[1].at = -500 * hour
+  records.ships[1].engines[0].readings =
+    read_all([(-500, 1000), (-400, 1000), (-300, 1000), (0, 1500)])
+  records
+}
+
+test "a counter in doubt doesn't flag a ship that has none of its parts" {
+  records = with_doubt_on_brae()
+  expect outline(only("Alba", records)) == ["Alba at Cork: P1"]
+  expect printed(only("Brae", records))
+    == printed(forecast_of(records)).filter(((title, _)) => title != "Alba at Cork")
+  expect flagged_ships(records) == ["Brae"]
+}
+
+test "a part takes the doubt with it to another ship, in a row that still names every part" {
+  var records = with_doubt_on_brae()
+  records.parts.push(due("P4", 4000).part)
+  records.parts[2].overhauled = -500 * hour
+  records.swaps += [
+    swap_on("Brae", -350, removed: "P3", fitted: "P4"),
+    swap_on("Alba", -350, fitted: "P3"),
+    swap_on("Brae", -100, removed: "P4"),
+  ]
+  (alba, brae) = (only("Alba", records), only("Brae", records))
+  expect outline(alba) == ["{in_doubt}: Brae/main", "Alba at Cork: P1", "{later}: P3"]
+  expect outline(brae) == ["{in_doubt}: Brae/main", "{to_check}: Brae/main"]
+  expect alba.in_doubt.values() == [Set.of(["P3", "P4"])] and brae.in_doubt == alba.in_doubt
+  expect flagged_ships(records) == ["Alba", "Brae"]
+}
+
+test "an engine that isn't in the fleet is listed for its own ship, and where its parts are now" {
+  var records = fleet_with([due("P1", 2000)])
+  records.parts[0].overhauled = -100 * hour
+  records.swaps += [
+    swap_on("Sold", -100, fitted: "P1"),
+    swap_on("Sold", -50, removed: "P1"),
+    swap_on("Brae", -50, fitted: "P1", engine: "old"),
+    swap_on("Brae", -10, removed: "P1", engine: "old"),
+  ]
+  expect outline(only("Alba", records)) == ["{later}: P1", "{to_check}: Brae/old, Sold/main"]
+  expect outline(only("Brae", records)) == ["{to_check}: Brae/old"]
+  expect printed(only("Cara", records)) == []
+  expect flagged_ships(records) == []
+}
