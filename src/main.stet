@@ -3,24 +3,33 @@ import cli
 import io
 import tasks
 import ./fleet_server
-import ./forecast { Records }
+import ./forecast { Forecast, Records }
 import ./maintenance_server
+import ./one_ship
 import ./report
-import ./units { day, time_of }
+import ./units { Time, day, time_of }
 
 // Lists each overhaul under the last suitable port call with room before it falls due.
 // FLEET_URL and MAINTENANCE_URL say where the two servers are.
-data Options is cli.Cli {
+data Options {
   margin: Days = 30,  // also place jobs due up to N days after a voyage plan ends
+  ship: Text?,        // print only this ship's report, and exit with 1 only for its flags
 }
+
+Options is cli.Cli { ship as "--ship NAME" }
 
 type Days = Int where 0 <= it <= 36_500
 
 // Each holds the message for the user.
-type Failure = bad_setting(LogLine) | unreadable_server(LogLine) | lost_output(LogLine)
+type Failure =
+  | bad_setting(LogLine)
+  | unknown_ship(LogLine)
+  | unreadable_server(LogLine)
+  | lost_output(LogLine)
 
 table exit_code(failure: Failure) -> u8 {
   :bad_setting(_)       => 2
+  :unknown_ship(_)      => 2
   :unreadable_server(_) => 3
   :lost_output(_)       => 4
 }
@@ -51,6 +60,16 @@ fn fetch_records() -> Records {
   Records { ships, parts, swaps }
 }
 
+fn forecast_for(options: Options, records: Records, now: Time) -> Forecast {
+  fleet = forecast.make(records, now, options.margin * day)
+  name = options.ship else return fleet
+  if not records.ships.any(ship => ship.name == name) {
+    fail Failure.unknown_ship("the fleet has no ship named {name}")
+  }
+
+  one_ship.narrow(fleet, records.swaps, name)
+}
+
 fn run(options: Options) -> u8 {
   // Nothing is printed unless both servers were read.
   claim before io.write_stdout(_) { fetch_records returned _ }
@@ -60,8 +79,14 @@ fn run(options: Options) -> u8 {
   claim if succeeds {
     any fetch_records() returned fetched {
       any Clock.now() returned now {
-        outcome = forecast.make(fetched, time_of(now), options.margin * day)
-        io.printed() == report.text(outcome).bytes
+        fleet = forecast.make(fetched, time_of(now), options.margin * day)
+        outcome = if options.ship is some(name) {
+          one_ship.narrow(fleet, fetched.swaps, name)
+        } else {
+          fleet
+        }
+
+        io.printed() == report.text(outcome, options.ship).bytes
           and result == if outcome.has_flags() { 1 } else { 0 }
       }
     }
@@ -70,8 +95,8 @@ fn run(options: Options) -> u8 {
   records = fetch_records()
 
   // The clock is read last, so that a record made during the fetch isn't in the future.
-  outcome = forecast.make(records, time_of(Clock.now()), options.margin * day)
-  io.write_stdout(report.text(outcome)) catch e {
+  outcome = forecast_for(options, records, time_of(Clock.now()))
+  io.write_stdout(report.text(outcome, options.ship)) catch e {
     fail Failure.lost_output("the report was lost: {e}")
   }
 
@@ -87,7 +112,7 @@ fn main() -> u8 {
   options = cli.read<Options>("engine-jobs") catch e { return cli.report(e) }
   run(options) catch failure {
     match failure {
-      :bad_setting(line) | :unreadable_server(line) | :lost_output(line) =>
+      :bad_setting(line) | :unknown_ship(line) | :unreadable_server(line) | :lost_output(line) =>
         io.report(exit_code(failure), "engine-jobs: {line}")
     }
   }

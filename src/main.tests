@@ -59,7 +59,12 @@ const sections = """
 
   """
 
-shared type Servers {}
+shared type Servers { ships: Text = ships_body }
+
+// It has no engines or calls.
+fn Servers.add_cara(edit self) {
+  @ships = @ships.replace(`"ships": [`, `"ships": [{"name": "Cara", "engines": []}, `)
+}
 
 Servers is Peers {
   fn respond(edit self, request: PeerRequest) -> FakeResponse {
@@ -69,11 +74,12 @@ Servers is Peers {
     expect token == "Bearer placeholder-{request.peer}"
 
     match (request.peer[..], request.route[1..]) {
-      ("fleet", ["ships"]) => FakeResponse { body: ships_body }
+      ("fleet", ["ships"]) => FakeResponse { body: @ships }
       ("fleet", ["ships", "MV Alba", "engines", "main", "readings"]) => FakeResponse {
         body: readings_body,
       }
       ("fleet", ["ships", "MV Alba", "voyage"]) => FakeResponse { body: voyage_body }
+      ("fleet", ["ships", "Cara", "voyage"]) => FakeResponse { body: `{"calls": []}` }
       ("maintenance", ["parts"]) => FakeResponse { body: parts_body }
       ("maintenance", ["swaps"]) => FakeResponse { body: swaps_body }
       else => FakeResponse { status: 404 }
@@ -212,6 +218,65 @@ test "a call that's sent twice changes nothing, unless a copy has a limit" {
     set_peer_behavior("fleet", Behavior { path, body: voyage_body.replace(oslo, copies) })
     run = run_command("")
     expect run.exit_code == 3 and run.stdout == "" and run.stderr.contains("listed twice")
+  })
+}
+
+fn opening_for(ship: Str) -> Text {
+  "Forecast for {ship} at 2027-03-01 09:00. Times are UTC, and hours are the highest possible.\n"
+}
+
+test "one ship's report names it, and leaves out storage" {
+  with_servers(() => {
+    run = run_command(`--ship "MV Alba"`)
+    expect run.exit_code == 0 and run.stderr == ""
+    expect run.stdout == "{opening_for("MV Alba")}\n{sections.cut_text("\nIn storage").0}"
+  })
+}
+
+test "a ship's exit code tells of its own flags, with a margin before or after its name" {
+  options = each("--ship NAME --margin 60", "--margin 60 --ship NAME")
+  with_servers(() => {
+    Peers.add_cara()
+    alba = run_command(options.replace("NAME", `"MV Alba"`))
+    expect alba.exit_code == 1
+    expect alba.stdout.lines()[2] == "FLAGGED: no suitable port before the limit"
+
+    cara = run_command(options.replace("NAME", "Cara"))
+    expect cara.exit_code == 0 and cara.stdout == opening_for("Cara")
+  })
+}
+
+test "a ship that isn't in the fleet is named, and gets no report" {
+  name = each("Zeta", "mv alba", "Alba", "MV Alba ", "Ægir", "")
+  with_servers(() => {
+    run = run_command("--ship \"{name}\"")
+    expect run.exit_code == 2 and run.stdout == ""
+    expect run.stderr.contains("the fleet has no ship named") and run.stderr.contains(name)
+  })
+}
+
+test "nor does a ship that only the swaps name" {
+  with_servers(() => {
+    body = swaps_body.replace("MV Alba", "Sold")
+    set_peer_behavior("maintenance", Behavior { path: "/swaps", body })
+    run = run_command("--ship Sold")
+    expect run.exit_code == 2 and run.stdout == ""
+  })
+}
+
+test "--ship needs a name, as the help says" {
+  with_servers(() => {
+    run = run_command(each("--ship", "--ship --margin 60"))
+    expect run.exit_code == 2 and run.stdout == ""
+    expect run_command("--help").stdout.contains("--ship NAME")
+  })
+}
+
+test "a server that can't be read gives 3, whether or not the fleet has the ship" {
+  with_servers(() => {
+    set_peer_behavior("maintenance", Behavior { path: "/swaps", response: :status(404) })
+    run = run_command(each(`--ship "MV Alba"`, "--ship Zeta"))
+    expect run.exit_code == 3 and run.stdout == ""
   })
 }
 

@@ -289,15 +289,18 @@ fn sections(forecast: Forecast) -> List<Section> {
   flagged + port_sections(jobs, now) + rest
 }
 
-fn opening(now: Time) -> Text {
-  "Forecast at {time_text(now)}. Times are UTC, and hours are the highest possible.\n"
+fn opening(now: Time, ship: Text?) -> Text {
+  subject = ship.map(name => "Forecast for {printf.replace_control_chars(name)}") else "Forecast"
+  "{subject} at {time_text(now)}. Times are UTC, and hours are the highest possible.\n"
 }
 
-pub fn text(forecast: Forecast) -> Text {
+// `ship` is the one that the forecast has been cut down to, if any.
+pub fn text(forecast: Forecast, ship: Text? = none) -> Text {
   claim result.bytes
-    == opening(forecast.now).bytes + sections(forecast).flat_map(section => section.text().bytes)
+    == opening(forecast.now, ship).bytes
+      + sections(forecast).flat_map(section => section.text().bytes)
 
-  var report = opening(forecast.now)
+  var report = opening(forecast.now, ship)
   for section in sections(forecast) { report.add(section.text()) }
   report
 }

@@ -241,6 +241,14 @@ test "a server's text can't forge a line or control the terminal" {
   expect printed.lines().size == 5 and not printed.contains("\u{1b}")
 }
 
+test "a ship's report names it in the first line, which the name can't break" {
+  expect text(Forecast { now: 0 }, "Cara")
+    == "Forecast for Cara at 1970-01-01 00:00. Times are UTC, and hours are the highest possible.\n"
+
+  printed = text(Forecast { now: 0 }, "Cara\u{1b}[2J\n")
+  expect printed.lines().size == 1 and not printed.contains("\u{1b}")
+}
+
 test "hours are rounded up, by less than a tenth" (running: Seconds) {
   (whole, some(tenth)) = hours_text(running).cut('.') else panic("there's always a point")
   shown = ((whole.to_int() else -1) * 10 + (tenth.to_int() else -1)) * hour / 10
