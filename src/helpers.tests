@@ -77,20 +77,25 @@ pub fn alba(calls: [Call], fitted: [Fitted]) -> Forecast {
   forecast_of(records_of([ship("Alba", calls)], fitted))
 }
 
-// The report's titles, each with the cells of its rows. A call is given by its port alone.
-pub fn printed(outcome: Forecast) -> List<(Text, List<List<Text>>)> {
+// The report's titles, each with the cells of its lines. The first line has the columns' names.
+pub fn tables(outcome: Forecast) -> List<(Text, List<List<Text>>)> {
   var sections = List<(Text, List<List<Text>>)>()
   for section in report.text(outcome).split_text("\n\n").list()[1..] {
-    rows = section.lines()[2..].map(line => {
-      line.split_text("  ")
-        .filter(cell => not cell.is_blank())
-        .map(cell => copy cell.trim().cut(',').0)
+    lines = section.lines()[1..].map(line => {
+      line.split_text("  ").filter(cell => not cell.is_blank()).map(cell => copy cell.trim())
     })
 
-    sections.push((section.lines()[0].cut(',').0, rows))
+    sections.push((section.lines()[0], lines))
   }
 
   sections
+}
+
+// The report's titles, each with the cells of its rows. A call is given by its port alone.
+pub fn printed(outcome: Forecast) -> List<(Text, List<List<Text>>)> {
+  tables(outcome).map(((title, lines)) => {
+    (copy title.cut(',').0, lines[1..].map(cells => cells.map(cell => copy cell.cut(',').0)))
+  })
 }
 
 // A line for each section of jobs, with their serials and any cell after "Last reading".

@@ -2,8 +2,9 @@
 import ./counters { Reading }
 import ./forecast { Records, Ship }
 import ./helpers {
-  Fitted, call_at, due, forecast_of, hours, no_port, no_room, outline, plan, printed, records_of,
+  Fitted, call_at, due, forecast_of, hours, no_port, outline, plan, printed, records_of, tables,
 }
+import ./parts { Part }
 import ./units { day, hour }
 
 const problems = "FLAGGED: can't be forecast"
@@ -153,4 +154,118 @@ test "an engine that isn't in the fleet is listed for its own ship, and where it
   expect outline(only("Brae", records)) == ["{to_check}: Brae/old"]
   expect printed(only("Cara", records)) == []
   expect flagged_ships(records) == []
+}
+
+// ## Small, muddled fleets, against cutting up the fleet's printed report
+
+// A part moves every 10 hours from hour -30, and may have one more swap that never happened.
+data Career {
+  places: [Place; 3],
+  limit: Limit,
+  overhauled: Past,
+  stray_swap: Stray,
+  listing: Listing,
+}
+
+data Fleet { careers: [Career; 6], readings: [(Past, Value); 2], offers: Offer }
+
+type Place = Int where 0 <= it <= 5   // 5 is storage.
+type Stray = Int where 0 <= it <= 30  // Most name no engine, and aren't sent.
+type Limit = Int where 1 <= it <= 12
+type Past = Int where -35 <= it <= 1
+type Value = Int where 0 <= it <= 99  // Most gain on the clock.
+type Offer = Int where 0 <= it <= 16
+type Listing = Int where 0 <= it <= 9  // 0 leaves it out of the list of parts.
+
+// The fleet has only the first three.
+const engines: List<(Text, Text)> = [
+  ("Alba", "main"),
+  ("Alba", "aux"),
+  ("Alba II", "main"),
+  ("Alba II", "old"),
+  ("Sold", "main"),
+]
+
+fn Fleet.records(self) -> Records {
+  var records = Records { ships: [], parts: [], swaps: [] }
+  for i, name in ["Alba", "Alba II"] {
+    var ship = helpers.ship(name, plan(vigo: @offers, cork: 8))
+    ship.engines[0].readings = read_all([(-30, 10), (@readings[i].0, @readings[i].1)])
+    records.ships.push(ship)
+  }
+
+  for i, career in @careers {
+    part = Part { ..due("P{i}", career.limit * 35).part, overhauled: career.overhauled * hour }
+    if career.listing > 0 { records.parts.push(part) }
+    for turn, place in career.places {
+      (ship, engine) = engines.get(place) else continue
+      records.swaps.push(swap_on(ship, turn * 10 - 30, none, part.serial, engine))
+      if turn < 2 {
+        records.swaps.push(swap_on(ship, turn * 10 - 20, part.serial, none, engine))
+      }
+    }
+
+    if engines.get(career.stray_swap) is some((ship, engine)) {
+      records.swaps.push(swap_on(ship, -5, part.serial, none, engine))
+    }
+  }
+
+  records
+}
+
+fn is_job_on(ship: Str, cells: [Text]) -> Bool {
+  cells.get(5) is some(engine) and engine.starts_with("{ship}/")
+}
+
+// `aboard` has the serials of the ship's jobs.
+fn Fleet.keeps(self, ship: Str, aboard: [Text], title: Str, cells: [Text]) -> Bool {
+  if cells[0].starts_with("{ship}/") { return true }
+  if title == "Workshop hours" { return cells[0] == ship }
+  if title == in_doubt {
+    return cells[3].split_text(", ").any(serial => aboard.has(serial))
+  }
+
+  if title == problems {
+    return @records().swaps.any(swap => {
+      swap.engine.ship == ship and (swap.removed == cells[0] or swap.fitted == cells[0])
+    })
+  }
+
+  if title == to_check {
+    return cells[1].starts_with("isn't in the fleet")
+      and aboard.any(serial => @careers[serial[1] - '0'].was_aged_in(cells[0]))
+  }
+
+  is_job_on(ship, cells)
+}
+
+fn Career.was_aged_in(self, name: Str) -> Bool {
+  any turn, place in @places {
+    engines.get(place) is some((ship, engine))
+      and name == "{ship}/{engine}"
+      and @overhauled < turn * 10 - 20
+  }
+}
+
+test "a ship's report is the fleet's, less the rows that don't concern it" (fleet: Fleet) {
+  records = fleet.records()
+  whole = forecast.make(records, 0, 0)
+  rows = tables(whole).flat_map(((_, lines)) => copy lines[1..])
+
+  var listed = List<Text>()
+  for ship in records.ships {
+    aboard = rows.filter(cells => is_job_on(ship.name, cells)).map(cells => cells[0])
+    var expected = List<(Text, List<List<Text>>)>()
+    for (title, lines) in tables(whole) {
+      kept = lines[1..].filter(cells => fleet.keeps(ship.name, aboard, title, cells))
+      if not kept.is_empty() { expected.push((title, [lines[0]] + kept)) }
+    }
+
+    outcome = narrow(whole, records.swaps, ship.name)
+    expect tables(outcome) == expected
+    expect outcome.has_flags() == expected.any(((title, _)) => title.starts_with("FLAGGED"))
+    listed += aboard
+  }
+
+  expect listed.sorted() == whole.jobs.map(job => job.outlook.part.serial).sorted()
 }
