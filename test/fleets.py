@@ -9,9 +9,9 @@ sys.path.insert(0, str(pathlib.Path(__file__).resolve().parent.parent / "demo"))
 from demo import SMALL_FLEET, call, day, part, reading, run
 
 
-def sections(answers, exit_code):
+def sections(answers, *options, exit_code):
     """The words of each row of the report, under its section's title."""
-    done = run([os.environ["PROGRAM"]], answers, capture_output=True, text=True)
+    done = run([os.environ["PROGRAM"], *options], answers, capture_output=True, text=True)
     assert (done.returncode, done.stderr) == (exit_code, ""), (done.returncode, done.stderr)
     blocks = [block.splitlines() for block in done.stdout.split("\n\n")[1:]]
     return {lines[0].split(",")[0]: [row.split() for row in lines[2:]] for lines in blocks}
@@ -59,6 +59,18 @@ def check_large_fleet(in_doubt, ships=100, engines=4, days=3650, parts_per_engin
     started = time.monotonic()
     found = sections(answers, exit_code=1 if in_doubt else 0)
     print(f"{len(parts)} parts and {len(swaps)} swaps took {time.monotonic() - started:.1f} s")
+
+    # S50's parts ran on the counters in doubt of the nine ships before it.
+    if in_doubt:
+        aboard = {row[0] for row in found["S50 at Port2"]}
+        named = [row for row in found["FLAGGED: hours in doubt"]
+                 if row[0].startswith("S50/") or aboard & {word.rstrip(",") for word in row[6:]}]
+        assert {row[0].split("/")[0] for row in named} == {f"S{n}" for n in range(41, 51)}
+        assert sections(answers, "--ship", "S50", exit_code=1) == {
+            "FLAGGED: hours in doubt": named,
+            "S50 at Port2": found["S50 at Port2"],
+            "Records to check": [row for row in found["Records to check"] if row[0].startswith("S50/")],
+        }
 
     # The day before each reading that's set aside counts as 24 hours, and not 10.
     hours = days * 10
