@@ -13,6 +13,27 @@ pub proof fn no_part_runs_unseen(records: Records, now: Time, margin: Seconds, s
   }
 }
 
+// A job is for a listed part, on one of the fleet's ships.
+pub proof fn no_job_is_made_up(records: Records, now: Time, margin: Seconds, job: Job) {
+  claim if make(records, now, margin) returns forecast {
+    if forecast.jobs.has(job) {
+      records.parts.has(job.outlook.part)
+        and any ship in records.ships { ship.name == job.engine.ship }
+    }
+  }
+
+  if make(records, now, margin) returns forecast and forecast.jobs.has(job) {
+    unlimited = make_unlimited(records, now, margin).jobs
+    if unlimited.map(first => workshops.unshared(first)).find(workshops.unshared(job)) is some(i) {
+      prove workshops.unshared(unlimited[i]) == workshops.unshared(job)
+      prove is_right_job(unlimited[i], records, now, margin)
+      prove look_up(records.ships, job.engine) is not none
+      prove records.parts.filter(part => standing(part, records, now) is :fitted)[i]
+        == job.outlook.part
+    }
+  }
+}
+
 // ## A part's hours
 // `running` gives every second in which an engine really ran, which the program never knows.
 

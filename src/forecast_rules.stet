@@ -41,6 +41,7 @@ pub spec fn engines_of(moves: [Move]) -> [EngineId] {
 // An engine and its ship's calls, or none if the fleet doesn't list it.
 pub spec fn look_up(ships: [Ship], id: EngineId) -> (Engine, List<Call>)? {
   claim if result is some((_, calls)) { calls.size <= Size.max_items() }
+  claim result is none or any listed in ships { listed.name == id.ship }
 
   ship = ships.last() else return none
   look_up_on(ship, ship.engines.size, id) else look_up(ships[..ships.size - 1], id)
@@ -48,6 +49,7 @@ pub spec fn look_up(ships: [Ship], id: EngineId) -> (Engine, List<Call>)? {
 
 pub spec fn look_up_on(ship: Ship, count: Int, id: EngineId) -> (Engine, List<Call>)? {
   claim if result is some((_, calls)) { calls.size <= Size.max_items() }
+  claim result is none or ship.name == id.ship
   decreases max(count, 0)
 
   engine = ship.engines.get(count - 1) else return none
@@ -196,4 +198,20 @@ pub spec fn is_right_job(job: Job, records: Records, now: Time, margin: Seconds)
         and job.placement == ports.place(calls, part.work, due.at, now, margin)
       none => job.placement is :after_plan
     }
+}
+
+// ## Part of a forecast
+
+// It says nothing that the whole doesn't.
+pub spec fn Forecast.is_within(self, whole: Forecast) -> Bool {
+  @now == whole.now
+    and (every job in @jobs { whole.jobs.has(job) })
+    and (every spare in @stored { whole.stored.has(spare) })
+    and (every problem in @problems { whole.problems.has(problem) })
+    and (every key, serials in @in_doubt {
+      whole.in_doubt.get(key) is some(all) and identical(all, serials)
+    })
+    and (every workshop in @workshops { whole.workshops.has(workshop) })
+    and (every doubt in @doubts { whole.doubts.has(doubt) })
+    and every id, _ in @unknown_engines { whole.unknown_engines.has(id) }
 }

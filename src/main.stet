@@ -61,6 +61,9 @@ fn fetch_records() -> Records {
 }
 
 fn forecast_for(options: Options, records: Records, now: Time) -> Forecast {
+  claim fails
+    == (options.ship is some(wanted) and every ship in records.ships { ship.name != wanted })
+
   fleet = forecast.make(records, now, options.margin * day)
   name = options.ship else return fleet
   if not records.ships.any(ship => ship.name == name) {
