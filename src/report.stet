@@ -1,8 +1,11 @@
 // Writes a forecast out for the engineers, with whatever is flagged first.
+part proofs/report
+
 import printf
 import unicode { Align }
 import ./counters { CounterInDoubt, Doubt, Reading }
-import ./forecast { Forecast, Job, Outlook, Problem }
+import ./forecast { Forecast, Job, Outlook, Problem, Swap }
+import ./one_ship
 import ./parts { Due }
 import ./ports { NextPort }
 import ./swaps { EngineId }
@@ -100,6 +103,12 @@ fn in_doubt_row(id: EngineId, counter: CounterInDoubt, serials: Set<Text>) -> Li
   [engine_text(id), reading.counter, value_text(reading), serials.keys().sorted().join(", ")]
 }
 
+fn doubt_row(id: EngineId, doubt: Doubt) -> List<Text> { [engine_text(id), doubt_text(doubt)] }
+
+fn unknown_engine_row(id: EngineId) -> List<Text> {
+  [engine_text(id), "isn't in the fleet, so parts were aged as if it ran nonstop"]
+}
+
 fn workshop_row(workshop: Workshop) -> List<Text> {
   [
     workshop.ship,
@@ -158,7 +167,7 @@ fn Section.text(self) -> Text {
 }
 
 fn port_section(title: Text, jobs: [Job], now: Time) -> Section {
-  claim result.title == title
+  claim result.title == title and lists_just(result, jobs, now)
   claim every job in jobs { has_port_row(result, job, now) }
 
   if jobs.all(job => job.placement is :at_port(_, none)) {
@@ -178,6 +187,8 @@ fn port_sections(jobs: [Job], now: Time) -> List<Section> {
     if job.placement is :at_port(call, _) { shows_at(result, call, job, now) }
   }
 
+  claim are_port_sections(result, jobs, now)
+
   var jobs_by_call = Map<(Text, Time, Text), List<Job>>()
   for i, job in jobs {
     invariant every done in jobs[..i] {
@@ -186,6 +197,14 @@ fn port_sections(jobs: [Job], now: Time) -> List<Section> {
             is some(there)
           and there.has(done)
       }
+    }
+
+    invariant every other: (Text, Time, Text) {
+      (jobs_by_call.get(other) else []) == jobs[..i].filter(done => call_key(done) == other)
+    }
+
+    invariant every other, _ in jobs_by_call {
+      any done in jobs[..i] { call_key(done) == other }
     }
 
     :at_port(call, _) = job.placement else continue
@@ -199,16 +218,15 @@ fn port_sections(jobs: [Job], now: Time) -> List<Section> {
 }
 
 fn records_to_check(forecast: Forecast) -> List<List<Text>> {
-  var rows = List<List<Text>>()
-  for (id, doubt) in forecast.doubts.sorted_by(((id, _)) => id) {
-    rows.push([engine_text(id), doubt_text(doubt)])
-  }
+  claim every row: List<Text> { result.has(row) == is_to_check(row, forecast) }
 
-  for id in forecast.unknown_engines.keys().sorted() {
-    rows.push([engine_text(id), "isn't in the fleet, so parts were aged as if it ran nonstop"])
-  }
+  doubts = forecast.doubts.sorted_by(((id, _)) => id)
+  unknown = forecast.unknown_engines.keys().sorted()
+  doubts.map(((id, doubt)) => doubt_row(id, doubt)) + unknown.map(id => unknown_engine_row(id))
+}
 
-  rows
+fn jobs_by_urgency(forecast: Forecast) -> List<Job> {
+  forecast.jobs.sorted_by(job => job.outlook.urgency())
 }
 
 fn sections(forecast: Forecast) -> List<Section> {
@@ -244,8 +262,11 @@ fn sections(forecast: Forecast) -> List<Section> {
     any key, serials in forecast.in_doubt { row == in_doubt_row(key.0, key.1, serials) }
   }
 
+  // Nor has any other section a row that the forecast doesn't give it.
+  claim has_only_its_rows(result, forecast)
+
   now = forecast.now
-  jobs = forecast.jobs.sorted_by(job => job.outlook.urgency())
+  jobs = jobs_by_urgency(forecast)
   no_port = jobs.filter(job => job.placement is :no_port(_)).map(job => job_row(job, now))
   no_room = jobs.filter(job => job.placement is :no_room(_, _)).map(job => job_row(job, now))
   later = jobs.filter(job => job.placement is :after_plan).map(job => job_row(job, now))
@@ -286,7 +307,30 @@ fn sections(forecast: Forecast) -> List<Section> {
       rows: records_to_check(forecast),
     },
   ]
-  flagged + port_sections(jobs, now) + rest
+  prove has_just(
+    flagged[0],
+    no_port_title,
+    forecast.jobs.filter(job => job.placement is :no_port(_)),
+    job => job_row(job, now),
+  )
+  prove has_just(
+    flagged[1],
+    no_room_title,
+    forecast.jobs.filter(job => job.placement is :no_room(_, _)),
+    job => job_row(job, now),
+  )
+  prove has_just(flagged[2], problems_title, forecast.problems, one => problem_row(one.0, one.1))
+  prove has_just(rest[0], workshops_title, forecast.workshops, one => workshop_row(one))
+  prove has_just(
+    rest[1],
+    later_title,
+    forecast.jobs.filter(job => job.placement is :after_plan),
+    job => job_row(job, now),
+  )
+  prove has_just(rest[2], storage_title, forecast.stored, spare => part_row(spare, now))
+  calls = port_sections(jobs, now)
+  prove identical((flagged + calls + rest)[4..4 + calls.size], calls[..])
+  flagged + calls + rest
 }
 
 fn opening(now: Time, ship: Text?) -> Text {
@@ -303,4 +347,16 @@ pub fn text(forecast: Forecast, ship: Text? = none) -> Text {
   var report = opening(forecast.now, ship)
   for section in sections(forecast) { report.add(section.text()) }
   report
+}
+
+// Every row of a ship's report is in the fleet's too, with the same cells and under the same
+// heading.
+pub proof fn a_ship_has_only_the_fleets_rows(fleet: Forecast, changes: List<Swap>, ship: Text) {
+  claim if one_ship.narrow(fleet, changes, ship) returns narrowed {
+    if sections(narrowed) returns own {
+      if sections(fleet) returns whole { are_among(own, whole) }
+    }
+  }
+
+  if one_ship.narrow(fleet, changes, ship) returns narrowed { rows_are_kept(narrowed, fleet) }
 }
