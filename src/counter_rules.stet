@@ -180,9 +180,7 @@ pub proof fn doubt_goes_by_the_latest(readings: [Reading], i: Int) {
   claim doubtful_end(sorted, sorted[i].counter)
     == if is_set_aside_alone(used(sorted[..i], sorted[i]), sorted[i]) { sorted[i] } else { none }
 
-  prove every j in i + 1..sorted.size { sorted[j].counter != sorted[i].counter } by {
-    prove comes_before(sorted[i], sorted[j], readings) and readings.has(sorted[j])
-  }
+  prove every j in i + 1..sorted.size { sorted[j].counter != sorted[i].counter }
 }
 
 // ## What makes no difference

@@ -21,17 +21,6 @@ pub proof fn no_job_is_made_up(records: Records, now: Time, margin: Seconds, job
         and any ship in records.ships { ship.name == job.engine.ship }
     }
   }
-
-  if make(records, now, margin) returns forecast and forecast.jobs.has(job) {
-    unlimited = make_unlimited(records, now, margin).jobs
-    if unlimited.map(first => workshops.unshared(first)).find(workshops.unshared(job)) is some(i) {
-      prove workshops.unshared(unlimited[i]) == workshops.unshared(job)
-      prove is_right_job(unlimited[i], records, now, margin)
-      prove look_up(records.ships, job.engine) is not none
-      prove records.parts.filter(part => standing(part, records, now) is :fitted)[i]
-        == job.outlook.part
-    }
-  }
 }
 
 // ## A part's hours
@@ -275,7 +264,6 @@ pub proof fn only_a_limit_moves_a_job(records: Records, now: Time, margin: Secon
     unlimited = make_unlimited(records, now, margin).jobs
     if unlimited.map(first => workshops.unshared(first)).find(workshops.unshared(job)) is some(i) {
       right_job_awaits_booking(unlimited[i], records, now, margin)
-      prove workshops.unshared(unlimited[i]) == workshops.unshared(job)
       prove workshops.is_booked_well(job, forecast.jobs, now)
         and workshops.is_held_well(job, forecast.jobs, now)
       prove if job.placement.last_choice() is some(last) {
@@ -285,7 +273,6 @@ pub proof fn only_a_limit_moves_a_job(records: Records, now: Time, margin: Secon
       }
 
       prove job.placement is not :no_room(_, _)
-      prove job.placement is not :no_port(:none_with_room)
     }
   }
 }
