@@ -21,12 +21,27 @@ For real servers, set `FLEET_URL` and `MAINTENANCE_URL`, and run `tmp/main`. If 
 
 | Exit code | Meaning |
 |-|-|
-| 0 | Nothing is flagged |
+| 0 | Nothing in the report is flagged |
 | 1 | A job has no port or no room before its limit, a part can't be forecast, or a part's hours are in doubt. The demo ends this way |
-| 2 | A setting or an option is wrong |
+| 2 | A setting or an option is wrong, or the fleet has no such ship. There's no report |
 | 3 | A server couldn't be read, or sent something invalid. There's no report |
 | 4 | The report couldn't be written |
 | 102 | Memory ran out, as when a server announces an answer that's too large to hold. There's no report |
+
+## One ship's report
+
+`--ship NAME` prints what concerns that ship, under a first line that begins `Forecast for NAME at`. It works with `--margin`, and the exit code is 1 only if this report has a flag.
+
+    python3 demo/demo.py tmp/main --ship Alba
+
+The rows are the fleet's, with the same cells, headings and order. These stay:
+
+- **The parts that are now fitted to its engines,** so each job is in just one ship's report. Parts in storage are in none.
+- **A part that can't be forecast,** if any of its swaps names the ship, since it may be aboard.
+- **The rows for its calls and engines,** under "Workshop hours", "FLAGGED: hours in doubt" and "Records to check".
+- **Another ship's counter in doubt, if it names a part that's now aboard.** That flags this ship too, and the row still names all its parts. An engine that the fleet doesn't list also stays under "Records to check", if a part that's now aboard was aged in it.
+
+The name is compared exactly. Parts move between ships, so the whole fleet's records are still read. If any can't be, the exit code is 3, whatever the name.
 
 ## Workshop hours
 
@@ -88,7 +103,8 @@ Each `GET` returns one JSON object, with its list in any order. Times are RFC 33
 The proofs start from the records as they've been read from the two servers, and end at the report's rows. They cover every calculation that finishes, and don't rule out a crash. They take the swaps, overhauls and voyage plans to be true.
 
 Proved:
-- **What's printed** is the report of the forecast for the records that were fetched. Nothing of it is printed unless both servers were read. Once it's printed, the exit code is 1 if something is flagged, and 0 if not.
+- **What's printed** is the report of the forecast for the records that were fetched, cut down to one ship if that's asked for. Nothing of it is printed unless both servers were read. Once it's printed, the exit code is 1 if something in it is flagged, and 0 if not.
+- **Every row of a ship's report is in the fleet's,** with the same cells and under the same heading. It has just the rows that "One ship's report" lists. Each job is in the report of just one ship, which the fleet has. If a fitted part's hours are in doubt, its ship's report names it and is flagged, whichever ship the counter is on. A name is refused just when the fleet has no such ship. The rest of this list is about the fleet's report.
 - **No part goes missing.** Each listed part is in the forecast once, as a job, in storage or flagged, and has a row under the right heading. It can't be forecast just when its records meet one of the conditions in NOTES.md. An unlisted serial is flagged just when it hasn't come out of its last engine or has a swap in the future. No part is shown in storage, or left out as scrapped, unless it was never fitted or a record says that it came out of the engine that it last went into.
 - **A part is never too young.** Its hours are at least what it really ran since its overhaul, in all its engines, whenever they ran and however their counters were replaced. That assumes that no counter missed any running between two of its readings that are used. A mistyped reading that isn't set aside can make that untrue, and so can a counter that rounds, is replaced without a new name or is put back.
 - **It gains hours only while fitted.** They're never more than the time that it has spent in engines since its overhaul.
@@ -111,11 +127,12 @@ Only tested:
 - That a counter which shows whole hours loses less than one, even if it then goes back.
 - The order in which jobs are booked and room is held. The report for small, crowded fleets is compared with a slow model of the rule.
 - That ordering the hours that are wanted leaves nothing moved or flagged for room.
-- The reason that's given for a part that can't be forecast, and "Records to check".
+- The reason that's given for a part that can't be forecast, and what the fleet's report lists under "Records to check".
+- That a ship's report has the fleet's columns and order, its first line, and reading the options. For small fleets with moved parts and bad records, it's compared with cutting up the fleet's printed report.
 - That the report is the same to the letter, however the servers order their lists, including ships and calls.
 - The calls to the servers, reading their answers, their failures, and which of the exit codes 2 to 4 is given.
-- Speed. A script runs the built program on 100 ships with 20,000 parts and ten years of daily readings, and again with 1,200 counters in doubt. Each takes about 5 seconds and under 300 MB. A third run shares 20,000 jobs among 5,900 calls that are too few for them, in about a second.
+- Speed. A script runs the built program on 100 ships with 20,000 parts and ten years of daily readings, and again with 1,200 counters in doubt, for the fleet and for one ship. Each takes about 5 seconds and under 300 MB. Another run shares 20,000 jobs among 5,900 calls that are too few for them, in about a second.
 
 As a check on the claims themselves, generated fleets are played out hour by hour, with replaced counters, overhauls, bad swaps and wrong readings, and then on into their voyage plans. Each part's age, due time, port and printed row are compared with what happened.
 
-To read the claims, start with `make_unlimited` and `make` in src/forecast.stet, and with src/forecast_promises.stet. Their terms are in src/forecast_rules.stet, src/counter_rules.stet, src/workshop_rules.stet and src/swaps.stet, and the lemmas are in src/proofs/.
+To read the claims, start with `make_unlimited` and `make` in src/forecast.stet, and with src/forecast_promises.stet and src/one_ship.stet. Their terms are in src/forecast_rules.stet, src/counter_rules.stet, src/workshop_rules.stet and src/swaps.stet, and the lemmas are in src/proofs/.
