@@ -100,24 +100,33 @@ Each `GET` returns one JSON object, with its list in any order. Times are RFC 33
 
 ## What's proved and what's tested
 
-The proofs start from the records as they've been read from the two servers, and end at the report's rows. They cover every calculation that finishes, and don't rule out a crash. They take the swaps, overhauls and voyage plans to be true.
+The proofs start from the records as they've been read from the two servers, and end at which rows the report has. They don't rule out a crash.
 
-Proved:
+They take the swaps, overhauls and voyage plans to be true, and the readings that are used not to miss any running. **A wrong reading that isn't set aside can make a part's hours too low, with or without a flag.** So can a counter that rounds, is replaced without a new name or is put back. Due times and ports go by those hours, so the job may then be listed too late.
+
+Proved of any report:
 - **What's printed** is the report of the forecast for the records that were fetched, cut down to one ship if that's asked for. Nothing of it is printed unless both servers were read. Once it's printed, the exit code is 1 if something in it is flagged, and 0 if not.
-- **Every row of a ship's report is in the fleet's,** with the same cells and under the same heading. It has just the rows that "One ship's report" lists. Each job is in the report of just one ship, which the fleet has. If a fitted part's hours are in doubt, its ship's report names it and is flagged, whichever ship the counter is on. A name is refused just when the fleet has no such ship. The rest of this list is about the fleet's report.
+- **Every row of a ship's report is in the fleet's,** with the same cells and under the same heading. A name is refused just when the fleet has no such ship.
+- **A ship's report has just the rows that "One ship's report" lists.** So each job is in just one, and a fitted part whose hours are in doubt always flags its own ship. Finding which parts were aged in an engine that the fleet doesn't list is only tested.
+
+Proved of the fleet's report:
 - **No part goes missing.** Each listed part is in the forecast once, as a job, in storage or flagged, and has a row under the right heading. It can't be forecast just when its records meet one of the conditions in NOTES.md. An unlisted serial is flagged just when it hasn't come out of its last engine or has a swap in the future. No part is shown in storage, or left out as scrapped, unless it was never fitted or a record says that it came out of the engine that it last went into.
-- **A part is never too young.** Its hours are at least what it really ran since its overhaul, in all its engines, whenever they ran and however their counters were replaced. That assumes that no counter missed any running between two of its readings that are used. A mistyped reading that isn't set aside can make that untrue, and so can a counter that rounds, is replaced without a new name or is put back.
+- **A part is never too young, if the readings that are used are right.** Its hours are at least what it really ran since its overhaul, in all its engines, whenever they ran and however their counters were replaced.
 - **It gains hours only while fitted.** They're never more than the time that it has spent in engines since its overhaul.
-- **Its hours are no higher than sound readings allow.** The engines could have run in a way that gives it just those hours, with none running for longer than its counter gained. An engine's readings are sound if no counter goes back or gains on the clock, and its counters' times in use don't overlap. For other readings, it's proved that the hours follow the rules for setting a reading aside, and those can err high.
-- **Just the parts that a counter in doubt affects are named,** under that counter, and the exit code is then 1. Each counter that affects a part has one row, and the section has no other. An engine whose readings are sound never has one. The claims about hours, due times and ports hold whether or not a part is named.
+- **Its hours are no higher than sound readings allow.** It really could have run that long. An engine's readings are sound if no counter goes back or gains on the clock, and no two counters are in use at once. With other readings, the hours follow the rules for setting one aside, and may be too high.
+- **Just the parts that a counter in doubt affects are named,** under that counter, and the exit code is then 1. Each counter that affects a part has one row, and the section has no other. An engine whose readings are sound never has one. A part that's named may have run for longer than is shown.
 - **A part is due at the first limit that it reaches,** to within a second and never later, going by its hours, its ship's voyage plan and its calendar date.
 - **A job is only listed under a call where it can start before either limit.** It's flagged as having no port just when there's no such call. The exception is a job that's due beyond the margin, or never, which is always listed apart and takes no room.
 - **A job is only moved if no later choice has room for it,** and only flagged for room if no choice has. That goes by the booked work alone, so a late job is never the reason. Which job gets a call that several want is only tested.
 - **No call is given more work than it offers,** booked and held together. That takes a call with a limit to be listed once. Refusing a plan that repeats one is only tested.
 - **Room is held at a suitable call,** and no earlier one has enough left. A flagged job goes without only if none has, and it's told `none planned` just when no call is suitable.
 - **Each call with a limit has its row** until its departure, with the totals of the jobs that are booked, held and wanted there. Limits change no part's hours or due time. On a ship with none, no job is moved or told that there's no room.
-- **Order makes no difference** to any part's hours, due time, port or flag. That covers the order of the readings, swaps and parts, repeated readings and swaps, and readings from the future. It takes the serials to be distinct, and refusing a list that repeats one is only tested.
-- **A reading that's set aside is as if it had never been sent,** in the same respects, unless the reading just before it went back too. Nor is a high one covered if it takes the one before with it, or if it's its counter's last, and another counter was first read at the same moment as that one. A high one that's its counter's latest can change who's named as in doubt, and that row's reading, but nothing else. Among sound readings, a low one between two from its own counter is always set aside, if it meets the rule above.
+- **The order of the readings, swaps and parts makes no difference** to any part's hours, due time, port or flag. Nor do repeated readings and swaps, or readings from the future. That takes the serials to be distinct, and refusing a list that repeats one is only tested.
+- **A reading that's set aside by itself is as if it had never been sent,** for every part's hours, due time, port and flag. Among sound readings, a low one between two from its own counter is always set aside, if it meets the rule under "Running it". But:
+  - A high reading that's its counter's latest still puts that counter in doubt.
+  - If a high reading takes the one before it along, neither is covered. The hours can be higher than if just one of the two had been sent.
+  - A reading isn't covered if the one just before it went back.
+  - Nor is a counter's latest reading, if that counter and another were first read at the same moment.
 
 Only tested:
 - Adding months to a date, which gives the calendar date above.
