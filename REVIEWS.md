@@ -24,3 +24,29 @@ In 1 to 5, P1 was overhauled and fitted at the first reading, and the engine rea
 8. **A job can be flagged for room though all would fit,** as in README.md's example of 4, 8 and 8 hours. That errs on the safe side.
 
 One more isn't written down anywhere: **with `--ship` given twice, the last wins without a word.** `--ship Alba --ship Cara` prints Cara's report and exits with 0, though Alba has an overdue part. The first line does name Cara.
+
+## 2027-01-07, at 3a1799c: a second review, and no bug found
+
+### What was tried
+All of it ran the built program against local servers, and went where the first review hadn't.
+- 60,000 random histories of one counter, read from minutes to 30 hours apart, in tenths or whole hours. Some had wrong values, with or without corrections. Hours were compared with what really ran, which found gap 9. Apart from corrected histories, no part that README.md's tested rules cover lost over an hour unflagged, except on whole-hour counters. There rounding and a wrong value add up, and the worst loss was 1.9 hours.
+- 20,000 month limits, at month ends, on leap days and with offsets, against Python's calendar. All agreed.
+- Addresses with a path or a query, both servers on one host with their own tokens, and https. Ship and engine names such as `..`, `a?b` and the empty one.
+- Other spellings of JSON numbers and times, repeated keys, odd unknown fields, and lists that were missing, null or empty.
+- Chunked answers, those with no length, and connections closed between calls. A fleet of 100 ships where up to every call failed once. A closed standard output.
+- Speed, with many stays, counters, ships or faulty records. See the last list.
+
+### Gaps for the owner to decide
+These follow the written rules too. The calls are as above. In each, P1's limit is 450, it was overhauled and fitted to Alba/main at -300, and the engine really ran nonstop. So it has 300 hours and belongs at Vigo. **The program lists it too late or at no port, and exits with 0.**
+
+9. **Correcting every wrong reading, as README.md says to, can turn a right answer into a wrong one.** A reads 900 at -1000, 1200 at -300 (for 1000) and 13000 at 0 (for 1300). P1 is at Vigo with 300 hours, and is flagged as in doubt. The ship then sends both right values, with the same times. The flag clears, and P1 moves to Oslo with 100 hours. The right 1000 is set aside as mistyped, on the word of the 13000, which is set aside too. Both are listed to check, but the wrong 1200 is used and isn't listed. Removing the 13000 from the server gives the right answer. Should a reading that has been corrected still count against the one before it?
+10. **A replaced counter that's still reported overrules the new one.** At -300, A reads 1000 and its replacement B reads 0. B reads 300 at 0. A, now stopped, is reported again as 1000 at -250 and -50. Each reading is just what its counter showed, yet P1 is at Oslo with 100 hours, though B measured 300. **Nothing is listed.** README.md assumes that no reading misses any running, but of two counters in use at once it only says that the hours may be too high. Should they be listed to check?
+11. **A misspelled serial is taken for a scrapped part.** The fitting at -300 and a removal at -100 both say `p1`, and P1 is fitted again at -100. It's at Oslo with 100 hours, and `p1` appears nowhere in the report.
+12. **A missing fitting puts a running part in storage.** If P1's fitting was never entered, it's in storage with no hours, and is in no ship's report. If `/swaps` answers with an empty list, that goes for every part, even one that's past its calendar limit.
+13. **A misspelled optional field drops a limit.** With `hours_limit: 450` and `month_limit: 60`, P1 is due after the voyage plan, in five years. The only sign is a `-` under "Limit".
+14. **The planned hours per day are never compared with the counter.** A reads 0 at -300 and 300 at 0. With both rates given as 6, P1 is at Oslo. With both as 0, it's due "not while idle". Nothing is listed.
+
+Smaller things:
+- **With a token, a plain `http://` address on another machine is refused,** with exit code 2. That's safe, but README.md doesn't say so, and the message tells the user to call `web.any_plaintext_address`.
+- **The 30 seconds are for a whole answer.** One that arrives steadily over 35 seconds fails three times, and the exit code is 3. The message speaks of "10 s by default".
+- **Very dense readings are slow if parts have been in many engines.** README.md's large fleet has each part in ten engines since its overhaul. It took 3 seconds with daily readings, 15 with one every four hours, and 124 seconds and 3 GB with hourly ones. If every part was overhauled two years ago, the hourly run takes 19 seconds. It isn't counted as a bug, since SPEC.md's readings are sporadic.
