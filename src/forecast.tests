@@ -279,11 +279,15 @@ test "a job that two copied readings send to a port past its limit is flagged" {
     """
 }
 
-// The words of each row under "FLAGGED: hours in doubt".
-fn rows_in_doubt(forecast: Forecast) -> List<Text> {
+// The words of each row under a heading.
+fn rows_under(title: Str, forecast: Forecast) -> List<Text> {
   printed = report.text(forecast)
-  (_, some(rest)) = printed.cut_text("\nFLAGGED: hours in doubt\n") else return []
+  (_, some(rest)) = printed.cut_text("\n{title}\n") else return []
   rest.cut_text("\n\n").0.lines()[1..].map(line => line.words().list().join(" "))
+}
+
+fn rows_in_doubt(forecast: Forecast) -> List<Text> {
+  rows_under("FLAGGED: hours in doubt", forecast)
 }
 
 // Nothing else is flagged in these cases, so the exit code goes by these rows.
@@ -463,6 +467,52 @@ test "however many readings are wrong, a part keeps its hours or is named until 
 
   // Two low values for one moment count as a new counter, which a correction doesn't undo.
   if watches.all(watch => watch.runs + watch.rests > 0) { corrected.check_doubts([]) }
+}
+
+// ## A replaced counter that's still reported
+
+// For a forecast at hour 0. P1 was overhauled and fitted at the hour `since`.
+fn three_ports(readings: [Reading], hour_limit: Int = 450, since: Int = -300) -> Records {
+  calls: List<Call> = [day_at("Vigo", 100), day_at("Cork", 200), day_at("Oslo", 300)]
+  Records {
+    ..alba_with(readings, calls: calls),
+    parts: [large_pump("P1", hour_limit, since)],
+    swaps: [swap_on("Alba", since, fitted: "P1")],
+  }
+}
+
+fn Forecast.check_pump(self, hours: Int, port: Str) {
+  expect @pump_age() == hours * hour
+  expect @jobs[0].placement.booked_at()?.port == port
+}
+
+fn Forecast.rows_to_check(self) -> List<Text> { rows_under("Records to check", self) }
+
+fn replaced_row(at: Int) -> Text {
+  "Alba/main counter A read 1000.0 at {time_text(at * hour)}, after it was replaced"
+}
+
+test "a replaced counter that's still reported doesn't overrule the new one" {
+  (hours, port) = each((300, "Vigo"), (200, "Cork"))
+  stopped = read_all([(-300, 1000), (-250, 1000), (-50, 1000)])
+  forecast = forecast_at(0, three_ports(stopped + [read(-300, "B", 0), read(0, "B", hours)]))
+  forecast.check_pump(hours, port)
+  expect forecast.rows_to_check() == [replaced_row(-250)]
+  forecast.check_doubts([])
+}
+
+test "a repeated value means an idle engine only until there's a newer counter" {
+  stopped = read_all([(-400, 900), (-300, 1000), (-150, 1000), (-50, 1000)])
+  forecast = forecast_at(0, three_ports(stopped + [read(-300, "B", 0), read(-200, "B", 100)]))
+  forecast.check_pump(300, "Vigo")
+  expect forecast.jobs[0].last_read == -200 * hour
+  expect forecast.rows_to_check() == [replaced_row(-150)]
+  forecast.check_doubts([])
+
+  idle = forecast_at(0, three_ports(stopped))
+  idle.check_pump(50, "Oslo")
+  expect idle.rows_to_check().is_empty()
+  idle.check_doubts([])
 }
 
 // ## A fleet that's played out an hour at a time, so that each part's true age is known
