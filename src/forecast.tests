@@ -515,6 +515,91 @@ test "a repeated value means an idle engine only until there's a newer counter" 
   idle.check_doubts([])
 }
 
+// The engine runs and then rests. Then its counter may be read or replaced, and one of those that
+// came out earlier may be reported.
+data Shift { runs: Length, rests: Pick, ending: Ending, reported: Pick? }
+type Ending = unread | counter_read | replaced(is_old_one_read: Bool)
+
+// The readings of the counters in use, those of the stopped ones, and the hours that were run.
+data Logbook { now: Int = 0, live: List<Reading>, stopped: List<Reading> = [], ran: Int = 0 }
+
+fn Logbook.of(shifts: [Shift]) -> Logbook {
+  var book = Logbook { live: [read(0, "0", 1000)] }, taken_out = List<Reading>()
+  for shift in shifts {
+    book.now += shift.runs + shift.rests + 1
+    book.ran += shift.runs
+    if shift.reported is some(pick) and taken_out.get(taken_out.size - 1 - pick) is some(last) {
+      book.stopped.push(Reading { ..last, at: book.now * hour })
+    }
+
+    reading = read(book.now, "{taken_out.size}", 1000 + book.ran)
+    if shift.ending is :counter_read | :replaced(true) { book.live.push(reading) }
+    if shift.ending is :replaced(_) {
+      taken_out.push(reading)
+      book.live.push(Reading { ..reading, counter: "{taken_out.size}" })
+    }
+  }
+
+  book
+}
+
+// Whether a stopped counter's final value had been read before.
+fn Logbook.is_old_news(self, reading: Reading) -> Bool {
+  (@live + @stopped).any(earlier => {
+    earlier.at < reading.at and Reading { ..earlier, at: reading.at } == reading
+  })
+}
+
+test "however long replaced counters are reported, a part keeps its hours" (shifts: List<Shift>) {
+  book = Logbook.of(shifts)
+  forecast = forecast_at(book.now, alba_with(book.live + book.stopped))
+  expect forecast.pump_age() >= book.ran * hour
+  expect forecast.in_doubt.is_empty()
+
+  news = book.stopped.filter(reading => not book.is_old_news(reading))
+  expect forecast.jobs == forecast_at(book.now, alba_with(book.live + news)).jobs
+
+  again = book.stopped.filter(reading => book.is_old_news(reading))
+  rows = again.group_by(reading => reading.counter).map((name, sent) => {
+    value = "{sent[0].shown / hour}.0 at {time_text(sent[0].at)}"
+    "Alba/main counter {name} read {value}, after it was replaced"
+  })
+
+  expect forecast.rows_to_check() == rows
+}
+
+test "a mistyped reading between a replaced counter's reports takes no hours away" (
+  shifts: List<Shift>,
+  is_too_high: Bool,
+  is_corrected: Bool,
+) {
+  book = Logbook.of(shifts)
+  unsent = forecast_at(book.now, alba_with(book.live + book.stopped))
+  for i in 1..book.stopped.size {
+    (before, after) = (book.stopped[i - 1], book.stopped[i])
+    if before.counter != after.counter { continue }
+
+    right = if is_too_high { after } else { before }
+    slip = Reading {
+      at: if is_corrected { right.at } else { (before.at + after.at) / 2 },
+      counter: right.counter,
+      shown: if is_too_high { right.shown * 10 } else { right.shown / 10 },
+    }
+
+    forecast = forecast_at(book.now, alba_with(book.live + book.stopped + [slip]))
+    expect forecast.pump_age() >= book.ran * hour
+    if is_corrected { expect forecast.in_doubt.is_empty() }
+
+    // It can only be set aside if it's compared with the reading before it.
+    is_interrupted = book.live.any(reading => before.at <= reading.at < after.at)
+    if not is_interrupted and not book.is_old_news(before) {
+      listed: Doubt = if is_too_high { :ahead_of_clock(slip) } else { :went_back(slip) }
+      expect forecast.jobs == unsent.jobs and forecast.in_doubt.is_empty()
+      expect forecast.listed() == [listed] + unsent.listed()
+    }
+  }
+}
+
 // ## A fleet that's played out an hour at a time, so that each part's true age is known
 
 type Pick = Int where 0 <= it <= 2
