@@ -18,6 +18,8 @@
 12. The order of the servers' lists makes no difference to the report.
 13. Every row of a ship's report is in the fleet's report too, with the same cells and under the same heading.
 14. Each job has its row in just one ship's report.
+15. A replaced counter that stands still is never taken for an idle engine. README.md gives the rule and its limit.
+16. Sound readings are all used as they stand, and are never listed or flagged.
 
 ## Other rules
 - The two servers send what README.md says they do.
@@ -40,7 +42,9 @@
 - A part that's removed at a counter's first reading, or is fitted or overhauled at its latest, has spent no time between them.
 - A gain up to an hour over the clock is taken for rounding. That reading is used and isn't listed, but the counter's next one takes its place, unless it goes back or is set aside.
 - A low reading gets no allowance for rounding. So a replacement needs a new name, or its first reading may be taken for a slip and its parts lose hours.
-- A counter that's put back needs a new name too. With the old one, the stretches on both sides of its return count as nonstop running, and nothing is listed.
+- A counter that's put back needs a new name too. With the old one, the stretches on both sides of its return count as nonstop running, and nothing is listed unless it repeats its previous value.
+- Of two counters, the newer is the one that was first read later, then the one that was last read later, and then the one whose name sorts last.
+- A replaced counter's "previous value" is any that it has at the time of its previous reading, whether or not that's used. Of several values for one moment, only the highest can be a repeat. The rule is then applied again to the readings that the other rules leave, so that a mistyped one doesn't hide the repeat after it.
 - Repeated readings and swaps count once. Of swaps at the same time, removals come first.
 - A part can't be forecast if, since its overhaul, it was fitted while already fitted or removed from where it wasn't. Nor can it if it was fitted to two engines at once, has a swap or an overhaul in the future, or is now in an engine that the fleet doesn't list. Nor if, since it was last fitted, it has only been removed from other engines, however long ago that was. Adding the missing swap clears that.
 - Past time in an engine that the fleet doesn't list counts as nonstop running, and that engine is listed under "Records to check".

@@ -14,6 +14,7 @@ pub type Doubt =
   | went_back(Reading)
   | ahead_of_clock(Reading)
   | disputed(Reading)  // A later reading gains on the clock from it, but not from the one before.
+  | after_replacement(Reading)  // It only repeats a counter that has stopped.
   | in_future(Reading)
 
 // A counter whose latest reading is set aside for gaining on the clock, and took no other along.
@@ -72,6 +73,40 @@ fn in_order(take readings: List<Reading>) -> List<Reading> {
   readings.dedup()
   proof has_one_ordering(readings, old readings)
   readings
+}
+
+// Those that were taken after a newer counter's first reading.
+fn read_after_replacement(readings: [Reading]) -> Set<Reading> {
+  oldest_first = times_in_use(readings)
+    .entry_list()
+    .sorted_by(entry => (entry.value.0, entry.value.1, entry.key[..]))
+
+  var replaced = Map<Text, Time>()
+  for i in 1..oldest_first.size { replaced[oldest_first[i - 1].key] = oldest_first[i].value.0 }
+
+  Set.of(readings.filter(reading => replaced.get(reading.counter) is some(at) and at < reading.at))
+}
+
+// A counter that stands still after it was replaced says nothing about the engine. This removes
+// and returns those of the `late` readings that repeat a value from their counter's previous time.
+fn remove_repeats(edit sorted: List<Reading>, late: Set<Reading>) -> List<Reading> {
+  if late.is_empty() { return [] }
+
+  sent = Set.of(sorted)
+  var repeats = Set<Reading>(), last_read = Map<Text, Time>()
+  for reading in sorted {
+    if late.has(reading)
+        and last_read.get(reading.counter) is some(at)
+        and at < reading.at
+        and sent.has(Reading { ..reading, at }) {
+      repeats.add(reading)
+    }
+
+    last_read[reading.counter] = reading.at
+  }
+
+  sorted.retain(reading => not repeats.has(reading))
+  repeats.keys()
 }
 
 // Each span starts where the one before it ends.
@@ -197,8 +232,19 @@ pub fn rebuild(readings: [Reading], now: Time) -> History {
   }
 
   var spans = List<Span>(), doubts = List<Doubt>()
-  past = in_order(readings.filter(reading => reading.at <= now))
-  (kept, doubtful_ends) = sift(past, edit doubts)
+  var past = in_order(readings.filter(reading => reading.at <= now))
+  late = read_after_replacement(past)
+  var repeats = remove_repeats(edit past, late)
+  if not repeats.is_empty() { past = in_order(past) }  // They may have settled a tie.
+
+  var (kept, doubtful_ends) = sift(past, edit doubts)
+
+  // A mistyped reading mustn't hide that the one after it is a repeat.
+  repeats += remove_repeats(edit kept, late)
+  for _, of_counter in in_order(repeats).group_by(reading => reading.counter) {
+    doubts.push(:after_replacement(of_counter[0]))
+  }
+
   for i, reading in kept {
     invariant spans == spans_up_to(kept[..i])
 

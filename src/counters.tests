@@ -121,6 +121,39 @@ test "a reading from the future doesn't decide which of two counters was replace
   expect spans_of(readings + [read(101, "A", 900)]) == spans_of(readings)
 }
 
+test "a counter that's read again at the very moment of its replacement was idle" {
+  readings = [read(0, "A", 900), read(40, "A", 900), read(40, "B", 0), read(100, "B", 0)]
+  expect spans_of(readings) == [(0, 40, 0), (40, 100, 0)]
+  expect doubts_of(readings).is_empty()
+}
+
+test "a replaced counter's reading is used unless it repeats the previous value" {
+  readings = [read(0, "A", 900), read(20, "A", 910), read(20, "B", 0), read(100, "B", 5)]
+  expect spans_of(readings + [read(50, "A", 910)]) == [(0, 20, 10), (20, 100, 5)]
+  expect spans_of(readings + [read(50, "A", each(900, 911))])
+    == [(0, 20, 10), (20, 50, 30), (50, 100, 50)]
+}
+
+test "a replaced counter's repeats don't end its doubt" {
+  readings = [read(0, "A", 900), read(20, "A", 950), read(20, "B", 0), read(50, "A", 950)]
+  expect rebuild(readings, 100 * hour).in_doubt
+    == [CounterInDoubt { first_read: 0, latest: readings[1] }]
+  expect doubts_of(readings) == [:ahead_of_clock(readings[1]), :after_replacement(readings[3])]
+}
+
+test "of two counters that were first read together, the newer is the one that's read last" {
+  readings = [read(0, "A", 900), read(0, "B", 0), read(20, "A", 900), read(90, "B", 5)]
+  expect doubts_of(readings + [read(each(89, 90), "A", 900)]) == [:after_replacement(readings[2])]
+  expect doubts_of(readings + [read(91, "A", 900)]).is_empty()
+  expect doubts_of(readings + [read(101, "A", 900)])
+    == [:after_replacement(readings[2]), :in_future(read(101, "A", 900))]
+}
+
+test "a repeat that's set aside doesn't settle the order of the rest" {
+  readings = [read(0, "A", 900), read(0, "B", 0), read(30, "B", 5), read(30, "C", 0)]
+  expect spans_of(readings + [read(50, "A", 900)]) == spans_of(readings)
+}
+
 type Small = Int where 0 <= it <= 6
 
 test "the order of arrival makes no difference" (reports: List<(Small, Bool, Small)>) {

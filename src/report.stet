@@ -69,6 +69,7 @@ fn doubt_text(doubt: Doubt) -> Text {
     :went_back(reading) => "{reading_text(reading)}, which is less than before"
     :ahead_of_clock(reading) => "{reading_text(reading)}, a gain of more hours than had passed"
     :disputed(reading) => "{reading_text(reading)}, which is too low if a later reading is right"
+    :after_replacement(reading) => "{reading_text(reading)}, after it was replaced"
     :in_future(reading) => "{reading_text(reading)}, which is in the future"
   }
 }
