@@ -43,6 +43,50 @@ pub spec fn ordered(readings: [Reading]) -> [Reading] {
   arranged(readings, readings)
 }
 
+pub spec fn is_newer(counter: Text, other: Text, readings: [Reading]) -> Bool {
+  a = service(readings, counter) else (0, 0)
+  b = service(readings, other) else (0, 0)
+  (a.0, a.1, counter[..]) > (b.0, b.1, other[..])
+}
+
+pub spec fn is_after_replacement(reading: Reading, readings: [Reading]) -> Bool {
+  opaque
+
+  any other in readings {
+    other.at < reading.at and is_newer(other.counter, reading.counter, readings)
+  }
+}
+
+// The two are from one counter, and are in order.
+pub spec fn precedes(first: Reading, second: Reading) -> Bool {
+  first.counter == second.counter and (first.at, -first.shown) < (second.at, -second.shown)
+}
+
+// Its counter had the same value when it was read before.
+pub spec fn is_repeat(reading: Reading, among: [Reading]) -> Bool {
+  opaque
+
+  any previous in among {
+    precedes(previous, reading)
+      and previous.shown == reading.shown
+      and every other in among { not precedes(other, reading) or other.at <= previous.at }
+  }
+}
+
+pub spec fn without_repeats(among: [Reading], readings: [Reading]) -> [Reading] {
+  opaque
+
+  claim every reading: Reading {
+    result.has(reading)
+      == (among.has(reading)
+        and not (is_after_replacement(reading, readings) and is_repeat(reading, among)))
+  }
+
+  among.filter(
+    reading => not (is_after_replacement(reading, readings) and is_repeat(reading, among))
+  )
+}
+
 // The rule in README.md. `previous` is the last reading that was used.
 pub spec fn is_too_low(previous: Reading?, reading: Reading, next: Reading?) -> Bool {
   went_back(previous, reading)
@@ -103,8 +147,13 @@ pub spec fn up_to(readings: [Reading], now: Time) -> [Reading] {
   readings.filter(reading => reading.at <= now)
 }
 
+// The readings that the rules for low and high ones see.
+pub spec fn considered(readings: [Reading], now: Time) -> [Reading] {
+  without_repeats(up_to(readings, now), up_to(readings, now))
+}
+
 pub spec fn relied_on(readings: [Reading], now: Time) -> [Reading] {
-  used(ordered(up_to(readings, now)), none)
+  without_repeats(used(ordered(considered(readings, now)), none), up_to(readings, now))
 }
 
 pub spec fn nonstop(start: Time, end: Time) -> Span {
@@ -156,7 +205,7 @@ pub spec fn doubtful_end(sorted: [Reading], counter: Text) -> Reading? {
 }
 
 pub spec fn is_in_doubt(counter: CounterInDoubt, readings: [Reading], now: Time) -> Bool {
-  past = up_to(readings, now)
+  past = considered(readings, now)
   doubtful_end(ordered(past), counter.latest.counter) == counter.latest
     and service(past, counter.latest.counter)?.0 == counter.first_read
 }
@@ -209,7 +258,9 @@ pub proof fn order_is_ignored(readings: [Reading], others: [Reading], now: Time)
   prove every reading in a { b.has(reading) }
   prove every reading in b { a.has(reading) }
 
-  has_one_ordering(ordered(a), b)
+  same_readings_same_repeats(a, b)
+  same_readings_same_order(considered(readings, now), considered(others, now))
+  same_repeats_are_removed(used(ordered(considered(readings, now)), none), a, b)
 }
 
 // Reading `i` alone is set aside as too low or too high, and the one just before it isn't low. That
@@ -235,37 +286,33 @@ pub spec fn settles_no_tie(slip: Reading, readings: [Reading]) -> Bool {
   }
 }
 
+// A wrong value from such a counter can also decide which of its readings are repeats.
+pub spec fn is_still_reported(counter: Text, readings: [Reading]) -> Bool {
+  any reading in readings {
+    reading.counter == counter and is_after_replacement(reading, readings)
+  }
+}
+
 // It's as if the slip had never been sent, however many times it was. But as its counter's latest
 // reading, which a low slip never is, it puts that counter in doubt.
 pub proof fn slip_is_ignored(readings: [Reading], now: Time, i: Int, slip: Reading) {
-  require ordered(up_to(readings, now)).get(i) == slip
-  require is_lone_slip_at(i, ordered(up_to(readings, now)), up_to(readings, now))
+  spec all = considered(readings, now)
+  spec others = readings.filter(reading => reading != slip)
 
-  claim are_equivalent(readings, readings.filter(reading => reading != slip), now)
-  claim is_latest(slip, up_to(readings, now))
-    or have_same_doubts(readings, readings.filter(reading => reading != slip), now)
+  require ordered(all).get(i) == slip and is_lone_slip_at(i, ordered(all), all)
+  require not is_still_reported(slip.counter, up_to(readings, now))
 
-  all = up_to(readings, now)
-  rest = up_to(readings.filter(reading => reading != slip), now)
-  sorted = ordered(all)
-  prove every reading in rest { all.has(reading) and reading != slip }
-  prove every reading in all { reading == slip or rest.has(reading) }
-  prove used(sorted[..i], sorted[i]).last() is some(previous)
-    and sorted[..i].has(previous)
-    and previous.counter == slip.counter
-    and comes_before(previous, slip, all)
-  if i + 1 < sorted.size { prove comes_before(slip, sorted[i + 1], all) }
-  rest_keep_their_order(sorted, i, all, rest)
-  skipping_changes_nothing(sorted, all, i, sorted.size)
-  if not is_latest(slip, all) {
-    prove every counter: Text {
-      doubtful_end(sorted, counter) == doubtful_end(ordered(rest), counter)
-        and service(all, counter)?.0 == service(rest, counter)?.0
-    } by {
-      prove any j in i + 1..sorted.size { sorted[j].counter == slip.counter }
-      skipping_leaves_the_doubt(sorted, all, i, sorted.size, counter)
-    }
-  }
+  claim are_equivalent(readings, others, now)
+  claim is_latest(slip, all) or have_same_doubts(readings, others, now)
+
+  past = up_to(readings, now)
+  rest = up_to(others, now)
+  prove is_all_but(slip, rest, past)
+  slip_is_not_first(all, i)
+  repeats_hide_no_tie(slip, past)
+  slip_hides_no_repeat(slip, rest, past)
+  slip_is_skipped(all, considered(others, now), i, slip)
+  same_repeats_are_removed(used(ordered(considered(others, now)), none), past, rest)
 }
 
 // ## Readings with nothing wrong in them
@@ -288,11 +335,13 @@ pub spec fn are_sound(readings: [Reading]) -> Bool {
 pub proof fn sound_readings_are_all_used(readings: [Reading], now: Time) {
   require are_sound(up_to(readings, now))
 
+  claim considered(readings, now) == up_to(readings, now)
   claim relied_on(readings, now) == ordered(up_to(readings, now))
 
   all = up_to(readings, now)
   sorted = ordered(all)
 
+  prove every reading in all { not is_after_replacement(reading, all) }
   all_are_used(sorted, none)
 }
 
@@ -305,6 +354,7 @@ pub proof fn sound_readings_leave_no_doubt(
 
   claim not is_in_doubt(counter, readings, now)
 
+  sound_readings_are_all_used(readings, now)
   none_is_doubtful(ordered(up_to(readings, now)), counter.latest.counter)
 }
 
@@ -331,6 +381,12 @@ pub proof fn low_reading_costs_nothing(
   sorted = ordered(all)
   prove up_to(all, now) == all and up_to(good, now) == good
   prove all.filter(reading => reading != low) == good
+  prove every reading in all {
+    service(all, reading.counter) == service(good, reading.counter)
+  }
+
+  prove every reading in all { not is_after_replacement(reading, all) }
+  prove considered(all, now) == all
   prove sorted.has(low)
   if sorted.find(low) is some(i) {
     rest_keep_their_order(sorted, i, all, good)
@@ -343,4 +399,50 @@ pub proof fn low_reading_costs_nothing(
     all_are_used(sorted[..i - 1], sorted[i - 1])
     slip_is_ignored(all, now, i, low)
   }
+}
+
+// The reading gives the final value of one of the good counters again, after the first reading of
+// one that came into use later.
+pub spec fn is_from_stopped_counter(reading: Reading, good: [Reading]) -> Bool {
+  (first_read, last_read) = service(good, reading.counter) else return false
+  good.has(Reading { ..reading, at: last_read }) and any other in good {
+    service(good, other.counter) is some((replaced, _)) and first_read < replaced < reading.at
+  }
+}
+
+// However often stopped counters are reported, it changes nothing. This doesn't rely on how
+// `without_repeats` words the rule.
+pub proof fn stopped_counters_cost_nothing(good: [Reading], stopped: [Reading], now: Time) {
+  require are_sound(good) and every reading in good + stopped { reading.at <= now }
+  require every reading in stopped { is_from_stopped_counter(reading, good) }
+  require every a in good {
+    every b in good {
+      a.counter == b.counter or service(good, a.counter)?.0 != service(good, b.counter)?.0
+    }
+  }
+
+  claim are_equivalent(good + stopped, good, now)
+  claim have_same_doubts(good + stopped, good, now)
+
+  all = good + stopped
+  prove up_to(all, now) == all and up_to(good, now) == good
+  prove every reading in stopped {
+    service(good, reading.counter) is some((_, last)) and last < reading.at
+  }
+
+  prove every reading in all {
+    service(all, reading.counter)?.0 == service(good, reading.counter)?.0
+  }
+
+  prove every reading in good { not is_after_replacement(reading, all) }
+  prove every reading in stopped { is_after_replacement(reading, all) }
+  prove every reading in stopped { is_repeat(reading, all) } by {
+    if service(good, reading.counter) is some((_, at)) {
+      standing_still_is_repeating(Reading { ..reading, at }, reading, all)
+    }
+  }
+
+  sound_readings_are_all_used(good, now)
+  same_readings_same_order(considered(all, now), good)
+  same_repeats_are_removed(used(ordered(good), none), all, good)
 }

@@ -77,12 +77,29 @@ fn in_order(take readings: List<Reading>) -> List<Reading> {
 
 // Those that were taken after a newer counter's first reading.
 fn read_after_replacement(readings: [Reading]) -> Set<Reading> {
+  claim every reading in readings {
+    result.has(reading) == is_after_replacement(reading, readings)
+  }
+
   oldest_first = times_in_use(readings)
     .entry_list()
     .sorted_by(entry => (entry.value.0, entry.value.1, entry.key[..]))
 
   var replaced = Map<Text, Time>()
-  for i in 1..oldest_first.size { replaced[oldest_first[i - 1].key] = oldest_first[i].value.0 }
+  for i in 1..oldest_first.size {
+    invariant every j in 0..oldest_first.size {
+      replaced.get(oldest_first[j].key)
+        == if j + 1 < i { oldest_first[j + 1].value.0 } else { none }
+    }
+
+    replaced[oldest_first[i - 1].key] = oldest_first[i].value.0
+  }
+
+  prove every entry in oldest_first { service(readings, entry.key) == entry.value }
+  prove every reading in readings {
+    (replaced.get(reading.counter) is some(at) and at < reading.at)
+      == is_after_replacement(reading, readings)
+  }
 
   Set.of(readings.filter(reading => replaced.get(reading.counter) is some(at) and at < reading.at))
 }
@@ -90,11 +107,22 @@ fn read_after_replacement(readings: [Reading]) -> Set<Reading> {
 // A counter that stands still after it was replaced says nothing about the engine. This removes
 // and returns those of the `late` readings that repeat a value from their counter's previous time.
 fn remove_repeats(edit sorted: List<Reading>, late: Set<Reading>) -> List<Reading> {
+  proved require are_in_order(sorted)
+
+  claim sorted
+    == (old sorted).filter(reading => not (late.has(reading) and is_repeat(reading, old sorted)))
+
   if late.is_empty() { return [] }
 
   sent = Set.of(sorted)
   var repeats = Set<Reading>(), last_read = Map<Text, Time>()
-  for reading in sorted {
+  for i, reading in sorted {
+    invariant every counter: Text { last_read.get(counter) == service(sorted[..i], counter)?.1 }
+    invariant every done: Reading {
+      repeats.has(done) == (sorted[..i].has(done) and late.has(done) and is_repeat(done, sorted))
+    }
+
+    proof repeat_goes_by_last_read(sorted, i)
     if late.has(reading)
         and last_read.get(reading.counter) is some(at)
         and at < reading.at
@@ -235,12 +263,18 @@ pub fn rebuild(readings: [Reading], now: Time) -> History {
   var past = in_order(readings.filter(reading => reading.at <= now))
   late = read_after_replacement(past)
   var repeats = remove_repeats(edit past, late)
-  if not repeats.is_empty() { past = in_order(past) }  // They may have settled a tie.
+  proof late_repeats_are_removed(ordered(up_to(readings, now)), late, up_to(readings, now))
+  proof rest_are_considered(readings, now)
+  if not late.is_empty() { past = in_order(past) }  // The repeats may have settled a tie.
+  prove past == ordered(considered(readings, now))
 
   var (kept, doubtful_ends) = sift(past, edit doubts)
 
   // A mistyped reading mustn't hide that the one after it is a repeat.
+  proof used_are_in_order(past, none)
+  proof late_repeats_are_removed(kept, late, up_to(readings, now))
   repeats += remove_repeats(edit kept, late)
+  prove kept == relied_on(readings, now)
   for _, of_counter in in_order(repeats).group_by(reading => reading.counter) {
     doubts.push(:after_replacement(of_counter[0]))
   }
@@ -264,6 +298,7 @@ pub fn rebuild(readings: [Reading], now: Time) -> History {
 
   last_read = kept.last()?.at
   spans.push(unmeasured(last_read else earliest, now))
+  prove every reading in kept { readings.has(reading) }
   proof measured_is_borne_out(readings, now)
   History { spans, last_read, doubts, in_doubt: counters_in_doubt(doubtful_ends, past) }
 }

@@ -46,6 +46,214 @@ proof fn dedup_gives_ordering(sorted: [Reading], readings: [Reading]) {
   }
 }
 
+spec fn have_same_members(readings: [Reading], others: [Reading]) -> Bool {
+  (every reading in readings { others.has(reading) })
+    and every reading in others { readings.has(reading) }
+}
+
+proof fn same_readings_same_order(readings: [Reading], others: [Reading]) {
+  require have_same_members(readings, others)
+
+  claim ordered(readings) == ordered(others)
+  claim every counter: Text { service(readings, counter) == service(others, counter) }
+
+  has_one_ordering(ordered(readings), others)
+}
+
+proof fn same_readings_same_repeats(readings: [Reading], others: [Reading]) {
+  require have_same_members(readings, others)
+
+  claim every reading in readings {
+    is_after_replacement(reading, readings) == is_after_replacement(reading, others)
+      and is_repeat(reading, readings) == is_repeat(reading, others)
+  }
+
+  same_readings_same_order(readings, others)
+}
+
+proof fn same_repeats_are_removed(among: [Reading], readings: [Reading], others: [Reading]) {
+  require every reading in among {
+    is_after_replacement(reading, readings) == is_after_replacement(reading, others)
+  }
+
+  claim without_repeats(among, readings) == without_repeats(among, others)
+
+  filter_same(
+    among,
+    reading => not (is_after_replacement(reading, readings) and is_repeat(reading, among)),
+    reading => not (is_after_replacement(reading, others) and is_repeat(reading, among)),
+  )
+}
+
+proof fn late_repeats_are_removed(among: [Reading], late: Set<Reading>, past: [Reading]) {
+  require every reading in among { past.has(reading) }
+  require every reading in ordered(past) {
+    late.has(reading) == is_after_replacement(reading, ordered(past))
+  }
+
+  claim among.filter(reading => not (late.has(reading) and is_repeat(reading, among)))
+    == without_repeats(among, past)
+
+  same_readings_same_repeats(ordered(past), past)
+  prove every reading in among { late.has(reading) == is_after_replacement(reading, past) }
+  filter_same(
+    among,
+    reading => not (late.has(reading) and is_repeat(reading, among)),
+    reading => not (is_after_replacement(reading, past) and is_repeat(reading, among)),
+  )
+}
+
+proof fn rest_are_considered(readings: [Reading], now: Time) {
+  spec past = up_to(readings, now)
+  spec rest = without_repeats(ordered(past), past)
+
+  claim ordered(rest) == ordered(considered(readings, now))
+  claim ordered(ordered(past)) == ordered(past)
+
+  same_readings_same_repeats(ordered(past), past)
+  same_readings_same_order(ordered(past), past)
+  same_readings_same_order(rest, considered(readings, now))
+}
+
+proof fn repeat_goes_by_last_read(sorted: [Reading], i: Int) {
+  require are_in_order(sorted) and 0 <= i < sorted.size
+
+  claim is_repeat(sorted[i], sorted)
+    == (service(sorted[..i], sorted[i].counter) is some((_, at))
+      and at < sorted[i].at
+      and sorted.has(Reading { ..sorted[i], at }))
+
+  prove every other in sorted {
+    precedes(other, sorted[i]) == (other.counter == sorted[i].counter and sorted[..i].has(other))
+  }
+}
+
+proof fn standing_still_is_repeating(since: Reading, reading: Reading, among: [Reading]) {
+  require among.has(since) and precedes(since, reading)
+  require every other in among {
+    other.counter != reading.counter or other.at < since.at or other.shown == reading.shown
+  }
+
+  claim is_repeat(reading, among)
+  decreases reading.at - since.at
+
+  if among.find_where(other => precedes(other, reading) and other.at > since.at) is some(i) {
+    standing_still_is_repeating(among[i], reading, among)
+  }
+}
+
+proof fn first_reading_is_kept(counter: Text, past: [Reading]) {
+  claim service(without_repeats(past, past), counter)?.0 == service(past, counter)?.0
+
+  prove every reading in past {
+    reading.counter != counter
+      or service(past, counter)?.0 != reading.at
+      or not is_repeat(reading, past)
+  }
+}
+
+proof fn repeats_hide_no_tie(slip: Reading, past: [Reading]) {
+  require settles_no_tie(slip, without_repeats(past, past))
+
+  claim settles_no_tie(slip, past)
+
+  first_read = service(past, slip.counter)?.0
+  if past.find_where(
+    other => other.counter != slip.counter and service(past, other.counter)?.0 == first_read
+  ) is some(i) {
+    first_reading_is_kept(slip.counter, past)
+    first_reading_is_kept(past[i].counter, past)
+    prove any other in without_repeats(past, past) { other.counter == past[i].counter }
+  }
+}
+
+spec fn is_all_but(slip: Reading, rest: [Reading], all: [Reading]) -> Bool {
+  all.has(slip)
+    and (every reading in rest { all.has(reading) and reading != slip })
+    and every reading in all { reading == slip or rest.has(reading) }
+}
+
+proof fn slip_is_not_first(all: [Reading], i: Int) {
+  spec sorted = ordered(all)
+
+  require is_lone_slip_at(i, sorted, all)
+
+  claim any previous in all { precedes(previous, sorted[i]) }
+
+  prove used(sorted[..i], sorted[i]).last() is some(previous)
+    and sorted[..i].has(previous)
+    and previous.counter == sorted[i].counter
+    and comes_before(previous, sorted[i], all)
+}
+
+proof fn counters_keep_their_order(slip: Reading, rest: [Reading], all: [Reading]) {
+  require is_all_but(slip, rest, all) and settles_no_tie(slip, all)
+  require any other in rest { other.counter == slip.counter and other.at <= slip.at }
+
+  claim every a in rest { service(rest, a.counter)?.0 == service(all, a.counter)?.0 }
+  claim every a in rest {
+    every b in rest {
+      is_newer(a.counter, b.counter, rest) == is_newer(a.counter, b.counter, all)
+    }
+  }
+
+  prove every a in rest { service(rest, a.counter)?.0 == service(all, a.counter)?.0 }
+  prove every a in rest {
+    a.counter == slip.counter or service(rest, a.counter) == service(all, a.counter)
+  }
+
+  prove if any other in rest { other.counter == slip.counter and other.at >= slip.at } {
+    service(rest, slip.counter) == service(all, slip.counter)
+  }
+}
+
+proof fn slip_hides_no_repeat(slip: Reading, rest: [Reading], all: [Reading]) {
+  require is_all_but(slip, rest, all) and settles_no_tie(slip, all)
+  require any previous in all { precedes(previous, slip) }
+  require not is_still_reported(slip.counter, all)
+
+  claim every reading in rest {
+    is_after_replacement(reading, rest) == is_after_replacement(reading, all)
+  }
+
+  claim is_all_but(slip, without_repeats(rest, rest), without_repeats(all, all))
+
+  counters_keep_their_order(slip, rest, all)
+  prove every reading in rest {
+    is_after_replacement(reading, rest) == is_after_replacement(reading, all)
+  }
+
+  prove every reading in rest {
+    reading.counter == slip.counter or is_repeat(reading, rest) == is_repeat(reading, all)
+  }
+}
+
+proof fn slip_is_skipped(all: [Reading], rest: [Reading], i: Int, slip: Reading) {
+  spec sorted = ordered(all)
+
+  require sorted.get(i) == slip and is_lone_slip_at(i, sorted, all) and is_all_but(slip, rest, all)
+
+  claim used(sorted, none) == used(ordered(rest), none)
+  claim is_latest(slip, all) or every counter: Text {
+    doubtful_end(sorted, counter) == doubtful_end(ordered(rest), counter)
+      and service(all, counter)?.0 == service(rest, counter)?.0
+  }
+
+  slip_is_not_first(all, i)
+  if i + 1 < sorted.size { prove comes_before(slip, sorted[i + 1], all) }
+  rest_keep_their_order(sorted, i, all, rest)
+  skipping_changes_nothing(sorted, all, i, sorted.size)
+  if not is_latest(slip, all) {
+    prove every counter: Text {
+      doubtful_end(sorted, counter) == doubtful_end(ordered(rest), counter)
+        and service(all, counter)?.0 == service(rest, counter)?.0
+    } by {
+      prove any j in i + 1..sorted.size { sorted[j].counter == slip.counter }
+      skipping_leaves_the_doubt(sorted, all, i, sorted.size, counter)
+    }
+  }
+}
+
 proof fn skipping_changes_nothing(sorted: [Reading], all: [Reading], i: Int, count: Int) {
   require is_lone_slip_at(i, sorted, all) and i < count <= sorted.size
 
@@ -111,15 +319,7 @@ proof fn rest_keep_their_order(sorted: [Reading], i: Int, all: [Reading], rest: 
 
   slip = sorted[i]
   shorter = sorted[..i] + sorted[i + 1..]
-  prove every a in rest { service(rest, a.counter)?.0 == service(all, a.counter)?.0 }
-  prove every a in rest {
-    a.counter == slip.counter or service(rest, a.counter) == service(all, a.counter)
-  }
-
-  prove if any other in rest { other.counter == slip.counter and other.at >= slip.at } {
-    service(rest, slip.counter) == service(all, slip.counter)
-  }
-
+  counters_keep_their_order(slip, rest, all)
   prove every a in rest {
     every b in rest { comes_before(a, b, rest) == comes_before(a, b, all) }
   }
@@ -174,31 +374,33 @@ pub proof fn measured_is_borne_out(readings: [Reading], now: Time) {
   claim covers(measured(readings, now), earliest, now)
   claim every span in measured(readings, now) { is_borne_out(span, relied_on(readings, now)) }
 
-  all = up_to(readings, now)
-  sorted = ordered(all)
+  sorted = ordered(considered(readings, now))
   kept = relied_on(readings, now)
 
-  used_are_by_time(sorted, none)
+  used_are_in_order(sorted, none)
   spans_cover(kept)
   spans_are_borne_out(kept, kept.size)
 }
 
-spec fn are_by_time(readings: [Reading]) -> Bool {
+spec fn are_in_order(readings: [Reading]) -> Bool {
   every j in 0..readings.size {
-    every i in 0..j { readings[i].at <= readings[j].at }
+    every i in 0..j {
+      readings[i].at <= readings[j].at
+        and (readings[i].counter != readings[j].counter or precedes(readings[i], readings[j]))
+    }
   }
 }
 
-proof fn used_are_by_time(sorted: [Reading], next: Reading?) {
-  require are_by_time(sorted)
+proof fn used_are_in_order(sorted: [Reading], next: Reading?) {
+  require are_in_order(sorted)
 
-  claim are_by_time(used(sorted, next))
+  claim are_in_order(used(sorted, next))
 
-  if sorted.last() is some(last) { used_are_by_time(sorted[..sorted.size - 1], last) }
+  if sorted.last() is some(last) { used_are_in_order(sorted[..sorted.size - 1], last) }
 }
 
 proof fn spans_cover(kept: [Reading]) {
-  require are_by_time(kept)
+  require are_in_order(kept)
 
   claim covers(spans_up_to(kept), earliest, kept.last()?.at else earliest)
 
