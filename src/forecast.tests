@@ -600,6 +600,30 @@ test "a mistyped reading between a replaced counter's reports takes no hours awa
   }
 }
 
+// ## Corrected readings
+
+test "correcting two readings in a row takes no hours away" {
+  readings = read_all([(-1000, 900), (-300, 1200), (0, 13000)])
+  uncorrected = forecast_at(0, three_ports(readings))
+  uncorrected.check_pump(300, "Vigo")
+  uncorrected.check_doubts(["Alba/main A 13000.0 at {time_text(0)} P1"])
+
+  (first, second, hours, port) =
+    each((1000, 1300, 300, "Vigo"), (1000, 1301, 300, "Vigo"), (1050, 1250, 200, "Cork"))
+  forecast = forecast_at(0, three_ports(readings + read_all([(-300, first), (0, second)])))
+  forecast.check_pump(hours, port)
+  expect forecast.listed() == [:went_back(read(-300, "A", first)), :ahead_of_clock(readings[2])]
+  forecast.check_doubts([])
+}
+
+test "low values that were corrected add no hours that the clock rules out" {
+  readings =
+    read_all([(-300, 1000), (-200, 103), (-200, 1030), (-100, 106), (-100, 1060), (0, 1090)])
+  forecast = forecast_at(0, three_ports(readings))
+  forecast.check_pump(90, "Oslo")
+  forecast.check_doubts([])
+}
+
 // ## A fleet that's played out an hour at a time, so that each part's true age is known
 
 type Pick = Int where 0 <= it <= 2
