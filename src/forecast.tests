@@ -624,6 +624,35 @@ test "low values that were corrected add no hours that the clock rules out" {
   forecast.check_doubts([])
 }
 
+// The engine runs and then rests. Its true reading is sent, and maybe a wrong one with that time.
+data Corrected { runs: Length, rests: Length, off_by: Slip }
+type Corrections = List<Corrected> where it.size <= 8
+
+test "once every reading is corrected, a part keeps its hours whichever two it ran between" (
+  steps: Corrections,
+) {
+  var at = 0, shown = 1000, true_ones = List<Reading>(), wrong_ones = List<Reading>()
+  for step in steps {
+    at += step.runs + step.rests + 1
+    shown += step.runs
+    true_ones.push(read(at, "A", shown))
+    wrong_ones.push(read(at, "A", shown + step.off_by))
+  }
+
+  var records = alba_with(wrong_ones + true_ones)
+  for i, first in true_ones {
+    for last in true_ones[i + 1..] {
+      records.swaps = [
+        swap_on("Alba", first.at / hour, fitted: "X"),
+        swap_on("Alba", last.at / hour, removed: "X"),
+      ]
+
+      // An hour may be lost to rounding.
+      expect forecast_at(at, records).stored[0].age >= last.shown - first.shown - hour
+    }
+  }
+}
+
 // ## A fleet that's played out an hour at a time, so that each part's true age is known
 
 type Pick = Int where 0 <= it <= 2
