@@ -10,7 +10,7 @@
 4. A job is never forecast later than the first of its hour limit and its calendar limit.
 5. No job is booked past its limit. Its choices are the suitable calls where work can start before then, and it's listed under the last of them. It's only moved if no later choice has room for it, only flagged for room if no choice has, and flagged for having no port if it has no choices.
 6. No part goes missing from the fleet's report, or from that of a ship that it may be aboard. One whose records contradict each other is flagged, and if a server can't be read there's no report at all.
-7. One reading that's set aside as too low leaves every part's hours, due time and port as if it had never been sent. README.md gives the rule and its limit.
+7. One reading that's set aside as too low leaves every part's hours, due time and port as if it had never been sent, unless rule 17 counts it. README.md gives the rule and its limit.
 8. A part that's affected by a counter in doubt is always named under "FLAGGED: hours in doubt", and the exit code is then 1. That goes for the fleet's report, and for that of the ship that it's now on. No other part is named there. README.md gives the rule and its limit.
 9. That flag changes no part's hours, due time or port. Sound readings never raise it, and the order in which reports arrive makes no difference to it.
 10. No call is given more work, booked and held together, than it offers. A ship's engines and kinds share its calls' hours, and ships never share.
@@ -20,6 +20,7 @@
 14. Each job has its row in just one ship's report.
 15. A replaced counter that stands still is never taken for an idle engine. README.md gives the rule and its limit.
 16. Sound readings are all used as they stand, and are never listed or flagged.
+17. Where a counter has several values at the times of two successive readings that are used, a part gets the higher possible age. That never lowers its hours, or changes which readings are set aside or listed. README.md gives the rule and its limit.
 
 ## Other rules
 - The two servers send what README.md says they do.

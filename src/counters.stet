@@ -249,6 +249,44 @@ fn counters_in_doubt(doubtful_ends: Map<Text, Reading>, past: [Reading]) -> List
   })
 }
 
+// The readings that have this one's counter and time, the highest first.
+fn versions_of(reading: Reading, sorted: [Reading]) -> List<Reading> {
+  start = sorted.partition_point(other => other.at < reading.at)
+  end = sorted.partition_point(other => other.at <= reading.at)
+  sorted[start..end].filter(other => other.counter == reading.counter)
+}
+
+// Where a counter has several values at both times, nothing says which are the corrections. So any
+// two of them may be right if the clock allows it, even those that were set aside.
+fn largest_corrected_gain(previous: Reading, reading: Reading, sorted: [Reading]) -> Seconds {
+  starts = versions_of(previous, sorted)
+  if starts.size < 2 { return 0 }
+  ends = versions_of(reading, sorted)
+  if ends.size < 2 { return 0 }
+
+  var largest = 0
+  for start in starts {
+    too_high = ends.partition_point(end => excess(start, end) > rounding)
+    if ends.get(too_high) is some(end) { largest = max(largest, end.shown - start.shown) }
+  }
+
+  largest
+}
+
+// The span between two successive readings that are used. `sorted` has those set aside too.
+fn measure(last: Reading?, reading: Reading, sorted: [Reading]) -> Span {
+  var span = unmeasured(last?.at else earliest, reading.at)
+  if last is some(previous) and previous.counter == reading.counter {
+    gain = reading.shown - previous.shown
+    if 0 <= gain < span.most_run {
+      span.most_run =
+        min(max(gain, largest_corrected_gain(previous, reading, sorted)), span.most_run)
+    }
+  }
+
+  span
+}
+
 // The readings may come in any order.
 pub fn rebuild(readings: [Reading], now: Time) -> History {
   claim covers(result.spans, earliest, now)
@@ -282,14 +320,7 @@ pub fn rebuild(readings: [Reading], now: Time) -> History {
   for i, reading in kept {
     invariant spans == spans_up_to(kept[..i])
 
-    last = kept.get(i - 1)
-    var span = unmeasured(last?.at else earliest, reading.at)
-    if last is some(previous) and previous.counter == reading.counter {
-      gain = reading.shown - previous.shown
-      if 0 <= gain <= span.most_run { span.most_run = gain }
-    }
-
-    spans.push(span)
+    spans.push(measure(kept.get(i - 1), reading, past))
   }
 
   for reading in in_order(readings.filter(reading => reading.at > now)) {

@@ -82,6 +82,20 @@ test "two values for one moment give the most hours on both sides" {
   expect doubts_of(readings) == [:went_back(read(50, "A", 10))]
 }
 
+test "several values at both times give the largest gain that's at most an hour over the clock" {
+  readings = [read(0, "A", 950), read(0, "A", 900), read(100, "A", 9000), read(100, "A", 1002)]
+  expect spans_of(readings) == [(0, 100, 52)]
+  expect spans_of(readings[..3] + [read(100, "A", 1001)]) == [(0, 100, 100)]
+  expect spans_of(readings[..3] + [read(100, "A", 999)]) == [(0, 100, 99)]
+}
+
+test "a value that's set aside doesn't count unless its counter has several at the other time" {
+  readings = [read(0, "A", 950), read(0, "A", 900), read(10, "A", 9000), read(100, "A", 960)]
+  expect spans_of(readings) == [(0, 100, 10)]
+  expect spans_of(readings + [each(read(100, "A", 960), read(100, "B", 970))]) == [(0, 100, 10)]
+  expect spans_of(readings + [read(100, "A", 9600)]) == [(0, 100, 60)]
+}
+
 test "a low reading is set aside only if the counter gets back to where it was" {
   readings = [read(0, "A", 900), read(30, "A", 90)]
   expect spans_of(readings + [read(100, "A", 900)]) == [(0, 100, 0)]
