@@ -160,20 +160,81 @@ pub spec fn nonstop(start: Time, end: Time) -> Span {
   Span { start, end: max(start, end), most_run: max(end - start, 0) }
 }
 
-pub spec fn span_between(previous: Reading?, reading: Reading) -> Span {
+pub spec fn is_version_of(reading: Reading, other: Reading) -> Bool {
+  other.counter == reading.counter and other.at == reading.at
+}
+
+pub spec fn has_several_values(reading: Reading, readings: [Reading]) -> Bool {
+  any a in readings {
+    any b in readings {
+      is_version_of(reading, a) and is_version_of(reading, b) and a != b
+    }
+  }
+}
+
+pub spec fn are_both_corrected(previous: Reading, reading: Reading, readings: [Reading]) -> Bool {
+  has_several_values(previous, readings) and has_several_values(reading, readings)
+}
+
+// A pair that goes back, or gains more than an hour on the clock, counts for nothing.
+pub spec fn possible_gain(first: Reading, second: Reading) -> Int {
+  gain = second.shown - first.shown
+  if 0 <= gain <= second.at - first.at + hour { gain } else { 0 }
+}
+
+pub spec fn may_have_gained(
+  gain: Int,
+  previous: Reading,
+  reading: Reading,
+  readings: [Reading],
+) -> Bool {
+  any a in readings {
+    any b in readings {
+      is_version_of(previous, a) and is_version_of(reading, b) and possible_gain(a, b) == gain
+    }
+  }
+}
+
+pub spec fn is_largest_corrected_gain(
+  gain: Int,
+  previous: Reading,
+  reading: Reading,
+  readings: [Reading],
+) -> Bool {
+  if not are_both_corrected(previous, reading, readings) { return gain == 0 }
+
+  (gain == 0 or may_have_gained(gain, previous, reading, readings)) and every a in readings {
+    every b in readings {
+      if is_version_of(previous, a) and is_version_of(reading, b) { possible_gain(a, b) <= gain }
+    }
+  }
+}
+
+pub spec fn corrected_gain(previous: Reading, reading: Reading, readings: [Reading]) -> Int {
+  opaque
+
+  claim is_largest_corrected_gain(result, previous, reading, readings)
+
+  if not are_both_corrected(previous, reading, readings) { return 0 }
+  largest_gain_up_to(reading.at - previous.at + hour, previous, reading, readings)
+}
+
+// `readings` has those that are set aside too.
+pub spec fn span_between(previous: Reading?, reading: Reading, readings: [Reading]) -> Span {
   if previous is some(before)
       and before.counter == reading.counter
       and 0 <= reading.shown - before.shown <= reading.at - before.at {
-    return Span { start: before.at, end: reading.at, most_run: reading.shown - before.shown }
+    gain = max(reading.shown - before.shown, corrected_gain(before, reading, readings))
+    return Span { start: before.at, end: reading.at, most_run: min(gain, reading.at - before.at) }
   }
 
   nonstop(previous?.at else earliest, reading.at)
 }
 
-pub spec fn spans_up_to(kept: [Reading]) -> [Span] {
+pub spec fn spans_up_to(kept: [Reading], readings: [Reading]) -> [Span] {
   reading = kept.last() else return []
   earlier = kept[..kept.size - 1]
-  spans_up_to(earlier) + [span_between(earlier.last(), reading)]
+  spans_up_to(earlier, readings) + [span_between(earlier.last(), reading, readings)]
 }
 
 // An engine's whole history.
@@ -181,7 +242,8 @@ pub spec fn measured(readings: [Reading], now: Time) -> [Span] {
   opaque
 
   kept = relied_on(readings, now)
-  spans_up_to(kept) + [nonstop(kept.last()?.at else earliest, now)]
+  spans_up_to(kept, ordered(considered(readings, now)))
+    + [nonstop(kept.last()?.at else earliest, now)]
 }
 
 // ## Counters in doubt
@@ -237,6 +299,7 @@ pub proof fn doubt_goes_by_the_latest(readings: [Reading], i: Int) {
 // The two lists of readings give the same history and the same last reading.
 pub spec fn are_equivalent(readings: [Reading], others: [Reading], now: Time) -> Bool {
   relied_on(readings, now) == relied_on(others, now)
+    and measured(readings, now) == measured(others, now)
 }
 
 pub spec fn have_same_doubts(readings: [Reading], others: [Reading], now: Time) -> Bool {
@@ -293,6 +356,16 @@ pub spec fn is_still_reported(counter: Text, readings: [Reading]) -> Bool {
   }
 }
 
+// It's a value at one end of a span whose counter has several at both.
+pub spec fn still_counts(slip: Reading, kept: [Reading], readings: [Reading]) -> Bool {
+  any j in 1..kept.size {
+    kept[j - 1].counter == kept[j].counter
+      and kept[j - 1].at < kept[j].at
+      and (is_version_of(kept[j - 1], slip) or is_version_of(kept[j], slip))
+      and are_both_corrected(kept[j - 1], kept[j], readings)
+  }
+}
+
 // It's as if the slip had never been sent, however many times it was. But as its counter's latest
 // reading, which a low slip never is, it puts that counter in doubt.
 pub proof fn slip_is_ignored(readings: [Reading], now: Time, i: Int, slip: Reading) {
@@ -301,6 +374,7 @@ pub proof fn slip_is_ignored(readings: [Reading], now: Time, i: Int, slip: Readi
 
   require ordered(all).get(i) == slip and is_lone_slip_at(i, ordered(all), all)
   require not is_still_reported(slip.counter, up_to(readings, now))
+  require not still_counts(slip, relied_on(readings, now), ordered(all))
 
   claim are_equivalent(readings, others, now)
   claim is_latest(slip, all) or have_same_doubts(readings, others, now)
@@ -313,6 +387,12 @@ pub proof fn slip_is_ignored(readings: [Reading], now: Time, i: Int, slip: Readi
   slip_hides_no_repeat(slip, rest, past)
   slip_is_skipped(all, considered(others, now), i, slip)
   same_repeats_are_removed(used(ordered(considered(others, now)), none), past, rest)
+  slip_widens_no_span(
+    slip,
+    relied_on(readings, now),
+    ordered(considered(others, now)),
+    ordered(all),
+  )
 }
 
 // ## Readings with nothing wrong in them
@@ -397,6 +477,7 @@ pub proof fn low_reading_costs_nothing(
 
     all_are_used(sorted[..i], sorted[i])
     all_are_used(sorted[..i - 1], sorted[i - 1])
+    one_wrong_value_never_counts(low, good, relied_on(all, now), sorted)
     slip_is_ignored(all, now, i, low)
   }
 }

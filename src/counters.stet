@@ -155,6 +155,18 @@ pub spec fn is_borne_out(span: Span, readings: [Reading]) -> Bool {
   }
 }
 
+// It's at least what one counter gained between two readings, or else allows for nonstop running.
+pub spec fn is_enough(span: Span, readings: [Reading]) -> Bool {
+  span.most_run == span.end - span.start or any first in readings {
+    any second in readings {
+      first.counter == second.counter
+        and first.at == span.start
+        and second.at == span.end
+        and 0 <= second.shown - first.shown <= span.most_run
+    }
+  }
+}
+
 // The counter is back at or above `previous` by the next reading, and couldn't have got there from
 // `reading` in the time between. So `reading` didn't come from a new counter.
 fn is_mistyped_low(previous: Reading, reading: Reading, next: Reading) -> Bool {
@@ -251,6 +263,16 @@ fn counters_in_doubt(doubtful_ends: Map<Text, Reading>, past: [Reading]) -> List
 
 // The readings that have this one's counter and time, the highest first.
 fn versions_of(reading: Reading, sorted: [Reading]) -> List<Reading> {
+  proved require are_in_order(sorted)
+
+  claim every other: Reading {
+    result.has(other) == (sorted.has(other) and is_version_of(reading, other))
+  }
+
+  claim every j in 0..result.size {
+    every i in 0..j { result[i].shown > result[j].shown }
+  }
+
   start = sorted.partition_point(other => other.at < reading.at)
   end = sorted.partition_point(other => other.at <= reading.at)
   sorted[start..end].filter(other => other.counter == reading.counter)
@@ -259,13 +281,26 @@ fn versions_of(reading: Reading, sorted: [Reading]) -> List<Reading> {
 // Where a counter has several values at both times, nothing says which are the corrections. So any
 // two of them may be right if the clock allows it, even those that were set aside.
 fn largest_corrected_gain(previous: Reading, reading: Reading, sorted: [Reading]) -> Seconds {
+  proved require are_in_order(sorted)
+
+  claim is_largest_corrected_gain(result, previous, reading, sorted)
+
   starts = versions_of(previous, sorted)
   if starts.size < 2 { return 0 }
   ends = versions_of(reading, sorted)
   if ends.size < 2 { return 0 }
 
   var largest = 0
-  for start in starts {
+  prove are_both_corrected(previous, reading, sorted)
+  for i, start in starts {
+    invariant every done in starts[..i] {
+      every end in ends { possible_gain(done, end) <= largest }
+    }
+
+    invariant largest == 0 or any done in starts {
+      any end in ends { possible_gain(done, end) == largest }
+    }
+
     too_high = ends.partition_point(end => excess(start, end) > rounding)
     if ends.get(too_high) is some(end) { largest = max(largest, end.shown - start.shown) }
   }
@@ -275,6 +310,10 @@ fn largest_corrected_gain(previous: Reading, reading: Reading, sorted: [Reading]
 
 // The span between two successive readings that are used. `sorted` has those set aside too.
 fn measure(last: Reading?, reading: Reading, sorted: [Reading]) -> Span {
+  proved require are_in_order(sorted)
+
+  claim result == span_between(last, reading, sorted)
+
   var span = unmeasured(last?.at else earliest, reading.at)
   if last is some(previous) and previous.counter == reading.counter {
     gain = reading.shown - previous.shown
@@ -318,7 +357,7 @@ pub fn rebuild(readings: [Reading], now: Time) -> History {
   }
 
   for i, reading in kept {
-    invariant spans == spans_up_to(kept[..i])
+    invariant spans == spans_up_to(kept[..i], past)
 
     spans.push(measure(kept.get(i - 1), reading, past))
   }

@@ -1,7 +1,7 @@
 // How long a part may have run in one engine.
 part proofs/wear
 
-import ./counters { Reading, Span, are_sound, covers, is_borne_out, measured, relied_on, up_to }
+import ./counters { Reading, Span, are_sound, covers, is_enough, measured, relied_on, up_to }
 import ./units { Period, Time, earliest, times_covered }
 
 fn time_fitted(fitted: [Period], start: Time, end: Time) -> Int {
@@ -72,6 +72,16 @@ pub proof fn is_never_too_young(readings: [Reading], fitted: [Period], now: Time
   }
 
   covers_true_age(readings, fitted, now, running)
+}
+
+// Counting the other values that were sent never gives a part less than the used ones alone would.
+pub proof fn corrections_take_no_hours(kept: [Reading], sent: [Reading], fitted: [Period]) {
+  claim allowance(counters.spans_up_to(kept, sent), fitted)
+    >= allowance(counters.spans_up_to(kept, []), fitted)
+
+  if kept.size > 0 {
+    corrections_take_no_hours(kept[..kept.size - 1], sent, fitted)
+  }
 }
 
 // A part gains no more than the time that it spent fitted.

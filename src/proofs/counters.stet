@@ -254,6 +254,76 @@ proof fn slip_is_skipped(all: [Reading], rest: [Reading], i: Int, slip: Reading)
   }
 }
 
+// Tries each gain in turn, from `limit` down.
+spec fn largest_gain_up_to(
+  limit: Int,
+  previous: Reading,
+  reading: Reading,
+  readings: [Reading],
+) -> Int {
+  claim result == 0 or (result > 0 and may_have_gained(result, previous, reading, readings))
+  claim every a in readings {
+    every b in readings {
+      if is_version_of(previous, a) and is_version_of(reading, b) {
+        not (result < possible_gain(a, b) <= limit)
+      }
+    }
+  }
+
+  decreases max(limit, 0)
+
+  if limit <= 0 { return 0 }
+  if may_have_gained(limit, previous, reading, readings) { return limit }
+  largest_gain_up_to(limit - 1, previous, reading, readings)
+}
+
+proof fn slip_widens_no_span(slip: Reading, kept: [Reading], rest: [Reading], all: [Reading]) {
+  require is_all_but(slip, rest, all) and not still_counts(slip, kept, all)
+
+  claim spans_up_to(kept, all) == spans_up_to(kept, rest)
+
+  if kept.last() is some(reading) {
+    earlier = kept[..kept.size - 1]
+    slip_widens_no_span(slip, earlier, rest, all)
+    if earlier.last() is some(previous)
+        and previous.counter == reading.counter
+        and previous.at < reading.at {
+      slip_changes_no_gain(slip, previous, reading, rest, all)
+    }
+  }
+}
+
+proof fn slip_changes_no_gain(
+  slip: Reading,
+  previous: Reading,
+  reading: Reading,
+  rest: [Reading],
+  all: [Reading],
+) {
+  require is_all_but(slip, rest, all)
+  require not (is_version_of(previous, slip) or is_version_of(reading, slip))
+    or not are_both_corrected(previous, reading, all)
+
+  claim corrected_gain(previous, reading, all) == corrected_gain(previous, reading, rest)
+
+  prove are_both_corrected(previous, reading, all) == are_both_corrected(previous, reading, rest)
+}
+
+proof fn one_wrong_value_never_counts(
+  slip: Reading,
+  good: [Reading],
+  kept: [Reading],
+  all: [Reading],
+) {
+  require are_sound(good) and every reading in all { reading == slip or good.has(reading) }
+
+  claim not still_counts(slip, kept, all)
+
+  prove every reading in kept {
+    not has_several_values(reading, all) or reading.at == slip.at
+  }
+}
+
 proof fn skipping_changes_nothing(sorted: [Reading], all: [Reading], i: Int, count: Int) {
   require is_lone_slip_at(i, sorted, all) and i < count <= sorted.size
 
@@ -363,23 +433,27 @@ pub proof fn counter_is_unbroken(readings: [Reading], i: Int, j: Int) {
   if i < j - 1 { prove comes_before(sorted[i], sorted[j - 1], readings) }
 }
 
-pub proof fn spans_are_listed(kept: [Reading]) {
-  claim every j in 1..kept.size { spans_up_to(kept).has(span_between(kept[j - 1], kept[j])) }
+pub proof fn spans_are_listed(kept: [Reading], readings: [Reading]) {
+  claim every j in 1..kept.size {
+    spans_up_to(kept, readings).has(span_between(kept[j - 1], kept[j], readings))
+  }
 
-  if kept.size > 0 { spans_are_listed(kept[..kept.size - 1]) }
+  if kept.size > 0 { spans_are_listed(kept[..kept.size - 1], readings) }
 }
 
-// What `rebuild` claims of its spans, with only the readings that are used to bear them out.
+// What `rebuild` claims of its spans, and that none is less than the readings that are used give.
 pub proof fn measured_is_borne_out(readings: [Reading], now: Time) {
   claim covers(measured(readings, now), earliest, now)
-  claim every span in measured(readings, now) { is_borne_out(span, relied_on(readings, now)) }
+  claim every span in measured(readings, now) { is_borne_out(span, readings) }
+  claim every span in measured(readings, now) { is_enough(span, relied_on(readings, now)) }
 
   sorted = ordered(considered(readings, now))
   kept = relied_on(readings, now)
 
   used_are_in_order(sorted, none)
-  spans_cover(kept)
-  spans_are_borne_out(kept, kept.size)
+  rest_are_in_order(used(sorted, none), up_to(readings, now))
+  spans_cover(kept, sorted)
+  spans_are_borne_out(kept, sorted, readings, kept.size)
 }
 
 spec fn are_in_order(readings: [Reading]) -> Bool {
@@ -399,21 +473,36 @@ proof fn used_are_in_order(sorted: [Reading], next: Reading?) {
   if sorted.last() is some(last) { used_are_in_order(sorted[..sorted.size - 1], last) }
 }
 
-proof fn spans_cover(kept: [Reading]) {
-  require are_in_order(kept)
+proof fn rest_are_in_order(among: [Reading], readings: [Reading]) {
+  require are_in_order(among)
 
-  claim covers(spans_up_to(kept), earliest, kept.last()?.at else earliest)
-
-  if kept.size > 0 { spans_cover(kept[..kept.size - 1]) }
+  claim are_in_order(without_repeats(among, readings))
 }
 
-proof fn spans_are_borne_out(kept: [Reading], count: Int) {
-  require 0 <= count <= kept.size
+proof fn spans_cover(kept: [Reading], sorted: [Reading]) {
+  require are_in_order(kept)
 
-  claim every span in spans_up_to(kept[..count]) { is_borne_out(span, kept) }
+  claim covers(spans_up_to(kept, sorted), earliest, kept.last()?.at else earliest)
+
+  if kept.size > 0 { spans_cover(kept[..kept.size - 1], sorted) }
+}
+
+proof fn spans_are_borne_out(kept: [Reading], sorted: [Reading], readings: [Reading], count: Int) {
+  require 0 <= count <= kept.size
+  require every reading in kept { readings.has(reading) }
+  require every reading in sorted { readings.has(reading) }
+
+  claim every span in spans_up_to(kept[..count], sorted) {
+    is_borne_out(span, readings) and is_enough(span, kept)
+  }
+
   decreases count
 
-  if count > 0 { spans_are_borne_out(kept, count - 1) }
+  if count > 0 {
+    spans_are_borne_out(kept, sorted, readings, count - 1)
+    last = span_between(kept.get(count - 2), kept[count - 1], sorted)
+    prove is_borne_out(last, readings) and is_enough(last, kept)
+  }
 }
 
 proof fn lies_between(good: [Reading], sorted: [Reading], i: Int, before: Reading, after: Reading) {

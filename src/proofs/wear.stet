@@ -18,7 +18,7 @@ proof fn allowance_is_enough(
   running: [Int],
 ) {
   require covers(spans, earliest, end) and are_honest(readings, running)
-  require every span in spans { is_borne_out(span, readings) }
+  require every span in spans { is_enough(span, readings) }
 
   claim true_age(running, fitted, earliest, end) <= allowance(spans, fitted)
 
@@ -157,7 +157,8 @@ proof fn running_within_spans_is_honest(readings: [Reading], now: Time, running:
   all = up_to(readings, now)
   sorted = counters.ordered(all)
   counters.sound_readings_are_all_used(readings, now)
-  counters.spans_are_listed(sorted)
+  counters.spans_are_listed(sorted, sorted)
+  prove every reading in sorted { not counters.has_several_values(reading, sorted) }
 
   prove every i in 0..sorted.size {
     every j in 0..sorted.size { is_within_gain(running, sorted[i], sorted[j]) }
