@@ -653,6 +653,54 @@ test "once every reading is corrected, a part keeps its hours whichever two it r
   }
 }
 
+// ## A counter in doubt that then goes back
+
+// The 160 is a slip for 1600. P2 was fitted after the reading that's in doubt.
+fn after_low_slip(more: [(Int, Int)]) -> Forecast {
+  readings = read_all([(-800, 1000), (-700, 1000), (-600, 1000), (-300, 1500), (-200, 160)])
+  var records = three_ports(readings + read_all(more), 950, since: -800)
+  records.parts.push(large_pump("P2", 950, -250))
+  records.swaps.push(swap_on("Alba", -250, fitted: "P2"))
+  forecast_at(0, records)
+}
+
+fn doubt_row(shown: Int, at: Int, serials: Str = "P1") -> Text {
+  "Alba/main A {shown}.0 at {time_text(at * hour)} {serials}"
+}
+
+test "a reading that's taken for a new counter doesn't end the doubt, and nor do those after it" {
+  after_low_slip([]).check_pump(600, "Oslo")
+  after_low_slip([]).check_doubts([doubt_row(1500, -300)])
+
+  after_low_slip([(-100, 170)]).check_pump(510, "Oslo")
+  after_low_slip([(-100, 170)]).check_doubts([doubt_row(1500, -300)])
+}
+
+test "corrections clear a doubt that has stayed" {
+  forecast = after_low_slip([(-700, 1100), (-600, 1200)])
+  forecast.check_pump(800, "Vigo")
+  forecast.check_doubts([])
+
+  after_low_slip([(-300, 1200)]).check_doubts([])
+}
+
+test "a counter keeps one row, for its last reading in doubt" {
+  after_low_slip([(-100, 900)]).check_doubts([doubt_row(900, -100, "P1, P2")])
+  after_low_slip([(-100, 900), (-50, 10)]).check_doubts([doubt_row(900, -100, "P1, P2")])
+  after_low_slip([(-100, 900), (-50, 170)]).check_doubts([doubt_row(1500, -300)])
+}
+
+test "a low reading that's set aside doesn't keep a doubt" {
+  after_low_slip([(0, 1550)]).check_doubts([])
+}
+
+test "a correction with the same time ends the doubt, though it goes back" {
+  readings = read_all([(-300, 1000), (-200, 1090), (-100, 10500), (-100, 1050)])
+  forecast = forecast_at(0, three_ports(readings))
+  forecast.check_pump(290, "Vigo")
+  forecast.check_doubts([])
+}
+
 // ## A fleet that's played out an hour at a time, so that each part's true age is known
 
 type Pick = Int where 0 <= it <= 2
