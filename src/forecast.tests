@@ -701,6 +701,40 @@ test "a correction with the same time ends the doubt, though it goes back" {
   forecast.check_doubts([])
 }
 
+type Watches = List<Watch> where it.size <= 10
+
+// What's sent for a counter, from its first reading on.
+fn sent_from(first: Reading, watches: [Watch]) -> List<Reading> {
+  var right = first, readings: List<Reading> = [first]
+  for watch in watches {
+    right.at += (watch.runs + watch.rests) * hour
+    right.shown += watch.runs * hour
+    shown = match watch.sent {
+      :true_value => right.shown
+      :last_value_again => readings[readings.size - 1].shown
+      :off_by(slip) => right.shown + slip * hour
+    }
+
+    readings.push(Reading { ..right, shown })
+  }
+
+  readings
+}
+
+test "a part has the same hours and flag whether a replacement is reported or only guessed" (
+  earlier: Watches,
+  later: Watches,
+) {
+  on_old = sent_from(read(0, "A", 1000), earlier)
+  reported = forecast_at(400, alba_with(on_old + sent_from(read(200, "B", 100), later)))
+  on_new = sent_from(read(200, "A", 100), later)
+  guessed = forecast_at(400, alba_with(on_old + on_new))
+  expect guessed.jobs == reported.jobs
+
+  // With one name there's one row, which is the later.
+  guessed.check_doubts(rows_in_doubt(reported).last_items(1).map(row => row.replace(" B ", " A ")))
+}
+
 // ## A fleet that's played out an hour at a time, so that each part's true age is known
 
 type Pick = Int where 0 <= it <= 2
