@@ -11,7 +11,7 @@
 5. No job is booked past its limit. Its choices are the suitable calls where work can start before then, and it's listed under the last of them. It's only moved if no later choice has room for it, only flagged for room if no choice has, and flagged for having no port if it has no choices.
 6. No part goes missing from the fleet's report, or from that of a ship that it may be aboard. One whose records contradict each other is flagged, and if a server can't be read there's no report at all.
 7. One reading that's set aside as too low leaves every part's hours, due time and port as if it had never been sent, unless rule 17 counts it. README.md gives the rule and its limit.
-8. A part that's affected by a counter in doubt is always named under "FLAGGED: hours in doubt", and the exit code is then 1. That goes for the fleet's report, and for that of the ship that it's now on. No other part is named there. README.md gives the rule and its limit.
+8. A part that's affected by a counter in doubt is always named under "FLAGGED: hours in doubt", and the exit code is then 1. That goes for the fleet's report, and for that of the ship that it's now on. No other part is named there. Replacing the counter doesn't end a doubt, and nor does a guess that it was replaced. README.md gives the rule and its limit.
 9. That flag changes no part's hours, due time or port. Sound readings never raise it, and the order in which reports arrive makes no difference to it.
 10. No call is given more work, booked and held together, than it offers. A ship's engines and kinds share its calls' hours, and ships never share.
 11. A late job never displaces one on time, and workshop hours never change a part's hours or due time.
@@ -38,9 +38,10 @@
 - A part in storage is listed with its age and any due date, but gets no port, and isn't flagged for being overdue. It's named like any other if its hours are in doubt.
 - A counter that goes back is taken for a new one, unless the next reading shows that the low one was mistyped. A reading from the future, or one that gains more than an hour on the clock, is set aside. These are listed under "Records to check", and raise no flag unless they leave a counter in doubt. Of several high readings in a row only the first is listed, even with a mistyped low one among them.
 - "The one before it", which a high reading can take along, is the last reading that was used.
-- A reading is only compared with the last one used, and only if that's from the same counter. So a counter's last reading is used unchecked if the new counter was read first.
+- A reading is only compared with the last one used, and only if that's from the same counter. So a counter's last reading is used unchecked if the new counter was read first, unless it's a repeat. However low it is, it isn't taken for a new counter, so it ends a doubt.
 - A later reading that takes the last one used along ends a counter's doubt, though it isn't used itself.
-- A part that's removed at a counter's first reading, or is fitted or overhauled at its latest, has spent no time between them.
+- If a doubt has stayed and a later one of that counter's ends, the row shows the earlier reading again.
+- A part that's removed at a counter's first reading, or is fitted or overhauled at the one in doubt, has spent no time between them.
 - A gain up to an hour over the clock is taken for rounding. That reading is used and isn't listed, but the counter's next one takes its place, unless it goes back or is set aside.
 - A low reading gets no allowance for rounding. So a replacement needs a new name, or its first reading may be taken for a slip and its parts lose hours.
 - A counter that's put back needs a new name too. With the old one, the stretches on both sides of its return count as nonstop running, and nothing is listed unless it repeats its previous value.

@@ -17,8 +17,9 @@ pub type Doubt =
   | after_replacement(Reading)  // It only repeats a counter that has stopped.
   | in_future(Reading)
 
-// A counter whose latest reading is set aside for gaining on the clock, and took no other along.
-// Either that reading is wrong, or several before it are.
+// `latest` is set aside for gaining on the clock, and took no other along. It's the counter's last
+// reading, or its last before it was taken to be replaced. Either it's wrong, or several before it
+// are.
 pub data CounterInDoubt { first_read: Time, latest: Reading }
 
 pub data History {
@@ -200,24 +201,26 @@ fn without_rounded(kept: [Reading], counter: Str) -> [Reading] {
   if is_rounded { kept[..kept.size - 1] } else { kept }
 }
 
-// The readings that aren't set aside, and the latest reading of each counter that's in doubt.
+// The readings that aren't set aside, and each counter's last reading that's in doubt.
 fn sift(sorted: [Reading], edit doubts: List<Doubt>) -> (List<Reading>, Map<Text, Reading>) {
   claim result.0 == used(sorted, none)
   claim every counter: Text { result.1.get(counter) == doubtful_end(sorted, counter) }
 
   var kept = List<Reading>(), doubtful_ends = Map<Text, Reading>(), is_ahead = false
+  var lasting = Map<Text, Reading>()  // No later reading ends these doubts.
   for i, reading in sorted {
     invariant kept == used(sorted[..i], sorted.get(i))
     invariant every counter: Text {
       doubtful_ends.get(counter) == doubtful_end(sorted[..i], counter)
     }
 
-    _ = doubtful_ends.swap_remove(reading.counter)
+    ended = doubtful_ends.swap_remove(reading.counter)
     if kept.last() is some(previous) and previous.counter == reading.counter {
       if reading.shown < previous.shown {
         // Unless it's mistyped, the counter may have been replaced without a report.
         doubts.push(:went_back(reading))
         if sorted.get(i + 1) is some(next) and is_mistyped_low(previous, reading, next) { continue }
+        if ended is some(high) and high.at < reading.at { lasting[reading.counter] = high }
       } else {
         firm = without_rounded(kept, reading.counter)
         last = firm[firm.size - 1]
@@ -242,7 +245,9 @@ fn sift(sorted: [Reading], edit doubts: List<Doubt>) -> (List<Reading>, Map<Text
     is_ahead = false
   }
 
-  (kept, doubtful_ends)
+  for counter, high in doubtful_ends { lasting[counter] = high }
+
+  (kept, lasting)
 }
 
 fn counters_in_doubt(doubtful_ends: Map<Text, Reading>, past: [Reading]) -> List<CounterInDoubt> {
