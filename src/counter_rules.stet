@@ -266,9 +266,33 @@ pub spec fn doubtful_end(sorted: [Reading], counter: Text) -> Reading? {
   if is_set_aside_alone(used(earlier, reading), reading) { reading } else { none }
 }
 
+pub spec fn is_taken_for_new(kept: [Reading], reading: Reading, next: Reading?) -> Bool {
+  went_back(kept.last(), reading) and not is_too_low(kept.last(), reading, next)
+}
+
+// The counter's last reading that was in doubt when a later one was taken for a new counter.
+pub spec fn lasting_doubt(sorted: [Reading], next: Reading?, counter: Text) -> Reading? {
+  claim if result is some(high) { high.counter == counter and sorted.has(high) }
+
+  reading = sorted.last() else return none
+  earlier = sorted[..sorted.size - 1]
+  if reading.counter == counter
+      and is_taken_for_new(used(earlier, reading), reading, next)
+      and doubtful_end(earlier, counter) is some(end)
+      and end.at < reading.at {
+    return end
+  }
+
+  lasting_doubt(earlier, reading, counter)
+}
+
+pub spec fn last_in_doubt(sorted: [Reading], counter: Text) -> Reading? {
+  doubtful_end(sorted, counter) else lasting_doubt(sorted, none, counter)
+}
+
 pub spec fn is_in_doubt(counter: CounterInDoubt, readings: [Reading], now: Time) -> Bool {
   past = considered(readings, now)
-  doubtful_end(ordered(past), counter.latest.counter) == counter.latest
+  last_in_doubt(ordered(past), counter.latest.counter) == counter.latest
     and service(past, counter.latest.counter)?.0 == counter.first_read
 }
 
@@ -281,7 +305,7 @@ pub spec fn is_latest(reading: Reading, readings: [Reading]) -> Bool {
   }
 }
 
-// A counter is in doubt just when its latest reading is set aside alone, whatever other counters
+// A counter's latest reading is in doubt just when it's set aside alone, whatever other counters
 // show after that.
 pub proof fn doubt_goes_by_the_latest(readings: [Reading], i: Int) {
   spec sorted = ordered(readings)
@@ -292,6 +316,20 @@ pub proof fn doubt_goes_by_the_latest(readings: [Reading], i: Int) {
     == if is_set_aside_alone(used(sorted[..i], sorted[i]), sorted[i]) { sorted[i] } else { none }
 
   prove every j in i + 1..sorted.size { sorted[j].counter != sorted[i].counter }
+}
+
+// Whatever follows the guess that it was replaced, a counter stays in doubt up to that reading or a
+// later one. So every part that was named still is.
+pub proof fn guess_ends_no_doubt(readings: [Reading], i: Int, high: Reading) {
+  spec sorted = ordered(readings)
+
+  require 0 <= i < sorted.size and doubtful_end(sorted[..i], sorted[i].counter) == high
+  require high.at < sorted[i].at
+  require is_taken_for_new(used(sorted[..i], sorted[i]), sorted[i], sorted.get(i + 1))
+
+  claim last_in_doubt(sorted, high.counter) is some(shown) and shown.at >= high.at
+
+  doubt_lasts(sorted, i, high, sorted.size)
 }
 
 // ## What makes no difference
@@ -366,8 +404,17 @@ pub spec fn still_counts(slip: Reading, kept: [Reading], readings: [Reading]) ->
   }
 }
 
-// It's as if the slip had never been sent, however many times it was. But as its counter's latest
-// reading, which a low slip never is, it puts that counter in doubt.
+// The reading after the slip is taken for a new counter, which keeps the slip's doubt or would have
+// kept the one before it.
+pub spec fn decides_a_lasting_doubt(i: Int, sorted: [Reading]) -> Bool {
+  0 <= i < sorted.size - 1
+    and is_taken_for_new(used(sorted[..i], sorted[i]), sorted[i + 1], sorted.get(i + 2))
+    and (sorted[i].at < sorted[i + 1].at
+      or doubtful_end(sorted[..i], sorted[i].counter) is not none)
+}
+
+// It's as if the slip had never been sent, however many times it was. But a high one can put its
+// counter in doubt, as its latest reading or its last before a guessed replacement.
 pub proof fn slip_is_ignored(readings: [Reading], now: Time, i: Int, slip: Reading) {
   spec all = considered(readings, now)
   spec others = readings.filter(reading => reading != slip)
@@ -377,7 +424,9 @@ pub proof fn slip_is_ignored(readings: [Reading], now: Time, i: Int, slip: Readi
   require not still_counts(slip, relied_on(readings, now), ordered(all))
 
   claim are_equivalent(readings, others, now)
-  claim is_latest(slip, all) or have_same_doubts(readings, others, now)
+  claim is_latest(slip, all)
+    or decides_a_lasting_doubt(i, ordered(all))
+    or have_same_doubts(readings, others, now)
 
   past = up_to(readings, now)
   rest = up_to(others, now)
@@ -435,7 +484,7 @@ pub proof fn sound_readings_leave_no_doubt(
   claim not is_in_doubt(counter, readings, now)
 
   sound_readings_are_all_used(readings, now)
-  none_is_doubtful(ordered(up_to(readings, now)), counter.latest.counter)
+  none_is_doubtful(ordered(up_to(readings, now)), none, counter.latest.counter)
 }
 
 // A low reading between two good ones costs no good reading, unless a new counter could have got

@@ -204,7 +204,7 @@ fn without_rounded(kept: [Reading], counter: Str) -> [Reading] {
 // The readings that aren't set aside, and each counter's last reading that's in doubt.
 fn sift(sorted: [Reading], edit doubts: List<Doubt>) -> (List<Reading>, Map<Text, Reading>) {
   claim result.0 == used(sorted, none)
-  claim every counter: Text { result.1.get(counter) == doubtful_end(sorted, counter) }
+  claim every counter: Text { result.1.get(counter) == last_in_doubt(sorted, counter) }
 
   var kept = List<Reading>(), doubtful_ends = Map<Text, Reading>(), is_ahead = false
   var lasting = Map<Text, Reading>()  // No later reading ends these doubts.
@@ -212,6 +212,10 @@ fn sift(sorted: [Reading], edit doubts: List<Doubt>) -> (List<Reading>, Map<Text
     invariant kept == used(sorted[..i], sorted.get(i))
     invariant every counter: Text {
       doubtful_ends.get(counter) == doubtful_end(sorted[..i], counter)
+    }
+
+    invariant every counter: Text {
+      lasting.get(counter) == lasting_doubt(sorted[..i], sorted.get(i), counter)
     }
 
     ended = doubtful_ends.swap_remove(reading.counter)
@@ -245,7 +249,18 @@ fn sift(sorted: [Reading], edit doubts: List<Doubt>) -> (List<Reading>, Map<Text
     is_ahead = false
   }
 
-  for counter, high in doubtful_ends { lasting[counter] = high }
+  for counter, high in doubtful_ends {
+    invariant every name: Text {
+      lasting.get(name)
+        == if _rest.has(name) {
+          lasting_doubt(sorted, none, name)
+        } else {
+          last_in_doubt(sorted, name)
+        }
+    }
+
+    lasting[counter] = high
+  }
 
   (kept, lasting)
 }

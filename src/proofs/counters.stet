@@ -234,8 +234,8 @@ proof fn slip_is_skipped(all: [Reading], rest: [Reading], i: Int, slip: Reading)
   require sorted.get(i) == slip and is_lone_slip_at(i, sorted, all) and is_all_but(slip, rest, all)
 
   claim used(sorted, none) == used(ordered(rest), none)
-  claim is_latest(slip, all) or every counter: Text {
-    doubtful_end(sorted, counter) == doubtful_end(ordered(rest), counter)
+  claim is_latest(slip, all) or decides_a_lasting_doubt(i, sorted) or every counter: Text {
+    last_in_doubt(sorted, counter) == last_in_doubt(ordered(rest), counter)
       and service(all, counter)?.0 == service(rest, counter)?.0
   }
 
@@ -243,13 +243,14 @@ proof fn slip_is_skipped(all: [Reading], rest: [Reading], i: Int, slip: Reading)
   if i + 1 < sorted.size { prove comes_before(slip, sorted[i + 1], all) }
   rest_keep_their_order(sorted, i, all, rest)
   skipping_changes_nothing(sorted, all, i, sorted.size)
-  if not is_latest(slip, all) {
+  if not is_latest(slip, all) and not decides_a_lasting_doubt(i, sorted) {
     prove every counter: Text {
-      doubtful_end(sorted, counter) == doubtful_end(ordered(rest), counter)
+      last_in_doubt(sorted, counter) == last_in_doubt(ordered(rest), counter)
         and service(all, counter)?.0 == service(rest, counter)?.0
     } by {
       prove any j in i + 1..sorted.size { sorted[j].counter == slip.counter }
       skipping_leaves_the_doubt(sorted, all, i, sorted.size, counter)
+      skipping_leaves_the_lasting_doubt(sorted, all, i, sorted.size, counter)
     }
   }
 }
@@ -375,6 +376,67 @@ proof fn skipping_leaves_the_doubt(
   }
 }
 
+proof fn last_used_has_the_last_counter(sorted: [Reading], next: Reading?) {
+  claim used(sorted, next).last()?.counter == sorted.last()?.counter
+}
+
+proof fn skipping_leaves_the_lasting_doubt(
+  sorted: [Reading],
+  all: [Reading],
+  i: Int,
+  count: Int,
+  counter: Text,
+) {
+  require is_lone_slip_at(i, sorted, all) and i < count <= sorted.size
+  require not decides_a_lasting_doubt(i, sorted)
+
+  claim lasting_doubt(sorted[..count], sorted.get(count), counter)
+    == lasting_doubt(sorted[..i] + sorted[i + 1..count], sorted.get(count), counter)
+  decreases count
+
+  prove sorted[..count][..count - 1] == sorted[..count - 1]
+
+  if count == i + 1 {
+    prove sorted[..i][..i - 1] == sorted[..i - 1]
+    prove lasting_doubt(sorted[..i], sorted[i], counter)
+      == lasting_doubt(sorted[..i], sorted.get(count), counter)
+    prove sorted[..i] + sorted[i + 1..count] == sorted[..i]
+  } else {
+    skipping_leaves_the_lasting_doubt(sorted, all, i, count - 1, counter)
+    skipping_changes_nothing(sorted, all, i, count - 1)
+    (earlier, reading) = (sorted[..count - 1], sorted[count - 1])
+    shorter = sorted[..i] + sorted[i + 1..count]
+    prove shorter[..shorter.size - 1] == sorted[..i] + sorted[i + 1..count - 1]
+    prove shorter.last() == reading
+    if reading.counter == counter
+        and is_taken_for_new(used(earlier, reading), reading, sorted.get(count)) {
+      last_used_has_the_last_counter(earlier, reading)
+      prove sorted[count - 2].counter == counter
+      if count > i + 2 {
+        skipping_leaves_the_doubt(sorted, all, i, count - 1, counter)
+      } else {
+        prove earlier[..i] == sorted[..i] and sorted[..i] + sorted[i + 1..count - 1] == sorted[..i]
+        prove used(earlier, reading) == used(sorted[..i], sorted[i])
+      }
+    }
+  }
+}
+
+proof fn doubt_lasts(sorted: [Reading], i: Int, high: Reading, count: Int) {
+  require are_in_order(sorted) and 0 <= i < count <= sorted.size
+  require doubtful_end(sorted[..i], sorted[i].counter) == high and high.at < sorted[i].at
+  require is_taken_for_new(used(sorted[..i], sorted[i]), sorted[i], sorted.get(i + 1))
+
+  claim lasting_doubt(sorted[..count], sorted.get(count), high.counter) is some(kept)
+    and kept.at >= high.at
+  claim if doubtful_end(sorted[..count], high.counter) is some(end) { end.at >= high.at }
+  decreases count
+
+  prove sorted[..count][..count - 1] == sorted[..count - 1]
+
+  if count > i + 1 { doubt_lasts(sorted, i, high, count - 1) }
+}
+
 proof fn rest_keep_their_order(sorted: [Reading], i: Int, all: [Reading], rest: [Reading]) {
   require is_ordering_of(sorted, all) and 0 <= i < sorted.size
   require every reading in rest { all.has(reading) and reading != sorted[i] }
@@ -411,14 +473,14 @@ proof fn all_are_used(sorted: [Reading], next: Reading?) {
   if sorted.last() is some(last) { all_are_used(sorted[..sorted.size - 1], last) }
 }
 
-proof fn none_is_doubtful(sorted: [Reading], counter: Text) {
+proof fn none_is_doubtful(sorted: [Reading], next: Reading?, counter: Text) {
   require every i in 1..sorted.size { follows_on(sorted[i - 1], sorted[i]) }
 
-  claim doubtful_end(sorted, counter) is none
+  claim doubtful_end(sorted, counter) is none and lasting_doubt(sorted, next, counter) is none
 
   if sorted.last() is some(last) {
     all_are_used(sorted[..sorted.size - 1], last)
-    none_is_doubtful(sorted[..sorted.size - 1], counter)
+    none_is_doubtful(sorted[..sorted.size - 1], last, counter)
   }
 }
 
