@@ -221,6 +221,50 @@ test "a call that's sent twice changes nothing, unless a copy has a limit" {
   })
 }
 
+// So many hours after the test begins.
+fn hour_text(hours: Int) -> Text { "{Moment.from_seconds(1_803_891_600) + 1h * hours}" }
+
+fn day_at(port: Str, arrives: Int, workshop_hours: Str) -> Text {
+  `{"port": "PORT", "arrives": "FROM", "departs": "UNTIL", "services": ["pump"], "workshop_hours": HOURS}`
+    .replace("PORT", port)
+    .replace("FROM", hour_text(arrives))
+    .replace("UNTIL", hour_text(arrives + 24))
+    .replace("HOURS", workshop_hours)
+}
+
+// The ship has just these calls, and two new pumps that are due after both.
+fn set_two_calls(first: Str, second: Str) {
+  pump = `{"serial": "P1", "kind": "pump", "overhauled": "2027-03-01T09:00:00Z", "work_hours": 8, "hour_limit": 250}`
+  fitting = `{"at": "2027-03-01T09:00:00Z", "ship": "MV Alba", "engine": "main", "fitted": "P1"}`
+  parts = "\{\"parts\": [{pump}, {pump.replace("P1", "P2")}]\}"
+  swaps = "\{\"swaps\": [{fitting}, {fitting.replace("P1", "P2")}]\}"
+  calls = "\{\"calls\": [{first}, {second}]\}"
+  set_peer_behavior("maintenance", Behavior { path: "/parts", body: parts })
+  set_peer_behavior("maintenance", Behavior { path: "/swaps", body: swaps })
+  set_peer_behavior("fleet", Behavior { path: "/ships/MV%20Alba/voyage", body: calls })
+}
+
+test "a call that's sent again with a new time gives no report, if either copy has a limit" {
+  (first, second) = each(("8", "8"), ("8", "null"), ("null", "8"))
+  with_servers(() => {
+    set_two_calls(day_at("Cork", 200, first), day_at("Cork", 201, second))
+    run = run_command("")
+    expect run.exit_code == 3 and run.stdout == ""
+    expect run.stderr.contains("MV Alba") and run.stderr.contains("Cork")
+  })
+}
+
+test "both jobs are booked if the calls have no limit, are at two ports or don't overlap" {
+  (port, arrives, hours) = each(("Cork", 201, "null"), ("Cobh", 201, "8"), ("Cork", 224, "8"))
+  with_servers(() => {
+    set_two_calls(day_at("Cork", 200, hours), day_at(port, arrives, hours))
+    run = run_command("")
+    expect run.exit_code == 0
+    booked = run.stdout.split_text("\n\n").filter(section => section.starts_with("MV Alba at "))
+    expect booked.sum(section => section.count(" pump ")) == 2
+  })
+}
+
 fn opening_for(ship: Str) -> Text {
   "Forecast for {ship} at 2027-03-01 09:00. Times are UTC, and hours are the highest possible.\n"
 }
