@@ -72,7 +72,22 @@ fn FleetServer.engine(self, ship: Str, engine: EngineJson) -> Engine {
   }
 }
 
+spec fn are_both_open(call: Call, other: Call, second: Int) -> Bool {
+  call.stay.start <= second < call.stay.end and other.stay.start <= second < other.stay.end
+}
+
 fn FleetServer.calls(self, ship: Str) -> List<Call> {
+  // While a port's workshop has a limit, no other call offers a way to book work there.
+  claim if succeeds {
+    every i, call in result {
+      every j, other in result {
+        if i != j and call.port == other.port and call.workshop_limit is not none {
+          every second: Int { not are_both_open(call, other, second) }
+        }
+      }
+    }
+  }
+
   sent = api.get<VoyageJson>(@client, "/ships/{ship}/voyage") catch e {
     fail error.with_context(e, "the voyage plan of {ship}")
   }
