@@ -53,6 +53,6 @@
 - A serial that's missing from the list of parts is flagged if it hasn't been removed from the engine that it was last fitted to, or has a swap in the future. Otherwise it's taken as scrapped.
 - A counter in doubt flags its own ship's report, even if every part that it names has left the ship.
 - A part that can't be forecast is only in the fleet's report if none of its swaps names a ship of the fleet. So the fleet's exit code can be 1 when every ship's is 0.
-- Two ships, two engines of a ship or two parts with the same name make a server's answer invalid, as does a call that ends before it starts. So does a call with a limit that has the same port, arrival and departure as another of that ship's, even if it's over. Those times are compared to the second.
+- Two ships, two engines of a ship or two parts with the same name make a server's answer invalid, as does a call that ends before it starts. So does a call with a limit that overlaps another of that ship's at the same port, or has the same arrival and departure there, even if it's over. Those times are compared to the second.
 - A server's answer has no size limit.
 - A request that times out after 30 seconds or finds the server unavailable is tried up to three times in all. It's fewer if the server asks for a long wait or keeps failing.

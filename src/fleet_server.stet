@@ -43,15 +43,7 @@ data CallJson is Json {
   workshop_hours: Hours?,
 } where arrives <= departs, "the ship departs before it arrives"
 
-// Nothing would say how many hours such a call offers. Times go by the second, as in the forecast.
-fn repeats_a_limited_call(calls: [CallJson]) -> Bool {
-  calls
-    .group_by(call => (call.port, time_of(call.arrives), time_of(call.departs)))
-    .any((_, copies) => copies.size > 1 and copies.any(call => call.workshop_hours is not none))
-}
-
 data VoyageJson is Json { calls: List<CallJson> }
-  where not repeats_a_limited_call(calls), "a call with workshop hours is listed twice"
 
 fn FleetServer.engine(self, ship: Str, engine: EngineJson) -> Engine {
   sent = api.get<ReadingsJson>(@client, "/ships/{ship}/engines/{engine.name}/readings") catch e {
@@ -70,6 +62,46 @@ fn FleetServer.engine(self, ship: Str, engine: EngineJson) -> Engine {
       shown: seconds_of(reading.hours),
     }),
   }
+}
+
+// Nothing would say how many hours the two offer together. Calls that take no time can be copies
+// without overlapping.
+fn clash(call: Call, other: Call) -> Bool {
+  is_limited = call.workshop_limit is not none or other.workshop_limit is not none
+  overlap = call.stay.start < other.stay.end and other.stay.start < call.stay.end
+  is_limited and call.port == other.port and (overlap or call.stay == other.stay)
+}
+
+spec fn has_no_clash(calls: [Call]) -> Bool {
+  every j in 0..calls.size {
+    every i in 0..j { not clash(calls[i], calls[j]) }
+  }
+}
+
+// Of several such ports it's the first by name, so that the server's order makes no difference.
+fn port_with_clash(calls: [Call]) -> Text? {
+  claim (result is none) == has_no_clash(calls)
+
+  sorted = calls.sorted_by(call => (call.port[..], call.stay.start, call.stay.end))
+  prove has_no_clash(sorted) == has_no_clash(calls)
+
+  // A port's first clash is always with the earlier call that departs last.
+  var last_out = 0
+  for i in 1..sorted.size {
+    invariant 0 <= last_out < i
+    invariant sorted.size == 0
+      or (has_no_clash(sorted[..i]) and sorted[last_out].port == sorted[i - 1].port)
+    invariant every j in 0..min(i, sorted.size) {
+      sorted[j].port != sorted[last_out].port
+        or (sorted[j].stay.end, j) <= (sorted[last_out].stay.end, last_out)
+    }
+
+    (earlier, call) = (sorted[last_out], sorted[i])
+    if clash(earlier, call) { return call.port }
+    if call.port != earlier.port or call.stay.end >= earlier.stay.end { last_out = i }
+  }
+
+  none
 }
 
 spec fn are_both_open(call: Call, other: Call, second: Int) -> Bool {
@@ -92,12 +124,20 @@ fn FleetServer.calls(self, ship: Str) -> List<Call> {
     fail error.with_context(e, "the voyage plan of {ship}")
   }
 
-  sent.calls.map(call => Call {
+  calls = sent.calls.map(call => Call {
     port: call.port,
     stay: Period { start: time_of(call.arrives), end: time_of(call.departs) },
     services: call.services,
     workshop_limit: call.workshop_hours.map(hours => seconds_of(hours)),
   })
+
+  if port_with_clash(calls) is some(port) {
+    problem =
+      error.other("a call at {port} with workshop hours is listed twice, or overlaps another there")
+    fail error.with_context(problem, "the voyage plan of {ship}")
+  }
+
+  calls
 }
 
 // Parts move between ships, so even one ship's forecast needs the whole fleet's readings.

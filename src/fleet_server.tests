@@ -97,9 +97,26 @@ test "a call can't be sent twice if either copy has a limit" {
   expect refusal_of(each(calls, calls.reversed())).contains("listed twice")
 }
 
-test "it can be sent twice with no limit, and calls that differ may each have one" {
+test "it can be sent twice with no limit, and calls at two ports may each have one" {
   expect limits_of([cork(), cork_with("null")]) == [none, none]
+  expect limits_of([cork_with("8"), cork_with("1").replace("Cork", "Cobh")]) == [8 * hour, hour]
+}
 
-  (part, other) = each(("Cork", "Cobh"), ("02T00:00:00", "02T00:00:01"), ("03T00", "03T01"))
-  expect limits_of([cork_with("8"), cork_with("1").replace(part, other)]) == [8 * hour, hour]
+test "calls that overlap are refused, however little they differ" {
+  (part, other) = each(("02T00:00:00", "02T00:00:01"), ("03T00", "03T01"))
+  expect refusal_of([cork_with("8"), cork_with("1").replace(part, other)])
+    == "the voyage plan of Alba: a call at Cork with workshop hours is listed twice, or overlaps another there"
+}
+
+test "a call that takes no time clashes with its copy, and with a call that it's strictly within" {
+  on_arrival = cork_with("8").replace("03T00", "02T00")
+  expect refusal_of([on_arrival, on_arrival]).contains("listed twice")
+  expect refusal_of([cork(), on_arrival.replace("02T00", "02T01")]).contains("overlaps")
+  expect refusal_of([cork(), on_arrival, on_arrival.replace("02T00", "03T00")]) == "accepted"
+}
+
+test "an overlap is found with other calls between the two" {
+  short = cork().replace("02T00", "02T01").replace("03T00", "02T02")
+  limited = cork_with("8").replace("02T00", "02T03")
+  expect refusal_of([limited, short, cork()]).contains("overlaps")
 }
