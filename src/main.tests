@@ -316,6 +316,21 @@ test "--ship needs a name, as the help says" {
   })
 }
 
+test "an option that's given twice is named, and there's no report" {
+  (options, name) = each(
+    (`--ship "MV Alba" --ship Cara`, "--ship"),
+    (`--ship "MV Alba" --ship "MV Alba"`, "--ship"),
+    ("--margin 100 --margin 0", "--margin"),
+    ("--margin=30 --ship Cara --margin 30", "--margin"),
+  )
+  with_servers(() => {
+    Peers.add_cara()
+    run = run_command(options)
+    expect run.exit_code == 2 and run.stdout == ""
+    expect run.stderr.contains("{name} was given twice")
+  })
+}
+
 test "a server that can't be read gives 3, whether or not the fleet has the ship" {
   with_servers(() => {
     set_peer_behavior("maintenance", Behavior { path: "/swaps", response: :status(404) })
