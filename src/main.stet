@@ -112,7 +112,7 @@ fn main() -> u8 {
   claim every run(_) returned code { result == code }
   claim if run failed _ { result >= 2 }
 
-  options = cli.read<Options>("engine-jobs") catch e { return cli.report(e) }
+  options = cli.read<Options>("engine-jobs", reject_repeats: true) catch e { return cli.report(e) }
   run(options) catch failure {
     match failure {
       :bad_setting(line) | :unknown_ship(line) | :unreadable_server(line) | :lost_output(line) =>
