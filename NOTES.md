@@ -46,7 +46,7 @@
 - A low reading gets no allowance for rounding. So a replacement needs a new name, or its first reading may be taken for a slip and its parts lose hours.
 - A counter that's put back needs a new name too. With the old one, the stretches on both sides of its return count as nonstop running, and nothing is listed unless it repeats its previous value.
 - Of two counters, the newer is the one that was first read later, then the one that was last read later, and then the one whose name sorts last.
-- A replaced counter's "previous value" is any that it has at the time of its previous reading, whether or not that's used. Of several values for one moment, only the highest can be a repeat. The rule is then applied again to the readings that the other rules leave, so that a mistyped one doesn't hide the repeat after it.
+- A replaced counter's "previous value" is any that it has at the time of its previous reading, whether or not that's used. Of several values for one moment, only the highest can be a repeat. A reading after the replacement is also set aside if the other rules would use it and it repeats the last one used. They do see that one, so it can end a doubt.
 - Repeated readings and swaps count once. Of swaps at the same time, removals come first.
 - A part can't be forecast if, since its overhaul, it was fitted while already fitted or removed from where it wasn't. Nor can it if it was fitted to two engines at once, has a swap or an overhaul in the future, or is now in an engine that the fleet doesn't list. Nor if, since it was last fitted, it has only been removed from other engines, however long ago that was. Adding the missing swap clears that.
 - Past time in an engine that the fleet doesn't list counts as nonstop running, and that engine is listed under "Records to check".

@@ -87,6 +87,22 @@ pub spec fn without_repeats(among: [Reading], readings: [Reading]) -> [Reading] 
   )
 }
 
+pub spec fn shows_the_same(previous: Reading?, reading: Reading) -> Bool {
+  previous is some(before) and before == Reading { ..reading, at: before.at }
+}
+
+pub spec fn without_hidden_repeats(kept: [Reading], is_late: fn(Reading) -> Bool) -> [Reading] {
+  claim every reading in result { kept.has(reading) }
+  claim result == kept or any reading in kept { is_late(reading) }
+  claim every j in 1..result.size {
+    not (is_late(result[j]) and shows_the_same(result[j - 1], result[j]))
+  }
+
+  last = kept.last() else return []
+  rest = without_hidden_repeats(kept[..kept.size - 1], is_late)
+  if is_late(last) and shows_the_same(rest.last(), last) { rest } else { rest + [last] }
+}
+
 // The rule in README.md. `previous` is the last reading that was used.
 pub spec fn is_too_low(previous: Reading?, reading: Reading, next: Reading?) -> Bool {
   went_back(previous, reading)
@@ -153,7 +169,17 @@ pub spec fn considered(readings: [Reading], now: Time) -> [Reading] {
 }
 
 pub spec fn relied_on(readings: [Reading], now: Time) -> [Reading] {
-  without_repeats(used(ordered(considered(readings, now)), none), up_to(readings, now))
+  kept = used(ordered(considered(readings, now)), none)
+  without_hidden_repeats(kept, reading => is_after_replacement(reading, up_to(readings, now)))
+}
+
+// Whatever else is wrong, a replaced counter that stands still is never taken for an idle engine.
+pub proof fn replaced_counter_is_never_idle(readings: [Reading], now: Time, j: Int) {
+  spec kept = relied_on(readings, now)
+
+  require 1 <= j < kept.size and is_after_replacement(kept[j], up_to(readings, now))
+
+  claim kept[j - 1].counter != kept[j].counter or kept[j - 1].shown != kept[j].shown
 }
 
 pub spec fn nonstop(start: Time, end: Time) -> Span {
@@ -361,7 +387,7 @@ pub proof fn order_is_ignored(readings: [Reading], others: [Reading], now: Time)
 
   same_readings_same_repeats(a, b)
   same_readings_same_order(considered(readings, now), considered(others, now))
-  same_repeats_are_removed(used(ordered(considered(readings, now)), none), a, b)
+  same_are_relied_on(readings, others, now)
 }
 
 // Reading `i` alone is set aside as too low or too high, and the one just before it isn't low. That
@@ -435,7 +461,7 @@ pub proof fn slip_is_ignored(readings: [Reading], now: Time, i: Int, slip: Readi
   repeats_hide_no_tie(slip, past)
   slip_hides_no_repeat(slip, rest, past)
   slip_is_skipped(all, considered(others, now), i, slip)
-  same_repeats_are_removed(used(ordered(considered(others, now)), none), past, rest)
+  same_are_relied_on(readings, others, now)
   slip_widens_no_span(
     slip,
     relied_on(readings, now),
@@ -574,5 +600,5 @@ pub proof fn stopped_counters_cost_nothing(good: [Reading], stopped: [Reading], 
 
   sound_readings_are_all_used(good, now)
   same_readings_same_order(considered(all, now), good)
-  same_repeats_are_removed(used(ordered(good), none), all, good)
+  same_are_relied_on(all, good, now)
 }

@@ -138,6 +138,30 @@ fn remove_repeats(edit sorted: List<Reading>, late: Set<Reading>) -> List<Readin
   repeats.keys()
 }
 
+// A mistyped reading can hide that the one after it is a repeat. This removes and returns those of
+// the `late` readings that repeat the last one kept.
+fn remove_hidden_repeats(edit kept: List<Reading>, late: Set<Reading>) -> List<Reading> {
+  claim kept == without_hidden_repeats(old kept, reading => late.has(reading))
+
+  var rest = List<Reading>(), repeats = List<Reading>()
+  for i, reading in kept {
+    invariant rest == without_hidden_repeats(kept[..i], done => late.has(done))
+
+    if late.has(reading) and stands_still(rest.last(), reading) {
+      repeats.push(reading)
+    } else {
+      rest.push(reading)
+    }
+  }
+
+  kept = rest
+  repeats
+}
+
+fn stands_still(last: Reading?, reading: Reading) -> Bool {
+  last is some(previous) and previous.counter == reading.counter and previous.shown == reading.shown
+}
+
 // Each span starts where the one before it ends.
 pub spec fn covers(spans: [Span], start: Int, end: Int) -> Bool {
   last = spans.last() else return start == end
@@ -367,10 +391,13 @@ pub fn rebuild(readings: [Reading], now: Time) -> History {
 
   var (kept, doubtful_ends) = sift(past, edit doubts)
 
-  // A mistyped reading mustn't hide that the one after it is a repeat.
-  proof used_are_in_order(past, none)
-  proof late_repeats_are_removed(kept, late, up_to(readings, now))
-  repeats += remove_repeats(edit kept, late)
+  proof same_readings_same_repeats(ordered(up_to(readings, now)), up_to(readings, now))
+  proof same_repeats_are_hidden(
+    kept,
+    reading => late.has(reading),
+    reading => is_after_replacement(reading, up_to(readings, now)),
+  )
+  repeats += remove_hidden_repeats(edit kept, late)
   prove kept == relied_on(readings, now)
   for _, of_counter in in_order(repeats).group_by(reading => reading.counter) {
     doubts.push(:after_replacement(of_counter[0]))

@@ -148,6 +148,15 @@ test "a replaced counter's reading is used unless it repeats the previous value"
     == [(0, 20, 10), (20, 50, 30), (50, 100, 50)]
 }
 
+test "a reading after a high one is only a repeat if it would show the engine as idle" {
+  readings = [read(0, "A", 900), read(20, "A", 9000), read(20, "B", 0), read(50, "A", 900)]
+  expect doubts_of(readings) == [:ahead_of_clock(readings[1])]
+
+  later: List<Reading> = [read(60, "A", 9000), read(100, "A", 900)]
+  expect spans_of(readings + later) == [(0, 20, 20), (20, 50, 30), (50, 100, 50)]
+  expect doubts_of(readings + later).last() == :after_replacement(later[1])
+}
+
 test "a replaced counter's repeats don't end its doubt" {
   readings = [read(0, "A", 900), read(20, "A", 950), read(20, "B", 0), read(50, "A", 950)]
   expect rebuild(readings, 100 * hour).in_doubt

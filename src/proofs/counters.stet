@@ -71,17 +71,35 @@ proof fn same_readings_same_repeats(readings: [Reading], others: [Reading]) {
   same_readings_same_order(readings, others)
 }
 
-proof fn same_repeats_are_removed(among: [Reading], readings: [Reading], others: [Reading]) {
-  require every reading in among {
-    is_after_replacement(reading, readings) == is_after_replacement(reading, others)
+proof fn same_repeats_are_hidden(
+  kept: [Reading],
+  is_late: fn(Reading) -> Bool,
+  is_late_too: fn(Reading) -> Bool,
+) {
+  require every reading in kept { is_late(reading) == is_late_too(reading) }
+
+  claim without_hidden_repeats(kept, is_late) == without_hidden_repeats(kept, is_late_too)
+
+  if kept.size > 0 {
+    same_repeats_are_hidden(kept[..kept.size - 1], is_late, is_late_too)
+  }
+}
+
+proof fn same_are_relied_on(readings: [Reading], others: [Reading], now: Time) {
+  spec kept = used(ordered(considered(others, now)), none)
+
+  require used(ordered(considered(readings, now)), none) == kept
+  require every reading in kept {
+    is_after_replacement(reading, up_to(readings, now))
+      == is_after_replacement(reading, up_to(others, now))
   }
 
-  claim without_repeats(among, readings) == without_repeats(among, others)
+  claim relied_on(readings, now) == relied_on(others, now)
 
-  filter_same(
-    among,
-    reading => not (is_after_replacement(reading, readings) and is_repeat(reading, among)),
-    reading => not (is_after_replacement(reading, others) and is_repeat(reading, among)),
+  same_repeats_are_hidden(
+    kept,
+    reading => is_after_replacement(reading, up_to(readings, now)),
+    reading => is_after_replacement(reading, up_to(others, now)),
   )
 }
 
@@ -513,7 +531,10 @@ pub proof fn measured_is_borne_out(readings: [Reading], now: Time) {
   kept = relied_on(readings, now)
 
   used_are_in_order(sorted, none)
-  rest_are_in_order(used(sorted, none), up_to(readings, now))
+  rest_are_in_order(
+    used(sorted, none),
+    reading => is_after_replacement(reading, up_to(readings, now)),
+  )
   spans_cover(kept, sorted)
   spans_are_borne_out(kept, sorted, readings, kept.size)
 }
@@ -535,10 +556,12 @@ proof fn used_are_in_order(sorted: [Reading], next: Reading?) {
   if sorted.last() is some(last) { used_are_in_order(sorted[..sorted.size - 1], last) }
 }
 
-proof fn rest_are_in_order(among: [Reading], readings: [Reading]) {
-  require are_in_order(among)
+proof fn rest_are_in_order(kept: [Reading], is_late: fn(Reading) -> Bool) {
+  require are_in_order(kept)
 
-  claim are_in_order(without_repeats(among, readings))
+  claim are_in_order(without_hidden_repeats(kept, is_late))
+
+  if kept.size > 0 { rest_are_in_order(kept[..kept.size - 1], is_late) }
 }
 
 proof fn spans_cover(kept: [Reading], sorted: [Reading]) {
