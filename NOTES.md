@@ -1,7 +1,7 @@
 # Notes
 
 ## Open questions about the spec
-- **Which rows about another ship's engine belong in one ship's report?** The ticket drops those that "only concern other ships", but a part brings its history aboard. So two kinds stay. One is a counter in doubt that names a part aboard, as rule 8 asks, and the exit code is then 1. The other is an engine that the fleet doesn't list, if a part aboard was aged in it. Another ship's readings under "Records to check" go, even if a part aboard ran on that counter, since they're for that ship to check.
+- **Is a replaced counter's reading a repeat if a mistyped one comes between?** Say that A reads 1000, 100 and 1000 after it was replaced. By the ticket's words the last doesn't repeat the previous value, but using it would take hours away because of a reading that's set aside, against rule 7. So it's set aside too. If such a counter also has a reading that gains on the clock, the low one can still change the hours.
 
 ## Rules that must always hold
 1. A part is never shown younger than it could really be, going by the readings that are used. If a swap falls between readings, it gets the higher possible age.
@@ -19,7 +19,7 @@
 13. Every row of a ship's report is in the fleet's report too, with the same cells and under the same heading.
 14. Each job has its row in just one ship's report.
 15. A replaced counter that stands still is never taken for an idle engine. README.md gives the rule and its limit.
-16. Sound readings are all used as they stand, and are never listed or flagged.
+16. If an engine's readings are sound, they're all used as they stand, and none is listed or flagged.
 17. Where a counter has several values at the times of two successive readings that are used, a part gets the higher possible age. That never lowers its hours, or changes which readings are set aside or listed. README.md gives the rule and its limit.
 
 ## Other rules
@@ -32,7 +32,7 @@
 - A job that's due within a margin of the voyage plan's end, 30 days by default, is placed or flagged like any other. One that's due later is listed as such, isn't flagged, takes no room and doesn't count as wanted.
 - The calendar limit counts from the last overhaul, wherever the part is, so it runs in storage too.
 - Only a part's next overhaul is forecast, and it's assumed to stay where it is until then.
-- After the voyage plan ends, an engine runs at the higher of its sea and port rates.
+- After the voyage plan ends, an engine runs at the higher of its sea and port rates. The rates are never compared with its counter.
 - A month limit ends on the same day of the month in UTC, whatever the ship's date was, or on the last day of a shorter month. It can be up to 1,200 months.
 - Hours are shown rounded up to a tenth. Names and kinds are compared exactly.
 - A part in storage is listed with its age and any due date, but gets no port, and isn't flagged for being overdue. It's named like any other if its hours are in doubt.
@@ -51,6 +51,7 @@
 - A part can't be forecast if, since its overhaul, it was fitted while already fitted or removed from where it wasn't. Nor can it if it was fitted to two engines at once, has a swap or an overhaul in the future, or is now in an engine that the fleet doesn't list. Nor if, since it was last fitted, it has only been removed from other engines, however long ago that was. Adding the missing swap clears that.
 - Past time in an engine that the fleet doesn't list counts as nonstop running, and that engine is listed under "Records to check".
 - A serial that's missing from the list of parts is flagged if it hasn't been removed from the engine that it was last fitted to, or has a swap in the future. Otherwise it's taken as scrapped.
+- Another ship's readings under "Records to check" aren't in a ship's report, even if a part aboard ran on that counter, since they're for that ship to check.
 - A counter in doubt flags its own ship's report, even if every part that it names has left the ship.
 - A part that can't be forecast is only in the fleet's report if none of its swaps names a ship of the fleet. So the fleet's exit code can be 1 when every ship's is 0.
 - Two ships, two engines of a ship or two parts with the same name make a server's answer invalid, as does a call that ends before it starts. So does a call with a limit that overlaps another of that ship's at the same port, or has the same arrival and departure there, even if it's over. Those times are compared to the second.

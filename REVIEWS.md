@@ -1,5 +1,7 @@
 # Reviews
 
+Gaps 1, 7, 9 and 10 below, and the repeated `--ship`, have since been fixed. The owner has settled the rest as the program answers them.
+
 ## 2027-01-07, at 8e3a81b: no bug found
 
 ### What was tried

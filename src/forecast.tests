@@ -515,6 +515,13 @@ test "a repeated value means an idle engine only until there's a newer counter" 
   idle.check_doubts([])
 }
 
+test "a stopped counter passes for the newer if it was first read with it, and is read last" {
+  stopped = read_all([(-300, 1000), (-150, 1000), (0, 1000)])
+  forecast = forecast_at(0, three_ports(stopped + [read(-300, "B", 0), read(-100, "B", 200)]))
+  forecast.check_pump(150, "Cork")
+  expect forecast.rows_to_check().is_empty()
+}
+
 // The engine runs and then rests. Then its counter may be read or replaced, and one of those that
 // came out earlier may be reported.
 data Shift { runs: Length, rests: Pick, ending: Ending, reported: Pick? }
@@ -616,6 +623,11 @@ test "correcting two readings in a row takes no hours away" {
   forecast.check_doubts([])
 }
 
+test "a right value that's set aside doesn't count if the next time has just one value" {
+  readings = read_all([(-1000, 900), (-300, 1200), (-300, 1000), (0, 1301)])
+  forecast_at(0, three_ports(readings)).check_pump(101, "Oslo")
+}
+
 test "low values that were corrected add no hours that the clock rules out" {
   readings =
     read_all([(-300, 1000), (-200, 103), (-200, 1030), (-100, 106), (-100, 1060), (0, 1090)])
@@ -699,6 +711,11 @@ test "a correction with the same time ends the doubt, though it goes back" {
   forecast = forecast_at(0, three_ports(readings))
   forecast.check_pump(290, "Vigo")
   forecast.check_doubts([])
+}
+
+test "correcting only the reading that went back ends the doubt too" {
+  after_low_slip([(-200, 1600)]).check_pump(600, "Oslo")
+  after_low_slip([(-200, 1600)]).check_doubts([])
 }
 
 type Watches = List<Watch> where it.size <= 10
