@@ -162,7 +162,7 @@ Only tested:
 - That a ship's report has the fleet's columns and order, its first line, and reading the options. For small fleets with moved parts and bad records, it's compared with cutting up the fleet's printed report.
 - That the report is the same to the letter, however the servers order their lists, including ships and calls.
 - The calls to the servers, reading their answers, their failures, and which of the exit codes 2 to 4 is given.
-- Speed. A script runs the built program on 100 ships with 20,000 parts and ten years of daily readings, and again with 1,200 counters in doubt, for the fleet and for one ship. Each takes about 5 seconds and under 300 MB. Another run shares 20,000 jobs among 5,900 calls that are too few for them, in about a second.
+- Speed. A script runs the built program on 100 ships with 20,000 parts and ten years of daily readings, and again with 1,200 counters in doubt, for the fleet and for one ship. Each takes about 5 seconds and under 300 MB. Another run shares 20,000 jobs among 5,900 calls that are too few for them, in about a second. The last has 100,000 each of repeats, values for one moment and calls at one port, and takes a few seconds.
 
 As a check on the claims themselves, generated fleets are played out hour by hour, with replaced counters, overhauls, bad swaps and wrong readings, and then on into their voyage plans. Each part's age, due time, port and printed row are compared with what happened.
 

@@ -6,7 +6,7 @@ import sys
 import time
 
 sys.path.insert(0, str(pathlib.Path(__file__).resolve().parent.parent / "demo"))
-from demo import SMALL_FLEET, call, day, part, reading, run
+from demo import SMALL_FLEET, call, day, part, reading, run, swap
 
 
 def sections(answers, *options, exit_code):
@@ -130,7 +130,33 @@ def check_crowded_fleet(ships=100, parts_per_ship=200):
                       for title, rows in found.items() for row in rows}
 
 
+def check_muddled_records(size=100_000):
+    """Alba has a very long plan, a stopped counter that's reported hourly, and many corrections."""
+    hourly = [reading(-n / 24, counter, hours)
+              for n in range(size + 1) for counter, hours in [("A", 1000), ("B", (size - n) / 2)]]
+    corrected = [reading(at, "A", n / 100) for at in (-200, 0) for n in range(size + 1)]
+    calls = [{**call("Cork", n, n + 1), "workshop_hours": 8} for n in range(-size, -1)]
+    engines = ["aux", "main"]
+    answers = {
+        **SMALL_FLEET,
+        "/ships/Alba/engines/main/readings": {"readings": hourly},
+        "/ships/Alba/engines/aux/readings": {"readings": corrected},
+        "/ships/Alba/voyage": {"calls": calls},
+        "/parts": {"parts": [part(name, "pump", -200, hour_limit=4000) for name in engines]},
+        "/swaps": {"swaps": [swap(-200, name, fitted=name) for name in engines]
+                   + [swap(0, name, removed=name) for name in engines]},
+    }
+
+    started = time.monotonic()
+    found = sections(answers, exit_code=0)
+    print(f"{size} repeats, corrections and calls took {time.monotonic() - started:.1f} s")
+
+    assert {row[0]: row[2] for row in found["In storage"]} == {"aux": "1000.0", "main": "2400.0"}
+    assert [row[-1] for row in found["Records to check"] if row[0] == "Alba/main"] == ["replaced"]
+
+
 check_demo()
 check_large_fleet(in_doubt=False)
 check_large_fleet(in_doubt=True)
 check_crowded_fleet()
+check_muddled_records()
