@@ -382,8 +382,6 @@ pub proof fn order_is_ignored(readings: [Reading], others: [Reading], now: Time)
 
   a = up_to(readings, now)
   b = up_to(others, now)
-  prove every reading in a { b.has(reading) }
-  prove every reading in b { a.has(reading) }
 
   same_readings_same_repeats(a, b)
   same_readings_same_order(considered(readings, now), considered(others, now))

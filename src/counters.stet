@@ -144,9 +144,7 @@ fn remove_hidden_repeats(edit kept: List<Reading>, late: Set<Reading>) -> List<R
   claim kept == without_hidden_repeats(old kept, reading => late.has(reading))
 
   var rest = List<Reading>(), repeats = List<Reading>()
-  for i, reading in kept {
-    invariant rest == without_hidden_repeats(kept[..i], done => late.has(done))
-
+  for reading in kept {
     if late.has(reading) and stands_still(rest.last(), reading) {
       repeats.push(reading)
     } else {
@@ -415,7 +413,6 @@ pub fn rebuild(readings: [Reading], now: Time) -> History {
 
   last_read = kept.last()?.at
   spans.push(unmeasured(last_read else earliest, now))
-  prove every reading in kept { readings.has(reading) }
   proof measured_is_borne_out(readings, now)
   History { spans, last_read, doubts, in_doubt: counters_in_doubt(doubtful_ends, past) }
 }

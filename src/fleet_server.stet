@@ -83,7 +83,6 @@ fn port_with_clash(calls: [Call]) -> Text? {
   claim (result is none) == has_no_clash(calls)
 
   sorted = calls.sorted_by(call => (call.port[..], call.stay.start, call.stay.end))
-  prove has_no_clash(sorted) == has_no_clash(calls)
 
   // A port's first clash is always with the earlier call that departs last.
   var last_out = 0

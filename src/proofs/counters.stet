@@ -113,7 +113,6 @@ proof fn late_repeats_are_removed(among: [Reading], late: Set<Reading>, past: [R
     == without_repeats(among, past)
 
   same_readings_same_repeats(ordered(past), past)
-  prove every reading in among { late.has(reading) == is_after_replacement(reading, past) }
   filter_same(
     among,
     reading => not (late.has(reading) and is_repeat(reading, among)),
@@ -140,10 +139,6 @@ proof fn repeat_goes_by_last_read(sorted: [Reading], i: Int) {
     == (service(sorted[..i], sorted[i].counter) is some((_, at))
       and at < sorted[i].at
       and sorted.has(Reading { ..sorted[i], at }))
-
-  prove every other in sorted {
-    precedes(other, sorted[i]) == (other.counter == sorted[i].counter and sorted[..i].has(other))
-  }
 }
 
 proof fn standing_still_is_repeating(since: Reading, reading: Reading, among: [Reading]) {
@@ -162,12 +157,6 @@ proof fn standing_still_is_repeating(since: Reading, reading: Reading, among: [R
 
 proof fn first_reading_is_kept(counter: Text, past: [Reading]) {
   claim service(without_repeats(past, past), counter)?.0 == service(past, counter)?.0
-
-  prove every reading in past {
-    reading.counter != counter
-      or service(past, counter)?.0 != reading.at
-      or not is_repeat(reading, past)
-  }
 }
 
 proof fn repeats_hide_no_tie(slip: Reading, past: [Reading]) {
@@ -237,9 +226,6 @@ proof fn slip_hides_no_repeat(slip: Reading, rest: [Reading], all: [Reading]) {
   claim is_all_but(slip, without_repeats(rest, rest), without_repeats(all, all))
 
   counters_keep_their_order(slip, rest, all)
-  prove every reading in rest {
-    is_after_replacement(reading, rest) == is_after_replacement(reading, all)
-  }
 
   prove every reading in rest {
     reading.counter == slip.counter or is_repeat(reading, rest) == is_repeat(reading, all)
@@ -324,8 +310,6 @@ proof fn slip_changes_no_gain(
     or not are_both_corrected(previous, reading, all)
 
   claim corrected_gain(previous, reading, all) == corrected_gain(previous, reading, rest)
-
-  prove are_both_corrected(previous, reading, all) == are_both_corrected(previous, reading, rest)
 }
 
 proof fn one_wrong_value_never_counts(
@@ -337,10 +321,6 @@ proof fn one_wrong_value_never_counts(
   require are_sound(good) and every reading in all { reading == slip or good.has(reading) }
 
   claim not still_counts(slip, kept, all)
-
-  prove every reading in kept {
-    not has_several_values(reading, all) or reading.at == slip.at
-  }
 }
 
 proof fn skipping_changes_nothing(sorted: [Reading], all: [Reading], i: Int, count: Int) {
@@ -449,8 +429,6 @@ proof fn doubt_lasts(sorted: [Reading], i: Int, high: Reading, count: Int) {
     and kept.at >= high.at
   claim if doubtful_end(sorted[..count], high.counter) is some(end) { end.at >= high.at }
   decreases count
-
-  prove sorted[..count][..count - 1] == sorted[..count - 1]
 
   if count > i + 1 { doubt_lasts(sorted, i, high, count - 1) }
 }
@@ -583,11 +561,7 @@ proof fn spans_are_borne_out(kept: [Reading], sorted: [Reading], readings: [Read
 
   decreases count
 
-  if count > 0 {
-    spans_are_borne_out(kept, sorted, readings, count - 1)
-    last = span_between(kept.get(count - 2), kept[count - 1], sorted)
-    prove is_borne_out(last, readings) and is_enough(last, kept)
-  }
+  if count > 0 { spans_are_borne_out(kept, sorted, readings, count - 1) }
 }
 
 proof fn lies_between(good: [Reading], sorted: [Reading], i: Int, before: Reading, after: Reading) {
