@@ -1,26 +1,20 @@
 # Notes
 
-## Open questions about the spec
-- **Is a replaced counter's reading a repeat if a mistyped one comes between?** Say that A reads 1000, 100 and 1000 after it was replaced. By the ticket's words the last doesn't repeat the previous value, but using it would take hours away because of a reading that's set aside, against rule 7. So it's set aside too. If such a counter also has a reading that gains on the clock, the low one can still change the hours.
-
 ## Rules that must always hold
-1. A part is never shown younger than it could really be, going by the readings that are used. If a swap falls between readings, it gets the higher possible age.
+README.md gives the details and limits of rules 7 to 9.
+
+1. A part is never shown younger than it could really be, going by the readings that are used. It gets the higher possible age if a swap falls between readings, or if a counter has several values at the times of two successive readings that are used.
 2. A part gains hours only while it's fitted.
-3. Replacing a counter never resets a part's age, and the order in which reports arrive makes no difference.
+3. The order in which reports arrive, and of the servers' lists, makes no difference to the report.
 4. A job is never forecast later than the first of its hour limit and its calendar limit.
-5. No job is booked past its limit. Its choices are the suitable calls where work can start before then, and it's listed under the last of them. It's only moved if no later choice has room for it, only flagged for room if no choice has, and flagged for having no port if it has no choices.
+5. No job is booked past its limit. It's listed under the last of its choices, and is only moved if no later choice has room for it. It's only flagged for room if no choice has any, and it's flagged for having no port if it has no choices. A late job never displaces one on time.
 6. No part goes missing from the fleet's report, or from that of a ship that it may be aboard. One whose records contradict each other is flagged, and if a server can't be read there's no report at all.
-7. One reading that's set aside as too low leaves every part's hours, due time and port as if it had never been sent, unless rule 17 counts it. README.md gives the rule and its limit.
-8. A part that's affected by a counter in doubt is always named under "FLAGGED: hours in doubt", and the exit code is then 1. That goes for the fleet's report, and for that of the ship that it's now on. No other part is named there. Replacing the counter doesn't end a doubt, and nor does a guess that it was replaced. README.md gives the rule and its limit.
-9. That flag changes no part's hours, due time or port. Sound readings never raise it, and the order in which reports arrive makes no difference to it.
-10. No call is given more work, booked and held together, than it offers. A ship's engines and kinds share its calls' hours, and ships never share.
-11. A late job never displaces one on time, and workshop hours never change a part's hours or due time.
-12. The order of the servers' lists makes no difference to the report.
-13. Every row of a ship's report is in the fleet's report too, with the same cells and under the same heading.
-14. Each job has its row in just one ship's report.
-15. A replaced counter that stands still is never taken for an idle engine. README.md gives the rule and its limit.
-16. If an engine's readings are sound, they're all used as they stand, and none is listed or flagged.
-17. Where a counter has several values at the times of two successive readings that are used, a part gets the higher possible age. That never lowers its hours, or changes which readings are set aside or listed. README.md gives the rule and its limit.
+7. One reading that's set aside as too low leaves every part's hours, due time and port as if it had never been sent, unless rule 1 counts it as one of several values.
+8. A part that's affected by a counter in doubt is always named under "FLAGGED: hours in doubt", and the exit code is then 1. That goes for the fleet's report, and for that of the ship that it's now on. No other part is named there.
+9. Replacing a counter never resets a part's age or ends a doubt, and nor does a guess that it was replaced. A replaced counter that stands still is never taken for an idle engine.
+10. If an engine's readings are sound, they're all used as they stand, and none is listed or flagged.
+11. No call is given more work, booked and held together, than it offers. A ship's engines and kinds share its calls' hours, and ships never share.
+12. Every row of a ship's report is in the fleet's report too, with the same cells and under the same heading. Each job has its row in just one ship's report.
 
 ## Other rules
 - The two servers send what README.md says they do.

@@ -70,6 +70,7 @@ A reading is set aside if it only repeats its counter's previous value, and was 
 
 - **The newer counter is the one that was first read later, or in a tie, the one that was read last.** So a stopped counter that was never read before its replacement can pass for the newer. If A reads 1000 at hours 0, 150 and 300, and B reads 0 at hour 0 and 200 at hour 200, a part with 300 hours gets 150, and nothing is listed. An earlier reading of A puts that right.
 - **Any other value is used,** such as a stopped counter's final one when it's first reported late, or a slip. Between that and the new counter's readings, the engine counts as running nonstop. But two such values in a row still overrule the new counter for the time between them.
+- **A repeat that a slip hides is set aside too,** as when a replaced counter reads 1000, 100 and 1000. But if that counter also has a reading that gains on the clock, the low one can still change the hours.
 
 ## Corrected readings
 
