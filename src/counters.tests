@@ -1,7 +1,5 @@
 // Times and counter values are in hours here.
-fn read(at: Int, counter: Str, shown: Int) -> Reading {
-  Reading { at: at * hour, counter, shown: shown * hour }
-}
+import ./helpers { read }
 
 // The start, end and running hours of each span from the first reading to hour 100.
 fn spans_of(readings: [Reading]) -> List<(Int, Int, Int)> {

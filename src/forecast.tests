@@ -1,46 +1,23 @@
+// Times and counter values are in hours here.
 import random
-import ./ports { Work }
+import ./helpers {
+  call_at, forecast_of, in_doubt, one_pump, problems, pump, read, read_all, rows, ship, swap_on,
+  tables, to_check,
+}
 import ./report
 import ./units { Period, hour, time_text }
 
-// Times and counter values are in hours here, and it's now hour 100.
-fn read(at: Int, counter: Str, shown: Int) -> Reading {
-  Reading { at: at * hour, counter, shown: shown * hour }
-}
+fn main_of(name: Str) -> EngineId { EngineId { ship: name, engine: "main" } }
 
-fn main_of(ship: Str) -> EngineId { EngineId { ship, engine: "main" } }
-
-fn ship(name: Str, readings: [Reading]) -> Ship {
-  duty = Duty { at_sea: 24 * hour, in_port: 0 }
-  stay = Period { start: 110 * hour, end: 120 * hour }
-  Ship {
-    name,
-    engines: [Engine { name: "main", duty, readings }],
-    calls: [Call { port: "{name} port", stay, services: ["pump"] }],
-  }
-}
-
-fn pump(serial: Str, hour_limit: Int = 100, overhauled: Int = 0) -> Part {
-  Part {
-    serial,
-    work: Work { kind: "pump", length: hour },
-    overhauled: overhauled * hour,
-    hour_limit: hour_limit * hour,
-    month_limit: none,
-  }
-}
-
-fn swap_on(name: Str, at: Int, removed: Text? = none, fitted: Text? = none) -> Swap {
-  Swap { at: at * hour, engine: main_of(name), removed, fitted }
-}
-
-// Alba's counter was replaced at hour 20.
-fn forecast_of(listed: [Part], changes: [Swap]) -> Forecast {
-  ships: List<Ship> = [
-    ship("Alba", [read(0, "A", 900), read(20, "A", 910), read(20, "B", 0), read(100, "B", 15)]),
-    ship("Brea", [read(0, "A", 0), read(60, "A", 50), read(100, "A", 57)]),
+// Alba's counter was replaced at hour 20. Both ships' engines rest in port.
+fn at_hour_100(listed: [Part], changes: [Swap]) -> Forecast {
+  replaced = [read(0, "A", 900), read(20, "A", 910), read(20, "B", 0), read(100, "B", 15)]
+  var ships: List<Ship> = [
+    ship("Alba", [call_at("Vigo", 110)], replaced),
+    ship("Brea", [call_at("Cork", 110)], read_all([(0, 0), (60, 50), (100, 57)])),
   ]
-  make(Records { ships, parts: listed, swaps: changes }, 100 * hour, 100 * hour)
+  for edit each_ship in ships { each_ship.engines[0].duty.in_port = 0 }
+  forecast_of(Records { ships, parts: listed, swaps: changes }, now: 100)
 }
 
 test "a part takes its age from ship to ship, and its job goes to the ship that it's on" {
@@ -49,30 +26,30 @@ test "a part takes its age from ship to ship, and its job goes to the ship that 
     swap_on("Alba", 40, removed: "P1", fitted: "P2"),
     swap_on("Brea", 60, fitted: "P1"),
   ]
-  forecast = forecast_of([pump("P1"), pump("P2"), pump("P3")], changes)
+  forecast = at_hour_100([pump("P1", 100), pump("P2", 100), pump("P3")], changes)
   expect forecast.jobs.map(job => job.outlook.age / hour) == [10 + 15 + 7, 15]
-  expect forecast.jobs[0].outlook.due?.at == (100 + 68 + 10) * hour
-  expect forecast.jobs[0].placement is :at_port(Call { port: "Brea port", .. }, none)
+  expect forecast.jobs[0].outlook.due?.at == (100 + 68 + 24) * hour
+  expect forecast.jobs[0].placement is :at_port(Call { port: "Cork", .. }, none)
   expect forecast.stored == [Outlook { part: pump("P3"), age: 0, due: none }]
   expect not forecast.has_flags()
 }
 
 test "an overhaul restarts the age" {
-  forecast = forecast_of([pump("P1", overhauled: 60)], [swap_on("Brea", 0, fitted: "P1")])
+  forecast = at_hour_100([pump("P1", overhauled: 60)], [swap_on("Brea", 0, fitted: "P1")])
   expect forecast.jobs[0].outlook.age == 7 * hour
 }
 
 test "a job with no port in time raises a flag, and a worn part in storage doesn't" {
   fitting = swap_on("Brea", 0, fitted: "P1")
-  expect forecast_of([pump("P1", hour_limit: 60)], [fitting]).has_flags()
+  expect at_hour_100([pump("P1", limit: 60)], [fitting]).has_flags()
 
   removal = swap_on("Brea", 90, removed: "P1")
-  expect not forecast_of([pump("P1", hour_limit: 1)], [fitting, removal]).has_flags()
+  expect not at_hour_100([pump("P1", limit: 1)], [fitting, removal]).has_flags()
 }
 
 test "time in an engine that has left the fleet counts in full" {
   changes = [swap_on("Sold", 10, fitted: "P1"), swap_on("Sold", 30, removed: "P1")]
-  forecast = forecast_of([pump("P1")], changes)
+  forecast = at_hour_100([pump("P1")], changes)
   expect forecast.stored[0].age == 20 * hour
   expect forecast.unknown_engines == Map.of_pairs([(main_of("Sold"), Set.of(["P1"]))])
 }
@@ -84,7 +61,7 @@ test "bad records flag their own part and no other" {
     swap_on("Sold", 10, fitted: "away"),
   ]
   listed = [pump("good"), pump("lost"), pump("away"), pump("early", overhauled: 101)]
-  forecast = forecast_of(listed, changes)
+  forecast = at_hour_100(listed, changes)
   expect forecast.jobs.size == 1 and forecast.has_flags()
   expect forecast.problems is [
     ("lost", :conflict(:not_fitted(_))),
@@ -96,7 +73,7 @@ test "bad records flag their own part and no other" {
 
 test "an unlisted part isn't taken as scrapped by a removal that's in the future" {
   changes = [swap_on("Alba", 10, fitted: "P1"), swap_on("Alba", 101, removed: "P1")]
-  expect forecast_of([], changes).problems is [("P1", :conflict(:in_future(_)))]
+  expect at_hour_100([], changes).problems is [("P1", :conflict(:in_future(_)))]
 }
 
 // The part went from Alba to Brea, and its removal from Alba was dated an hour late.
@@ -109,30 +86,20 @@ fn late_removal() -> List<Swap> {
 }
 
 test "an overhaul doesn't put a part in storage that was never removed from its last engine" {
-  forecast = forecast_of([pump("P1", overhauled: each(21, 60))], late_removal())
+  forecast = at_hour_100([pump("P1", overhauled: each(21, 60))], late_removal())
   expect forecast.stored.is_empty() and forecast.problems is [("P1", _)]
 }
 
 test "an unlisted part isn't taken as scrapped by a removal from another engine" {
-  expect forecast_of([], late_removal()).problems == [("P1", :not_listed(main_of("Brea")))]
+  expect at_hour_100([], late_removal()).problems == [("P1", :not_listed(main_of("Brea")))]
 }
 
 // ## Readings that are too low
 
-// From counter A, as (hour, value).
-fn read_all(values: [(Int, Int)]) -> List<Reading> {
-  values.map(((at, shown)) => read(at, "A", shown))
-}
-
-// One pump, which was overhauled at hour 0.
+// The pump was overhauled at hour 0.
 fn forecast_from(readings: [Reading], fitted_at: Int = 0, now: Int = 500) -> Forecast {
-  records = Records {
-    ships: [ship("Alba", readings)],
-    parts: [pump("P1", hour_limit: 4000)],
-    swaps: [swap_on("Alba", fitted_at, fitted: "P1")],
-  }
-
-  make(records, now * hour, 0)
+  changes: List<Swap> = [swap_on("Alba", fitted_at, fitted: "P1")]
+  forecast_of(Records { ..one_pump(readings), swaps: changes }, now)
 }
 
 fn Forecast.pump_age(self) -> Seconds { @jobs[0].outlook.age }
@@ -236,41 +203,20 @@ fn with_two_repeats() -> List<Reading> {
   read_all([(0, 1000), (100, 1000), (200, 1000), (500, 1500)])
 }
 
-fn day_at(port: Str, arrives: Int) -> Call {
-  stay = Period { start: arrives * hour, end: (arrives + 24) * hour }
-  Call { port, stay, services: ["pump"] }
-}
-
-fn large_pump(serial: Str, hour_limit: Int = 4000, overhauled: Int = 0) -> Part {
-  Part { ..pump(serial, hour_limit, overhauled), work: Work { kind: "pump", length: 8 * hour } }
-}
-
-// Alba's engine is planned to run nonstop, and pump X has been in it since hour 0.
-fn alba_with(readings: [Reading], hour_limit: Int = 4000, calls: List<Call> = []) -> Records {
-  engine = Engine { name: "main", duty: Duty { at_sea: day, in_port: day }, readings }
-  Records {
-    ships: [Ship { name: "Alba", engines: [engine], calls }],
-    parts: [large_pump("X", hour_limit)],
-    swaps: [swap_on("Alba", 0, fitted: "X")],
-  }
-}
-
-fn forecast_at(now: Int, records: Records) -> Forecast { make(records, now * hour, 30 * day) }
-
 test "a job that two copied readings send to a port past its limit is flagged" {
-  records = alba_with(with_two_repeats(), 600, [day_at("Vigo", 550), day_at("Cork", 700)])
-  forecast = forecast_at(500, records)
+  records = one_pump(with_two_repeats(), 600, calls: [call_at("Vigo", 550), call_at("Cork", 700)])
+  forecast = forecast_of(records, now: 500)
   expect forecast.has_flags()
   expect report.text(forecast) == """
     Forecast at 1970-01-21 20:00. Times are UTC, and hours are the highest possible.
 
     FLAGGED: hours in doubt
       Engine     Counter  Reading                     Parts
-      Alba/main  A        1500.0 at 1970-01-21 20:00  X
+      Alba/main  A        1500.0 at 1970-01-21 20:00  P1
 
     Alba at Cork, 1970-01-30 04:00 to 1970-01-31 04:00
       Serial  Kind  Hours  Limit  Due                       Engine     Last reading
-      X       pump  300.0  600.0  1970-02-03 08:00 (hours)  Alba/main  1970-01-09 08:00
+      P1      pump  300.0  600.0  1970-02-03 08:00 (hours)  Alba/main  1970-01-09 08:00
 
     Records to check
       Engine     Problem
@@ -279,151 +225,143 @@ test "a job that two copied readings send to a port past its limit is flagged" {
     """
 }
 
-// The words of each row under a heading.
-fn rows_under(title: Str, forecast: Forecast) -> List<Text> {
-  printed = report.text(forecast)
-  (_, some(rest)) = printed.cut_text("\n{title}\n") else return []
-  rest.cut_text("\n\n").0.lines()[1..].map(line => line.words().list().join(" "))
-}
-
-fn rows_in_doubt(forecast: Forecast) -> List<Text> {
-  rows_under("FLAGGED: hours in doubt", forecast)
-}
-
 // Nothing else is flagged in these cases, so the exit code goes by these rows.
-fn Forecast.check_doubts(self, rows: [Text]) {
-  expect rows_in_doubt(self) == rows
-  expect @has_flags() == not rows.is_empty()
+fn Forecast.check_doubts(self, expected: [Text]) {
+  expect rows(self, helpers.in_doubt) == expected
+  expect @has_flags() == not expected.is_empty()
 }
 
-fn row_for(shown: Int, serials: Str = "X") -> Text {
-  "Alba/main A {shown}.0 at 1970-01-21 20:00 {serials}"
+fn in_doubt_row(shown: Int, at: Int, serials: Str = "P1") -> Text {
+  "Alba/main A {shown}.0 at {time_text(at * hour)} {serials}"
 }
 
 test "corrections clear the flag and bring the job forward, in any order" (seed: u64) {
   var readings = with_two_repeats() + read_all([(100, 1100), (200, 1200)]), rng = random.new(seed)
   rng.shuffle(edit readings)
-  forecast = forecast_at(500, alba_with(readings, 600, [day_at("Vigo", 550), day_at("Cork", 700)]))
+  forecast = forecast_of(
+    one_pump(readings, 600, calls: [call_at("Vigo", 550), call_at("Cork", 700)]),
+    now: 500,
+  )
   expect forecast.pump_age() == 500 * hour
-  expect forecast.jobs[0].placement == :at_port(day_at("Vigo", 550), none)
+  expect forecast.jobs[0].placement == :at_port(call_at("Vigo", 550), none)
   forecast.check_doubts([])
 }
 
 test "two mistyped low readings in a row put the hours in doubt" {
   readings = read_all([(0, 41000), (100, 4110), (200, 4120), (500, 41500)])
-  forecast = forecast_at(500, alba_with(readings))
+  forecast = forecast_of(one_pump(readings), now: 500)
   expect forecast.pump_age() == 410 * hour
-  forecast.check_doubts([row_for(41500)])
+  forecast.check_doubts([in_doubt_row(41500, 500)])
 }
 
 test "a wrong first reading gives one row, with the latest of those that it sets aside" {
   readings = read_all([(0, 4100), (100, 41030), (200, 41060), (500, 41150)])
-  forecast = forecast_at(500, alba_with(readings))
+  forecast = forecast_of(one_pump(readings), now: 500)
   expect forecast.pump_age() == 500 * hour
-  forecast.check_doubts([row_for(41150)])
+  forecast.check_doubts([in_doubt_row(41150, 500)])
 }
 
 test "a high latest reading is flagged, unless it's corrected or is in the future" {
   readings = read_all([(0, 41000), (100, 41030), (500, 411500)])
-  forecast = forecast_at(500, alba_with(readings))
+  forecast = forecast_of(one_pump(readings), now: 500)
   expect forecast.pump_age() == 430 * hour
-  forecast.check_doubts([row_for(411500)])
+  forecast.check_doubts([in_doubt_row(411500, 500)])
 
-  corrected = forecast_at(500, alba_with(readings + [read(500, "A", 41150)]))
+  corrected = forecast_of(one_pump(readings + [read(500, "A", 41150)]), now: 500)
   expect corrected.pump_age() == 150 * hour
   corrected.check_doubts([])
 
-  earlier = forecast_at(400, alba_with(readings))
+  earlier = forecast_of(one_pump(readings), now: 400)
   expect earlier.pump_age() == 330 * hour
   earlier.check_doubts([])
 }
 
 test "a reading that takes the one before it along raises no flag" {
-  forecast = forecast_at(500, alba_with(read_all([(0, 1000), (100, 1000), (500, 1500)])))
+  forecast = forecast_of(one_pump(read_all([(0, 1000), (100, 1000), (500, 1500)])), now: 500)
   expect forecast.pump_age() == 500 * hour
   forecast.check_doubts([])
 }
 
 test "a later reading that's used ends the doubt" {
-  forecast = forecast_at(800, alba_with(with_two_repeats() + [read(800, "A", 1550)]))
+  forecast = forecast_of(one_pump(with_two_repeats() + [read(800, "A", 1550)]), now: 800)
   expect forecast.pump_age() == 550 * hour
   forecast.check_doubts([])
 }
 
-// Y and Z have only run on counter B since their overhauls.
+// P2 and P3 have only run on counter B since their overhauls.
 fn after_replacement() -> Records {
   Records {
-    ..alba_with(with_two_repeats() + [read(500, "B", 0), read(800, "B", 100)]),
-    parts: [large_pump("Y"), large_pump("Z", overhauled: 600)],
-    swaps: [swap_on("Alba", 500, fitted: "Y"), swap_on("Alba", 0, fitted: "Z")],
+    ..one_pump(with_two_repeats() + [read(500, "B", 0), read(800, "B", 100)]),
+    parts: [pump("P2"), pump("P3", overhauled: 600)],
+    swaps: [swap_on("Alba", 500, fitted: "P2"), swap_on("Alba", 0, fitted: "P3")],
   }
 }
 
 test "replacing the counter doesn't end the doubt for the parts that ran on it" {
   var records = after_replacement()
-  records.parts += [large_pump("X"), large_pump("W")]
+  records.parts += [pump("P1"), pump("P0")]
   records.swaps += [
-    swap_on("Alba", 0, fitted: "X"),
-    swap_on("Alba", 0, fitted: "W"),
-    swap_on("Alba", 150, removed: "W"),
+    swap_on("Alba", 0, fitted: "P1"),
+    swap_on("Alba", 0, fitted: "P0"),
+    swap_on("Alba", 150, removed: "P0"),
   ]
-  forecast = forecast_at(800, records)
+  forecast = forecast_of(records, now: 800)
   expect forecast.jobs.map(job => job.outlook.age) == [400 * hour, 100 * hour, 100 * hour]
-  expect forecast.stored == [Outlook { part: large_pump("W"), age: 0, due: none }]
-  forecast.check_doubts([row_for(1500, "W, X")])
+  expect forecast.stored == [Outlook { part: pump("P0"), age: 0, due: none }]
+  forecast.check_doubts([in_doubt_row(1500, 500, "P0, P1")])
 }
 
 test "a counter in doubt that affects no part is only a record to check" {
-  forecast = forecast_at(800, after_replacement())
+  forecast = forecast_of(after_replacement(), now: 800)
   expect forecast.listed() == [:ahead_of_clock(read(500, "A", 1500))]
   forecast.check_doubts([])
 }
 
 test "of two high values for the latest moment, the lower is shown" {
-  forecast_at(500, alba_with(with_two_repeats() + [read(500, "A", 1501)]))
-    .check_doubts([row_for(1500)])
+  forecast_of(one_pump(with_two_repeats() + [read(500, "A", 1501)]), now: 500)
+    .check_doubts([in_doubt_row(1500, 500)])
 }
 
 test "a reading from the future doesn't end the doubt" {
-  forecast_at(500, alba_with(with_two_repeats() + [read(800, "A", 1550)]))
-    .check_doubts([row_for(1500)])
+  forecast_of(one_pump(with_two_repeats() + [read(800, "A", 1550)]), now: 500)
+    .check_doubts([in_doubt_row(1500, 500)])
 }
 
 test "a later high reading ends the doubt only if it takes the last one used along" {
-  forecast_at(600, alba_with(with_two_repeats() + [read(600, "A", 1501)])).check_doubts([])
-  forecast_at(600, alba_with(with_two_repeats() + [read(600, "A", 1502)]))
-    .check_doubts(["Alba/main A 1502.0 at 1970-01-26 00:00 X"])
+  forecast_of(one_pump(with_two_repeats() + [read(600, "A", 1501)]), now: 600).check_doubts([])
+  forecast_of(one_pump(with_two_repeats() + [read(600, "A", 1502)]), now: 600)
+    .check_doubts([in_doubt_row(1502, 600)])
 }
 
 test "a first reading that's too high isn't flagged if the later ones fit it" {
-  forecast = forecast_at(2, alba_with(read_all([(0, 999), (0, 1002), (2, 1002)])))
+  forecast = forecast_of(one_pump(read_all([(0, 999), (0, 1002), (2, 1002)])), now: 2)
   expect forecast.pump_age() == 0
   forecast.check_doubts([])
 }
 
 test "two low values for one moment keep the flag up, even with the right one beside them" {
-  forecast_at(1, alba_with(read_all([(0, 997), (0, 998), (0, 1000), (1, 1001)])))
-    .check_doubts(["Alba/main A 1001.0 at 1970-01-01 01:00 X"])
+  forecast_of(one_pump(read_all([(0, 997), (0, 998), (0, 1000), (1, 1001)])), now: 1)
+    .check_doubts([in_doubt_row(1001, 1)])
 }
 
 test "a reading that follows another counter's is used, so it leaves no doubt" {
-  forecast = forecast_at(500, alba_with(with_two_repeats() + [read(499, "B", 0)]))
+  forecast = forecast_of(one_pump(with_two_repeats() + [read(499, "B", 0)]), now: 500)
   expect forecast.pump_age() == 300 * hour and forecast.listed().is_empty()
   forecast.check_doubts([])
 }
 
 test "a part that has moved on is named, unless it can't be forecast" {
-  var records = alba_with(with_two_repeats())
+  var records = one_pump(with_two_repeats())
   records.ships.push(ship("Brea", []))
-  records.swaps.push(swap_on("Alba", 150, removed: "X"))
+  records.swaps.push(swap_on("Alba", 150, removed: "P1"))
 
   var moved = copy records
-  moved.swaps.push(swap_on("Brea", 150, fitted: "X"))
-  forecast_at(500, moved).check_doubts([row_for(1500)])
+  moved.swaps.push(swap_on("Brea", 150, fitted: "P1"))
+  forecast_of(moved, now: 500).check_doubts([in_doubt_row(1500, 500)])
 
-  records.swaps.push(each(swap_on("Sold", 150, fitted: "X"), swap_on("Brea", 160, removed: "X")))
-  forecast = forecast_at(500, records)
-  expect forecast.problems is [("X", _)] and rows_in_doubt(forecast).is_empty()
+  records.swaps.push(each(swap_on("Sold", 150, fitted: "P1"), swap_on("Brea", 160, removed: "P1")))
+  forecast = forecast_of(records, now: 500)
+  expect forecast.problems is [("P1", _)] and rows(forecast, in_doubt).is_empty()
 }
 
 // The engine runs and then rests for so many hours, and a reading is sent.
@@ -431,38 +369,45 @@ data Watch { runs: Length, rests: Pick, sent: Sent }
 type Sent = true_value | last_value_again | off_by(Slip)
 type Slip = Int where -40 <= it <= 40
 
+// What's sent for a counter, from its first reading on.
+fn sent_from(first: Reading, watches: [Watch], first_too_low_by: Int = 0) -> List<Reading> {
+  var right = first
+  var readings: List<Reading> = [Reading { ..first, shown: first.shown - first_too_low_by * hour }]
+  for watch in watches {
+    right.at += (watch.runs + watch.rests) * hour
+    right.shown += watch.runs * hour
+    shown = match watch.sent {
+      :true_value => right.shown
+      :last_value_again => readings[readings.size - 1].shown
+      :off_by(slip) => right.shown + slip * hour
+    }
+
+    readings.push(Reading { ..right, shown })
+  }
+
+  readings
+}
+
 test "however many readings are wrong, a part keeps its hours or is named until they're corrected" (
   first_slip: Slip,
   watches: List<Watch>,
   last_runs: Length,
 ) {
-  var at = 0, ran = 0, readings = read_all([(0, 1000 - first_slip.abs())])
-  var true_ones = read_all([(0, 1000)])
-  for watch in watches {
-    at += watch.runs + watch.rests
-    ran += watch.runs
-    true_ones.push(read(at, "A", 1000 + ran))
-    readings.push(match watch.sent {
-      :true_value => read(at, "A", 1000 + ran)
-      :last_value_again => Reading { ..readings[readings.size - 1], at: at * hour }
-      :off_by(slip) => read(at, "A", 1000 + ran + slip)
-    })
-  }
-
-  at += last_runs + 1
-  ran += last_runs + 1
-  readings.push(read(at, "A", 1000 + ran))
+  first = read(0, "A", 1000)
+  true_ones = sent_from(first, watches.map(watch => Watch { ..watch, sent: :true_value }))
+  ran = watches.sum(watch => watch.runs) + last_runs + 1
+  at = ran + watches.sum(watch => watch.rests)
+  readings =
+    sent_from(first, watches, first_too_low_by: first_slip.abs()) + [read(at, "A", 1000 + ran)]
   limit = ran + 4000  // It's never near, so the job isn't flagged for having no port.
-  forecast = forecast_at(at, alba_with(readings, limit))
-  corrected = forecast_at(at, alba_with(readings + true_ones, limit))
+  forecast = forecast_of(one_pump(readings, limit), now: at)
+  corrected = forecast_of(one_pump(readings + true_ones, limit), now: at)
 
   // An hour may be lost to rounding, and so may whatever the first moment's reading is too high by.
   starts = (true_ones + readings).filter(reading => reading.at == 0).map(reading => reading.shown)
   least = (1000 + ran - 1) * hour - (starts.max() else panic("there's a reading at hour 0"))
   for outcome in [forecast, corrected] {
-    if outcome.pump_age() < least {
-      outcome.check_doubts(["Alba/main A {1000 + ran}.0 at {time_text(at * hour)} X"])
-    }
+    if outcome.pump_age() < least { outcome.check_doubts([in_doubt_row(1000 + ran, at)]) }
   }
 
   // Two low values for one moment count as a new counter, which a correction doesn't undo.
@@ -471,22 +416,10 @@ test "however many readings are wrong, a part keeps its hours or is named until 
 
 // ## A replaced counter that's still reported
 
-// For a forecast at hour 0. P1 was overhauled and fitted at the hour `since`.
-fn three_ports(readings: [Reading], hour_limit: Int = 450, since: Int = -300) -> Records {
-  calls: List<Call> = [day_at("Vigo", 100), day_at("Cork", 200), day_at("Oslo", 300)]
-  Records {
-    ..alba_with(readings, calls: calls),
-    parts: [large_pump("P1", hour_limit, since)],
-    swaps: [swap_on("Alba", since, fitted: "P1")],
-  }
-}
-
 fn Forecast.check_pump(self, hours: Int, port: Str) {
   expect @pump_age() == hours * hour
   expect @jobs[0].placement.booked_at()?.port == port
 }
-
-fn Forecast.rows_to_check(self) -> List<Text> { rows_under("Records to check", self) }
 
 fn replaced_row(at: Int) -> Text {
   "Alba/main counter A read 1000.0 at {time_text(at * hour)}, after it was replaced"
@@ -495,31 +428,34 @@ fn replaced_row(at: Int) -> Text {
 test "a replaced counter that's still reported doesn't overrule the new one" {
   (hours, port) = each((300, "Vigo"), (200, "Cork"))
   stopped = read_all([(-300, 1000), (-250, 1000), (-50, 1000)])
-  forecast = forecast_at(0, three_ports(stopped + [read(-300, "B", 0), read(0, "B", hours)]))
+  forecast =
+    forecast_of(one_pump(stopped + [read(-300, "B", 0), read(0, "B", hours)], 450, since: -300))
   forecast.check_pump(hours, port)
-  expect forecast.rows_to_check() == [replaced_row(-250)]
+  expect rows(forecast, to_check) == [replaced_row(-250)]
   forecast.check_doubts([])
 }
 
 test "a repeated value means an idle engine only until there's a newer counter" {
   stopped = read_all([(-400, 900), (-300, 1000), (-150, 1000), (-50, 1000)])
-  forecast = forecast_at(0, three_ports(stopped + [read(-300, "B", 0), read(-200, "B", 100)]))
+  forecast =
+    forecast_of(one_pump(stopped + [read(-300, "B", 0), read(-200, "B", 100)], 450, since: -300))
   forecast.check_pump(300, "Vigo")
   expect forecast.jobs[0].last_read == -200 * hour
-  expect forecast.rows_to_check() == [replaced_row(-150)]
+  expect rows(forecast, to_check) == [replaced_row(-150)]
   forecast.check_doubts([])
 
-  idle = forecast_at(0, three_ports(stopped))
+  idle = forecast_of(one_pump(stopped, 450, since: -300))
   idle.check_pump(50, "Oslo")
-  expect idle.rows_to_check().is_empty()
+  expect rows(idle, to_check).is_empty()
   idle.check_doubts([])
 }
 
 test "a stopped counter passes for the newer if it was first read with it, and is read last" {
   stopped = read_all([(-300, 1000), (-150, 1000), (0, 1000)])
-  forecast = forecast_at(0, three_ports(stopped + [read(-300, "B", 0), read(-100, "B", 200)]))
+  forecast =
+    forecast_of(one_pump(stopped + [read(-300, "B", 0), read(-100, "B", 200)], 450, since: -300))
   forecast.check_pump(150, "Cork")
-  expect forecast.rows_to_check().is_empty()
+  expect rows(forecast, to_check).is_empty()
 }
 
 // The engine runs and then rests. Then its counter may be read or replaced, and one of those that
@@ -559,20 +495,20 @@ fn Logbook.is_old_news(self, reading: Reading) -> Bool {
 
 test "however long replaced counters are reported, a part keeps its hours" (shifts: List<Shift>) {
   book = Logbook.of(shifts)
-  forecast = forecast_at(book.now, alba_with(book.live + book.stopped))
+  forecast = forecast_of(one_pump(book.live + book.stopped), now: book.now)
   expect forecast.pump_age() >= book.ran * hour
   expect forecast.in_doubt.is_empty()
 
   news = book.stopped.filter(reading => not book.is_old_news(reading))
-  expect forecast.jobs == forecast_at(book.now, alba_with(book.live + news)).jobs
+  expect forecast.jobs == forecast_of(one_pump(book.live + news), now: book.now).jobs
 
   again = book.stopped.filter(reading => book.is_old_news(reading))
-  rows = again.group_by(reading => reading.counter).map((name, sent) => {
+  expected = again.group_by(reading => reading.counter).map((name, sent) => {
     value = "{sent[0].shown / hour}.0 at {time_text(sent[0].at)}"
     "Alba/main counter {name} read {value}, after it was replaced"
   })
 
-  expect forecast.rows_to_check() == rows
+  expect rows(forecast, to_check) == expected
 }
 
 test "a mistyped reading between a replaced counter's reports takes no hours away" (
@@ -581,7 +517,7 @@ test "a mistyped reading between a replaced counter's reports takes no hours awa
   is_corrected: Bool,
 ) {
   book = Logbook.of(shifts)
-  unsent = forecast_at(book.now, alba_with(book.live + book.stopped))
+  unsent = forecast_of(one_pump(book.live + book.stopped), now: book.now)
   for i in 1..book.stopped.size {
     (before, after) = (book.stopped[i - 1], book.stopped[i])
     if before.counter != after.counter { continue }
@@ -593,7 +529,7 @@ test "a mistyped reading between a replaced counter's reports takes no hours awa
       shown: if is_too_high { right.shown * 10 } else { right.shown / 10 },
     }
 
-    forecast = forecast_at(book.now, alba_with(book.live + book.stopped + [slip]))
+    forecast = forecast_of(one_pump(book.live + book.stopped + [slip]), now: book.now)
     expect forecast.pump_age() >= book.ran * hour
     if is_corrected { expect forecast.in_doubt.is_empty() }
 
@@ -611,13 +547,14 @@ test "a mistyped reading between a replaced counter's reports takes no hours awa
 
 test "correcting two readings in a row takes no hours away" {
   readings = read_all([(-1000, 900), (-300, 1200), (0, 13000)])
-  uncorrected = forecast_at(0, three_ports(readings))
+  uncorrected = forecast_of(one_pump(readings, 450, since: -300))
   uncorrected.check_pump(300, "Vigo")
-  uncorrected.check_doubts(["Alba/main A 13000.0 at {time_text(0)} P1"])
+  uncorrected.check_doubts([in_doubt_row(13000, 0)])
 
   (first, second, hours, port) =
     each((1000, 1300, 300, "Vigo"), (1000, 1301, 300, "Vigo"), (1050, 1250, 200, "Cork"))
-  forecast = forecast_at(0, three_ports(readings + read_all([(-300, first), (0, second)])))
+  forecast =
+    forecast_of(one_pump(readings + read_all([(-300, first), (0, second)]), 450, since: -300))
   forecast.check_pump(hours, port)
   expect forecast.listed() == [:went_back(read(-300, "A", first)), :ahead_of_clock(readings[2])]
   forecast.check_doubts([])
@@ -625,13 +562,13 @@ test "correcting two readings in a row takes no hours away" {
 
 test "a right value that's set aside doesn't count if the next time has just one value" {
   readings = read_all([(-1000, 900), (-300, 1200), (-300, 1000), (0, 1301)])
-  forecast_at(0, three_ports(readings)).check_pump(101, "Oslo")
+  forecast_of(one_pump(readings, 450, since: -300)).check_pump(101, "Oslo")
 }
 
 test "low values that were corrected add no hours that the clock rules out" {
   readings =
     read_all([(-300, 1000), (-200, 103), (-200, 1030), (-100, 106), (-100, 1060), (0, 1090)])
-  forecast = forecast_at(0, three_ports(readings))
+  forecast = forecast_of(one_pump(readings, 450, since: -300))
   forecast.check_pump(90, "Oslo")
   forecast.check_doubts([])
 }
@@ -651,16 +588,16 @@ test "once every reading is corrected, a part keeps its hours whichever two it r
     wrong_ones.push(read(at, "A", shown + step.off_by))
   }
 
-  var records = alba_with(wrong_ones + true_ones)
+  var records = one_pump(wrong_ones + true_ones)
   for i, first in true_ones {
     for last in true_ones[i + 1..] {
       records.swaps = [
-        swap_on("Alba", first.at / hour, fitted: "X"),
-        swap_on("Alba", last.at / hour, removed: "X"),
+        swap_on("Alba", first.at / hour, fitted: "P1"),
+        swap_on("Alba", last.at / hour, removed: "P1"),
       ]
 
       // An hour may be lost to rounding.
-      expect forecast_at(at, records).stored[0].age >= last.shown - first.shown - hour
+      expect forecast_of(records, now: at).stored[0].age >= last.shown - first.shown - hour
     }
   }
 }
@@ -670,22 +607,18 @@ test "once every reading is corrected, a part keeps its hours whichever two it r
 // The 160 is a slip for 1600. P2 was fitted after the reading that's in doubt.
 fn after_low_slip(more: [(Int, Int)]) -> Forecast {
   readings = read_all([(-800, 1000), (-700, 1000), (-600, 1000), (-300, 1500), (-200, 160)])
-  var records = three_ports(readings + read_all(more), 950, since: -800)
-  records.parts.push(large_pump("P2", 950, -250))
+  var records = one_pump(readings + read_all(more), 950, since: -800)
+  records.parts.push(pump("P2", 950, -250))
   records.swaps.push(swap_on("Alba", -250, fitted: "P2"))
-  forecast_at(0, records)
-}
-
-fn doubt_row(shown: Int, at: Int, serials: Str = "P1") -> Text {
-  "Alba/main A {shown}.0 at {time_text(at * hour)} {serials}"
+  forecast_of(records)
 }
 
 test "a reading that's taken for a new counter doesn't end the doubt, and nor do those after it" {
   after_low_slip([]).check_pump(600, "Oslo")
-  after_low_slip([]).check_doubts([doubt_row(1500, -300)])
+  after_low_slip([]).check_doubts([in_doubt_row(1500, -300)])
 
   after_low_slip([(-100, 170)]).check_pump(510, "Oslo")
-  after_low_slip([(-100, 170)]).check_doubts([doubt_row(1500, -300)])
+  after_low_slip([(-100, 170)]).check_doubts([in_doubt_row(1500, -300)])
 }
 
 test "corrections clear a doubt that has stayed" {
@@ -697,9 +630,9 @@ test "corrections clear a doubt that has stayed" {
 }
 
 test "a counter keeps one row, for its last reading in doubt" {
-  after_low_slip([(-100, 900)]).check_doubts([doubt_row(900, -100, "P1, P2")])
-  after_low_slip([(-100, 900), (-50, 10)]).check_doubts([doubt_row(900, -100, "P1, P2")])
-  after_low_slip([(-100, 900), (-50, 170)]).check_doubts([doubt_row(1500, -300)])
+  after_low_slip([(-100, 900)]).check_doubts([in_doubt_row(900, -100, "P1, P2")])
+  after_low_slip([(-100, 900), (-50, 10)]).check_doubts([in_doubt_row(900, -100, "P1, P2")])
+  after_low_slip([(-100, 900), (-50, 170)]).check_doubts([in_doubt_row(1500, -300)])
 }
 
 test "a low reading that's set aside doesn't keep a doubt" {
@@ -708,7 +641,7 @@ test "a low reading that's set aside doesn't keep a doubt" {
 
 test "a correction with the same time ends the doubt, though it goes back" {
   readings = read_all([(-300, 1000), (-200, 1090), (-100, 10500), (-100, 1050)])
-  forecast = forecast_at(0, three_ports(readings))
+  forecast = forecast_of(one_pump(readings, 450, since: -300))
   forecast.check_pump(290, "Vigo")
   forecast.check_doubts([])
 }
@@ -720,36 +653,18 @@ test "correcting only the reading that went back ends the doubt too" {
 
 type Watches = List<Watch> where it.size <= 10
 
-// What's sent for a counter, from its first reading on.
-fn sent_from(first: Reading, watches: [Watch]) -> List<Reading> {
-  var right = first, readings: List<Reading> = [first]
-  for watch in watches {
-    right.at += (watch.runs + watch.rests) * hour
-    right.shown += watch.runs * hour
-    shown = match watch.sent {
-      :true_value => right.shown
-      :last_value_again => readings[readings.size - 1].shown
-      :off_by(slip) => right.shown + slip * hour
-    }
-
-    readings.push(Reading { ..right, shown })
-  }
-
-  readings
-}
-
 test "a part has the same hours and flag whether a replacement is reported or only guessed" (
   earlier: Watches,
   later: Watches,
 ) {
   on_old = sent_from(read(0, "A", 1000), earlier)
-  reported = forecast_at(400, alba_with(on_old + sent_from(read(200, "B", 100), later)))
+  reported = forecast_of(one_pump(on_old + sent_from(read(200, "B", 100), later)), now: 400)
   on_new = sent_from(read(200, "A", 100), later)
-  guessed = forecast_at(400, alba_with(on_old + on_new))
+  guessed = forecast_of(one_pump(on_old + on_new), now: 400)
   expect guessed.jobs == reported.jobs
 
   // With one name there's one row, which is the later.
-  guessed.check_doubts(rows_in_doubt(reported).last_items(1).map(row => row.replace(" B ", " A ")))
+  guessed.check_doubts(rows(reported, in_doubt).last_items(1).map(row => row.replace(" B ", " A ")))
 }
 
 // ## A fleet that's played out an hour at a time, so that each part's true age is known
@@ -881,8 +796,11 @@ fn World.has_bad_records(self, part: Int) -> Bool {
 // `extra` is sent along with the first engine's true readings.
 fn World.records(self, extra: List<Reading> = []) -> Records {
   Records {
-    ships: [ship("0", extra + @readings[0]), ship("1", @readings[1])],
-    parts: List.filled_by(3, part => pump("{part}", overhauled: @overhauled[part])),
+    ships: [
+      ship("0", helpers.plan(), extra + @readings[0]),
+      ship("1", helpers.plan(), @readings[1]),
+    ],
+    parts: List.filled_by(3, part => pump("{part}", 100, @overhauled[part])),
     swaps: @changes.reversed(),
   }
 }
@@ -1036,7 +954,7 @@ test "a counter that ends far too high names just the parts that were there, and
   for part in 0..2 { world.apply(:move_part(part, 0), reads_hourly) }
   world.play(steps, reads_hourly)
 
-  var spoiled = copy world, rows = List<Text>()
+  var spoiled = copy world, expected = List<Text>()
   for counter, readings in world.readings[0].group_by(reading => reading.counter) {
     (first, last) = (readings[readings.size - 1], readings[0])
     if first.at == last.at or not is_spoiled[(counter.to_int() else 0) % 3] { continue }
@@ -1055,14 +973,14 @@ test "a counter that ends far too high names just the parts that were there, and
     }
 
     if not serials.is_empty() {
-      rows.push("0/main {counter} 9000.0 at {time_text(last.at)} {serials.join(", ")}")
+      expected.push("0/main {counter} 9000.0 at {time_text(last.at)} {serials.join(", ")}")
     }
   }
 
   forecast = spoiled.forecast()
-  expect rows_in_doubt(forecast) == rows.sorted()
-  expect rows.is_empty() or forecast.has_flags()
-  expect rows_in_doubt(world.forecast()).is_empty()
+  expect rows(forecast, in_doubt) == expected.sorted()
+  expect expected.is_empty() or forecast.has_flags()
+  expect rows(world.forecast(), in_doubt).is_empty()
 
   spoiled.readings[0].retain(reading => reading.shown != 9000 * hour)
   unsent = spoiled.forecast()
@@ -1210,29 +1128,20 @@ test "a job is due when playing on reaches a limit, and goes to the last port be
   }
 }
 
-// The heading and the words of each row that's printed for a serial.
-fn rows_for(serial: Str, printed: Str) -> List<(Text, Text)> {
-  var found = List<(Text, Text)>(), heading = ""
-  for line in printed.lines() {
-    if not line.starts_with(" ") { heading = line }
-    if line.starts_with("  {serial} ") { found.push((heading, line.words().list().join(" "))) }
-  }
-
-  found
-}
-
 test "each part is printed once, with its true hours, its due time and its port" (
   plan: Plan,
   steps: Steps,
 ) {
   world = World.following(plan, steps, true)
   forecast = make(world.planned_records(plan), world.now * hour, plan.margin * hour)
-  printed = report.text(forecast)
+  printed = tables(forecast).flat_map(((title, lines)) => lines[1..].map(cells => (title, cells)))
 
   for part in 0..3 {
-    [(heading, row)] = rows_for("{part}", printed) else panic("the part isn't there just once")
+    [(heading, cells)] =
+      printed.filter(line => line.1[0] == "{part}") else panic("the part isn't there just once")
+    row = cells.join(" ")
     is_flagged = world.has_bad_records(part)
-    expect is_flagged == (heading == "FLAGGED: can't be forecast")
+    expect is_flagged == (heading == problems)
     if is_flagged { continue }
 
     expect row.starts_with("{part} pump {world.ages[part]}.0 ")
@@ -1252,7 +1161,7 @@ test "each part is printed once, with its true hours, its due time and its port"
     })
   }
 
-  expect forecast.has_flags() == printed.contains("FLAGGED")
+  expect forecast.has_flags() == report.text(forecast).contains("FLAGGED")
 }
 
 test "the report is the same however the servers order their lists and repeat their records" (
@@ -1269,7 +1178,7 @@ test "the report is the same however the servers order their lists and repeat th
     records.ships[engine % 2].engines[0].readings.push(read(at, "{counter}", shown))
     records.swaps.push(swap_on("Sold {counter}", at, removed: "spare {shown}"))
     records.swaps.push(swap_on("Sold {counter}", 0, fitted: "spare {shown}"))
-    if not records.parts.has(pump("spare {shown}")) { records.parts.push(pump("spare {shown}")) }
+    records.parts.push_unique(pump("spare {shown}", 100))
   }
 
   printed = report.text(make(records, world.now * hour, plan.margin * hour))

@@ -1,5 +1,6 @@
-// Builds small fleets, and reads their reports back. It's now hour 0, and every engine is planned
-// to run nonstop.
+// Builds small fleets, and reads their reports back. Times and counter values are in hours, and
+// every engine is planned to run nonstop.
+import ./counters { Reading }
 import ./forecast { Engine, Forecast, Records, Ship, Swap }
 import ./parts { Part }
 import ./ports { Work }
@@ -7,6 +8,27 @@ import ./report
 import ./swaps { EngineId }
 import ./units { Period, Seconds, day, hour }
 import ./voyage { Call, Duty }
+
+// ## Building records
+
+pub fn read(at: Int, counter: Str, shown: Int) -> Reading {
+  Reading { at: at * hour, counter, shown: shown * hour }
+}
+
+// From counter A, as (hour, value).
+pub fn read_all(values: [(Int, Int)]) -> List<Reading> {
+  values.map(((at, shown)) => read(at, "A", shown))
+}
+
+pub fn swap_on(
+  ship: Str,
+  at: Int,
+  removed: Text? = none,
+  fitted: Text? = none,
+  engine: Str = "main",
+) -> Swap {
+  Swap { at: at * hour, engine: EngineId { ship, engine }, removed, fitted }
+}
 
 pub fn call_at(port: Str, arrives: Int, offered: Int? = none) -> Call {
   Call {
@@ -21,12 +43,19 @@ pub fn plan(vigo: Int? = none, cork: Int? = none, oslo: Int? = none) -> List<Cal
   [call_at("Vigo", 100, vigo), call_at("Cork", 200, cork), call_at("Oslo", 300, oslo)]
 }
 
-pub fn ship(name: Str, calls: [Call]) -> Ship {
-  duty = Duty { at_sea: day, in_port: day }
-  Ship {
-    name,
-    engines: ["main", "aux"].map(engine => Engine { name: engine, duty, readings: [] }),
-    calls,
+// The readings are those of its main engine.
+pub fn ship(name: Str, calls: [Call], readings: [Reading] = []) -> Ship {
+  main = Engine { name: "main", duty: Duty { at_sea: day, in_port: day }, readings }
+  Ship { name, engines: [main, Engine { ..main, name: "aux", readings: [] }], calls }
+}
+
+pub fn pump(serial: Str, limit: Int = 4000, overhauled: Int = 0) -> Part {
+  Part {
+    serial,
+    work: Work { kind: "pump", length: 8 * hour },
+    overhauled: overhauled * hour,
+    hour_limit: limit * hour,
+    month_limit: none,
   }
 }
 
@@ -47,13 +76,7 @@ pub fn due(
   }
 
   Fitted {
-    part: Part {
-      serial,
-      work: Work { kind, length: work * hour },
-      overhauled: 0,
-      hour_limit: limit * hour,
-      month_limit: none,
-    },
+    part: Part { ..pump(serial, limit), work: Work { kind, length: work * hour } },
     engine: EngineId { ship: on, engine },
   }
 }
@@ -62,16 +85,29 @@ pub fn records_of(ships: [Ship], fitted: [Fitted]) -> Records {
   Records {
     ships,
     parts: fitted.map(one => one.part),
-    swaps: fitted.map(one => Swap {
-      at: 0,
-      engine: one.engine,
-      removed: none,
-      fitted: one.part.serial,
-    }),
+    swaps: fitted.map(one => swap_on(one.engine.ship, 0, none, one.part.serial, one.engine.engine)),
   }
 }
 
-pub fn forecast_of(records: Records) -> Forecast { forecast.make(records, 0, 30 * day) }
+// Alba's main engine has these readings, and pump P1 was overhauled and fitted to it at `since`.
+pub fn one_pump(
+  readings: [Reading],
+  limit: Int = 4000,
+  since: Int = 0,
+  calls: List<Call> = plan(),
+) -> Records {
+  Records {
+    ships: [ship("Alba", calls, readings)],
+    parts: [pump("P1", limit, since)],
+    swaps: [swap_on("Alba", since, fitted: "P1")],
+  }
+}
+
+// ## Making a forecast, and reading it back
+
+pub fn forecast_of(records: Records, now: Int = 0) -> Forecast {
+  forecast.make(records, now * hour, 30 * day)
+}
 
 pub fn alba(calls: [Call], fitted: [Fitted]) -> Forecast {
   forecast_of(records_of([ship("Alba", calls)], fitted))
@@ -91,6 +127,13 @@ pub fn tables(outcome: Forecast) -> List<(Text, List<List<Text>>)> {
   sections
 }
 
+// The rows under one title, with a space between their cells.
+pub fn rows(outcome: Forecast, title: Str) -> List<Text> {
+  tables(outcome)
+    .filter(((heading, _)) => heading == title)
+    .flat_map(((_, lines)) => lines[1..].map(cells => cells.join(" ")))
+}
+
 // The report's titles, each with the cells of its rows. A call is given by its port alone.
 pub fn printed(outcome: Forecast) -> List<(Text, List<List<Text>>)> {
   tables(outcome).map(((title, lines)) => {
@@ -100,8 +143,8 @@ pub fn printed(outcome: Forecast) -> List<(Text, List<List<Text>>)> {
 
 // A line for each section of jobs, with their serials and any cell after "Last reading".
 pub fn outline(outcome: Forecast) -> List<Text> {
-  printed(outcome).filter(((title, _)) => title != "Workshop hours").map(((title, rows)) => {
-    jobs = rows.map(cells => if cells.size > 7 { "{cells[0]} ({cells[7]})" } else { cells[0] })
+  printed(outcome).filter(((title, _)) => title != "Workshop hours").map(((title, lines)) => {
+    jobs = lines.map(cells => if cells.size > 7 { "{cells[0]} ({cells[7]})" } else { cells[0] })
     "{title}: {jobs.join(", ")}"
   })
 }
@@ -110,8 +153,12 @@ pub fn outline(outcome: Forecast) -> List<Text> {
 pub fn hours(outcome: Forecast) -> List<Text> {
   printed(outcome)
     .filter(((title, _)) => title == "Workshop hours")
-    .flat_map(((_, rows)) => rows.map(cells => cells.join(" ")))
+    .flat_map(((_, lines)) => lines.map(cells => cells.join(" ")))
 }
 
 pub const no_port = "FLAGGED: no suitable port before the limit"
 pub const no_room = "FLAGGED: no room before the limit"
+pub const problems = "FLAGGED: can't be forecast"
+pub const in_doubt = "FLAGGED: hours in doubt"
+pub const later = "Due after the voyage plan"
+pub const to_check = "Records to check"

@@ -1,16 +1,11 @@
 // Times and counter values are in hours here, and it's now hour 0.
-import ./counters { Reading }
 import ./forecast { Records, Ship }
 import ./helpers {
-  Fitted, call_at, due, forecast_of, hours, no_port, outline, plan, printed, records_of, tables,
+  Fitted, call_at, due, forecast_of, hours, in_doubt, later, no_port, outline, plan, printed,
+  problems, read_all, records_of, swap_on, tables, to_check,
 }
 import ./parts { Part }
 import ./units { day, hour }
-
-const problems = "FLAGGED: can't be forecast"
-const in_doubt = "FLAGGED: hours in doubt"
-const later = "Due after the voyage plan"
-const to_check = "Records to check"
 
 fn fleet_with(fitted: [Fitted], cork: Int? = none) -> Records {
   ships = [
@@ -19,20 +14,6 @@ fn fleet_with(fitted: [Fitted], cork: Int? = none) -> Records {
     Ship { name: "Cara", engines: [], calls: [] },
   ]
   records_of(ships, fitted)
-}
-
-fn swap_on(
-  ship: Str,
-  at: Int,
-  removed: Text? = none,
-  fitted: Text? = none,
-  engine: Str = "main",
-) -> Swap {
-  Swap { at: at * hour, engine: EngineId { ship, engine }, removed, fitted }
-}
-
-fn read_all(values: [(Int, Int)]) -> List<Reading> {
-  values.map(((at, shown)) => Reading { at: at * hour, counter: "A", shown: shown * hour })
 }
 
 fn only(ship: Text, records: Records) -> Forecast {
