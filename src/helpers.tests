@@ -1,12 +1,12 @@
 // Builds small fleets, and reads their reports back. Times and counter values are in hours, and
 // every engine is planned to run nonstop.
-import ./counters { Reading }
+import ./counters { Doubt, Reading }
 import ./forecast { Engine, Forecast, Records, Ship, Swap }
 import ./parts { Part }
 import ./ports { Work }
 import ./report
 import ./swaps { EngineId }
-import ./units { Period, Seconds, day, hour }
+import ./units { Period, Seconds, day, hour, time_text }
 import ./voyage { Call, Duty }
 
 // ## Building records
@@ -159,6 +159,33 @@ pub fn hours(outcome: Forecast) -> List<Text> {
 pub const no_port = "FLAGGED: no suitable port before the limit"
 pub const no_room = "FLAGGED: no room before the limit"
 pub const problems = "FLAGGED: can't be forecast"
-pub const in_doubt = "FLAGGED: hours in doubt"
+pub const in_doubt_title = "FLAGGED: hours in doubt"
 pub const later = "Due after the voyage plan"
-pub const to_check = "Records to check"
+pub const to_check_title = "Records to check"
+
+// ## Checking a forecast for `one_pump`
+
+pub fn pump_age(outcome: Forecast) -> Seconds { outcome.jobs[0].outlook.age }
+
+pub fn to_check(outcome: Forecast) -> List<Doubt> { outcome.doubts.map(((_, listed)) => listed) }
+
+pub fn check_pump(outcome: Forecast, age: Int, port: Str) {
+  expect pump_age(outcome) == age * hour
+  expect outcome.jobs[0].placement.booked_at()?.port == port
+}
+
+// Nothing else may be flagged, so the exit code goes by these rows.
+pub fn check_doubts(outcome: Forecast, expected: [Text]) {
+  expect rows(outcome, in_doubt_title) == expected
+  expect outcome.has_flags() == not expected.is_empty()
+}
+
+pub fn in_doubt_row(shown: Int, at: Int, serials: Str = "P1") -> Text {
+  "Alba/main A {shown}.0 at {time_text(at * hour)} {serials}"
+}
+
+// ## Small numbers to draw, so that ties are common
+
+pub type Pick = Int where 0 <= it <= 2
+pub type Length = Int where 0 <= it <= 12
+pub type Slip = Int where -40 <= it <= 40

@@ -1,8 +1,8 @@
 // Times and counter values are in hours here, and it's now hour 0.
 import ./forecast { Records, Ship }
 import ./helpers {
-  Fitted, call_at, due, forecast_of, hours, in_doubt, later, no_port, outline, plan, printed,
-  problems, read_all, records_of, swap_on, tables, to_check,
+  Fitted, call_at, due, forecast_of, hours, in_doubt_title, later, no_port, outline, plan, printed,
+  problems, read_all, records_of, swap_on, tables, to_check_title,
 }
 import ./parts { Part }
 import ./units { day, hour }
@@ -84,7 +84,7 @@ test "a ship has only its own readings to check" {
   var records = fleet_with([due("P1", 250), due("P3", 250, on: "Brae")])
   records.ships[1].engines[0].readings = read_all([(50, 1000)])
   expect outline(only("Alba", records)) == ["Alba at Cork: P1"]
-  expect outline(only("Brae", records)) == ["Brae at Cork: P3", "{to_check}: Brae/main"]
+  expect outline(only("Brae", records)) == ["Brae at Cork: P3", "{to_check_title}: Brae/main"]
   expect only("Brae", records).doubts[0].1 is :in_future(_)
   expect flagged_ships(records) == []
 }
@@ -116,8 +116,8 @@ test "a part takes the doubt with it to another ship, in a row that still names 
     swap_on("Brae", -100, removed: "P4"),
   ]
   (alba, brae) = (only("Alba", records), only("Brae", records))
-  expect outline(alba) == ["{in_doubt}: Brae/main", "Alba at Cork: P1", "{later}: P3"]
-  expect outline(brae) == ["{in_doubt}: Brae/main", "{to_check}: Brae/main"]
+  expect outline(alba) == ["{in_doubt_title}: Brae/main", "Alba at Cork: P1", "{later}: P3"]
+  expect outline(brae) == ["{in_doubt_title}: Brae/main", "{to_check_title}: Brae/main"]
   expect alba.in_doubt.values() == [Set.of(["P3", "P4"])] and brae.in_doubt == alba.in_doubt
   expect flagged_ships(records) == ["Alba", "Brae"]
 }
@@ -131,8 +131,8 @@ test "an engine that isn't in the fleet is listed for its own ship, and where it
     swap_on("Brae", -50, fitted: "P1", engine: "old"),
     swap_on("Brae", -10, removed: "P1", engine: "old"),
   ]
-  expect outline(only("Alba", records)) == ["{later}: P1", "{to_check}: Brae/old, Sold/main"]
-  expect outline(only("Brae", records)) == ["{to_check}: Brae/old"]
+  expect outline(only("Alba", records)) == ["{later}: P1", "{to_check_title}: Brae/old, Sold/main"]
+  expect outline(only("Brae", records)) == ["{to_check_title}: Brae/old"]
   expect printed(only("Cara", records)) == []
   expect flagged_ships(records) == []
 }
@@ -202,7 +202,7 @@ fn is_job_on(ship: Str, cells: [Text]) -> Bool {
 fn Fleet.keeps(self, ship: Str, aboard: [Text], title: Str, cells: [Text]) -> Bool {
   if cells[0].starts_with("{ship}/") { return true }
   if title == "Workshop hours" { return cells[0] == ship }
-  if title == in_doubt {
+  if title == in_doubt_title {
     return cells[3].split_text(", ").any(serial => aboard.has(serial))
   }
 
@@ -212,7 +212,7 @@ fn Fleet.keeps(self, ship: Str, aboard: [Text], title: Str, cells: [Text]) -> Bo
     })
   }
 
-  if title == to_check {
+  if title == to_check_title {
     return cells[1].starts_with("isn't in the fleet")
       and aboard.any(serial => @careers[serial[1] - '0'].was_aged_in(cells[0]))
   }
