@@ -1,5 +1,10 @@
 // Parts and their swaps. Times and counter values are in hours here.
-import ./helpers { call_at, forecast_of, pump, read, read_all, ship, swap_on }
+import ./helpers {
+  call_at, check_pump, forecast_of, later, one_pump, outline, problems, pump, read, read_all, rows,
+  ship, swap_on,
+}
+import ./one_ship
+import ./report
 import ./units { hour }
 
 fn main_of(name: Str) -> EngineId { EngineId { ship: name, engine: "main" } }
@@ -87,4 +92,51 @@ test "an overhaul doesn't put a part in storage that was never removed from its 
 
 test "an unlisted part isn't taken as scrapped by a removal from another engine" {
   expect at_hour_100([], late_removal()).problems == [("P1", :not_listed(main_of("Brea")))]
+}
+
+// ## Mistakes that can go unnoticed, which README.md gives as limits
+
+test "the planned hours per day aren't compared with the counter" {
+  var records = one_pump(read_all([(-300, 0), (0, 300)]), 450, since: -300)
+  records.ships[0].engines[0].duty = Duty { at_sea: 6 * hour, in_port: 6 * hour }
+  slow = forecast_of(records)
+  check_pump(slow, 300, "Oslo")
+  expect slow.jobs[0].outlook.due?.at == 600 * hour
+  expect outline(slow) == ["Alba at Oslo: P1"] and not slow.has_flags()
+
+  records.ships[0].engines[0].duty = Duty { at_sea: 0, in_port: 0 }
+  idle = forecast_of(records)
+  expect rows(idle, later) == ["P1 pump 300.0 450.0 not while idle Alba/main 1970-01-01 00:00"]
+  expect outline(idle) == ["{later}: P1"] and not idle.has_flags()
+}
+
+test "a misspelled serial is taken for a scrapped part" {
+  var records = one_pump([], 450, since: -300)
+  records.swaps = [
+    swap_on("Alba", -300, fitted: "p1"),
+    swap_on("Alba", -100, removed: "p1"),
+    swap_on("Alba", -100, fitted: "P1"),
+  ]
+  forecast = forecast_of(records)
+  check_pump(forecast, 100, "Oslo")
+  expect not report.text(forecast).contains("p1") and not forecast.has_flags()
+}
+
+test "a misspelled ship flags the fleet's report, and not the ship's" {
+  var records = one_pump([], 450, since: -300)
+  records.swaps = [swap_on("ALBA", -300, fitted: "P1")]
+  fleet = forecast_of(records)
+  expect rows(fleet, problems) == ["P1 fitted to ALBA/main, which isn't in the fleet"]
+  expect fleet.has_flags()
+
+  own = one_ship.narrow(fleet, records.swaps, "Alba")
+  expect report.text(own, "Alba").lines().size == 1 and not own.has_flags()
+}
+
+test "a missing fitting leaves a part in storage, where being overdue raises no flag" {
+  var records = Records { ..one_pump([], 450, since: -3000), swaps: [] }
+  records.parts[0].month_limit = 1
+  forecast = forecast_of(records)
+  expect rows(forecast, "In storage") == ["P1 pump 0.0 450.0 OVERDUE (calendar)"]
+  expect not forecast.has_flags()
 }

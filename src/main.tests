@@ -265,6 +265,33 @@ test "both jobs are booked if the calls have no limit, are at two ports or don't
   })
 }
 
+test "a misspelled limit is ignored like any unknown field" {
+  since = hour_text(-300)
+  parts = `{"parts": [{"serial": "P1", "kind": "pump", "overhauled": "SINCE", "work_hours": 8, "hours_limit": 450, "month_limit": 60}]}`
+  swaps = `{"swaps": [{"at": "SINCE", "ship": "MV Alba", "engine": "main", "fitted": "P1"}]}`
+  with_servers(() => {
+    set_peer_behavior("maintenance", Behavior {
+      path: "/parts",
+      body: parts.replace("SINCE", since),
+    })
+
+    set_peer_behavior("maintenance", Behavior {
+      path: "/swaps",
+      body: swaps.replace("SINCE", since),
+    })
+
+    path = "/ships/MV%20Alba/engines/main/readings"
+    set_peer_behavior("fleet", Behavior { path, body: `{"readings": []}` })
+    run = run_command("")
+    expect run.exit_code == 0
+    expect run.stdout.lines()[2..] == [
+      "Due after the voyage plan",
+      "  Serial  Kind  Hours  Limit  Due                          Engine        Last reading",
+      "  P1      pump  300.0      -  2032-02-16 21:00 (calendar)  MV Alba/main  none",
+    ]
+  })
+}
+
 fn opening_for(ship: Str) -> Text {
   "Forecast for {ship} at 2027-03-01 09:00. Times are UTC, and hours are the highest possible.\n"
 }
@@ -344,6 +371,19 @@ test "a missing address is named" {
   with_servers(without: name, () => {
     run = run_command("")
     expect run.exit_code == 2 and run.stderr.contains("{name} isn't set")
+  })
+}
+
+test "a token isn't sent to another machine over plain http" {
+  settings: [Str] = [
+    "FLEET_URL=http://fleet.example",
+    "FLEET_TOKEN=placeholder-fleet",
+    "MAINTENANCE_URL={peer_address("maintenance")}",
+  ]
+  scenarios.run(main, autostart: false, settings: settings, () => {
+    run = run_command("")
+    expect run.exit_code == 2 and run.stdout == ""
+    expect run.stderr.contains("FLEET_TOKEN") and run.stderr.contains("https")
   })
 }
 

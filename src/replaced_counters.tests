@@ -1,13 +1,14 @@
 // A replaced counter that's still reported. Times and counter values are in hours here.
 import ./counters { Doubt, Reading }
+import ./forecast { Forecast }
 import ./helpers {
   Length, Pick, check_doubts, check_pump, forecast_of, one_pump, pump_age, read, read_all, rows,
   to_check, to_check_title,
 }
 import ./units { hour, time_text }
 
-fn replaced_row(at: Int) -> Text {
-  "Alba/main counter A read 1000.0 at {time_text(at * hour)}, after it was replaced"
+fn replaced_row(at: Int, counter: Str = "A", shown: Int = 1000) -> Text {
+  "Alba/main counter {counter} read {shown}.0 at {time_text(at * hour)}, after it was replaced"
 }
 
 test "a replaced counter that's still reported doesn't overrule the new one" {
@@ -41,6 +42,39 @@ test "a stopped counter passes for the newer if it was first read with it, and i
     forecast_of(one_pump(stopped + [read(-300, "B", 0), read(-100, "B", 200)], 450, since: -300))
   check_pump(forecast, 150, "Cork")
   expect rows(forecast, to_check_title).is_empty()
+}
+
+test "each replaced counter is listed once, by its first repeat" {
+  a = read_all([(-400, 900), (-300, 1000), (-250, 1000)])
+  b = [read(-300, "B", 0), read(-200, "B", 40), read(-150, "B", 40), read(-100, "B", 40)]
+  c = [read(-200, "C", 0), read(0, "C", 60)]
+  forecast = forecast_of(one_pump(a + b + c, 350, since: -300))
+  check_pump(forecast, 100, "Cork")
+  expect rows(forecast, to_check_title) == [replaced_row(-250), replaced_row(-150, "B", 40)]
+  check_doubts(forecast, [])
+}
+
+test "a low reading from before the replacement adds its row, and changes nothing else" {
+  good =
+    read_all([(-400, 900), (-300, 1000), (-100, 1000)]) + [read(-300, "B", 0), read(0, "B", 200)]
+  forecast = forecast_of(one_pump(good + [read(-350, "A", 95)], 550, since: -400))
+  check_pump(forecast, 300, "Cork")
+  check_doubts(forecast, [])
+
+  low_row = "Alba/main counter A read 95.0 at {time_text(-350 * hour)}, which is less than before"
+  expect rows(forecast, to_check_title) == [low_row, replaced_row(-100)]
+  expect forecast_of(one_pump(good, 550, since: -400))
+    == Forecast { ..forecast, doubts: forecast.doubts[1..] }
+}
+
+test "a low reading can change the hours if it hides that a high one is repeated" {
+  stopped = read_all([(-400, 900), (-300, 1000), (-250, 1010), (-240, 1050), (-50, 1050)])
+  readings = stopped + [read(-300, "B", 0), read(0, "B", 300)]
+  check_pump(forecast_of(one_pump(readings, 450, since: -300)), 300, "Vigo")
+
+  forecast = forecast_of(one_pump(readings + [read(-200, "A", 105)], 450, since: -300))
+  check_pump(forecast, 140, "Oslo")
+  check_doubts(forecast, [])
 }
 
 // The engine runs and then rests. Then its counter may be read or replaced, and one of those that
