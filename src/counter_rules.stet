@@ -91,16 +91,19 @@ pub spec fn shows_the_same(previous: Reading?, reading: Reading) -> Bool {
   previous is some(before) and before == Reading { ..reading, at: before.at }
 }
 
-pub spec fn without_hidden_repeats(kept: [Reading], is_late: fn(Reading) -> Bool) -> [Reading] {
+pub spec fn without_hidden_repeats(
+  kept: [Reading],
+  follows_replacement: fn(Reading) -> Bool,
+) -> [Reading] {
   claim every reading in result { kept.has(reading) }
-  claim result == kept or any reading in kept { is_late(reading) }
+  claim result == kept or any reading in kept { follows_replacement(reading) }
   claim every j in 1..result.size {
-    not (is_late(result[j]) and shows_the_same(result[j - 1], result[j]))
+    not (follows_replacement(result[j]) and shows_the_same(result[j - 1], result[j]))
   }
 
   last = kept.last() else return []
-  rest = without_hidden_repeats(kept[..kept.size - 1], is_late)
-  if is_late(last) and shows_the_same(rest.last(), last) { rest } else { rest + [last] }
+  rest = without_hidden_repeats(kept[..kept.size - 1], follows_replacement)
+  if follows_replacement(last) and shows_the_same(rest.last(), last) { rest } else { rest + [last] }
 }
 
 // The rule in README.md. `previous` is the last reading that was used.
@@ -318,8 +321,8 @@ pub spec fn last_in_doubt(sorted: [Reading], counter: Text) -> Reading? {
 
 pub spec fn is_in_doubt(counter: CounterInDoubt, readings: [Reading], now: Time) -> Bool {
   past = considered(readings, now)
-  last_in_doubt(ordered(past), counter.latest.counter) == counter.latest
-    and service(past, counter.latest.counter)?.0 == counter.first_read
+  last_in_doubt(ordered(past), counter.reading.counter) == counter.reading
+    and service(past, counter.reading.counter)?.0 == counter.first_read
 }
 
 // Of two values for one moment, the lower is the latest.
@@ -372,7 +375,7 @@ pub spec fn have_same_doubts(readings: [Reading], others: [Reading], now: Time) 
   }
 }
 
-// The order of the reports, repeats, and readings from the future make no difference.
+// The order of the reports, duplicates, and readings from the future make no difference.
 pub proof fn order_is_ignored(readings: [Reading], others: [Reading], now: Time) {
   require every reading in readings { reading.at > now or others.has(reading) }
   require every reading in others { reading.at > now or readings.has(reading) }
@@ -508,7 +511,7 @@ pub proof fn sound_readings_leave_no_doubt(
   claim not is_in_doubt(counter, readings, now)
 
   sound_readings_are_all_used(readings, now)
-  none_is_doubtful(ordered(up_to(readings, now)), none, counter.latest.counter)
+  none_is_doubtful(ordered(up_to(readings, now)), none, counter.reading.counter)
 }
 
 // A low reading between two good ones costs no good reading, unless a new counter could have got

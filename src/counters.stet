@@ -1,4 +1,7 @@
 // Rebuilds an engine's running history from the readings of its hour counters.
+//
+// A duplicate is a record that's sent twice. A repeat is a replaced counter's old value, reported
+// with a new time.
 part counter_rules, proofs/counters
 
 import ./units { Seconds, Time, earliest, hour }
@@ -9,23 +12,24 @@ pub data Reading { at: Time, counter: Text, shown: Seconds }
 // The engine ran for at most `most_run` between two times. Nothing says when within them.
 pub data Span { start: Time, end: Time, most_run: Seconds } where most_run <= end - start
 
-// A reading that can't be taken as it stands.
-pub type Doubt =
+// A reading that can't be taken as it stands. It's listed under "Records to check", which raises no
+// flag.
+pub type ReadingToCheck =
   | went_back(Reading)
   | ahead_of_clock(Reading)
   | disputed(Reading)  // A later reading gains on the clock from it, but not from the one before.
-  | after_replacement(Reading)  // It only repeats a counter that has stopped.
+  | after_replacement(Reading)  // It's a repeat from a counter that has stopped.
   | in_future(Reading)
 
-// `latest` is set aside for gaining on the clock, and took no other along. It's the counter's last
-// reading, or its last before it was taken to be replaced. Either it's wrong, or several before it
-// are.
-pub data CounterInDoubt { first_read: Time, latest: Reading }
+// What's flagged as "hours in doubt". `reading` is set aside for gaining on the clock, and took no
+// other along. It's the counter's last, or its last before it was taken to be replaced. Either it's
+// wrong, or several before it are.
+pub data CounterInDoubt { first_read: Time, reading: Reading }
 
 pub data History {
   spans: List<Span>,
   last_read: Time?,
-  doubts: List<Doubt>,
+  to_check: List<ReadingToCheck>,
   in_doubt: List<CounterInDoubt>,
 }
 
@@ -106,25 +110,28 @@ fn read_after_replacement(readings: [Reading]) -> Set<Reading> {
 }
 
 // A counter that stands still after it was replaced says nothing about the engine. This removes
-// and returns those of the `late` readings that repeat a value from their counter's previous time.
-fn remove_repeats(edit sorted: List<Reading>, late: Set<Reading>) -> List<Reading> {
+// and returns those of the readings `after_replacement` that repeat a value from their
+// counter's previous time.
+fn remove_repeats(edit sorted: List<Reading>, after_replacement: Set<Reading>) -> List<Reading> {
   proved require are_in_order(sorted)
 
-  claim sorted
-    == (old sorted).filter(reading => not (late.has(reading) and is_repeat(reading, old sorted)))
+  claim sorted == (old sorted).filter(
+    reading => not (after_replacement.has(reading) and is_repeat(reading, old sorted))
+  )
 
-  if late.is_empty() { return [] }
+  if after_replacement.is_empty() { return [] }
 
   sent = Set.of(sorted)
   var repeats = Set<Reading>(), last_read = Map<Text, Time>()
   for i, reading in sorted {
     invariant every counter: Text { last_read.get(counter) == service(sorted[..i], counter)?.1 }
     invariant every done: Reading {
-      repeats.has(done) == (sorted[..i].has(done) and late.has(done) and is_repeat(done, sorted))
+      repeats.has(done)
+        == (sorted[..i].has(done) and after_replacement.has(done) and is_repeat(done, sorted))
     }
 
     proof repeat_goes_by_last_read(sorted, i)
-    if late.has(reading)
+    if after_replacement.has(reading)
         and last_read.get(reading.counter) is some(at)
         and at < reading.at
         and sent.has(Reading { ..reading, at }) {
@@ -139,13 +146,16 @@ fn remove_repeats(edit sorted: List<Reading>, late: Set<Reading>) -> List<Readin
 }
 
 // A mistyped reading can hide that the one after it is a repeat. This removes and returns those of
-// the `late` readings that repeat the last one kept.
-fn remove_hidden_repeats(edit kept: List<Reading>, late: Set<Reading>) -> List<Reading> {
-  claim kept == without_hidden_repeats(old kept, reading => late.has(reading))
+// the readings `after_replacement` that repeat the last one kept.
+fn remove_hidden_repeats(
+  edit kept: List<Reading>,
+  after_replacement: Set<Reading>,
+) -> List<Reading> {
+  claim kept == without_hidden_repeats(old kept, reading => after_replacement.has(reading))
 
   var rest = List<Reading>(), repeats = List<Reading>()
   for reading in kept {
-    if late.has(reading) and stands_still(rest.last(), reading) {
+    if after_replacement.has(reading) and stands_still(rest.last(), reading) {
       repeats.push(reading)
     } else {
       rest.push(reading)
@@ -224,12 +234,15 @@ fn without_rounded(kept: [Reading], counter: Str) -> [Reading] {
 }
 
 // The readings that aren't set aside, and each counter's last reading that's in doubt.
-fn sift(sorted: [Reading], edit doubts: List<Doubt>) -> (List<Reading>, Map<Text, Reading>) {
+fn sift(
+  sorted: [Reading],
+  edit to_check: List<ReadingToCheck>,
+) -> (List<Reading>, Map<Text, Reading>) {
   claim result.0 == used(sorted, none)
   claim every counter: Text { result.1.get(counter) == last_in_doubt(sorted, counter) }
 
   var kept = List<Reading>(), doubtful_ends = Map<Text, Reading>(), is_ahead = false
-  var lasting = Map<Text, Reading>()  // No later reading ends these doubts.
+  var lasting = Map<Text, Reading>()  // No later reading ends these to_check.
   for i, reading in sorted {
     invariant kept == used(sorted[..i], sorted.get(i))
     invariant every counter: Text {
@@ -244,17 +257,17 @@ fn sift(sorted: [Reading], edit doubts: List<Doubt>) -> (List<Reading>, Map<Text
     if kept.last() is some(previous) and previous.counter == reading.counter {
       if reading.shown < previous.shown {
         // Unless it's mistyped, the counter may have been replaced without a report.
-        doubts.push(:went_back(reading))
+        to_check.push(:went_back(reading))
         if sorted.get(i + 1) is some(next) and is_mistyped_low(previous, reading, next) { continue }
         if ended is some(high) and high.at < reading.at { lasting[reading.counter] = high }
       } else {
         firm = without_rounded(kept, reading.counter)
         last = firm[firm.size - 1]
         if excess(last, reading) > rounding {
-          if not is_ahead { doubts.push(:ahead_of_clock(reading)) }
+          if not is_ahead { to_check.push(:ahead_of_clock(reading)) }
           is_ahead = true
           if disputes_last(firm, reading) {
-            doubts.push(:disputed(last))
+            to_check.push(:disputed(last))
             kept.truncate(firm.size - 1)
           } else {
             doubtful_ends[reading.counter] = reading
@@ -292,14 +305,14 @@ fn counters_in_doubt(doubtful_ends: Map<Text, Reading>, past: [Reading]) -> List
 
   claim every counter: CounterInDoubt {
     result.has(counter)
-      == (doubtful_ends.get(counter.latest.counter) == counter.latest
-        and service(past, counter.latest.counter)?.0 == counter.first_read)
+      == (doubtful_ends.get(counter.reading.counter) == counter.reading
+        and service(past, counter.reading.counter)?.0 == counter.first_read)
   }
 
   in_use = times_in_use(past)
-  doubtful_ends.map((counter, latest) => {
-    (first_read, _) = in_use.get(counter) else panic("its latest reading is among them")
-    CounterInDoubt { first_read, latest }
+  doubtful_ends.map((counter, reading) => {
+    (first_read, _) = in_use.get(counter) else panic("its reading in doubt is among them")
+    CounterInDoubt { first_read, reading }
   })
 }
 
@@ -378,27 +391,29 @@ pub fn rebuild(readings: [Reading], now: Time) -> History {
     result.in_doubt.has(counter) == is_in_doubt(counter, readings, now)
   }
 
-  var spans = List<Span>(), doubts = List<Doubt>()
+  var spans = List<Span>(), to_check = List<ReadingToCheck>()
   var past = in_order(readings.filter(reading => reading.at <= now))
-  late = read_after_replacement(past)
-  var repeats = remove_repeats(edit past, late)
-  proof late_repeats_are_removed(ordered(up_to(readings, now)), late, up_to(readings, now))
+  after_replacement = read_after_replacement(past)
+  var repeats = remove_repeats(edit past, after_replacement)
+  proof repeats_are_removed(ordered(up_to(readings, now)), after_replacement, up_to(readings, now))
   proof rest_are_considered(readings, now)
-  if not late.is_empty() { past = in_order(past) }  // The repeats may have settled a tie.
+
+  // The repeats may have settled a tie.
+  if not after_replacement.is_empty() { past = in_order(past) }
   prove past == ordered(considered(readings, now))
 
-  var (kept, doubtful_ends) = sift(past, edit doubts)
+  var (kept, doubtful_ends) = sift(past, edit to_check)
 
   proof same_readings_same_repeats(ordered(up_to(readings, now)), up_to(readings, now))
   proof same_repeats_are_hidden(
     kept,
-    reading => late.has(reading),
+    reading => after_replacement.has(reading),
     reading => is_after_replacement(reading, up_to(readings, now)),
   )
-  repeats += remove_hidden_repeats(edit kept, late)
+  repeats += remove_hidden_repeats(edit kept, after_replacement)
   prove kept == relied_on(readings, now)
   for _, of_counter in in_order(repeats).group_by(reading => reading.counter) {
-    doubts.push(:after_replacement(of_counter[0]))
+    to_check.push(:after_replacement(of_counter[0]))
   }
 
   for i, reading in kept {
@@ -408,11 +423,11 @@ pub fn rebuild(readings: [Reading], now: Time) -> History {
   }
 
   for reading in in_order(readings.filter(reading => reading.at > now)) {
-    doubts.push(:in_future(reading))
+    to_check.push(:in_future(reading))
   }
 
   last_read = kept.last()?.at
   spans.push(unmeasured(last_read else earliest, now))
   proof measured_is_borne_out(readings, now)
-  History { spans, last_read, doubts, in_doubt: counters_in_doubt(doubtful_ends, past) }
+  History { spans, last_read, to_check, in_doubt: counters_in_doubt(doubtful_ends, past) }
 }

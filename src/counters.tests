@@ -8,7 +8,9 @@ fn spans_of(readings: [Reading]) -> List<(Int, Int, Int)> {
     .map(span => (span.start / hour, span.end / hour, span.most_run / hour))
 }
 
-fn doubts_of(readings: [Reading]) -> List<Doubt> { rebuild(readings, 100 * hour).doubts }
+fn to_check_of(readings: [Reading]) -> List<ReadingToCheck> {
+  rebuild(readings, 100 * hour).to_check
+}
 
 test "an engine that was never read may always have run" {
   history = rebuild([], 0)
@@ -16,10 +18,10 @@ test "an engine that was never read may always have run" {
   expect history.last_read is none
 }
 
-test "late and repeated reports fall into place" {
+test "delayed and duplicate reports fall into place" {
   readings = [read(50, "A", 530), read(0, "A", 500), read(20, "A", 505), read(50, "A", 530)]
   expect spans_of(readings) == [(0, 20, 5), (20, 50, 25), (50, 100, 50)]
-  expect doubts_of(readings).is_empty()
+  expect to_check_of(readings).is_empty()
   expect rebuild(readings, 100 * hour).last_read == 50 * hour
 }
 
@@ -33,7 +35,7 @@ test "a replacement with both counters read leaves no gap, whatever they're call
 test "the gap between two counters counts in full" {
   readings = [read(0, "A", 900), read(30, "A", 910), read(50, "B", 915), read(100, "B", 920)]
   expect spans_of(readings) == [(0, 30, 10), (30, 50, 20), (50, 100, 5)]
-  expect doubts_of(readings).is_empty()
+  expect to_check_of(readings).is_empty()
 }
 
 test "a counter that's put back doesn't measure the time that it was away" {
@@ -44,29 +46,29 @@ test "a counter that's put back doesn't measure the time that it was away" {
 test "a counter that goes back is taken for a new one" {
   readings = [read(0, "A", 900), read(30, "A", 2), read(100, "A", 12)]
   expect spans_of(readings) == [(0, 30, 30), (30, 100, 10)]
-  expect doubts_of(readings) == [:went_back(read(30, "A", 2))]
+  expect to_check_of(readings) == [:went_back(read(30, "A", 2))]
 }
 
 test "readings that outrun the clock are set aside, and their hours aren't lost" {
   readings = [read(0, "A", 0), read(10, "A", 30), read(20, "A", 35), read(100, "A", 40)]
   expect spans_of(readings) == [(0, 100, 40)]
-  expect doubts_of(readings) == [:ahead_of_clock(read(10, "A", 30))]
+  expect to_check_of(readings) == [:ahead_of_clock(read(10, "A", 30))]
 }
 
 test "a high reading that fits the last but one is set aside along with the last" {
   readings = [read(0, "A", 900), read(40, "A", 910), read(100, "A", 970)]
   expect spans_of(readings + [read(50, "A", 951)]) == [(0, 100, 70)]
-  expect doubts_of(readings + [read(50, "A", 951)])
+  expect to_check_of(readings + [read(50, "A", 951)])
     == [:ahead_of_clock(read(50, "A", 951)), :disputed(readings[1])]
 
   // One is too high for both, and the other is within rounding of the last.
   expect spans_of(readings + [read(50, "A", each(952, 921))]) == [(0, 40, 10), (40, 100, 60)]
 }
 
-test "an hour of rounding raises no doubt" {
+test "an hour of rounding isn't listed" {
   readings = [read(0, "A", 0), read(24, "A", 25), read(100, "A", 40)]
   expect spans_of(readings) == [(0, 100, 40)]
-  expect doubts_of(readings).is_empty()
+  expect to_check_of(readings).is_empty()
 }
 
 test "a low reading that's set aside after an hour of rounding is as if it was never sent" {
@@ -77,7 +79,7 @@ test "a low reading that's set aside after an hour of rounding is as if it was n
 test "two values for one moment give the most hours on both sides" {
   readings = [read(0, "A", 0), read(50, "A", 10), read(50, "A", 20), read(100, "A", 30)]
   expect spans_of(readings) == [(0, 50, 20), (50, 100, 20)]
-  expect doubts_of(readings) == [:went_back(read(50, "A", 10))]
+  expect to_check_of(readings) == [:went_back(read(50, "A", 10))]
 }
 
 test "several values at both times give the largest gain that's at most an hour over the clock" {
@@ -107,13 +109,13 @@ test "each of several low readings is set aside, if there are good ones between 
 
 test "a low reading that's set aside doesn't break a row of high ones" {
   readings = [read(0, "A", 900), read(20, "A", 9050), read(40, "A", 91), read(60, "A", 9150)]
-  expect doubts_of(readings) == [:ahead_of_clock(readings[1]), :went_back(readings[2])]
+  expect to_check_of(readings) == [:ahead_of_clock(readings[1]), :went_back(readings[2])]
 }
 
 test "a counter's first reading is used, however low it is" {
   readings = [read(0, "A", 500), read(20, "B", 90), read(100, "B", 910)]
   expect spans_of(readings) == [(0, 20, 20), (20, 100, 80)]
-  expect doubts_of(readings) == [:ahead_of_clock(readings[2])]
+  expect to_check_of(readings) == [:ahead_of_clock(readings[2])]
 }
 
 test "the first of two low readings in a row is taken for a new counter" {
@@ -125,7 +127,7 @@ test "the first of two low readings in a row is taken for a new counter" {
 test "a reading from the future isn't used" {
   readings = [read(0, "A", 0), read(101, "A", 1)]
   expect spans_of(readings) == [(0, 100, 100)]
-  expect doubts_of(readings) == [:in_future(read(101, "A", 1))]
+  expect to_check_of(readings) == [:in_future(read(101, "A", 1))]
 }
 
 test "a reading from the future doesn't decide which of two counters was replaced" {
@@ -136,7 +138,7 @@ test "a reading from the future doesn't decide which of two counters was replace
 test "a counter that's read again at the very moment of its replacement was idle" {
   readings = [read(0, "A", 900), read(40, "A", 900), read(40, "B", 0), read(100, "B", 0)]
   expect spans_of(readings) == [(0, 40, 0), (40, 100, 0)]
-  expect doubts_of(readings).is_empty()
+  expect to_check_of(readings).is_empty()
 }
 
 test "a replaced counter's reading is used unless it repeats the previous value" {
@@ -148,25 +150,25 @@ test "a replaced counter's reading is used unless it repeats the previous value"
 
 test "a reading after a high one is only a repeat if it would show the engine as idle" {
   readings = [read(0, "A", 900), read(20, "A", 9000), read(20, "B", 0), read(50, "A", 900)]
-  expect doubts_of(readings) == [:ahead_of_clock(readings[1])]
+  expect to_check_of(readings) == [:ahead_of_clock(readings[1])]
 
   later: List<Reading> = [read(60, "A", 9000), read(100, "A", 900)]
   expect spans_of(readings + later) == [(0, 20, 20), (20, 50, 30), (50, 100, 50)]
-  expect doubts_of(readings + later).last() == :after_replacement(later[1])
+  expect to_check_of(readings + later).last() == :after_replacement(later[1])
 }
 
 test "a replaced counter's repeats don't end its doubt" {
   readings = [read(0, "A", 900), read(20, "A", 950), read(20, "B", 0), read(50, "A", 950)]
   expect rebuild(readings, 100 * hour).in_doubt
-    == [CounterInDoubt { first_read: 0, latest: readings[1] }]
-  expect doubts_of(readings) == [:ahead_of_clock(readings[1]), :after_replacement(readings[3])]
+    == [CounterInDoubt { first_read: 0, reading: readings[1] }]
+  expect to_check_of(readings) == [:ahead_of_clock(readings[1]), :after_replacement(readings[3])]
 }
 
 test "of two counters that were first read together, the newer is the one that's read last" {
   readings = [read(0, "A", 900), read(0, "B", 0), read(20, "A", 900), read(90, "B", 5)]
-  expect doubts_of(readings + [read(each(89, 90), "A", 900)]) == [:after_replacement(readings[2])]
-  expect doubts_of(readings + [read(91, "A", 900)]).is_empty()
-  expect doubts_of(readings + [read(101, "A", 900)])
+  expect to_check_of(readings + [read(each(89, 90), "A", 900)]) == [:after_replacement(readings[2])]
+  expect to_check_of(readings + [read(91, "A", 900)]).is_empty()
+  expect to_check_of(readings + [read(101, "A", 900)])
     == [:after_replacement(readings[2]), :in_future(read(101, "A", 900))]
 }
 
@@ -216,11 +218,11 @@ test "a counter that shows whole hours loses less than one, however far it then 
     readings.push(Reading { at, counter: "A", shown: (7 + (start * 60 + ran) / hour) * hour })
   }
 
-  expect rebuild(readings, at).doubts.is_empty()
+  expect rebuild(readings, at).to_check.is_empty()
 
   shown = readings[readings.size - 1].shown - (hours_back + 1) * hour
   replaced = Reading { at: at + hour, counter: "A", shown }
   history = rebuild(readings + [replaced], replaced.at)
   expect history.spans[1..].sum(span => span.most_run) > ran
-  expect history.doubts == [:went_back(replaced)]
+  expect history.to_check == [:went_back(replaced)]
 }

@@ -2,7 +2,8 @@
 part forecast_rules, forecast_promises, proofs/forecast
 
 import ./counters {
-  CounterInDoubt, Doubt, History, Reading, are_sound, is_in_doubt, measured, relied_on, up_to,
+  CounterInDoubt, History, Reading, ReadingToCheck, are_sound, is_in_doubt, measured, relied_on,
+  up_to,
 }
 import ./parts { Due, Part }
 import ./ports { Placement }
@@ -59,7 +60,7 @@ pub data Forecast {
   problems: List<(Text, Problem)> = [],
   in_doubt: HoursInDoubt = Map(),
   workshops: List<Workshop> = [],
-  doubts: List<(EngineId, Doubt)> = [],
+  to_check: List<(EngineId, ReadingToCheck)> = [],
   // These have no readings. Each has the serials of the parts that were aged in it.
   unknown_engines: Map<EngineId, Set<Text>> = Map(),
 }
@@ -92,7 +93,11 @@ fn moves_by_serial(records: [Swap]) -> Map<Text, List<Move>> {
   moves
 }
 
-fn track(ships: [Ship], now: Time, edit doubts: List<(EngineId, Doubt)>) -> Map<EngineId, Tracked> {
+fn track(
+  ships: [Ship],
+  now: Time,
+  edit to_check: List<(EngineId, ReadingToCheck)>,
+) -> Map<EngineId, Tracked> {
   claim are_tracked(result, ships, now)
 
   var engines = Map<EngineId, Tracked>()
@@ -106,7 +111,7 @@ fn track(ships: [Ship], now: Time, edit doubts: List<(EngineId, Doubt)>) -> Map<
 
       id = EngineId { ship: ship.name, engine: engine.name }
       history = counters.rebuild(engine.readings, now)
-      for doubt in history.doubts { doubts.push((id, doubt)) }
+      for listed in history.to_check { to_check.push((id, listed)) }
       schedule = voyage.schedule(ship.calls, engine.duty, now)
       engines[id] = Tracked { history, schedule, calls: Frozen.of(ship.calls) }
     }
@@ -131,9 +136,10 @@ fn age_of(found: Whereabouts, engines: Map<EngineId, Tracked>, now: Time) -> Sec
   age
 }
 
-// Whether any of the time that a part was fitted is between the counter's first and latest reading.
+// Whether any of the time that a part was fitted is between the counter's first reading and the one
+// in doubt.
 fn affects(counter: CounterInDoubt, fitted: [Period]) -> Bool {
-  fitted.any(period => max(period.start, counter.first_read) < min(period.end, counter.latest.at))
+  fitted.any(period => max(period.start, counter.first_read) < min(period.end, counter.reading.at))
 }
 
 fn name_if_affected(
@@ -280,7 +286,7 @@ fn make_unlimited(records: Records, now: Time, margin: Seconds) -> Forecast {
   claim names_the_affected(result.in_doubt, records.parts, records, now)
 
   var forecast = Forecast { now }
-  engines = track(records.ships, now, edit forecast.doubts)
+  engines = track(records.ships, now, edit forecast.to_check)
   moves = moves_by_serial(records.swaps)
 
   var listed = Set<Text>()

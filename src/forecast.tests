@@ -76,8 +76,8 @@ test "an unlisted part isn't taken as scrapped by a removal that's in the future
   expect at_hour_100([], changes).problems is [("P1", :conflict(:in_future(_)))]
 }
 
-// The part went from Alba to Brea, and its removal from Alba was dated an hour late.
-fn late_removal() -> List<Swap> {
+// The part went from Alba to Brea, and its removal from Alba was dated an hour after that.
+fn misdated_removal() -> List<Swap> {
   [
     swap_on("Alba", 0, fitted: "P1"),
     swap_on("Brea", 20, fitted: "P1"),
@@ -86,12 +86,12 @@ fn late_removal() -> List<Swap> {
 }
 
 test "an overhaul doesn't put a part in storage that was never removed from its last engine" {
-  forecast = at_hour_100([pump("P1", overhauled: each(21, 60))], late_removal())
+  forecast = at_hour_100([pump("P1", overhauled: each(21, 60))], misdated_removal())
   expect forecast.stored.is_empty() and forecast.problems is [("P1", _)]
 }
 
 test "an unlisted part isn't taken as scrapped by a removal from another engine" {
-  expect at_hour_100([], late_removal()).problems == [("P1", :not_listed(main_of("Brea")))]
+  expect at_hour_100([], misdated_removal()).problems == [("P1", :not_listed(main_of("Brea")))]
 }
 
 // ## Mistakes that can go unnoticed, which README.md gives as limits

@@ -280,8 +280,8 @@ pub proof fn only_a_limit_moves_a_job(records: Records, now: Time, margin: Secon
 // ## What makes no difference
 
 // The two have the same parts and swaps, in any order, and the same engines. An engine's readings
-// may differ in any way that counter_rules.stet shows to be equivalent: by their order, by repeats,
-// by readings from the future or by a slip.
+// may differ in any way that counter_rules.stet shows to be equivalent: by their order, by
+// duplicates, by readings from the future or by a slip.
 pub spec fn say_the_same(records: Records, others: Records, now: Time) -> Bool {
   (every part: Part { records.parts.has(part) == others.parts.has(part) })
     and (every swap: Swap { records.swaps.has(swap) == others.swaps.has(swap) })
@@ -296,8 +296,8 @@ pub spec fn say_the_same(records: Records, others: Records, now: Time) -> Bool {
     }
 }
 
-// Serials settle the order of booking. The maintenance server's answer is refused if it repeats
-// one.
+// Serials settle the order of booking. The maintenance server's answer is refused if it has one
+// twice.
 pub spec fn has_distinct_serials(records: Records) -> Bool {
   every j in 0..records.parts.size {
     every i in 0..j { records.parts[i].serial != records.parts[j].serial }
@@ -338,7 +338,8 @@ pub proof fn same_records_same_forecast(
   }
 }
 
-// The same parts are named as in doubt too, unless a slip is its counter's latest reading.
+// The same parts are named too, for an engine whose two lists of readings leave the same counters
+// in doubt. `counters.slip_is_ignored` says when a slip does.
 pub proof fn same_records_same_doubts(
   records: Records,
   others: Records,

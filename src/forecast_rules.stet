@@ -123,7 +123,7 @@ pub spec fn highest_age(part: Part, records: Records, now: Time) -> Int {
 }
 
 // The counter is in doubt, and the part, which can be forecast, has spent some time in the engine
-// since its overhaul, between the counter's first reading and its latest.
+// since its overhaul, between the counter's first reading and the one in doubt.
 pub spec fn is_affected(
   part: Part,
   id: EngineId,
@@ -135,7 +135,7 @@ pub spec fn is_affected(
 
   is_in_doubt(counter, readings_of(records.ships, id), now)
     and standing(part, records, now) is not :flagged
-    and any second in max(part.overhauled, counter.first_read)..counter.latest.at {
+    and any second in max(part.overhauled, counter.first_read)..counter.reading.at {
       is_in(moves_of(records.swaps, part.serial), id, second)
     }
 }
@@ -212,6 +212,6 @@ pub spec fn Forecast.is_within(self, whole: Forecast) -> Bool {
       whole.in_doubt.get(key) is some(all) and identical(all, serials)
     })
     and (every workshop in @workshops { whole.workshops.has(workshop) })
-    and (every doubt in @doubts { whole.doubts.has(doubt) })
+    and (every listed in @to_check { whole.to_check.has(listed) })
     and every id, _ in @unknown_engines { whole.unknown_engines.has(id) }
 }

@@ -1,6 +1,6 @@
 // Builds small fleets, and reads their reports back. Times and counter values are in hours, and
 // every engine is planned to run nonstop.
-import ./counters { Doubt, Reading }
+import ./counters { Reading, ReadingToCheck }
 import ./forecast { Engine, Forecast, Records, Ship, Swap }
 import ./parts { Part }
 import ./ports { Work }
@@ -167,7 +167,9 @@ pub const to_check_title = "Records to check"
 
 pub fn pump_age(outcome: Forecast) -> Seconds { outcome.jobs[0].outlook.age }
 
-pub fn to_check(outcome: Forecast) -> List<Doubt> { outcome.doubts.map(((_, listed)) => listed) }
+pub fn to_check(outcome: Forecast) -> List<ReadingToCheck> {
+  outcome.to_check.map(((_, listed)) => listed)
+}
 
 pub fn check_pump(outcome: Forecast, age: Int, port: Str) {
   expect pump_age(outcome) == age * hour

@@ -9,13 +9,14 @@ import ./helpers {
 import ./report
 import ./units { hour }
 
-// The engine ran nonstop, and the readings at hours 100 and 200 repeat the first.
-fn with_two_repeats() -> List<Reading> {
+// The engine ran nonstop, and the readings at hours 100 and 200 still have the first value.
+fn with_two_stale_values() -> List<Reading> {
   read_all([(0, 1000), (100, 1000), (200, 1000), (500, 1500)])
 }
 
 test "a job that two copied readings send to a port past its limit is flagged" {
-  records = one_pump(with_two_repeats(), 600, calls: [call_at("Vigo", 550), call_at("Cork", 700)])
+  records =
+    one_pump(with_two_stale_values(), 600, calls: [call_at("Vigo", 550), call_at("Cork", 700)])
   forecast = forecast_of(records, now: 500)
   expect forecast.has_flags()
   expect report.text(forecast) == """
@@ -37,7 +38,8 @@ test "a job that two copied readings send to a port past its limit is flagged" {
 }
 
 test "corrections clear the flag and bring the job forward, in any order" (seed: u64) {
-  var readings = with_two_repeats() + read_all([(100, 1100), (200, 1200)]), rng = random.new(seed)
+  var readings = with_two_stale_values() + read_all([(100, 1100), (200, 1200)])
+  var rng = random.new(seed)
   rng.shuffle(edit readings)
   forecast = forecast_of(
     one_pump(readings, 600, calls: [call_at("Vigo", 550), call_at("Cork", 700)]),
@@ -84,7 +86,7 @@ test "a reading that takes the one before it along raises no flag" {
 }
 
 test "a later reading that's used ends the doubt" {
-  forecast = forecast_of(one_pump(with_two_repeats() + [read(800, "A", 1550)]), now: 800)
+  forecast = forecast_of(one_pump(with_two_stale_values() + [read(800, "A", 1550)]), now: 800)
   expect pump_age(forecast) == 550 * hour
   check_doubts(forecast, [])
 }
@@ -92,7 +94,7 @@ test "a later reading that's used ends the doubt" {
 // P2 and P3 have only run on counter B since their overhauls.
 fn after_replacement() -> Records {
   Records {
-    ..one_pump(with_two_repeats() + [read(500, "B", 0), read(800, "B", 100)]),
+    ..one_pump(with_two_stale_values() + [read(500, "B", 0), read(800, "B", 100)]),
     parts: [pump("P2"), pump("P3", overhauled: 600)],
     swaps: [swap_on("Alba", 500, fitted: "P2"), swap_on("Alba", 0, fitted: "P3")],
   }
@@ -119,20 +121,23 @@ test "a counter in doubt that affects no part is only a record to check" {
 }
 
 test "of two high values for the latest moment, the lower is shown" {
-  check_doubts(forecast_of(one_pump(with_two_repeats() + [read(500, "A", 1501)]), now: 500), [
+  check_doubts(forecast_of(one_pump(with_two_stale_values() + [read(500, "A", 1501)]), now: 500), [
     in_doubt_row(1500, 500),
   ])
 }
 
 test "a reading from the future doesn't end the doubt" {
-  check_doubts(forecast_of(one_pump(with_two_repeats() + [read(800, "A", 1550)]), now: 500), [
+  check_doubts(forecast_of(one_pump(with_two_stale_values() + [read(800, "A", 1550)]), now: 500), [
     in_doubt_row(1500, 500),
   ])
 }
 
 test "a later high reading ends the doubt only if it takes the last one used along" {
-  check_doubts(forecast_of(one_pump(with_two_repeats() + [read(600, "A", 1501)]), now: 600), [])
-  check_doubts(forecast_of(one_pump(with_two_repeats() + [read(600, "A", 1502)]), now: 600), [
+  check_doubts(
+    forecast_of(one_pump(with_two_stale_values() + [read(600, "A", 1501)]), now: 600),
+    [],
+  )
+  check_doubts(forecast_of(one_pump(with_two_stale_values() + [read(600, "A", 1502)]), now: 600), [
     in_doubt_row(1502, 600),
   ])
 }
@@ -151,13 +156,13 @@ test "two low values for one moment keep the flag up, even with the right one be
 }
 
 test "a reading that follows another counter's is used, so it leaves no doubt" {
-  forecast = forecast_of(one_pump(with_two_repeats() + [read(499, "B", 0)]), now: 500)
+  forecast = forecast_of(one_pump(with_two_stale_values() + [read(499, "B", 0)]), now: 500)
   expect pump_age(forecast) == 300 * hour and to_check(forecast).is_empty()
   check_doubts(forecast, [])
 }
 
 test "a part that has moved on is named, unless it can't be forecast" {
-  var records = one_pump(with_two_repeats())
+  var records = one_pump(with_two_stale_values())
   records.ships.push(ship("Brea", []))
   records.swaps.push(swap_on("Alba", 150, removed: "P1"))
 

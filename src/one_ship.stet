@@ -41,7 +41,7 @@ pub fn narrow(fleet: Forecast, changes: [Swap], ship: Text) -> Forecast {
   claim result.jobs == fleet.jobs.filter(job => job.engine.ship == ship)
   claim result.problems == fleet.problems.filter(problem => is_swapped_on(ship, changes, problem.0))
   claim result.workshops == fleet.workshops.filter(workshop => workshop.ship == ship)
-  claim result.doubts == fleet.doubts.filter(doubt => doubt.0.ship == ship)
+  claim result.to_check == fleet.to_check.filter(listed => listed.0.ship == ship)
   claim every key, serials in fleet.in_doubt {
     result.in_doubt.has(key) == is_about(ship, fleet.jobs, key.0, serials)
   }
@@ -62,7 +62,7 @@ pub fn narrow(fleet: Forecast, changes: [Swap], ship: Text) -> Forecast {
     problems: fleet.problems.filter(((serial, _)) => maybe_aboard.has(serial)),
     in_doubt: fleet.in_doubt.filter(((id, _), serials) => concerns(ship, aboard, id, serials)),
     workshops: fleet.workshops.filter(workshop => workshop.ship == ship),
-    doubts: fleet.doubts.filter(((id, _)) => id.ship == ship),
+    to_check: fleet.to_check.filter(((id, _)) => id.ship == ship),
     unknown_engines: fleet.unknown_engines.filter(
       (id, serials) => concerns(ship, aboard, id, serials)
     ),

@@ -85,7 +85,7 @@ test "a ship has only its own readings to check" {
   records.ships[1].engines[0].readings = read_all([(50, 1000)])
   expect outline(only("Alba", records)) == ["Alba at Cork: P1"]
   expect outline(only("Brae", records)) == ["Brae at Cork: P3", "{to_check_title}: Brae/main"]
-  expect only("Brae", records).doubts[0].1 is :in_future(_)
+  expect only("Brae", records).to_check[0].1 is :in_future(_)
   expect flagged_ships(records) == []
 }
 

@@ -1,6 +1,6 @@
 // A fleet that's played out an hour at a time, so that each part's true age is known.
 import random
-import ./counters { Doubt, Reading }
+import ./counters { Reading, ReadingToCheck }
 import ./forecast { Forecast, Job, Outlook, Records, Swap, make }
 import ./helpers {
   Length, Pick, call_at, in_doubt_title, problems, pump, read, rows, ship, swap_on, tables,
@@ -173,7 +173,7 @@ test "an age is between the true one and the time fitted, and exact with hourly 
   for event in events { world.apply(event, reads_hourly) }
 
   forecast = world.forecast()
-  expect forecast.problems.is_empty() and forecast.doubts.is_empty()
+  expect forecast.problems.is_empty() and forecast.to_check.is_empty()
   expect forecast.jobs.size + forecast.stored.size == 3
 
   for part in 0..3 { world.check_part(forecast, part, reads_hourly) }
@@ -247,14 +247,19 @@ test "one wrong reading between two good ones costs no later reading, and no par
       var without = copy world
       without.readings[0].retain(reading => reading != before)
       expect to_check(forecast) == [:ahead_of_clock(wrong), :disputed(before)]
-      expect Forecast { ..forecast, doubts: [] } == without.forecast()
+      expect Forecast { ..forecast, to_check: [] } == without.forecast()
       continue
     }
 
-    expect to_check(forecast)
-      == [if is_too_high { Doubt.ahead_of_clock(wrong) } else { Doubt.went_back(wrong) }]
+    expect to_check(forecast) == [
+      if is_too_high {
+        ReadingToCheck.ahead_of_clock(wrong)
+      } else {
+        ReadingToCheck.went_back(wrong)
+      },
+    ]
     could_be_new_counter = 0 <= after.shown - wrong.shown <= after.at - wrong.at
-    if not could_be_new_counter { expect Forecast { ..forecast, doubts: [] } == unsent }
+    if not could_be_new_counter { expect Forecast { ..forecast, to_check: [] } == unsent }
   }
 }
 
@@ -504,7 +509,7 @@ test "each part is printed once, with its true hours, its due time and its port"
   expect forecast.has_flags() == report.text(forecast).contains("FLAGGED")
 }
 
-test "the report is the same however the servers order their lists and repeat their records" (
+test "the report is the same however the servers order their lists and duplicate records" (
   plan: Plan,
   steps: Steps,
   strays: List<(Pick, Pick, Length, Length)>,

@@ -1,5 +1,5 @@
 // A replaced counter that's still reported. Times and counter values are in hours here.
-import ./counters { Doubt, Reading }
+import ./counters { Reading, ReadingToCheck }
 import ./forecast { Forecast }
 import ./helpers {
   Length, Pick, check_doubts, check_pump, forecast_of, one_pump, pump_age, read, read_all, rows,
@@ -64,7 +64,7 @@ test "a low reading from before the replacement adds its row, and changes nothin
   low_row = "Alba/main counter A read 95.0 at {time_text(-350 * hour)}, which is less than before"
   expect rows(forecast, to_check_title) == [low_row, replaced_row(-100)]
   expect forecast_of(one_pump(good, 550, since: -400))
-    == Forecast { ..forecast, doubts: forecast.doubts[1..] }
+    == Forecast { ..forecast, to_check: forecast.to_check[1..] }
 }
 
 test "a low reading can change the hours if it hides that a high one is repeated" {
@@ -155,7 +155,7 @@ test "a mistyped reading between a replaced counter's reports takes no hours awa
     // It can only be set aside if it's compared with the reading before it.
     is_interrupted = book.live.any(reading => before.at <= reading.at < after.at)
     if not is_interrupted and not book.is_old_news(before) {
-      listed: Doubt = if is_too_high { :ahead_of_clock(slip) } else { :went_back(slip) }
+      listed: ReadingToCheck = if is_too_high { :ahead_of_clock(slip) } else { :went_back(slip) }
       expect forecast.jobs == unsent.jobs and forecast.in_doubt.is_empty()
       expect to_check(forecast) == [listed] + to_check(unsent)
     }

@@ -3,7 +3,7 @@ part proofs/report
 
 import printf
 import unicode { Align }
-import ./counters { CounterInDoubt, Doubt, Reading }
+import ./counters { CounterInDoubt, Reading, ReadingToCheck }
 import ./forecast { Forecast, Job, Outlook, Problem, Swap }
 import ./one_ship
 import ./parts { Due }
@@ -64,8 +64,8 @@ fn value_text(reading: Reading) -> Text { "{hours_text(reading.shown)} at {time_
 
 fn reading_text(reading: Reading) -> Text { "counter {reading.counter} read {value_text(reading)}" }
 
-fn doubt_text(doubt: Doubt) -> Text {
-  match doubt {
+fn to_check_text(listed: ReadingToCheck) -> Text {
+  match listed {
     :went_back(reading) => "{reading_text(reading)}, which is less than before"
     :ahead_of_clock(reading) => "{reading_text(reading)}, a gain of more hours than had passed"
     :disputed(reading) => "{reading_text(reading)}, which is too low if a later reading is right"
@@ -100,11 +100,13 @@ fn moved_from_row(job: Job, now: Time) -> List<Text> {
 fn problem_row(serial: Str, problem: Problem) -> List<Text> { [serial, problem_text(problem)] }
 
 fn in_doubt_row(id: EngineId, counter: CounterInDoubt, serials: Set<Text>) -> List<Text> {
-  reading = counter.latest
+  reading = counter.reading
   [engine_text(id), reading.counter, value_text(reading), serials.keys().sorted().join(", ")]
 }
 
-fn doubt_row(id: EngineId, doubt: Doubt) -> List<Text> { [engine_text(id), doubt_text(doubt)] }
+fn to_check_row(id: EngineId, listed: ReadingToCheck) -> List<Text> {
+  [engine_text(id), to_check_text(listed)]
+}
 
 fn unknown_engine_row(id: EngineId) -> List<Text> {
   [engine_text(id), "isn't in the fleet, so parts were aged as if it ran nonstop"]
@@ -221,9 +223,10 @@ fn port_sections(jobs: [Job], now: Time) -> List<Section> {
 fn records_to_check(forecast: Forecast) -> List<List<Text>> {
   claim every row: List<Text> { result.has(row) == is_to_check(row, forecast) }
 
-  doubts = forecast.doubts.sorted_by(((id, _)) => id)
+  readings = forecast.to_check.sorted_by(((id, _)) => id)
   unknown = forecast.unknown_engines.keys().sorted()
-  doubts.map(((id, doubt)) => doubt_row(id, doubt)) + unknown.map(id => unknown_engine_row(id))
+  readings.map(((id, listed)) => to_check_row(id, listed))
+    + unknown.map(id => unknown_engine_row(id))
 }
 
 fn jobs_by_urgency(forecast: Forecast) -> List<Job> {
@@ -275,7 +278,7 @@ fn sections(forecast: Forecast) -> List<Section> {
     .sorted_by(((serial, _)) => serial[..])
     .map(((serial, problem)) => problem_row(serial, problem))
   in_doubt = forecast.in_doubt.entry_list()
-    .sorted_by(entry => (entry.key.0, entry.key.1.latest.counter))
+    .sorted_by(entry => (entry.key.0, entry.key.1.reading.counter))
     .map(entry => in_doubt_row(entry.key.0, entry.key.1, entry.value))
   workshop_rows = forecast.workshops
     .sorted_by(workshop => (workshop.ship[..], ports.place_in_plan(workshop.call)))

@@ -163,7 +163,7 @@ test "each bad record is named, so that it can be found and mended" {
       ("P6", :not_listed(alba)),
       ("P7", :conflict(:never_removed(move))),
     ],
-    doubts: [
+    to_check: [
       (alba, :went_back(reading)),
       (alba, :ahead_of_clock(reading)),
       (alba, :disputed(reading)),
@@ -196,9 +196,9 @@ test "each bad record is named, so that it can be found and mended" {
     """
 }
 
-fn doubt_on(ship: Str, engine: Str, counter: Str, shown: Int) -> (EngineId, CounterInDoubt) {
+fn in_doubt_on(ship: Str, engine: Str, counter: Str, shown: Int) -> (EngineId, CounterInDoubt) {
   reading = Reading { at: 0, counter, shown: shown * hour }
-  (EngineId { ship, engine }, CounterInDoubt { first_read: -day, latest: reading })
+  (EngineId { ship, engine }, CounterInDoubt { first_read: -day, reading })
 }
 
 test "hours in doubt follow the other flags, by ship, engine and counter" {
@@ -207,10 +207,10 @@ test "hours in doubt follow the other flags, by ship, engine and counter" {
     jobs: [job("P1", 9, :at_port(call("Hull", 7), none))],
     problems: [("P2", :not_listed(alba))],
     in_doubt: Map.of_pairs([
-      (doubt_on("Alba II", "aux", "A", 7), Set.of(["P3"])),
-      (doubt_on("Alba", "main", "B", 20), Set.of(["P9", "P10", "P1"])),
-      (doubt_on("Alba", "main", "A", 1500), Set.of(["P1"])),
-      (doubt_on("Alba", "aux", "C", 300), Set.of(["P4"])),
+      (in_doubt_on("Alba II", "aux", "A", 7), Set.of(["P3"])),
+      (in_doubt_on("Alba", "main", "B", 20), Set.of(["P9", "P10", "P1"])),
+      (in_doubt_on("Alba", "main", "A", 1500), Set.of(["P1"])),
+      (in_doubt_on("Alba", "aux", "C", 300), Set.of(["P4"])),
     ]),
   }
 

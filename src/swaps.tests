@@ -14,7 +14,7 @@ test "a part that was never fitted is in storage" {
   expect followed([]) == Whereabouts { fitted: Map(), now_in: none }
 }
 
-test "a part is followed through storage and between ships, in any order and with repeats" {
+test "a part is followed through storage and between ships, in any order and with duplicates" {
   moves = [fit(20, "a"), remove(30, "a"), fit(50, "b"), remove(60, "b"), fit(60, "a"), fit(20, "a")]
   found = followed(if each(true, false) { moves.reversed() } else { copy moves[..] })
   expect stays(found, "a") == [(20, 30), (60, 100)]

@@ -1,6 +1,6 @@
 // What wrong readings, and their corrections, do to a part's hours. Times and counter values are in
 // hours here.
-import ./counters { Doubt, Reading }
+import ./counters { Reading, ReadingToCheck }
 import ./forecast { Forecast, Records, Swap }
 import ./helpers {
   Length, Slip, check_doubts, check_pump, forecast_of, in_doubt_row, one_pump, pump_age, read,
@@ -21,7 +21,7 @@ fn with_slip(at_300: Int = 41090) -> List<Reading> {
   read_all([(0, 41000), (100, 41030), (200, 4106), (300, at_300), (400, 41120), (500, 41150)])
 }
 
-const slip_listed: Doubt = :went_back(read(200, "A", 4106))
+const slip_listed: ReadingToCheck = :went_back(read(200, "A", 4106))
 
 test "a digit that's dropped in week 10 doesn't make a pump overdue in week 52" {
   readings = List.filled_by(
@@ -58,7 +58,7 @@ test "readings from the future can't show that a low one was mistyped" {
   expect pump_age(forecast) == 130 * hour
   expect forecast.jobs[0].last_read == 200 * hour
   expect to_check(forecast)
-    == [slip_listed] + with_slip()[3..].map(reading => Doubt.in_future(reading))
+    == [slip_listed] + with_slip()[3..].map(reading => ReadingToCheck.in_future(reading))
 }
 
 test "a counter that was replaced without a new name keeps the part's age" {
@@ -84,19 +84,19 @@ test "another counter can't show that a low reading was mistyped" {
   expect pump_age(forecast) == 290 * hour
 }
 
-// The engine ran nonstop, and the reading at hour 100 repeats the one before.
-fn with_repeat() -> List<Reading> {
+// The engine ran nonstop, and the reading at hour 100 is the one before sent again.
+fn with_stale_value() -> List<Reading> {
   read_all([(0, 1000), (100, 1000), (200, 1200), (300, 1300), (500, 1500)])
 }
 
 test "a value that's sent again the next time costs a part none of its hours" {
   now = each(200, 300, 500)
-  expect pump_age(forecast_from(with_repeat(), now: now)) == now * hour
-  expect forecast_from(with_repeat()).jobs[0].last_read == 500 * hour
+  expect pump_age(forecast_from(with_stale_value(), now: now)) == now * hour
+  expect forecast_from(with_stale_value()).jobs[0].last_read == 500 * hour
 }
 
 test "nor are they lost when the counter is then replaced" {
-  readings = with_repeat()[..4] + [read(300, "B", 0), read(500, "B", 10)]
+  readings = with_stale_value()[..4] + [read(300, "B", 0), read(500, "B", 10)]
   expect pump_age(forecast_from(readings)) == 310 * hour
 }
 

@@ -73,15 +73,18 @@ proof fn same_readings_same_repeats(readings: [Reading], others: [Reading]) {
 
 proof fn same_repeats_are_hidden(
   kept: [Reading],
-  is_late: fn(Reading) -> Bool,
-  is_late_too: fn(Reading) -> Bool,
+  follows_replacement: fn(Reading) -> Bool,
+  follows_replacement_too: fn(Reading) -> Bool,
 ) {
-  require every reading in kept { is_late(reading) == is_late_too(reading) }
+  require every reading in kept {
+    follows_replacement(reading) == follows_replacement_too(reading)
+  }
 
-  claim without_hidden_repeats(kept, is_late) == without_hidden_repeats(kept, is_late_too)
+  claim without_hidden_repeats(kept, follows_replacement)
+    == without_hidden_repeats(kept, follows_replacement_too)
 
   if kept.size > 0 {
-    same_repeats_are_hidden(kept[..kept.size - 1], is_late, is_late_too)
+    same_repeats_are_hidden(kept[..kept.size - 1], follows_replacement, follows_replacement_too)
   }
 }
 
@@ -103,19 +106,19 @@ proof fn same_are_relied_on(readings: [Reading], others: [Reading], now: Time) {
   )
 }
 
-proof fn late_repeats_are_removed(among: [Reading], late: Set<Reading>, past: [Reading]) {
+proof fn repeats_are_removed(among: [Reading], after_replacement: Set<Reading>, past: [Reading]) {
   require every reading in among { past.has(reading) }
   require every reading in ordered(past) {
-    late.has(reading) == is_after_replacement(reading, ordered(past))
+    after_replacement.has(reading) == is_after_replacement(reading, ordered(past))
   }
 
-  claim among.filter(reading => not (late.has(reading) and is_repeat(reading, among)))
+  claim among.filter(reading => not (after_replacement.has(reading) and is_repeat(reading, among)))
     == without_repeats(among, past)
 
   same_readings_same_repeats(ordered(past), past)
   filter_same(
     among,
-    reading => not (late.has(reading) and is_repeat(reading, among)),
+    reading => not (after_replacement.has(reading) and is_repeat(reading, among)),
     reading => not (is_after_replacement(reading, past) and is_repeat(reading, among)),
   )
 }
@@ -534,12 +537,14 @@ proof fn used_are_in_order(sorted: [Reading], next: Reading?) {
   if sorted.last() is some(last) { used_are_in_order(sorted[..sorted.size - 1], last) }
 }
 
-proof fn rest_are_in_order(kept: [Reading], is_late: fn(Reading) -> Bool) {
+proof fn rest_are_in_order(kept: [Reading], follows_replacement: fn(Reading) -> Bool) {
   require are_in_order(kept)
 
-  claim are_in_order(without_hidden_repeats(kept, is_late))
+  claim are_in_order(without_hidden_repeats(kept, follows_replacement))
 
-  if kept.size > 0 { rest_are_in_order(kept[..kept.size - 1], is_late) }
+  if kept.size > 0 {
+    rest_are_in_order(kept[..kept.size - 1], follows_replacement)
+  }
 }
 
 proof fn spans_cover(kept: [Reading], sorted: [Reading]) {

@@ -77,7 +77,7 @@ proof fn stays_give_hours(
   if not engines_of(moves).has(id) { wear.same_seconds_same_allowance(spans, [], fitted) }
 }
 
-// Two lists with no repeats have the same sum, if what only one of them has counts for nothing.
+// Two lists with no duplicates have the same sum, if what only one of them has counts for nothing.
 proof fn sums_agree(ids: [EngineId], others: [EngineId], term: fn(EngineId) -> Int) {
   require every j in 0..ids.size {
     every i in 0..j { ids[i] != ids[j] }
@@ -253,7 +253,7 @@ proof fn stays_show_who_is_affected(
 
   prove is_tracked(engines.get(id), look_up(records.ships, id), now)
   if is_in_doubt(counter, readings_of(records.ships, id), now) {
-    prove counter.latest.at <= now
+    prove counter.reading.at <= now
     prove every period in found.stays_in(id) {
       second = max(period.start, counter.first_read)
       second >= period.end or times_covered(found.stays_in(id), second) > 0

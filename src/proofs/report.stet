@@ -34,7 +34,7 @@ spec fn are_port_sections(found: [Section], jobs: [Job], now: Time) -> Bool {
 }
 
 spec fn is_to_check(row: [Text], forecast: Forecast) -> Bool {
-  (any doubt in forecast.doubts { row == doubt_row(doubt.0, doubt.1) })
+  (any listed in forecast.to_check { row == to_check_row(listed.0, listed.1) })
     or any id, _ in forecast.unknown_engines { row == unknown_engine_row(id) }
 }
 
