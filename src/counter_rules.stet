@@ -275,6 +275,36 @@ pub spec fn measured(readings: [Reading], now: Time) -> [Span] {
     + [nonstop(kept.last()?.at else earliest, now)]
 }
 
+// Each span starts where the one before it ends.
+pub spec fn covers(spans: [Span], start: Int, end: Int) -> Bool {
+  last = spans.last() else return start == end
+  last.end == end and covers(spans[..spans.size - 1], start, last.start)
+}
+
+// The span allows for nonstop running, or for just what one counter gained between two readings.
+pub spec fn is_nonstop_or_a_gain(span: Span, readings: [Reading]) -> Bool {
+  span.most_run == span.end - span.start or any first in readings {
+    any second in readings {
+      first.counter == second.counter
+        and first.at == span.start
+        and second.at == span.end
+        and span.most_run == second.shown - first.shown
+    }
+  }
+}
+
+// The same, but it may allow for more, as it does where the readings were corrected.
+pub spec fn is_nonstop_or_at_least_a_gain(span: Span, readings: [Reading]) -> Bool {
+  span.most_run == span.end - span.start or any first in readings {
+    any second in readings {
+      first.counter == second.counter
+        and first.at == span.start
+        and second.at == span.end
+        and 0 <= second.shown - first.shown <= span.most_run
+    }
+  }
+}
+
 // ## Counters in doubt
 
 // The reading is set aside for gaining on the clock, and doesn't take the last one used along.

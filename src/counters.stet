@@ -170,36 +170,6 @@ fn stands_still(last: Reading?, reading: Reading) -> Bool {
   last is some(previous) and previous.counter == reading.counter and previous.shown == reading.shown
 }
 
-// Each span starts where the one before it ends.
-pub spec fn covers(spans: [Span], start: Int, end: Int) -> Bool {
-  last = spans.last() else return start == end
-  last.end == end and covers(spans[..spans.size - 1], start, last.start)
-}
-
-// The span is what one counter gained between two readings, or else allows for nonstop running.
-pub spec fn is_borne_out(span: Span, readings: [Reading]) -> Bool {
-  span.most_run == span.end - span.start or any first in readings {
-    any second in readings {
-      first.counter == second.counter
-        and first.at == span.start
-        and second.at == span.end
-        and span.most_run == second.shown - first.shown
-    }
-  }
-}
-
-// It's at least what one counter gained between two readings, or else allows for nonstop running.
-pub spec fn is_enough(span: Span, readings: [Reading]) -> Bool {
-  span.most_run == span.end - span.start or any first in readings {
-    any second in readings {
-      first.counter == second.counter
-        and first.at == span.start
-        and second.at == span.end
-        and 0 <= second.shown - first.shown <= span.most_run
-    }
-  }
-}
-
 // The counter is back at or above `previous` by the next reading, and couldn't have got there from
 // `reading` in the time between. So `reading` didn't come from a new counter.
 fn is_mistyped_low(previous: Reading, reading: Reading, next: Reading) -> Bool {
@@ -384,7 +354,7 @@ fn measure(last: Reading?, reading: Reading, sorted: [Reading]) -> Span {
 // The readings may come in any order.
 pub fn rebuild(readings: [Reading], now: Time) -> History {
   claim covers(result.spans, earliest, now)
-  claim every span in result.spans { is_borne_out(span, readings) }
+  claim every span in result.spans { is_nonstop_or_a_gain(span, readings) }
   claim result.spans == measured(readings, now)
   claim result.last_read == relied_on(readings, now).last()?.at
   claim every counter: CounterInDoubt {
@@ -428,6 +398,6 @@ pub fn rebuild(readings: [Reading], now: Time) -> History {
 
   last_read = kept.last()?.at
   spans.push(unmeasured(last_read else earliest, now))
-  proof measured_is_borne_out(readings, now)
+  proof measured_rests_on_readings(readings, now)
   History { spans, last_read, to_check, in_doubt: counters_in_doubt(doubtful_ends, past) }
 }

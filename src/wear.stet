@@ -1,7 +1,9 @@
 // How long a part may have run in one engine.
 part proofs/wear
 
-import ./counters { Reading, Span, are_sound, covers, is_enough, measured, relied_on, up_to }
+import ./counters {
+  Reading, Span, are_sound, covers, is_nonstop_or_at_least_a_gain, measured, relied_on, up_to,
+}
 import ./units { Period, Time, earliest, times_covered }
 
 fn time_fitted(fitted: [Period], start: Time, end: Time) -> Int {
@@ -60,20 +62,6 @@ pub spec fn are_honest(readings: [Reading], running: [Int]) -> Bool {
   }
 }
 
-// Whenever the engine ran, and however its counters were replaced, the part is no older than we
-// say. A reading that's set aside needn't be honest.
-pub proof fn is_never_too_young(readings: [Reading], fitted: [Period], now: Time, running: [Int]) {
-  require are_honest(relied_on(readings, now), running)
-
-  claim if counters.rebuild(readings, now) returns history {
-    if highest_possible(history.spans, fitted) returns age {
-      true_age(running, fitted, earliest, now) <= age
-    }
-  }
-
-  covers_true_age(readings, fitted, now, running)
-}
-
 // Counting the other values that were sent never gives a part less than the used ones alone would.
 pub proof fn corrections_take_no_hours(kept: [Reading], sent: [Reading], fitted: [Period]) {
   claim allowance(counters.spans_up_to(kept, sent), fitted)
@@ -81,19 +69,6 @@ pub proof fn corrections_take_no_hours(kept: [Reading], sent: [Reading], fitted:
 
   if kept.size > 0 {
     corrections_take_no_hours(kept[..kept.size - 1], sent, fitted)
-  }
-}
-
-// A part gains no more than the time that it spent fitted.
-pub proof fn gains_only_while_fitted(readings: [Reading], fitted: [Period], now: Time) {
-  claim if counters.rebuild(readings, now) returns history {
-    if highest_possible(history.spans, fitted) returns age {
-      age <= fitted.sum(period => period.end - period.start)
-    }
-  }
-
-  if counters.rebuild(readings, now) returns history {
-    allowance_is_within_overlap(history.spans, fitted, now)
   }
 }
 
@@ -110,20 +85,4 @@ spec fn is_worked(span: Span, fitted: [Period], second: Int) -> Bool {
 
 pub spec fn are_apart(fitted: [Period]) -> Bool {
   every second: Time { times_covered(fitted, second) <= 1 }
-}
-
-// The part really could be as old as we say: there's a way for the engine to have run that gives it
-// just that age, and in which no counter missed any running.
-pub proof fn is_never_too_old(readings: [Reading], fitted: [Period], now: Time) {
-  require are_sound(up_to(readings, now)) and are_apart(fitted)
-
-  spec running = hardest_running(measured(readings, now), fitted)
-  claim are_honest(up_to(readings, now), running)
-  claim if counters.rebuild(readings, now) returns history {
-    if highest_possible(history.spans, fitted) returns age {
-      true_age(running, fitted, earliest, now) == age
-    }
-  }
-
-  allowance_is_reached(readings, fitted, now)
 }

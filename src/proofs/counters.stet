@@ -503,10 +503,12 @@ pub proof fn spans_are_listed(kept: [Reading], readings: [Reading]) {
 }
 
 // What `rebuild` claims of its spans, and that none is less than the readings that are used give.
-pub proof fn measured_is_borne_out(readings: [Reading], now: Time) {
+pub proof fn measured_rests_on_readings(readings: [Reading], now: Time) {
   claim covers(measured(readings, now), earliest, now)
-  claim every span in measured(readings, now) { is_borne_out(span, readings) }
-  claim every span in measured(readings, now) { is_enough(span, relied_on(readings, now)) }
+  claim every span in measured(readings, now) { is_nonstop_or_a_gain(span, readings) }
+  claim every span in measured(readings, now) {
+    is_nonstop_or_at_least_a_gain(span, relied_on(readings, now))
+  }
 
   sorted = ordered(considered(readings, now))
   kept = relied_on(readings, now)
@@ -517,7 +519,7 @@ pub proof fn measured_is_borne_out(readings: [Reading], now: Time) {
     reading => is_after_replacement(reading, up_to(readings, now)),
   )
   spans_cover(kept, sorted)
-  spans_are_borne_out(kept, sorted, readings, kept.size)
+  spans_rest_on_readings(kept, sorted, readings, kept.size)
 }
 
 spec fn are_in_order(readings: [Reading]) -> Bool {
@@ -555,18 +557,23 @@ proof fn spans_cover(kept: [Reading], sorted: [Reading]) {
   if kept.size > 0 { spans_cover(kept[..kept.size - 1], sorted) }
 }
 
-proof fn spans_are_borne_out(kept: [Reading], sorted: [Reading], readings: [Reading], count: Int) {
+proof fn spans_rest_on_readings(
+  kept: [Reading],
+  sorted: [Reading],
+  readings: [Reading],
+  count: Int,
+) {
   require 0 <= count <= kept.size
   require every reading in kept { readings.has(reading) }
   require every reading in sorted { readings.has(reading) }
 
   claim every span in spans_up_to(kept[..count], sorted) {
-    is_borne_out(span, readings) and is_enough(span, kept)
+    is_nonstop_or_a_gain(span, readings) and is_nonstop_or_at_least_a_gain(span, kept)
   }
 
   decreases count
 
-  if count > 0 { spans_are_borne_out(kept, sorted, readings, count - 1) }
+  if count > 0 { spans_rest_on_readings(kept, sorted, readings, count - 1) }
 }
 
 proof fn lies_between(good: [Reading], sorted: [Reading], i: Int, before: Reading, after: Reading) {

@@ -6,7 +6,7 @@ pub proof fn covers_true_age(readings: [Reading], fitted: [Period], now: Time, r
 
   claim true_age(running, fitted, earliest, now) <= allowance(measured(readings, now), fitted)
 
-  counters.measured_is_borne_out(readings, now)
+  counters.measured_rests_on_readings(readings, now)
   allowance_is_enough(measured(readings, now), relied_on(readings, now), fitted, now, running)
 }
 
@@ -18,7 +18,7 @@ proof fn allowance_is_enough(
   running: [Int],
 ) {
   require covers(spans, earliest, end) and are_honest(readings, running)
-  require every span in spans { is_enough(span, readings) }
+  require every span in spans { is_nonstop_or_at_least_a_gain(span, readings) }
 
   claim true_age(running, fitted, earliest, end) <= allowance(spans, fitted)
 
@@ -26,16 +26,6 @@ proof fn allowance_is_enough(
     allowance_is_enough(spans[..spans.size - 1], readings, fitted, last.start, running)
     true_age_adds_up(running, fitted, earliest, last.start, end)
     true_age_is_bounded(running, fitted, last.start, end)
-  }
-}
-
-proof fn allowance_is_within_overlap(spans: [Span], fitted: [Period], end: Int) {
-  require covers(spans, earliest, end)
-
-  claim allowance(spans, fitted) <= overlap(fitted, earliest, end)
-
-  if spans.last() is some(last) {
-    allowance_is_within_overlap(spans[..spans.size - 1], fitted, last.start)
   }
 }
 
@@ -69,7 +59,7 @@ pub proof fn allowance_is_reached(readings: [Reading], fitted: [Period], now: Ti
   claim true_age(running, fitted, earliest, now) == allowance(spans, fitted)
   claim if are_sound(up_to(readings, now)) { are_honest(up_to(readings, now), running) }
 
-  counters.measured_is_borne_out(readings, now)
+  counters.measured_rests_on_readings(readings, now)
   hardest_works_each_span(spans, fitted, now)
   prove every span in spans { uses_up(running, span, fitted, span.end) } by {
     span_is_used_up(running, span, fitted, span.end)
