@@ -203,71 +203,131 @@ fn without_rounded(kept: [Reading], counter: Str) -> [Reading] {
   if is_rounded { kept[..kept.size - 1] } else { kept }
 }
 
-// The readings that aren't set aside, and each counter's last reading that's in doubt.
-fn sift(
-  sorted: [Reading],
-  edit to_check: List<ReadingToCheck>,
-) -> (List<Reading>, Map<Text, Reading>) {
-  claim result.0 == used(sorted, none)
-  claim every counter: Text { result.1.get(counter) == last_in_doubt(sorted, counter) }
+// What becomes of a reading, going by those that are kept before it. `firm` is how many of those
+// are left without one that's over by rounding.
+type Verdict =
+  | fits(firm: Size)           // It's used.
+  | new_counter                // It's used, as if the counter was replaced without a report.
+  | too_low                    // It's set aside.
+  | too_high                   // It's set aside.
+  | disputes_last(firm: Size)  // It's set aside, and takes the last of the firm ones along.
 
-  var kept = List<Reading>(), doubtful_ends = Map<Text, Reading>(), is_ahead = false
-  var lasting = Map<Text, Reading>()  // No later reading ends these to_check.
+fn judge(kept: [Reading], reading: Reading, next: Reading?) -> Verdict {
+  claim is_right_verdict(result, kept, reading, next)
+
+  previous = kept.last() else return :fits(0)
+  if previous.counter != reading.counter { return :fits(kept.size) }
+  if reading.shown < previous.shown {
+    is_mistyped = next is some(after) and is_mistyped_low(previous, reading, after)
+    return if is_mistyped { :too_low } else { :new_counter }
+  }
+
+  firm = without_rounded(kept, reading.counter)
+  if excess(firm[firm.size - 1], reading) <= rounding { return :fits(firm.size) }
+  if disputes_last(firm, reading) { :disputes_last(firm.size) } else { :too_high }
+}
+
+fn carry_out(verdict: Verdict, reading: Reading, edit kept: List<Reading>) {
+  match verdict {
+    :fits(firm) => {
+      kept.truncate(firm)
+      kept.push(reading)
+    }
+    :new_counter => kept.push(reading)
+    :too_low | :too_high => {}
+    :disputes_last(firm) => kept.truncate(firm - 1)
+  }
+}
+
+// Of several high readings in a row only the first is listed, even with a low one among them.
+type Listing { to_check: List<ReadingToCheck> = [], is_after_high: Bool = false }
+
+// `kept` is as it was when the reading was judged.
+fn Listing.note(edit self, verdict: Verdict, reading: Reading, kept: [Reading]) {
+  match verdict {
+    :fits(_) => @is_after_high = false
+    :new_counter => {
+      @to_check.push(:went_back(reading))
+      @is_after_high = false
+    }
+    :too_low => @to_check.push(:went_back(reading))
+    :too_high => @note_high(reading)
+    :disputes_last(firm) => {
+      @note_high(reading)
+      @to_check.push(:disputed(kept[firm - 1]))
+    }
+  }
+}
+
+fn Listing.note_high(edit self, reading: Reading) {
+  if not @is_after_high { @to_check.push(:ahead_of_clock(reading)) }
+  @is_after_high = true
+}
+
+// The readings in doubt, by counter. The counter's next reading ends an `open` doubt, unless it's
+// later and is taken for a new counter. The doubt is then `lasting`, and no reading ends it.
+type Doubts { open: Map<Text, Reading> = Map(), lasting: Map<Text, Reading> = Map() }
+
+fn Doubts.note(edit self, verdict: Verdict, reading: Reading) {
+  ended = @open.swap_remove(reading.counter)
+  if verdict is :too_high { @open[reading.counter] = reading }
+  if verdict is :new_counter and ended is some(high) and high.at < reading.at {
+    @lasting[reading.counter] = high
+  }
+}
+
+// An open doubt is later than a lasting one.
+fn Doubts.last_of_each(self) -> Map<Text, Reading> {
+  claim every counter: Text {
+    result.get(counter) == (@open.get(counter) else @lasting.get(counter))
+  }
+
+  var last = @lasting
+  for counter, high in @open {
+    invariant every name: Text {
+      last.get(name)
+        == if _rest.has(name) {
+          @lasting.get(name)
+        } else {
+          @open.get(name) else @lasting.get(name)
+        }
+    }
+
+    last[counter] = high
+  }
+
+  last
+}
+
+// `kept` has the readings that aren't set aside, and `in_doubt` each counter's last that's in
+// doubt.
+type Sifted { kept: List<Reading>, to_check: List<ReadingToCheck>, in_doubt: Map<Text, Reading> }
+
+// Sets aside the readings that are too low or too high.
+fn sift(sorted: [Reading]) -> Sifted {
+  claim result.kept == used(sorted, none)
+  claim every counter: Text {
+    result.in_doubt.get(counter) == last_in_doubt(sorted, counter)
+  }
+
+  var kept = List<Reading>(), listing = Listing {}, doubts = Doubts {}
   for i, reading in sorted {
     invariant kept == used(sorted[..i], sorted.get(i))
     invariant every counter: Text {
-      doubtful_ends.get(counter) == doubtful_end(sorted[..i], counter)
+      doubts.open.get(counter) == doubtful_end(sorted[..i], counter)
     }
 
     invariant every counter: Text {
-      lasting.get(counter) == lasting_doubt(sorted[..i], sorted.get(i), counter)
+      doubts.lasting.get(counter) == lasting_doubt(sorted[..i], sorted.get(i), counter)
     }
 
-    ended = doubtful_ends.swap_remove(reading.counter)
-    if kept.last() is some(previous) and previous.counter == reading.counter {
-      if reading.shown < previous.shown {
-        // Unless it's mistyped, the counter may have been replaced without a report.
-        to_check.push(:went_back(reading))
-        if sorted.get(i + 1) is some(next) and is_mistyped_low(previous, reading, next) { continue }
-        if ended is some(high) and high.at < reading.at { lasting[reading.counter] = high }
-      } else {
-        firm = without_rounded(kept, reading.counter)
-        last = firm[firm.size - 1]
-        if excess(last, reading) > rounding {
-          if not is_ahead { to_check.push(:ahead_of_clock(reading)) }
-          is_ahead = true
-          if disputes_last(firm, reading) {
-            to_check.push(:disputed(last))
-            kept.truncate(firm.size - 1)
-          } else {
-            doubtful_ends[reading.counter] = reading
-          }
-
-          continue
-        }
-
-        kept.truncate(firm.size)
-      }
-    }
-
-    kept.push(reading)
-    is_ahead = false
+    verdict = judge(kept, reading, sorted.get(i + 1))
+    listing.note(verdict, reading, kept)
+    doubts.note(verdict, reading)
+    carry_out(verdict, reading, edit kept)
   }
 
-  for counter, high in doubtful_ends {
-    invariant every name: Text {
-      lasting.get(name)
-        == if _rest.has(name) {
-          lasting_doubt(sorted, none, name)
-        } else {
-          last_in_doubt(sorted, name)
-        }
-    }
-
-    lasting[counter] = high
-  }
-
-  (kept, lasting)
+  Sifted { kept, to_check: listing.to_check, in_doubt: doubts.last_of_each() }
 }
 
 fn counters_in_doubt(doubtful_ends: Map<Text, Reading>, past: [Reading]) -> List<CounterInDoubt> {
@@ -361,7 +421,7 @@ pub fn rebuild(readings: [Reading], now: Time) -> History {
     result.in_doubt.has(counter) == is_in_doubt(counter, readings, now)
   }
 
-  var spans = List<Span>(), to_check = List<ReadingToCheck>()
+  var spans = List<Span>()
   var past = in_order(readings.filter(reading => reading.at <= now))
   after_replacement = read_after_replacement(past)
   var repeats = remove_repeats(edit past, after_replacement)
@@ -372,7 +432,8 @@ pub fn rebuild(readings: [Reading], now: Time) -> History {
   if not after_replacement.is_empty() { past = in_order(past) }
   prove past == ordered(considered(readings, now))
 
-  var (kept, doubtful_ends) = sift(past, edit to_check)
+  var sifted = sift(past)
+  var kept = take sifted.kept, to_check = take sifted.to_check
 
   proof same_readings_same_repeats(ordered(up_to(readings, now)), up_to(readings, now))
   proof same_repeats_are_hidden(
@@ -399,5 +460,5 @@ pub fn rebuild(readings: [Reading], now: Time) -> History {
   last_read = kept.last()?.at
   spans.push(unmeasured(last_read else earliest, now))
   proof measured_rests_on_readings(readings, now)
-  History { spans, last_read, to_check, in_doubt: counters_in_doubt(doubtful_ends, past) }
+  History { spans, last_read, to_check, in_doubt: counters_in_doubt(sifted.in_doubt, past) }
 }

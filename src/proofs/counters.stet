@@ -106,6 +106,20 @@ proof fn same_are_relied_on(readings: [Reading], others: [Reading], now: Time) {
   )
 }
 
+spec fn is_right_verdict(
+  verdict: Verdict,
+  kept: [Reading],
+  reading: Reading,
+  next: Reading?,
+) -> Bool {
+  firm = firm_for(reading, kept)
+  if is_too_low(kept.last(), reading, next) { return verdict is :too_low }
+  if went_back(kept.last(), reading) { return verdict is :new_counter }
+  if is_disputed_by(firm, reading) { return verdict is :disputes_last(size) and size == firm.size }
+  if is_far_too_high(firm.last(), reading) { return verdict is :too_high }
+  verdict is :fits(size) and size == firm.size
+}
+
 proof fn repeats_are_removed(among: [Reading], after_replacement: Set<Reading>, past: [Reading]) {
   require every reading in among { past.has(reading) }
   require every reading in ordered(past) {
