@@ -62,7 +62,7 @@ fn times_in_use(readings: [Reading]) -> Map<Text, (Time, Time)> {
 // one counter was reported with two values, the higher comes first, so that it ends the span before
 // and the lower starts the span after, which gives both spans the most hours.
 fn in_order(take readings: List<Reading>) -> List<Reading> {
-  claim result == ordered(old readings)
+  claim result == ordered(old readings) and result == ordered(result)
 
   in_use = times_in_use(readings)
   readings.sort_by(reading => {
@@ -77,6 +77,7 @@ fn in_order(take readings: List<Reading>) -> List<Reading> {
   proof dedup_gives_ordering(readings, old readings)
   readings.dedup()
   proof has_one_ordering(readings, old readings)
+  proof same_readings_same_order(readings, old readings)
   readings
 }
 
@@ -109,17 +110,13 @@ fn read_after_replacement(readings: [Reading]) -> Set<Reading> {
   Set.of(readings.filter(reading => replaced.get(reading.counter) is some(at) and at < reading.at))
 }
 
-// A counter that stands still after it was replaced says nothing about the engine. This removes
-// and returns those of the readings `after_replacement` that repeat a value from their
-// counter's previous time.
-fn remove_repeats(edit sorted: List<Reading>, after_replacement: Set<Reading>) -> List<Reading> {
+// Those of the readings `after_replacement` that repeat a value from their counter's previous time.
+fn find_repeats(sorted: [Reading], after_replacement: Set<Reading>) -> Set<Reading> {
   proved require are_in_order(sorted)
 
-  claim sorted == (old sorted).filter(
-    reading => not (after_replacement.has(reading) and is_repeat(reading, old sorted))
-  )
-
-  if after_replacement.is_empty() { return [] }
+  claim every reading in sorted {
+    result.has(reading) == (after_replacement.has(reading) and is_repeat(reading, sorted))
+  }
 
   sent = Set.of(sorted)
   var repeats = Set<Reading>(), last_read = Map<Text, Time>()
@@ -141,29 +138,58 @@ fn remove_repeats(edit sorted: List<Reading>, after_replacement: Set<Reading>) -
     last_read[reading.counter] = reading.at
   }
 
-  sorted.retain(reading => not repeats.has(reading))
-  repeats.keys()
+  repeats
 }
 
-// A mistyped reading can hide that the one after it is a repeat. This removes and returns those of
-// the readings `after_replacement` that repeat the last one kept.
-fn remove_hidden_repeats(
-  edit kept: List<Reading>,
-  after_replacement: Set<Reading>,
-) -> List<Reading> {
-  claim kept == without_hidden_repeats(old kept, reading => after_replacement.has(reading))
+type WithoutRepeats { kept: List<Reading>, repeats: List<Reading> }
 
-  var rest = List<Reading>(), repeats = List<Reading>()
-  for reading in kept {
-    if after_replacement.has(reading) and stands_still(rest.last(), reading) {
+// A counter that stands still after it was replaced says nothing about the engine.
+fn set_aside_repeats(
+  take sorted: List<Reading>,
+  after_replacement: Set<Reading>,
+) -> WithoutRepeats {
+  proved require sorted == ordered(sorted)
+  proved require every reading in sorted {
+    after_replacement.has(reading) == is_after_replacement(reading, sorted)
+  }
+
+  claim result.kept == ordered(without_repeats(old sorted, old sorted))
+
+  if after_replacement.is_empty() { return WithoutRepeats { kept: sorted, repeats: [] } }
+
+  repeats = find_repeats(sorted, after_replacement)
+  sorted.retain(reading => not repeats.has(reading))
+  proof same_readings_same_order(sorted, without_repeats(old sorted, old sorted))
+
+  // The rest are sorted again, since the repeats may have settled a tie between two counters.
+  WithoutRepeats { kept: in_order(sorted), repeats: repeats.keys() }
+}
+
+// A mistyped reading can hide that the one after it is a repeat. That shows once the slip is gone,
+// as a reading that has the value of the last one kept.
+fn set_aside_hidden_repeats(
+  take sifted: List<Reading>,
+  after_replacement: Set<Reading>,
+) -> WithoutRepeats {
+  claim result.kept == without_hidden_repeats(old sifted, reading => after_replacement.has(reading))
+
+  var kept = List<Reading>(), repeats = List<Reading>()
+  for reading in take sifted {
+    if after_replacement.has(reading) and stands_still(kept.last(), reading) {
       repeats.push(reading)
     } else {
-      rest.push(reading)
+      kept.push(reading)
     }
   }
 
-  kept = rest
-  repeats
+  WithoutRepeats { kept, repeats }
+}
+
+// Only each counter's first is listed.
+fn repeats_to_check(take repeats: List<Reading>) -> List<ReadingToCheck> {
+  in_order(repeats)
+    .group_by(reading => reading.counter)
+    .map((_, of_counter) => ReadingToCheck.after_replacement(of_counter[0]))
 }
 
 fn stands_still(last: Reading?, reading: Reading) -> Bool {
@@ -330,17 +356,17 @@ fn sift(sorted: [Reading]) -> Sifted {
   Sifted { kept, to_check: listing.to_check, in_doubt: doubts.last_of_each() }
 }
 
-fn counters_in_doubt(doubtful_ends: Map<Text, Reading>, past: [Reading]) -> List<CounterInDoubt> {
-  proved require every name, reading in doubtful_ends { reading.counter == name }
+fn counters_in_doubt(in_doubt: Map<Text, Reading>, sorted: [Reading]) -> List<CounterInDoubt> {
+  proved require every name, reading in in_doubt { reading.counter == name }
 
   claim every counter: CounterInDoubt {
     result.has(counter)
-      == (doubtful_ends.get(counter.reading.counter) == counter.reading
-        and service(past, counter.reading.counter)?.0 == counter.first_read)
+      == (in_doubt.get(counter.reading.counter) == counter.reading
+        and service(sorted, counter.reading.counter)?.0 == counter.first_read)
   }
 
-  in_use = times_in_use(past)
-  doubtful_ends.map((counter, reading) => {
+  in_use = times_in_use(sorted)
+  in_doubt.map((counter, reading) => {
     (first_read, _) = in_use.get(counter) else panic("its reading in doubt is among them")
     CounterInDoubt { first_read, reading }
   })
@@ -411,7 +437,24 @@ fn measure(last: Reading?, reading: Reading, sorted: [Reading]) -> Span {
   span
 }
 
-// The readings may come in any order.
+// From the earliest time to now. `sorted` has the readings that were too low or too high as well.
+fn measure_all(kept: [Reading], sorted: [Reading], now: Time) -> List<Span> {
+  proved require are_in_order(sorted)
+
+  claim result == spans_up_to(kept, sorted) + [nonstop(kept.last()?.at else earliest, now)]
+
+  var spans = List<Span>()
+  for i, reading in kept {
+    invariant spans == spans_up_to(kept[..i], sorted)
+
+    spans.push(measure(kept.get(i - 1), reading, sorted))
+  }
+
+  spans.push(unmeasured(kept.last()?.at else earliest, now))
+  spans
+}
+
+// Applies the rules for readings, one after another. The readings may come in any order.
 pub fn rebuild(readings: [Reading], now: Time) -> History {
   claim covers(result.spans, earliest, now)
   claim every span in result.spans { is_nonstop_or_a_gain(span, readings) }
@@ -421,44 +464,29 @@ pub fn rebuild(readings: [Reading], now: Time) -> History {
     result.in_doubt.has(counter) == is_in_doubt(counter, readings, now)
   }
 
-  var spans = List<Span>()
-  var past = in_order(readings.filter(reading => reading.at <= now))
+  proof stages_follow_the_rules(readings, now)
+
+  // 1. Readings from the future are set aside, and the rest are put in order.
+  future = in_order(readings.filter(reading => reading.at > now))
+  past = in_order(readings.filter(reading => reading.at <= now))
+
+  // 2. A replaced counter's repeats are set aside, so that no later rule sees them.
   after_replacement = read_after_replacement(past)
-  var repeats = remove_repeats(edit past, after_replacement)
-  proof repeats_are_removed(ordered(up_to(readings, now)), after_replacement, up_to(readings, now))
-  proof rest_are_considered(readings, now)
+  candidates = set_aside_repeats(past, after_replacement)
 
-  // The repeats may have settled a tie.
-  if not after_replacement.is_empty() { past = in_order(past) }
-  prove past == ordered(considered(readings, now))
+  // 3. So are readings that are too low or too high, which can leave a counter in doubt.
+  sifted = sift(candidates.kept)
 
-  var sifted = sift(past)
-  var kept = take sifted.kept, to_check = take sifted.to_check
+  // 4. So are the repeats that those were hiding.
+  trusted = set_aside_hidden_repeats(sifted.kept, after_replacement)
 
-  proof same_readings_same_repeats(ordered(up_to(readings, now)), up_to(readings, now))
-  proof same_repeats_are_hidden(
-    kept,
-    reading => after_replacement.has(reading),
-    reading => is_after_replacement(reading, up_to(readings, now)),
-  )
-  repeats += remove_hidden_repeats(edit kept, after_replacement)
-  prove kept == relied_on(readings, now)
-  for _, of_counter in in_order(repeats).group_by(reading => reading.counter) {
-    to_check.push(:after_replacement(of_counter[0]))
+  // 5. What's left measures the running, allowing for corrections.
+  History {
+    spans: measure_all(trusted.kept, candidates.kept, now),
+    last_read: trusted.kept.last()?.at,
+    to_check: sifted.to_check
+      + repeats_to_check(candidates.repeats + trusted.repeats)
+      + future.map(reading => ReadingToCheck.in_future(reading)),
+    in_doubt: counters_in_doubt(sifted.in_doubt, candidates.kept),
   }
-
-  for i, reading in kept {
-    invariant spans == spans_up_to(kept[..i], past)
-
-    spans.push(measure(kept.get(i - 1), reading, past))
-  }
-
-  for reading in in_order(readings.filter(reading => reading.at > now)) {
-    to_check.push(:in_future(reading))
-  }
-
-  last_read = kept.last()?.at
-  spans.push(unmeasured(last_read else earliest, now))
-  proof measured_rests_on_readings(readings, now)
-  History { spans, last_read, to_check, in_doubt: counters_in_doubt(sifted.in_doubt, past) }
 }

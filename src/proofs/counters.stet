@@ -120,33 +120,32 @@ spec fn is_right_verdict(
   verdict is :fits(size) and size == firm.size
 }
 
-proof fn repeats_are_removed(among: [Reading], after_replacement: Set<Reading>, past: [Reading]) {
-  require every reading in among { past.has(reading) }
-  require every reading in ordered(past) {
-    after_replacement.has(reading) == is_after_replacement(reading, ordered(past))
+// The stages of `rebuild` work on the sorted readings, and the rules on those that were sent.
+proof fn stages_follow_the_rules(readings: [Reading], now: Time) {
+  spec past = up_to(readings, now)
+  spec sorted = ordered(past)
+  spec kept = used(ordered(considered(readings, now)), none)
+
+  claim ordered(without_repeats(sorted, sorted)) == ordered(considered(readings, now))
+  claim every marked: Set<Reading> {
+    if every reading in sorted { marked.has(reading) == is_after_replacement(reading, sorted) } {
+      without_hidden_repeats(kept, reading => marked.has(reading)) == relied_on(readings, now)
+    }
+  } by {
+    same_readings_same_repeats(sorted, past)
+    same_repeats_are_hidden(
+      kept,
+      reading => marked.has(reading),
+      reading => is_after_replacement(reading, past),
+    )
   }
 
-  claim among.filter(reading => not (after_replacement.has(reading) and is_repeat(reading, among)))
-    == without_repeats(among, past)
+  claim covers(measured(readings, now), earliest, now)
+  claim every span in measured(readings, now) { is_nonstop_or_a_gain(span, readings) }
 
-  same_readings_same_repeats(ordered(past), past)
-  filter_same(
-    among,
-    reading => not (after_replacement.has(reading) and is_repeat(reading, among)),
-    reading => not (is_after_replacement(reading, past) and is_repeat(reading, among)),
-  )
-}
-
-proof fn rest_are_considered(readings: [Reading], now: Time) {
-  spec past = up_to(readings, now)
-  spec rest = without_repeats(ordered(past), past)
-
-  claim ordered(rest) == ordered(considered(readings, now))
-  claim ordered(ordered(past)) == ordered(past)
-
-  same_readings_same_repeats(ordered(past), past)
-  same_readings_same_order(ordered(past), past)
-  same_readings_same_order(rest, considered(readings, now))
+  same_readings_same_repeats(sorted, past)
+  same_readings_same_order(without_repeats(sorted, sorted), considered(readings, now))
+  measured_rests_on_readings(readings, now)
 }
 
 proof fn repeat_goes_by_last_read(sorted: [Reading], i: Int) {
