@@ -33,15 +33,44 @@ pub data History {
   in_doubt: List<CounterInDoubt>,
 }
 
-// Counters that show whole hours can gain this much on the clock with nothing wrong.
-const rounding = hour
+// Applies the rules for readings, one after another. The readings may come in any order.
+pub fn rebuild(readings: [Reading], now: Time) -> History {
+  claim covers(result.spans, earliest, now)
+  claim every span in result.spans { is_nonstop_or_a_gain(span, readings) }
+  claim result.spans == measured(readings, now)
+  claim result.last_read == relied_on(readings, now).last()?.at
+  claim every counter: CounterInDoubt {
+    result.in_doubt.has(counter) == is_in_doubt(counter, readings, now)
+  }
 
-// Where no counter says otherwise, the engine may have run the whole time.
-fn unmeasured(start: Time, end: Time) -> Span {
-  require start <= end
+  proof stages_follow_the_rules(readings, now)
 
-  Span { start, end, most_run: end - start }
+  // 1. Readings from the future are set aside, and the rest are put in order.
+  future = in_order(readings.filter(reading => reading.at > now))
+  past = in_order(readings.filter(reading => reading.at <= now))
+
+  // 2. A replaced counter's repeats are set aside, so that no later rule sees them.
+  after_replacement = read_after_replacement(past)
+  candidates = set_aside_repeats(past, after_replacement)
+
+  // 3. So are readings that are too low or too high, which can leave a counter in doubt.
+  sifted = sift(candidates.kept)
+
+  // 4. So are the repeats that those were hiding.
+  trusted = set_aside_hidden_repeats(sifted.kept, after_replacement)
+
+  // 5. What's left measures the running, allowing for corrections.
+  History {
+    spans: measure_all(trusted.kept, candidates.kept, now),
+    last_read: trusted.kept.last()?.at,
+    to_check: sifted.to_check
+      + repeats_to_check(candidates.repeats + trusted.repeats)
+      + future.map(reading => ReadingToCheck.in_future(reading)),
+    in_doubt: counters_in_doubt(sifted.in_doubt, candidates.kept),
+  }
 }
+
+// ## 1. Putting the readings in order
 
 // When each counter was first and last read.
 fn times_in_use(readings: [Reading]) -> Map<Text, (Time, Time)> {
@@ -80,6 +109,8 @@ fn in_order(take readings: List<Reading>) -> List<Reading> {
   proof same_readings_same_order(readings, old readings)
   readings
 }
+
+// ## 2. A replaced counter's repeats
 
 // Those that were taken after a newer counter's first reading.
 fn read_after_replacement(readings: [Reading]) -> Set<Reading> {
@@ -165,36 +196,10 @@ fn set_aside_repeats(
   WithoutRepeats { kept: in_order(sorted), repeats: repeats.keys() }
 }
 
-// A mistyped reading can hide that the one after it is a repeat. That shows once the slip is gone,
-// as a reading that has the value of the last one kept.
-fn set_aside_hidden_repeats(
-  take sifted: List<Reading>,
-  after_replacement: Set<Reading>,
-) -> WithoutRepeats {
-  claim result.kept == without_hidden_repeats(old sifted, reading => after_replacement.has(reading))
+// ## 3. Readings that are too low or too high
 
-  var kept = List<Reading>(), repeats = List<Reading>()
-  for reading in take sifted {
-    if after_replacement.has(reading) and stands_still(kept.last(), reading) {
-      repeats.push(reading)
-    } else {
-      kept.push(reading)
-    }
-  }
-
-  WithoutRepeats { kept, repeats }
-}
-
-// Only each counter's first is listed.
-fn repeats_to_check(take repeats: List<Reading>) -> List<ReadingToCheck> {
-  in_order(repeats)
-    .group_by(reading => reading.counter)
-    .map((_, of_counter) => ReadingToCheck.after_replacement(of_counter[0]))
-}
-
-fn stands_still(last: Reading?, reading: Reading) -> Bool {
-  last is some(previous) and previous.counter == reading.counter and previous.shown == reading.shown
-}
+// Counters that show whole hours can gain this much on the clock with nothing wrong.
+const rounding = hour
 
 // The counter is back at or above `previous` by the next reading, and couldn't have got there from
 // `reading` in the time between. So `reading` didn't come from a new counter.
@@ -372,6 +377,48 @@ fn counters_in_doubt(in_doubt: Map<Text, Reading>, sorted: [Reading]) -> List<Co
   })
 }
 
+// ## 4. Hidden repeats
+
+// A mistyped reading can hide that the one after it is a repeat. That shows once the slip is gone,
+// as a reading that has the value of the last one kept.
+fn set_aside_hidden_repeats(
+  take sifted: List<Reading>,
+  after_replacement: Set<Reading>,
+) -> WithoutRepeats {
+  claim result.kept == without_hidden_repeats(old sifted, reading => after_replacement.has(reading))
+
+  var kept = List<Reading>(), repeats = List<Reading>()
+  for reading in take sifted {
+    if after_replacement.has(reading) and stands_still(kept.last(), reading) {
+      repeats.push(reading)
+    } else {
+      kept.push(reading)
+    }
+  }
+
+  WithoutRepeats { kept, repeats }
+}
+
+fn stands_still(last: Reading?, reading: Reading) -> Bool {
+  last is some(previous) and previous.counter == reading.counter and previous.shown == reading.shown
+}
+
+// Only each counter's first is listed.
+fn repeats_to_check(take repeats: List<Reading>) -> List<ReadingToCheck> {
+  in_order(repeats)
+    .group_by(reading => reading.counter)
+    .map((_, of_counter) => ReadingToCheck.after_replacement(of_counter[0]))
+}
+
+// ## 5. Measuring the running
+
+// Where no counter says otherwise, the engine may have run the whole time.
+fn unmeasured(start: Time, end: Time) -> Span {
+  require start <= end
+
+  Span { start, end, most_run: end - start }
+}
+
 // The readings that have this one's counter and time, the highest first.
 fn versions_of(reading: Reading, sorted: [Reading]) -> List<Reading> {
   proved require are_in_order(sorted)
@@ -452,41 +499,4 @@ fn measure_all(kept: [Reading], sorted: [Reading], now: Time) -> List<Span> {
 
   spans.push(unmeasured(kept.last()?.at else earliest, now))
   spans
-}
-
-// Applies the rules for readings, one after another. The readings may come in any order.
-pub fn rebuild(readings: [Reading], now: Time) -> History {
-  claim covers(result.spans, earliest, now)
-  claim every span in result.spans { is_nonstop_or_a_gain(span, readings) }
-  claim result.spans == measured(readings, now)
-  claim result.last_read == relied_on(readings, now).last()?.at
-  claim every counter: CounterInDoubt {
-    result.in_doubt.has(counter) == is_in_doubt(counter, readings, now)
-  }
-
-  proof stages_follow_the_rules(readings, now)
-
-  // 1. Readings from the future are set aside, and the rest are put in order.
-  future = in_order(readings.filter(reading => reading.at > now))
-  past = in_order(readings.filter(reading => reading.at <= now))
-
-  // 2. A replaced counter's repeats are set aside, so that no later rule sees them.
-  after_replacement = read_after_replacement(past)
-  candidates = set_aside_repeats(past, after_replacement)
-
-  // 3. So are readings that are too low or too high, which can leave a counter in doubt.
-  sifted = sift(candidates.kept)
-
-  // 4. So are the repeats that those were hiding.
-  trusted = set_aside_hidden_repeats(sifted.kept, after_replacement)
-
-  // 5. What's left measures the running, allowing for corrections.
-  History {
-    spans: measure_all(trusted.kept, candidates.kept, now),
-    last_read: trusted.kept.last()?.at,
-    to_check: sifted.to_check
-      + repeats_to_check(candidates.repeats + trusted.repeats)
-      + future.map(reading => ReadingToCheck.in_future(reading)),
-    in_doubt: counters_in_doubt(sifted.in_doubt, candidates.kept),
-  }
 }
