@@ -444,10 +444,17 @@ pub spec fn settles_no_tie(slip: Reading, readings: [Reading]) -> Bool {
   }
 }
 
-// A wrong value from such a counter can also decide which of its readings are repeats.
-pub spec fn is_still_reported(counter: Text, readings: [Reading]) -> Bool {
-  any reading in readings {
-    reading.counter == counter and is_after_replacement(reading, readings)
+// Its counter is read after it was replaced, and isn't read again before that. So the slip may be
+// the previous value that decides whether one of those readings is a repeat.
+pub spec fn may_decide_a_repeat(slip: Reading, readings: [Reading]) -> Bool {
+  is_still_reported = any reading in readings {
+    reading.counter == slip.counter and is_after_replacement(reading, readings)
+  }
+
+  is_still_reported and every reading in readings {
+    reading.counter != slip.counter
+      or reading.at <= slip.at
+      or is_after_replacement(reading, readings)
   }
 }
 
@@ -477,7 +484,7 @@ pub proof fn slip_is_ignored(readings: [Reading], now: Time, i: Int, slip: Readi
   spec others = readings.filter(reading => reading != slip)
 
   require ordered(all).get(i) == slip and is_lone_slip_at(i, ordered(all), all)
-  require not is_still_reported(slip.counter, up_to(readings, now))
+  require not may_decide_a_repeat(slip, up_to(readings, now))
   require not still_counts(slip, relied_on(readings, now), ordered(all))
 
   claim are_equivalent(readings, others, now)
@@ -499,6 +506,31 @@ pub proof fn slip_is_ignored(readings: [Reading], now: Time, i: Int, slip: Readi
     ordered(considered(others, now)),
     ordered(all),
   )
+}
+
+// That covers a low reading from when its counter was still in use, however often the counter is
+// reported after its replacement. No newer counter may have been first read at the same moment as
+// that one.
+pub proof fn low_reading_in_use_is_ignored(readings: [Reading], now: Time, i: Int, slip: Reading) {
+  spec past = up_to(readings, now)
+  spec all = considered(readings, now)
+  spec sorted = ordered(all)
+  spec others = readings.filter(reading => reading != slip)
+
+  require sorted.get(i) == slip and is_lone_slip_at(i, sorted, all)
+  require is_too_low(used(sorted[..i], slip).last(), slip, sorted.get(i + 1))
+  require every other in past {
+    not is_newer(other.counter, slip.counter, past)
+      or (other.at >= slip.at and other.at > (service(past, slip.counter)?.0 else earliest))
+  }
+
+  require not still_counts(slip, relied_on(readings, now), sorted)
+
+  claim are_equivalent(readings, others, now)
+  claim have_same_doubts(readings, others, now)
+
+  next_is_in_use(past, i)
+  slip_is_ignored(readings, now, i, slip)
 }
 
 // ## Readings with nothing wrong in them

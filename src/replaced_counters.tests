@@ -130,6 +130,30 @@ test "however long replaced counters are reported, a part keeps its hours" (shif
   expect rows(forecast, to_check_title) == expected
 }
 
+test "a low reading from when its counter was in use is as if it had never been sent" (
+  shifts: List<Shift>,
+  thirds_along: Pick,
+) {
+  book = Logbook.of(shifts)
+  sent = book.live + book.stopped
+  unsent = forecast_of(one_pump(sent), now: book.now)
+  for i in 1..book.live.size {
+    (before, after) = (book.live[i - 1], book.live[i])
+    if before.counter != after.counter { continue }
+
+    // It can only be set aside if no other counter's reading is used between the two.
+    if book.stopped.any(other => before.at < other.at <= after.at and not book.is_old_news(other)) {
+      continue
+    }
+
+    at = before.at + (after.at - before.at) / 3 * thirds_along
+    slip = Reading { at, counter: before.counter, shown: before.shown / 10 }
+    forecast = forecast_of(one_pump(sent + [slip]), now: book.now)
+    expect to_check(forecast) == [ReadingToCheck.went_back(slip)] + to_check(unsent)
+    expect Forecast { ..forecast, to_check: unsent.to_check } == unsent
+  }
+}
+
 test "a mistyped reading between a replaced counter's reports takes no hours away" (
   shifts: List<Shift>,
   is_too_high: Bool,

@@ -233,7 +233,7 @@ proof fn counters_keep_their_order(slip: Reading, rest: [Reading], all: [Reading
 proof fn slip_hides_no_repeat(slip: Reading, rest: [Reading], all: [Reading]) {
   require is_all_but(slip, rest, all) and settles_no_tie(slip, all)
   require any previous in all { precedes(previous, slip) }
-  require not is_still_reported(slip.counter, all)
+  require not may_decide_a_repeat(slip, all)
 
   claim every reading in rest {
     is_after_replacement(reading, rest) == is_after_replacement(reading, all)
@@ -244,7 +244,57 @@ proof fn slip_hides_no_repeat(slip: Reading, rest: [Reading], all: [Reading]) {
   counters_keep_their_order(slip, rest, all)
 
   prove every reading in rest {
-    reading.counter == slip.counter or is_repeat(reading, rest) == is_repeat(reading, all)
+    not is_after_replacement(reading, all) or is_repeat(reading, rest) == is_repeat(reading, all)
+  } by {
+    if is_after_replacement(reading, all) { slip_is_no_previous_value(slip, reading, rest, all) }
+  }
+}
+
+proof fn slip_is_no_previous_value(
+  slip: Reading,
+  reading: Reading,
+  rest: [Reading],
+  all: [Reading],
+) {
+  require is_all_but(slip, rest, all) and not may_decide_a_repeat(slip, all)
+  require all.has(reading) and is_after_replacement(reading, all)
+
+  claim is_repeat(reading, rest) == is_repeat(reading, all)
+
+  if reading.counter == slip.counter {
+    prove any between in rest {
+      between.counter == slip.counter and slip.at < between.at < reading.at
+    }
+  }
+}
+
+// A newer counter's first reading would have come between the two.
+proof fn next_is_in_use(past: [Reading], i: Int) {
+  spec all = without_repeats(past, past)
+  spec sorted = ordered(all)
+
+  require 0 <= i < sorted.size - 1
+  require sorted[i].counter == sorted[i + 1].counter and sorted[i].shown < sorted[i + 1].shown
+  require every other in past {
+    not is_newer(other.counter, sorted[i].counter, past)
+      or (other.at >= sorted[i].at
+        and other.at > (service(past, sorted[i].counter)?.0 else earliest))
+  }
+
+  claim sorted[i].at < sorted[i + 1].at and not is_after_replacement(sorted[i + 1], past)
+
+  (slip, next) = (sorted[i], sorted[i + 1])
+  prove comes_before(slip, next, all)
+  if past.first_where(other => other.at < next.at and is_newer(other.counter, slip.counter, past))
+      is some(newer) {
+    first_reading_is_kept(newer.counter, past)
+    first_reading_is_kept(slip.counter, past)
+    if all.first_where(
+      other => other.counter == newer.counter and other.at == service(all, newer.counter)?.0
+    ) is some(first) {
+      prove comes_before(slip, first, all) and comes_before(first, next, all)
+      prove sorted.has(first)
+    }
   }
 }
 
