@@ -167,4 +167,4 @@ Only tested:
 
 As a check on the claims themselves, generated fleets are played out hour by hour, with replaced counters, overhauls, bad swaps and wrong readings, and then on into their voyage plans. Each part's age, due time, port and printed row are compared with what happened.
 
-To read the claims, start with `make_unlimited` and `make` in src/forecast.stet, and with src/forecast_promises.stet and src/one_ship.stet. Their terms are in src/forecast_rules.stet, src/counter_rules.stet, src/workshop_rules.stet and src/swaps.stet, and the lemmas are in src/proofs/.
+To read the claims, start with `survey` and `make` in src/forecast.stet, and with src/forecast_promises.stet and src/one_ship.stet. Their terms are in src/forecast_rules.stet, src/counter_rules.stet, src/workshop_rules.stet and src/swaps.stet, and the lemmas are in src/proofs/.

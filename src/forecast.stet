@@ -6,14 +6,14 @@ import ./counters {
   up_to,
 }
 import ./parts { Due, Part }
-import ./ports { Placement }
+import ./ports { Placement, Target }
 import ./swaps {
   Conflict, EngineId, Move, Whereabouts, is_impossible, is_in, is_mislaid, was_taken_out,
 }
 import ./units { Period, Seconds, Time, day, earliest, times_covered }
 import ./voyage { Call, Duty, Schedule }
 import ./wear
-import ./workshops { Workshop }
+import ./workshops { Request, Workshop }
 
 pub data Engine { name: Text, duty: Duty, readings: List<Reading> }
 pub data Ship { name: Text, engines: List<Engine>, calls: List<Call> }
@@ -32,15 +32,8 @@ pub fn Outlook.due_at(self) -> Int { @due?.at else Int.max_value() }
 // The soonest comes first, and a part that's never due comes last.
 pub fn Outlook.urgency(self) -> (Int, Str) { (@due_at(), @part.serial[..]) }
 
-// The next overhaul of a part that's fitted.
-pub data Job {
-  outlook: Outlook,
-  engine: EngineId,
-  last_read: Time?,           // the engine's last usable reading
-  calls: Frozen<List<Call>>,  // its ship's voyage plan
-  choices: Size,              // how many of those calls could take it in time, full or not
-  placement: Placement,
-}
+// The next overhaul of a part that's fitted. `last_read` is the engine's last reading that's used.
+pub data Job { outlook: Outlook, engine: EngineId, last_read: Time?, placement: Placement }
 
 // Why a part can't be forecast.
 pub type Problem =
@@ -62,6 +55,17 @@ pub data Forecast {
   workshops: List<Workshop> = [],
   to_check: List<(EngineId, ReadingToCheck)> = [],
   // These have no readings. Each has the serials of the parts that were aged in it.
+  unknown_engines: Map<EngineId, Set<Text>> = Map(),
+}
+
+// What's known before the workshop hours are shared out. The other fields are as in a Forecast.
+data Survey {
+  now: Time,
+  requests: List<Request> = [],
+  stored: List<Outlook> = [],
+  problems: List<(Text, Problem)> = [],
+  in_doubt: HoursInDoubt = Map(),
+  to_check: List<(EngineId, ReadingToCheck)> = [],
   unknown_engines: Map<EngineId, Set<Text>> = Map(),
 }
 
@@ -179,7 +183,7 @@ fn name_if_affected(
   }
 }
 
-fn Forecast.add_part(
+fn Survey.add_part(
   edit self,
   part: Part,
   moves: [Move],
@@ -193,12 +197,12 @@ fn Forecast.add_part(
   claim fails == (standing(part, records, @now) is :flagged)
   claim @now == old @now and @problems == old @problems
   claim if standing(part, records, @now) is :fitted {
-    @jobs.last() is some(job)
-      and @jobs == old @jobs + [job]
-      and job.outlook.part == part
-      and is_right_job(job, records, @now, margin)
+    @requests.last() is some(request)
+      and @requests == old @requests + [request]
+      and request.outlook.part == part
+      and is_right_request(request, records, @now, margin)
   } else {
-    @jobs == old @jobs
+    @requests == old @requests
   }
 
   claim if standing(part, records, @now) is :stored {
@@ -225,18 +229,18 @@ fn Forecast.add_part(
   if found.now_in is some(id) {
     engine = engines.get(id) else fail Problem.in_unknown_engine(id)
     outlook = Outlook { part, age, due: part.due(age, engine.schedule, @now) }
-    placement: Placement = match outlook.due {
-      some(due) => ports.place(engine.calls.value, part.work, due.at, @now, margin)
+    target: Target = match outlook.due {
+      some(due) => ports.target(engine.calls.value, part.work, due.at, @now, margin)
       none => :after_plan
     }
 
-    @jobs.push(Job {
+    @requests.push(Request {
       outlook,
       engine: id,
       last_read: engine.history.last_read,
       calls: engine.calls,
       choices: ports.count_choices(engine.calls.value, part.work, outlook.due_at(), @now),
-      placement,
+      target,
     })
   } else {
     @stored.push(Outlook { part, age, due: part.due(age, in_storage, @now) })
@@ -265,12 +269,12 @@ fn problem_of_unlisted(moves: [Move], now: Time) -> Problem? {
   if move.at > now { :conflict(:in_future(move)) } else { none }
 }
 
-// The forecast as it would be if no call had a limit.
-fn make_unlimited(records: Records, now: Time, margin: Seconds) -> Forecast {
+// Works out each part's hours and due time, and where its job would go if every call had room.
+fn survey(records: Records, now: Time, margin: Seconds) -> Survey {
   claim result.now == now
 
   // No part goes missing, or is in the wrong place, or is there twice.
-  claim result.jobs.map(job => job.outlook.part)
+  claim result.requests.map(request => request.outlook.part)
     == records.parts.filter(part => standing(part, records, now) is :fitted)
   claim result.stored.map(spare => spare.part)
     == records.parts.filter(part => standing(part, records, now) is :stored)
@@ -281,23 +285,23 @@ fn make_unlimited(records: Records, now: Time, margin: Seconds) -> Forecast {
       ) + if is_unaccounted_for(serial, records, now) { 1 } else { 0 }
   }
 
-  claim every job in result.jobs { is_right_job(job, records, now, margin) }
+  claim every request in result.requests { is_right_request(request, records, now, margin) }
   claim every spare in result.stored { is_right_outlook(spare, in_storage, records, now) }
   claim names_the_affected(result.in_doubt, records.parts, records, now)
 
-  var forecast = Forecast { now }
-  engines = track(records.ships, now, edit forecast.to_check)
+  var found = Survey { now }
+  engines = track(records.ships, now, edit found.to_check)
   moves = moves_by_serial(records.swaps)
 
   var listed = Set<Text>()
   for i, part in records.parts {
-    invariant forecast.now == now
-    invariant forecast.jobs.map(job => job.outlook.part)
+    invariant found.now == now
+    invariant found.requests.map(request => request.outlook.part)
       == records.parts[..i].filter(done => standing(done, records, now) is :fitted)
-    invariant forecast.stored.map(spare => spare.part)
+    invariant found.stored.map(spare => spare.part)
       == records.parts[..i].filter(done => standing(done, records, now) is :stored)
     invariant every serial: Text {
-      times_flagged(forecast.problems, serial) == records.parts[..i].count(
+      times_flagged(found.problems, serial) == records.parts[..i].count(
         done => done.serial == serial and standing(done, records, now) is :flagged
       )
     }
@@ -306,47 +310,47 @@ fn make_unlimited(records: Records, now: Time, margin: Seconds) -> Forecast {
       listed.has(serial) == records.parts[..i].any(done => done.serial == serial)
     }
 
-    invariant every job in forecast.jobs { is_right_job(job, records, now, margin) }
-    invariant every spare in forecast.stored { is_right_outlook(spare, in_storage, records, now) }
-    invariant names_the_affected(forecast.in_doubt, records.parts[..i], records, now)
+    invariant every request in found.requests { is_right_request(request, records, now, margin) }
+    invariant every spare in found.stored { is_right_outlook(spare, in_storage, records, now) }
+    invariant names_the_affected(found.in_doubt, records.parts[..i], records, now)
 
     listed.add(part.serial)
-    forecast.add_part(
+    found.add_part(
       part,
       moves.get(part.serial) else [],
       engines,
       margin,
       proof_only(records),
     ) catch problem {
-      forecast.problems.push((part.serial, problem))
+      found.problems.push((part.serial, problem))
     }
   }
 
-  spec of_listed = forecast.problems
+  spec of_listed = found.problems
   for serial, its_moves in moves {
     invariant every other: Text {
-      times_flagged(forecast.problems, other)
+      times_flagged(found.problems, other)
         == times_flagged(of_listed, other)
           + if not _rest.has(other) and is_unaccounted_for(other, records, now) { 1 } else { 0 }
     }
 
     if not listed.has(serial) and problem_of_unlisted(its_moves, now) is some(problem) {
-      forecast.problems.push((serial, problem))
+      found.problems.push((serial, problem))
     }
   }
 
-  forecast
+  found
 }
 
 // `margin` is how long after the end of a voyage plan a job still has to be placed.
 pub fn make(records: Records, now: Time, margin: Seconds) -> Forecast {
   // Workshop hours change nothing but where the jobs go.
-  claim make_unlimited(records, now, margin) returns _
-  spec unlimited = make_unlimited(records, now, margin)
-  claim identical(result, Forecast { ..unlimited, jobs: result.jobs, workshops: result.workshops })
+  claim survey(records, now, margin) returns _
+  spec surveyed = survey(records, now, margin)
+  claim result.keeps(surveyed)
   claim is_permutation(
-    result.jobs.map(job => workshops.unshared(job)),
-    unlimited.jobs.map(job => workshops.unshared(job)),
+    result.jobs.map(job => workshops.need_met_by(job)),
+    surveyed.requests.map(request => workshops.need_of(request)),
   )
 
   claim is_permutation(
@@ -356,23 +360,26 @@ pub fn make(records: Records, now: Time, margin: Seconds) -> Forecast {
 
   claim workshops.overfills_no_call(result.jobs)
   claim every job in result.jobs {
-    workshops.is_booked_well(job, result.jobs, now)
-      and workshops.is_held_well(job, result.jobs, now)
+    workshops.is_shared_well(job, calls_of(records.ships, job.engine), result.jobs, now)
   }
 
   claim every workshop in result.workshops { workshops.is_right_total(workshop, result.jobs) }
   claim result.workshops.map(workshop => (workshop.ship, workshop.call))
     == records.ships.flat_map(ship => workshops.limited_calls(ship, ship.calls, now))
 
-  var forecast = make_unlimited(records, now, margin)
-  prove every job in forecast.jobs { workshops.awaits_booking(job, now) } by {
-    right_job_awaits_booking(job, records, now, margin)
+  Survey { requests, stored, problems, in_doubt, to_check, unknown_engines, .. } =
+    take survey(records, now, margin)
+  prove every request in requests {
+    workshops.has_right_target(request, now)
+      and request.calls.value == calls_of(records.ships, request.engine)
+  } by {
+    right_request_can_be_booked(request, records, now, margin)
   }
 
-  forecast.jobs = workshops.share_out(take forecast.jobs, now)
-  proof sharing_keeps_the_parts(forecast.jobs, unlimited.jobs)
-  forecast.workshops = workshops.add_up(records.ships, forecast.jobs, now)
-  forecast
+  jobs = workshops.share_out(requests, now)
+  proof sharing_keeps_the_parts(jobs, surveyed.requests)
+  totals = workshops.add_up(records.ships, jobs, now)
+  Forecast { now, jobs, stored, problems, in_doubt, workshops: totals, to_check, unknown_engines }
 }
 
 // Whether an engineer has to step in, because a job has no port or no room, a part has no forecast

@@ -11,6 +11,16 @@ pub proof fn no_part_runs_unseen(records: Records, now: Time, margin: Seconds, s
       or times_flagged(forecast.problems, serial) > 0
       or was_taken_out(moves_of(records.swaps, serial))
   }
+
+  if make(records, now, margin) returns forecast
+      and records.parts.first_where(listed => listed.serial == serial) is some(part) {
+    prove standing(part, records, now) is not :fitted
+      or forecast.jobs.map(job => job.outlook.part).has(part)
+    prove standing(part, records, now) is not :flagged
+      or times_flagged(forecast.problems, serial) > 0
+    prove standing(part, records, now) is not :stored
+      or was_taken_out(moves_of(records.swaps, serial))
+  }
 }
 
 // A job is for a listed part, on one of the fleet's ships.
@@ -210,10 +220,8 @@ pub proof fn no_job_is_late(records: Records, now: Time, margin: Seconds) {
 
   if make(records, now, margin) returns forecast {
     prove every job in forecast.jobs { is_on_time(job, records, now, margin) } by {
-      unlimited = make_unlimited(records, now, margin).jobs
-      if unlimited.map(first => workshops.unshared(first)).find(workshops.unshared(job))
-          is some(i) {
-        shared_job_is_on_time(job, unlimited[i], forecast.jobs, records, now, margin)
+      if request_for(job, survey(records, now, margin).requests) is some(request) {
+        shared_job_is_on_time(job, request, forecast.jobs, records, now, margin)
       }
     }
   }
@@ -250,7 +258,7 @@ pub proof fn no_workshop_is_overbooked(records: Records, now: Time, margin: Seco
 
 // A job on a ship whose calls have no limits is never moved, or told that there's no room.
 pub proof fn only_a_limit_moves_a_job(records: Records, now: Time, margin: Seconds, job: Job) {
-  require every call in job.calls.value { call.workshop_limit is none }
+  require every call in calls_of(records.ships, job.engine) { call.workshop_limit is none }
 
   claim if make(records, now, margin) returns forecast {
     not forecast.jobs.has(job)
@@ -261,15 +269,14 @@ pub proof fn only_a_limit_moves_a_job(records: Records, now: Time, margin: Secon
   }
 
   if make(records, now, margin) returns forecast and forecast.jobs.has(job) {
-    unlimited = make_unlimited(records, now, margin).jobs
-    if unlimited.map(first => workshops.unshared(first)).find(workshops.unshared(job)) is some(i) {
-      right_job_awaits_booking(unlimited[i], records, now, margin)
-      prove workshops.is_booked_well(job, forecast.jobs, now)
-        and workshops.is_held_well(job, forecast.jobs, now)
+    if request_for(job, survey(records, now, margin).requests) is some(request) {
+      right_request_can_be_booked(request, records, now, margin)
+      calls = calls_of(records.ships, job.engine)
+      prove workshops.is_shared_well(job, calls, forecast.jobs, now)
       prove if job.placement.last_choice() is some(last) {
-        job.calls.value.has(last)
+        calls.has(last)
           and last.workshop_limit is none
-          and workshops.is_choice_of(job, last, now)
+          and workshops.is_choice_of(job.outlook, last, now)
       }
 
       prove job.placement is not :no_room(_, _)
@@ -329,11 +336,11 @@ pub proof fn same_records_same_forecast(
   same_before_sharing(others, records, now, margin)
   if make(records, now, margin) returns _ {
     if make(others, now, margin) returns _ {
-      jobs = make_unlimited(records, now, margin).jobs
-      other_jobs = make_unlimited(others, now, margin).jobs
-      jobs_have_distinct_serials(jobs, records, now)
-      jobs_have_distinct_serials(other_jobs, others, now)
-      workshops.order_is_ignored(jobs, other_jobs, now)
+      requests = survey(records, now, margin).requests
+      other_requests = survey(others, now, margin).requests
+      requests_have_distinct_serials(requests, records, now)
+      requests_have_distinct_serials(other_requests, others, now)
+      workshops.order_is_ignored(requests, other_requests, now)
     }
   }
 }

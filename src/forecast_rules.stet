@@ -61,6 +61,10 @@ pub spec fn readings_of(ships: [Ship], id: EngineId) -> [Reading] {
   if look_up(ships, id) is some((engine, _)) { engine.readings } else { [] }
 }
 
+pub spec fn calls_of(ships: [Ship], id: EngineId) -> [Call] {
+  if look_up(ships, id) is some((_, calls)) { calls } else { [] }
+}
+
 // ## Where a part belongs
 
 pub type Standing = fitted | stored | flagged
@@ -180,24 +184,38 @@ pub spec fn is_right_outlook(
     and outlook.due == outlook.part.due(outlook.age, schedule, now)
 }
 
-// So do `voyage.schedule` and `ports.place`.
-pub spec fn is_right_job(job: Job, records: Records, now: Time, margin: Seconds) -> Bool {
+// So do `voyage.schedule` and `ports.target`.
+pub spec fn is_right_request(
+  request: Request,
+  records: Records,
+  now: Time,
+  margin: Seconds,
+) -> Bool {
   opaque
 
-  part = job.outlook.part
-  (engine, calls) = look_up(records.ships, job.engine) else return false
-  is_in(moves_of(records.swaps, part.serial), job.engine, now)
-    and job.calls.value == calls
-    and ports.count_choices(calls, part.work, job.outlook.due_at(), now) returns _
-    and job.choices == ports.count_choices(calls, part.work, job.outlook.due_at(), now)
-    and job.last_read == relied_on(engine.readings, now).last()?.at
+  part = request.outlook.part
+  (engine, calls) = look_up(records.ships, request.engine) else return false
+  is_in(moves_of(records.swaps, part.serial), request.engine, now)
+    and request.calls.value == calls
+    and ports.count_choices(calls, part.work, request.outlook.due_at(), now) returns _
+    and request.choices == ports.count_choices(calls, part.work, request.outlook.due_at(), now)
+    and request.last_read == relied_on(engine.readings, now).last()?.at
     and voyage.schedule(calls, engine.duty, now) returns _
-    and is_right_outlook(job.outlook, voyage.schedule(calls, engine.duty, now), records, now)
-    and match job.outlook.due {
-      some(due) => ports.place(calls, part.work, due.at, now, margin) returns _
-        and job.placement == ports.place(calls, part.work, due.at, now, margin)
-      none => job.placement is :after_plan
+    and is_right_outlook(request.outlook, voyage.schedule(calls, engine.duty, now), records, now)
+    and match request.outlook.due {
+      some(due) => ports.target(calls, part.work, due.at, now, margin) returns _
+        and request.target == ports.target(calls, part.work, due.at, now, margin)
+      none => request.target is :after_plan
     }
+}
+
+spec fn Forecast.keeps(self, found: Survey) -> Bool {
+  @now == found.now
+    and @stored == found.stored
+    and @problems == found.problems
+    and identical(@in_doubt, found.in_doubt)
+    and @to_check == found.to_check
+    and identical(@unknown_engines, found.unknown_engines)
 }
 
 // ## Part of a forecast

@@ -5,12 +5,19 @@ import ./voyage { Call }
 // The overhaul of a `kind` of part, which takes `length`.
 pub data Work { kind: Text, length: Seconds }
 
-// A job's choices are the suitable calls where work can start before its limit, full or not.
+// Where a job would go if every call had room. Its choices are the suitable calls where work can
+// start before its limit, full or not.
+pub type Target =
+  | last_choice(Call)
+  | no_choice
+  | after_plan  // The last port before the limit may not be planned yet.
+
+// Where a job goes in the end, once the workshop hours are shared out.
 pub type Placement =
   | at_port(Call, moved_from: Call?)  // It's moved if its last choice is too full.
   | no_room(last_choice: Call, NextPort)
   | no_port(NextPort)
-  | after_plan  // The last port before the limit may not be planned yet.
+  | after_plan
 
 // Where room is held for a job that's flagged.
 pub type NextPort = held_at(Call) | none_with_room | none_planned
@@ -113,22 +120,19 @@ pub fn next_port(calls: [Call], work: Work, now: Time, has_room: fn(Call) -> Boo
   :held_at(first)
 }
 
-// Where the job goes if every call has room. The calls may come in any order.
-pub fn place(calls: [Call], work: Work, due: Int, now: Time, margin: Seconds) -> Placement {
+// The calls may come in any order.
+pub fn target(calls: [Call], work: Work, due: Int, now: Time, margin: Seconds) -> Target {
   // The job can be done at the chosen call, and at no later one.
-  claim result is not :no_room(_, _)
-  claim if result is :at_port(chosen, moved_from) {
-    moved_from is none
-      and calls.has(chosen)
-      and could_start(chosen, work, max(chosen.stay.start, now), now, due)
+  claim if result is :last_choice(chosen) {
+    calls.has(chosen) and could_start(chosen, work, max(chosen.stay.start, now), now, due)
   }
 
   claim every call in calls {
     every start: Int {
       if could_start(call, work, start, now, due) {
         match result {
-          :at_port(chosen, _) => not is_later(call, chosen)
-          :no_room(_, _) | :no_port(_) => false
+          :last_choice(chosen) => not is_later(call, chosen)
+          :no_choice => false
           :after_plan => true
         }
       }
@@ -142,7 +146,7 @@ pub fn place(calls: [Call], work: Work, due: Int, now: Time, margin: Seconds) ->
   if due > horizon(calls, now, margin) { return :after_plan }
 
   match last_with_room(calls, work, due, now, _ => true) {
-    some(call) => :at_port(call, none)
-    none => :no_port(next_port(calls, work, now, _ => true))
+    some(call) => :last_choice(call)
+    none => :no_choice
   }
 }

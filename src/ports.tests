@@ -15,12 +15,14 @@ const plan: List<Call> = [
 
 // Where a pump job that takes 5 goes, with a margin of 10.
 fn placed(due: Int, now: Time = 0, calls: [Call] = plan) -> Text {
-  match place(calls, Work { kind: "pump", length: 5 }, due, now, 10) {
-    :at_port(chosen, none) => chosen.port
-    :at_port(_, some(_)) | :no_room(_, _) => panic("every call has room")
-    :no_port(:held_at(next)) => "flagged, then {next.port}"
-    :no_port(:none_with_room) => "flagged, with no room"
-    :no_port(:none_planned) => "flagged, then nothing"
+  work = Work { kind: "pump", length: 5 }
+  match target(calls, work, due, now, 10) {
+    :last_choice(chosen) => chosen.port
+    :no_choice => match next_port(calls, work, now, _ => true) {
+      :held_at(next) => "flagged, then {next.port}"
+      :none_with_room => "flagged, with no room"
+      :none_planned => "flagged, then nothing"
+    }
     :after_plan => "later"
   }
 }

@@ -12,14 +12,7 @@ fn outlook(serial: Str, due_day: Int?) -> Outlook {
 }
 
 fn job(serial: Str, due_day: Int?, placement: Placement) -> Job {
-  Job {
-    outlook: outlook(serial, due_day),
-    engine: alba,
-    last_read: 0,
-    calls: Frozen.of([]),
-    choices: 0,
-    placement,
-  }
+  Job { outlook: outlook(serial, due_day), engine: alba, last_read: 0, placement }
 }
 
 fn call(port: Str, on_day: Int) -> Call {

@@ -37,19 +37,18 @@ pub spec fn overfills_no_call(jobs: [Job]) -> Bool {
 
 // ## Where a job goes
 
-pub spec fn is_choice_of(job: Job, call: Call, now: Time) -> Bool {
-  ports.could_start(
-    call,
-    job.outlook.part.work,
-    max(call.stay.start, now),
-    now,
-    job.outlook.due_at(),
-  )
+pub spec fn is_choice_of(outlook: Outlook, call: Call, now: Time) -> Bool {
+  ports.could_start(call, outlook.part.work, max(call.stay.start, now), now, outlook.due_at())
 }
 
 pub spec fn suits(job: Job, call: Call, now: Time) -> Bool {
   start = max(call.stay.start, now)
   ports.could_start(call, job.outlook.part.work, start, now, start + 1)
+}
+
+// `calls` is the voyage plan of the job's ship.
+pub spec fn is_shared_well(job: Job, calls: [Call], jobs: [Job], now: Time) -> Bool {
+  is_booked_well(job, calls, jobs, now) and is_held_well(job, calls, jobs, now)
 }
 
 // Held work is left out, so a late job is never the reason.
@@ -59,10 +58,10 @@ pub spec fn is_too_full(call: Call, job: Job, jobs: [Job]) -> Bool {
 
 // The job is at one of its choices, and no later one has room for it. Or it's flagged for room, and
 // none has.
-pub spec fn is_booked_well(job: Job, jobs: [Job], now: Time) -> Bool {
+pub spec fn is_booked_well(job: Job, calls: [Call], jobs: [Job], now: Time) -> Bool {
   (if job.placement is :at_port(chosen, moved_from) {
-    job.calls.value.has(chosen)
-      and is_choice_of(job, chosen, now)
+    calls.has(chosen)
+      and is_choice_of(job.outlook, chosen, now)
       and if moved_from is some(last) {
         last != chosen and is_too_full(last, job, jobs)
       } else {
@@ -71,13 +70,13 @@ pub spec fn is_booked_well(job: Job, jobs: [Job], now: Time) -> Bool {
   } else {
     true
   })
-    and every call in job.calls.value {
+    and every call in calls {
       not is_passed_over(job, call, now) or is_too_full(call, job, jobs)
     }
 }
 
 pub spec fn is_passed_over(job: Job, call: Call, now: Time) -> Bool {
-  is_choice_of(job, call, now) and match job.placement {
+  is_choice_of(job.outlook, call, now) and match job.placement {
     :at_port(chosen, _) => ports.is_later(call, chosen)
     :no_room(_, _) => true
     :no_port(_) | :after_plan => false
@@ -86,18 +85,23 @@ pub spec fn is_passed_over(job: Job, call: Call, now: Time) -> Bool {
 
 // A flagged job is held at a suitable call, and no earlier one has room for it. Failing that, it's
 // told rightly whether any call is suitable.
-pub spec fn is_held_well(job: Job, jobs: [Job], now: Time) -> Bool {
+pub spec fn is_held_well(job: Job, calls: [Call], jobs: [Job], now: Time) -> Bool {
   ship = job.engine.ship
-  is_held_within(job, call => booked_work(jobs, ship, call) + held_work(jobs, ship, call), now)
+  is_held_within(
+    job,
+    calls,
+    call => booked_work(jobs, ship, call) + held_work(jobs, ship, call),
+    now,
+  )
 }
 
 // `given` is the work that each of its ship's calls has.
-pub spec fn is_held_within(job: Job, given: fn(Call) -> Int, now: Time) -> Bool {
+pub spec fn is_held_within(job: Job, calls: [Call], given: fn(Call) -> Int, now: Time) -> Bool {
   next = job.placement.next_port() else return true
-  (next is :none_planned) == (not any call in job.calls.value { suits(job, call, now) })
+  (next is :none_planned) == (not any call in calls { suits(job, call, now) })
     and (next is not :held_at(_)
-      or any call in job.calls.value { is_held_at(job.placement, call) and suits(job, call, now) })
-    and every call in job.calls.value {
+      or any call in calls { is_held_at(job.placement, call) and suits(job, call, now) })
+    and every call in calls {
       not suits(job, call, now)
         or (next is :held_at(held) and not ports.is_later(held, call))
         or exceeds(given(call) + job.outlook.part.work.length, call)
@@ -121,46 +125,57 @@ pub spec fn is_right_total(workshop: Workshop, jobs: [Job]) -> Bool {
 
 // ## What stays the same
 
-// The job without what the sharing out decides: whether it's moved or flagged for room, and where
-// it's held.
-pub spec fn unshared(job: Job) -> Job {
-  placement: Placement = match job.placement {
-    :at_port(last, none) | :at_port(_, some(last)) | :no_room(last, _) => :at_port(last, none)
-    :no_port(_) => :no_port(:none_planned)
+// All that the sharing out has no say in: everything but whether a job is moved or flagged for
+// room, and where it's held.
+pub spec data Need { outlook: Outlook, engine: EngineId, last_read: Time?, target: Target }
+
+pub spec fn need_of(request: Request) -> Need {
+  Need {
+    outlook: request.outlook,
+    engine: request.engine,
+    last_read: request.last_read,
+    target: request.target,
+  }
+}
+
+pub spec fn need_met_by(job: Job) -> Need {
+  target: Target = match job.placement {
+    :at_port(last, none) | :at_port(_, some(last)) | :no_room(last, _) => :last_choice(last)
+    :no_port(_) => :no_choice
     :after_plan => :after_plan
   }
 
-  Job { ..job, placement }
+  Need { outlook: job.outlook, engine: job.engine, last_read: job.last_read, target }
 }
 
-// It's where `ports.place` puts it.
-pub spec fn awaits_booking(job: Job, now: Time) -> Bool {
-  match job.placement {
-    :at_port(last, moved_from) => moved_from is none
-      and job.calls.value.has(last)
-      and is_choice_of(job, last, now)
-      and every call in job.calls.value { not is_passed_over(job, call, now) }
-    :no_room(_, _) => false
-    :no_port(_) | :after_plan => true
-  }
+// What's called its last choice really is.
+pub spec fn has_right_target(request: Request, now: Time) -> Bool {
+  :last_choice(last) = request.target else return true
+  request.calls.value.has(last)
+    and is_choice_of(request.outlook, last, now)
+    and every call in request.calls.value {
+      not (is_choice_of(request.outlook, call, now) and ports.is_later(call, last))
+    }
 }
 
 // ## What makes no difference
 
-pub spec fn are_distinct(jobs: [Job]) -> Bool {
-  every j in 0..jobs.size {
-    every i in 0..j { jobs[i].outlook.part.serial != jobs[j].outlook.part.serial }
+pub spec fn are_distinct(requests: [Request]) -> Bool {
+  every j in 0..requests.size {
+    every i in 0..j {
+      requests[i].outlook.part.serial != requests[j].outlook.part.serial
+    }
   }
 }
 
-pub proof fn order_is_ignored(jobs: [Job], others: [Job], now: Time) {
-  require are_distinct(jobs) and are_distinct(others)
-  require (every job in jobs { others.has(job) }) and every job in others { jobs.has(job) }
-  require every job in jobs { awaits_booking(job, now) }
+pub proof fn order_is_ignored(requests: [Request], others: [Request], now: Time) {
+  require are_distinct(requests) and are_distinct(others)
+  require every request in requests { others.has(request) and has_right_target(request, now) }
+  require every request in others { requests.has(request) }
 
-  claim if share_out(jobs, now) returns shared {
+  claim if share_out(requests, now) returns shared {
     if share_out(others, now) returns other { shared == other }
   }
 
-  has_one_booking_order(jobs, others)
+  has_one_booking_order(requests, others)
 }

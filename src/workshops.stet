@@ -1,10 +1,24 @@
 // Shares out each call's workshop hours among its ship's jobs.
 part workshop_rules, proofs/workshops
 
-import ./forecast { Job, Ship }
-import ./ports { Placement }
+import ./forecast { Job, Outlook, Ship }
+import ./ports { NextPort, Placement, Target }
+import ./swaps { EngineId }
 import ./units { Seconds, Time }
 import ./voyage { Call }
+
+// A job before it's booked.
+pub data Request {
+  outlook: Outlook,
+  engine: EngineId,
+  last_read: Time?,
+  calls: Frozen<List<Call>>,  // its ship's voyage plan
+  choices: Size,              // how many of those calls could take it in time, full or not
+  target: Target,
+}
+
+// `call` is none if the job got none of its choices, or has none.
+data Booking { request: Request, call: Call? }
 
 // A call that has a limit. `wanted` is the work of all the jobs whose last choice it is.
 pub data Workshop { ship: Text, call: Call, offered: Seconds, booked: Int, held: Int, wanted: Int }
@@ -14,13 +28,14 @@ type Tally { work: Map<(Text, Call), Int> = Map() }
 
 fn Tally.at(self, ship: Text, call: Call) -> Int { @work.get((ship, call)) else 0 }
 
-fn Tally.add(edit self, job: Job, call: Call) {
-  claim every ship: Text, other: Call {
-    @at(ship, other)
-      == (old self).at(ship, other) + work_if(job.engine.ship == ship and other == call, job)
+fn Tally.add(edit self, ship: Text, call: Call, length: Seconds) {
+  claim every any_ship: Text, any_call: Call {
+    @at(any_ship, any_call)
+      == (old self).at(any_ship, any_call)
+        + if any_ship == ship and any_call == call { length } else { 0 }
   }
 
-  @work.get_or_insert((job.engine.ship, call), 0) += job.outlook.part.work.length
+  @work.get_or_insert((ship, call), 0) += length
 }
 
 fn Tally.of(jobs: [Job], call_of: fn(Placement) -> Call?) -> Tally {
@@ -37,125 +52,146 @@ fn Tally.of(jobs: [Job], call_of: fn(Placement) -> Call?) -> Tally {
       )
     }
 
-    if call_of(job.placement) is some(call) { tally.add(job, call) }
+    if call_of(job.placement) is some(call) {
+      tally.add(job.engine.ship, call, job.outlook.part.work.length)
+    }
   }
 
   tally
 }
 
-fn Tally.has_room(self, job: Job, call: Call) -> Bool {
+fn Tally.has_room(self, request: Request, call: Call) -> Bool {
   limit = call.workshop_limit else return true
-  job.outlook.part.work.length <= limit - @at(job.engine.ship, call)
+  request.outlook.part.work.length <= limit - @at(request.engine.ship, call)
 }
 
-fn turn(job: Job) -> (Size, (Int, Str)) { (job.choices, job.outlook.urgency()) }
-
-fn in_booking_order(take jobs: List<Job>) -> List<Job> {
-  jobs.sort_by(job => turn(job))
-  jobs
+fn Tally.give(edit self, request: Request, call: Call) {
+  @add(request.engine.ship, call, request.outlook.part.work.length)
 }
 
-fn by_urgency(take jobs: List<Job>) -> List<Job> {
-  jobs.sort_by(job => job.outlook.urgency())
-  jobs
+fn turn(request: Request) -> (Size, (Int, Str)) { (request.choices, request.outlook.urgency()) }
+
+fn in_booking_order(take requests: List<Request>) -> List<Request> {
+  requests.sort_by(request => turn(request))
+  requests
 }
 
-// Each job in turn gets its last choice that has room.
-fn book(take jobs: List<Job>, now: Time) -> List<Job> {
-  proved require every job in jobs { awaits_booking(job, now) }
+fn by_urgency(take bookings: List<Booking>) -> List<Booking> {
+  bookings.sort_by(booking => booking.request.outlook.urgency())
+  bookings
+}
 
-  claim result.map(job => unshared(job)) == (old jobs).map(job => unshared(job))
-  claim every job in result { is_booked_well(job, result, now) }
-  claim every ship: Text, call: Call { not exceeds(booked_work(result, ship, call), call) }
+// The job's last choice that has room.
+fn choose(request: Request, given: Tally, now: Time) -> Call? {
+  proved require has_right_target(request, now)
 
-  var booked = Tally {}
-  for i, edit job in jobs {
-    invariant every j in 0..i { unshared(jobs[j]) == unshared((old jobs)[j]) }
-    invariant every ship: Text, call: Call {
-      booked.at(ship, call) == booked_work(jobs[..i], ship, call)
-        and not exceeds(booked.at(ship, call), call)
-    }
+  claim is_good_choice(request, result, call => given.at(request.engine.ship, call), now)
+  claim if result is some(call) { given.has_room(request, call) }
 
-    invariant every done in jobs[..i] { is_booked_well(done, jobs[..i], now) }
+  :last_choice(last) = request.target else return none
+  if given.has_room(request, last) { return last }
 
-    spec earlier_jobs = jobs[..i]
-    last = job.placement.last_choice() else continue
-    if not booked.has_room(job, last) {
-      (work, due) = (job.outlook.part.work, job.outlook.due_at())
-      earlier =
-        ports.last_with_room(job.calls.value, work, due, now, call => booked.has_room(job, call))
-      job.placement = match earlier {
-        some(call) => :at_port(call, last)
-        none => :no_room(last, :none_with_room)  // `hold` looks for some later.
-      }
-    }
+  (work, due) = (request.outlook.part.work, request.outlook.due_at())
+  ports.last_with_room(request.calls.value, work, due, now, call => given.has_room(request, call))
+}
 
-    if job.placement is :at_port(call, _) { booked.add(job, call) }
+// Books each job in turn, and adds its work to `given`.
+fn book(take requests: List<Request>, edit given: Tally, now: Time) -> List<Booking> {
+  proved require every request in requests { has_right_target(request, now) }
+  proved require every ship: Text, call: Call { given.at(ship, call) == 0 }
 
-    // It's well booked given the earlier jobs, and more work can't undo that.
-    prove is_booked_well(job, earlier_jobs, now)
+  claim result.map(booking => booking.request) == old requests
+  claim are_booked_well(result, given, now)
+
+  var bookings = List<Booking>()
+  for i, request in take requests {
+    invariant bookings.map(booking => booking.request) == (old requests)[..i]
+    invariant are_booked_well(bookings, given, now)
+
+    call = choose(request, given, now)
+    if call is some(chosen) { given.give(request, chosen) }
+    bookings.push(Booking { request, call })
   }
 
-  jobs
+  bookings
 }
 
-// The flagged jobs get what the booked ones have left.
-fn hold(take jobs: List<Job>, now: Time) -> List<Job> {
-  proved require every job in jobs { is_booked_well(job, jobs, now) }
-  proved require every ship: Text, call: Call { not exceeds(booked_work(jobs, ship, call), call) }
+// Holds room for a flagged job, at its first suitable call that has some left.
+fn hold(request: Request, edit given: Tally, now: Time) -> NextPort {
+  work = request.outlook.part.work
+  next = ports.next_port(request.calls.value, work, now, call => given.has_room(request, call))
+  if next is :held_at(call) { given.give(request, call) }
+  next
+}
 
-  claim result.map(job => unshared(job)) == (old jobs).map(job => unshared(job))
-  claim every job in result {
-    is_booked_well(job, result, now) and is_held_well(job, result, now)
+fn place(booking: Booking, edit given: Tally, now: Time) -> Placement {
+  match (booking.request.target, booking.call) {
+    (:last_choice(last), some(call)) => :at_port(call, if call == last { none } else { last })
+    (:last_choice(last), none) => :no_room(last, hold(booking.request, edit given, now))
+    (:no_choice, _) => :no_port(hold(booking.request, edit given, now))
+    (:after_plan, _) => :after_plan
+  }
+}
+
+// Gives each job its final placement. The flagged ones get what the booked ones have left.
+fn place_all(take bookings: List<Booking>, take given: Tally, now: Time) -> List<Job> {
+  proved require are_booked_well(bookings, given, now)
+
+  claim result.size == (old bookings).size
+  claim every i, job in result { comes_of(job, (old bookings)[i]) }
+  claim every i, job in result {
+    is_shared_well(job, (old bookings)[i].request.calls.value, result, now)
   }
 
   claim overfills_no_call(result)
 
-  var given = Tally.of(jobs, placement => placement.booked_at())
-  for i, edit job in jobs {
-    invariant every j in 0..i { is_booked_alike(jobs[j], (old jobs)[j]) }
+  var jobs = List<Job>()
+  for i, booking in take bookings {
+    invariant jobs.size == i and every j, job in jobs { comes_of(job, (old bookings)[j]) }
     invariant every ship: Text, call: Call {
-      given.at(ship, call) == booked_work(old jobs, ship, call) + held_work(jobs[..i], ship, call)
+      given.at(ship, call) == (old given).at(ship, call) + held_work(jobs, ship, call)
         and not exceeds(given.at(ship, call), call)
     }
 
-    invariant every done in jobs[..i] {
-      is_held_within(done, call => given.at(done.engine.ship, call), now)
+    invariant every j, job in jobs {
+      calls = (old bookings)[j].request.calls.value
+      is_held_within(job, calls, call => given.at(job.engine.ship, call), now)
     }
 
-    if job.placement.next_port() is none { continue }
-
-    work = job.outlook.part.work
-    next = ports.next_port(job.calls.value, work, now, call => given.has_room(job, call))
-    if next is :held_at(call) { given.add(job, call) }
-    job.placement = match job.placement.last_choice() {
-      some(last) => :no_room(last, next)
-      none => :no_port(next)
-    }
+    placement = place(booking, edit given, now)
+    Request { outlook, engine, last_read, .. } = take booking.request
+    jobs.push(Job { outlook, engine, last_read, placement })
   }
 
-  proof bookings_are_kept(jobs, old jobs, now)
+  proof bookings_are_kept(jobs, old bookings, old given, now)
   jobs
 }
 
-// The jobs come placed as if no call had a limit, and are returned with the most urgent first.
-pub fn share_out(take jobs: List<Job>, now: Time) -> List<Job> {
-  proved require every job in jobs { awaits_booking(job, now) }
+// The jobs are returned with the most urgent first.
+pub fn share_out(take requests: List<Request>, now: Time) -> List<Job> {
+  proved require every request in requests { has_right_target(request, now) }
 
-  claim is_permutation(result.map(job => unshared(job)), (old jobs).map(job => unshared(job)))
+  claim is_permutation(
+    result.map(job => need_met_by(job)),
+    (old requests).map(request => need_of(request)),
+  )
   claim every job in result {
-    is_booked_well(job, result, now) and is_held_well(job, result, now)
+    any request in old requests {
+      need_met_by(job) == need_of(request) and is_shared_well(job, request.calls.value, result, now)
+    }
   }
 
   claim overfills_no_call(result)
 
-  jobs = in_booking_order(jobs)
-  jobs = book(jobs, now)
-  spec booked = jobs
-  jobs = by_urgency(jobs)
-  proof permutation_map(jobs, booked, job => unshared(job))
-  proof order_changes_no_booking(jobs, booked, now)
-  hold(jobs, now)
+  var given = Tally {}
+  var bookings = book(in_booking_order(requests), edit given, now)
+  spec in_turn = bookings
+  bookings = by_urgency(bookings)
+  spec urgent_first = bookings
+  proof order_changes_no_booking(urgent_first, in_turn, given, now)
+  jobs = place_all(bookings, given, now)
+  proof needs_are_kept(jobs, urgent_first, in_turn, old requests)
+  jobs
 }
 
 // One for each call with a limit whose departure is still ahead.

@@ -150,8 +150,8 @@ test "a part whose hours are in doubt is booked like any other" {
 
 // All of these are in hours. There are few values, so that ties and full calls are common.
 data Stop { arrives: Arrival, stays: Stay, offers: Offer, services: Services, is_repeated: Bool }
-data Need { is_pump: Bool, in_aux: Bool, limit: Limit, work: WorkHours }
-data Voyage { stops: [Stop; 5], needs: [Need; 8], stop_count: StopCount }
+data Overhaul { is_pump: Bool, in_aux: Bool, limit: Limit, work: WorkHours }
+data Voyage { stops: [Stop; 5], overhauls: [Overhaul; 8], stop_count: StopCount }
 
 type Arrival = Int where -2 <= it <= 6
 type Stay = Int where 2 <= it <= 4
@@ -181,10 +181,10 @@ fn Voyage.calls(self) -> List<Call> {
 }
 
 fn Voyage.fitted(self, name: Str) -> List<Fitted> {
-  List.filled_by(@needs.size, i => {
-    need = @needs[i]
-    serial = "{if need.is_pump { "P" } else { "J" }}{i * 3 % 8}{name}"
-    due(serial, need.limit, need.work, name, if need.in_aux { "aux" } else { "main" })
+  List.filled_by(@overhauls.size, i => {
+    overhaul = @overhauls[i]
+    serial = "{if overhaul.is_pump { "P" } else { "J" }}{i * 3 % 8}{name}"
+    due(serial, overhaul.limit, overhaul.work, name, if overhaul.in_aux { "aux" } else { "main" })
   })
 }
 

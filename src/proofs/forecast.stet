@@ -263,50 +263,73 @@ proof fn stays_show_who_is_affected(
 
 // ## Due times and ports
 
-proof fn right_job_is_on_time(job: Job, records: Records, now: Time, margin: Seconds) {
-  require is_right_job(job, records, now, margin)
-
-  claim is_on_time(job, records, now, margin)
-
-  if look_up(records.ships, job.engine) is some((engine, calls)) {
-    prove is_due_in_time(job.outlook, calls, engine.duty, now)
+spec fn request_for(job: Job, requests: [Request]) -> Request? {
+  claim if result is some(request) {
+    requests.has(request) and workshops.need_of(request) == workshops.need_met_by(job)
   }
+
+  claim (result is not none)
+    == requests.map(request => workshops.need_of(request)).has(workshops.need_met_by(job))
+
+  requests.first_where(request => workshops.need_of(request) == workshops.need_met_by(job))
+}
+
+proof fn right_request_is_due_in_time(
+  request: Request,
+  records: Records,
+  now: Time,
+  margin: Seconds,
+) {
+  require is_right_request(request, records, now, margin)
+
+  claim look_up(records.ships, request.engine) is some((engine, calls))
+    and is_due_in_time(request.outlook, calls, engine.duty, now)
 }
 
 proof fn shared_job_is_on_time(
   job: Job,
-  first: Job,
+  request: Request,
   jobs: [Job],
   records: Records,
   now: Time,
   margin: Seconds,
 ) {
-  require is_right_job(first, records, now, margin)
-  require workshops.unshared(job) == workshops.unshared(first)
-    and workshops.is_booked_well(job, jobs, now)
+  require is_right_request(request, records, now, margin)
+  require workshops.need_met_by(job) == workshops.need_of(request)
+  require workshops.is_booked_well(job, calls_of(records.ships, job.engine), jobs, now)
 
   claim is_on_time(job, records, now, margin)
 
-  right_job_is_on_time(first, records, now, margin)
+  right_request_is_due_in_time(request, records, now, margin)
+  prove is_well_placed(job, calls_of(records.ships, job.engine), now, margin)
 }
 
-proof fn sharing_keeps_the_parts(jobs: [Job], unlimited: [Job]) {
-  spec after = jobs.map(job => workshops.unshared(job))
-  spec before = unlimited.map(job => workshops.unshared(job))
+proof fn sharing_keeps_the_parts(jobs: [Job], requests: [Request]) {
+  spec after = jobs.map(job => workshops.need_met_by(job))
+  spec before = requests.map(request => workshops.need_of(request))
 
   require is_permutation(after, before)
 
-  claim is_permutation(jobs.map(job => job.outlook.part), unlimited.map(job => job.outlook.part))
+  claim is_permutation(
+    jobs.map(job => job.outlook.part),
+    requests.map(request => request.outlook.part),
+  )
 
-  permutation_map(after, before, job => job.outlook.part)
-  prove after.map(job => job.outlook.part) == jobs.map(job => job.outlook.part)
-  prove before.map(job => job.outlook.part) == unlimited.map(job => job.outlook.part)
+  permutation_map(after, before, need => need.outlook.part)
+  prove after.map(need => need.outlook.part) == jobs.map(job => job.outlook.part)
+  prove before.map(need => need.outlook.part) == requests.map(request => request.outlook.part)
 }
 
-proof fn right_job_awaits_booking(job: Job, records: Records, now: Time, margin: Seconds) {
-  require is_right_job(job, records, now, margin)
+proof fn right_request_can_be_booked(
+  request: Request,
+  records: Records,
+  now: Time,
+  margin: Seconds,
+) {
+  require is_right_request(request, records, now, margin)
 
-  claim workshops.awaits_booking(job, now)
+  claim workshops.has_right_target(request, now)
+  claim request.calls.value == calls_of(records.ships, request.engine)
 }
 
 proof fn right_spare_is_due_in_time(spare: Outlook, records: Records, now: Time) {
@@ -368,21 +391,22 @@ proof fn part_is_the_same(part: Part, records: Records, others: Records, now: Ti
   sums_agree(engines_of(moves), engines_of(other_moves), id => hours_in(id, part, records, now))
 }
 
-proof fn job_is_the_same(
-  job: Job,
-  other: Job,
+proof fn request_is_the_same(
+  request: Request,
+  other: Request,
   records: Records,
   others: Records,
   now: Time,
   margin: Seconds,
 ) {
-  require say_the_same(records, others, now) and job.outlook.part == other.outlook.part
-  require standing(job.outlook.part, records, now) is :fitted
-  require is_right_job(job, records, now, margin) and is_right_job(other, others, now, margin)
+  require say_the_same(records, others, now) and request.outlook.part == other.outlook.part
+  require standing(request.outlook.part, records, now) is :fitted
+  require is_right_request(request, records, now, margin)
+    and is_right_request(other, others, now, margin)
 
-  claim job == other
+  claim request == other
 
-  part = job.outlook.part
+  part = request.outlook.part
   part_is_the_same(part, records, others, now)
   moves_are_the_same(part.serial, records, others, now)
   unflagged_is_in_one_place(part, records, now)
@@ -408,19 +432,18 @@ proof fn flag_is_the_same(serial: Text, records: Records, others: Records, now: 
 proof fn same_before_sharing(records: Records, others: Records, now: Time, margin: Seconds) {
   require say_the_same(records, others, now)
 
-  claim if make_unlimited(records, now, margin) returns forecast {
-    if make_unlimited(others, now, margin) returns other {
-      (every job in forecast.jobs { other.jobs.has(job) })
-        and (every spare in forecast.stored { other.stored.has(spare) })
+  claim if survey(records, now, margin) returns found {
+    if survey(others, now, margin) returns other {
+      (every request in found.requests { other.requests.has(request) })
+        and (every spare in found.stored { other.stored.has(spare) })
         and every serial: Text {
-          (times_flagged(forecast.problems, serial) > 0)
-            == (times_flagged(other.problems, serial) > 0)
+          (times_flagged(found.problems, serial) > 0) == (times_flagged(other.problems, serial) > 0)
         }
     }
   }
 
-  if make_unlimited(records, now, margin) returns forecast {
-    if make_unlimited(others, now, margin) returns other {
+  if survey(records, now, margin) returns found {
+    if survey(others, now, margin) returns other {
       prove every part: Part {
         standing(part, records, now) == standing(part, others, now)
           and highest_age(part, records, now) == highest_age(part, others, now)
@@ -428,18 +451,19 @@ proof fn same_before_sharing(records: Records, others: Records, now: Time, margi
         part_is_the_same(part, records, others, now)
       }
 
-      prove every i, job in forecast.jobs { other.jobs.has(job) } by {
+      prove every i, request in found.requests { other.requests.has(request) } by {
         prove records.parts.filter(part => standing(part, records, now) is :fitted)[i]
-          == job.outlook.part
+          == request.outlook.part
         prove others.parts
           .filter(part => standing(part, others, now) is :fitted)
-          .has(job.outlook.part)
-        if other.jobs.map(each_job => each_job.outlook.part).find(job.outlook.part) is some(j) {
-          job_is_the_same(job, other.jobs[j], records, others, now, margin)
+          .has(request.outlook.part)
+        if other.requests.map(each_request => each_request.outlook.part).find(request.outlook.part)
+            is some(j) {
+          request_is_the_same(request, other.requests[j], records, others, now, margin)
         }
       }
 
-      prove every i, spare in forecast.stored { other.stored.has(spare) } by {
+      prove every i, spare in found.stored { other.stored.has(spare) } by {
         prove others.parts.filter(part => standing(part, others, now) is :stored).has(spare.part)
         if other.stored.map(each_spare => each_spare.part).find(spare.part) is some(j) {
           prove other.stored[j] == spare
@@ -447,8 +471,7 @@ proof fn same_before_sharing(records: Records, others: Records, now: Time, margi
       }
 
       prove every serial: Text {
-        (times_flagged(forecast.problems, serial) > 0)
-          == (times_flagged(other.problems, serial) > 0)
+        (times_flagged(found.problems, serial) > 0) == (times_flagged(other.problems, serial) > 0)
       } by {
         flag_is_the_same(serial, records, others, now)
       }
@@ -456,12 +479,12 @@ proof fn same_before_sharing(records: Records, others: Records, now: Time, margi
   }
 }
 
-proof fn jobs_have_distinct_serials(jobs: [Job], records: Records, now: Time) {
+proof fn requests_have_distinct_serials(requests: [Request], records: Records, now: Time) {
   require has_distinct_serials(records)
-  require jobs.map(job => job.outlook.part)
+  require requests.map(request => request.outlook.part)
     == records.parts.filter(part => standing(part, records, now) is :fitted)
 
-  claim workshops.are_distinct(jobs)
+  claim workshops.are_distinct(requests)
 }
 
 proof fn affected_are_the_same(
