@@ -1,5 +1,5 @@
 // Writes a forecast out for the engineers, with whatever is flagged first.
-part proofs/report
+part report_rules, proofs/report
 
 import printf
 import unicode { Align }
@@ -7,7 +7,7 @@ import ./counters { CounterInDoubt, Reading, ReadingToCheck }
 import ./forecast { Forecast, Job, Outlook, Problem, Swap }
 import ./one_ship
 import ./parts { Due }
-import ./ports { NextPort }
+import ./ports { NextPort, Placement }
 import ./swaps { EngineId }
 import ./units { Seconds, Time, hour, latest, time_text }
 import ./voyage { Call }
@@ -77,6 +77,9 @@ fn to_check_text(listed: ReadingToCheck) -> Text {
 const part_columns: List<Text> = ["Serial", "Kind", "Hours", "Limit", "Due"]
 const job_columns: List<Text> = part_columns + ["Engine", "Last reading"]
 const flagged_columns: List<Text> = job_columns + ["Next suitable port"]
+const in_doubt_columns: List<Text> = ["Engine", "Counter", "Reading", "Parts"]
+const workshop_columns: List<Text> = ["Ship", "Call", "Offered", "Booked", "Held", "Free", "Wanted"]
+const workshop_alignments: List<Align> = [:left, :left, :right, :right, :right, :right, :right]
 
 fn part_row(outlook: Outlook, now: Time) -> List<Text> {
   part = outlook.part
@@ -131,31 +134,22 @@ data Section {
   alignments: List<Align> = [:left, :left, :right, :right],  // for a part's hours and limit
 }
 
-const no_port_title = "FLAGGED: no suitable port before the limit"
-const no_room_title = "FLAGGED: no room before the limit"
-const problems_title = "FLAGGED: can't be forecast"
-const in_doubt_title = "FLAGGED: hours in doubt"
-const workshops_title = "Workshop hours"
-const later_title = "Due after the voyage plan"
-const storage_title = "In storage"
+// The sections that aren't for a port call, in their order. The flags come before the calls, and
+// the others after them.
+table Topic  | is_flag: Bool | title: Str {
+  no_port    | true          | "FLAGGED: no suitable port before the limit"
+  no_room    | true          | "FLAGGED: no room before the limit"
+  problems   | true          | "FLAGGED: can't be forecast"
+  in_doubt   | true          | "FLAGGED: hours in doubt"
+  workshops  | false         | "Workshop hours"
+  after_plan | false         | "Due after the voyage plan"
+  stored     | false         | "In storage"
+  to_check   | false         | "Records to check"
+}
+
+data Sections { flags: List<Section>, calls: List<Section>, others: List<Section> }
 
 fn port_title(ship: Str, call: Call) -> Text { "{ship} at {call_text(call)}" }
-
-spec fn shows(sections: [Section], title: [u8], row: [Text]) -> Bool {
-  any section in sections { section.title == title and section.rows.has(row) }
-}
-
-// Only a job that's at its last choice can go without a cell for "Moved from".
-spec fn has_port_row(section: Section, job: Job, now: Time) -> Bool {
-  section.rows.has(moved_from_row(job, now))
-    or (job.placement is :at_port(_, none) and section.rows.has(job_row(job, now)))
-}
-
-spec fn shows_at(sections: [Section], call: Call, job: Job, now: Time) -> Bool {
-  any section in sections {
-    section.title == port_title(job.engine.ship, call) and has_port_row(section, job, now)
-  }
-}
 
 // A section with no rows is left out.
 fn Section.text(self) -> Text {
@@ -220,121 +214,91 @@ fn port_sections(jobs: [Job], now: Time) -> List<Section> {
     .map(entry => port_section(entry.key.2, entry.value, now))
 }
 
-fn records_to_check(forecast: Forecast) -> List<List<Text>> {
-  claim every row: List<Text> { result.has(row) == is_to_check(row, forecast) }
-
-  readings = forecast.to_check.sorted_by(((id, _)) => id)
-  unknown = forecast.unknown_engines.keys().sorted()
-  readings.map(((id, listed)) => to_check_row(id, listed))
-    + unknown.map(id => unknown_engine_row(id))
+fn by_urgency(take jobs: List<Job>) -> List<Job> {
+  jobs.sort_by(job => job.outlook.urgency())
+  jobs
 }
 
-fn jobs_by_urgency(forecast: Forecast) -> List<Job> {
-  forecast.jobs.sorted_by(job => job.outlook.urgency())
+fn job_rows(forecast: Forecast, is_wanted: fn(Placement) -> Bool) -> List<List<Text>> {
+  by_urgency(forecast.jobs.filter(job => is_wanted(job.placement)))
+    .map(job => job_row(job, forecast.now))
 }
 
-fn sections(forecast: Forecast) -> List<Section> {
-  // Every part has its row, under the right heading.
-  claim every job in forecast.jobs {
-    match job.placement {
-      :at_port(call, _) => shows_at(result, call, job, forecast.now)
-      :no_room(_, _) => shows(result, no_room_title, job_row(job, forecast.now))
-      :no_port(_) => shows(result, no_port_title, job_row(job, forecast.now))
-      :after_plan => shows(result, later_title, job_row(job, forecast.now))
+fn rows_on(topic: Topic, forecast: Forecast) -> List<List<Text>> {
+  claim are_rows_on(result, topic, forecast)
+
+  match topic {
+    :no_port => job_rows(forecast, placement => placement is :no_port(_))
+    :no_room => job_rows(forecast, placement => placement is :no_room(_, _))
+    :problems => forecast.problems
+      .sorted_by(((serial, _)) => serial[..])
+      .map(((serial, problem)) => problem_row(serial, problem))
+    :in_doubt => forecast.in_doubt.entry_list()
+      .sorted_by(entry => (entry.key.0, entry.key.1.reading.counter))
+      .map(entry => in_doubt_row(entry.key.0, entry.key.1, entry.value))
+    :workshops => forecast.workshops
+      .sorted_by(workshop => (workshop.ship[..], ports.place_in_plan(workshop.call)))
+      .map(workshop => workshop_row(workshop))
+    :after_plan => job_rows(forecast, placement => placement is :after_plan)
+    :stored => forecast.stored
+      .sorted_by(spare => spare.urgency())
+      .map(spare => part_row(spare, forecast.now))
+    :to_check => {
+      readings = forecast.to_check.sorted_by(((id, _)) => id)
+      unknown = forecast.unknown_engines.keys().sorted()
+      readings.map(((id, listed)) => to_check_row(id, listed))
+        + unknown.map(id => unknown_engine_row(id))
     }
   }
+}
 
-  claim every spare in forecast.stored {
-    shows(result, storage_title, part_row(spare, forecast.now))
+fn section_on(topic: Topic, forecast: Forecast) -> Section {
+  claim is_section_on(result, topic, forecast)
+
+  (title, rows) = (topic.title, rows_on(topic, forecast))
+  match topic {
+    :no_port | :no_room => Section { title, columns: flagged_columns, rows }
+    :problems => Section { title, columns: ["Serial", "Problem"], rows }
+    :in_doubt => Section { title, columns: in_doubt_columns, rows, alignments: [] }
+    :workshops => Section {
+      title,
+      columns: workshop_columns,
+      rows,
+      alignments: workshop_alignments,
+    }
+    :after_plan => Section { title, columns: job_columns, rows }
+    :stored => Section { title, columns: part_columns, rows }
+    :to_check => Section { title, columns: ["Engine", "Problem"], rows }
+  }
+}
+
+const flag_topics: List<Topic> = Topic.all.filter(topic => topic.is_flag)
+const other_topics: List<Topic> = Topic.all.filter(topic => not topic.is_flag)
+
+claim every topic: Topic { flag_topics.has(topic) != other_topics.has(topic) }
+
+fn sections(forecast: Forecast) -> Sections {
+  // Each topic has its section, with just the rows that belong there.
+  claim are_sections_on(result.flags, flag_topics, forecast)
+  claim are_sections_on(result.others, other_topics, forecast)
+
+  // So has each call where a job is booked.
+  claim are_port_sections(result.calls, by_urgency(forecast.jobs), forecast.now)
+  claim every job in forecast.jobs {
+    if job.placement is :at_port(call, _) { shows_at(result.calls, call, job, forecast.now) }
   }
 
-  claim every problem in forecast.problems {
-    shows(result, problems_title, problem_row(problem.0, problem.1))
+  Sections {
+    flags: flag_topics.map(topic => section_on(topic, forecast)),
+    calls: port_sections(by_urgency(forecast.jobs), forecast.now),
+    others: other_topics.map(topic => section_on(topic, forecast)),
   }
+}
 
-  claim every workshop in forecast.workshops {
-    shows(result, workshops_title, workshop_row(workshop))
-  }
+fn Sections.in_order(take self) -> List<Section> {
+  claim result == old @flags + old @calls + old @others
 
-  // Each counter in doubt has its row, and that section has no other.
-  claim result[3].title == in_doubt_title and result[3].rows.size == forecast.in_doubt.size
-  claim every key, serials in forecast.in_doubt {
-    result[3].rows.has(in_doubt_row(key.0, key.1, serials))
-  }
-
-  claim every row in result[3].rows {
-    any key, serials in forecast.in_doubt { row == in_doubt_row(key.0, key.1, serials) }
-  }
-
-  // Nor has any other section a row that the forecast doesn't give it.
-  claim has_only_its_rows(result, forecast)
-
-  now = forecast.now
-  jobs = jobs_by_urgency(forecast)
-  no_port = jobs.filter(job => job.placement is :no_port(_)).map(job => job_row(job, now))
-  no_room = jobs.filter(job => job.placement is :no_room(_, _)).map(job => job_row(job, now))
-  later = jobs.filter(job => job.placement is :after_plan).map(job => job_row(job, now))
-  problems = forecast.problems
-    .sorted_by(((serial, _)) => serial[..])
-    .map(((serial, problem)) => problem_row(serial, problem))
-  in_doubt = forecast.in_doubt.entry_list()
-    .sorted_by(entry => (entry.key.0, entry.key.1.reading.counter))
-    .map(entry => in_doubt_row(entry.key.0, entry.key.1, entry.value))
-  workshop_rows = forecast.workshops
-    .sorted_by(workshop => (workshop.ship[..], ports.place_in_plan(workshop.call)))
-    .map(workshop => workshop_row(workshop))
-  stored = forecast.stored.sorted_by(spare => spare.urgency()).map(spare => part_row(spare, now))
-
-  flagged: List<Section> = [
-    Section { title: no_port_title, columns: flagged_columns, rows: no_port },
-    Section { title: no_room_title, columns: flagged_columns, rows: no_room },
-    Section { title: problems_title, columns: ["Serial", "Problem"], rows: problems },
-    Section {
-      title: in_doubt_title,
-      columns: ["Engine", "Counter", "Reading", "Parts"],
-      rows: in_doubt,
-      alignments: [],
-    },
-  ]
-  rest: List<Section> = [
-    Section {
-      title: workshops_title,
-      columns: ["Ship", "Call", "Offered", "Booked", "Held", "Free", "Wanted"],
-      rows: workshop_rows,
-      alignments: [:left, :left, :right, :right, :right, :right, :right],
-    },
-    Section { title: later_title, columns: job_columns, rows: later },
-    Section { title: storage_title, columns: part_columns, rows: stored },
-    Section {
-      title: "Records to check",
-      columns: ["Engine", "Problem"],
-      rows: records_to_check(forecast),
-    },
-  ]
-  prove has_just(
-    flagged[0],
-    no_port_title,
-    forecast.jobs.filter(job => job.placement is :no_port(_)),
-    job => job_row(job, now),
-  )
-  prove has_just(
-    flagged[1],
-    no_room_title,
-    forecast.jobs.filter(job => job.placement is :no_room(_, _)),
-    job => job_row(job, now),
-  )
-  prove has_just(flagged[2], problems_title, forecast.problems, one => problem_row(one.0, one.1))
-  prove has_just(rest[0], workshops_title, forecast.workshops, one => workshop_row(one))
-  prove has_just(
-    rest[1],
-    later_title,
-    forecast.jobs.filter(job => job.placement is :after_plan),
-    job => job_row(job, now),
-  )
-  prove has_just(rest[2], storage_title, forecast.stored, spare => part_row(spare, now))
-  calls = port_sections(jobs, now)
-  prove identical((flagged + calls + rest)[4..4 + calls.size], calls[..])
-  flagged + calls + rest
+  @flags + @calls + @others
 }
 
 fn opening(now: Time, ship: Text?) -> Text {
@@ -346,21 +310,16 @@ fn opening(now: Time, ship: Text?) -> Text {
 pub fn text(forecast: Forecast, ship: Text? = none) -> Text {
   claim result.bytes
     == opening(forecast.now, ship).bytes
-      + sections(forecast).flat_map(section => section.text().bytes)
+      + sections(forecast).in_order().flat_map(section => section.text().bytes)
 
   var report = opening(forecast.now, ship)
-  for section in sections(forecast) { report.add(section.text()) }
-  report
-}
+  all = sections(forecast).in_order()
+  for i, section in all {
+    invariant report.bytes
+      == opening(forecast.now, ship).bytes + all[..i].flat_map(done => done.text().bytes)
 
-// Every row of a ship's report is in the fleet's too, with the same cells and under the same
-// heading.
-pub proof fn a_ship_has_only_the_fleets_rows(fleet: Forecast, changes: List<Swap>, ship: Text) {
-  claim if one_ship.narrow(fleet, changes, ship) returns narrowed {
-    if sections(narrowed) returns own {
-      if sections(fleet) returns whole { are_among(own, whole) }
-    }
+    report.add(section.text())
   }
 
-  if one_ship.narrow(fleet, changes, ship) returns narrowed { rows_are_kept(narrowed, fleet) }
+  report
 }
