@@ -17,37 +17,41 @@ README.md gives the details and limits of rules 7 to 9.
 12. Every row of a ship's report is in the fleet's report too, with the same cells and under the same heading. Each job has its row in just one ship's report.
 
 ## Other rules
-- The two servers send what README.md says they do.
-- Where no counter says how much an engine ran, it ran the whole time. That's since its latest reading, before its first, and between one counter's last reading and the next counter's first.
-- A port is suitable if it services that kind of part, the ship stays long enough for the work, and the work can start strictly before the limit. Jobs at one call run side by side, so only its workshop hours limit how many it takes. Of two calls that arrive together, the later is the one that leaves last, and then the one whose port's name sorts last.
-- A call that's sent twice with no limit is one choice, even if the copies list different services.
-- Jobs are booked with the fewest choices first, then the soonest due, then by serial, each at its last choice with room for all its work. Room is then held for the flagged jobs, soonest due first and then by serial, each at its first suitable call that still has room.
-- Parts that are past their hour limits all count as due now, so room is held for them by serial, and after any part whose calendar limit has passed.
-- A job that's due within a margin of the voyage plan's end, 30 days by default, is placed or flagged like any other. One that's due later is listed as such, isn't flagged, takes no room and doesn't count as wanted.
-- The calendar limit counts from the last overhaul, wherever the part is, so it runs in storage too.
-- Only a part's next overhaul is forecast, and it's assumed to stay where it is until then.
-- After the voyage plan ends, an engine runs at the higher of its sea and port rates. The rates are never compared with its counter.
-- A month limit ends on the same day of the month in UTC, whatever the ship's date was, or on the last day of a shorter month. It can be up to 1,200 months.
-- Hours are shown rounded up to a tenth. Names and kinds are compared exactly.
-- A part in storage is listed with its age and any due date, but gets no port, and isn't flagged for being overdue. It's named like any other if its hours are in doubt.
-- A counter that goes back is taken for a new one, unless the next reading shows that the low one was mistyped. A reading from the future, or one that gains more than an hour on the clock, is set aside. These are listed under "Records to check", and raise no flag unless they leave a counter in doubt. Of several high readings in a row only the first is listed, even with a mistyped low one among them.
-- "The one before it", which a high reading can take along, is the last reading that was used.
-- A reading is only compared with the last one used, and only if that's from the same counter. So a counter's last reading is used unchecked if the new counter was read first, unless it's a repeat. However low it is, it isn't taken for a new counter, so it ends a doubt.
-- A later reading that takes the last one used along ends a counter's doubt, though it isn't used itself.
+
+### Readings
+- A gain up to an hour over the clock is taken for rounding. That reading is used and isn't listed, but the counter's next one takes its place, unless it goes back or is set aside.
+- A low reading gets no allowance for rounding. So if a replacement has no new name, its first reading may be taken for a slip and its parts lose hours.
+- Of several high readings in a row only the first is listed, even with a mistyped low one among them.
+- However low a counter's last reading is, it isn't taken for a new counter if the new one was read first. So it ends a doubt.
+- If a counter is put back under its old name, nothing is listed unless it repeats its previous value.
+- Of two counters that were first read together and last read together, the newer is the one whose name sorts last.
+- A replaced counter's "previous value" is any that it has at the time of its previous reading, whether or not that's used. Of several values for one moment, only the highest can be a repeat.
+- A hidden repeat is any reading after the replacement that would be used, and has the value of the last one used. The rules for low and high readings do see it, so it can end a doubt.
 - If a doubt has stayed and a later one of that counter's ends, the row shows the earlier reading again.
 - A part that's removed at a counter's first reading, or is fitted or overhauled at the one in doubt, has spent no time between them.
-- A gain up to an hour over the clock is taken for rounding. That reading is used and isn't listed, but the counter's next one takes its place, unless it goes back or is set aside.
-- A low reading gets no allowance for rounding. So a replacement needs a new name, or its first reading may be taken for a slip and its parts lose hours.
-- A counter that's put back needs a new name too. With the old one, the stretches on both sides of its return count as nonstop running, and nothing is listed unless it repeats its previous value.
-- Of two counters, the newer is the one that was first read later, then the one that was last read later, and then the one whose name sorts last.
-- A replaced counter's "previous value" is any that it has at the time of its previous reading, whether or not that's used. Of several values for one moment, only the highest can be a repeat. A reading after the replacement is also set aside if the other rules would use it and it repeats the last one used. They do see that one, so it can end a doubt.
-- Repeated readings and swaps count once. Of swaps at the same time, removals come first.
+
+### Parts and swaps
+- Of swaps at the same time, removals come first.
 - A part can't be forecast if, since its overhaul, it was fitted while already fitted or removed from where it wasn't. Nor can it if it was fitted to two engines at once, has a swap or an overhaul in the future, or is now in an engine that the fleet doesn't list. Nor if, since it was last fitted, it has only been removed from other engines, however long ago that was. Adding the missing swap clears that.
-- Past time in an engine that the fleet doesn't list counts as nonstop running, and that engine is listed under "Records to check".
 - A serial that's missing from the list of parts is flagged if it hasn't been removed from the engine that it was last fitted to, or has a swap in the future. Otherwise it's taken as scrapped.
-- Another ship's readings under "Records to check" aren't in a ship's report, even if a part aboard ran on that counter, since they're for that ship to check.
+- Past time in an engine that the fleet doesn't list counts as nonstop running, and that engine is listed under "Records to check".
+- A part in storage is listed with its hours and any due date, but gets no port.
+- Hours are shown rounded up to a tenth.
+
+### Due times and ports
+- Only a part's next overhaul is forecast, and it's assumed to stay where it is until then.
+- After the voyage plan ends, an engine runs at the higher of its sea and port rates.
+- The calendar limit counts from the last overhaul, wherever the part is. It ends on the same day of the month, or on the last day of a shorter month, and can be up to 1,200 months.
+- Work has to start strictly before the limit. Jobs at one call run side by side, so only its workshop hours limit how many it takes.
+- Of two calls that arrive together, the later is the one that leaves last, and then the one whose port's name sorts last.
+- A call that's sent twice with no limit is one choice, even if the copies list different services.
+- Parts that are past their hour limits all count as due now, so room is held for them by serial, and after any part whose calendar limit has passed.
+
+### One ship's report
 - A counter in doubt flags its own ship's report, even if every part that it names has left the ship.
-- A part that can't be forecast is only in the fleet's report if none of its swaps names a ship of the fleet. So the fleet's exit code can be 1 when every ship's is 0.
-- Two ships, two engines of a ship or two parts with the same name make a server's answer invalid, as does a call that ends before it starts. So does a call with a limit that overlaps another of that ship's at the same port, or has the same arrival and departure there, even if it's over. Those times are compared to the second.
+- Another ship's readings under "Records to check" are left out, even if a part aboard ran on that counter, since they're for that ship to check.
+
+### The servers
+- Two ships, two engines of a ship or two parts with the same name make a server's answer invalid, as does a call that ends before it starts.
+- Calls that clash make it invalid even if they're over. Their times are compared to the second, and a copy is a call with the same port, arrival and departure.
 - A server's answer has no size limit.
-- A request that times out after 30 seconds or finds the server unavailable is tried up to three times in all. It's fewer if the server asks for a long wait or keeps failing.
