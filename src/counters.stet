@@ -314,18 +314,7 @@ fn Doubts.last_of_each(self) -> Map<Text, Reading> {
   }
 
   var last = @lasting
-  for counter, high in @open {
-    invariant every name: Text {
-      last.get(name)
-        == if _rest.has(name) {
-          @lasting.get(name)
-        } else {
-          @open.get(name) else @lasting.get(name)
-        }
-    }
-
-    last[counter] = high
-  }
+  for counter, high in @open { last[counter] = high }
 
   last
 }

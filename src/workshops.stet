@@ -188,7 +188,6 @@ pub fn share_out(take requests: List<Request>, now: Time) -> List<Job> {
   spec in_turn = bookings
   bookings = by_urgency(bookings)
   spec urgent_first = bookings
-  proof order_changes_no_booking(urgent_first, in_turn, given, now)
   jobs = place_all(bookings, given, now)
   proof needs_are_kept(jobs, urgent_first, in_turn, old requests)
   jobs

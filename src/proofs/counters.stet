@@ -132,7 +132,6 @@ proof fn stages_follow_the_rules(readings: [Reading], now: Time) {
       without_hidden_repeats(kept, reading => marked.has(reading)) == relied_on(readings, now)
     }
   } by {
-    same_readings_same_repeats(sorted, past)
     same_repeats_are_hidden(
       kept,
       reading => marked.has(reading),

@@ -66,19 +66,6 @@ proof fn calls_keep_their_rows(
   }
 }
 
-proof fn topic_keeps_its_rows(
-  section: Section,
-  whole: Section,
-  topic: Topic,
-  narrowed: Forecast,
-  fleet: Forecast,
-) {
-  require narrowed.is_within(fleet)
-  require is_section_on(section, topic, narrowed) and is_section_on(whole, topic, fleet)
-
-  claim is_part_of(section, whole) by { cases topic }
-}
-
 proof fn topics_keep_their_rows(
   own: [Section],
   whole: [Section],
@@ -90,10 +77,6 @@ proof fn topics_keep_their_rows(
   require are_sections_on(own, topics, narrowed) and are_sections_on(whole, topics, fleet)
 
   claim are_among(own, whole)
-
-  prove every i, topic in topics { is_part_of(own[i], whole[i]) } by {
-    topic_keeps_its_rows(own[i], whole[i], topic, narrowed, fleet)
-  }
 }
 
 proof fn rows_are_kept(narrowed: Forecast, fleet: Forecast) {

@@ -43,33 +43,15 @@ spec fn comes_of(job: Job, booking: Booking) -> Bool {
   }
 }
 
-proof fn booked_work_is_kept(jobs: [Job], bookings: [Booking], ship: Text, call: Call) {
-  require jobs.size == bookings.size and every i, job in jobs { comes_of(job, bookings[i]) }
-
-  claim booked_work(jobs, ship, call) == bookings.sum(booking => work_at(booking, ship, call))
-
-  if jobs.size > 0 {
-    booked_work_is_kept(jobs[..jobs.size - 1], bookings[..jobs.size - 1], ship, call)
-  }
-}
-
 proof fn bookings_are_kept(jobs: [Job], bookings: [Booking], given: Tally, now: Time) {
   require jobs.size == bookings.size and every i, job in jobs { comes_of(job, bookings[i]) }
   require are_booked_well(bookings, given, now)
 
-  claim every ship: Text, call: Call { booked_work(jobs, ship, call) == given.at(ship, call) } by {
-    booked_work_is_kept(jobs, bookings, ship, call)
-  }
+  claim every ship: Text, call: Call { booked_work(jobs, ship, call) == given.at(ship, call) }
 
   claim every i, job in jobs {
     is_booked_well(job, bookings[i].request.calls.value, jobs, now)
   }
-}
-
-proof fn order_changes_no_booking(bookings: [Booking], others: [Booking], given: Tally, now: Time) {
-  require is_permutation(bookings, others) and are_booked_well(others, given, now)
-
-  claim are_booked_well(bookings, given, now)
 }
 
 proof fn needs_are_kept(jobs: [Job], sorted: [Booking], bookings: [Booking], requests: [Request]) {
@@ -80,7 +62,6 @@ proof fn needs_are_kept(jobs: [Job], sorted: [Booking], bookings: [Booking], req
   claim is_permutation(jobs.map(job => need_met_by(job)), requests.map(request => need_of(request)))
   claim every booking in sorted { requests.has(booking.request) }
 
-  permutation_map(sorted, bookings, booking => booking.request)
   asked = sorted.map(booking => booking.request)
   permutation_map(asked, requests, request => need_of(request))
   prove jobs.map(job => need_met_by(job)) == asked.map(request => need_of(request))
